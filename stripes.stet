@@ -1,0 +1,3 @@
+// Packs small messages into shared parity stripes on simulated drives.
+
+pub module
