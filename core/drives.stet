@@ -1,0 +1,59 @@
+// Simulated drives, which are addressed by stripe and column. Each access is counted in a Transfer
+// that the caller passes, so no traffic can go unreported.
+import ./field
+import ./layout { Layout, Span }
+
+pub data Transfer { bytes_read: Int = 0, bytes_written: Int = 0 }
+
+// A drive has a region for each stripe, by its number.
+type Drive { regions: List<List<u8>> = [] }
+
+pub type Drives { pub readonly layout: Layout, drives: List<Drive> }
+
+pub fn Drives.new(layout: Layout) -> Drives {
+  Drives { layout, drives: List.filled(layout.drive_count(), Drive {}) }
+}
+
+// Gives a stripe a region of zeros on each drive. The parity of zeros is zeros.
+pub fn Drives.allocate(edit self, stripe: Size) {
+  for edit drive in @drives {
+    drive.regions.grow_to(stripe + 1, [])
+    drive.regions[stripe] = List.filled(@layout.column_size, 0)
+  }
+}
+
+pub fn Drives.region(self, stripe: Size, column: Size) -> edit [u8] {
+  @drives[@layout.drive_of(stripe, column)].regions[stripe][..]
+}
+
+pub fn Drives.read(self, stripe: Size, column: Size, span: Span, edit meter: Transfer) -> [u8] {
+  meter.bytes_read += span.size()
+  @region(stripe, column)[span.start..span.end]
+}
+
+pub fn Drives.write(
+  edit self,
+  stripe: Size,
+  column: Size,
+  span: Span,
+  bytes: [u8],
+  edit meter: Transfer,
+) {
+  meter.bytes_written += span.size()
+  @region(stripe, column)[span.start..span.end].copy_from(bytes)
+}
+
+// Adds factor times the bytes to a span. A real drive would have to read it and write it back.
+pub fn Drives.fold(
+  edit self,
+  stripe: Size,
+  column: Size,
+  span: Span,
+  factor: u8,
+  bytes: [u8],
+  edit meter: Transfer,
+) {
+  meter.bytes_read += span.size()
+  meter.bytes_written += span.size()
+  field.add_multiple(edit @region(stripe, column)[span.start..span.end], factor, bytes)
+}

@@ -1,0 +1,15 @@
+test "an access touches only its span, and is counted" {
+  var drives = Drives.new(Layout { data_columns: 2, column_size: 4 }), meter = Transfer {}
+  drives.allocate(0)
+  drives.allocate(1)
+  drives.write(1, 0, Span { start: 1, end: 3 }, [5, 6], edit meter)
+  drives.fold(1, 0, Span { start: 2, end: 4 }, 2, [1, 4], edit meter)
+  expect drives.read(1, 0, Span { start: 0, end: 4 }, edit meter) == [0, 5, 4, 8]
+  expect meter == Transfer { bytes_read: 6, bytes_written: 4 }
+  expect drives.region(0, 0) == [0, 0, 0, 0] and drives.region(1, 1) == [0, 0, 0, 0]
+}
+
+test "parity moves to the next drive with each stripe" {
+  layout = Layout { data_columns: 2 }
+  expect List.filled_by(5, stripe => layout.drive_of(stripe, layout.p_column())) == [2, 3, 0, 1, 2]
+}

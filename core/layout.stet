@@ -1,0 +1,40 @@
+// The shape of a stripe, and which drive each of its columns is on.
+import ./parity { DataColumn }
+
+// Q can tell at most 255 data columns apart.
+pub type DataColumnCount = Int where 1 <= it <= 255
+
+// An offset or a size inside a column. These are kept in 32 bits, since each message has several.
+pub type Offset = u32
+pub type ColumnSize = Offset where it > 0
+
+// A stripe has a column on every drive. Its data columns are numbered from 0, and P and Q follow.
+pub data Layout { data_columns: DataColumnCount = 8, column_size: ColumnSize = 256 * 1024 }
+
+pub fn Layout.drive_count(self) -> Size { @data_columns + 2 }
+pub fn Layout.p_column(self) -> Size { @data_columns }
+pub fn Layout.q_column(self) -> Size { @data_columns + 1 }
+
+// The bytes of messages that one stripe can hold.
+pub fn Layout.stripe_capacity(self) -> Size { @data_columns * Int(@column_size) }
+
+// Each stripe starts one drive further on, so that the drives share the work of updating parity.
+pub fn Layout.drive_of(self, stripe: Size, column: Size) -> Size {
+  claim result < @drive_count()
+
+  (stripe + column) % @drive_count()
+}
+
+// Losing a drive costs a stripe only one of its columns.
+pub proof fn columns_are_on_different_drives(layout: Layout, stripe: Size, a: Size, b: Size) {
+  require a < b < layout.drive_count()
+  claim layout.drive_of(stripe, a) != layout.drive_of(stripe, b)
+}
+
+// The bytes of a column from start up to end.
+pub data Span { start: Offset, end: Offset } where start <= end
+
+pub fn Span.size(self) -> Size { @end - @start }
+
+// Where a message's bytes are.
+pub data Place { stripe: Size, column: DataColumn, span: Span }
