@@ -1,3 +1,148 @@
 // Packs small messages into shared parity stripes on simulated drives.
+//
+// A stripe has one column on each drive: some data columns, and two of parity. Each message lies
+// whole in one data column. New messages go to the one open stripe, which is closed when a message
+// doesn't fit in it.
 
 pub module
+
+import ./core/drives { Drives }
+import ./core/drives
+import ./core/layout { Place, Span }
+import ./core/layout
+import ./core/packer { Packer }
+import ./core/protection
+
+pub type ColumnSize = layout.ColumnSize
+
+pub type DataColumnCount = layout.DataColumnCount
+
+pub type Layout = layout.Layout
+pub type Transfer = drives.Transfer
+
+// A store never gives out the same id twice. `Int(id)` and `MessageId(n)` convert one.
+pub type MessageId = distinct Int
+
+// A message has to fit in one column.
+pub data TooLarge { size: Size, column_size: Size }
+
+TooLarge is Shown {
+  fn text(self) -> Text {
+    "a message of {@size} bytes is larger than the column_size of {@column_size}"
+  }
+}
+
+// The range that was asked for isn't inside the message, which has `size` bytes.
+pub data OutOfRange { size: Size }
+
+OutOfRange is Shown {
+  fn text(self) -> Text { "the range isn't inside the message's {@size} bytes" }
+}
+
+// Where a message is now.
+pub data Location { stripe: Size, column: Size, drive: Size, offset: Size, size: Size }
+
+// The bytes that have gone to and from the drives, by what they were for.
+pub data Traffic { puts: Transfer = Transfer {}, gets: Transfer = Transfer {} }
+
+type OpenStripe { number: Size, packer: Packer }
+
+pub type Store {
+  pub readonly layout: Layout,
+  pub readonly traffic: Traffic = Traffic {},
+  drives: Drives,
+  stripe_count: Size = 0,
+  open: OpenStripe? = none,
+  places: Map<MessageId, Place?> = Map(),  // An empty message has no place.
+  next_id: MessageId = 1,
+}
+
+pub fn Store.new(layout: Layout = Layout {}) -> Store {
+  Store { layout, drives: Drives.new(layout) }
+}
+
+// Stores a message, which is protected by the time that this returns.
+pub fn Store.put(edit self, message: [u8]) -> MessageId fails TooLarge {
+  if message.size > @layout.column_size {
+    fail TooLarge { size: message.size, column_size: @layout.column_size }
+  }
+
+  id = @next_id
+  @next_id += 1
+  if message.is_empty() {
+    @places[id] = none
+    return id
+  }
+
+  place = @take_place(message.size)
+  protection.write(edit @drives, place, message, edit @traffic.puts)
+  @places[id] = place
+  id
+}
+
+// Returns a message's size without touching a drive, or none if there's no such message.
+pub fn Store.size_of(self, id: MessageId) -> Size? {
+  place = (try @places.get(id)) else return 0
+  place.span.size()
+}
+
+// Returns a message, or none if there's no such message.
+pub fn Store.get(edit self, id: MessageId) -> List<u8>? {
+  place = (try @places.get(id)) else return []
+  @read(place)
+}
+
+// Returns a message's bytes from start up to end, and fetches only those.
+pub fn Store.get_range(edit self, id: MessageId, start: Int, end: Int) -> List<u8>?
+    fails OutOfRange {
+  size = try @size_of(id)
+  if not 0 <= start <= end <= size { fail OutOfRange { size } }
+  place = @places[id] else return []
+  span = Span { start: place.span.start + u32(start), end: place.span.start + u32(end) }
+  @read(Place { ..place, span })
+}
+
+// Returns none if there's no such message, or if it's empty, since that takes no space.
+pub fn Store.locate(self, id: MessageId) -> Location? {
+  Place { stripe, column, span } = try (try @places.get(id))
+  drive = @layout.drive_of(stripe, column)
+  Location { stripe, column, drive, offset: span.start, size: span.size() }
+}
+
+// Shows what the drive holds for a column, without counting as traffic. P and Q are the last two
+// columns. Returns none if there's no such column.
+pub fn Store.peek(self, stripe: Int, column: Int) -> [u8]? {
+  if not (0 <= stripe < @stripe_count and 0 <= column < @layout.drive_count()) { return none }
+  @drives.region(stripe, column)
+}
+
+fn Store.read(edit self, place: Place) -> List<u8> {
+  copy @drives.read(place.stripe, place.column, place.span, edit @traffic.gets)
+}
+
+// Finds space in the open stripe, or else closes that and opens another.
+fn Store.take_place(edit self, size: Size) -> Place {
+  if edit @open is some(open) and open.take_place(size) is some(place) { return place }
+
+  var opened = OpenStripe {
+    number: @allocate_stripe(),
+    packer: Packer.new(@layout.data_columns, @layout.column_size),
+  }
+
+  place = opened.take_place(size) else panic("a message fits in an empty column")
+  @open = opened
+  place
+}
+
+fn Store.allocate_stripe(edit self) -> Size {
+  number = @stripe_count
+  @stripe_count += 1
+  @drives.allocate(number)
+  number
+}
+
+fn OpenStripe.take_place(edit self, size: Size) -> Place? {
+  spot = try @packer.place(size)
+  span = Span { start: u32(spot.offset), end: u32(spot.offset + size) }
+  Place { stripe: @number, column: spot.column, span }
+}
