@@ -12,6 +12,8 @@ import ./core/layout { Place, Span }
 import ./core/layout
 import ./core/packer { Packer }
 import ./core/protection
+import ./core/stripe { Stripe }
+import ./core/stripe
 
 pub type ColumnSize = layout.ColumnSize
 
@@ -21,7 +23,7 @@ pub type Layout = layout.Layout
 pub type Transfer = drives.Transfer
 
 // A store never gives out the same id twice. `Int(id)` and `MessageId(n)` convert one.
-pub type MessageId = distinct Int
+pub type MessageId = stripe.MessageId
 
 // A message has to fit in one column.
 pub data TooLarge { size: Size, column_size: Size }
@@ -43,7 +45,11 @@ OutOfRange is Shown {
 pub data Location { stripe: Size, column: Size, drive: Size, offset: Size, size: Size }
 
 // The bytes that have gone to and from the drives, by what they were for.
-pub data Traffic { puts: Transfer = Transfer {}, gets: Transfer = Transfer {} }
+pub data Traffic {
+  puts: Transfer = Transfer {},
+  gets: Transfer = Transfer {},
+  deletes: Transfer = Transfer {},
+}
 
 type OpenStripe { number: Size, packer: Packer }
 
@@ -51,7 +57,8 @@ pub type Store {
   pub readonly layout: Layout,
   pub readonly traffic: Traffic = Traffic {},
   drives: Drives,
-  stripe_count: Size = 0,
+  stripes: List<Stripe?> = [],
+  vacant: List<Size> = [],  // The numbers of stripes that were released, to be used again.
   open: OpenStripe? = none,
   places: Map<MessageId, Place?> = Map(),  // An empty message has no place.
   next_id: MessageId = 1,
@@ -76,6 +83,7 @@ pub fn Store.put(edit self, message: [u8]) -> MessageId fails TooLarge {
 
   place = @take_place(message.size)
   protection.write(edit @drives, place, message, edit @traffic.puts)
+  @stripe(place.stripe).add(id, place.column, place.span)
   @places[id] = place
   id
 }
@@ -102,6 +110,17 @@ pub fn Store.get_range(edit self, id: MessageId, start: Int, end: Int) -> List<u
   @read(Place { ..place, span })
 }
 
+// Zeroes a message and folds its bytes out of the parity. Returns false if there's no such message.
+pub fn Store.delete(edit self, id: MessageId) -> Bool {
+  place_if_any = @places.swap_remove(id) else return false
+  place = place_if_any else return true
+  message = copy @drives.read(place.stripe, place.column, place.span, edit @traffic.deletes)
+  protection.erase(edit @drives, place, message, edit @traffic.deletes)
+  @stripe(place.stripe).remove(place.column, place.span)
+  if @stripe(place.stripe).live_bytes == 0 { @reclaim(place.stripe) }
+  true
+}
+
 // Returns none if there's no such message, or if it's empty, since that takes no space.
 pub fn Store.locate(self, id: MessageId) -> Location? {
   Place { stripe, column, span } = try (try @places.get(id))
@@ -112,8 +131,15 @@ pub fn Store.locate(self, id: MessageId) -> Location? {
 // Shows what the drive holds for a column, without counting as traffic. P and Q are the last two
 // columns. Returns none if there's no such column.
 pub fn Store.peek(self, stripe: Int, column: Int) -> [u8]? {
-  if not (0 <= stripe < @stripe_count and 0 <= column < @layout.drive_count()) { return none }
+  if @stripes.get(stripe) is not some(some(_)) or not 0 <= column < @layout.drive_count() {
+    return none
+  }
+
   @drives.region(stripe, column)
+}
+
+fn Store.stripe(self, number: Size) -> edit Stripe {
+  @stripes[number] else panic("a stripe isn't used after its release")
 }
 
 fn Store.read(edit self, place: Place) -> List<u8> {
@@ -124,21 +150,37 @@ fn Store.read(edit self, place: Place) -> List<u8> {
 fn Store.take_place(edit self, size: Size) -> Place {
   if edit @open is some(open) and open.take_place(size) is some(place) { return place }
 
-  var opened = OpenStripe {
-    number: @allocate_stripe(),
-    packer: Packer.new(@layout.data_columns, @layout.column_size),
-  }
-
+  var opened = OpenStripe.new(@allocate_stripe(), @layout)
   place = opened.take_place(size) else panic("a message fits in an empty column")
   @open = opened
   place
 }
 
 fn Store.allocate_stripe(edit self) -> Size {
-  number = @stripe_count
-  @stripe_count += 1
+  number = @vacant.pop() else @stripes.size
+  @stripes.grow_to(number + 1, none)
+  @stripes[number] = Stripe.new(@layout.data_columns)
   @drives.allocate(number)
   number
+}
+
+// Takes back the space of a stripe whose messages have all been deleted. The open stripe is all
+// zeros by then, so it just starts over. Otherwise each put and delete in turn would cost a whole
+// stripe.
+fn Store.reclaim(edit self, number: Size) {
+  if @open?.number != number { return @release_stripe(number) }
+  @stripes[number] = Stripe.new(@layout.data_columns)
+  @open = OpenStripe.new(number, @layout)
+}
+
+fn Store.release_stripe(edit self, number: Size) {
+  @drives.release(number)
+  @stripes[number] = none
+  @vacant.push(number)
+}
+
+fn OpenStripe.new(number: Size, layout: Layout) -> OpenStripe {
+  OpenStripe { number, packer: Packer.new(layout.data_columns, layout.column_size) }
 }
 
 fn OpenStripe.take_place(edit self, size: Size) -> Place? {

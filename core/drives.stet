@@ -22,6 +22,11 @@ pub fn Drives.allocate(edit self, stripe: Size) {
   }
 }
 
+// Discards a stripe's regions, as a trim command does. That moves no bytes.
+pub fn Drives.release(edit self, stripe: Size) {
+  for edit drive in @drives { drive.regions[stripe] = [] }
+}
+
 pub fn Drives.region(self, stripe: Size, column: Size) -> edit [u8] {
   @drives[@layout.drive_of(stripe, column)].regions[stripe][..]
 }
@@ -41,6 +46,11 @@ pub fn Drives.write(
 ) {
   meter.bytes_written += span.size()
   @region(stripe, column)[span.start..span.end].copy_from(bytes)
+}
+
+pub fn Drives.zero(edit self, stripe: Size, column: Size, span: Span, edit meter: Transfer) {
+  meter.bytes_written += span.size()
+  @region(stripe, column)[span.start..span.end].fill(0)
 }
 
 // Adds factor times the bytes to a span. A real drive would have to read it and write it back.

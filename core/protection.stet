@@ -10,6 +10,12 @@ pub fn write(edit drives: Drives, place: Place, message: [u8], edit meter: Trans
   fold_into_parity(edit drives, place, message, edit meter)
 }
 
+// Undoes `write`. Adding the same bytes to the parity again leaves it as if the place held zeros.
+pub fn erase(edit drives: Drives, place: Place, message: [u8], edit meter: Transfer) {
+  drives.zero(place.stripe, place.column, place.span, edit meter)
+  fold_into_parity(edit drives, place, message, edit meter)
+}
+
 fn fold_into_parity(edit drives: Drives, place: Place, message: [u8], edit meter: Transfer) {
   layout = drives.layout
   for (column, weight) in [

@@ -1,0 +1,34 @@
+// Records which message is where in a stripe. Every other byte of its data columns is zero.
+import ./layout { Span }
+import ./parity { DataColumn }
+
+pub type MessageId = distinct Int
+
+// A deleted message's entry stays, with an empty span, so that deleting doesn't shift the others.
+type Entry { id: MessageId, span: Span }
+
+// Each column's entries are in the order of their offsets.
+pub type Stripe { columns: List<List<Entry>>, pub readonly live_bytes: Size = 0 }
+
+pub fn Stripe.new(data_columns: Size) -> Stripe {
+  Stripe { columns: List.filled(data_columns, []) }
+}
+
+pub fn Stripe.add(edit self, id: MessageId, column: DataColumn, span: Span) {
+  require span.size() > 0
+  require @columns[column].last_items(1).all(last => last.span.end <= span.start)
+
+  @columns[column].push(Entry { id, span })
+  @live_bytes += span.size()
+}
+
+pub fn Stripe.remove(edit self, column: DataColumn, span: Span) {
+  edit entry = @columns[column][@first_ending_after(column, span.start)]
+  if entry.span != span { panic("only a live message is removed") }
+  entry.span = Span { start: span.start, end: span.start }
+  @live_bytes -= span.size()
+}
+
+fn Stripe.first_ending_after(self, column: DataColumn, offset: Size) -> Int {
+  @columns[column].partition_point(entry => entry.span.end <= offset)
+}
