@@ -12,6 +12,7 @@ import ./core/layout { Place, Span }
 import ./core/layout
 import ./core/packer { Packer }
 import ./core/protection
+import ./core/repair
 import ./core/stripe { Stripe }
 import ./core/stripe
 
@@ -41,6 +42,19 @@ OutOfRange is Shown {
   fn text(self) -> Text { "the range isn't inside the message's {@size} bytes" }
 }
 
+// More than two drives are missing, and the parity can't make up for them.
+pub data TooManyMissing {}
+
+TooManyMissing is Shown {
+  fn text(self) -> Text { "more than two drives are missing" }
+}
+
+pub data NoSuchDrive { drive: Int }
+
+NoSuchDrive is Shown {
+  fn text(self) -> Text { "there's no drive {@drive}" }
+}
+
 // Where a message is now.
 pub data Location { stripe: Size, column: Size, drive: Size, offset: Size, size: Size }
 
@@ -49,9 +63,13 @@ pub data Traffic {
   puts: Transfer = Transfer {},
   gets: Transfer = Transfer {},
   deletes: Transfer = Transfer {},
+  repair: Transfer = Transfer {},  // Working out what a missing drive held, for any reason.
 }
 
 type OpenStripe { number: Size, packer: Packer }
+
+// Each stripe has two parity columns.
+const tolerated_failures = 2
 
 pub type Store {
   pub readonly layout: Layout,
@@ -69,11 +87,12 @@ pub fn Store.new(layout: Layout = Layout {}) -> Store {
 }
 
 // Stores a message, which is protected by the time that this returns.
-pub fn Store.put(edit self, message: [u8]) -> MessageId fails TooLarge {
+pub fn Store.put(edit self, message: [u8]) -> MessageId fails TooLarge | TooManyMissing {
   if message.size > @layout.column_size {
     fail TooLarge { size: message.size, column_size: @layout.column_size }
   }
 
+  if @drives.missing_count() > tolerated_failures { fail TooManyMissing {} }
   id = @next_id
   @next_id += 1
   if message.is_empty() {
@@ -95,30 +114,38 @@ pub fn Store.size_of(self, id: MessageId) -> Size? {
 }
 
 // Returns a message, or none if there's no such message.
-pub fn Store.get(edit self, id: MessageId) -> List<u8>? {
+pub fn Store.get(edit self, id: MessageId) -> List<u8>? fails TooManyMissing {
   place = (try @places.get(id)) else return []
   @read(place)
 }
 
 // Returns a message's bytes from start up to end, and fetches only those.
 pub fn Store.get_range(edit self, id: MessageId, start: Int, end: Int) -> List<u8>?
-    fails OutOfRange {
+    fails OutOfRange | TooManyMissing {
   size = try @size_of(id)
   if not 0 <= start <= end <= size { fail OutOfRange { size } }
-  place = @places[id] else return []
+  if start == end { return [] }
+  place = @places[id] else panic("only an empty message has no place")
   span = Span { start: place.span.start + u32(start), end: place.span.start + u32(end) }
   @read(Place { ..place, span })
 }
 
 // Zeroes a message and folds its bytes out of the parity. Returns false if there's no such message.
-pub fn Store.delete(edit self, id: MessageId) -> Bool {
-  place_if_any = @places.swap_remove(id) else return false
-  place = place_if_any else return true
-  message = copy @drives.read(place.stripe, place.column, place.span, edit @traffic.deletes)
-  protection.erase(edit @drives, place, message, edit @traffic.deletes)
-  @stripe(place.stripe).remove(place.column, place.span)
-  if @stripe(place.stripe).live_bytes == 0 { @reclaim(place.stripe) }
+pub fn Store.delete(edit self, id: MessageId) -> Bool fails TooManyMissing {
+  place_if_any = @places.get(id) else return false
+  if place_if_any is some(place) { @erase(place) }
+  @places.swap_remove(id)
   true
+}
+
+// Simulates a drive's failure, which destroys all that it held. It may be missing already.
+pub fn Store.fail_drive(edit self, drive: Int) fails NoSuchDrive {
+  if not 0 <= drive < @layout.drive_count() { fail NoSuchDrive { drive } }
+  @drives.destroy(drive)
+}
+
+pub fn Store.missing_drives(self) -> List<Int> {
+  List.filled_by(@layout.drive_count(), drive => drive).filter(drive => @drives.is_missing(drive))
 }
 
 // Returns none if there's no such message, or if it's empty, since that takes no space.
@@ -129,7 +156,7 @@ pub fn Store.locate(self, id: MessageId) -> Location? {
 }
 
 // Shows what the drive holds for a column, without counting as traffic. P and Q are the last two
-// columns. Returns none if there's no such column.
+// columns. Returns none if there's no such column, or its drive is missing.
 pub fn Store.peek(self, stripe: Int, column: Int) -> [u8]? {
   if @stripes.get(stripe) is not some(some(_)) or not 0 <= column < @layout.drive_count() {
     return none
@@ -143,7 +170,21 @@ fn Store.stripe(self, number: Size) -> edit Stripe {
 }
 
 fn Store.read(edit self, place: Place) -> List<u8> {
-  copy @drives.read(place.stripe, place.column, place.span, edit @traffic.gets)
+  bytes = @drives.read(place.stripe, place.column, place.span, edit @traffic.gets)
+  if bytes is some(found) { copy found } else { @recover(place) }
+}
+
+fn Store.recover(edit self, place: Place) -> List<u8> {
+  stripe = @stripes[place.stripe] else panic("a message's stripe is in use")
+  repair.recover(@drives, stripe, place, edit @traffic.repair) else fail TooManyMissing {}
+}
+
+fn Store.erase(edit self, place: Place) {
+  bytes = @drives.read(place.stripe, place.column, place.span, edit @traffic.deletes)
+  message = if bytes is some(found) { copy found } else { @recover(place) }
+  protection.erase(edit @drives, place, message, edit @traffic.deletes)
+  @stripe(place.stripe).remove(place.column, place.span)
+  if @stripe(place.stripe).live_bytes == 0 { @reclaim(place.stripe) }
 }
 
 // Finds space in the open stripe, or else closes that and opens another.

@@ -29,6 +29,29 @@ pub fn Stripe.remove(edit self, column: DataColumn, span: Span) {
   @live_bytes -= span.size()
 }
 
+// Visits each stretch of a span that holds live messages, in order. Neighbors are joined into one.
+pub fn Stripe.each_run(self, column: DataColumn, within: Span, visit: fn(Span)) {
+  var start = within.start, end = within.start
+  for entry in @columns[column][@first_ending_after(column, within.start)..] {
+    if entry.span.start >= within.end { break }
+    if entry.span.start > end {
+      if start < end { visit(Span { start, end }) }
+      start = entry.span.start
+    }
+
+    end = min(entry.span.end, within.end)
+  }
+
+  if start < end { visit(Span { start, end }) }
+}
+
+// Whether any byte of a span belongs to a live message.
+pub fn Stripe.holds_any(self, column: DataColumn, within: Span) -> Bool {
+  var found = false
+  @each_run(column, within, _ => { found = true })
+  found
+}
+
 fn Stripe.first_ending_after(self, column: DataColumn, offset: Size) -> Int {
   @columns[column].partition_point(entry => entry.span.end <= offset)
 }

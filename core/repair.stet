@@ -1,0 +1,47 @@
+// Works out what a missing drive held, from the drives that are left.
+//
+// Only the matching span of each column is fetched, and of a data column, only the parts of it that
+// hold messages. The rest is known to be zeros, even on a drive that's missing.
+import ./drives { Drives, Transfer }
+import ./field
+import ./layout { Place }
+import ./parity { DataColumn }
+import ./stripe { Stripe }
+
+// Returns the bytes at a place without reading its own drive, or none if too much else is missing.
+pub fn recover(drives: Drives, stripe: Stripe, place: Place, edit meter: Transfer) -> List<u8>? {
+  layout = drives.layout
+  var also_lost = List<DataColumn>()
+  for column in 0..layout.data_columns {
+    if column == place.column or drives.has(place.stripe, column) { continue }
+    if stripe.holds_any(column, place.span) { also_lost.push(column) }
+  }
+
+  has_p = drives.has(place.stripe, layout.p_column())
+  has_q = drives.has(place.stripe, layout.q_column())
+  recipe = try parity.recipe_for(place.column, also_lost, has_p, has_q)
+
+  var sum = List.filled(place.span.size(), u8(0))
+  for (column, weight) in [(layout.p_column(), recipe.p), (layout.q_column(), recipe.q)] {
+    if weight == 0 { continue }
+    bytes = drives.read(place.stripe, column, place.span, edit meter)
+      else panic("a recipe uses no lost parity")
+    field.add_multiple(edit sum, weight, bytes)
+  }
+
+  for column in 0..layout.data_columns {
+    weight = recipe.weight(column)
+    if column == place.column or weight == 0 { continue }
+    stripe.each_run(column, place.span, run => {
+      bytes =
+        drives.read(place.stripe, column, run, edit meter) else panic("a recipe cancels lost data")
+      field.add_multiple(
+        edit sum[run.start - place.span.start..run.end - place.span.start],
+        weight,
+        bytes,
+      )
+    })
+  }
+
+  sum
+}

@@ -1,0 +1,74 @@
+import random
+import stripes { Layout, MessageId, NoSuchDrive, Store, TooManyMissing, Transfer }
+import ./helpers { small_store, text_of }
+
+// Stripe 0 has each column on the drive of the same number:
+//
+//   0  aaabbbbccc
+//   1  dddddeeeee
+//   2  ffff
+fn one_stripe() -> (Store, List<MessageId>) {
+  var store = small_store()
+  ids = ["aaa", "bbbb", "ccc", "ddddd", "eeeee", "ffff"].map(text => store.put(text))
+  (store, ids)
+}
+
+test "every message reads back with any two drives missing" {
+  var store = small_store(), rng = random.new(1)
+  messages = List.filled_by(40, i => rng.bytes(i % 11))
+  ids = messages.map(message => store.put(message))
+  store.fail_drive(each(0..5))
+  store.fail_drive(each(0..5))
+  for i, id in ids { expect store.get(id) == messages[i] }
+}
+
+test "the widest stripe survives the loss of its outermost columns" {
+  var store = Store.new(Layout { data_columns: 255, column_size: 2 }), rng = random.new(1)
+  messages = List.filled_by(255, _ => rng.bytes(2))
+  ids = messages.map(message => store.put(message))
+  store.fail_drive(each(0, 254))
+  store.fail_drive(each(1, 253, 255, 256))
+  for i, id in ids { expect store.get(id) == messages[i] }
+}
+
+test "a repair fetches only the matching bytes of P and of live neighbors" {
+  var (store, ids) = one_stripe()
+  store.fail_drive(0)
+  expect text_of(edit store, ids[1]) == "bbbb"
+  expect store.traffic.repair == Transfer { bytes_read: 4 + 4 + 1 }
+  expect store.traffic.gets == Transfer {}
+
+  _ = store.delete(ids[3])
+  expect store.get_range(ids[1], 1, 3)?.utf8_lossy() == "bb"
+  expect store.traffic.repair == Transfer { bytes_read: 9 + 2 + 1 }
+}
+
+test "puts and deletes go on with two drives missing" {
+  var (store, ids) = one_stripe()
+  store.fail_drive(each(0..5))
+  store.fail_drive(each(0..5))
+  expect store.delete(ids[1]) and store.delete(ids[5])
+  added = ["gggggg", "hhhhhhhhhh"].map(text => store.put(text))
+  expect (ids + added).filter_map(id => text_of(edit store, id))
+    == ["aaa", "ccc", "ddddd", "eeeee", "gggggg", "hhhhhhhhhh"]
+}
+
+test "with three drives missing, what's lost is reported and the rest is served" {
+  var (store, ids) = one_stripe()
+  for drive in [0, 2, 4] { store.fail_drive(drive) }
+  expect store.missing_drives() == [0, 2, 4]
+  expect store.get(ids[0]) fails TooManyMissing {}
+  expect store.delete(ids[0]) fails TooManyMissing {}
+  expect store.size_of(ids[0]) == 3
+  expect store.put("new") fails TooManyMissing {}
+  expect text_of(edit store, ids[3]) == "ddddd"
+
+  // Column 2 held nothing at this message's offsets, so P is enough.
+  expect text_of(edit store, ids[2]) == "ccc"
+}
+
+test "only a drive that exists can fail" {
+  var store = small_store()
+  drive = each(-1, 5)
+  expect store.fail_drive(drive) fails NoSuchDrive { drive }
+}
