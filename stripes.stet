@@ -16,11 +16,11 @@ import ./core/repair
 import ./core/stripe { Stripe }
 import ./core/stripe
 
+// How many data columns a stripe has, and their size, which is also the largest message's.
+pub type Layout = layout.Layout
+pub type DataColumnCount = layout.DataColumnCount
 pub type ColumnSize = layout.ColumnSize
 
-pub type DataColumnCount = layout.DataColumnCount
-
-pub type Layout = layout.Layout
 pub type Transfer = drives.Transfer
 
 // A store never gives out the same id twice. `Int(id)` and `MessageId(n)` convert one.
@@ -142,6 +142,23 @@ pub fn Store.delete(edit self, id: MessageId) -> Bool fails TooManyMissing {
 pub fn Store.fail_drive(edit self, drive: Int) fails NoSuchDrive {
   if not 0 <= drive < @layout.drive_count() { fail NoSuchDrive { drive } }
   @drives.destroy(drive)
+}
+
+// Replaces a missing drive, and works out all that it held. Does nothing if it isn't missing.
+pub fn Store.rebuild_drive(edit self, drive: Int) fails NoSuchDrive | TooManyMissing {
+  if not 0 <= drive < @layout.drive_count() { fail NoSuchDrive { drive } }
+  if not @drives.is_missing(drive) { return }
+  if @drives.missing_count() > tolerated_failures { fail TooManyMissing {} }
+
+  // The drive counts as missing until it's complete, so that nothing is worked out from its blanks.
+  var regions = List.filled(@stripes.size, List<u8>())
+  for number, slot in @stripes {
+    stripe = slot else continue
+    column = @layout.column_on(number, drive)
+    regions[number] = repair.recover_column(@drives, stripe, number, column, edit @traffic.repair)
+  }
+
+  @drives.install(drive, regions, edit @traffic.repair)
 }
 
 pub fn Store.missing_drives(self) -> List<Int> {

@@ -17,6 +17,12 @@ pub fn Drives.new(layout: Layout) -> Drives {
 
 pub fn Drives.destroy(edit self, drive: Size) { @drives[drive] = none }
 
+// Replaces a missing drive with one that has been written with these regions.
+pub fn Drives.install(edit self, drive: Size, take regions: List<List<u8>>, edit meter: Transfer) {
+  meter.bytes_written += regions.sum(region => Int(region.size))
+  @drives[drive] = Drive { regions }
+}
+
 pub fn Drives.is_missing(self, drive: Size) -> Bool { @drives[drive] is none }
 pub fn Drives.missing_count(self) -> Int { @drives.count(drive => drive is none) }
 

@@ -25,6 +25,13 @@ pub fn Layout.drive_of(self, stripe: Size, column: Size) -> Size {
   (stripe + column) % @drive_count()
 }
 
+pub fn Layout.column_on(self, stripe: Size, drive: Size) -> Size {
+  require drive < @drive_count()
+  claim result < @drive_count() and @drive_of(stripe, result) == drive
+
+  (drive - stripe).floor_mod(@drive_count())
+}
+
 // Losing a drive costs a stripe only one of its columns.
 pub proof fn columns_are_on_different_drives(layout: Layout, stripe: Size, a: Size, b: Size) {
   require a < b < layout.drive_count()

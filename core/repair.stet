@@ -4,7 +4,7 @@
 // hold messages. The rest is known to be zeros, even on a drive that's missing.
 import ./drives { Drives, Transfer }
 import ./field
-import ./layout { Place }
+import ./layout { Layout, Place, Span }
 import ./parity { DataColumn }
 import ./stripe { Stripe }
 
@@ -44,4 +44,37 @@ pub fn recover(drives: Drives, stripe: Stripe, place: Place, edit meter: Transfe
   }
 
   sum
+}
+
+// Returns all that a missing column held. At most one other drive may be missing.
+pub fn recover_column(
+  drives: Drives,
+  stripe: Stripe,
+  number: Size,
+  missing: Size,
+  edit meter: Transfer,
+) -> List<u8> {
+  layout = drives.layout
+  var sum = List.filled(layout.column_size, u8(0))
+  for column in 0..layout.data_columns {
+    weight = weight_in(layout, missing, column)
+    if weight == 0 { continue }
+    stripe.each_run(column, Span { start: 0, end: layout.column_size }, span => {
+      if drives.read(number, column, span, edit meter) is some(bytes) {
+        field.add_multiple(edit sum[span.start..span.end], weight, bytes)
+      } else {
+        bytes = recover(drives, stripe, Place { stripe: number, column, span }, edit meter)
+          else panic("parity makes up for two missing drives")
+        field.add_multiple(edit sum[span.start..span.end], weight, bytes)
+      }
+    })
+  }
+
+  sum
+}
+
+// How many times a data column counts toward another column's bytes, or its own.
+fn weight_in(layout: Layout, column: Size, data_column: DataColumn) -> u8 {
+  if column == data_column or column == layout.p_column() { return 1 }
+  if column == layout.q_column() { parity.weight_in_q(data_column) } else { 0 }
 }

@@ -16,7 +16,7 @@ pub fn Stripe.new(data_columns: Size) -> Stripe {
 
 pub fn Stripe.add(edit self, id: MessageId, column: DataColumn, span: Span) {
   require span.size() > 0
-  require @columns[column].last_items(1).all(last => last.span.end <= span.start)
+  require (@columns[column].last()?.span.end else 0) <= span.start
 
   @columns[column].push(Entry { id, span })
   @live_bytes += span.size()

@@ -67,8 +67,56 @@ test "with three drives missing, what's lost is reported and the rest is served"
   expect text_of(edit store, ids[2]) == "ccc"
 }
 
-test "only a drive that exists can fail" {
+test "only a drive that exists can fail or be rebuilt" {
   var store = small_store()
   drive = each(-1, 5)
   expect store.fail_drive(drive) fails NoSuchDrive { drive }
+  expect store.rebuild_drive(drive) fails NoSuchDrive { drive }
+}
+
+test "rebuilt drives hold just what they would have if they'd never failed" {
+  var store = small_store(), rng = random.new(1)
+  ids = List.filled_by(40, i => store.put(rng.bytes(i % 11)))
+  var healthy = copy store
+  (first, second) = (each(0..5), each(0..5))
+  store.fail_drive(first)
+  store.fail_drive(second)
+
+  // These empty some stripes, leave holes in others, and open new ones.
+  for i, id in ids {
+    if i < 12 or i % 3 == 0 { expect store.delete(id) and healthy.delete(id) }
+  }
+
+  for size in [9, 10, 8, 3] {
+    message = rng.bytes(size)
+    expect store.put(message) == healthy.put(message)
+  }
+
+  store.rebuild_drive(first)
+  store.rebuild_drive(second)
+  expect store.missing_drives().is_empty()
+  for stripe in 0..12 {
+    for column in 0..5 {
+      expect store.peek(stripe, column) == healthy.peek(stripe, column)
+    }
+  }
+}
+
+test "a rebuild reads only what matches the drive's live messages" {
+  var (store, ids) = one_stripe()
+  _ = store.delete(ids[3])
+  store.fail_drive(1)
+  store.rebuild_drive(1)
+  expect store.traffic.repair == Transfer { bytes_read: 5 + 5, bytes_written: 10 }
+  expect store.peek(0, 1) == [0, 0, 0, 0, 0, 'e', 'e', 'e', 'e', 'e']
+
+  store.rebuild_drive(1)
+  expect store.traffic.repair == Transfer { bytes_read: 5 + 5, bytes_written: 10 }
+}
+
+test "a rebuild is refused with three drives missing" {
+  var (store, _) = one_stripe()
+  for drive in 0..3 { store.fail_drive(drive) }
+  expect store.rebuild_drive(0) fails TooManyMissing {}
+  expect store.missing_drives() == [0, 1, 2]
 }
