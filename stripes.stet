@@ -66,6 +66,24 @@ pub data Traffic {
   repair: Transfer = Transfer {},  // Working out what a missing drive held, for any reason.
 }
 
+// What the stripes in use hold. Each byte of theirs is counted once, with all drives present.
+pub data Space {
+  messages: Int = 0,
+  stripes: Int = 0,
+  live_bytes: Int = 0,
+  deleted_bytes: Int = 0,   // Left by deleted messages.
+  unfilled_bytes: Int = 0,  // Left at the ends of columns when their stripe was closed.
+  free_bytes: Int = 0,      // Still available in the open stripe.
+  parity_bytes: Int = 0,
+}
+
+// The bytes of data columns that hold no message, and can't be given to a new one.
+pub fn Space.wasted_bytes(self) -> Int { @deleted_bytes + @unfilled_bytes }
+
+pub fn Space.total_bytes(self) -> Int {
+  @live_bytes + @wasted_bytes() + @free_bytes + @parity_bytes
+}
+
 type OpenStripe { number: Size, packer: Packer }
 
 // Each stripe has two parity columns.
@@ -165,6 +183,22 @@ pub fn Store.missing_drives(self) -> List<Int> {
   List.filled_by(@layout.drive_count(), drive => drive).filter(drive => @drives.is_missing(drive))
 }
 
+// Takes time in proportion to the number of stripes, and touches no drive.
+pub fn Store.space(self) -> Space {
+  var space = Space { messages: @places.size }
+  for number, slot in @stripes {
+    stripe = slot else continue
+    space.stripes += 1
+    space.live_bytes += stripe.live_bytes
+    space.deleted_bytes += stripe.deleted_bytes
+    space.parity_bytes += 2 * Int(@layout.column_size)
+    unused = @layout.stripe_capacity() - stripe.live_bytes - stripe.deleted_bytes
+    if @is_open(number) { space.free_bytes += unused } else { space.unfilled_bytes += unused }
+  }
+
+  space
+}
+
 // Returns none if there's no such message, or if it's empty, since that takes no space.
 pub fn Store.locate(self, id: MessageId) -> Location? {
   Place { stripe, column, span } = try (try @places.get(id))
@@ -185,6 +219,8 @@ pub fn Store.peek(self, stripe: Int, column: Int) -> [u8]? {
 fn Store.stripe(self, number: Size) -> edit Stripe {
   @stripes[number] else panic("a stripe isn't used after its release")
 }
+
+fn Store.is_open(self, stripe: Size) -> Bool { @open?.number == stripe }
 
 fn Store.read(edit self, place: Place) -> List<u8> {
   bytes = @drives.read(place.stripe, place.column, place.span, edit @traffic.gets)
@@ -226,7 +262,7 @@ fn Store.allocate_stripe(edit self) -> Size {
 // zeros by then, so it just starts over. Otherwise each put and delete in turn would cost a whole
 // stripe.
 fn Store.reclaim(edit self, number: Size) {
-  if @open?.number != number { return @release_stripe(number) }
+  if not @is_open(number) { return @release_stripe(number) }
   @stripes[number] = Stripe.new(@layout.data_columns)
   @open = OpenStripe.new(number, @layout)
 }

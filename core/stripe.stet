@@ -8,7 +8,11 @@ pub type MessageId = distinct Int
 type Entry { id: MessageId, span: Span }
 
 // Each column's entries are in the order of their offsets.
-pub type Stripe { columns: List<List<Entry>>, pub readonly live_bytes: Size = 0 }
+pub type Stripe {
+  columns: List<List<Entry>>,
+  pub readonly live_bytes: Size = 0,
+  pub readonly deleted_bytes: Size = 0,
+}
 
 pub fn Stripe.new(data_columns: Size) -> Stripe {
   Stripe { columns: List.filled(data_columns, []) }
@@ -27,6 +31,7 @@ pub fn Stripe.remove(edit self, column: DataColumn, span: Span) {
   if entry.span != span { panic("only a live message is removed") }
   entry.span = Span { start: span.start, end: span.start }
   @live_bytes -= span.size()
+  @deleted_bytes += span.size()
 }
 
 // Visits each stretch of a span that holds live messages, in order. Neighbors are joined into one.
