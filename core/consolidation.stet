@@ -1,0 +1,37 @@
+// Decides which stripes consolidation empties, and in what order.
+import ./packer { Packer }
+
+pub type Percent = Int where 0 <= it <= 100
+
+// How full a closed stripe is.
+pub data Fill { stripe: Size, live_bytes: Size }
+
+// Returns the stripes that are filled below a percentage of their capacity, emptiest first.
+pub fn thin_stripes(fills: [Fill], capacity: Size, below: Percent) -> List<Fill> {
+  claim every fill in result { fills.has(fill) and fill.live_bytes * 100 < capacity * below }
+  claim every fill in fills {
+    if fill.live_bytes * 100 < capacity * below { result.has(fill) }
+  }
+
+  claim every i in 1..result.size { result[i - 1].live_bytes <= result[i].live_bytes }
+
+  fills.filter(fill => fill.live_bytes * 100 < capacity * below).sorted_by(fill => fill.live_bytes)
+}
+
+// Whether moving a stripe's messages, which have these sizes, would use up less room than the
+// stripe gives back. Room that's left behind in the open stripe when it closes counts as used up.
+// Without this test, messages that pack badly, such as those of just over half a column, would be
+// moved from one thin stripe to another forever.
+pub fn is_worth_emptying(open: Packer, sizes: [Size]) -> Bool {
+  var trial = copy open, has_overflowed = false
+  for size in sizes {
+    if trial.place(size) is not none { continue }
+    if has_overflowed { return false }
+    has_overflowed = true
+    trial = Packer.new(open.filled.size, open.column_size)
+    _ = trial.place(size) else panic("a message fits in an empty column")
+  }
+
+  // If one stripe was opened for the one that's released, it has to have more room than the last.
+  not has_overflowed or trial.room() > open.room()
+}
