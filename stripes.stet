@@ -6,6 +6,8 @@
 
 pub module
 
+import ./core/consolidation { Fill }
+import ./core/consolidation
 import ./core/drives { Drives }
 import ./core/drives
 import ./core/layout { Place, Span }
@@ -21,6 +23,7 @@ pub type Layout = layout.Layout
 pub type DataColumnCount = layout.DataColumnCount
 pub type ColumnSize = layout.ColumnSize
 
+pub type Percent = consolidation.Percent
 pub type Transfer = drives.Transfer
 
 // A store never gives out the same id twice. `Int(id)` and `MessageId(n)` convert one.
@@ -49,6 +52,13 @@ TooManyMissing is Shown {
   fn text(self) -> Text { "more than two drives are missing" }
 }
 
+// Consolidation waits until this drive has been rebuilt.
+pub data DriveMissing { drive: Int }
+
+DriveMissing is Shown {
+  fn text(self) -> Text { "drive {@drive} has to be rebuilt first" }
+}
+
 pub data NoSuchDrive { drive: Int }
 
 NoSuchDrive is Shown {
@@ -63,6 +73,7 @@ pub data Traffic {
   puts: Transfer = Transfer {},
   gets: Transfer = Transfer {},
   deletes: Transfer = Transfer {},
+  consolidation: Transfer = Transfer {},
   repair: Transfer = Transfer {},  // Working out what a missing drive held, for any reason.
 }
 
@@ -83,6 +94,9 @@ pub fn Space.wasted_bytes(self) -> Int { @deleted_bytes + @unfilled_bytes }
 pub fn Space.total_bytes(self) -> Int {
   @live_bytes + @wasted_bytes() + @free_bytes + @parity_bytes
 }
+
+// What one call of `consolidate` did. `emptied` has the stripes' numbers, in the order taken.
+pub data Consolidation { emptied: List<Size> = [], messages_moved: Int = 0, bytes_moved: Int = 0 }
 
 type OpenStripe { number: Size, packer: Packer }
 
@@ -118,9 +132,8 @@ pub fn Store.put(edit self, message: [u8]) -> MessageId fails TooLarge | TooMany
     return id
   }
 
-  place = @take_place(message.size)
+  place = @take_place(id, message.size)
   protection.write(edit @drives, place, message, edit @traffic.puts)
-  @stripe(place.stripe).add(id, place.column, place.span)
   @places[id] = place
   id
 }
@@ -154,6 +167,41 @@ pub fn Store.delete(edit self, id: MessageId) -> Bool fails TooManyMissing {
   if place_if_any is some(place) { @erase(place) }
   @places.swap_remove(id)
   true
+}
+
+// Moves the messages of thin stripes to the open one, and releases those stripes. Ids don't change.
+//
+// A stripe is eligible if it's closed when the call begins, its live messages fill less than
+// below_percent of it, and moving them would use up less room than it gives back. The emptiest go
+// first, up to max_stripes of them. It's refused while a drive is missing, since each copy would be
+// written without its full protection.
+pub fn Store.consolidate(
+  edit self,
+  below_percent: Percent = 50,
+  max_stripes: Size? = none,
+) -> Consolidation fails DriveMissing {
+  if @missing_drives().first() is some(drive) { fail DriveMissing { drive } }
+
+  var done = Consolidation {}
+  for thin in consolidation.thin_stripes(
+    @closed_fills(),
+    @layout.stripe_capacity(),
+    below_percent,
+  ) {
+    if done.emptied.size == max_stripes { break }
+    residents = @stripe(thin.stripe).residents()
+    open = @open else panic("a stripe is closed only by opening another")
+    sizes = residents.map(resident => resident.span.size())
+    if not consolidation.is_worth_emptying(open.packer, sizes) { continue }
+
+    for resident in residents { @move(resident.id) }
+    @release_stripe(thin.stripe)
+    done.emptied.push(thin.stripe)
+    done.messages_moved += residents.size
+    done.bytes_moved += thin.live_bytes
+  }
+
+  done
 }
 
 // Simulates a drive's failure, which destroys all that it held. It may be missing already.
@@ -240,14 +288,44 @@ fn Store.erase(edit self, place: Place) {
   if @stripe(place.stripe).live_bytes == 0 { @reclaim(place.stripe) }
 }
 
-// Finds space in the open stripe, or else closes that and opens another.
-fn Store.take_place(edit self, size: Size) -> Place {
-  if edit @open is some(open) and open.take_place(size) is some(place) { return place }
+fn Store.closed_fills(self) -> List<Fill> {
+  var fills = List<Fill>()
+  for number, slot in @stripes {
+    if slot is some(stripe) and not @is_open(number) {
+      fills.push(Fill { stripe: number, live_bytes: stripe.live_bytes })
+    }
+  }
 
-  var opened = OpenStripe.new(@allocate_stripe(), @layout)
-  place = opened.take_place(size) else panic("a message fits in an empty column")
-  @open = opened
+  fills
+}
+
+// Points a message's id at a new copy, once that's protected. The old stripe isn't changed, so its
+// parity still covers the messages that haven't moved yet, and it's then released as a whole.
+fn Store.move(edit self, id: MessageId) {
+  from = @places[id] else panic("a message in a stripe has a place")
+  message = copy (@drives.read(from.stripe, from.column, from.span, edit @traffic.consolidation)
+    else panic("no drive is missing during consolidation"))
+  to = @take_place(id, message.size)
+  protection.write(edit @drives, to, message, edit @traffic.consolidation)
+  @places[id] = to
+}
+
+// Finds space for a message in the open stripe, or else closes that and opens another.
+fn Store.take_place(edit self, id: MessageId, size: Size) -> Place {
+  place = @take_open_place(size) else {
+    @open = OpenStripe.new(@allocate_stripe(), @layout)
+    @take_open_place(size) else panic("a message fits in an empty column")
+  }
+
+  @stripe(place.stripe).add(id, place.column, place.span)
   place
+}
+
+fn Store.take_open_place(edit self, size: Size) -> Place? {
+  edit open = try @open
+  spot = try open.packer.place(size)
+  span = Span { start: u32(spot.offset), end: u32(spot.offset + size) }
+  Place { stripe: open.number, column: spot.column, span }
 }
 
 fn Store.allocate_stripe(edit self) -> Size {
@@ -275,10 +353,4 @@ fn Store.release_stripe(edit self, number: Size) {
 
 fn OpenStripe.new(number: Size, layout: Layout) -> OpenStripe {
   OpenStripe { number, packer: Packer.new(layout.data_columns, layout.column_size) }
-}
-
-fn OpenStripe.take_place(edit self, size: Size) -> Place? {
-  spot = try @packer.place(size)
-  span = Span { start: u32(spot.offset), end: u32(spot.offset + size) }
-  Place { stripe: @number, column: spot.column, span }
 }

@@ -5,7 +5,7 @@ import ./parity { DataColumn }
 pub type MessageId = distinct Int
 
 // A deleted message's entry stays, with an empty span, so that deleting doesn't shift the others.
-type Entry { id: MessageId, span: Span }
+pub data Entry { id: MessageId, span: Span }
 
 // Each column's entries are in the order of their offsets.
 pub type Stripe {
@@ -32,6 +32,11 @@ pub fn Stripe.remove(edit self, column: DataColumn, span: Span) {
   entry.span = Span { start: span.start, end: span.start }
   @live_bytes -= span.size()
   @deleted_bytes += span.size()
+}
+
+// The live messages, column by column.
+pub fn Stripe.residents(self) -> List<Entry> {
+  @columns.flat_map(entries => entries.filter(entry => entry.span.size() > 0))
 }
 
 // Visits each stretch of a span that holds live messages, in order. Neighbors are joined into one.

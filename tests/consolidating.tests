@@ -1,0 +1,59 @@
+import stripes { Consolidation, DriveMissing, Layout, MessageId, Store, Transfer }
+import ./helpers { small_store, text_of }
+
+// Fills one stripe for each count with messages of two bytes, and deletes all but that many of
+// them. The last stripe is the open one. Returns the messages that are left.
+fn thinned(counts: [Int]) -> (Store, Map<MessageId, Text>) {
+  var store = small_store(), texts = Map<MessageId, Text>()
+  ids = List.filled_by(15 * counts.size, n => store.put(n.zero_pad(2)))
+  for n, id in ids {
+    if n % 15 < counts[n / 15] { texts[id] = n.zero_pad(2) } else { _ = store.delete(id) }
+  }
+
+  (store, texts)
+}
+
+test "the emptiest stripes go first, and fuller ones and the open one stay" {
+  var (store, texts) = thinned([5, 8, 1, 7, 3, 2])
+  expect store.consolidate()
+    == Consolidation { emptied: [2, 4, 0, 3], messages_moved: 16, bytes_moved: 32 }
+  expect store.space().stripes == 4
+  expect store.traffic.consolidation == Transfer { bytes_read: 3 * 32, bytes_written: 3 * 32 }
+
+  store.fail_drive(each(0..5))
+  store.fail_drive(each(0..5))
+  for id, text in texts { expect text_of(edit store, id) == text }
+}
+
+test "the caller sets how thin a stripe has to be, and how many to take" {
+  var (store, _) = thinned([5, 8, 1, 7, 3, 15])
+  expect store.consolidate(0).emptied.is_empty()
+  expect store.consolidate(max_stripes: 0).emptied.is_empty()
+  expect store.consolidate(20).emptied == [2]
+  expect store.consolidate(max_stripes: 1).emptied == [4]
+  expect store.consolidate(100).emptied == [0, 3, 1]
+}
+
+test "a stripe that's passed over for packing badly doesn't hold up the next" {
+  var store = Store.new(Layout { data_columns: 1, column_size: 10 })
+  _ = ["six by", "ten bytes!", "four", "two", "six by"].map(text => store.put(text))
+
+  // The open stripe has 4 bytes left. Stripe 0 has one message of 6, and stripe 2 has 4 and 3.
+  expect store.consolidate(100).emptied == [2]
+}
+
+test "messages of just over half a column aren't moved in circles" {
+  var store = small_store()
+  for _ in 0..12 { _ = store.put("six by") }
+  expect store.consolidate(100) == Consolidation {}
+}
+
+test "nothing is moved while a drive is missing" {
+  var (store, _) = thinned([1, 1, 1])
+  before = store.space()
+  store.fail_drive(3)
+  expect store.consolidate() fails DriveMissing { drive: 3 }
+  expect store.space() == before
+  store.rebuild_drive(3)
+  expect store.consolidate().emptied == [0, 1]
+}
