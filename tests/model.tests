@@ -1,0 +1,206 @@
+// Runs the same steps on the store and on the plain version, and compares them after each.
+import random
+import stripes { DriveMissing, Layout, MessageId, Percent, Space, Store, TooLarge, TooManyMissing }
+import ./plain { Plain }
+
+type Width = Int where 1 <= it <= 5
+type Height = u32 where 1 <= it <= 40
+
+// A step's number picks a size, a live message or a drive.
+type Step =
+  | put(u8)
+  | delete(u8)
+  | get(u8, u8, u8)
+  | fail_drive(u8)
+  | rebuild(u8)
+  | consolidate(Percent, u8?)
+
+type Pair { store: Store, plain: Plain, missing: Set<Int> = Set(), rng: random.Rng = random.new(1) }
+
+fn Pair.new(width: Width, height: Height) -> Pair {
+  Pair {
+    store: Store.new(Layout { data_columns: width, column_size: height }),
+    plain: Plain { data_columns: width, column_size: height },
+  }
+}
+
+test "any steps leave the store like the plain version" (
+  width: Width,
+  height: Height,
+  steps: List<Step>,
+) {
+  var pair = Pair.new(width, height)
+  for step in steps { pair.take_step(step) }
+  expect_survival(pair)
+}
+
+// Generated lists are short, and soon lose three drives. This builds up stripes and thins them out.
+test "a long run leaves the store like the plain version" (
+  width: Width,
+  height: Height,
+  seed: u32,
+) {
+  set_time_limit(120s)
+  var pair = Pair.new(width, height), rng = random.new(seed)
+  for turn in 0..160 {
+    pick = u8(rng.below(256))
+    put_share = if turn % 80 < 45 { 80 } else { 15 }
+    pair.take_step(match rng.below(12) {
+      0 if pair.missing.size < 2 => :fail_drive(pick)
+      1 | 2 => :rebuild(u8(pair.missing.keys().first() else 0))
+      3 => :consolidate(rng.between(30, 100), if pick < 64 { pick % 3 } else { none })
+      4 => :get(pick, u8(rng.below(256)), u8(rng.below(256)))
+      else => if rng.below(100) < put_share { :put(pick) } else { :delete(pick) }
+    })
+  }
+
+  expect_survival(pair)
+}
+
+fn Pair.take_step(edit self, step: Step) {
+  drive_count = @plain.data_columns + 2
+  match step {
+    :put(pick) => @put(Int(pick) % (@plain.column_size + 2))
+    :delete(pick) => if @live_id(pick) is some(id) { @delete(id) }
+    :get(pick, a, b) => if @live_id(pick) is some(id) {
+      limit = @plain.messages[id].bytes.size + 1
+      @get(id, min(a % limit, b % limit), max(a % limit, b % limit))
+    }
+    :fail_drive(pick) => {
+      @store.fail_drive(pick % drive_count)
+      @missing.add(pick % drive_count)
+    }
+    :rebuild(pick) => @rebuild(pick % drive_count)
+    :consolidate(percent, limit) => @consolidate(percent, limit.map(n => Size(n)))
+  }
+
+  expect @store.missing_drives() == @missing.keys().sorted()
+  expect_same_drives(self)
+  expect_same_space(self)
+}
+
+fn Pair.live_id(self, pick: u8) -> Int? {
+  ids = @plain.messages.keys()
+  if ids.is_empty() { none } else { ids[pick % ids.size] }
+}
+
+fn Pair.put(edit self, size: Int) {
+  message = @rng.bytes(size)
+  if size > @plain.column_size {
+    expect @store.put(message) fails TooLarge { .. }
+  } else if @missing.size > 2 {
+    expect @store.put(message) fails TooManyMissing {}
+  } else {
+    id = Int(@store.put(message))
+    expect not @plain.messages.has(id)
+    @plain.put(id, message)
+  }
+}
+
+fn Pair.delete(edit self, id: Int) {
+  if @is_lost(id, 0, @plain.messages[id].bytes.size) {
+    expect @store.delete(MessageId(id)) fails TooManyMissing {}
+  } else {
+    expect @store.delete(MessageId(id)) and @store.get(MessageId(id)) is none
+    @plain.delete(id)
+  }
+}
+
+fn Pair.get(edit self, id: Int, start: Int, end: Int) {
+  if @is_lost(id, start, end) {
+    expect @store.get_range(MessageId(id), start, end) fails TooManyMissing {}
+    return
+  }
+
+  kept = @plain.messages[id]
+  before = @store.traffic.repair.bytes_read
+  expect @store.get_range(MessageId(id), start, end) == kept.bytes[start..end]
+
+  // A repair reads one parity column in place of each lost one, and otherwise only live bytes.
+  fetched = @store.traffic.repair.bytes_read - before
+  expect fetched <= (end - start) * @plain.data_columns
+  expect fetched
+    <= (end - start)
+      + @plain.live_bytes_between(kept.stripe, kept.offset + start, kept.offset + end)
+}
+
+fn Pair.rebuild(edit self, drive: Int) {
+  if @missing.has(drive) and @missing.size > 2 {
+    expect @store.rebuild_drive(drive) fails TooManyMissing {}
+  } else {
+    @store.rebuild_drive(drive)
+    @missing.swap_remove(drive)
+  }
+}
+
+fn Pair.consolidate(edit self, percent: Percent, limit: Size?) {
+  if not @missing.is_empty() {
+    expect @store.consolidate(percent, limit) fails DriveMissing { .. }
+    return
+  }
+
+  before = @store.space()
+  done = @store.consolidate(percent, limit)
+  expect done.emptied == @plain.consolidate(percent, limit)
+  expect @store.space().stripes <= before.stripes
+  if not done.emptied.is_empty() {
+    expect @store.space().wasted_bytes() < before.wasted_bytes()
+    expect_survival(self)
+  }
+}
+
+// A range is lost if its own drive is missing, along with two others that matter at its offsets.
+fn Pair.is_lost(self, id: Int, start: Int, end: Int) -> Bool {
+  kept = @plain.messages[id]
+  if start == end or not @is_missing(kept.stripe, kept.column) { return false }
+  var columns = Set.of([@plain.data_columns, @plain.data_columns + 1])
+  for _, other in @plain.messages {
+    overlaps =
+      other.offset < kept.offset + end and kept.offset + start < other.offset + other.bytes.size
+    if other.stripe == kept.stripe and overlaps { columns.add(other.column) }
+  }
+
+  columns.count(column => @is_missing(kept.stripe, column)) > 2
+}
+
+fn Pair.is_missing(self, stripe: Int, column: Int) -> Bool {
+  @missing.has((stripe + column) % (@plain.data_columns + 2))
+}
+
+fn expect_same_drives(pair: Pair) {
+  for stripe in pair.plain.released { expect pair.store.peek(stripe, 0) is none }
+  for stripe, _ in pair.plain.filled {
+    for column, bytes in pair.plain.columns(stripe) {
+      found = pair.store.peek(stripe, column)
+      if pair.is_missing(stripe, column) { expect found is none } else { expect found == bytes[..] }
+    }
+  }
+}
+
+fn expect_same_space(pair: Pair) {
+  plain = pair.plain
+  live_bytes = plain.messages.values().sum(kept => Int(kept.bytes.size))
+  taken = plain.filled.values().sum(columns => columns.sum())
+  expect pair.store.space() == Space {
+    messages: plain.messages.size,
+    stripes: plain.filled.size,
+    live_bytes,
+    deleted_bytes: taken - live_bytes,
+    unfilled_bytes: plain.filled.size * plain.capacity() - taken - plain.free_bytes(),
+    free_bytes: plain.free_bytes(),
+    parity_bytes: plain.filled.size * 2 * plain.column_size,
+  }
+}
+
+// Reads every message with each pair of drives missing that includes those that are missing now.
+fn expect_survival(pair: Pair) {
+  for second in 0..pair.plain.data_columns + 2 {
+    for first in 0..second {
+      if not pair.missing.all(drive => drive == first or drive == second) { continue }
+      var store = copy pair.store
+      store.fail_drive(first)
+      store.fail_drive(second)
+      for id, kept in pair.plain.messages { expect store.get(MessageId(id)) == kept.bytes }
+    }
+  }
+}

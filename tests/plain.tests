@@ -1,0 +1,107 @@
+// A slow, plain version of the store, which shares no code with it. It keeps each message beside
+// its position, and works out everything else from scratch, including the parity.
+
+pub data Kept { bytes: List<u8>, stripe: Int, column: Int, offset: Int }
+
+pub data Plain {
+  data_columns: Int,
+  column_size: Int,
+  messages: Map<Int, Kept> = Map(),     // An empty message is in stripe -1.
+  filled: Map<Int, List<Int>> = Map(),  // For each stripe in use, the bytes taken in each column.
+  open: Int = -1,
+  released: List<Int> = [],
+}
+
+pub fn Plain.put(edit self, id: Int, bytes: [u8]) {
+  if bytes.is_empty() {
+    @messages[id] = Kept { bytes, stripe: -1, column: 0, offset: 0 }
+    return
+  }
+
+  if @open == -1 or @filled[@open].all(taken => taken + bytes.size > @column_size) {
+    @open = @released.pop() else @filled.size
+    @filled[@open] = List.filled(@data_columns, 0)
+  }
+
+  offset =
+    @filled[@open].filter(taken => taken + bytes.size <= @column_size).max() else panic("it fits")
+  column = @filled[@open].find(offset) else panic("it came from this list")
+  @filled[@open][column] += bytes.size
+  @messages[id] = Kept { bytes, stripe: @open, column, offset }
+}
+
+pub fn Plain.delete(edit self, id: Int) {
+  stripe = @messages[id].stripe
+  @messages.swap_remove(id)
+  if stripe == -1 or @live_bytes(stripe) > 0 { return }
+  if stripe == @open { @filled[stripe].fill(0) } else { @release(stripe) }
+}
+
+// Tries emptying each thin stripe on a copy, and keeps the copy if it ties up less space.
+pub fn Plain.consolidate(edit self, below_percent: Int, max_stripes: Int?) -> List<Int> {
+  var emptied = List<Int>()
+  thin = @filled.keys()
+    .filter(stripe => stripe != @open and 100 * @live_bytes(stripe) < below_percent * @capacity())
+    .sorted_by(stripe => (@live_bytes(stripe), stripe))
+
+  for stripe in thin {
+    if emptied.size == max_stripes { break }
+    var trial = copy self
+    leaving = @messages.entry_list().filter(entry => entry.value.stripe == stripe)
+    for entry in leaving.sorted_by(entry => (entry.value.column, entry.value.offset)) {
+      trial.put(entry.key, entry.value.bytes)
+    }
+
+    trial.release(stripe)
+    if trial.tied_up_bytes() < @tied_up_bytes() {
+      self = trial
+      emptied.push(stripe)
+    }
+  }
+
+  emptied
+}
+
+// What each column of a stripe should hold, ending with P and Q.
+pub fn Plain.columns(self, stripe: Int) -> List<List<u8>> {
+  zeros = List.filled(@column_size, u8(0))
+  var columns = List.filled(@data_columns, zeros), p = copy zeros, q = copy zeros
+  for _, kept in @messages {
+    if kept.stripe != stripe { continue }
+    for i, byte in kept.bytes { columns[kept.column][kept.offset + i] = byte }
+  }
+
+  for column in reverse columns {
+    for i, byte in column {
+      p[i] ^= byte
+      q[i] = doubled(q[i]) ^ byte
+    }
+  }
+
+  columns + [p, q]
+}
+
+// How many bytes from start up to end in a stripe's data columns belong to messages.
+pub fn Plain.live_bytes_between(self, stripe: Int, start: Int, end: Int) -> Int {
+  @messages.values().filter(kept => kept.stripe == stripe).sum(kept => {
+    max(0, min(end, kept.offset + kept.bytes.size) - max(start, kept.offset))
+  })
+}
+
+pub fn Plain.live_bytes(self, stripe: Int) -> Int { @live_bytes_between(stripe, 0, @column_size) }
+pub fn Plain.capacity(self) -> Int { @data_columns * @column_size }
+
+pub fn Plain.free_bytes(self) -> Int {
+  if @open == -1 { 0 } else { @capacity() - @filled[@open].sum() }
+}
+
+fn Plain.tied_up_bytes(self) -> Int { @filled.size * @capacity() - @free_bytes() }
+
+fn Plain.release(edit self, stripe: Int) {
+  @filled.swap_remove(stripe)
+  @released.push(stripe)
+}
+
+fn doubled(byte: u8) -> u8 {
+  u8(if byte < 128 { 2 * Int(byte) } else { (2 * Int(byte)) ^ 0x11d })
+}
