@@ -281,6 +281,8 @@ fn Store.recover(edit self, place: Place) -> List<u8> {
 }
 
 fn Store.erase(edit self, place: Place) {
+  @drives.prefetch(place.stripe, @layout.p_column(), place.span)
+  @drives.prefetch(place.stripe, @layout.q_column(), place.span)
   bytes = @drives.read(place.stripe, place.column, place.span, edit @traffic.deletes)
   message = if bytes is some(found) { copy found } else { @recover(place) }
   protection.erase(edit @drives, place, message, edit @traffic.deletes)

@@ -52,6 +52,12 @@ pub fn Drives.region(self, stripe: Size, column: Size) -> edit [u8]? {
   drive.regions[stripe][..]
 }
 
+// Says that a span is about to be used, so that the waits for several columns' memory overlap.
+pub fn Drives.prefetch(self, stripe: Size, column: Size, span: Span) {
+  region = @region(stripe, column) else return
+  for at in Int(span.start)..min(Int(span.end), Int(span.start) + 256) by 64 { region.prefetch(at) }
+}
+
 pub fn Drives.read(self, stripe: Size, column: Size, span: Span, edit meter: Transfer) -> [u8]? {
   region = try @region(stripe, column)
   meter.bytes_read += span.size()

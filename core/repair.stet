@@ -11,6 +11,9 @@ import ./stripe { Stripe }
 // Returns the bytes at a place without reading its own drive, or none if too much else is missing.
 pub fn recover(drives: Drives, stripe: Stripe, place: Place, edit meter: Transfer) -> List<u8>? {
   layout = drives.layout
+  stripe.prefetch(place.span.start)
+  for column in 0..layout.drive_count() { drives.prefetch(place.stripe, column, place.span) }
+
   var also_lost = List<DataColumn>()
   for column in 0..layout.data_columns {
     if column == place.column or drives.has(place.stripe, column) { continue }

@@ -18,3 +18,20 @@ test "runs join neighbors, skip deleted messages, and stop at the span's ends" {
   expect not stripe.holds_any(0, Span { start: 15, end: 20 })
   expect stripe.holds_any(0, Span { start: 5, end: 9 })
 }
+
+// The sizes put entries' ends on, beside and well beyond the ends of blocks.
+test "the index of blocks finds what a search of all the entries would" (messages: [(u8, Bool)]) {
+  var stripe = Stripe.new(1), offsets: List<u32> = [0], end: u32 = 0
+  for (pick, is_deleted) in messages {
+    span = Span { start: end, end: end + [u32(1), 511, 512, 1024, 2500][pick % 5] }
+    stripe.add(1, 0, span)
+    if is_deleted { stripe.remove(0, span) }
+    end = span.end
+    offsets.extend([end - 1, end, end + 1, (span.start + end) / 2, end + 1024])
+  }
+
+  column = stripe.columns[0]
+  for offset in offsets {
+    expect column.entries_after(offset) == column.entries.filter(entry => entry.span.end > offset)
+  }
+}
