@@ -120,6 +120,12 @@ pub fn Store.new(layout: Layout = Layout {}) -> Store {
 
 // Stores a message, which is protected by the time that this returns.
 pub fn Store.put(edit self, message: [u8]) -> MessageId fails TooLarge | TooManyMissing {
+  claim fails == (message.size > @layout.column_size or old @drives.missing_count() > 2)
+  claim if fails { identical(self, old self) }
+  claim if succeeds {
+    result == old @next_id and @next_id > result and @size_of(result) == message.size
+  }
+
   if message.size > @layout.column_size {
     fail TooLarge { size: message.size, column_size: @layout.column_size }
   }
@@ -163,6 +169,16 @@ pub fn Store.get_range(edit self, id: MessageId, start: Int, end: Int) -> List<u
 
 // Zeroes a message and folds its bytes out of the parity. Returns false if there's no such message.
 pub fn Store.delete(edit self, id: MessageId) -> Bool fails TooManyMissing {
+  claim if succeeds {
+    result == ((old self).size_of(id) is not none) and @size_of(id) is none
+  }
+
+  claim every other: MessageId {
+    if other != id or fails {
+      @locate(other) == (old self).locate(other) and @size_of(other) == (old self).size_of(other)
+    }
+  }
+
   place_if_any = @places.get(id) else return false
   if place_if_any is some(place) { @erase(place) }
   @places.swap_remove(id)

@@ -22,10 +22,20 @@ pub fn multiply(a: u8, b: u8) -> u8 {
   product
 }
 
+pub proof fn distributes(a: u8, b: u8, c: u8) {
+  claim multiply(a, b ^ c) == (multiply(a, b) ^ multiply(a, c)) by bits
+  claim multiply(a ^ b, c) == (multiply(a, c) ^ multiply(b, c)) by bits
+}
+
+pub proof fn associates(a: u8, b: u8, c: u8) {
+  claim multiply(a, multiply(b, c)) == multiply(multiply(a, b), c) by bits
+}
+
 pub fn power_of_two(exponent: Exponent) -> u8 { powers_of_two[exponent] }
 
 pub fn inverse(a: u8) -> u8 {
   require a != 0
+  claim multiply(result, a) == 1
 
   inverses[a]
 }

@@ -31,12 +31,19 @@ pub fn recipe_for(
   has_q: Bool,
 ) -> Recipe? {
   require not also_lost.has(wanted)
+  claim (result is none) == (1 + also_lost.size + Int(not has_p) + Int(not has_q) > 2)
+  claim if result is some(recipe) { (has_p or recipe.p == 0) and (has_q or recipe.q == 0) }
+  claim if result is some(recipe) { recipe.weight(wanted) == 1 }
+  claim if result is some(recipe) {
+    every other in also_lost { recipe.weight(other) == 0 }
+  }
 
   match also_lost {
     [] if has_p => Recipe { p: 1, q: 0 }
     [] if has_q => Recipe { p: 0, q: field.inverse(weight_in_q(wanted)) }
     [other] if has_p and has_q => {
       q = field.inverse(weight_in_q(wanted) ^ weight_in_q(other))
+      proof field.distributes(q, weight_in_q(wanted), weight_in_q(other))
       Recipe { p: field.multiply(q, weight_in_q(other)), q }
     }
     else => none
