@@ -47,6 +47,8 @@ pub proof fn a_recipe_gives_back_the_lost_byte(
   }
 }
 
+// Each column adds a share to p * P + q * Q. A survivor's is added a second time, which cancels it,
+// another lost column's is zero, and the wanted column's is its own byte.
 proof fn only_the_wanted_column_is_left(
   row: [u8],
   n: Int,
@@ -90,12 +92,6 @@ proof fn a_column_adds_its_share(of_p: u8, of_q: u8, p: u8, q: u8, in_q: u8, byt
   field.distributes(of_q, q, multiply(in_q, byte))
   field.associates(of_q, in_q, byte)
   field.distributes(of_p, multiply(of_q, in_q), byte)
-  xor_regroups(
-    multiply(of_p, p),
-    multiply(of_p, byte),
-    multiply(of_q, q),
-    multiply(of_q, multiply(in_q, byte)),
-  )
 }
 
 proof fn xor_regroups(a: u8, b: u8, c: u8, d: u8) {
