@@ -9,3 +9,25 @@ test "two drives can fail after any message of a stripe has been moved" {
   store.fail_drive(each(0..5))
   for i, id in ids { expect store.get(id)?.utf8_lossy() == texts[i] }
 }
+
+// `peek` doesn't show a released stripe, so this looks at the drives themselves.
+test "a message that was moved and then deleted has no copy left on any drive" {
+  var store = Store.new(Layout { data_columns: 2, column_size: 10 })
+  ids = ["secret", "ten bytes!", "other"].map(text => store.put(text))
+  _ = store.delete(ids[1])
+  expect store.consolidate().emptied == [0]
+  expect store.delete(ids[0])
+  for column in 0..4 {
+    expect store.drives.region(0, column) is some(old_bytes) and old_bytes.is_empty()
+    expect store.drives.region(1, column) is some(bytes) and not bytes.contains("secret")
+  }
+}
+
+test "each failure says what went wrong" {
+  expect "{TooLarge { size: 11, column_size: 10 }}"
+    == "a message of 11 bytes is larger than the column_size of 10"
+  expect "{OutOfRange { size: 4 }}" == "the range isn't inside the message's 4 bytes"
+  expect "{TooManyMissing {}}" == "more than two drives are missing"
+  expect "{DriveMissing { drive: 3 }}" == "drive 3 has to be rebuilt first"
+  expect "{NoSuchDrive { drive: -1 }}" == "there's no drive -1"
+}
