@@ -18,3 +18,22 @@
 6. Consolidation takes the emptiest eligible stripes first, and never leaves a live message
    unprotected.
 7. The reports of space and traffic account for every byte.
+
+## Other rules
+- Ids count up from 1, and are never used again. An empty message has an id, but no location.
+- New messages go to the one open stripe, each in the fullest column that has room. The first
+  message that doesn't fit closes that stripe for good.
+- A deleted message's space isn't used again until its whole stripe is empty. Then a closed stripe
+  is released, and the open one starts over. A released stripe's number is used again.
+- Consolidation never empties the stripe that's open when it begins. Of equally empty stripes, the
+  lowest number goes first. It passes over a stripe whose messages would use up as much room as it
+  gives back, and is refused while any drive is missing.
+- Column c of stripe s is on drive (s + c) mod the number of drives, so parity rotates among them.
+  Drives never fill up.
+- With three or more drives missing, puts and rebuilds are refused. A get or a delete still works if
+  the message's drive is there, or at most one other missing column has parity or a live message at
+  its offsets.
+- Failing a drive that's missing, or rebuilding one that isn't, does nothing.
+- Bytes fetched to work out a missing drive's data count as repair traffic, even during a get or a
+  delete. Updating parity counts as a read and a write. A rebuild writes each of the drive's columns
+  whole, with its zeros.
