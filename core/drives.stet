@@ -72,6 +72,8 @@ pub fn Drives.write(
   bytes: [u8],
   edit meter: Transfer,
 ) {
+  require bytes.size == span.size()
+
   edit region = @region(stripe, column) else return
   meter.bytes_written += span.size()
   region[span.start..span.end].copy_from(bytes)
@@ -93,6 +95,8 @@ pub fn Drives.fold(
   bytes: [u8],
   edit meter: Transfer,
 ) {
+  require bytes.size == span.size()
+
   edit region = @region(stripe, column) else return
   meter.bytes_read += span.size()
   meter.bytes_written += span.size()
