@@ -2,6 +2,7 @@
 import random
 import stripes { DriveMissing, Layout, MessageId, Percent, Space, Store, TooLarge, TooManyMissing }
 import ./plain { Plain }
+import ./plain_traffic { Meter }
 
 type Width = Int where 1 <= it <= 5
 type Height = u32 where 1 <= it <= 40
@@ -15,7 +16,7 @@ type Step =
   | rebuild(u8)
   | consolidate(Percent, u8?)
 
-type Pair { store: Store, plain: Plain, missing: Set<Int> = Set(), rng: random.Rng = random.new(1) }
+type Pair { store: Store, plain: Plain, meter: Meter = Meter {}, rng: random.Rng = random.new(1) }
 
 fn Pair.new(width: Width, height: Height) -> Pair {
   Pair {
@@ -46,8 +47,8 @@ test "a long run leaves the store like the plain version" (
     pick = u8(rng.below(256))
     put_share = if turn % 80 < 45 { 80 } else { 15 }
     pair.take_step(match rng.below(12) {
-      0 if pair.missing.size < 2 => :fail_drive(pick)
-      1 | 2 => :rebuild(u8(pair.missing.keys().first() else 0))
+      0 if pair.meter.missing.size < 2 => :fail_drive(pick)
+      1 | 2 => :rebuild(u8(pair.meter.missing.keys().first() else 0))
       3 => :consolidate(rng.between(30, 100), if pick < 64 { pick % 3 } else { none })
       4 => :get(pick, u8(rng.below(256)), u8(rng.below(256)))
       else => if rng.below(100) < put_share { :put(pick) } else { :delete(pick) }
@@ -65,16 +66,18 @@ fn Pair.take_step(edit self, step: Step) {
     :get(pick, a, b) => if @live_id(pick) is some(id) {
       limit = @plain.messages[id].bytes.size + 1
       @get(id, min(a % limit, b % limit), max(a % limit, b % limit))
+      @get_whole(id)
     }
     :fail_drive(pick) => {
       @store.fail_drive(pick % drive_count)
-      @missing.add(pick % drive_count)
+      @meter.missing.add(pick % drive_count)
     }
     :rebuild(pick) => @rebuild(pick % drive_count)
     :consolidate(percent, limit) => @consolidate(percent, limit.map(n => Size(n)))
   }
 
-  expect @store.missing_drives() == @missing.keys().sorted()
+  expect @store.missing_drives() == @meter.missing.keys().sorted()
+  expect @store.traffic == @meter.traffic
   expect_same_drives(self)
   expect_same_space(self)
 }
@@ -88,12 +91,13 @@ fn Pair.put(edit self, size: Int) {
   message = @rng.bytes(size)
   if size > @plain.column_size {
     expect @store.put(message) fails TooLarge { .. }
-  } else if @missing.size > 2 {
+  } else if @meter.missing.size > 2 {
     expect @store.put(message) fails TooManyMissing {}
   } else {
     id = Int(@store.put(message))
     expect not @plain.messages.has(id)
     @plain.put(id, message)
+    @meter.put(@plain, @plain.messages[id])
   }
 }
 
@@ -102,6 +106,7 @@ fn Pair.delete(edit self, id: Int) {
     expect @store.delete(MessageId(id)) fails TooManyMissing {}
   } else {
     expect @store.delete(MessageId(id)) and @store.get(MessageId(id)) is none
+    @meter.delete(@plain, @plain.messages[id])
     @plain.delete(id)
   }
 }
@@ -115,6 +120,7 @@ fn Pair.get(edit self, id: Int, start: Int, end: Int) {
   kept = @plain.messages[id]
   before = @store.traffic.repair.bytes_read
   expect @store.get_range(MessageId(id), start, end) == kept.bytes[start..end]
+  @meter.get(@plain, kept, start, end)
 
   // A repair reads one parity column in place of each lost one, and otherwise only live bytes.
   fetched = @store.traffic.repair.bytes_read - before
@@ -124,24 +130,39 @@ fn Pair.get(edit self, id: Int, start: Int, end: Int) {
       + @plain.live_bytes_between(kept.stripe, kept.offset + start, kept.offset + end)
 }
 
+fn Pair.get_whole(edit self, id: Int) {
+  kept = @plain.messages[id]
+  if @is_lost(id, 0, kept.bytes.size) {
+    expect @store.get(MessageId(id)) fails TooManyMissing {}
+  } else {
+    expect @store.get(MessageId(id)) == kept.bytes
+    @meter.get(@plain, kept, 0, kept.bytes.size)
+  }
+}
+
 fn Pair.rebuild(edit self, drive: Int) {
-  if @missing.has(drive) and @missing.size > 2 {
+  if @meter.missing.has(drive) and @meter.missing.size > 2 {
     expect @store.rebuild_drive(drive) fails TooManyMissing {}
   } else {
     @store.rebuild_drive(drive)
-    @missing.swap_remove(drive)
+    @meter.rebuild(@plain, drive)
   }
 }
 
 fn Pair.consolidate(edit self, percent: Percent, limit: Size?) {
-  if not @missing.is_empty() {
+  if not @meter.missing.is_empty() {
     expect @store.consolidate(percent, limit) fails DriveMissing { .. }
     return
   }
 
   before = @store.space()
+  messages = @plain.messages.values()
   done = @store.consolidate(percent, limit)
   expect done.emptied == @plain.consolidate(percent, limit)
+  moved = messages.filter(kept => kept.stripe >= 0 and done.emptied.has(kept.stripe))
+  expect done.messages_moved == moved.size
+  expect done.bytes_moved == moved.sum(kept => Int(kept.bytes.size))
+  @meter.consolidate(done.bytes_moved)
   expect @store.space().stripes <= before.stripes
   if not done.emptied.is_empty() {
     expect @store.space().wasted_bytes() < before.wasted_bytes()
@@ -164,7 +185,7 @@ fn Pair.is_lost(self, id: Int, start: Int, end: Int) -> Bool {
 }
 
 fn Pair.is_missing(self, stripe: Int, column: Int) -> Bool {
-  @missing.has((stripe + column) % (@plain.data_columns + 2))
+  @meter.is_missing(@plain, stripe, column)
 }
 
 fn expect_same_drives(pair: Pair) {
@@ -196,7 +217,7 @@ fn expect_same_space(pair: Pair) {
 fn expect_survival(pair: Pair) {
   for second in 0..pair.plain.data_columns + 2 {
     for first in 0..second {
-      if not pair.missing.all(drive => drive == first or drive == second) { continue }
+      if not pair.meter.missing.all(drive => drive == first or drive == second) { continue }
       var store = copy pair.store
       store.fail_drive(first)
       store.fail_drive(second)

@@ -81,6 +81,18 @@ pub fn Plain.columns(self, stripe: Int) -> List<List<u8>> {
   columns + [p, q]
 }
 
+// Where each unbroken stretch of messages in a column starts and ends.
+pub fn Plain.runs(self, stripe: Int, column: Int) -> List<(Int, Int)> {
+  var runs = List<(Int, Int)>()
+  residents = @messages.values().filter(kept => kept.stripe == stripe and kept.column == column)
+  for kept in residents.sorted_by(kept => kept.offset) {
+    if runs.last()?.1 != kept.offset { runs.push((kept.offset, kept.offset)) }
+    runs[runs.size - 1].1 += kept.bytes.size
+  }
+
+  runs
+}
+
 // How many bytes from start up to end in a stripe's data columns belong to messages.
 pub fn Plain.live_bytes_between(self, stripe: Int, start: Int, end: Int) -> Int {
   @messages.values().filter(kept => kept.stripe == stripe).sum(kept => {

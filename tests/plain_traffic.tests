@@ -1,0 +1,101 @@
+// Works out the traffic that each call should cause, from the plain version's messages alone.
+import stripes { Traffic, Transfer }
+import ./plain { Kept, Plain }
+
+pub data Meter { missing: Set<Int> = Set(), traffic: Traffic = Traffic {} }
+
+pub fn Meter.is_missing(self, plain: Plain, stripe: Int, column: Int) -> Bool {
+  @missing.has((stripe + column) % (plain.data_columns + 2))
+}
+
+pub fn Meter.put(edit self, plain: Plain, kept: Kept) {
+  @traffic.puts = plus(@traffic.puts, @cost_of_change(plain, kept))
+}
+
+pub fn Meter.get(edit self, plain: Plain, kept: Kept, start: Int, end: Int) {
+  if start == end { return }
+  if @is_missing(plain, kept.stripe, kept.column) {
+    @traffic.repair.bytes_read += @cost_of_repair(
+      plain,
+      kept.stripe,
+      kept.column,
+      kept.offset + start,
+      kept.offset + end,
+    )
+  } else {
+    @traffic.gets.bytes_read += end - start
+  }
+}
+
+// A message has to be read, or worked out, before it can be taken out of the parity.
+pub fn Meter.delete(edit self, plain: Plain, kept: Kept) {
+  size = kept.bytes.size
+  if size == 0 { return }
+  if @is_missing(plain, kept.stripe, kept.column) {
+    @get(plain, kept, 0, size)
+  } else {
+    @traffic.deletes.bytes_read += size
+  }
+
+  @traffic.deletes = plus(@traffic.deletes, @cost_of_change(plain, kept))
+}
+
+// Each byte is read and written once in a data column, in P and in Q.
+pub fn Meter.consolidate(edit self, bytes_moved: Int) {
+  moving = Transfer { bytes_read: 3 * bytes_moved, bytes_written: 3 * bytes_moved }
+  @traffic.consolidation = plus(@traffic.consolidation, moving)
+}
+
+// A data column needs only its own messages, and a parity column needs all of the stripe's.
+pub fn Meter.rebuild(edit self, plain: Plain, drive: Int) {
+  if not @missing.has(drive) { return }
+  for stripe, _ in plain.filled {
+    @traffic.repair.bytes_written += plain.column_size
+    lost = (drive - stripe).floor_mod(plain.data_columns + 2)
+    for column in 0..plain.data_columns {
+      if column != lost and lost < plain.data_columns { continue }
+      for (start, end) in plain.runs(stripe, column) {
+        @traffic.repair.bytes_read += if @is_missing(plain, stripe, column) {
+          @cost_of_repair(plain, stripe, column, start, end)
+        } else {
+          end - start
+        }
+      }
+    }
+  }
+
+  @missing.swap_remove(drive)
+}
+
+// The message's column is written, and each parity column is read and written, if they're there.
+fn Meter.cost_of_change(self, plain: Plain, kept: Kept) -> Transfer {
+  if kept.bytes.is_empty() { return Transfer {} }
+  own = Int(not @is_missing(plain, kept.stripe, kept.column))
+  parities = [plain.data_columns, plain.data_columns + 1].count(
+    column => not @is_missing(plain, kept.stripe, column)
+  )
+  Transfer {
+    bytes_read: parities * kept.bytes.size,
+    bytes_written: (own + parities) * kept.bytes.size,
+  }
+}
+
+// A repair reads one parity column in place of each lost one that matters, and otherwise only the
+// live bytes at the same offsets.
+fn Meter.cost_of_repair(self, plain: Plain, stripe: Int, wanted: Int, start: Int, end: Int) -> Int {
+  var cost = end - start
+  for column in 0..plain.data_columns {
+    live = plain.runs(stripe, column).sum(((from, to)) => max(0, min(end, to) - max(start, from)))
+    if column == wanted or live == 0 { continue }
+    cost += if @is_missing(plain, stripe, column) { end - start } else { live }
+  }
+
+  cost
+}
+
+fn plus(a: Transfer, b: Transfer) -> Transfer {
+  Transfer {
+    bytes_read: a.bytes_read + b.bytes_read,
+    bytes_written: a.bytes_written + b.bytes_written,
+  }
+}
