@@ -38,6 +38,7 @@ fn main() -> u8 {
   store.fail_drive(7)
   lost = sent.filter(message => store.locate(message.id)?.drive is some(3 | 7))
   timed("get from a missing drive", lost, () => read_all(edit store, lost, pool))
+  use_while_missing(edit store, edit sent, pool, edit rng)
   timed("rebuild two drives", lost, () => {
     store.rebuild_drive(3)
     store.rebuild_drive(7)
@@ -73,6 +74,24 @@ fn read_all(edit store: Store, sent: [Sent], pool: [u8]) {
   for message in sent {
     found = store.get(message.id) else panic("a live message wasn't found")
     if found != message.bytes(pool) { panic("a message read back wrong") }
+  }
+}
+
+// Replaces one message in twenty, and reads part of its neighbor in the list. Some are on the
+// missing drives, so the rebuild has to give back bytes that were never written there.
+fn use_while_missing(edit store: Store, edit sent: [Sent], pool: [u8], edit rng: random.Rng) {
+  for i in 1..sent.size by 20 {
+    if not store.delete(sent[i].id) { panic("a live message wasn't found") }
+    if store.get(sent[i].id) is not none { panic("a message came back") }
+    sent[i].start = u32(rng.below(store.layout.column_size))
+    sent[i].id = store.put(sent[i].bytes(pool))
+    read_all(edit store, sent[i..=i], pool)
+
+    neighbor = sent[i - 1]
+    start = rng.below(neighbor.size)
+    end = rng.between(start + 1, neighbor.size)
+    found = store.get_range(neighbor.id, start, end) else panic("a live message wasn't found")
+    if found != neighbor.bytes(pool)[start..end] { panic("a range read back wrong") }
   }
 }
 

@@ -1,24 +1,28 @@
 // Runs the same steps on the store and on the plain version, and compares them after each.
 import random
-import stripes { DriveMissing, Layout, MessageId, Percent, Space, Store, TooLarge, TooManyMissing }
+import stripes {
+  ColumnSize, DriveMissing, Layout, MessageId, Percent, Space, Store, TooLarge, TooManyMissing,
+}
 import ./plain { Plain }
 import ./plain_traffic { Meter }
 
 type Width = Int where 1 <= it <= 5
 type Height = u32 where 1 <= it <= 40
+type Narrow = Int where 1 <= it <= 3
+type Tall = u32 where 1024 <= it <= 3200
 
 // A step's number picks a size, a live message or a drive.
 type Step =
-  | put(u8)
+  | put(u16)
   | delete(u8)
-  | get(u8, u8, u8)
+  | get(u8, u16, u16)
   | fail_drive(u8)
   | rebuild(u8)
   | consolidate(Percent, u8?)
 
 type Pair { store: Store, plain: Plain, meter: Meter = Meter {}, rng: random.Rng = random.new(1) }
 
-fn Pair.new(width: Width, height: Height) -> Pair {
+fn Pair.new(width: Width, height: ColumnSize) -> Pair {
   Pair {
     store: Store.new(Layout { data_columns: width, column_size: height }),
     plain: Plain { data_columns: width, column_size: height },
@@ -42,16 +46,47 @@ test "a long run leaves the store like the plain version" (
   seed: u32,
 ) {
   set_time_limit(120s)
-  var pair = Pair.new(width, height), rng = random.new(seed)
-  for turn in 0..160 {
+  run_long(Pair.new(width, height), seed, 160, [256])
+}
+
+// A column's index has a block for each 1,024 bytes. Here some blocks hold many messages, and some
+// messages cover several blocks.
+test "so does a run with columns of several blocks" (width: Narrow, height: Tall, seed: u32) {
+  set_time_limit(120s)
+  run_long(Pair.new(width, height), seed, 80, [40, 400, 400, 1100, 3200])
+}
+
+// The other runs soon rebuild a drive. This one waits until the end.
+test "so does one that's mostly spent with two drives missing" (height: Tall, seed: u32) {
+  set_time_limit(120s)
+  var pair = Pair.new(3, height), rng = random.new(seed)
+  for turn in 0..60 {
     pick = u8(rng.below(256))
+    pair.take_step(match turn % 4 {
+      0 if pair.meter.missing.size < 2 => :fail_drive(pick)
+      0 => :delete(pick)
+      1 => :get(pick, u16(rng.below(65_536)), u16(rng.below(65_536)))
+      else => :put(u16(rng.below(1100)))
+    })
+  }
+
+  for drive in pair.meter.missing.keys() { pair.take_step(:rebuild(u8(drive))) }
+  expect_survival(pair)
+}
+
+// Each message's size is drawn from below one of the limits.
+fn run_long(take pair: Pair, seed: u32, turns: Int, size_limits: [Int]) {
+  var rng = random.new(seed)
+  for turn in 0..turns {
+    pick = u8(rng.below(256))
+    size = u16(rng.below(size_limits[rng.below(size_limits.size)]))
     put_share = if turn % 80 < 45 { 80 } else { 15 }
     pair.take_step(match rng.below(12) {
       0 if pair.meter.missing.size < 2 => :fail_drive(pick)
       1 | 2 => :rebuild(u8(pair.meter.missing.keys().first() else 0))
       3 => :consolidate(rng.between(30, 100), if pick < 64 { pick % 3 } else { none })
-      4 => :get(pick, u8(rng.below(256)), u8(rng.below(256)))
-      else => if rng.below(100) < put_share { :put(pick) } else { :delete(pick) }
+      4 => :get(pick, u16(rng.below(65_536)), u16(rng.below(65_536)))
+      else => if rng.below(100) < put_share { :put(size) } else { :delete(pick) }
     })
   }
 
