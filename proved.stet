@@ -71,7 +71,7 @@ proof fn only_the_wanted_column_is_left(
   earlier = survivors(row, n - 1, recipe, wanted, also_lost)
   xor_regroups(mixed, share, earlier, share)
   xor_regroups(mixed, share, earlier, 0)
-  zero_and_one(byte)
+  field.zero_and_one(byte)
   if n - 1 == wanted {
     prove share == byte
     prove survivors(row, n, recipe, wanted, also_lost) == earlier
@@ -96,8 +96,4 @@ proof fn a_column_adds_its_share(of_p: u8, of_q: u8, p: u8, q: u8, in_q: u8, byt
 
 proof fn xor_regroups(a: u8, b: u8, c: u8, d: u8) {
   claim ((a ^ b) ^ (c ^ d)) == ((a ^ c) ^ (b ^ d)) by bits
-}
-
-proof fn zero_and_one(byte: u8) {
-  claim multiply(0, byte) == 0 and multiply(1, byte) == byte by bits
 }

@@ -6,7 +6,9 @@ pub type Exponent = Int where 0 <= it < 255
 
 // Multiplication distributes over XOR, so a byte's product is the XOR of those of its two halves.
 // Tables of 16 bytes are what a vector shuffle can look up in.
-type NibbleProducts { low: [u8; 16], high: [u8; 16] }
+type NibbleProducts { factor: u8, low: [u8; 16], high: [u8; 16] }
+  claim every nibble in 0..16 { @low[nibble] == multiply(@factor, u8(nibble)) }
+  claim every nibble in 0..16 { @high[nibble] == multiply(@factor, u8(nibble << 4)) }
 
 const nibble_products: List<NibbleProducts> = List.filled_by(256, n => nibble_products_of(u8(n)))
 const powers_of_two: List<u8> = list_powers_of_two()
@@ -31,6 +33,10 @@ pub proof fn associates(a: u8, b: u8, c: u8) {
   claim multiply(a, multiply(b, c)) == multiply(multiply(a, b), c) by bits
 }
 
+pub proof fn zero_and_one(byte: u8) {
+  claim multiply(0, byte) == 0 and multiply(byte, 0) == 0 and multiply(1, byte) == byte by bits
+}
+
 pub fn power_of_two(exponent: Exponent) -> u8 { powers_of_two[exponent] }
 
 pub fn inverse(a: u8) -> u8 {
@@ -43,6 +49,17 @@ pub fn inverse(a: u8) -> u8 {
 // Adds factor times each byte of source to the matching byte of sum.
 pub simd fn add_multiple(edit sum: [u8], factor: u8, source: [u8]) {
   require sum.size == source.size
+  claim every i in 0..source.size { sum[i] == ((old sum)[i] ^ multiply(factor, source[i])) }
+
+  proof {
+    prove every byte: u8 { multiply(1, byte) == byte } by { zero_and_one(byte) }
+    prove every byte: u8 {
+      (nibble_products[factor].low[byte & 15] ^ nibble_products[factor].high[byte >> 4])
+        == multiply(factor, byte)
+    } by {
+      tables_multiply(factor, byte)
+    }
+  }
 
   if factor == 1 {
     for i in 0..source.size { sum[i] ^= source[i] }
@@ -54,14 +71,26 @@ pub simd fn add_multiple(edit sum: [u8], factor: u8, source: [u8]) {
   for i in 0..source.size { sum[i] ^= low[source[i] & 15] ^ high[source[i] >> 4] }
 }
 
+proof fn tables_multiply(factor: u8, byte: u8) {
+  claim (nibble_products[factor].low[byte & 15] ^ nibble_products[factor].high[byte >> 4])
+    == multiply(factor, byte)
+
+  prove nibble_products[factor].factor == factor
+  prove nibble_products[factor].low[byte & 15] == multiply(factor, byte & 15)
+  prove nibble_products[factor].high[byte >> 4] == multiply(factor, byte & 0xf0)
+  prove ((byte & 15) ^ (byte & 0xf0)) == byte by bits
+
+  distributes(factor, byte & 15, byte & 0xf0)
+}
+
 fn nibble_products_of(factor: u8) -> NibbleProducts {
-  var products = NibbleProducts { low: [0; 16], high: [0; 16] }
+  var low: [u8; 16] = [0; 16], high: [u8; 16] = [0; 16]
   for nibble in 0..16 {
-    products.low[nibble] = multiply(factor, u8(nibble))
-    products.high[nibble] = multiply(factor, u8(nibble << 4))
+    low[nibble] = multiply(factor, u8(nibble))
+    high[nibble] = multiply(factor, u8(nibble << 4))
   }
 
-  products
+  NibbleProducts { factor, low, high }
 }
 
 fn list_powers_of_two() -> List<u8> {
