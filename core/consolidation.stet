@@ -6,6 +6,16 @@ pub type Percent = Int where 0 <= it <= 100
 // How full a closed stripe is.
 pub data Fill { stripe: Size, live_bytes: Size }
 
+pub spec fn goes_before(a: Fill, b: Fill) -> Bool {
+  a.live_bytes < b.live_bytes or (a.live_bytes == b.live_bytes and a.stripe < b.stripe)
+}
+
+pub spec fn is_by_number(fills: [Fill]) -> Bool {
+  every j in 0..fills.size {
+    every i in 0..j { fills[i].stripe < fills[j].stripe }
+  }
+}
+
 // Returns the stripes that are filled below a percentage of their capacity, emptiest first.
 pub fn thin_stripes(fills: [Fill], capacity: Size, below: Percent) -> List<Fill> {
   claim every fill in result { fills.has(fill) and fill.live_bytes * 100 < capacity * below }
@@ -14,6 +24,14 @@ pub fn thin_stripes(fills: [Fill], capacity: Size, below: Percent) -> List<Fill>
   }
 
   claim every i in 1..result.size { result[i - 1].live_bytes <= result[i].live_bytes }
+
+  // If the stripes come in the order of their numbers, none is listed twice, and ties keep that
+  // order.
+  claim if is_by_number(fills) {
+    every j in 0..result.size {
+      every i in 0..j { goes_before(result[i], result[j]) }
+    }
+  }
 
   fills.filter(fill => fill.live_bytes * 100 < capacity * below).sorted_by(fill => fill.live_bytes)
 }
