@@ -180,7 +180,7 @@ pub fn Store.delete(edit self, id: MessageId) -> Bool fails TooManyMissing {
   }
 
   place_if_any = @places.get(id) else return false
-  if place_if_any is some(place) { @erase(place) }
+  if place_if_any is some(place) { @erase(id, place) }
   @places.swap_remove(id)
   true
 }
@@ -296,13 +296,13 @@ fn Store.recover(edit self, place: Place) -> List<u8> {
   repair.recover(@drives, stripe, place, edit @traffic.repair) else fail TooManyMissing {}
 }
 
-fn Store.erase(edit self, place: Place) {
+fn Store.erase(edit self, id: MessageId, place: Place) {
   @drives.prefetch(place.stripe, @layout.p_column(), place.span)
   @drives.prefetch(place.stripe, @layout.q_column(), place.span)
   bytes = @drives.read(place.stripe, place.column, place.span, edit @traffic.deletes)
   message = if bytes is some(found) { copy found } else { @recover(place) }
   protection.erase(edit @drives, place, message, edit @traffic.deletes)
-  @stripe(place.stripe).remove(place.column, place.span)
+  @stripe(place.stripe).remove(id, place.column, place.span)
   if @stripe(place.stripe).live_bytes == 0 { @reclaim(place.stripe) }
 }
 

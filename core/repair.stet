@@ -17,7 +17,7 @@ pub fn recover(drives: Drives, stripe: Stripe, place: Place, edit meter: Transfe
   var also_lost = List<DataColumn>()
   for column in 0..layout.data_columns {
     if column == place.column or drives.has(place.stripe, column) { continue }
-    if stripe.holds_any(column, place.span) { also_lost.push(column) }
+    if stripe.first_run(column, place.span) is not none { also_lost.push(column) }
   }
 
   has_p = drives.has(place.stripe, layout.p_column())
@@ -35,7 +35,9 @@ pub fn recover(drives: Drives, stripe: Stripe, place: Place, edit meter: Transfe
   for column in 0..layout.data_columns {
     weight = recipe.weight(column)
     if column == place.column or weight == 0 { continue }
-    stripe.each_run(column, place.span, run => {
+    var rest = place.span
+    while stripe.first_run(column, rest) is some(run) {
+      rest.start = run.end
       bytes =
         drives.read(place.stripe, column, run, edit meter) else panic("a recipe cancels lost data")
       field.add_multiple(
@@ -43,7 +45,7 @@ pub fn recover(drives: Drives, stripe: Stripe, place: Place, edit meter: Transfe
         weight,
         bytes,
       )
-    })
+    }
   }
 
   sum
@@ -62,7 +64,9 @@ pub fn recover_column(
   for column in 0..layout.data_columns {
     weight = weight_in(layout, missing, column)
     if weight == 0 { continue }
-    stripe.each_run(column, Span { start: 0, end: layout.column_size }, span => {
+    var rest = Span { start: 0, end: layout.column_size }
+    while stripe.first_run(column, rest) is some(span) {
+      rest.start = span.end
       if drives.read(number, column, span, edit meter) is some(bytes) {
         field.add_multiple(edit sum[span.start..span.end], weight, bytes)
       } else {
@@ -70,7 +74,7 @@ pub fn recover_column(
           else panic("parity makes up for two missing drives")
         field.add_multiple(edit sum[span.start..span.end], weight, bytes)
       }
-    })
+    }
   }
 
   sum

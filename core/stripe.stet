@@ -1,16 +1,34 @@
 // Records which message is where in a stripe. Every other byte of its data columns is zero.
-import ./layout { Span }
+import ./layout { Offset, Span }
 import ./parity { DataColumn }
 
 pub type MessageId = distinct Int
 
-// A deleted message's entry stays, with an empty span, so that deleting doesn't shift the others.
-pub data Entry { id: MessageId, span: Span }
+// A live message, and where it is in its stripe.
+pub data Resident { id: MessageId, column: DataColumn, span: Span }
 
-// The entries are in the order of their offsets. For each block of the column that they've reached,
-// `first_in_block` has the index of the first one that reached it. With small messages, searching
-// all of the entries would cost more cache misses than fetching the bytes does.
-type Column { entries: List<Entry> = [], first_in_block: List<u32> = [] }
+// A deleted message's entry stays, with an empty span, so that deleting doesn't shift the others.
+data Entry { id: MessageId, span: Span }
+
+// `filled` is where the last message ends, even if it has been deleted. For each block of the
+// column that the entries have reached, `first_in_block` has the index of the first one that
+// reached it. With small messages, searching all of the entries would cost more cache misses than
+// fetching the bytes does.
+type Column { entries: List<Entry> = [], first_in_block: List<u32> = [], filled: Offset = 0 }
+  // The entries are in order, and none is on top of another.
+  claim every j in 0..@entries.size {
+    every i in 0..j { @entries[i].span.end <= @entries[j].span.start }
+  }
+  claim @entries.size <= @filled, every entry in @entries { entry.span.end <= @filled }
+  // The index has every block, and is right about each.
+  claim (@first_in_block.size - 1) * block_size < @filled <= @first_in_block.size * block_size
+  claim every first in @first_in_block { first < @entries.size }
+  claim every block, first in @first_in_block {
+    every i, entry in @entries {
+      (i >= first or entry.span.end <= block * block_size)
+        and (i <= first or entry.span.start > block * block_size)
+    }
+  }
 
 const block_size = 1024
 
@@ -18,31 +36,147 @@ pub type Stripe {
   columns: List<Column>,
   pub readonly live_bytes: Size = 0,
   pub readonly deleted_bytes: Size = 0,
+} where columns.size <= 255
+  claim @live_bytes == @columns.sum(column => column.live_bytes())
+  claim @live_bytes + @deleted_bytes == @columns.sum(column => Int(column.filled))
+
+pub spec fn Stripe.width(self) -> Int { @columns.size }
+
+// How much of a column has been given to messages, including those that were deleted since.
+pub spec fn Stripe.filled(self, column: Int) -> Int {
+  if 0 <= column < @columns.size { @columns[column].filled } else { 0 }
 }
 
+pub spec fn Stripe.holds(self, resident: Resident) -> Bool {
+  resident.column < @columns.size
+    and resident.span.start < resident.span.end
+    and any entry in @columns[resident.column].entries {
+      entry.id == resident.id and entry.span == resident.span
+    }
+}
+
+// Whether a byte belongs to a live message.
+pub spec fn Stripe.is_live(self, column: Int, at: Int) -> Bool {
+  0 <= column < @columns.size
+    and any entry in @columns[column].entries { entry.span.start <= at < entry.span.end }
+}
+
+spec fn Column.live_bytes(self) -> Int { @entries.sum(entry => entry.span.end - entry.span.start) }
+
 pub fn Stripe.new(data_columns: Size) -> Stripe {
+  require data_columns <= 255
+  claim result.width() == data_columns and result.live_bytes == 0 and result.deleted_bytes == 0
+  claim every column: Int { result.filled(column) == 0 }
+
   Stripe { columns: List.filled(data_columns, Column {}) }
 }
 
+// Records a message, which starts where the column's last one ended.
 pub fn Stripe.add(edit self, id: MessageId, column: DataColumn, span: Span) {
-  require span.size() > 0
-  require (@columns[column].entries.last()?.span.end else 0) <= span.start
+  proved require column < @width() and @filled(column) == span.start < span.end
+  claim @width() == (old self).width()
+  claim @live_bytes == old @live_bytes + span.size() and @deleted_bytes == old @deleted_bytes
+  claim every c: Int {
+    @filled(c) == if c == column { span.end } else { (old self).filled(c) }
+  }
+
+  claim every other: Resident {
+    @holds(other) == ((old self).holds(other) or other == Resident { id, column, span })
+  }
+
+  claim every c: Int {
+    every at: Int {
+      @is_live(c, at)
+        == ((old self).is_live(c, at) or (c == column and span.start <= at < span.end))
+    }
+  }
 
   @columns[column].push(Entry { id, span })
   @live_bytes += span.size()
 }
 
-pub fn Stripe.remove(edit self, column: DataColumn, span: Span) {
-  edit entry = @columns[column].entries_after(span.start)[0]
-  if entry.span != span { panic("only a live message is removed") }
-  entry.span = Span { start: span.start, end: span.start }
+pub fn Stripe.remove(edit self, id: MessageId, column: DataColumn, span: Span) {
+  proved require @holds(Resident { id, column, span })
+  claim @width() == (old self).width()
+  claim @live_bytes == old @live_bytes - span.size()
+    and @deleted_bytes == old @deleted_bytes + span.size()
+  claim every c: Int { @filled(c) == (old self).filled(c) }
+  claim every other: Resident {
+    @holds(other) == ((old self).holds(other) and other != Resident { id, column, span })
+  }
+
+  claim every c: Int {
+    every at: Int {
+      @is_live(c, at)
+        == ((old self).is_live(c, at) and not (c == column and span.start <= at < span.end))
+    }
+  }
+
+  index = @columns[column].first_after(span.start)
+  prove index < @columns[column].entries.size and @columns[column].entries[index].span == span
+  @columns[column].entries[index].span = Span { start: span.start, end: span.start }
   @live_bytes -= span.size()
   @deleted_bytes += span.size()
 }
 
 // The live messages, column by column.
-pub fn Stripe.residents(self) -> List<Entry> {
-  @columns.flat_map(column => column.entries.filter(entry => entry.span.size() > 0))
+pub fn Stripe.residents(self) -> List<Resident> {
+  claim every resident in result { @holds(resident) }
+  claim every resident: Resident {
+    if @holds(resident) { result.has(resident) }
+  }
+
+  claim is_in_order(result)
+  claim result.sum(resident => resident.span.size()) == @live_bytes
+
+  var found = List<Resident>()
+  for number, column in @columns {
+    invariant every r in found { r.column < number and @holds(r) }
+    invariant every r: Resident {
+      if r.column < number and @holds(r) { found.has(r) }
+    }
+
+    invariant is_in_order(found)
+    invariant found.sum(resident => resident.span.size())
+      == @columns[..number].sum(c => c.live_bytes())
+
+    spec earlier = found
+    for i, entry in column.entries {
+      invariant every r in found { r.column <= number and @holds(r) }
+      invariant every r in found {
+        if r.column == number {
+          every k in i..column.entries.size { r.span.end <= column.entries[k].span.start }
+        }
+      }
+
+      invariant every r in earlier { found.has(r) }
+      invariant every e in column.entries[..i] {
+        if e.span.start < e.span.end {
+          found.has(Resident { id: e.id, column: number, span: e.span })
+        }
+      }
+
+      invariant is_in_order(found)
+      invariant found.sum(resident => resident.span.size())
+        == earlier.sum(resident => resident.span.size())
+          + column.entries[..i].sum(e => e.span.end - e.span.start)
+
+      if entry.span.size() > 0 {
+        found.push(Resident { id: entry.id, column: number, span: entry.span })
+      }
+    }
+  }
+
+  found
+}
+
+pub spec fn is_in_order(residents: [Resident]) -> Bool {
+  every j, later in residents {
+    every i in 0..j {
+      residents[i].column < later.column
+        or (residents[i].column == later.column and residents[i].span.end <= later.span.start)
+    }
+  }
 }
 
 // Says that every column is about to be searched at an offset, so that their cache misses overlap.
@@ -54,38 +188,55 @@ pub fn Stripe.prefetch(self, offset: Size) {
   }
 }
 
-// Visits each stretch of a span that holds live messages, in order. Neighbors are joined into one.
-pub fn Stripe.each_run(self, column: DataColumn, within: Span, visit: fn(Span)) {
-  var start = within.start, end = within.start
-  for entry in @columns[column].entries_after(within.start) {
-    if entry.span.start >= within.end { break }
-    if entry.span.start > end {
-      if start < end { visit(Span { start, end }) }
-      start = entry.span.start
-    }
-
-    end = min(entry.span.end, within.end)
+// Returns the first stretch of a span that holds live messages. Neighbors are joined into one.
+pub fn Stripe.first_run(self, column: DataColumn, within: Span) -> Span? {
+  proved require column < @width()
+  claim if result is some(run) { within.start <= run.start < run.end <= within.end }
+  claim if result is some(run) {
+    every at in Int(run.start)..run.end { @is_live(column, at) }
   }
 
-  if start < end { visit(Span { start, end }) }
-}
+  claim every at in Int(within.start)..(result?.start else within.end) { not @is_live(column, at) }
 
-// Whether any byte of a span belongs to a live message.
-pub fn Stripe.holds_any(self, column: DataColumn, within: Span) -> Bool {
-  var found = false
-  @each_run(column, within, _ => { found = true })
-  found
+  if within.size() == 0 { return none }
+  entries = @columns[column].entries
+  var start = within.start, end = within.start
+  for i in @columns[column].first_after(within.start)..entries.size {
+    invariant within.start <= start <= end <= within.end
+    invariant every at in Int(within.start)..start { not @is_live(column, at) }
+    invariant every at in Int(start)..end { @is_live(column, at) }
+    invariant every k in 0..i { min(entries[k].span.end, within.end) <= end }
+    invariant every k in i..entries.size { end <= entries[k].span.end }
+
+    span = entries[i].span
+    if span.start >= within.end { break }
+    if span.start > end {
+      if start < end { break }
+      start = span.start
+    }
+
+    end = min(span.end, within.end)
+  }
+
+  if start < end { Span { start, end } } else { none }
 }
 
 fn Column.push(edit self, entry: Entry) {
+  proved require @filled == entry.span.start < entry.span.end
+  claim @entries == old @entries + [entry] and @filled == entry.span.end
+
   @first_in_block.grow_to(Int(entry.span.end).ceil_div(block_size), u32(@entries.size))
   @entries.push(entry)
+  @filled = entry.span.end
 }
 
-// The entries that end after an offset.
-fn Column.entries_after(self, offset: Size) -> edit [Entry] {
+// The index of the first entry that ends after an offset.
+fn Column.first_after(self, offset: Size) -> Size {
+  claim result <= @entries.size
+  claim every i, entry in @entries { (entry.span.end > offset) == (i >= result) }
+
   block = offset / block_size
-  low = Int(@first_in_block.get(block) else return @entries[@entries.size..])
+  low = Int(@first_in_block.get(block) else return @entries.size)
   high = if @first_in_block.get(block + 1) is some(next) { Int(next) + 1 } else { @entries.size }
-  @entries[low + @entries[low..high].partition_point(entry => entry.span.end <= offset)..]
+  low + @entries[low..high].partition_point(entry => entry.span.end <= offset)
 }

@@ -1,6 +1,10 @@
 fn runs(stripe: Stripe, start: u32, end: u32) -> List<(u32, u32)> {
-  var found = List<(u32, u32)>()
-  stripe.each_run(0, Span { start, end }, run => found.push((run.start, run.end)))
+  var found = List<(u32, u32)>(), rest = Span { start, end }
+  while stripe.first_run(0, rest) is some(run) {
+    found.push((run.start, run.end))
+    rest.start = run.end
+  }
+
   found
 }
 
@@ -10,13 +14,13 @@ test "runs join neighbors, skip deleted messages, and stop at the span's ends" {
     stripe.add(MessageId(i), 0, Span { start: u32(3 * i), end: u32(3 * i + 3) })
   }
 
-  stripe.remove(0, Span { start: 6, end: 9 })
+  stripe.remove(2, 0, Span { start: 6, end: 9 })
   expect runs(stripe, 0, 20) == [(0, 6), (9, 15)]
   expect runs(stripe, 4, 10) == [(4, 6), (9, 10)]
   expect runs(stripe, 7, 13) == [(9, 13)]
-  expect not stripe.holds_any(0, Span { start: 6, end: 9 })
-  expect not stripe.holds_any(0, Span { start: 15, end: 20 })
-  expect stripe.holds_any(0, Span { start: 5, end: 9 })
+  expect runs(stripe, 6, 9).is_empty()
+  expect runs(stripe, 15, 20).is_empty()
+  expect runs(stripe, 5, 9) == [(5, 6)]
 }
 
 // The sizes put entries' ends on, beside and well beyond the ends of blocks.
@@ -25,13 +29,14 @@ test "the index of blocks finds what a search of all the entries would" (message
   for (pick, is_deleted) in messages {
     span = Span { start: end, end: end + [u32(1), 511, 512, 1024, 2500][pick % 5] }
     stripe.add(1, 0, span)
-    if is_deleted { stripe.remove(0, span) }
+    if is_deleted { stripe.remove(1, 0, span) }
     end = span.end
     offsets.extend([end - 1, end, end + 1, (span.start + end) / 2, end + 1024])
   }
 
   column = stripe.columns[0]
   for offset in offsets {
-    expect column.entries_after(offset) == column.entries.filter(entry => entry.span.end > offset)
+    expect column.entries[column.first_after(offset)..]
+      == column.entries.filter(entry => entry.span.end > offset)
   }
 }
