@@ -1,30 +1,119 @@
 // Simulated drives, which are addressed by stripe and column. Each access is counted in a Transfer
 // that the caller passes, so no traffic can go unreported. A change to a missing drive is skipped,
 // and lives on in the stripe's other columns.
+import ./field { multiply }
 import ./field
 import ./layout { Layout, Span }
+import ./layout as layouts
+import ./parity { byte_at }
 
 pub data Transfer { bytes_read: Int = 0, bytes_written: Int = 0 }
+
+// Whether just these bytes have been counted since it was `before`.
+pub spec fn Transfer.is_up_by(self, before: Transfer, read: Int, written: Int) -> Bool {
+  @bytes_read == before.bytes_read + read and @bytes_written == before.bytes_written + written
+}
 
 // A drive has a region for each stripe, by its number.
 type Drive { regions: List<List<u8>> = [] }
 
-pub type Drives { pub readonly layout: Layout, drives: List<Drive?> }
+// `image` has each stripe's columns as they would be if no drive had ever failed. Only proofs see
+// it.
+pub type Drives {
+  pub readonly layout: Layout,
+  drives: List<Drive?>,
+  image: ProofOnly<List<List<List<u8>>>> = proof_only([]),
+} where drives.size == layout.drive_count()
+  claim every columns in @image { columns.size == @layout.drive_count() }
+  // A drive that's there holds just what it should.
+  claim every number, bay in @drives {
+    if bay is some(drive) { drive.matches(@image, @layout, number) }
+  }
+
+spec fn Drive.matches(self, image: [List<List<u8>>], layout: Layout, number: Int) -> Bool {
+  @regions.size == image.size and every stripe, region in @regions {
+    image[stripe].get(layouts.column_at(layout, stripe, number)) is some(bytes) and region == bytes
+  }
+}
+
+pub spec fn Drives.stripe_count(self) -> Int { @image.size }
+
+// What a stripe's columns hold, or would hold if their drives were there.
+pub spec fn Drives.columns(self, stripe: Int) -> [List<u8>] {
+  if 0 <= stripe < @image.size { @image[stripe] } else { [] }
+}
+
+pub spec fn Drives.byte(self, stripe: Int, column: Int, at: Int) -> u8 {
+  byte_at(@columns(stripe), column, at)
+}
+
+pub spec fn Drives.is_allocated(self, stripe: Int) -> Bool {
+  @columns(stripe).size == @layout.drive_count()
+    and every bytes in @columns(stripe) { bytes.size == @layout.column_size }
+}
+
+pub spec fn Drives.is_released(self, stripe: Int) -> Bool {
+  every bytes in @columns(stripe) { bytes.size == 0 }
+}
+
+pub spec fn Drives.covers(self, stripe: Int, column: Int, span: Span) -> Bool {
+  @is_allocated(stripe) and 0 <= column < @layout.drive_count() and span.end <= @layout.column_size
+}
+
+// Whether each drive is missing.
+pub spec fn Drives.gaps(self) -> [Bool] { @drives.map(bay => bay is none) }
+
+pub spec fn Drives.differs_only_in(self, before: Drives, stripe: Int) -> Bool {
+  @layout == before.layout
+    and identical(@gaps(), before.gaps())
+    and @stripe_count() == max(before.stripe_count(), stripe + 1)
+    and every other: Int {
+      other == stripe or identical(@columns(other), before.columns(other))
+    }
+}
 
 pub fn Drives.new(layout: Layout) -> Drives {
+  claim result.layout == layout and result.stripe_count() == 0 and result.missing_count() == 0
+
   Drives { layout, drives: List.filled(layout.drive_count(), some(Drive {})) }
 }
 
-pub fn Drives.destroy(edit self, drive: Size) { @drives[drive] = none }
+pub fn Drives.destroy(edit self, drive: Size) {
+  require drive < @layout.drive_count()
+  claim @layout == old @layout and identical(@image, old @image)
+  claim @gaps() == (old self).gaps().with_item_at(drive, true)
+
+  @drives[drive] = none
+}
 
 // Replaces a missing drive with one that has been written with these regions.
 pub fn Drives.install(edit self, drive: Size, take regions: List<List<u8>>, edit meter: Transfer) {
-  meter.bytes_written += regions.sum(region => Int(region.size))
+  require drive < @layout.drive_count()
+  proved require regions.size == @stripe_count()
+  proved require every stripe, region in regions {
+    @columns(stripe).get(layouts.column_at(@layout, stripe, drive)) is some(bytes)
+      and region == bytes
+  }
+
+  claim @layout == old @layout and identical(@image, old @image)
+  claim @gaps() == (old self).gaps().with_item_at(drive, false)
+
+  for region in regions { meter.bytes_written += region.size }
   @drives[drive] = Drive { regions }
 }
 
-pub fn Drives.is_missing(self, drive: Size) -> Bool { @drives[drive] is none }
-pub fn Drives.missing_count(self) -> Int { @drives.count(drive => drive is none) }
+pub fn Drives.is_missing(self, drive: Size) -> Bool {
+  require drive < @layout.drive_count()
+  claim result == @gaps()[drive]
+
+  @drives[drive] is none
+}
+
+pub fn Drives.missing_count(self) -> Int {
+  claim result == @gaps().count(is_gap => is_gap)
+
+  @drives.count(drive => drive is none)
+}
 
 // Whether a column's drive is there.
 pub fn Drives.has(self, stripe: Size, column: Size) -> Bool {
@@ -33,35 +122,74 @@ pub fn Drives.has(self, stripe: Size, column: Size) -> Bool {
 
 // Gives a stripe a region of zeros on each drive. The parity of zeros is zeros.
 pub fn Drives.allocate(edit self, stripe: Size) {
-  for edit bay in @drives {
-    edit drive = bay else continue
-    drive.regions.grow_to(stripe + 1, [])
-    drive.regions[stripe] = List.filled(@layout.column_size, 0)
+  proved require stripe <= @stripe_count()
+  claim @differs_only_in(old self, stripe) and @is_allocated(stripe)
+  claim every column: Int {
+    every at: Int { @byte(stripe, column, at) == 0 }
   }
+
+  @reset(stripe, @layout.column_size)
 }
 
 // Discards a stripe's regions, as a trim command does. That moves no bytes.
 pub fn Drives.release(edit self, stripe: Size) {
-  for edit bay in @drives {
-    if edit bay is some(drive) { drive.regions[stripe] = [] }
-  }
+  proved require stripe < @stripe_count()
+  claim @differs_only_in(old self, stripe) and @is_released(stripe)
+
+  @reset(stripe, 0)
 }
 
-pub fn Drives.region(self, stripe: Size, column: Size) -> edit [u8]? {
-  edit drive = try @drives[@layout.drive_of(stripe, column)]
+pub fn Drives.region(self, stripe: Size, column: Size) -> [u8]? {
+  proved require stripe < @stripe_count() and column < @layout.drive_count()
+  claim (result is not none) == @has(stripe, column)
+  claim if result is some(bytes) { bytes == @columns(stripe)[column] }
+
+  proof layouts.column_at_undoes_drive_of(@layout, stripe, column)
+  drive = try @drives[@layout.drive_of(stripe, column)]
   drive.regions[stripe][..]
 }
 
 // Says that a span is about to be used, so that the waits for several columns' memory overlap.
 pub fn Drives.prefetch(self, stripe: Size, column: Size, span: Span) {
+  proved require @covers(stripe, column, span)
+
   region = @region(stripe, column) else return
   for at in Int(span.start)..min(Int(span.end), Int(span.start) + 256) by 64 { region.prefetch(at) }
 }
 
 pub fn Drives.read(self, stripe: Size, column: Size, span: Span, edit meter: Transfer) -> [u8]? {
+  proved require @covers(stripe, column, span)
+  claim (result is not none) == @has(stripe, column)
+  claim if result is some(bytes) {
+    bytes.size == span.size()
+      and every i, byte in bytes { byte == @byte(stripe, column, span.start + i) }
+  }
+
+  claim meter.is_up_by(old meter, @bytes_reached(stripe, column, span), 0)
+
   region = try @region(stripe, column)
   meter.bytes_read += span.size()
   region[span.start..span.end]
+}
+
+// The bytes that an access moves, which is none if its drive is missing.
+pub spec fn Drives.bytes_reached(self, stripe: Size, column: Size, span: Span) -> Int {
+  if @has(stripe, column) { span.size() } else { 0 }
+}
+
+// Whether a span of one column is all that has changed.
+pub spec fn Drives.differs_only_at(
+  self,
+  before: Drives,
+  stripe: Int,
+  column: Int,
+  span: Span,
+) -> Bool {
+  @differs_only_in(before, stripe) and @is_allocated(stripe) and every c: Int {
+    every at: Int {
+      (c == column and span.has(at)) or @byte(stripe, c, at) == before.byte(stripe, c, at)
+    }
+  }
 }
 
 pub fn Drives.write(
@@ -73,16 +201,32 @@ pub fn Drives.write(
   edit meter: Transfer,
 ) {
   require bytes.size == span.size()
+  proved require @covers(stripe, column, span)
+  claim @differs_only_at(old self, stripe, column, span)
+  claim every at in Int(span.start)..span.end {
+    @byte(stripe, column, at) == bytes[at - span.start]
+  }
 
-  edit region = @region(stripe, column) else return
+  claim meter.is_up_by(old meter, 0, @bytes_reached(stripe, column, span))
+
+  proof layouts.column_at_undoes_drive_of(@layout, stripe, column)
+  @image = proof_only(overwritten(@image, stripe, column, span, bytes))
+  edit drive = @drives[@layout.drive_of(stripe, column)] else return
   meter.bytes_written += span.size()
-  region[span.start..span.end].copy_from(bytes)
+  drive.regions[stripe][span.start..span.end].copy_from(bytes)
 }
 
 pub fn Drives.zero(edit self, stripe: Size, column: Size, span: Span, edit meter: Transfer) {
-  edit region = @region(stripe, column) else return
+  proved require @covers(stripe, column, span)
+  claim @differs_only_at(old self, stripe, column, span)
+  claim every at in Int(span.start)..span.end { @byte(stripe, column, at) == 0 }
+  claim meter.is_up_by(old meter, 0, @bytes_reached(stripe, column, span))
+
+  proof layouts.column_at_undoes_drive_of(@layout, stripe, column)
+  @image = proof_only(overwritten(@image, stripe, column, span, repeated_byte(0, span.size())))
+  edit drive = @drives[@layout.drive_of(stripe, column)] else return
   meter.bytes_written += span.size()
-  region[span.start..span.end].fill(0)
+  drive.regions[stripe][span.start..span.end].fill(0)
 }
 
 // Adds factor times the bytes to a span. A real drive would have to read it and write it back.
@@ -96,9 +240,74 @@ pub fn Drives.fold(
   edit meter: Transfer,
 ) {
   require bytes.size == span.size()
+  proved require @covers(stripe, column, span)
+  claim @differs_only_at(old self, stripe, column, span)
+  claim every at in Int(span.start)..span.end {
+    @byte(stripe, column, at)
+      == ((old self).byte(stripe, column, at) ^ multiply(factor, bytes[at - span.start]))
+  }
 
-  edit region = @region(stripe, column) else return
+  claim meter.is_up_by(
+    old meter,
+    @bytes_reached(stripe, column, span),
+    @bytes_reached(stripe, column, span),
+  )
+
+  proof layouts.column_at_undoes_drive_of(@layout, stripe, column)
+  spec sum = folded(@image[stripe][column][span.start..span.end], factor, bytes)
+  @image = proof_only(overwritten(@image, stripe, column, span, sum))
+  edit drive = @drives[@layout.drive_of(stripe, column)] else return
   meter.bytes_read += span.size()
   meter.bytes_written += span.size()
-  field.add_multiple(edit region[span.start..span.end], factor, bytes)
+  field.add_multiple(edit drive.regions[stripe][span.start..span.end], factor, bytes)
+}
+
+// Gives a stripe a region of zeros, of this size, on each drive.
+fn Drives.reset(edit self, stripe: Size, size: u32) {
+  proved require stripe <= @stripe_count()
+  claim @differs_only_in(old self, stripe) and @columns(stripe).size == @layout.drive_count()
+  claim every bytes in @columns(stripe) { bytes == repeated_byte(0, size) }
+
+  spec zeros = range_list(0, @layout.drive_count()).map(_ => repeated_byte(0, size))
+  @image = proof_only(
+    if stripe < @image.size { @image.with_item_at(stripe, zeros) } else { @image + [zeros] }
+  )
+  for number, edit bay in @drives {
+    invariant every d in 0..number {
+      if @drives[d] is some(drive) { drive.matches(@image, @layout, d) }
+    }
+
+    invariant every d in number..@drives.size { identical(@drives[d], (old @drives)[d]) }
+    invariant every d in 0..@drives.size { (@drives[d] is none) == ((old @drives)[d] is none) }
+
+    edit drive = bay else continue
+    drive.regions.grow_to(stripe + 1, [])
+    drive.regions[stripe] = List.filled(size, 0)
+  }
+}
+
+spec fn overwritten(
+  image: [List<List<u8>>],
+  stripe: Int,
+  column: Int,
+  span: Span,
+  bytes: [u8],
+) -> [List<List<u8>>] {
+  require 0 <= stripe < image.size,
+    0 <= column < image[stripe].size,
+    span.end <= image[stripe][column].size
+
+  was = image[stripe][column]
+  image.with_item_at(
+    stripe,
+    image[stripe].with_item_at(column, was[..span.start] + bytes + was[span.end..]),
+  )
+}
+
+spec fn folded(sum: [u8], factor: u8, bytes: [u8]) -> [u8] {
+  require sum.size == bytes.size
+  claim result.size == sum.size
+    and every i, byte in result { byte == (sum[i] ^ multiply(factor, bytes[i])) }
+
+  range_list(0, sum.size).map(i => sum[i] ^ multiply(factor, bytes[i]))
 }

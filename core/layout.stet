@@ -28,8 +28,24 @@ pub fn Layout.drive_of(self, stripe: Size, column: Size) -> Size {
 pub fn Layout.column_on(self, stripe: Size, drive: Size) -> Size {
   require drive < @drive_count()
   claim result < @drive_count() and @drive_of(stripe, result) == drive
+  claim result == column_at(self, stripe, drive)
 
   (drive - stripe).floor_mod(@drive_count())
+}
+
+pub spec fn column_at(layout: Layout, stripe: Int, drive: Int) -> Int {
+  opaque
+
+  claim 0 <= result < layout.drive_count()
+
+  (drive - stripe).floor_mod(layout.drive_count())
+}
+
+pub proof fn column_at_undoes_drive_of(layout: Layout, stripe: Size, column: Size) {
+  require column < layout.drive_count()
+  claim every drive in 0..layout.drive_count() {
+    (column_at(layout, stripe, drive) == column) == (drive == layout.drive_of(stripe, column))
+  }
 }
 
 // Losing a drive costs a stripe only one of its columns.
@@ -42,6 +58,7 @@ pub proof fn columns_are_on_different_drives(layout: Layout, stripe: Size, a: Si
 pub data Span { start: Offset, end: Offset } where start <= end
 
 pub fn Span.size(self) -> Size { @end - @start }
+pub spec fn Span.has(self, at: Int) -> Bool { @start <= at < @end }
 
 // Where a message's bytes are.
 pub data Place { stripe: Size, column: DataColumn, span: Span }

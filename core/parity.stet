@@ -12,6 +12,15 @@ pub type DataColumn = field.Exponent
 // What a data column is multiplied by in Q. In P, it's 1.
 pub fn weight_in_q(column: DataColumn) -> u8 { field.power_of_two(column) }
 
+// A byte of a stripe's columns, where any that's outside them counts as zero.
+pub spec fn byte_at(columns: [List<u8>], column: Int, at: Int) -> u8 {
+  if 0 <= column < columns.size and 0 <= at < columns[column].size {
+    columns[column][at]
+  } else {
+    0
+  }
+}
+
 // A lost column is p * P + q * Q, plus weight(i) * D(i) for each surviving column i, which cancels
 // that column's share of the parity.
 pub data Recipe { p: u8, q: u8 }
