@@ -62,3 +62,8 @@ pub spec fn Span.has(self, at: Int) -> Bool { @start <= at < @end }
 
 // Where a message's bytes are.
 pub data Place { stripe: Size, column: DataColumn, span: Span }
+
+// Whether a place is inside one data column.
+pub spec fn Place.is_inside(self, layout: Layout) -> Bool {
+  @column < layout.data_columns and @span.end <= layout.column_size
+}

@@ -4,6 +4,9 @@
 //
 //   P = D(0) +     D(1) +     D(2) + …
 //   Q = D(0) + 2 * D(1) + 4 * D(2) + …
+part proofs/parity
+
+import ./field { multiply }
 import ./field
 
 // Each data column needs a power of two of its own, so a stripe can have 255 of them.
@@ -21,13 +24,47 @@ pub spec fn byte_at(columns: [List<u8>], column: Int, at: Int) -> u8 {
   }
 }
 
+// P and Q at an offset, for the first n columns.
+pub spec fn p_of(columns: [List<u8>], at: Int, n: Int) -> u8 {
+  if not 0 < n <= 255 { return 0 }
+  p_of(columns, at, n - 1) ^ byte_at(columns, n - 1, at)
+}
+
+pub spec fn q_of(columns: [List<u8>], at: Int, n: Int) -> u8 {
+  if not 0 < n <= 255 { return 0 }
+  q_of(columns, at, n - 1) ^ multiply(weight_in_q(n - 1), byte_at(columns, n - 1, at))
+}
+
+// Whether n data columns are followed by their P and their Q.
+pub spec fn has_parity(columns: [List<u8>], n: Int) -> Bool {
+  opaque
+
+  every at: Int { has_parity_at(columns, at, n) }
+}
+
+pub spec fn has_parity_at(columns: [List<u8>], at: Int, n: Int) -> Bool {
+  byte_at(columns, n, at) == p_of(columns, at, n)
+    and byte_at(columns, n + 1, at) == q_of(columns, at, n)
+}
+
 // A lost column is p * P + q * Q, plus weight(i) * D(i) for each surviving column i, which cancels
 // that column's share of the parity.
 pub data Recipe { p: u8, q: u8 }
 
 // How many times a data column occurs in p * P + q * Q.
-pub fn Recipe.weight(self, column: DataColumn) -> u8 {
-  @p ^ field.multiply(@q, weight_in_q(column))
+pub fn Recipe.weight(self, column: DataColumn) -> u8 { @p ^ multiply(@q, weight_in_q(column)) }
+
+pub spec fn Recipe.mix(self, p: u8, q: u8) -> u8 { multiply(@p, p) ^ multiply(@q, q) }
+
+// The sum that a recipe makes of the first n data columns, other than the one that's wanted.
+pub spec fn survivors(columns: [List<u8>], at: Int, n: Int, recipe: Recipe, wanted: Int) -> u8 {
+  if not 0 < n <= 255 { return 0 }
+  earlier = survivors(columns, at, n - 1, recipe, wanted)
+  if n - 1 == wanted {
+    earlier
+  } else {
+    earlier ^ multiply(recipe.weight(n - 1), byte_at(columns, n - 1, at))
+  }
 }
 
 // Returns a recipe that counts the wanted column once, and uses nothing else that's lost. It
@@ -53,7 +90,7 @@ pub fn recipe_for(
     [other] if has_p and has_q => {
       q = field.inverse(weight_in_q(wanted) ^ weight_in_q(other))
       proof field.distributes(q, weight_in_q(wanted), weight_in_q(other))
-      Recipe { p: field.multiply(q, weight_in_q(other)), q }
+      Recipe { p: multiply(q, weight_in_q(other)), q }
     }
     else => none
   }
