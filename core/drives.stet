@@ -120,6 +120,37 @@ pub fn Drives.has(self, stripe: Size, column: Size) -> Bool {
   not @is_missing(@layout.drive_of(stripe, column))
 }
 
+// A stripe can only lose three columns by losing three drives.
+pub proof fn three_lost_columns(drives: Drives, stripe: Size, a: Size, b: Size, c: Size) {
+  require a != b, b != c, a != c, max(a, max(b, c)) < drives.layout.drive_count()
+  claim drives.has(stripe, a)
+    or drives.has(stripe, b)
+    or drives.has(stripe, c)
+    or drives.missing_count() > 2
+
+  layouts.column_at_undoes_drive_of(drives.layout, stripe, a)
+  layouts.column_at_undoes_drive_of(drives.layout, stripe, b)
+  layouts.column_at_undoes_drive_of(drives.layout, stripe, c)
+  three_gaps(
+    drives.gaps(),
+    drives.layout.drive_of(stripe, a),
+    drives.layout.drive_of(stripe, b),
+    drives.layout.drive_of(stripe, c),
+  )
+}
+
+proof fn three_gaps(gaps: [Bool], a: Int, b: Int, c: Int) {
+  require a != b, b != c, a != c, 0 <= a < gaps.size, 0 <= b < gaps.size, 0 <= c < gaps.size
+  claim if gaps[a] and gaps[b] and gaps[c] { gaps.count(is_gap => is_gap) > 2 }
+
+  prove gaps
+      .with_item_at(a, false)
+      .with_item_at(b, false)
+      .with_item_at(c, false)
+      .count(is_gap => is_gap)
+    >= 0
+}
+
 // Gives a stripe a region of zeros on each drive. The parity of zeros is zeros.
 pub fn Drives.allocate(edit self, stripe: Size) {
   proved require stripe <= @stripe_count()

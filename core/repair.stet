@@ -3,55 +3,264 @@
 // Only the matching span of each column is fetched, and of a data column, only the parts of it that
 // hold messages. The rest is known to be zeros, even on a drive that's missing.
 import ./drives { Drives, Transfer }
+import ./drives as drive_laws
+import ./field { multiply }
 import ./field
 import ./layout { Layout, Place, Span }
-import ./parity { DataColumn }
+import ./parity { DataColumn, Recipe, p_of, q_of, survivors }
+import ./parity
+import ./protection { is_at, is_protected }
 import ./stripe { Stripe }
+
+// What a repair relies on: the parity is right, and a byte that's in no live message is zero.
+pub spec fn is_sound(drives: Drives, stripe: Stripe, number: Int) -> Bool {
+  is_protected(drives, number)
+    and stripe.width() == drives.layout.data_columns
+    and every column in 0..drives.layout.data_columns {
+      every at: Int {
+        stripe.is_live(column, at) or drives.byte(number, column, at) == 0
+      }
+    }
+}
 
 // Returns the bytes at a place without reading its own drive, or none if too much else is missing.
 pub fn recover(drives: Drives, stripe: Stripe, place: Place, edit meter: Transfer) -> List<u8>? {
+  proved require is_sound(drives, stripe, place.stripe) and place.is_inside(drives.layout)
+  proved require not drives.has(place.stripe, place.column)
+  claim if result is some(bytes) { is_at(drives, place, bytes) }
+  claim if result is none { drives.missing_count() > 2 and meter == old meter }
+  claim meter.bytes_written == old meter.bytes_written
+
   layout = drives.layout
   stripe.prefetch(place.span.start)
   for column in 0..layout.drive_count() { drives.prefetch(place.stripe, column, place.span) }
+  recipe = try choose_recipe(drives, stripe, place)
 
-  var also_lost = List<DataColumn>()
+  var sum = mixed_parity(drives, place, recipe, edit meter)
+  spec columns = drives.columns(place.stripe)
+  spec mixed = sum
   for column in 0..layout.data_columns {
-    if column == place.column or drives.has(place.stripe, column) { continue }
-    if stripe.first_run(column, place.span) is not none { also_lost.push(column) }
-  }
+    invariant sum.size == place.span.size() and meter.bytes_written == old meter.bytes_written
+    invariant every i, byte in sum {
+      byte == (mixed[i] ^ survivors(columns, place.span.start + i, column, recipe, place.column))
+    }
 
-  has_p = drives.has(place.stripe, layout.p_column())
-  has_q = drives.has(place.stripe, layout.q_column())
-  recipe = try parity.recipe_for(place.column, also_lost, has_p, has_q)
-
-  var sum = List.filled(place.span.size(), u8(0))
-  for (column, weight) in [(layout.p_column(), recipe.p), (layout.q_column(), recipe.q)] {
-    if weight == 0 { continue }
-    bytes = drives.read(place.stripe, column, place.span, edit meter)
-      else panic("a recipe uses no lost parity")
-    field.add_multiple(edit sum, weight, bytes)
-  }
-
-  for column in 0..layout.data_columns {
-    weight = recipe.weight(column)
-    if column == place.column or weight == 0 { continue }
-    var rest = place.span
-    while stripe.first_run(column, rest) is some(run) {
-      rest.start = run.end
-      bytes =
-        drives.read(place.stripe, column, run, edit meter) else panic("a recipe cancels lost data")
-      field.add_multiple(
-        edit sum[run.start - place.span.start..run.end - place.span.start],
-        weight,
-        bytes,
+    if column == place.column { continue }
+    spec before = sum
+    add_live_bytes(
+      edit sum,
+      recipe.weight(column),
+      drives,
+      stripe,
+      Place { ..place, column },
+      edit meter,
+    )
+    prove every i, byte in sum {
+      byte
+        == (mixed[i] ^ survivors(columns, place.span.start + i, column + 1, recipe, place.column))
+    } by {
+      parity.xor_moves(
+        mixed[i],
+        survivors(columns, place.span.start + i, column, recipe, place.column),
+        multiply(recipe.weight(column), drives.byte(place.stripe, column, place.span.start + i)),
       )
     }
+  }
+
+  prove every at in Int(place.span.start)..place.span.end {
+    sum[at - place.span.start] == drives.byte(place.stripe, place.column, at)
+  } by {
+    prove parity.has_parity_at(columns, at, layout.data_columns)
+    parity.a_recipe_gives_back_the_lost_byte(columns, at, layout.data_columns, recipe, place.column)
   }
 
   sum
 }
 
-// Returns all that a missing column held. At most one other drive may be missing.
+// Whether the live bytes at a place can all be read. That's so if it has none.
+spec fn is_readable(drives: Drives, stripe: Stripe, place: Place) -> Bool {
+  drives.has(place.stripe, place.column)
+    or every at in Int(place.span.start)..place.span.end { not stripe.is_live(place.column, at) }
+}
+
+fn choose_recipe(drives: Drives, stripe: Stripe, place: Place) -> Recipe? {
+  spec layout = drives.layout
+  proved require stripe.width() == layout.data_columns and place.is_inside(layout)
+  proved require not drives.has(place.stripe, place.column)
+  claim result is not none or drives.missing_count() > 2
+  claim if result is some(recipe) {
+    recipe.weight(place.column) == 1 and has_its_parity(drives, place.stripe, recipe)
+  }
+
+  claim if result is some(recipe) {
+    every column in 0..layout.data_columns {
+      column == place.column
+        or recipe.weight(column) == 0
+        or is_readable(drives, stripe, Place { ..place, column })
+    }
+  }
+
+  var also_lost = List<DataColumn>()
+  for column in 0..drives.layout.data_columns {
+    invariant every lost in also_lost {
+      lost < column and lost != place.column and not drives.has(place.stripe, lost)
+    }
+
+    invariant also_lost.size < 2 or also_lost[0] < also_lost[1]
+    invariant every other in 0..column {
+      other == place.column
+        or also_lost.has(other)
+        or is_readable(drives, stripe, Place { ..place, column: other })
+    }
+
+    if column == place.column or drives.has(place.stripe, column) { continue }
+    if stripe.first_run(column, place.span) is not none { also_lost.push(column) }
+  }
+
+  (p, q) = (drives.layout.p_column(), drives.layout.q_column())
+  proof {
+    drive_laws.three_lost_columns(drives, place.stripe, place.column, p, q)
+    if also_lost.size > 0 {
+      drive_laws.three_lost_columns(drives, place.stripe, place.column, also_lost[0], p)
+      drive_laws.three_lost_columns(drives, place.stripe, place.column, also_lost[0], q)
+    }
+
+    if also_lost.size > 1 {
+      drive_laws.three_lost_columns(drives, place.stripe, place.column, also_lost[0], also_lost[1])
+    }
+  }
+
+  parity.recipe_for(
+    place.column,
+    also_lost,
+    drives.has(place.stripe, p),
+    drives.has(place.stripe, q),
+  )
+}
+
+spec fn has_its_parity(drives: Drives, stripe: Size, recipe: Recipe) -> Bool {
+  (recipe.p == 0 or drives.has(stripe, drives.layout.p_column()))
+    and (recipe.q == 0 or drives.has(stripe, drives.layout.q_column()))
+}
+
+// Returns the part of a recipe that comes from P and Q.
+fn mixed_parity(drives: Drives, place: Place, recipe: Recipe, edit meter: Transfer) -> List<u8> {
+  spec n = drives.layout.data_columns
+  proved require drives.is_allocated(place.stripe) and place.is_inside(drives.layout)
+  proved require has_its_parity(drives, place.stripe, recipe)
+  claim result.size == place.span.size() and meter.bytes_written == old meter.bytes_written
+  claim every i, byte in result {
+    byte == recipe.mix(
+      drives.byte(place.stripe, n, place.span.start + i),
+      drives.byte(place.stripe, n + 1, place.span.start + i),
+    )
+  }
+
+  var sum = List.filled(place.span.size(), u8(0))
+  add_stored(
+    edit sum,
+    recipe.p,
+    drives,
+    place.stripe,
+    drives.layout.p_column(),
+    place.span,
+    edit meter,
+  )
+  add_stored(
+    edit sum,
+    recipe.q,
+    drives,
+    place.stripe,
+    drives.layout.q_column(),
+    place.span,
+    edit meter,
+  )
+  sum
+}
+
+// Whether a multiple of a column's bytes, starting at an offset, has been added to a sum.
+spec fn is_added(
+  before: [u8],
+  after: [u8],
+  weight: u8,
+  drives: Drives,
+  stripe: Int,
+  column: Int,
+  start: Int,
+) -> Bool {
+  after.size == before.size and every i, byte in after {
+    byte == (before[i] ^ multiply(weight, drives.byte(stripe, column, start + i)))
+  }
+}
+
+// Adds a multiple of a span of a column. Nothing is fetched if the weight is zero.
+inline fn add_stored(
+  edit sum: [u8],
+  weight: u8,
+  drives: Drives,
+  stripe: Size,
+  column: Size,
+  span: Span,
+  edit meter: Transfer,
+) {
+  proved require drives.covers(stripe, column, span) and sum.size == span.size()
+  proved require weight == 0 or drives.has(stripe, column)
+  claim is_added(old sum, sum, weight, drives, stripe, column, span.start)
+  claim meter.bytes_written == old meter.bytes_written
+
+  prove every byte: u8 { multiply(0, byte) == 0 } by { field.zero_and_one(byte) }
+  if weight == 0 { return }
+  bytes = drives.read(stripe, column, span, edit meter) else never
+  field.add_multiple(edit sum, weight, bytes)
+}
+
+// Does the same for a data column, and fetches only its live messages.
+fn add_live_bytes(
+  edit sum: [u8],
+  weight: u8,
+  drives: Drives,
+  stripe: Stripe,
+  place: Place,
+  edit meter: Transfer,
+) {
+  proved require is_sound(drives, stripe, place.stripe) and place.is_inside(drives.layout)
+  proved require sum.size == place.span.size()
+    and (weight == 0 or is_readable(drives, stripe, place))
+  claim is_added(old sum, sum, weight, drives, place.stripe, place.column, place.span.start)
+  claim meter.bytes_written == old meter.bytes_written
+
+  prove every byte: u8 { multiply(0, byte) == 0 } by { field.zero_and_one(byte) }
+  proof field.zero_and_one(weight)
+  if weight == 0 { return }
+  start = place.span.start
+  var rest = place.span
+  while stripe.first_run(place.column, rest) is some(run) {
+    decreases rest.size()
+    invariant start <= rest.start
+      and rest.end == place.span.end
+      and meter.bytes_written == old meter.bytes_written
+    invariant every i in 0..rest.start - start {
+      sum[i]
+        == ((old sum)[i] ^ multiply(weight, drives.byte(place.stripe, place.column, start + i)))
+    }
+
+    invariant every i in rest.start - start..sum.size { sum[i] == (old sum)[i] }
+
+    prove stripe.is_live(place.column, run.start)
+    add_stored(
+      edit sum[run.start - start..run.end - start],
+      weight,
+      drives,
+      place.stripe,
+      place.column,
+      run,
+      edit meter,
+    )
+    rest.start = run.end
+  }
+}
+
+// Returns all that a missing column held.
 pub fn recover_column(
   drives: Drives,
   stripe: Stripe,
@@ -59,25 +268,87 @@ pub fn recover_column(
   missing: Size,
   edit meter: Transfer,
 ) -> List<u8> {
+  proved require is_sound(drives, stripe, number) and drives.missing_count() <= 2
+  proved require missing < drives.layout.drive_count()
+  claim result == drives.columns(number)[missing]
+  claim meter.bytes_written == old meter.bytes_written
+
   layout = drives.layout
+  spec columns = drives.columns(number)
   var sum = List.filled(layout.column_size, u8(0))
   for column in 0..layout.data_columns {
-    weight = weight_in(layout, missing, column)
-    if weight == 0 { continue }
-    var rest = Span { start: 0, end: layout.column_size }
-    while stripe.first_run(column, rest) is some(span) {
-      rest.start = span.end
-      if drives.read(number, column, span, edit meter) is some(bytes) {
-        field.add_multiple(edit sum[span.start..span.end], weight, bytes)
-      } else {
-        bytes = recover(drives, stripe, Place { stripe: number, column, span }, edit meter)
-          else panic("parity makes up for two missing drives")
-        field.add_multiple(edit sum[span.start..span.end], weight, bytes)
-      }
+    invariant sum.size == layout.column_size and meter.bytes_written == old meter.bytes_written
+    invariant every at, byte in sum { byte == share_of(layout, columns, missing, at, column) }
+
+    add_column(
+      edit sum,
+      weight_in(layout, missing, column),
+      drives,
+      stripe,
+      number,
+      column,
+      edit meter,
+    )
+    prove every at, byte in sum { byte == share_of(layout, columns, missing, at, column + 1) } by {
+      field.zero_and_one(drives.byte(number, column, at))
     }
   }
 
+  prove every at, byte in sum { byte == columns[missing][at] } by {
+    prove parity.has_parity_at(columns, at, layout.data_columns)
+  }
+
   sum
+}
+
+// What the first n data columns add to a column's byte.
+spec fn share_of(layout: Layout, columns: [List<u8>], column: Int, at: Int, n: Int) -> u8 {
+  if column == layout.p_column() { return p_of(columns, at, n) }
+  if column == layout.q_column() { return q_of(columns, at, n) }
+  if column < n { parity.byte_at(columns, column, at) } else { 0 }
+}
+
+// Adds a multiple of a whole data column, whose messages are worked out if its drive is missing.
+fn add_column(
+  edit sum: [u8],
+  weight: u8,
+  drives: Drives,
+  stripe: Stripe,
+  number: Size,
+  column: DataColumn,
+  edit meter: Transfer,
+) {
+  proved require is_sound(drives, stripe, number) and drives.missing_count() <= 2
+  proved require column < drives.layout.data_columns and sum.size == drives.layout.column_size
+  claim is_added(old sum, sum, weight, drives, number, column, 0)
+  claim meter.bytes_written == old meter.bytes_written
+
+  var rest = Span { start: 0, end: drives.layout.column_size }
+  if weight == 0 or drives.has(number, column) {
+    return add_live_bytes(
+      edit sum,
+      weight,
+      drives,
+      stripe,
+      Place { stripe: number, column, span: rest },
+      edit meter,
+    )
+  }
+
+  proof field.zero_and_one(weight)
+  while stripe.first_run(column, rest) is some(span) {
+    decreases rest.size()
+    invariant rest.end == sum.size and meter.bytes_written == old meter.bytes_written
+    invariant every i in 0..rest.start {
+      sum[i] == ((old sum)[i] ^ multiply(weight, drives.byte(number, column, i)))
+    }
+
+    invariant every i in rest.start..sum.size { sum[i] == (old sum)[i] }
+
+    bytes = recover(drives, stripe, Place { stripe: number, column, span }, edit meter) else never
+    field.add_multiple(edit sum[span.start..span.end], weight, bytes)
+    rest.start = span.end
+  }
 }
 
 // How many times a data column counts toward another column's bytes, or its own.
