@@ -6,16 +6,11 @@
 
 pub module
 
-import ./core/consolidation { Fill }
 import ./core/consolidation
-import ./core/drives { Drives }
 import ./core/drives
 import ./core/layout { Place, Span }
 import ./core/layout
-import ./core/packer { Packer }
-import ./core/protection
-import ./core/repair
-import ./core/stripe { Stripe }
+import ./core/pool { Pool }
 import ./core/stripe
 
 // How many data columns a stripe has, and their size, which is also the largest message's.
@@ -98,7 +93,8 @@ pub fn Space.total_bytes(self) -> Int {
 // What one call of `consolidate` did. `emptied` has the stripes' numbers, in the order taken.
 pub data Consolidation { emptied: List<Size> = [], messages_moved: Int = 0, bytes_moved: Int = 0 }
 
-type OpenStripe { number: Size, packer: Packer }
+// An empty message has no place.
+type Places = Map<MessageId, Place?>
 
 // Each stripe has two parity columns.
 const tolerated_failures = 2
@@ -106,21 +102,16 @@ const tolerated_failures = 2
 pub type Store {
   pub readonly layout: Layout,
   pub readonly traffic: Traffic = Traffic {},
-  drives: Drives,
-  stripes: List<Stripe?> = [],
-  vacant: List<Size> = [],  // The numbers of stripes that were released, to be used again.
-  open: OpenStripe? = none,
-  places: Map<MessageId, Place?> = Map(),  // An empty message has no place.
+  pool: Pool,
+  places: Places = Map(),
   next_id: MessageId = 1,
 }
 
-pub fn Store.new(layout: Layout = Layout {}) -> Store {
-  Store { layout, drives: Drives.new(layout) }
-}
+pub fn Store.new(layout: Layout = Layout {}) -> Store { Store { layout, pool: Pool.new(layout) } }
 
 // Stores a message, which is protected by the time that this returns.
 pub fn Store.put(edit self, message: [u8]) -> MessageId fails TooLarge | TooManyMissing {
-  claim fails == (message.size > @layout.column_size or old @drives.missing_count() > 2)
+  claim fails == (message.size > @layout.column_size or old @pool.drives.missing_count() > 2)
   claim if fails { identical(self, old self) }
   claim if succeeds {
     result == old @next_id and @next_id > result and @size_of(result) == message.size
@@ -130,7 +121,7 @@ pub fn Store.put(edit self, message: [u8]) -> MessageId fails TooLarge | TooMany
     fail TooLarge { size: message.size, column_size: @layout.column_size }
   }
 
-  if @drives.missing_count() > tolerated_failures { fail TooManyMissing {} }
+  if @pool.drives.missing_count() > tolerated_failures { fail TooManyMissing {} }
   id = @next_id
   @next_id += 1
   if message.is_empty() {
@@ -138,9 +129,7 @@ pub fn Store.put(edit self, message: [u8]) -> MessageId fails TooLarge | TooMany
     return id
   }
 
-  place = @take_place(id, message.size)
-  protection.write(edit @drives, place, message, edit @traffic.puts)
-  @places[id] = place
+  @places[id] = @pool.add(id, message, edit @traffic.puts)
   id
 }
 
@@ -180,7 +169,11 @@ pub fn Store.delete(edit self, id: MessageId) -> Bool fails TooManyMissing {
   }
 
   place_if_any = @places.get(id) else return false
-  if place_if_any is some(place) { @erase(id, place) }
+  if place_if_any is some(place) {
+    is_removed = @pool.remove(id, place, edit @traffic.deletes, edit @traffic.repair)
+    if not is_removed { fail TooManyMissing {} }
+  }
+
   @places.swap_remove(id)
   true
 }
@@ -200,18 +193,25 @@ pub fn Store.consolidate(
 
   var done = Consolidation {}
   for thin in consolidation.thin_stripes(
-    @closed_fills(),
+    @pool.closed_fills(),
     @layout.stripe_capacity(),
     below_percent,
   ) {
     if done.emptied.size == max_stripes { break }
-    residents = @stripe(thin.stripe).residents()
-    open = @open else panic("a stripe is closed only by opening another")
-    sizes = residents.map(resident => resident.span.size())
-    if not consolidation.is_worth_emptying(open.packer, sizes) { continue }
+    residents = @pool.residents(thin.stripe)
+    if not @pool.is_worth_moving(residents) { continue }
 
-    for resident in residents { @move(resident.id) }
-    @release_stripe(thin.stripe)
+    for resident in residents {
+      move(
+        edit @pool,
+        edit @places,
+        resident.id,
+        resident.place_in(thin.stripe),
+        edit @traffic.consolidation,
+      )
+    }
+
+    @pool.release(thin.stripe)
     done.emptied.push(thin.stripe)
     done.messages_moved += residents.size
     done.bytes_moved += thin.live_bytes
@@ -223,41 +223,34 @@ pub fn Store.consolidate(
 // Simulates a drive's failure, which destroys all that it held. It may be missing already.
 pub fn Store.fail_drive(edit self, drive: Int) fails NoSuchDrive {
   if not 0 <= drive < @layout.drive_count() { fail NoSuchDrive { drive } }
-  @drives.destroy(drive)
+  @pool.fail_drive(drive)
 }
 
 // Replaces a missing drive, and works out all that it held. Does nothing if it isn't missing.
 pub fn Store.rebuild_drive(edit self, drive: Int) fails NoSuchDrive | TooManyMissing {
   if not 0 <= drive < @layout.drive_count() { fail NoSuchDrive { drive } }
-  if not @drives.is_missing(drive) { return }
-  if @drives.missing_count() > tolerated_failures { fail TooManyMissing {} }
-
-  // The drive counts as missing until it's complete, so that nothing is worked out from its blanks.
-  var regions = List.filled(@stripes.size, List<u8>())
-  for number, slot in @stripes {
-    stripe = slot else continue
-    column = @layout.column_on(number, drive)
-    regions[number] = repair.recover_column(@drives, stripe, number, column, edit @traffic.repair)
-  }
-
-  @drives.install(drive, regions, edit @traffic.repair)
+  if not @pool.drives.is_missing(drive) { return }
+  if @pool.drives.missing_count() > tolerated_failures { fail TooManyMissing {} }
+  @pool.rebuild_drive(drive, edit @traffic.repair)
 }
 
 pub fn Store.missing_drives(self) -> List<Int> {
-  List.filled_by(@layout.drive_count(), drive => drive).filter(drive => @drives.is_missing(drive))
+  List
+    .filled_by(@layout.drive_count(), drive => drive)
+    .filter(drive => @pool.drives.is_missing(drive))
 }
 
 // Takes time in proportion to the number of stripes, and touches no drive.
 pub fn Store.space(self) -> Space {
   var space = Space { messages: @places.size }
-  for number, slot in @stripes {
+  for number, slot in @pool.stripes {
     stripe = slot else continue
     space.stripes += 1
     space.live_bytes += stripe.live_bytes
     space.deleted_bytes += stripe.deleted_bytes
     space.parity_bytes += 2 * Int(@layout.column_size)
     unused = @layout.stripe_capacity() - stripe.live_bytes - stripe.deleted_bytes
-    if @is_open(number) { space.free_bytes += unused } else { space.unfilled_bytes += unused }
+    if @pool.is_open(number) { space.free_bytes += unused } else { space.unfilled_bytes += unused }
   }
 
   space
@@ -273,102 +266,21 @@ pub fn Store.locate(self, id: MessageId) -> Location? {
 // Shows what the drive holds for a column, without counting as traffic. P and Q are the last two
 // columns. Returns none if there's no such column, or its drive is missing.
 pub fn Store.peek(self, stripe: Int, column: Int) -> [u8]? {
-  if @stripes.get(stripe) is not some(some(_)) or not 0 <= column < @layout.drive_count() {
+  if @pool.stripes.get(stripe) is not some(some(_)) or not 0 <= column < @layout.drive_count() {
     return none
   }
 
-  @drives.region(stripe, column)
+  @pool.drives.region(stripe, column)
 }
-
-fn Store.stripe(self, number: Size) -> edit Stripe {
-  @stripes[number] else panic("a stripe isn't used after its release")
-}
-
-fn Store.is_open(self, stripe: Size) -> Bool { @open?.number == stripe }
 
 fn Store.read(edit self, place: Place) -> List<u8> {
-  bytes = @drives.read(place.stripe, place.column, place.span, edit @traffic.gets)
-  if bytes is some(found) { copy found } else { @recover(place) }
-}
-
-fn Store.recover(edit self, place: Place) -> List<u8> {
-  stripe = @stripes[place.stripe] else panic("a message's stripe is in use")
-  repair.recover(@drives, stripe, place, edit @traffic.repair) else fail TooManyMissing {}
-}
-
-fn Store.erase(edit self, id: MessageId, place: Place) {
-  @drives.prefetch(place.stripe, @layout.p_column(), place.span)
-  @drives.prefetch(place.stripe, @layout.q_column(), place.span)
-  bytes = @drives.read(place.stripe, place.column, place.span, edit @traffic.deletes)
-  message = if bytes is some(found) { copy found } else { @recover(place) }
-  protection.erase(edit @drives, place, message, edit @traffic.deletes)
-  @stripe(place.stripe).remove(id, place.column, place.span)
-  if @stripe(place.stripe).live_bytes == 0 { @reclaim(place.stripe) }
-}
-
-fn Store.closed_fills(self) -> List<Fill> {
-  var fills = List<Fill>()
-  for number, slot in @stripes {
-    if slot is some(stripe) and not @is_open(number) {
-      fills.push(Fill { stripe: number, live_bytes: stripe.live_bytes })
-    }
-  }
-
-  fills
+  @pool.read(place, edit @traffic.gets, edit @traffic.repair) else fail TooManyMissing {}
 }
 
 // Points a message's id at a new copy, once that's protected. The old stripe isn't changed, so its
 // parity still covers the messages that haven't moved yet, and it's then released as a whole.
-fn Store.move(edit self, id: MessageId) {
-  from = @places[id] else panic("a message in a stripe has a place")
-  message = copy (@drives.read(from.stripe, from.column, from.span, edit @traffic.consolidation)
+fn move(edit pool: Pool, edit places: Places, id: MessageId, from: Place, edit meter: Transfer) {
+  message = copy (pool.drives.read(from.stripe, from.column, from.span, edit meter)
     else panic("no drive is missing during consolidation"))
-  to = @take_place(id, message.size)
-  protection.write(edit @drives, to, message, edit @traffic.consolidation)
-  @places[id] = to
-}
-
-// Finds space for a message in the open stripe, or else closes that and opens another.
-fn Store.take_place(edit self, id: MessageId, size: Size) -> Place {
-  place = @take_open_place(size) else {
-    @open = OpenStripe.new(@allocate_stripe(), @layout)
-    @take_open_place(size) else panic("a message fits in an empty column")
-  }
-
-  @stripe(place.stripe).add(id, place.column, place.span)
-  place
-}
-
-fn Store.take_open_place(edit self, size: Size) -> Place? {
-  edit open = try @open
-  spot = try open.packer.place(size)
-  span = Span { start: u32(spot.offset), end: u32(spot.offset + size) }
-  Place { stripe: open.number, column: spot.column, span }
-}
-
-fn Store.allocate_stripe(edit self) -> Size {
-  number = @vacant.pop() else @stripes.size
-  @stripes.grow_to(number + 1, none)
-  @stripes[number] = Stripe.new(@layout.data_columns)
-  @drives.allocate(number)
-  number
-}
-
-// Takes back the space of a stripe whose messages have all been deleted. The open stripe is all
-// zeros by then, so it just starts over. Otherwise each put and delete in turn would cost a whole
-// stripe.
-fn Store.reclaim(edit self, number: Size) {
-  if not @is_open(number) { return @release_stripe(number) }
-  @stripes[number] = Stripe.new(@layout.data_columns)
-  @open = OpenStripe.new(number, @layout)
-}
-
-fn Store.release_stripe(edit self, number: Size) {
-  @drives.release(number)
-  @stripes[number] = none
-  @vacant.push(number)
-}
-
-fn OpenStripe.new(number: Size, layout: Layout) -> OpenStripe {
-  OpenStripe { number, packer: Packer.new(layout.data_columns, layout.column_size) }
+  places[id] = pool.add(id, message, edit meter)
 }

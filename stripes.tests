@@ -3,7 +3,10 @@ test "two drives can fail after any message of a stripe has been moved" {
   var store = Store.new(Layout { data_columns: 3, column_size: 10 })
   texts = ["aaa", "bbbb", "ccc", "ddddd", "eeeee", "ffff", "gggggggggg", "hhhhhhhhhh", "iiiiiii"]
   ids = texts.map(text => store.put(text))
-  for resident in store.stripe(0).residents().first_items(each(1..=6)) { store.move(resident.id) }
+  var meter = Transfer {}
+  for resident in store.pool.residents(0).first_items(each(1..=6)) {
+    move(edit store.pool, edit store.places, resident.id, resident.place_in(0), edit meter)
+  }
 
   store.fail_drive(each(0..5))
   store.fail_drive(each(0..5))
@@ -18,8 +21,8 @@ test "a message that was moved and then deleted has no copy left on any drive" {
   expect store.consolidate().emptied == [0]
   expect store.delete(ids[0])
   for column in 0..4 {
-    expect store.drives.region(0, column) is some(old_bytes) and old_bytes.is_empty()
-    expect store.drives.region(1, column) is some(bytes) and not bytes.contains("secret")
+    expect store.pool.drives.region(0, column) is some(old_bytes) and old_bytes.is_empty()
+    expect store.pool.drives.region(1, column) is some(bytes) and not bytes.contains("secret")
   }
 }
 

@@ -1,11 +1,15 @@
 // Records which message is where in a stripe. Every other byte of its data columns is zero.
-import ./layout { Offset, Span }
+import ./layout { Offset, Place, Span }
 import ./parity { DataColumn }
 
 pub type MessageId = distinct Int
 
 // A live message, and where it is in its stripe.
 pub data Resident { id: MessageId, column: DataColumn, span: Span }
+
+pub fn Resident.place_in(self, stripe: Size) -> Place {
+  Place { stripe, column: @column, span: @span }
+}
 
 // A deleted message's entry stays, with an empty span, so that deleting doesn't shift the others.
 data Entry { id: MessageId, span: Span }
