@@ -10,6 +10,10 @@ pub type Packer { pub readonly column_size: Size, pub readonly filled: List<Size
   claim every bytes in @filled { bytes <= @column_size }
 
 pub fn Packer.new(data_columns: Size, column_size: Size) -> Packer {
+  require data_columns <= 255
+  claim result.column_size == column_size and result.filled.size == data_columns
+  claim every bytes in result.filled { bytes == 0 }
+
   Packer { column_size, filled: List.filled(data_columns, 0) }
 }
 

@@ -3,10 +3,14 @@
 import ./consolidation { Fill }
 import ./consolidation
 import ./drives { Drives, Transfer }
-import ./layout { Layout, Place, Span }
+import ./layout { Layout, Place, Span, column_at }
 import ./packer { Packer }
+import ./parity
+import ./protection { is_at, is_blank, changed_bytes, parity_bytes }
 import ./protection
+import ./repair { is_sound }
 import ./repair
+import ./stripe as records
 import ./stripe { MessageId, Resident, Stripe }
 
 type OpenStripe { number: Size, packer: Packer }
@@ -17,30 +21,198 @@ pub type Pool {
   vacant: List<Size> = [],  // The numbers of stripes that were released, to be used again.
   open: OpenStripe? = none,
 }
+  // A stripe that's in use has the right parity, and one that was released has no bytes left.
+  claim @drives.stripe_count() == @stripes.size
+  claim every number, slot in @stripes {
+    if slot is some(stripe) {
+      is_sound(@drives, stripe, number) and fits(stripe, @drives.layout)
+    } else {
+      @drives.is_released(number)
+    }
+  }
+  // A number is only used again after its release, and only once.
+  claim every number in @vacant { number < @stripes.size and @stripes[number] is none }
+  claim every j in 0..@vacant.size {
+    every i in 0..j { @vacant[i] != @vacant[j] }
+  }
+  // From the first message on, one stripe is open, and its packer knows how full it is.
+  claim if @open is some(open) {
+    @stripes.get(open.number) is some(some(stripe))
+      and is_packing(open.packer, stripe, @drives.layout)
+  } else {
+    @stripes.size == 0
+  }
 
-pub fn Pool.new(layout: Layout) -> Pool { Pool { drives: Drives.new(layout) } }
+spec fn fits(stripe: Stripe, layout: Layout) -> Bool {
+  every column in 0..layout.data_columns { stripe.filled(column) <= layout.column_size }
+}
+
+spec fn is_packing(packer: Packer, stripe: Stripe, layout: Layout) -> Bool {
+  packer.column_size == layout.column_size
+    and packer.filled.size == layout.data_columns
+    and every column, bytes in packer.filled { bytes == stripe.filled(column) }
+}
+
+// Whether a place has a live message with this id.
+pub spec fn Pool.holds(self, id: MessageId, place: Place) -> Bool {
+  @stripes.get(place.stripe) is some(some(stripe))
+    and stripe.holds(Resident { id, column: place.column, span: place.span })
+}
+
+pub spec fn Pool.is_in_use(self, number: Int) -> Bool { @stripes.get(number) is some(some(_)) }
+
+pub spec fn Pool.is_closed(self, number: Int) -> Bool {
+  @is_in_use(number) and not (@open is some(open) and open.number == number)
+}
+
+pub spec fn Pool.live_bytes_in(self, number: Int) -> Int {
+  if @stripes.get(number) is some(some(stripe)) { stripe.live_bytes } else { 0 }
+}
+
+pub spec fn Pool.live_bytes(self) -> Int {
+  @stripes.sum(slot => if slot is some(stripe) { Int(stripe.live_bytes) } else { 0 })
+}
+
+pub spec fn Pool.has_same_drives(self, before: Pool) -> Bool {
+  @drives.layout == before.drives.layout and identical(@drives.gaps(), before.drives.gaps())
+}
+
+// Whether the bytes at a place are the same as before.
+pub spec fn Pool.keeps(self, before: Pool, place: Place) -> Bool {
+  every at in Int(place.span.start)..place.span.end {
+    @drives.byte(place.stripe, place.column, at)
+      == before.drives.byte(place.stripe, place.column, at)
+  }
+}
+
+// Whether each message that's in both pools has the same bytes in each.
+pub spec fn Pool.keeps_messages(self, before: Pool) -> Bool {
+  every id: MessageId {
+    every place: Place {
+      if @holds(id, place) and before.holds(id, place) { @keeps(before, place) }
+    }
+  }
+}
+
+pub spec fn Pool.keeps_closed_stripes(self, before: Pool) -> Bool {
+  every number: Int {
+    if before.is_closed(number) {
+      @is_closed(number) and identical(@stripes[number], before.stripes[number])
+    }
+  }
+}
+
+// Whether nothing has changed but which drives are missing.
+pub spec fn Pool.has_same_contents(self, before: Pool) -> Bool {
+  @drives.layout == before.drives.layout
+    and identical(@stripes, before.stripes)
+    and every number: Int {
+      identical(@drives.columns(number), before.drives.columns(number))
+    }
+}
+
+// A message lies whole in one data column of a protected stripe.
+pub proof fn a_message_is_in_a_column(pool: Pool, id: MessageId, place: Place) {
+  require pool.holds(id, place)
+  claim place.is_inside(pool.drives.layout)
+    and place.span.size() > 0
+    and protection.is_protected(pool.drives, place.stripe)
+
+  if pool.stripes[place.stripe] is some(stripe) { records.nothing_is_past_the_fill(stripe) }
+}
+
+pub fn Pool.new(layout: Layout) -> Pool {
+  claim result.drives.layout == layout
+    and result.drives.missing_count() == 0
+    and result.stripes.size == 0
+
+  Pool { drives: Drives.new(layout) }
+}
 
 pub fn Pool.is_open(self, number: Size) -> Bool { @open?.number == number }
 
 // Stores a message with its parity.
 pub fn Pool.add(edit self, id: MessageId, message: [u8], edit meter: Transfer) -> Place {
+  proved require 0 < message.size <= @drives.layout.column_size
+  claim is_at(@drives, result, message)
+    and @keeps_messages(old self)
+    and not (old self).holds(id, result)
+  claim @has_gained(old self, id, result)
+    and @has_same_drives(old self)
+    and @keeps_closed_stripes(old self)
+  claim not (old self).is_closed(result.stripe)
+    and @live_bytes() == (old self).live_bytes() + message.size
+  claim meter.is_up_by(old meter, parity_bytes(@drives, result), changed_bytes(@drives, result))
+
   place = @take_open_place(id, message.size) else {
     @open_stripe()
-    @take_open_place(id, message.size) else panic("a message fits in an empty column")
+    @take_open_place(id, message.size) else never
   }
 
+  spec reserved = self
   protection.write(edit @drives, place, message, edit meter)
+  prove every other: MessageId {
+    every at: Place {
+      if (old self).holds(other, at) { @keeps(old self, at) }
+    }
+  } by {
+    a_message_is_in_a_column(old self, other, at)
+    prove reserved.keeps(old self, at)
+    messages_are_apart(reserved, id, place, other, at)
+  }
+
   place
+}
+
+// Whether one message has been added, and the others are where they were.
+pub spec fn Pool.has_gained(self, before: Pool, id: MessageId, place: Place) -> Bool {
+  every other: MessageId {
+    every at: Place {
+      @holds(other, at) == (before.holds(other, at) or (other == id and at == place))
+    }
+  }
+}
+
+// No message is on top of another.
+pub proof fn messages_are_apart(
+  pool: Pool,
+  id: MessageId,
+  place: Place,
+  other: MessageId,
+  at: Place,
+) {
+  require pool.holds(id, place), pool.holds(other, at)
+  claim (id == other and place == at)
+    or place.stripe != at.stripe
+    or place.column != at.column
+    or place.span.end <= at.span.start
+    or at.span.end <= place.span.start
+
+  if place.stripe == at.stripe and pool.stripes[place.stripe] is some(stripe) {
+    records.residents_are_apart(
+      stripe,
+      Resident { id, column: place.column, span: place.span },
+      Resident { id: other, column: at.column, span: at.span },
+    )
+  }
 }
 
 // Returns the bytes at a place, or none if too many drives are missing. If they have to be worked
 // out from the other drives, that's counted in `repairs`.
 pub fn Pool.read(self, place: Place, edit meter: Transfer, edit repairs: Transfer) -> List<u8>? {
+  spec is_there = @drives.has(place.stripe, place.column)
+  proved require @is_in_use(place.stripe) and place.is_inside(@drives.layout)
+  claim if result is some(bytes) { is_at(@drives, place, bytes) }
+  claim if result is none { not is_there and @drives.missing_count() > 2 }
+  claim meter.is_up_by(old meter, @drives.bytes_reached(place.stripe, place.column, place.span), 0)
+  claim if is_there or result is none { repairs == old repairs }
+  claim repairs.bytes_written == old repairs.bytes_written
+
   if @drives.read(place.stripe, place.column, place.span, edit meter) is some(bytes) {
     return copy bytes
   }
 
-  stripe = @stripes[place.stripe] else panic("a message's stripe is in use")
+  stripe = @stripes[place.stripe] else never
   repair.recover(@drives, stripe, place, edit repairs)
 }
 
@@ -52,29 +224,110 @@ pub fn Pool.remove(
   edit meter: Transfer,
   edit repairs: Transfer,
 ) -> Bool {
+  spec is_there = (old @drives).has(place.stripe, place.column)
+  proved require @holds(id, place)
+  claim if not result {
+    identical(self, old self) and not is_there and @drives.missing_count() > 2
+  }
+
+  claim if result {
+    (old self).has_gained(self, id, place) and not @holds(id, place) and is_blank(@drives, place)
+  }
+
+  claim if result { @live_bytes() == (old self).live_bytes() - place.span.size() }
+  claim @keeps_messages(old self) and @has_same_drives(old self)
+  claim if result {
+    meter.is_up_by(old meter, changed_bytes(old @drives, place), changed_bytes(old @drives, place))
+  } else {
+    meter == old meter
+  }
+
+  claim if is_there or not result { repairs == old repairs }
+  claim repairs.bytes_written == old repairs.bytes_written
+
+  proof a_message_is_in_a_column(self, id, place)
   @drives.prefetch(place.stripe, @drives.layout.p_column(), place.span)
   @drives.prefetch(place.stripe, @drives.layout.q_column(), place.span)
   message = @read(place, edit meter, edit repairs) else return false
-  protection.erase(edit @drives, place, message, edit meter)
-  edit stripe = @stripes[place.stripe] else panic("a message's stripe is in use")
-  stripe.remove(id, place.column, place.span)
-  if stripe.live_bytes == 0 { @reclaim(place.stripe) }
+  @erase(id, place, message, edit meter)
+  if @stripes[place.stripe]?.live_bytes == 0 { @reclaim(place.stripe) }
   true
+}
+
+fn Pool.erase(edit self, id: MessageId, place: Place, message: [u8], edit meter: Transfer) {
+  proved require @holds(id, place) and is_at(@drives, place, message)
+  claim (old self).has_gained(self, id, place)
+    and not @holds(id, place)
+    and is_blank(@drives, place)
+  claim @live_bytes() == (old self).live_bytes() - place.span.size()
+  claim @keeps_messages(old self) and @has_same_drives(old self)
+  claim meter.is_up_by(
+    old meter,
+    parity_bytes(old @drives, place),
+    changed_bytes(old @drives, place),
+  )
+
+  proof a_message_is_in_a_column(self, id, place)
+  protection.erase(edit @drives, place, message, edit meter)
+  edit stripe = @stripes[place.stripe] else never
+  stripe.remove(id, place.column, place.span)
+  prove (old self).has_gained(self, id, place)
+  prove every other: MessageId {
+    every at: Place {
+      if @holds(other, at) { @keeps(old self, at) }
+    }
+  } by {
+    a_message_is_in_a_column(old self, other, at)
+    messages_are_apart(old self, id, place, other, at)
+  }
 }
 
 // Discards a closed stripe, with all that it holds.
 pub fn Pool.release(edit self, number: Size) {
+  proved require @is_closed(number)
+  claim every id: MessageId {
+    every place: Place {
+      @holds(id, place) == ((old self).holds(id, place) and place.stripe != number)
+    }
+  }
+
+  claim @keeps_messages(old self) and @has_same_drives(old self) and @drives.is_released(number)
+  claim identical(@stripes, (old @stripes).with_item_at(number, none))
+  claim every other: Int {
+    @is_closed(other) == ((old self).is_closed(other) and other != number)
+  }
+
+  claim @live_bytes() == (old self).live_bytes() - (old self).live_bytes_in(number)
+
   @drives.release(number)
   @stripes[number] = none
   @vacant.push(number)
 }
 
-pub fn Pool.fail_drive(edit self, drive: Size) { @drives.destroy(drive) }
+pub fn Pool.fail_drive(edit self, drive: Size) {
+  require drive < @drives.layout.drive_count()
+  claim @has_same_contents(old self)
+    and @drives.gaps() == (old @drives).gaps().with_item_at(drive, true)
+
+  @drives.destroy(drive)
+}
 
 pub fn Pool.rebuild_drive(edit self, drive: Size, edit meter: Transfer) {
+  require drive < @drives.layout.drive_count()
+  proved require @drives.missing_count() <= 2
+  claim @has_same_contents(old self)
+    and @drives.gaps() == (old @drives).gaps().with_item_at(drive, false)
+
   // The drive counts as missing until it's complete, so that nothing is worked out from its blanks.
   var regions = List.filled(@stripes.size, List<u8>())
   for number, slot in @stripes {
+    invariant regions.size == @stripes.size
+    invariant every n in 0..number {
+      regions[n] == @drives.columns(n)[column_at(@drives.layout, n, drive)]
+    }
+
+    invariant every n in number..regions.size { regions[n].size == 0 }
+
     stripe = slot else continue
     column = @drives.layout.column_on(number, drive)
     regions[number] = repair.recover_column(@drives, stripe, number, column, edit meter)
@@ -84,8 +337,36 @@ pub fn Pool.rebuild_drive(edit self, drive: Size, edit meter: Transfer) {
 }
 
 pub fn Pool.closed_fills(self) -> List<Fill> {
+  claim every fill in result {
+    @is_closed(fill.stripe) and fill.live_bytes == @live_bytes_in(fill.stripe)
+  }
+
+  claim every fill: Fill {
+    if @is_closed(fill.stripe) and fill.live_bytes == @live_bytes_in(fill.stripe) {
+      result.has(fill)
+    }
+  }
+
+  claim consolidation.is_by_number(result)
+
   var fills = List<Fill>()
   for number, slot in @stripes {
+    invariant every fill in fills {
+      fill.stripe < number
+        and @is_closed(fill.stripe)
+        and fill.live_bytes == @live_bytes_in(fill.stripe)
+    }
+
+    invariant every fill: Fill {
+      if fill.stripe < number
+          and @is_closed(fill.stripe)
+          and fill.live_bytes == @live_bytes_in(fill.stripe) {
+        fills.has(fill)
+      }
+    }
+
+    invariant consolidation.is_by_number(fills)
+
     if slot is some(stripe) and not @is_open(number) {
       fills.push(Fill { stripe: number, live_bytes: stripe.live_bytes })
     }
@@ -95,39 +376,94 @@ pub fn Pool.closed_fills(self) -> List<Fill> {
 }
 
 pub fn Pool.residents(self, number: Size) -> List<Resident> {
-  stripe = @stripes[number] else panic("a stripe isn't used after its release")
+  proved require @is_in_use(number)
+  claim every resident in result { @holds(resident.id, resident.place_in(number)) }
+  claim every id: MessageId {
+    every place: Place {
+      if @holds(id, place) and place.stripe == number {
+        result.has(Resident { id, column: place.column, span: place.span })
+      }
+    }
+  }
+
+  claim records.is_in_order(result)
+    and result.sum(resident => resident.span.size()) == @live_bytes_in(number)
+
+  stripe = @stripes[number] else never
   stripe.residents()
 }
 
 // Whether moving a closed stripe's messages would use up less room than it gives back.
 pub fn Pool.is_worth_moving(self, residents: [Resident]) -> Bool {
-  open = @open else panic("a stripe is closed only by opening another")
+  proved require @stripes.size > 0
+
+  open = @open else never
   consolidation.is_worth_emptying(open.packer, residents.map(resident => resident.span.size()))
 }
 
 // Gives a message space in the open stripe, if it fits there.
 fn Pool.take_open_place(edit self, id: MessageId, size: Size) -> Place? {
+  proved require size > 0
+  claim if result is none { identical(self, old self) and not (old self).has_room(size) }
+  claim if result is some(place) {
+    @has_gained(old self, id, place)
+      and not (old self).holds(id, place)
+      and place.span.size() == size
+      and is_blank(@drives, place)
+      and place.is_inside(@drives.layout)
+      and not (old self).is_closed(place.stripe)
+      and @live_bytes() == (old self).live_bytes() + size
+  }
+
+  claim identical(@drives, old @drives) and @keeps_closed_stripes(old self)
+
   edit open = try @open
   spot = try open.packer.place(size)
   span = Span { start: u32(spot.offset), end: u32(spot.offset + size) }
-  edit stripe = @stripes[open.number] else panic("the open stripe is in use")
+  edit stripe = @stripes[open.number] else never
+  proof records.nothing_is_past_the_fill(stripe)
   stripe.add(id, spot.column, span)
   Place { stripe: open.number, column: spot.column, span }
 }
 
+spec fn Pool.has_room(self, size: Int) -> Bool {
+  @open is some(open)
+    and any bytes in open.packer.filled { bytes + size <= @drives.layout.column_size }
+}
+
+spec fn Pool.has_same_messages(self, before: Pool) -> Bool {
+  every id: MessageId {
+    every place: Place { @holds(id, place) == before.holds(id, place) }
+  }
+    and @keeps_messages(before)
+    and @live_bytes() == before.live_bytes()
+}
+
 // Closes the open stripe, if there is one, and opens an empty one.
 fn Pool.open_stripe(edit self) {
+  claim @has_same_messages(old self)
+    and @has_same_drives(old self)
+    and @keeps_closed_stripes(old self)
+  claim @has_room(@drives.layout.column_size)
+
   number = @vacant.pop() else @stripes.size
   @stripes.grow_to(number + 1, none)
   @stripes[number] = Stripe.new(@drives.layout.data_columns)
   @drives.allocate(number)
+  proof parity.zeros_have_parity(@drives.columns(number), @drives.layout.data_columns)
   @open = OpenStripe.new(number, @drives.layout)
+  prove @open is some(open) and open.packer.filled[0] == 0
 }
 
 // Takes back the space of a stripe whose messages have all been deleted. The open stripe is all
 // zeros by then, so it just starts over. Otherwise each put and delete in turn would cost a whole
 // stripe.
 fn Pool.reclaim(edit self, number: Size) {
+  proved require @stripes.get(number) is some(some(stripe)) and stripe.live_bytes == 0
+  claim @has_same_messages(old self) and @has_same_drives(old self)
+  claim @drives.is_released(number) or identical(@drives, old @drives)
+
+  proof if @stripes[number] is some(stripe) { records.no_live_bytes_means_vacant(stripe) }
   if not @is_open(number) { return @release(number) }
   @stripes[number] = Stripe.new(@drives.layout.data_columns)
   @open = OpenStripe.new(number, @drives.layout)

@@ -1,4 +1,6 @@
 // Records which message is where in a stripe. Every other byte of its data columns is zero.
+part proofs/stripe
+
 import ./layout { Offset, Place, Span }
 import ./parity { DataColumn }
 
@@ -65,12 +67,19 @@ pub spec fn Stripe.is_live(self, column: Int, at: Int) -> Bool {
     and any entry in @columns[column].entries { entry.span.start <= at < entry.span.end }
 }
 
+pub spec fn Stripe.is_vacant(self) -> Bool {
+  every resident: Resident { not @holds(resident) } and every column: Int {
+    every at: Int { not @is_live(column, at) }
+  }
+}
+
 spec fn Column.live_bytes(self) -> Int { @entries.sum(entry => entry.span.end - entry.span.start) }
 
 pub fn Stripe.new(data_columns: Size) -> Stripe {
   require data_columns <= 255
   claim result.width() == data_columns and result.live_bytes == 0 and result.deleted_bytes == 0
   claim every column: Int { result.filled(column) == 0 }
+  claim result.is_vacant()
 
   Stripe { columns: List.filled(data_columns, Column {}) }
 }
