@@ -11,6 +11,8 @@ import ./core/drives
 import ./core/layout { Place, Span }
 import ./core/layout
 import ./core/pool { Pool }
+import ./core/pool as pools
+import ./core/protection { is_at }
 import ./core/stripe
 
 // How many data columns a stripe has, and their size, which is also the largest message's.
@@ -106,15 +108,79 @@ pub type Store {
   places: Places = Map(),
   next_id: MessageId = 1,
 }
+  claim @pool.drives.layout == @layout
+  claim every id, _ in @places { id < @next_id }
+  // The pool has each message where `places` says, and has no others.
+  claim are_all_held(@pool, @places) and are_all_listed(@pool, @places, -1)
+  claim @pool.live_bytes() == total_size(@places)
 
-pub fn Store.new(layout: Layout = Layout {}) -> Store { Store { layout, pool: Pool.new(layout) } }
+spec fn are_all_held(pool: Pool, places: Places) -> Bool {
+  every id, place_if_any in places {
+    if place_if_any is some(place) { pool.holds(id, place) }
+  }
+}
+
+// A stripe that's being emptied still has the copies that were left behind.
+spec fn are_all_listed(pool: Pool, places: Places, emptying: Int) -> Bool {
+  every id: MessageId {
+    every place: Place {
+      if pool.holds(id, place) and place.stripe != emptying {
+        places.get(id) is some(some(listed)) and listed == place
+      }
+    }
+  }
+}
+
+spec fn total_size(places: Places) -> Int {
+  places.values()
+    .sum(place_if_any => if place_if_any is some(place) { place.span.size() } else { 0 })
+}
+
+// The bytes of the message that has an id, even if its drive is missing, or none if there's none.
+pub spec fn Store.message(self, id: MessageId) -> [u8]? { message_in(@pool, @places, id) }
+
+spec fn message_in(pool: Pool, places: Places, id: MessageId) -> [u8]? {
+  place = (try places.get(id)) else return []
+  pool.bytes_at(place)
+}
+
+// Whether a message, or the lack of one, is as it was before, and in the same place.
+pub spec fn Store.keeps(self, before: Store, id: MessageId) -> Bool {
+  @message(id) == before.message(id)
+    and @locate(id) == before.locate(id)
+    and @size_of(id) == before.size_of(id)
+}
+
+pub spec fn Store.missing_count(self) -> Int { @pool.drives.missing_count() }
+
+pub spec fn Store.is_missing(self, drive: Int) -> Bool { @pool.drives.gaps().get(drive) == true }
+
+// Whether the drive that has a message is missing.
+pub spec fn Store.needs_repair(self, id: MessageId) -> Bool {
+  @places.get(id) is some(some(place)) and not @pool.drives.has(place.stripe, place.column)
+}
+
+pub fn Store.new(layout: Layout = Layout {}) -> Store {
+  claim result.layout == layout and result.missing_count() == 0 and result.traffic == Traffic {}
+  claim every id: MessageId { result.message(id) is none }
+
+  Store { layout, pool: Pool.new(layout) }
+}
 
 // Stores a message, which is protected by the time that this returns.
 pub fn Store.put(edit self, message: [u8]) -> MessageId fails TooLarge | TooManyMissing {
-  claim fails == (message.size > @layout.column_size or old @pool.drives.missing_count() > 2)
+  claim fails == (message.size > @layout.column_size or (old self).missing_count() > 2)
   claim if fails { identical(self, old self) }
   claim if succeeds {
     result == old @next_id and @next_id > result and @size_of(result) == message.size
+  }
+
+  claim if succeeds {
+    (old self).message(result) is none and @message(result) == message
+  }
+
+  claim if succeeds {
+    every other: MessageId { other == result or @keeps(old self, other) }
   }
 
   if message.size > @layout.column_size {
@@ -129,29 +195,48 @@ pub fn Store.put(edit self, message: [u8]) -> MessageId fails TooLarge | TooMany
     return id
   }
 
-  @places[id] = @pool.add(id, message, edit @traffic.puts)
+  place = @pool.add(id, message, edit @traffic.puts)
+  @places[id] = place
+  proof pools.bytes_are(@pool, place, message)
+  proof others_are_kept(old @pool, @pool, old @places, @places, id)
   id
 }
 
 // Returns a message's size without touching a drive, or none if there's no such message.
 pub fn Store.size_of(self, id: MessageId) -> Size? {
+  claim result == @message(id)?.size
+
   place = (try @places.get(id)) else return 0
   place.span.size()
 }
 
 // Returns a message, or none if there's no such message.
 pub fn Store.get(edit self, id: MessageId) -> List<u8>? fails TooManyMissing {
+  claim if succeeds { result == @message(id) } else { @needs_repair(id) and @missing_count() > 2 }
+  claim identical(self, Store { ..old self, traffic: @traffic })
+
   place = (try @places.get(id)) else return []
+  proof pools.a_message_is_in_a_column(@pool, id, place)
   @read(place)
 }
 
 // Returns a message's bytes from start up to end, and fetches only those.
 pub fn Store.get_range(edit self, id: MessageId, start: Int, end: Int) -> List<u8>?
     fails OutOfRange | TooManyMissing {
+  claim fails OutOfRange
+    == (@message(id) is some(message) and not 0 <= start <= end <= message.size)
+  claim if fails TooManyMissing { @needs_repair(id) and @missing_count() > 2 }
+  claim if succeeds {
+    if @message(id) is some(message) { result == message[start..end] } else { result is none }
+  }
+
+  claim identical(self, Store { ..old self, traffic: @traffic })
+
   size = try @size_of(id)
   if not 0 <= start <= end <= size { fail OutOfRange { size } }
   if start == end { return [] }
-  place = @places[id] else panic("only an empty message has no place")
+  place = @places[id] else never
+  proof pools.a_message_is_in_a_column(@pool, id, place)
   span = Span { start: place.span.start + u32(start), end: place.span.start + u32(end) }
   @read(Place { ..place, span })
 }
@@ -168,6 +253,13 @@ pub fn Store.delete(edit self, id: MessageId) -> Bool fails TooManyMissing {
     }
   }
 
+  claim if fails {
+    @needs_repair(id) and @missing_count() > 2 and identical(self, old self)
+  }
+
+  claim if succeeds { @message(id) is none }
+  claim every other: MessageId { other == id or @keeps(old self, other) }
+
   place_if_any = @places.get(id) else return false
   if place_if_any is some(place) {
     is_removed = @pool.remove(id, place, edit @traffic.deletes, edit @traffic.repair)
@@ -175,6 +267,7 @@ pub fn Store.delete(edit self, id: MessageId) -> Bool fails TooManyMissing {
   }
 
   @places.swap_remove(id)
+  proof others_are_kept(old @pool, @pool, old @places, @places, id)
   true
 }
 
@@ -222,12 +315,28 @@ pub fn Store.consolidate(
 
 // Simulates a drive's failure, which destroys all that it held. It may be missing already.
 pub fn Store.fail_drive(edit self, drive: Int) fails NoSuchDrive {
+  claim fails == not 0 <= drive < @layout.drive_count()
+  claim every other: Int {
+    @is_missing(other) == ((old self).is_missing(other) or (succeeds and other == drive))
+  }
+
+  claim @missing_count() <= (old self).missing_count() + 1
+  claim every id: MessageId { @keeps(old self, id) }
+
   if not 0 <= drive < @layout.drive_count() { fail NoSuchDrive { drive } }
   @pool.fail_drive(drive)
 }
 
 // Replaces a missing drive, and works out all that it held. Does nothing if it isn't missing.
 pub fn Store.rebuild_drive(edit self, drive: Int) fails NoSuchDrive | TooManyMissing {
+  claim fails NoSuchDrive == not 0 <= drive < @layout.drive_count()
+  claim fails TooManyMissing == ((old self).is_missing(drive) and (old self).missing_count() > 2)
+  claim every other: Int {
+    @is_missing(other) == ((old self).is_missing(other) and (fails or other != drive))
+  }
+
+  claim every id: MessageId { @keeps(old self, id) }
+
   if not 0 <= drive < @layout.drive_count() { fail NoSuchDrive { drive } }
   if not @pool.drives.is_missing(drive) { return }
   if @pool.drives.missing_count() > tolerated_failures { fail TooManyMissing {} }
@@ -235,6 +344,9 @@ pub fn Store.rebuild_drive(edit self, drive: Int) fails NoSuchDrive | TooManyMis
 }
 
 pub fn Store.missing_drives(self) -> List<Int> {
+  claim every drive: Int { result.has(drive) == @is_missing(drive) }
+  claim result.size == @missing_count()
+
   List
     .filled_by(@layout.drive_count(), drive => drive)
     .filter(drive => @pool.drives.is_missing(drive))
@@ -274,6 +386,15 @@ pub fn Store.peek(self, stripe: Int, column: Int) -> [u8]? {
 }
 
 fn Store.read(edit self, place: Place) -> List<u8> {
+  proved require @pool.is_in_use(place.stripe) and place.is_inside(@layout)
+  claim if succeeds {
+    result == @pool.bytes_at(place)
+  } else {
+    not @pool.drives.has(place.stripe, place.column) and @missing_count() > 2
+  }
+
+  claim identical(self, Store { ..old self, traffic: @traffic })
+
   @pool.read(place, edit @traffic.gets, edit @traffic.repair) else fail TooManyMissing {}
 }
 
@@ -283,4 +404,22 @@ fn move(edit pool: Pool, edit places: Places, id: MessageId, from: Place, edit m
   message = copy (pool.drives.read(from.stripe, from.column, from.span, edit meter)
     else panic("no drive is missing during consolidation"))
   places[id] = pool.add(id, message, edit meter)
+}
+
+proof fn others_are_kept(before: Pool, after: Pool, was: Places, now: Places, id: MessageId) {
+  require are_all_held(before, was), are_all_held(after, now), after.keeps_messages(before)
+  require every other: MessageId { other == id or now.get(other) == was.get(other) }
+  claim every other: MessageId {
+    other == id or message_in(after, now, other) == message_in(before, was, other)
+  }
+
+  prove every other: MessageId {
+    other == id or message_in(after, now, other) == message_in(before, was, other)
+  } by {
+    if now.get(other) is some(some(place)) {
+      prove after.holds(other, place) and before.holds(other, place)
+      prove after.keeps(before, place)
+      prove after.bytes_at(place) == before.bytes_at(place)
+    }
+  }
 }

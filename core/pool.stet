@@ -77,6 +77,22 @@ pub spec fn Pool.has_same_drives(self, before: Pool) -> Bool {
   @drives.layout == before.drives.layout and identical(@drives.gaps(), before.drives.gaps())
 }
 
+pub spec fn Pool.bytes_at(self, place: Place) -> [u8] {
+  claim is_at(@drives, place, result)
+
+  range_list(0, place.span.size())
+    .map(i => @drives.byte(place.stripe, place.column, place.span.start + i))
+}
+
+pub proof fn bytes_are(pool: Pool, place: Place, bytes: [u8]) {
+  require is_at(pool.drives, place, bytes)
+  claim pool.bytes_at(place) == bytes
+
+  prove every i, byte in bytes {
+    byte == pool.drives.byte(place.stripe, place.column, place.span.start + i)
+  }
+}
+
 // Whether the bytes at a place are the same as before.
 pub spec fn Pool.keeps(self, before: Pool, place: Place) -> Bool {
   every at in Int(place.span.start)..place.span.end {
@@ -203,6 +219,7 @@ pub fn Pool.read(self, place: Place, edit meter: Transfer, edit repairs: Transfe
   spec is_there = @drives.has(place.stripe, place.column)
   proved require @is_in_use(place.stripe) and place.is_inside(@drives.layout)
   claim if result is some(bytes) { is_at(@drives, place, bytes) }
+  claim if result is some(bytes) { bytes == @bytes_at(place) }
   claim if result is none { not is_there and @drives.missing_count() > 2 }
   claim meter.is_up_by(old meter, @drives.bytes_reached(place.stripe, place.column, place.span), 0)
   claim if is_there or result is none { repairs == old repairs }
