@@ -13,6 +13,7 @@ import ./core/layout
 import ./core/pool { Pool }
 import ./core/pool as pools
 import ./core/protection { is_at }
+import ./core/stripe { Resident }
 import ./core/stripe
 
 // How many data columns a stripe has, and their size, which is also the largest message's.
@@ -282,32 +283,64 @@ pub fn Store.consolidate(
   below_percent: Percent = 50,
   max_stripes: Size? = none,
 ) -> Consolidation fails DriveMissing {
+  spec before = old @pool
+  claim fails == ((old self).missing_count() > 0)
+  claim if fails { identical(self, old self) }
+  claim every id: MessageId { @message(id) == (old self).message(id) }
+  claim @pool.has_same_drives(before) and @next_id == old @next_id
+
+  // It takes only thin stripes, each once and emptiest first, and no more than it may.
+  claim if succeeds {
+    every number in result.emptied { before.is_thin(number, below_percent) }
+  }
+
+  claim if succeeds { before.is_emptiest_first(result.emptied) }
+  claim if succeeds and max_stripes is some(limit) { result.emptied.size <= limit }
+
+  // A thin stripe stays only if it wasn't worth emptying, or emptier ones used up max_stripes.
+  claim if succeeds {
+    every number: Size {
+      if before.is_thin(number, below_percent) and not result.emptied.has(number) {
+        Store.try_to_empty(number: number) returned none
+          or (result.emptied.size == max_stripes
+            and every taken in result.emptied { before.goes_before(taken, number) })
+      }
+    }
+  }
+
+  claim if succeeds {
+    result.bytes_moved == result.emptied.sum(number => before.live_bytes_in(number))
+  }
+
   if @missing_drives().first() is some(drive) { fail DriveMissing { drive } }
 
   var done = Consolidation {}
-  for thin in consolidation.thin_stripes(
-    @pool.closed_fills(),
-    @layout.stripe_capacity(),
-    below_percent,
-  ) {
-    if done.emptied.size == max_stripes { break }
-    residents = @pool.residents(thin.stripe)
-    if not @pool.is_worth_moving(residents) { continue }
-
-    for resident in residents {
-      move(
-        edit @pool,
-        edit @places,
-        resident.id,
-        resident.place_in(thin.stripe),
-        edit @traffic.consolidation,
-      )
+  thin = @pool.thin_stripes(below_percent)
+  for turn, number in thin {
+    invariant @pool.has_same_drives(before) and @next_id == old @next_id
+    invariant every id: MessageId { @message(id) == (old self).message(id) }
+    invariant every k in turn..thin.size {
+      @pool.is_closed(thin[k]) and @pool.live_bytes_in(thin[k]) == before.live_bytes_in(thin[k])
     }
 
-    @pool.release(thin.stripe)
-    done.emptied.push(thin.stripe)
-    done.messages_moved += residents.size
-    done.bytes_moved += thin.live_bytes
+    invariant every taken in done.emptied {
+      before.is_thin(taken, below_percent)
+        and every k in turn..thin.size { before.goes_before(taken, thin[k]) }
+    }
+
+    invariant before.is_emptiest_first(done.emptied)
+    invariant if max_stripes is some(limit) { done.emptied.size <= limit }
+    invariant every k in 0..turn {
+      done.emptied.has(thin[k]) or Store.try_to_empty(number: thin[k]) returned none
+    }
+
+    invariant done.bytes_moved == done.emptied.sum(taken => before.live_bytes_in(taken))
+
+    if done.emptied.size == max_stripes { break }
+    moved = @try_to_empty(number) else continue
+    done.emptied.push(number)
+    done.messages_moved += moved.messages
+    done.bytes_moved += moved.bytes
   }
 
   done
@@ -398,12 +431,110 @@ fn Store.read(edit self, place: Place) -> List<u8> {
   @pool.read(place, edit @traffic.gets, edit @traffic.repair) else fail TooManyMissing {}
 }
 
+data Moved { messages: Size, bytes: Size }
+
+// Moves a closed stripe's messages and releases it, unless that wouldn't give any room back.
+fn Store.try_to_empty(edit self, number: Size) -> Moved? {
+  proved require @pool.is_closed(number) and @missing_count() == 0
+  claim (result is not none) == (old @pool).is_worth_moving((old @pool).residents(number))
+  claim if result is some(moved) {
+    moved.bytes == (old @pool).live_bytes_in(number) and not @pool.is_in_use(number)
+  } else {
+    identical(self, old self)
+  }
+
+  claim every id: MessageId { @message(id) == (old self).message(id) }
+  claim @pool.has_same_drives(old @pool) and @next_id == old @next_id
+  claim every other: Int {
+    if other != number and (old @pool).is_closed(other) {
+      @pool.is_closed(other) and @pool.live_bytes_in(other) == (old @pool).live_bytes_in(other)
+    }
+  }
+
+  residents = @pool.residents(number)
+  if not @pool.is_worth_moving(residents) { return none }
+
+  stripe = @pool.stripes[number] else never
+  bytes = stripe.live_bytes
+  move_all(edit @pool, edit @places, number, residents, edit @traffic.consolidation)
+  spec copied = @pool
+  @pool.release(number)
+  proof others_are_kept(copied, @pool, @places, @places, @next_id)
+  Moved { messages: residents.size, bytes }
+}
+
+fn move_all(
+  edit pool: Pool,
+  edit places: Places,
+  number: Size,
+  residents: [Resident],
+  edit meter: Transfer,
+) {
+  proved require pool.is_closed(number) and pool.drives.missing_count() == 0
+  proved require are_all_held(pool, places) and are_all_listed(pool, places, -1)
+  proved require pool.has_residents(number, residents)
+  claim has_only_moved(old pool, pool, old places, places, number)
+  claim every _, place_if_any in places {
+    if place_if_any is some(place) { place.stripe != number }
+  }
+
+  claim pool.live_bytes()
+    == (old pool).live_bytes() + residents.sum(resident => resident.span.size())
+
+  for turn, resident in residents {
+    invariant has_only_moved(old pool, pool, old places, places, number)
+    invariant every k in turn..residents.size {
+      places.get(residents[k].id) is some(some(place)) and place == residents[k].place_in(number)
+    }
+
+    invariant every k in 0..turn {
+      places.get(residents[k].id) is some(some(place)) and place.stripe != number
+    }
+
+    invariant pool.live_bytes()
+      == (old pool).live_bytes() + residents[..turn].sum(done => done.span.size())
+
+    prove every k in 0..residents.size { k == turn or residents[k].id != resident.id }
+    move(edit pool, edit places, resident.id, resident.place_in(number), edit meter)
+  }
+
+  prove every id, place_if_any in places {
+    if place_if_any is some(place) { place.stripe != number }
+  } by {
+    if place_if_any is some(place) and place.stripe == number { prove (old pool).holds(id, place) }
+  }
+}
+
+// Whether every message still has its bytes, in a stripe that's protected as all of a pool's are.
+spec fn has_only_moved(before: Pool, after: Pool, was: Places, now: Places, from: Int) -> Bool {
+  are_all_held(after, now)
+    and are_all_listed(after, now, from)
+    and total_size(now) == total_size(was)
+    and after.has_same_drives(before)
+    and after.keeps_closed_stripes(before)
+    and every id: MessageId {
+      message_in(after, now, id) == message_in(before, was, id) and now.has(id) == was.has(id)
+    }
+}
+
 // Points a message's id at a new copy, once that's protected. The old stripe isn't changed, so its
 // parity still covers the messages that haven't moved yet, and it's then released as a whole.
 fn move(edit pool: Pool, edit places: Places, id: MessageId, from: Place, edit meter: Transfer) {
-  message = copy (pool.drives.read(from.stripe, from.column, from.span, edit meter)
-    else panic("no drive is missing during consolidation"))
-  places[id] = pool.add(id, message, edit meter)
+  proved require pool.is_closed(from.stripe) and pool.drives.missing_count() == 0
+  proved require are_all_held(pool, places) and are_all_listed(pool, places, from.stripe)
+  proved require places.get(id) is some(some(place)) and place == from
+  claim has_only_moved(old pool, pool, old places, places, from.stripe)
+  claim places.get(id) is some(some(place)) and place.stripe != from.stripe
+  claim every other: MessageId { other == id or places.get(other) == (old places).get(other) }
+  claim pool.live_bytes() == (old pool).live_bytes() + from.span.size()
+
+  proof pools.a_message_is_in_a_column(pool, id, from)
+  message = copy (pool.drives.read(from.stripe, from.column, from.span, edit meter) else never)
+  proof pools.bytes_are(pool, from, message)
+  to = pool.add(id, message, edit meter)
+  places[id] = to
+  proof pools.bytes_are(pool, to, message)
+  proof others_are_kept(old pool, pool, old places, places, id)
 }
 
 proof fn others_are_kept(before: Pool, after: Pool, was: Places, now: Places, id: MessageId) {

@@ -1,6 +1,6 @@
 // The stripes and the drives that they're on. New messages go to the one open stripe, which is
 // closed when a message doesn't fit in it.
-import ./consolidation { Fill }
+import ./consolidation { Fill, Percent }
 import ./consolidation
 import ./drives { Drives, Transfer }
 import ./layout { Layout, Place, Span, column_at }
@@ -353,7 +353,45 @@ pub fn Pool.rebuild_drive(edit self, drive: Size, edit meter: Transfer) {
   @drives.install(drive, regions, edit meter)
 }
 
-pub fn Pool.closed_fills(self) -> List<Fill> {
+pub spec fn Pool.is_thin(self, number: Int, below: Percent) -> Bool {
+  @is_closed(number) and @live_bytes_in(number) * 100 < @drives.layout.stripe_capacity() * below
+}
+
+// Whether one stripe is emptier than another, or is as empty and has a lower number.
+pub spec fn Pool.goes_before(self, a: Int, b: Int) -> Bool {
+  @live_bytes_in(a) < @live_bytes_in(b) or (@live_bytes_in(a) == @live_bytes_in(b) and a < b)
+}
+
+pub spec fn Pool.is_emptiest_first(self, numbers: [Size]) -> Bool {
+  every j in 0..numbers.size {
+    every i in 0..j { @goes_before(numbers[i], numbers[j]) }
+  }
+}
+
+// Returns the closed stripes that are filled below a percentage, emptiest first.
+pub fn Pool.thin_stripes(self, below: Percent) -> List<Size> {
+  claim every number in result { @is_thin(number, below) }
+  claim every number: Size {
+    if @is_thin(number, below) { result.has(number) }
+  }
+
+  claim @is_emptiest_first(result)
+
+  thin = consolidation.thin_stripes(@closed_fills(), @drives.layout.stripe_capacity(), below)
+  prove every number: Size {
+    if @is_thin(number, below) {
+      any fill in thin { fill.stripe == number }
+    }
+  } by {
+    if @stripes[number] is some(stripe) {
+      prove thin.has(Fill { stripe: number, live_bytes: stripe.live_bytes })
+    }
+  }
+
+  thin.map(fill => fill.stripe)
+}
+
+fn Pool.closed_fills(self) -> List<Fill> {
   claim every fill in result {
     @is_closed(fill.stripe) and fill.live_bytes == @live_bytes_in(fill.stripe)
   }
@@ -392,19 +430,23 @@ pub fn Pool.closed_fills(self) -> List<Fill> {
   fills
 }
 
-pub fn Pool.residents(self, number: Size) -> List<Resident> {
-  proved require @is_in_use(number)
-  claim every resident in result { @holds(resident.id, resident.place_in(number)) }
-  claim every id: MessageId {
-    every place: Place {
-      if @holds(id, place) and place.stripe == number {
-        result.has(Resident { id, column: place.column, span: place.span })
+// Whether these are a stripe's live messages, each listed once.
+pub spec fn Pool.has_residents(self, number: Size, residents: [Resident]) -> Bool {
+  records.is_in_order(residents)
+    and every resident in residents { @holds(resident.id, resident.place_in(number)) }
+    and every id: MessageId {
+      every place: Place {
+        if @holds(id, place) and place.stripe == number {
+          residents.has(Resident { id, column: place.column, span: place.span })
+        }
       }
     }
-  }
+}
 
-  claim records.is_in_order(result)
-    and result.sum(resident => resident.span.size()) == @live_bytes_in(number)
+pub fn Pool.residents(self, number: Size) -> List<Resident> {
+  proved require @is_in_use(number)
+  claim @has_residents(number, result)
+  claim result.sum(resident => resident.span.size()) == @live_bytes_in(number)
 
   stripe = @stripes[number] else never
   stripe.residents()
