@@ -7,12 +7,13 @@
 pub module
 
 import ./core/consolidation
+import ./core/drives { Drives }
 import ./core/drives
 import ./core/layout { Place, Span }
 import ./core/layout
 import ./core/pool { Pool }
 import ./core/pool as pools
-import ./core/protection { is_at }
+import ./core/protection
 import ./core/stripe { Resident }
 import ./core/stripe
 
@@ -73,6 +74,18 @@ pub data Traffic {
   deletes: Transfer = Transfer {},
   consolidation: Transfer = Transfer {},
   repair: Transfer = Transfer {},  // Working out what a missing drive held, for any reason.
+}
+
+spec fn Traffic.is_after_get(self, before: Traffic, fetched: Int, is_repair: Bool) -> Bool {
+  self == Traffic { ..before, gets: @gets, repair: @repair }
+    and @gets.is_up_by(before.gets, fetched, 0)
+    and (is_repair or @repair == before.repair)
+}
+
+// A byte that's moved is read and written in a data column, in P and in Q.
+spec fn Traffic.is_after_moving(self, before: Traffic, bytes: Int) -> Bool {
+  self == Traffic { ..before, consolidation: @consolidation }
+    and @consolidation.is_up_by(before.consolidation, 3 * bytes, 3 * bytes)
 }
 
 // What the stripes in use hold. Each byte of theirs is counted once, with all drives present.
@@ -161,6 +174,45 @@ pub spec fn Store.needs_repair(self, id: MessageId) -> Bool {
   @places.get(id) is some(some(place)) and not @pool.drives.has(place.stripe, place.column)
 }
 
+// The bytes of a message, and of its span in P and Q, that are on drives which aren't missing.
+spec fn Store.own_bytes(self, id: MessageId) -> Int {
+  if @places.get(id) is some(some(place)) {
+    @pool.drives.bytes_reached(place.stripe, place.column, place.span)
+  } else {
+    0
+  }
+}
+
+spec fn Store.parity_bytes(self, id: MessageId) -> Int {
+  if @places.get(id) is some(some(place)) {
+    protection.parity_bytes(@pool.drives, place)
+  } else {
+    0
+  }
+}
+
+// Whether a span of a stripe is inside the bytes of a message from start up to end.
+spec fn Store.is_within(
+  self,
+  id: MessageId,
+  start: Int,
+  end: Int,
+  stripe: Int,
+  span: Span,
+) -> Bool {
+  @places.get(id) is some(some(place))
+    and stripe == place.stripe
+    and place.span.start + start <= span.start
+    and span.end <= place.span.start + end
+}
+
+spec fn Store.is_its_span(self, id: MessageId, stripe: Int, span: Span) -> Bool {
+  @is_within(id, 0, @size_of(id) else 0, stripe, span)
+}
+
+// Only `peek` looks at a drive's bytes without counting them.
+claim never uses Drives.region except [Drives.read, Drives.prefetch, Store.peek]
+
 pub fn Store.new(layout: Layout = Layout {}) -> Store {
   claim result.layout == layout and result.missing_count() == 0 and result.traffic == Traffic {}
   claim every id: MessageId { result.message(id) is none }
@@ -182,6 +234,15 @@ pub fn Store.put(edit self, message: [u8]) -> MessageId fails TooLarge | TooMany
 
   claim if succeeds {
     every other: MessageId { other == result or @keeps(old self, other) }
+  }
+
+  claim @traffic == Traffic { ..old @traffic, puts: @traffic.puts }
+  claim if succeeds {
+    @traffic.puts.is_up_by(
+      old @traffic.puts,
+      @parity_bytes(result),
+      @own_bytes(result) + @parity_bytes(result),
+    )
   }
 
   if message.size > @layout.column_size {
@@ -215,6 +276,8 @@ pub fn Store.size_of(self, id: MessageId) -> Size? {
 pub fn Store.get(edit self, id: MessageId) -> List<u8>? fails TooManyMissing {
   claim if succeeds { result == @message(id) } else { @needs_repair(id) and @missing_count() > 2 }
   claim identical(self, Store { ..old self, traffic: @traffic })
+  claim @traffic.is_after_get(old @traffic, @own_bytes(id), @needs_repair(id))
+  claim before Drives.read(_, stripe, _, span, _) { (old self).is_its_span(id, stripe, span) }
 
   place = (try @places.get(id)) else return []
   proof pools.a_message_is_in_a_column(@pool, id, place)
@@ -232,6 +295,14 @@ pub fn Store.get_range(edit self, id: MessageId, start: Int, end: Int) -> List<u
   }
 
   claim identical(self, Store { ..old self, traffic: @traffic })
+  claim @traffic.is_after_get(
+    old @traffic,
+    if succeeds and @own_bytes(id) > 0 { end - start } else { 0 },
+    @needs_repair(id),
+  )
+  claim before Drives.read(_, stripe, _, span, _) {
+    (old self).is_within(id, start, end, stripe, span)
+  }
 
   size = try @size_of(id)
   if not 0 <= start <= end <= size { fail OutOfRange { size } }
@@ -244,6 +315,7 @@ pub fn Store.get_range(edit self, id: MessageId, start: Int, end: Int) -> List<u
 
 // Zeroes a message and folds its bytes out of the parity. Returns false if there's no such message.
 pub fn Store.delete(edit self, id: MessageId) -> Bool fails TooManyMissing {
+  spec touched = (old self).own_bytes(id) + (old self).parity_bytes(id)
   claim if succeeds {
     result == ((old self).size_of(id) is not none) and @size_of(id) is none
   }
@@ -260,6 +332,16 @@ pub fn Store.delete(edit self, id: MessageId) -> Bool fails TooManyMissing {
 
   claim if succeeds { @message(id) is none }
   claim every other: MessageId { other == id or @keeps(old self, other) }
+
+  claim @traffic == Traffic { ..old @traffic, deletes: @traffic.deletes, repair: @traffic.repair }
+  claim if succeeds {
+    @traffic.deletes.is_up_by(old @traffic.deletes, touched, touched)
+  }
+
+  claim (old self).needs_repair(id) or @traffic.repair == old @traffic.repair
+  claim before Drives.read(_, stripe, _, span, _) { (old self).is_its_span(id, stripe, span) }
+  claim before Drives.zero(_, stripe, _, span, _) { (old self).is_its_span(id, stripe, span) }
+  claim before Drives.fold(_, stripe, _, span, _, _, _) { (old self).is_its_span(id, stripe, span) }
 
   place_if_any = @places.get(id) else return false
   if place_if_any is some(place) {
@@ -312,6 +394,8 @@ pub fn Store.consolidate(
     result.bytes_moved == result.emptied.sum(number => before.live_bytes_in(number))
   }
 
+  claim if succeeds { @traffic.is_after_moving(old @traffic, result.bytes_moved) }
+
   if @missing_drives().first() is some(drive) { fail DriveMissing { drive } }
 
   var done = Consolidation {}
@@ -335,6 +419,7 @@ pub fn Store.consolidate(
     }
 
     invariant done.bytes_moved == done.emptied.sum(taken => before.live_bytes_in(taken))
+    invariant @traffic.is_after_moving(old @traffic, done.bytes_moved)
 
     if done.emptied.size == max_stripes { break }
     moved = @try_to_empty(number) else continue
@@ -355,6 +440,7 @@ pub fn Store.fail_drive(edit self, drive: Int) fails NoSuchDrive {
 
   claim @missing_count() <= (old self).missing_count() + 1
   claim every id: MessageId { @keeps(old self, id) }
+  claim @traffic == old @traffic
 
   if not 0 <= drive < @layout.drive_count() { fail NoSuchDrive { drive } }
   @pool.fail_drive(drive)
@@ -369,6 +455,7 @@ pub fn Store.rebuild_drive(edit self, drive: Int) fails NoSuchDrive | TooManyMis
   }
 
   claim every id: MessageId { @keeps(old self, id) }
+  claim @traffic == Traffic { ..old @traffic, repair: @traffic.repair }
 
   if not 0 <= drive < @layout.drive_count() { fail NoSuchDrive { drive } }
   if not @pool.drives.is_missing(drive) { return }
@@ -427,6 +514,11 @@ fn Store.read(edit self, place: Place) -> List<u8> {
   }
 
   claim identical(self, Store { ..old self, traffic: @traffic })
+  claim @traffic.is_after_get(
+    old @traffic,
+    @pool.drives.bytes_reached(place.stripe, place.column, place.span),
+    not @pool.drives.has(place.stripe, place.column),
+  )
 
   @pool.read(place, edit @traffic.gets, edit @traffic.repair) else fail TooManyMissing {}
 }
@@ -451,6 +543,8 @@ fn Store.try_to_empty(edit self, number: Size) -> Moved? {
     }
   }
 
+  claim if result is some(moved) { @traffic.is_after_moving(old @traffic, moved.bytes) }
+
   residents = @pool.residents(number)
   if not @pool.is_worth_moving(residents) { return none }
 
@@ -470,6 +564,7 @@ fn move_all(
   residents: [Resident],
   edit meter: Transfer,
 ) {
+  spec moved = residents.sum(resident => resident.span.size())
   proved require pool.is_closed(number) and pool.drives.missing_count() == 0
   proved require are_all_held(pool, places) and are_all_listed(pool, places, -1)
   proved require pool.has_residents(number, residents)
@@ -478,10 +573,13 @@ fn move_all(
     if place_if_any is some(place) { place.stripe != number }
   }
 
-  claim pool.live_bytes()
-    == (old pool).live_bytes() + residents.sum(resident => resident.span.size())
+  claim pool.live_bytes() == (old pool).live_bytes() + moved
+  claim meter.is_up_by(old meter, 3 * moved, 3 * moved)
 
   for turn, resident in residents {
+    spec so_far = residents[..turn].sum(done => done.span.size())
+
+    invariant meter.is_up_by(old meter, 3 * so_far, 3 * so_far)
     invariant has_only_moved(old pool, pool, old places, places, number)
     invariant every k in turn..residents.size {
       places.get(residents[k].id) is some(some(place)) and place == residents[k].place_in(number)
@@ -491,8 +589,7 @@ fn move_all(
       places.get(residents[k].id) is some(some(place)) and place.stripe != number
     }
 
-    invariant pool.live_bytes()
-      == (old pool).live_bytes() + residents[..turn].sum(done => done.span.size())
+    invariant pool.live_bytes() == (old pool).live_bytes() + so_far
 
     prove every k in 0..residents.size { k == turn or residents[k].id != resident.id }
     move(edit pool, edit places, resident.id, resident.place_in(number), edit meter)
@@ -527,11 +624,14 @@ fn move(edit pool: Pool, edit places: Places, id: MessageId, from: Place, edit m
   claim places.get(id) is some(some(place)) and place.stripe != from.stripe
   claim every other: MessageId { other == id or places.get(other) == (old places).get(other) }
   claim pool.live_bytes() == (old pool).live_bytes() + from.span.size()
+  claim meter.is_up_by(old meter, 3 * from.span.size(), 3 * from.span.size())
 
   proof pools.a_message_is_in_a_column(pool, id, from)
+  proof drives.none_missing(pool.drives)
   message = copy (pool.drives.read(from.stripe, from.column, from.span, edit meter) else never)
   proof pools.bytes_are(pool, from, message)
   to = pool.add(id, message, edit meter)
+  proof drives.none_missing(pool.drives)
   places[id] = to
   proof pools.bytes_are(pool, to, message)
   proof others_are_kept(old pool, pool, old places, places, id)

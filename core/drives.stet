@@ -120,6 +120,13 @@ pub fn Drives.has(self, stripe: Size, column: Size) -> Bool {
   not @is_missing(@layout.drive_of(stripe, column))
 }
 
+pub proof fn none_missing(drives: Drives) {
+  require drives.missing_count() == 0
+  claim every stripe: Size {
+    every column: Size { drives.has(stripe, column) }
+  }
+}
+
 // A stripe can only lose three columns by losing three drives.
 pub proof fn three_lost_columns(drives: Drives, stripe: Size, a: Size, b: Size, c: Size) {
   require a != b, b != c, a != c, max(a, max(b, c)) < drives.layout.drive_count()

@@ -30,6 +30,9 @@ pub fn recover(drives: Drives, stripe: Stripe, place: Place, edit meter: Transfe
   claim if result is some(bytes) { is_at(drives, place, bytes) }
   claim if result is none { drives.missing_count() > 2 and meter == old meter }
   claim meter.bytes_written == old meter.bytes_written
+  claim before Drives.read(_, number, _, span, _) {
+    number == place.stripe and place.span.start <= span.start and span.end <= place.span.end
+  }
 
   layout = drives.layout
   stripe.prefetch(place.span.start)
