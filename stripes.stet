@@ -106,6 +106,10 @@ pub fn Space.total_bytes(self) -> Int {
   @live_bytes + @wasted_bytes() + @free_bytes + @parity_bytes
 }
 
+spec fn Space.adds_up_to(self, total: Int) -> Bool {
+  @live_bytes + @deleted_bytes + @unfilled_bytes + @free_bytes + @parity_bytes == total
+}
+
 // What one call of `consolidate` did. `emptied` has the stripes' numbers, in the order taken.
 pub data Consolidation { emptied: List<Size> = [], messages_moved: Int = 0, bytes_moved: Int = 0 }
 
@@ -474,9 +478,29 @@ pub fn Store.missing_drives(self) -> List<Int> {
 
 // Takes time in proportion to the number of stripes, and touches no drive.
 pub fn Store.space(self) -> Space {
+  spec stripe_size = @layout.drive_count() * @layout.column_size
+  claim result.messages == @places.size and result.live_bytes == total_size(@places)
+  claim result.stripes == @pool.stripes.count(slot => slot is not none)
+  claim result.free_bytes == @pool.room()
+    and result.parity_bytes == result.stripes * 2 * @layout.column_size
+  claim result.deleted_bytes >= 0 and result.unfilled_bytes >= 0
+  claim result.adds_up_to(result.stripes * stripe_size)
+
   var space = Space { messages: @places.size }
   for number, slot in @pool.stripes {
+    spec done = @pool.stripes[..number]
+
+    invariant space.messages == @places.size
+      and space.stripes == done.count(each => each is not none)
+    invariant space.live_bytes
+      == done.sum(each => if each is some(stripe) { Int(stripe.live_bytes) } else { 0 })
+    invariant space.free_bytes == if @pool.is_open_below(number) { @pool.room() } else { 0 }
+    invariant space.parity_bytes == space.stripes * 2 * @layout.column_size
+    invariant space.deleted_bytes >= 0 and space.unfilled_bytes >= 0
+    invariant space.adds_up_to(space.stripes * stripe_size)
+
     stripe = slot else continue
+    proof pools.what_a_stripe_has_left(@pool, number)
     space.stripes += 1
     space.live_bytes += stripe.live_bytes
     space.deleted_bytes += stripe.deleted_bytes

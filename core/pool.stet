@@ -73,6 +73,29 @@ pub spec fn Pool.live_bytes(self) -> Int {
   @stripes.sum(slot => if slot is some(stripe) { Int(stripe.live_bytes) } else { 0 })
 }
 
+// The bytes that the open stripe can still give to messages.
+pub spec fn Pool.room(self) -> Int {
+  if @open is some(open) { @drives.layout.stripe_capacity() - open.packer.filled.sum() } else { 0 }
+}
+
+pub spec fn Pool.is_open_below(self, number: Int) -> Bool {
+  @open is some(open) and open.number < number
+}
+
+pub proof fn what_a_stripe_has_left(pool: Pool, number: Size) {
+  claim if pool.stripes.get(number) is some(some(stripe)) {
+    left = pool.drives.layout.stripe_capacity() - stripe.live_bytes - stripe.deleted_bytes
+    left >= 0 and (pool.is_closed(number) or left == pool.room())
+  }
+
+  if pool.stripes.get(number) is some(some(stripe)) {
+    records.used_bytes_fit(stripe, pool.drives.layout.column_size)
+    if pool.open is some(open) and open.number == number {
+      records.used_bytes_are_the_fills(stripe, open.packer.filled)
+    }
+  }
+}
+
 pub spec fn Pool.has_same_drives(self, before: Pool) -> Bool {
   @drives.layout == before.drives.layout and identical(@drives.gaps(), before.drives.gaps())
 }

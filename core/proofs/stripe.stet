@@ -29,3 +29,24 @@ pub proof fn nothing_is_past_the_fill(stripe: Stripe) {
     }
   }
 }
+
+pub proof fn used_bytes_fit(stripe: Stripe, column_size: Int) {
+  require every column in 0..stripe.width() { stripe.filled(column) <= column_size }
+  claim stripe.live_bytes + stripe.deleted_bytes <= stripe.width() * column_size
+
+  prove every i, column in stripe.columns { column.filled <= column_size } by {
+    prove stripe.filled(i) <= column_size
+  }
+
+  sum_bounds(stripe.columns, column => Int(column.filled), 0, column_size)
+}
+
+pub proof fn used_bytes_are_the_fills(stripe: Stripe, fills: [Size]) {
+  require fills.size == stripe.width(),
+    every column, bytes in fills { bytes == stripe.filled(column) }
+  claim stripe.live_bytes + stripe.deleted_bytes == fills.sum()
+
+  prove every n in 0..=fills.size {
+    fills[..n].sum() == stripe.columns[..n].sum(column => Int(column.filled))
+  }
+}
