@@ -6,16 +6,19 @@
 
 pub module
 
+part core/proofs/stripes
+
 import ./core/consolidation
 import ./core/drives { Drives }
 import ./core/drives
 import ./core/layout { Place, Span }
 import ./core/layout
+import ./core/parity
 import ./core/pool { Pool }
 import ./core/pool as pools
 import ./core/protection
 import ./core/stripe { Resident }
-import ./core/stripe
+import ./core/stripe as records
 
 // How many data columns a stripe has, and their size, which is also the largest message's.
 pub type Layout = layout.Layout
@@ -26,7 +29,7 @@ pub type Percent = consolidation.Percent
 pub type Transfer = drives.Transfer
 
 // A store never gives out the same id twice. `Int(id)` and `MessageId(n)` convert one.
-pub type MessageId = stripe.MessageId
+pub type MessageId = records.MessageId
 
 // A message has to fit in one column.
 pub data TooLarge { size: Size, column_size: Size }
@@ -168,6 +171,11 @@ pub spec fn Store.keeps(self, before: Store, id: MessageId) -> Bool {
     and @locate(id) == before.locate(id)
     and @size_of(id) == before.size_of(id)
 }
+
+// What a stripe's columns hold, or would hold if their drives were there. P and Q are the last two.
+pub spec fn Store.columns(self, stripe: Int) -> [List<u8>] { @pool.drives.columns(stripe) }
+
+pub spec fn Store.has_given_out(self, id: MessageId) -> Bool { id < @next_id }
 
 pub spec fn Store.missing_count(self) -> Int { @pool.drives.missing_count() }
 
@@ -522,6 +530,12 @@ pub fn Store.locate(self, id: MessageId) -> Location? {
 // Shows what the drive holds for a column, without counting as traffic. P and Q are the last two
 // columns. Returns none if there's no such column, or its drive is missing.
 pub fn Store.peek(self, stripe: Int, column: Int) -> [u8]? {
+  claim if result is some(bytes) { @columns(stripe).get(column) is some(held) and bytes == held }
+  claim (result is not none)
+    == (@pool.is_in_use(stripe)
+      and 0 <= column < @layout.drive_count()
+      and not @is_missing(@layout.drive_of(stripe, column)))
+
   if @pool.stripes.get(stripe) is not some(some(_)) or not 0 <= column < @layout.drive_count() {
     return none
   }
@@ -659,22 +673,4 @@ fn move(edit pool: Pool, edit places: Places, id: MessageId, from: Place, edit m
   places[id] = to
   proof pools.bytes_are(pool, to, message)
   proof others_are_kept(old pool, pool, old places, places, id)
-}
-
-proof fn others_are_kept(before: Pool, after: Pool, was: Places, now: Places, id: MessageId) {
-  require are_all_held(before, was), are_all_held(after, now), after.keeps_messages(before)
-  require every other: MessageId { other == id or now.get(other) == was.get(other) }
-  claim every other: MessageId {
-    other == id or message_in(after, now, other) == message_in(before, was, other)
-  }
-
-  prove every other: MessageId {
-    other == id or message_in(after, now, other) == message_in(before, was, other)
-  } by {
-    if now.get(other) is some(some(place)) {
-      prove after.holds(other, place) and before.holds(other, place)
-      prove after.keeps(before, place)
-      prove after.bytes_at(place) == before.bytes_at(place)
-    }
-  }
 }

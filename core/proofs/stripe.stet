@@ -50,3 +50,17 @@ pub proof fn used_bytes_are_the_fills(stripe: Stripe, fills: [Size]) {
     fills[..n].sum() == stripe.columns[..n].sum(column => Int(column.filled))
   }
 }
+
+pub proof fn a_live_byte_has_a_resident(stripe: Stripe, column: DataColumn, at: Int) {
+  require every resident: Resident {
+    not (stripe.holds(resident) and resident.column == column and resident.span.has(at))
+  }
+
+  claim not stripe.is_live(column, at)
+
+  if column < stripe.width() {
+    prove every entry in stripe.columns[column].entries { not entry.span.has(at) } by {
+      prove stripe.holds(Resident { id: entry.id, column, span: entry.span })
+    }
+  }
+}

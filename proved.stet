@@ -1,0 +1,69 @@
+// The spec's rules over a store's whole life, proved of the calls that a user makes. Users can't
+// import this file.
+import ./stripes { MessageId, Percent, Store }
+
+// Every call that can change a store.
+pub type Step =
+  | put(List<u8>)
+  | get(MessageId)
+  | get_range(MessageId, Int, Int)
+  | delete(MessageId)
+  | consolidate(Percent, Size?)
+  | fail_drive(Int)
+  | rebuild_drive(Int)
+
+// Whatever was done to a store before a message was put, and whatever is done afterward short of
+// deleting it, it reads back exactly. The read is only refused if more than two drives are missing.
+pub fn a_message_reads_back(take store: Store, message: [u8], steps: [Step]) -> Bool {
+  claim result
+
+  id = store.put(message) catch _ { return true }
+  for step in steps {
+    invariant store.message(id) == message
+
+    if step is :delete(deleted) and deleted == id { continue }
+    take_step(edit store, step)
+  }
+
+  found = store.get(id) catch _ { return store.missing_drives().size > 2 }
+  found is some(bytes) and bytes == message
+}
+
+// Nothing brings a deleted message back, or gives its id to another.
+pub fn a_deleted_message_stays_gone(take store: Store, id: MessageId, steps: [Step]) -> Bool {
+  claim result
+
+  was_there = store.delete(id) catch _ { return store.missing_drives().size > 2 }
+  if not was_there { return true }
+  for step in steps {
+    invariant store.has_given_out(id) and store.message(id) is none
+
+    take_step(edit store, step)
+  }
+
+  found = store.get(id) catch _ { return false }
+  found is none
+}
+
+// A call that's refused is passed over.
+fn take_step(edit store: Store, step: Step) {
+  claim every id: MessageId {
+    if (old store).has_given_out(id) {
+      store.has_given_out(id)
+        and (store.message(id) == (old store).message(id)
+          or (step is :delete(deleted) and deleted == id and store.message(id) is none))
+    }
+  }
+
+  {
+    match step {
+      :put(message) => _ = store.put(message)
+      :get(id) => _ = store.get(id)
+      :get_range(id, start, end) => _ = store.get_range(id, start, end)
+      :delete(id) => _ = store.delete(id)
+      :consolidate(percent, limit) => _ = store.consolidate(percent, limit)
+      :fail_drive(drive) => store.fail_drive(drive)
+      :rebuild_drive(drive) => store.rebuild_drive(drive)
+    }
+  } catch _ {}
+}
