@@ -6,9 +6,12 @@
 
 pub module
 
+must only panic explicitly
+
 part core/proofs/stripes
 
 import ./core/consolidation
+import ./core/count { plus }
 import ./core/drives { Drives }
 import ./core/drives
 import ./core/layout { Place, Span }
@@ -103,10 +106,12 @@ pub data Space {
 }
 
 // The bytes of data columns that hold no message, and can't be given to a new one.
-pub fn Space.wasted_bytes(self) -> Int { @deleted_bytes + @unfilled_bytes }
+pub fn Space.wasted_bytes(self) -> Int { plus(@deleted_bytes, @unfilled_bytes) }
 
 pub fn Space.total_bytes(self) -> Int {
-  @live_bytes + @wasted_bytes() + @free_bytes + @parity_bytes
+  claim @adds_up_to(result)
+
+  plus(plus(@live_bytes, @wasted_bytes()), plus(@free_bytes, @parity_bytes))
 }
 
 spec fn Space.adds_up_to(self, total: Int) -> Bool {
@@ -263,7 +268,7 @@ pub fn Store.put(edit self, message: [u8]) -> MessageId fails TooLarge | TooMany
 
   if @pool.drives.missing_count() > tolerated_failures { fail TooManyMissing {} }
   id = @next_id
-  @next_id += 1
+  @next_id = MessageId(plus(Int(id), 1))
   if message.is_empty() {
     @places[id] = none
     return id
@@ -436,8 +441,8 @@ pub fn Store.consolidate(
     if done.emptied.size == max_stripes { break }
     moved = @try_to_empty(number) else continue
     done.emptied.push(number)
-    done.messages_moved += moved.messages
-    done.bytes_moved += moved.bytes
+    done.messages_moved = plus(done.messages_moved, moved.messages)
+    done.bytes_moved = plus(done.bytes_moved, moved.bytes)
   }
 
   done
@@ -510,11 +515,15 @@ pub fn Store.space(self) -> Space {
     stripe = slot else continue
     proof pools.what_a_stripe_has_left(@pool, number)
     space.stripes += 1
-    space.live_bytes += stripe.live_bytes
-    space.deleted_bytes += stripe.deleted_bytes
-    space.parity_bytes += 2 * Int(@layout.column_size)
+    space.live_bytes = plus(space.live_bytes, stripe.live_bytes)
+    space.deleted_bytes = plus(space.deleted_bytes, stripe.deleted_bytes)
+    space.parity_bytes = plus(space.parity_bytes, 2 * Int(@layout.column_size))
     unused = @layout.stripe_capacity() - stripe.live_bytes - stripe.deleted_bytes
-    if @pool.is_open(number) { space.free_bytes += unused } else { space.unfilled_bytes += unused }
+    if @pool.is_open(number) {
+      space.free_bytes = plus(space.free_bytes, unused)
+    } else {
+      space.unfilled_bytes = plus(space.unfilled_bytes, unused)
+    }
   }
 
   space

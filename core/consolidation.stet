@@ -41,13 +41,27 @@ pub fn thin_stripes(fills: [Fill], capacity: Size, below: Percent) -> List<Fill>
 // Without this test, messages that pack badly, such as those of just over half a column, would be
 // moved from one thin stripe to another forever.
 pub fn is_worth_emptying(open: Packer, sizes: [Size]) -> Bool {
+  proved require open.filled.size > 0 and every size in sizes { size <= open.column_size }
+
+  // It always is if they'd all fit in one column of the open stripe.
+  claim if any bytes in open.filled { bytes + sizes.sum() <= open.column_size } { result }
+
   var trial = copy open, has_overflowed = false
-  for size in sizes {
+  for at, size in sizes {
+    invariant trial.filled.size == open.filled.size
+    invariant every column, bytes in open.filled {
+      if bytes + sizes.sum() <= open.column_size {
+        not has_overflowed
+          and trial.column_size == open.column_size
+          and trial.filled[column] <= bytes + sizes[..at].sum()
+      }
+    }
+
     if trial.place(size) is not none { continue }
     if has_overflowed { return false }
     has_overflowed = true
     trial = Packer.new(open.filled.size, open.column_size)
-    _ = trial.place(size) else panic("a message fits in an empty column")
+    _ = trial.place(size) else never
   }
 
   // If one stripe was opened for the one that's released, it has to have more room than the last.

@@ -1,6 +1,7 @@
 // Simulated drives, which are addressed by stripe and column. Each access is counted in a Transfer
 // that the caller passes, so no traffic can go unreported. A change to a missing drive is skipped,
 // and lives on in the stripe's other columns.
+import ./count { plus }
 import ./field { multiply }
 import ./field
 import ./layout { Layout, Span }
@@ -98,7 +99,7 @@ pub fn Drives.install(edit self, drive: Size, take regions: List<List<u8>>, edit
   claim @layout == old @layout and identical(@image, old @image)
   claim @gaps() == (old self).gaps().with_item_at(drive, false)
 
-  for region in regions { meter.bytes_written += region.size }
+  for region in regions { meter.bytes_written = plus(meter.bytes_written, region.size) }
   @drives[drive] = Drive { regions }
 }
 
@@ -206,7 +207,7 @@ pub fn Drives.read(self, stripe: Size, column: Size, span: Span, edit meter: Tra
   claim meter.is_up_by(old meter, @bytes_reached(stripe, column, span), 0)
 
   region = try @region(stripe, column)
-  meter.bytes_read += span.size()
+  meter.bytes_read = plus(meter.bytes_read, span.size())
   region[span.start..span.end]
 }
 
@@ -250,7 +251,7 @@ pub fn Drives.write(
   proof layouts.column_at_undoes_drive_of(@layout, stripe, column)
   @image = proof_only(overwritten(@image, stripe, column, span, bytes))
   edit drive = @drives[@layout.drive_of(stripe, column)] else return
-  meter.bytes_written += span.size()
+  meter.bytes_written = plus(meter.bytes_written, span.size())
   drive.regions[stripe][span.start..span.end].copy_from(bytes)
 }
 
@@ -263,7 +264,7 @@ pub fn Drives.zero(edit self, stripe: Size, column: Size, span: Span, edit meter
   proof layouts.column_at_undoes_drive_of(@layout, stripe, column)
   @image = proof_only(overwritten(@image, stripe, column, span, repeated_byte(0, span.size())))
   edit drive = @drives[@layout.drive_of(stripe, column)] else return
-  meter.bytes_written += span.size()
+  meter.bytes_written = plus(meter.bytes_written, span.size())
   drive.regions[stripe][span.start..span.end].fill(0)
 }
 
@@ -295,8 +296,8 @@ pub fn Drives.fold(
   spec sum = folded(@image[stripe][column][span.start..span.end], factor, bytes)
   @image = proof_only(overwritten(@image, stripe, column, span, sum))
   edit drive = @drives[@layout.drive_of(stripe, column)] else return
-  meter.bytes_read += span.size()
-  meter.bytes_written += span.size()
+  meter.bytes_read = plus(meter.bytes_read, span.size())
+  meter.bytes_written = plus(meter.bytes_written, span.size())
   field.add_multiple(edit drive.regions[stripe][span.start..span.end], factor, bytes)
 }
 

@@ -1,15 +1,16 @@
 // Chooses where in a stripe each message goes. A column fills from its start, and the space of a
 // deleted message isn't used again until its whole stripe is empty.
+import ./layout { Offset }
 import ./parity { DataColumn }
 
 pub data Spot { column: DataColumn, offset: Size }
 
 // `filled` has the number of bytes that have been handed out in each data column.
-pub type Packer { pub readonly column_size: Size, pub readonly filled: List<Size> }
+pub type Packer { pub readonly column_size: Offset, pub readonly filled: List<Size> }
   where filled.size <= 255
   claim every bytes in @filled { bytes <= @column_size }
 
-pub fn Packer.new(data_columns: Size, column_size: Size) -> Packer {
+pub fn Packer.new(data_columns: Size, column_size: Offset) -> Packer {
   require data_columns <= 255
   claim result.column_size == column_size and result.filled.size == data_columns
   claim every bytes in result.filled { bytes == 0 }
@@ -46,4 +47,4 @@ pub fn Packer.place(edit self, size: Size) -> Spot? {
 }
 
 // The bytes that haven't been handed out, in all of the columns.
-pub fn Packer.room(self) -> Int { @filled.size * @column_size - @filled.sum() }
+pub fn Packer.room(self) -> Int { @filled.sum(bytes => @column_size - bytes) }

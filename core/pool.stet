@@ -469,15 +469,18 @@ pub spec fn Pool.has_residents(self, number: Size, residents: [Resident]) -> Boo
 pub fn Pool.residents(self, number: Size) -> List<Resident> {
   proved require @is_in_use(number)
   claim @has_residents(number, result)
+  claim every resident in result { resident.span.end <= @drives.layout.column_size }
   claim result.sum(resident => resident.span.size()) == @live_bytes_in(number)
 
   stripe = @stripes[number] else never
+  proof records.nothing_is_past_the_fill(stripe)
   stripe.residents()
 }
 
 // Whether moving a closed stripe's messages would use up less room than it gives back.
 pub fn Pool.is_worth_moving(self, residents: [Resident]) -> Bool {
   proved require @stripes.size > 0
+  proved require every resident in residents { resident.span.end <= @drives.layout.column_size }
 
   open = @open else never
   consolidation.is_worth_emptying(open.packer, residents.map(resident => resident.span.size()))

@@ -230,6 +230,7 @@ fn add_live_bytes(
   proved require sum.size == place.span.size()
     and (weight == 0 or is_readable(drives, stripe, place))
   claim is_added(old sum, sum, weight, drives, place.stripe, place.column, place.span.start)
+  claim terminates
   claim meter.bytes_written == old meter.bytes_written
 
   prove every byte: u8 { multiply(0, byte) == 0 } by { field.zero_and_one(byte) }
@@ -324,6 +325,7 @@ fn add_column(
   proved require is_sound(drives, stripe, number) and drives.missing_count() <= 2
   proved require column < drives.layout.data_columns and sum.size == drives.layout.column_size
   claim is_added(old sum, sum, weight, drives, number, column, 0)
+  claim terminates
   claim meter.bytes_written == old meter.bytes_written
 
   var rest = Span { start: 0, end: drives.layout.column_size }
