@@ -3,14 +3,17 @@ test "two drives can fail after any message of a stripe has been moved" {
   var store = Store.new(Layout { data_columns: 3, column_size: 10 })
   texts = ["aaa", "bbbb", "ccc", "ddddd", "eeeee", "ffff", "gggggggggg", "hhhhhhhhhh", "iiiiiii"]
   ids = texts.map(text => store.put(text))
-  var meter = Transfer {}
-  for resident in store.pool.residents(0).first_items(each(1..=6)) {
-    move(edit store.pool, edit store.places, resident.id, resident.place_in(0), edit meter)
+  var pool = copy store.pool, places = copy store.places, meter = Transfer {}, repairs = Transfer {}
+  for resident in pool.residents(0).first_items(each(1..=6)) {
+    move(edit pool, edit places, resident.id, resident.place_in(0), edit meter)
   }
 
-  store.fail_drive(each(0..5))
-  store.fail_drive(each(0..5))
-  for i, id in ids { expect store.get(id)?.utf8_lossy() == texts[i] }
+  pool.fail_drive(each(0..5))
+  pool.fail_drive(each(0..5))
+  for i, id in ids {
+    place = places[id] else panic("none of these messages is empty")
+    expect pool.read(place, edit meter, edit repairs)?.utf8_lossy() == texts[i]
+  }
 }
 
 // `peek` doesn't show a released stripe, so this looks at the drives themselves.
