@@ -239,7 +239,7 @@ fn add_live_bytes(
   start = place.span.start
   var rest = place.span
   while stripe.first_run(place.column, rest) is some(run) {
-    decreases rest.size()
+    decreases Int(rest.end) - rest.start
     invariant start <= rest.start
       and rest.end == place.span.end
       and meter.bytes_written == old meter.bytes_written
@@ -342,7 +342,7 @@ fn add_column(
 
   proof field.zero_and_one(weight)
   while stripe.first_run(column, rest) is some(span) {
-    decreases rest.size()
+    decreases Int(rest.end) - rest.start
     invariant rest.end == sum.size and meter.bytes_written == old meter.bytes_written
     invariant every i in 0..rest.start {
       sum[i] == ((old sum)[i] ^ multiply(weight, drives.byte(number, column, i)))
