@@ -418,8 +418,6 @@ pub fn Store.consolidate(
   var done = Consolidation {}
   thin = @pool.thin_stripes(below_percent)
   for turn, number in thin {
-    invariant @pool.has_same_drives(before) and @next_id == old @next_id
-    invariant every id: MessageId { @message(id) == (old self).message(id) }
     invariant every k in turn..thin.size {
       @pool.is_closed(thin[k]) and @pool.live_bytes_in(thin[k]) == before.live_bytes_in(thin[k])
     }
@@ -429,14 +427,9 @@ pub fn Store.consolidate(
         and every k in turn..thin.size { before.goes_before(taken, thin[k]) }
     }
 
-    invariant before.is_emptiest_first(done.emptied)
-    invariant if max_stripes is some(limit) { done.emptied.size <= limit }
     invariant every k in 0..turn {
       done.emptied.has(thin[k]) or Store.try_to_empty(number: thin[k]) returned none
     }
-
-    invariant done.bytes_moved == done.emptied.sum(taken => before.live_bytes_in(taken))
-    invariant @traffic.is_after_moving(old @traffic, done.bytes_moved)
 
     if done.emptied.size == max_stripes { break }
     moved = @try_to_empty(number) else continue
@@ -503,14 +496,9 @@ pub fn Store.space(self) -> Space {
   for number, slot in @pool.stripes {
     spec done = @pool.stripes[..number]
 
-    invariant space.messages == @places.size
-      and space.stripes == done.count(each => each is not none)
     invariant space.live_bytes
       == done.sum(each => if each is some(stripe) { Int(stripe.live_bytes) } else { 0 })
     invariant space.free_bytes == if @pool.is_open_below(number) { @pool.room() } else { 0 }
-    invariant space.parity_bytes == space.stripes * 2 * @layout.column_size
-    invariant space.deleted_bytes >= 0 and space.unfilled_bytes >= 0
-    invariant space.adds_up_to(space.stripes * stripe_size)
 
     stripe = slot else continue
     proof pools.what_a_stripe_has_left(@pool, number)
@@ -624,9 +612,6 @@ fn move_all(
   claim meter.is_up_by(old meter, 3 * moved, 3 * moved)
 
   for turn, resident in residents {
-    spec so_far = residents[..turn].sum(done => done.span.size())
-
-    invariant meter.is_up_by(old meter, 3 * so_far, 3 * so_far)
     invariant has_only_moved(old pool, pool, old places, places, number)
     invariant every k in turn..residents.size {
       places.get(residents[k].id) is some(some(place)) and place == residents[k].place_in(number)
@@ -636,9 +621,6 @@ fn move_all(
       places.get(residents[k].id) is some(some(place)) and place.stripe != number
     }
 
-    invariant pool.live_bytes() == (old pool).live_bytes() + so_far
-
-    prove every k in 0..residents.size { k == turn or residents[k].id != resident.id }
     move(edit pool, edit places, resident.id, resident.place_in(number), edit meter)
   }
 
@@ -674,12 +656,10 @@ fn move(edit pool: Pool, edit places: Places, id: MessageId, from: Place, edit m
   claim meter.is_up_by(old meter, 3 * from.span.size(), 3 * from.span.size())
 
   proof pools.a_message_is_in_a_column(pool, id, from)
-  proof drives.none_missing(pool.drives)
   message = copy (pool.drives.read(from.stripe, from.column, from.span, edit meter) else never)
   proof pools.bytes_are(pool, from, message)
   to = pool.add(id, message, edit meter)
   proof drives.none_missing(pool.drives)
   places[id] = to
-  proof pools.bytes_are(pool, to, message)
   proof others_are_kept(old pool, pool, old places, places, id)
 }

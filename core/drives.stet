@@ -136,9 +136,6 @@ pub proof fn three_lost_columns(drives: Drives, stripe: Size, a: Size, b: Size, 
     or drives.has(stripe, c)
     or drives.missing_count() > 2
 
-  layouts.column_at_undoes_drive_of(drives.layout, stripe, a)
-  layouts.column_at_undoes_drive_of(drives.layout, stripe, b)
-  layouts.column_at_undoes_drive_of(drives.layout, stripe, c)
   three_gaps(
     drives.gaps(),
     drives.layout.drive_of(stripe, a),
@@ -150,13 +147,6 @@ pub proof fn three_lost_columns(drives: Drives, stripe: Size, a: Size, b: Size, 
 proof fn three_gaps(gaps: [Bool], a: Int, b: Int, c: Int) {
   require a != b, b != c, a != c, 0 <= a < gaps.size, 0 <= b < gaps.size, 0 <= c < gaps.size
   claim if gaps[a] and gaps[b] and gaps[c] { gaps.count(is_gap => is_gap) > 2 }
-
-  prove gaps
-      .with_item_at(a, false)
-      .with_item_at(b, false)
-      .with_item_at(c, false)
-      .count(is_gap => is_gap)
-    >= 0
 }
 
 // Gives a stripe a region of zeros on each drive. The parity of zeros is zeros.
@@ -183,7 +173,6 @@ pub fn Drives.region(self, stripe: Size, column: Size) -> [u8]? {
   claim (result is not none) == @has(stripe, column)
   claim if result is some(bytes) { bytes == @columns(stripe)[column] }
 
-  proof layouts.column_at_undoes_drive_of(@layout, stripe, column)
   drive = try @drives[@layout.drive_of(stripe, column)]
   drive.regions[stripe][..]
 }
@@ -311,14 +300,7 @@ fn Drives.reset(edit self, stripe: Size, size: u32) {
   @image = proof_only(
     if stripe < @image.size { @image.with_item_at(stripe, zeros) } else { @image + [zeros] }
   )
-  for number, edit bay in @drives {
-    invariant every d in 0..number {
-      if @drives[d] is some(drive) { drive.matches(@image, @layout, d) }
-    }
-
-    invariant every d in number..@drives.size { identical(@drives[d], (old @drives)[d]) }
-    invariant every d in 0..@drives.size { (@drives[d] is none) == ((old @drives)[d] is none) }
-
+  for edit bay in @drives {
     edit drive = bay else continue
     drive.regions.grow_to(stripe + 1, [])
     drive.regions[stripe] = List.filled(size, 0)

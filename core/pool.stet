@@ -87,13 +87,6 @@ pub proof fn what_a_stripe_has_left(pool: Pool, number: Size) {
     left = pool.drives.layout.stripe_capacity() - stripe.live_bytes - stripe.deleted_bytes
     left >= 0 and (pool.is_closed(number) or left == pool.room())
   }
-
-  if pool.stripes.get(number) is some(some(stripe)) {
-    records.used_bytes_fit(stripe, pool.drives.layout.column_size)
-    if pool.open is some(open) and open.number == number {
-      records.used_bytes_are_the_fills(stripe, open.packer.filled)
-    }
-  }
 }
 
 pub spec fn Pool.has_same_drives(self, before: Pool) -> Bool {
@@ -110,10 +103,6 @@ pub spec fn Pool.bytes_at(self, place: Place) -> [u8] {
 pub proof fn bytes_are(pool: Pool, place: Place, bytes: [u8]) {
   require is_at(pool.drives, place, bytes)
   claim pool.bytes_at(place) == bytes
-
-  prove every i, byte in bytes {
-    byte == pool.drives.byte(place.stripe, place.column, place.span.start + i)
-  }
 }
 
 // Whether the bytes at a place are the same as before.
@@ -156,8 +145,6 @@ pub proof fn a_message_is_in_a_column(pool: Pool, id: MessageId, place: Place) {
   claim place.is_inside(pool.drives.layout)
     and place.span.size() > 0
     and protection.is_protected(pool.drives, place.stripe)
-
-  if pool.stripes[place.stripe] is some(stripe) { records.nothing_is_past_the_fill(stripe) }
 }
 
 pub fn Pool.new(layout: Layout) -> Pool {
@@ -195,8 +182,6 @@ pub fn Pool.add(edit self, id: MessageId, message: [u8], edit meter: Transfer) -
       if (old self).holds(other, at) { @keeps(old self, at) }
     }
   } by {
-    a_message_is_in_a_column(old self, other, at)
-    prove reserved.keeps(old self, at)
     messages_are_apart(reserved, id, place, other, at)
   }
 
@@ -226,14 +211,6 @@ pub proof fn messages_are_apart(
     or place.column != at.column
     or place.span.end <= at.span.start
     or at.span.end <= place.span.start
-
-  if place.stripe == at.stripe and pool.stripes[place.stripe] is some(stripe) {
-    records.residents_are_apart(
-      stripe,
-      Resident { id, column: place.column, span: place.span },
-      Resident { id: other, column: at.column, span: at.span },
-    )
-  }
 }
 
 // Returns the bytes at a place, or none if too many drives are missing. If they have to be worked
@@ -361,11 +338,6 @@ pub fn Pool.rebuild_drive(edit self, drive: Size, edit meter: Transfer) {
   // The drive counts as missing until it's complete, so that nothing is worked out from its blanks.
   var regions = List.filled(@stripes.size, List<u8>())
   for number, slot in @stripes {
-    invariant regions.size == @stripes.size
-    invariant every n in 0..number {
-      regions[n] == @drives.columns(n)[column_at(@drives.layout, n, drive)]
-    }
-
     invariant every n in number..regions.size { regions[n].size == 0 }
 
     stripe = slot else continue
@@ -435,16 +407,6 @@ fn Pool.closed_fills(self) -> List<Fill> {
         and fill.live_bytes == @live_bytes_in(fill.stripe)
     }
 
-    invariant every fill: Fill {
-      if fill.stripe < number
-          and @is_closed(fill.stripe)
-          and fill.live_bytes == @live_bytes_in(fill.stripe) {
-        fills.has(fill)
-      }
-    }
-
-    invariant consolidation.is_by_number(fills)
-
     if slot is some(stripe) and not @is_open(number) {
       fills.push(Fill { stripe: number, live_bytes: stripe.live_bytes })
     }
@@ -473,7 +435,6 @@ pub fn Pool.residents(self, number: Size) -> List<Resident> {
   claim result.sum(resident => resident.span.size()) == @live_bytes_in(number)
 
   stripe = @stripes[number] else never
-  proof records.nothing_is_past_the_fill(stripe)
   stripe.residents()
 }
 
@@ -506,7 +467,6 @@ fn Pool.take_open_place(edit self, id: MessageId, size: Size) -> Place? {
   spot = try open.packer.place(size)
   span = Span { start: u32(spot.offset), end: u32(spot.offset + size) }
   edit stripe = @stripes[open.number] else never
-  proof records.nothing_is_past_the_fill(stripe)
   stripe.add(id, spot.column, span)
   Place { stripe: open.number, column: spot.column, span }
 }

@@ -124,7 +124,6 @@ proof fn parity_is_kept(before: Drives, after: Drives, place: Place, message: [u
 
   n = before.layout.data_columns
   prove every at: Int { parity.has_parity_at(after.columns(place.stripe), at, n) } by {
-    prove parity.has_parity_at(before.columns(place.stripe), at, n)
     prove is_folded(before, after, place, at, added(place, message, at))
     prove after.byte(place.stripe, place.column, at)
         == (before.byte(place.stripe, place.column, at) ^ added(place, message, at)) by {

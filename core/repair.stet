@@ -109,7 +109,6 @@ fn choose_recipe(drives: Drives, stripe: Stripe, place: Place) -> Recipe? {
       lost < column and lost != place.column and not drives.has(place.stripe, lost)
     }
 
-    invariant also_lost.size < 2 or also_lost[0] < also_lost[1]
     invariant every other in 0..column {
       other == place.column
         or also_lost.has(other)
@@ -211,7 +210,7 @@ inline fn add_stored(
   claim is_added(old sum, sum, weight, drives, stripe, column, span.start)
   claim meter.bytes_written == old meter.bytes_written
 
-  prove every byte: u8 { multiply(0, byte) == 0 } by { field.zero_and_one(byte) }
+  prove every byte: u8 { multiply(0, byte) == 0 }
   if weight == 0 { return }
   bytes = drives.read(stripe, column, span, edit meter) else never
   field.add_multiple(edit sum, weight, bytes)
@@ -233,16 +232,13 @@ fn add_live_bytes(
   claim terminates
   claim meter.bytes_written == old meter.bytes_written
 
-  prove every byte: u8 { multiply(0, byte) == 0 } by { field.zero_and_one(byte) }
+  prove every byte: u8 { multiply(0, byte) == 0 }
   proof field.zero_and_one(weight)
   if weight == 0 { return }
   start = place.span.start
   var rest = place.span
   while stripe.first_run(place.column, rest) is some(run) {
     decreases Int(rest.end) - rest.start
-    invariant start <= rest.start
-      and rest.end == place.span.end
-      and meter.bytes_written == old meter.bytes_written
     invariant every i in 0..rest.start - start {
       sum[i]
         == ((old sum)[i] ^ multiply(weight, drives.byte(place.stripe, place.column, start + i)))
@@ -250,7 +246,6 @@ fn add_live_bytes(
 
     invariant every i in rest.start - start..sum.size { sum[i] == (old sum)[i] }
 
-    prove stripe.is_live(place.column, run.start)
     add_stored(
       edit sum[run.start - start..run.end - start],
       weight,
@@ -282,6 +277,8 @@ pub fn recover_column(
   var sum = List.filled(layout.column_size, u8(0))
   for column in 0..layout.data_columns {
     invariant sum.size == layout.column_size and meter.bytes_written == old meter.bytes_written
+
+    // The columns so far have added their shares, which in the end make up the missing column.
     invariant every at, byte in sum { byte == share_of(layout, columns, missing, at, column) }
 
     add_column(
@@ -296,10 +293,6 @@ pub fn recover_column(
     prove every at, byte in sum { byte == share_of(layout, columns, missing, at, column + 1) } by {
       field.zero_and_one(drives.byte(number, column, at))
     }
-  }
-
-  prove every at, byte in sum { byte == columns[missing][at] } by {
-    prove parity.has_parity_at(columns, at, layout.data_columns)
   }
 
   sum
@@ -343,7 +336,6 @@ fn add_column(
   proof field.zero_and_one(weight)
   while stripe.first_run(column, rest) is some(span) {
     decreases Int(rest.end) - rest.start
-    invariant rest.end == sum.size and meter.bytes_written == old meter.bytes_written
     invariant every i in 0..rest.start {
       sum[i] == ((old sum)[i] ^ multiply(weight, drives.byte(number, column, i)))
     }

@@ -126,7 +126,6 @@ pub fn Stripe.remove(edit self, id: MessageId, column: DataColumn, span: Span) {
   }
 
   index = @columns[column].first_after(span.start)
-  prove index < @columns[column].entries.size and @columns[column].entries[index].span == span
   @columns[column].entries[index].span = Span { start: span.start, end: span.start }
   @live_bytes -= span.size()
   @deleted_bytes += span.size()
@@ -155,7 +154,6 @@ pub fn Stripe.residents(self) -> List<Resident> {
 
     spec earlier = found
     for i, entry in column.entries {
-      invariant every r in found { r.column <= number and @holds(r) }
       invariant every r in found {
         if r.column == number {
           every k in i..column.entries.size { r.span.end <= column.entries[k].span.start }
@@ -169,7 +167,6 @@ pub fn Stripe.residents(self) -> List<Resident> {
         }
       }
 
-      invariant is_in_order(found)
       invariant found.sum(resident => resident.span.size())
         == earlier.sum(resident => resident.span.size())
           + column.entries[..i].sum(e => e.span.end - e.span.start)
@@ -216,6 +213,8 @@ pub fn Stripe.first_run(self, column: DataColumn, within: Span) -> Span? {
   var start = within.start, end = within.start
   for i in @columns[column].first_after(within.start)..entries.size {
     invariant within.start <= start <= end <= within.end
+
+    // Nothing before start is live, and everything from there up to end is.
     invariant every at in Int(within.start)..start { not @is_live(column, at) }
     invariant every at in Int(start)..end { @is_live(column, at) }
     invariant every k in 0..i { min(entries[k].span.end, within.end) <= end }

@@ -7,19 +7,6 @@ pub proof fn zeros_have_parity(columns: [List<u8>], n: Int) {
   }
 
   claim has_parity(columns, n)
-
-  prove every at: Int { p_of(columns, at, n) == 0 and q_of(columns, at, n) == 0 } by {
-    sums_of_zeros(columns, at, n)
-  }
-}
-
-proof fn sums_of_zeros(columns: [List<u8>], at: Int, n: Int) {
-  require every column in 0..255 { byte_at(columns, column, at) == 0 }
-  claim p_of(columns, at, n) == 0 and q_of(columns, at, n) == 0
-
-  if not 0 < n <= 255 { return }
-  sums_of_zeros(columns, at, n - 1)
-  field.zero_and_one(weight_in_q(n - 1))
 }
 
 // Adding `change` to one column's byte adds it to P, and its multiple to Q.
@@ -71,8 +58,6 @@ pub proof fn a_recipe_gives_back_the_lost_byte(
       ^ survivors(columns, at, n, recipe, wanted))
     == if wanted < n { byte_at(columns, wanted, at) } else { 0 }
 
-  field.zero_and_one(recipe.p)
-  field.zero_and_one(recipe.q)
   if n == 0 { return }
   a_recipe_gives_back_the_lost_byte(columns, at, n - 1, recipe, wanted)
   byte = byte_at(columns, n - 1, at)

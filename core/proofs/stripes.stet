@@ -47,11 +47,6 @@ pub proof fn a_message_is_whole_in_one_column(store: Store, id: MessageId) {
 
   if store.places.get(id) is some(some(place)) {
     pools.a_message_is_in_a_column(store.pool, id, place)
-    pools.bytes_are(
-      store.pool,
-      place,
-      store.columns(place.stripe)[place.column][place.span.start..place.span.end],
-    )
   }
 }
 
@@ -63,10 +58,6 @@ pub proof fn no_message_is_on_another(store: Store, first: MessageId, second: Me
       or a.offset + a.size <= b.offset
       or b.offset + b.size <= a.offset
   }
-
-  if store.places.get(first) is some(some(a)) and store.places.get(second) is some(some(b)) {
-    pools.messages_are_apart(store.pool, first, a, second, b)
-  }
 }
 
 proof fn others_are_kept(before: Pool, after: Pool, was: Places, now: Places, id: MessageId) {
@@ -74,15 +65,5 @@ proof fn others_are_kept(before: Pool, after: Pool, was: Places, now: Places, id
   require every other: MessageId { other == id or now.get(other) == was.get(other) }
   claim every other: MessageId {
     other == id or message_in(after, now, other) == message_in(before, was, other)
-  }
-
-  prove every other: MessageId {
-    other == id or message_in(after, now, other) == message_in(before, was, other)
-  } by {
-    if now.get(other) is some(some(place)) {
-      prove after.holds(other, place) and before.holds(other, place)
-      prove after.keeps(before, place)
-      prove after.bytes_at(place) == before.bytes_at(place)
-    }
   }
 }
