@@ -8,7 +8,7 @@ pub module
 
 must only panic explicitly
 
-part core/proofs/stripes
+part core/terms/stripes, core/proofs/stripes
 
 import ./core/consolidation
 import ./core/count { plus }
@@ -82,18 +82,6 @@ pub data Traffic {
   repair: Transfer = Transfer {},  // Working out what a missing drive held, for any reason.
 }
 
-spec fn Traffic.is_after_get(self, before: Traffic, fetched: Int, is_repair: Bool) -> Bool {
-  self == Traffic { ..before, gets: @gets, repair: @repair }
-    and @gets.is_up_by(before.gets, fetched, 0)
-    and (is_repair or @repair == before.repair)
-}
-
-// A byte that's moved is read and written in a data column, in P and in Q.
-spec fn Traffic.is_after_moving(self, before: Traffic, bytes: Int) -> Bool {
-  self == Traffic { ..before, consolidation: @consolidation }
-    and @consolidation.is_up_by(before.consolidation, 3 * bytes, 3 * bytes)
-}
-
 // What the stripes in use hold. Each byte of theirs is counted once, with all drives present.
 pub data Space {
   messages: Int = 0,
@@ -112,10 +100,6 @@ pub fn Space.total_bytes(self) -> Int {
   claim @adds_up_to(result)
 
   plus(plus(@live_bytes, @wasted_bytes()), plus(@free_bytes, @parity_bytes))
-}
-
-spec fn Space.adds_up_to(self, total: Int) -> Bool {
-  @live_bytes + @deleted_bytes + @unfilled_bytes + @free_bytes + @parity_bytes == total
 }
 
 // What one call of `consolidate` did. `emptied` has the stripes' numbers, in the order taken.
@@ -139,93 +123,6 @@ pub type Store {
   // The pool has each message where `places` says, and has no others.
   claim are_all_held(@pool, @places) and are_all_listed(@pool, @places, -1)
   claim @pool.live_bytes() == total_size(@places)
-
-spec fn are_all_held(pool: Pool, places: Places) -> Bool {
-  every id, place_if_any in places {
-    if place_if_any is some(place) { pool.holds(id, place) }
-  }
-}
-
-// A stripe that's being emptied still has the copies that were left behind.
-spec fn are_all_listed(pool: Pool, places: Places, emptying: Int) -> Bool {
-  every id: MessageId {
-    every place: Place {
-      if pool.holds(id, place) and place.stripe != emptying {
-        places.get(id) is some(some(listed)) and listed == place
-      }
-    }
-  }
-}
-
-spec fn total_size(places: Places) -> Int {
-  places.values()
-    .sum(place_if_any => if place_if_any is some(place) { place.span.size() } else { 0 })
-}
-
-// The bytes of the message that has an id, even if its drive is missing, or none if there's none.
-pub spec fn Store.message(self, id: MessageId) -> [u8]? { message_in(@pool, @places, id) }
-
-spec fn message_in(pool: Pool, places: Places, id: MessageId) -> [u8]? {
-  place = (try places.get(id)) else return []
-  pool.bytes_at(place)
-}
-
-// Whether a message, or the lack of one, is as it was before, and in the same place.
-pub spec fn Store.keeps(self, before: Store, id: MessageId) -> Bool {
-  @message(id) == before.message(id)
-    and @locate(id) == before.locate(id)
-    and @size_of(id) == before.size_of(id)
-}
-
-// What a stripe's columns hold, or would hold if their drives were there. P and Q are the last two.
-pub spec fn Store.columns(self, stripe: Int) -> [List<u8>] { @pool.drives.columns(stripe) }
-
-pub spec fn Store.has_given_out(self, id: MessageId) -> Bool { id < @next_id }
-
-pub spec fn Store.missing_count(self) -> Int { @pool.drives.missing_count() }
-
-pub spec fn Store.is_missing(self, drive: Int) -> Bool { @pool.drives.gaps().get(drive) == true }
-
-// Whether the drive that has a message is missing.
-pub spec fn Store.needs_repair(self, id: MessageId) -> Bool {
-  @places.get(id) is some(some(place)) and not @pool.drives.has(place.stripe, place.column)
-}
-
-// The bytes of a message, and of its span in P and Q, that are on drives which aren't missing.
-spec fn Store.own_bytes(self, id: MessageId) -> Int {
-  if @places.get(id) is some(some(place)) {
-    @pool.drives.bytes_reached(place.stripe, place.column, place.span)
-  } else {
-    0
-  }
-}
-
-spec fn Store.parity_bytes(self, id: MessageId) -> Int {
-  if @places.get(id) is some(some(place)) {
-    protection.parity_bytes(@pool.drives, place)
-  } else {
-    0
-  }
-}
-
-// Whether a span of a stripe is inside the bytes of a message from start up to end.
-spec fn Store.is_within(
-  self,
-  id: MessageId,
-  start: Int,
-  end: Int,
-  stripe: Int,
-  span: Span,
-) -> Bool {
-  @places.get(id) is some(some(place))
-    and stripe == place.stripe
-    and place.span.start + start <= span.start
-    and span.end <= place.span.start + end
-}
-
-spec fn Store.is_its_span(self, id: MessageId, stripe: Int, span: Span) -> Bool {
-  @is_within(id, 0, @size_of(id) else 0, stripe, span)
-}
 
 // Only `peek` looks at a drive's bytes without counting them.
 claim never uses Drives.region except [Drives.read, Drives.prefetch, Store.peek]
@@ -629,18 +526,6 @@ fn move_all(
   } by {
     if place_if_any is some(place) and place.stripe == number { prove (old pool).holds(id, place) }
   }
-}
-
-// Whether every message still has its bytes, in a stripe that's protected as all of a pool's are.
-spec fn has_only_moved(before: Pool, after: Pool, was: Places, now: Places, from: Int) -> Bool {
-  are_all_held(after, now)
-    and are_all_listed(after, now, from)
-    and total_size(now) == total_size(was)
-    and after.has_same_drives(before)
-    and after.keeps_closed_stripes(before)
-    and every id: MessageId {
-      message_in(after, now, id) == message_in(before, was, id) and now.has(id) == was.has(id)
-    }
 }
 
 // Points a message's id at a new copy, once that's protected. The old stripe isn't changed, so its

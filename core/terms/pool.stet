@@ -1,0 +1,136 @@
+// The words that a pool's claims use. None of this is compiled.
+part of pool
+
+spec fn fits(stripe: Stripe, layout: Layout) -> Bool {
+  every column in 0..layout.data_columns { stripe.filled(column) <= layout.column_size }
+}
+
+spec fn is_packing(packer: Packer, stripe: Stripe, layout: Layout) -> Bool {
+  packer.column_size == layout.column_size
+    and packer.filled.size == layout.data_columns
+    and every column, bytes in packer.filled { bytes == stripe.filled(column) }
+}
+
+// Whether a place has a live message with this id.
+pub spec fn Pool.holds(self, id: MessageId, place: Place) -> Bool {
+  @stripes.get(place.stripe) is some(some(stripe))
+    and stripe.holds(Resident { id, column: place.column, span: place.span })
+}
+
+pub spec fn Pool.is_in_use(self, number: Int) -> Bool { @stripes.get(number) is some(some(_)) }
+
+pub spec fn Pool.is_closed(self, number: Int) -> Bool {
+  @is_in_use(number) and not (@open is some(open) and open.number == number)
+}
+
+pub spec fn Pool.live_bytes_in(self, number: Int) -> Int {
+  if @stripes.get(number) is some(some(stripe)) { stripe.live_bytes } else { 0 }
+}
+
+pub spec fn Pool.live_bytes(self) -> Int {
+  @stripes.sum(slot => if slot is some(stripe) { Int(stripe.live_bytes) } else { 0 })
+}
+
+// The bytes that the open stripe can still give to messages.
+pub spec fn Pool.room(self) -> Int {
+  if @open is some(open) { @drives.layout.stripe_capacity() - open.packer.filled.sum() } else { 0 }
+}
+
+pub spec fn Pool.is_open_below(self, number: Int) -> Bool {
+  @open is some(open) and open.number < number
+}
+
+pub spec fn Pool.has_same_drives(self, before: Pool) -> Bool {
+  @drives.layout == before.drives.layout and identical(@drives.gaps(), before.drives.gaps())
+}
+
+pub spec fn Pool.bytes_at(self, place: Place) -> [u8] {
+  claim is_at(@drives, place, result)
+
+  range_list(0, place.span.size())
+    .map(i => @drives.byte(place.stripe, place.column, place.span.start + i))
+}
+
+// Whether the bytes at a place are the same as before.
+pub spec fn Pool.keeps(self, before: Pool, place: Place) -> Bool {
+  every at in Int(place.span.start)..place.span.end {
+    @drives.byte(place.stripe, place.column, at)
+      == before.drives.byte(place.stripe, place.column, at)
+  }
+}
+
+// Whether each message that's in both pools has the same bytes in each.
+pub spec fn Pool.keeps_messages(self, before: Pool) -> Bool {
+  every id: MessageId {
+    every place: Place {
+      if @holds(id, place) and before.holds(id, place) { @keeps(before, place) }
+    }
+  }
+}
+
+pub spec fn Pool.keeps_closed_stripes(self, before: Pool) -> Bool {
+  every number: Int {
+    if before.is_closed(number) {
+      @is_closed(number) and identical(@stripes[number], before.stripes[number])
+    }
+  }
+}
+
+// Whether nothing has changed but which drives are missing.
+pub spec fn Pool.has_same_contents(self, before: Pool) -> Bool {
+  @drives.layout == before.drives.layout
+    and identical(@stripes, before.stripes)
+    and every number: Int {
+      identical(@drives.columns(number), before.drives.columns(number))
+    }
+}
+
+// Whether one message has been added, and the others are where they were.
+pub spec fn Pool.has_gained(self, before: Pool, id: MessageId, place: Place) -> Bool {
+  every other: MessageId {
+    every at: Place {
+      @holds(other, at) == (before.holds(other, at) or (other == id and at == place))
+    }
+  }
+}
+
+pub spec fn Pool.is_thin(self, number: Int, below: Percent) -> Bool {
+  @is_closed(number) and @live_bytes_in(number) * 100 < @drives.layout.stripe_capacity() * below
+}
+
+// Whether one stripe is emptier than another, or is as empty and has a lower number.
+pub spec fn Pool.goes_before(self, a: Int, b: Int) -> Bool {
+  @live_bytes_in(a) < @live_bytes_in(b) or (@live_bytes_in(a) == @live_bytes_in(b) and a < b)
+}
+
+pub spec fn Pool.is_emptiest_first(self, numbers: [Size]) -> Bool {
+  every j in 0..numbers.size {
+    every i in 0..j { @goes_before(numbers[i], numbers[j]) }
+  }
+}
+
+// Whether these are a stripe's live messages, each listed once.
+pub spec fn Pool.has_residents(self, number: Size, residents: [Resident]) -> Bool {
+  records.is_in_order(residents)
+    and every resident in residents { @holds(resident.id, resident.place_in(number)) }
+    and every id: MessageId {
+      every place: Place {
+        if @holds(id, place) and place.stripe == number {
+          residents.has(Resident { id, column: place.column, span: place.span })
+        }
+      }
+    }
+}
+
+spec fn Pool.has_room(self, size: Int) -> Bool {
+  @open is some(open)
+    and any bytes in open.packer.filled { bytes + size <= @drives.layout.column_size }
+}
+
+spec fn Pool.has_same_messages(self, before: Pool) -> Bool {
+  every id: MessageId {
+    every place: Place { @holds(id, place) == before.holds(id, place) }
+  }
+    and @keeps_messages(before)
+    and @live_bytes() == before.live_bytes()
+}
