@@ -123,6 +123,12 @@ pub type Store {
   // The pool has each message where `places` says, and has no others.
   claim are_all_held(@pool, @places) and are_all_listed(@pool, @places, -1)
   claim @pool.live_bytes() == total_size(@places)
+  // These also bind any method that's added later.
+  claim every pub method { @layout == old @layout and @next_id >= old @next_id }
+  claim every pub method except [fail_drive, rebuild_drive] { @pool.has_same_drives(old @pool) }
+  claim every pub method except [put, delete] {
+    every id: MessageId { @message(id) == (old self).message(id) }
+  }
 
 // Only `peek` looks at a drive's bytes without counting them.
 claim never uses Drives.region except [Drives.read, Drives.prefetch, Store.peek]
