@@ -206,6 +206,7 @@ pub fn Stripe.first_run(self, column: DataColumn, within: Span) -> Span? {
     every at in Int(run.start)..run.end { @is_live(column, at) }
   }
 
+  claim if result is some(run) { run.end == within.end or not @is_live(column, run.end) }
   claim every at in Int(within.start)..(result?.start else within.end) { not @is_live(column, at) }
 
   if within.size() == 0 { return none }
