@@ -36,4 +36,4 @@
 - Failing a drive that's missing, or rebuilding one that isn't, does nothing.
 - Bytes fetched to work out a missing drive's data count as repair traffic, even during a get or a
   delete. Updating parity counts as a read and a write. A rebuild writes each of the drive's columns
-  whole, with its zeros.
+  whole, with its zeros. A write that's skipped because its drive is missing isn't counted.

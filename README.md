@@ -60,27 +60,61 @@ message.
 Packing left under 0.2% of the data columns unfilled.
 
 ## What's proved
-These hold for every call that returns. That no call panics is only tested.
+These hold for every layout, and for every call that returns. The claims are on `Store` and its
+methods in stripes.stet, and in core/proofs/stripes.stet. proved.stet follows a message through any
+run of calls.
 
-- The formula for a lost byte gives that byte back, in a stripe of any width, and needs nothing
-  that's lost. There's such a formula whenever at most two columns are lost (proved.stet and
-  core/parity.stet).
-- A stripe's columns are all on different drives.
-- The packer hands out space that's inside one column, and that it hasn't handed out before. It
-  refuses only when no column has room.
-- Given how full the stripes are, consolidation's candidates are just those below the threshold,
-  emptiest first.
-- `put` is refused only if the message is too large or more than two drives are missing, and a
-  refusal changes nothing.
-- After a `delete` succeeds, the store has no record of that id. No other message's recorded place
-  or size has changed.
+**Reading**
+- A message reads back exactly until it's deleted, whatever other puts, deletes, consolidations,
+  failures and rebuilds come in between. So does any range of it.
+- A get or a delete fails with `TooManyMissing` only if the message's own drive is missing, along
+  with at least two others. A get never returns wrong bytes, however many are missing.
+- A drive that's there, including one that was rebuilt, holds just what it would if no drive had ever
+  failed. A rebuild is refused only if there's no such drive, or more than two are missing.
+
+**Storing and deleting**
+- `put` is refused only if the message is too large or more than two drives are missing. A put, a
+  delete or a consolidation that's refused changes nothing.
+- A message lies whole in one data column, and never on top of another. A stripe's columns are all
+  on different drives. A put or a delete doesn't move any other message.
+- After every call, P and Q are the sums of the data columns, and each byte of those that isn't in a
+  live message is zero. So after a deletion, parity is as if that space held zeros. A released
+  stripe keeps no bytes.
+- A deleted message's id finds nothing, and is never given out again.
+- A get or a delete reads and writes only inside the message's own byte range of its stripe's
+  columns. For `get_range`, that's the range that was asked for.
+
+**Consolidation**
+- It's refused just when a drive is missing. It takes only closed stripes that are below the
+  threshold, each once, emptiest first, with ties by number, and no more than `max_stripes`.
+- It leaves such a stripe only if emptier ones used up `max_stripes`, or if the stripe was judged
+  not worth emptying. That judgment is only tested, except that it always accepts messages that
+  would all fit in one column of the open stripe.
+- After each message that it moves, every message has its bytes in a stripe whose parity is right.
+
+**Reports**
+- The parts of `space()` add up to the size of the stripes in use. Its counts of messages and
+  stripes, and its live, free and parity bytes, are right, and so `wasted_bytes()` is too.
+- The traffic of puts, gets, deletes and consolidation is exact, and leaves out missing drives. Only
+  a rebuild, or a get or a delete of a message on a missing drive, adds to the repair traffic.
+
+**Panics.** No index, sum or conversion in the package can fail. It has one call of `panic`, for a
+count that passes 2^63. The proofs don't cover running out of memory, or the limit of 2^32 - 1
+entries in the Map of live messages.
 
 ## What's only tested
-Everything that moves bytes: keeping the parity up to date, applying the formula to the drives, and
-so reading back with two drives missing, leaving parity as if a deleted message were zeros, and
-keeping messages protected while they're moved. So are the rest of consolidation's choices, which
-bytes a repair fetches, and the reports of space and traffic.
+- How much repair traffic there is, and so that a repair skips the bytes that hold no message, and
+  that a rebuild reads only what matches live messages.
+- That a get or a delete still works with three or more drives missing, when its own drive is one of
+  them and the others don't matter to it.
+- Which column and stripe a message goes to, that a stripe is reclaimed with its last message, and
+  whether a thin stripe is worth emptying.
+- How the waste divides into deleted and unfilled bytes, `messages_moved`, the `drive` of a
+  `Location`, and what each failure holds.
+- That the arithmetic is RAID 6's. The proofs need only that P and Q can be solved for a lost column.
 
-tests/model.tests takes the store and a slow, plain version through generated steps. It compares
-every byte of every drive after each step, and reads every message with each pair of drives missing.
-test/millions.stet checks two million messages through failures, deletion and consolidation.
+tests/model.tests takes the store and a slow, plain version through generated steps, with columns of
+up to 3,200 bytes. After each step it compares every byte of every drive, and both reports. At the
+end, and after each consolidation that moves anything, it reads every message with each pair of
+drives missing. test/millions.stet checks two million messages through failures, rebuilds, deletion
+and consolidation, and puts, deletes and reads ranges while two drives are missing.
