@@ -69,8 +69,8 @@ run of calls.
   failures and rebuilds come in between. So does any range of it.
 - A get or a delete fails with `TooManyMissing` only if the message's own drive is missing, along
   with at least two others. A get never returns wrong bytes, however many are missing.
-- A drive that's there, including one that was rebuilt, holds just what it would if no drive had ever
-  failed. A rebuild is refused only if there's no such drive, or more than two are missing.
+- A drive that's there, including one that was rebuilt, holds just what it would if no drive had
+  ever failed. A rebuild is refused only if there's no such drive, or more than two are missing.
 
 **Storing and deleting**
 - `put` is refused only if the message is too large or more than two drives are missing. A put, a
@@ -82,14 +82,14 @@ run of calls.
   stripe keeps no bytes.
 - A deleted message's id finds nothing, and is never given out again.
 - A get or a delete reads and writes only inside the message's own byte range of its stripe's
-  columns. For `get_range`, that's the range that was asked for.
+  columns. For `get_range`, that's the range that was asked for. A delete may also release a stripe
+  that it has emptied.
 
 **Consolidation**
 - It's refused just when a drive is missing. It takes only closed stripes that are below the
   threshold, each once, emptiest first, with ties by number, and no more than `max_stripes`.
 - It leaves such a stripe only if emptier ones used up `max_stripes`, or if the stripe was judged
-  not worth emptying. That judgment is only tested, except that it always accepts messages that
-  would all fit in one column of the open stripe.
+  not worth emptying. That judgment is only tested.
 - After each message that it moves, every message has its bytes in a stripe whose parity is right.
 
 **Reports**
@@ -111,7 +111,8 @@ entries in the Map of live messages.
   whether a thin stripe is worth emptying.
 - How the waste divides into deleted and unfilled bytes, `messages_moved`, the `drive` of a
   `Location`, and what each failure holds.
-- That the arithmetic is RAID 6's. The proofs need only that P and Q can be solved for a lost column.
+- That the arithmetic is RAID 6's. The proofs need only that P and Q can be solved for a lost
+  column.
 
 tests/model.tests takes the store and a slow, plain version through generated steps, with columns of
 up to 3,200 bytes. After each step it compares every byte of every drive, and both reports. At the

@@ -262,6 +262,7 @@ pub fn Store.delete(edit self, id: MessageId) -> Bool fails TooManyMissing {
   claim before Drives.read(_, stripe, _, span, _) { (old self).is_its_span(id, stripe, span) }
   claim before Drives.zero(_, stripe, _, span, _) { (old self).is_its_span(id, stripe, span) }
   claim before Drives.fold(_, stripe, _, span, _, _, _) { (old self).is_its_span(id, stripe, span) }
+  claim never uses Drives.write
 
   place_if_any = @places.get(id) else return false
   if place_if_any is some(place) {
@@ -298,6 +299,12 @@ pub fn Store.consolidate(
 
   claim if succeeds { before.is_emptiest_first(result.emptied) }
   claim if succeeds and max_stripes is some(limit) { result.emptied.size <= limit }
+
+  // That's the order in which it works, and not only the order that it reports.
+  claim before Store.try_to_empty(_, number) {
+    before.is_thin(number, below_percent)
+      and every Store.try_to_empty(_, earlier) returned _ { before.goes_before(earlier, number) }
+  }
 
   // A thin stripe stays only if it wasn't worth emptying, or emptier ones used up max_stripes.
   claim if succeeds {
