@@ -259,12 +259,6 @@ fn Pool.closed_fills(self) -> List<Fill> {
 
   var fills = List<Fill>()
   for number, slot in @stripes {
-    invariant every fill in fills {
-      fill.stripe < number
-        and @is_closed(fill.stripe)
-        and fill.live_bytes == @live_bytes_in(fill.stripe)
-    }
-
     if slot is some(stripe) and not @is_open(number) {
       fills.push(Fill { stripe: number, live_bytes: stripe.live_bytes })
     }

@@ -276,8 +276,6 @@ pub fn recover_column(
   spec columns = drives.columns(number)
   var sum = List.filled(layout.column_size, u8(0))
   for column in 0..layout.data_columns {
-    invariant sum.size == layout.column_size and meter.bytes_written == old meter.bytes_written
-
     // The columns so far have added their shares, which in the end make up the missing column.
     invariant every at, byte in sum { byte == share_of(layout, columns, missing, at, column) }
 

@@ -215,8 +215,10 @@ pub fn Stripe.first_run(self, column: DataColumn, within: Span) -> Span? {
   for i in @columns[column].first_after(within.start)..entries.size {
     invariant within.start <= start <= end <= within.end
 
-    // Nothing before start is live, and everything from there up to end is.
+    // Nothing before start is live.
     invariant every at in Int(within.start)..start { not @is_live(column, at) }
+
+    // Everything from there up to end is.
     invariant every at in Int(start)..end { @is_live(column, at) }
     invariant every k in 0..i { min(entries[k].span.end, within.end) <= end }
     invariant every k in i..entries.size { end <= entries[k].span.end }

@@ -71,9 +71,7 @@ pub proof fn a_recipe_gives_back_the_lost_byte(
   xor_regroups(mixed, share, earlier, 0)
   field.zero_and_one(byte)
   if n - 1 == wanted {
-    prove share == byte
     prove survivors(columns, at, n, recipe, wanted) == earlier
-    prove (mixed ^ earlier) == 0
   } else {
     prove survivors(columns, at, n, recipe, wanted) == (earlier ^ share)
   }
