@@ -88,8 +88,9 @@ run of calls.
 **Consolidation**
 - It's refused just when a drive is missing. It takes only closed stripes that are below the
   threshold, each once, emptiest first, with ties by number, and no more than `max_stripes`.
-- It leaves such a stripe only if emptier ones used up `max_stripes`, or if the stripe was judged
-  not worth emptying. That judgment is only tested.
+- It empties every such stripe that's under half full, unless emptier ones used up `max_stripes`. So
+  at the default threshold, it passes over none. With a higher one, it may judge that a fuller
+  stripe isn't worth emptying, and that judgment is only tested.
 - After each message that it moves, every message has its bytes in a stripe whose parity is right.
 
 **Reports**
@@ -108,7 +109,7 @@ entries in the Map of live messages.
 - That a get or a delete still works with three or more drives missing, when its own drive is one of
   them and the others don't matter to it.
 - Which column and stripe a message goes to, that a stripe is reclaimed with its last message, and
-  whether a thin stripe is worth emptying.
+  whether a stripe that's at least half full is worth emptying.
 - How the waste divides into deleted and unfilled bytes, `messages_moved`, the `drive` of a
   `Location`, and what each failure holds.
 - That the arithmetic is RAID 6's. The proofs need only that P and Q can be solved for a lost

@@ -306,11 +306,17 @@ pub fn Store.consolidate(
       and every Store.try_to_empty(_, earlier) returned _ { before.goes_before(earlier, number) }
   }
 
-  // A thin stripe stays only if it wasn't worth emptying, or emptier ones used up max_stripes.
+  // Each stripe that it reports was emptied.
+  claim if succeeds {
+    every number in result.emptied { Store.try_to_empty(number: number) returned some(_) }
+  }
+
+  // A thin stripe stays only if emptier ones used up max_stripes, or if it's at least half full and
+  // wasn't worth emptying.
   claim if succeeds {
     every number: Size {
       if before.is_thin(number, below_percent) and not result.emptied.has(number) {
-        Store.try_to_empty(number: number) returned none
+        (not before.is_thin(number, 50) and Store.try_to_empty(number: number) returned none)
           or (result.emptied.size == max_stripes
             and every taken in result.emptied { before.goes_before(taken, number) })
       }
@@ -338,8 +344,11 @@ pub fn Store.consolidate(
     }
 
     invariant every k in 0..turn {
-      done.emptied.has(thin[k]) or Store.try_to_empty(number: thin[k]) returned none
+      done.emptied.has(thin[k])
+        or (not before.is_thin(thin[k], 50) and Store.try_to_empty(number: thin[k]) returned none)
     }
+
+    invariant every taken in done.emptied { Store.try_to_empty(number: taken) returned some(_) }
 
     if done.emptied.size == max_stripes { break }
     moved = @try_to_empty(number) else continue
@@ -474,6 +483,7 @@ data Moved { messages: Size, bytes: Size }
 fn Store.try_to_empty(edit self, number: Size) -> Moved? {
   proved require @pool.is_closed(number) and @missing_count() == 0
   claim (result is not none) == (old @pool).is_worth_moving((old @pool).residents(number))
+  claim if (old @pool).is_thin(number, 50) { result is not none }
   claim if result is some(moved) {
     moved.bytes == (old @pool).live_bytes_in(number) and not @pool.is_in_use(number)
   } else {

@@ -1,5 +1,6 @@
 // Decides which stripes consolidation empties, and in what order.
 import ./packer { Packer }
+import ./packer
 
 pub type Percent = Int where 0 <= it <= 100
 
@@ -46,17 +47,26 @@ pub fn is_worth_emptying(open: Packer, sizes: [Size]) -> Bool {
   // It always is if they'd all fit in one column of the open stripe.
   claim if any bytes in open.filled { bytes + sizes.sum() <= open.column_size } { result }
 
+  // Or if they fill under half a stripe, since one that overflows with them is over half full.
+  spec is_under_half = 2 * sizes.sum() < open.capacity()
+  claim if is_under_half { result }
+
   var trial = copy open, has_overflowed = false
   for at, size in sizes {
-    invariant trial.filled.size == open.filled.size
+    invariant trial.filled.size == open.filled.size and trial.column_size == open.column_size
+    invariant has_overflowed or trial.filled.sum() == open.filled.sum() + sizes[..at].sum()
+    invariant if has_overflowed and is_under_half {
+      trial.filled.sum() <= sizes[..at].sum()
+        and 2 * (open.filled.sum() + sizes[..at].sum() - trial.filled.sum()) > open.capacity()
+    }
+
     invariant every column, bytes in open.filled {
       if bytes + sizes.sum() <= open.column_size {
-        not has_overflowed
-          and trial.column_size == open.column_size
-          and trial.filled[column] <= bytes + sizes[..at].sum()
+        not has_overflowed and trial.filled[column] <= bytes + sizes[..at].sum()
       }
     }
 
+    proof if is_under_half { packer.is_over_half_full_if_it_refuses(trial, size) }
     if trial.place(size) is not none { continue }
     if has_overflowed { return false }
     has_overflowed = true

@@ -9,6 +9,18 @@ pub data Spot { column: DataColumn, offset: Size }
 pub type Packer { pub readonly column_size: Offset, pub readonly filled: List<Size> }
   where filled.size <= 255
   claim every bytes in @filled { bytes <= @column_size }
+  claim is_tight(@filled, @column_size)
+
+// Whether no two columns that are in use would fit in one.
+spec fn is_tight(filled: [Size], column_size: Int) -> Bool {
+  every j in 0..filled.size {
+    every i in 0..j {
+      filled[i] == 0 or filled[j] == 0 or filled[i] + filled[j] > column_size
+    }
+  }
+}
+
+pub spec fn Packer.capacity(self) -> Int { @filled.size * @column_size }
 
 pub fn Packer.new(data_columns: Size, column_size: Offset) -> Packer {
   require data_columns <= 255
@@ -34,8 +46,14 @@ pub fn Packer.place(edit self, size: Size) -> Spot? {
     @filled[column] == bytes or (result is some(spot) and spot.column == column)
   }
 
+  claim @filled.sum() == (old @filled).sum() + if result is none { 0 } else { size }
+
   var best: Spot? = none
   for column, offset in @filled {
+    invariant every bytes in @filled[..column] {
+      bytes + size > @column_size or (best is some(spot) and spot.offset >= bytes)
+    }
+
     if offset + size > @column_size { continue }
     if best is some(spot) and spot.offset >= offset { continue }
     best = Spot { column, offset }
@@ -47,4 +65,32 @@ pub fn Packer.place(edit self, size: Size) -> Spot? {
 }
 
 // The bytes that haven't been handed out, in all of the columns.
-pub fn Packer.room(self) -> Int { @filled.sum(bytes => @column_size - bytes) }
+pub fn Packer.room(self) -> Int {
+  claim result == @capacity() - @filled.sum()
+
+  @filled.sum(bytes => @column_size - bytes)
+}
+
+// A message of under half a stripe is only refused by a stripe that's over half full.
+pub proof fn is_over_half_full_if_it_refuses(packer: Packer, size: Size) {
+  require size <= packer.column_size and 2 * size < packer.capacity()
+  claim if packer.filled.all(bytes => bytes + size > packer.column_size) {
+    2 * packer.filled.sum() > packer.capacity()
+  }
+
+  if packer.filled.size > 1 and packer.filled.all(bytes => bytes > 0) {
+    tight_columns_are_over_half_full(packer.filled[1..], packer.filled[0], packer.column_size)
+  }
+}
+
+// Of any two columns, one is over half full. Each step sets that one aside, until a pair is left.
+proof fn tight_columns_are_over_half_full(others: [Size], bytes: Size, column_size: Int) {
+  require others.size > 0 and is_tight(others, column_size)
+  require every other in others { other > 0 and bytes + other > column_size }
+  claim 2 * (others.sum() + bytes) > (others.size + 1) * column_size
+
+  if others.size > 1 {
+    last = others[others.size - 1]
+    tight_columns_are_over_half_full(others[..others.size - 1], min(bytes, last), column_size)
+  }
+}

@@ -281,6 +281,9 @@ pub fn Pool.residents(self, number: Size) -> List<Resident> {
 pub fn Pool.is_worth_moving(self, residents: [Resident]) -> Bool {
   proved require @stripes.size > 0
   proved require every resident in residents { resident.span.end <= @drives.layout.column_size }
+  claim if 2 * residents.sum(resident => resident.span.size()) < @drives.layout.stripe_capacity() {
+    result
+  }
 
   open = @open else never
   consolidation.is_worth_emptying(open.packer, residents.map(resident => resident.span.size()))
