@@ -84,6 +84,8 @@ run of calls.
 - A get or a delete reads and writes only inside the message's own byte range of its stripe's
   columns. For `get_range`, that's the range that was asked for. A delete may also release a stripe
   that it has emptied.
+- Unless a message's drive is missing, a get or a delete fetches no other data column. Nor does a
+  put, and consolidation fetches only the messages that it moves.
 
 **Consolidation**
 - It's refused just when a drive is missing. It takes only closed stripes that are below the
@@ -96,8 +98,10 @@ run of calls.
 **Reports**
 - The parts of `space()` add up to the size of the stripes in use. Its counts of messages and
   stripes, and its live, free and parity bytes, are right, and so `wasted_bytes()` is too.
-- The traffic of puts, gets, deletes and consolidation is exact, and leaves out missing drives. Only
-  a rebuild, or a get or a delete of a message on a missing drive, adds to the repair traffic.
+- Puts, gets, deletes and consolidation count exactly the bytes that they need to read and write,
+  leaving out missing drives. Only a rebuild, or a get or a delete of a message on a missing drive,
+  adds to the repair traffic. No proof or test rules out an extra access that's never counted, if it
+  keeps to the rules above.
 
 **Panics.** No index, sum or conversion in the package can fail. It has one call of `panic`, for a
 count that passes 2^63. The proofs don't cover running out of memory, or the limit of 2^32 - 1

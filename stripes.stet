@@ -126,6 +126,7 @@ pub type Store {
   // These also bind any method that's added later.
   claim every pub method { @layout == old @layout and @next_id >= old @next_id }
   claim every pub method except [fail_drive, rebuild_drive] { @pool.has_same_drives(old @pool) }
+  claim every pub method except [peek] { Store.peek never called }
   claim every pub method except [put, delete] {
     every id: MessageId { @message(id) == (old self).message(id) }
   }
@@ -165,6 +166,8 @@ pub fn Store.put(edit self, message: [u8]) -> MessageId fails TooLarge | TooMany
     )
   }
 
+  claim never uses Drives.read
+
   if message.size > @layout.column_size {
     fail TooLarge { size: message.size, column_size: @layout.column_size }
   }
@@ -198,6 +201,7 @@ pub fn Store.get(edit self, id: MessageId) -> List<u8>? fails TooManyMissing {
   claim identical(self, Store { ..old self, traffic: @traffic })
   claim @traffic.is_after_get(old @traffic, @own_bytes(id), @needs_repair(id))
   claim before Drives.read(_, stripe, _, span, _) { (old self).is_its_span(id, stripe, span) }
+  claim before Drives.read(_, _, column, _, _) { (old self).needs_column(id, column) }
 
   place = (try @places.get(id)) else return []
   proof pools.a_message_is_in_a_column(@pool, id, place)
@@ -223,6 +227,8 @@ pub fn Store.get_range(edit self, id: MessageId, start: Int, end: Int) -> List<u
   claim before Drives.read(_, stripe, _, span, _) {
     (old self).is_within(id, start, end, stripe, span)
   }
+
+  claim before Drives.read(_, _, column, _, _) { (old self).needs_column(id, column) }
 
   size = try @size_of(id)
   if not 0 <= start <= end <= size { fail OutOfRange { size } }
@@ -260,6 +266,7 @@ pub fn Store.delete(edit self, id: MessageId) -> Bool fails TooManyMissing {
 
   claim (old self).needs_repair(id) or @traffic.repair == old @traffic.repair
   claim before Drives.read(_, stripe, _, span, _) { (old self).is_its_span(id, stripe, span) }
+  claim before Drives.read(_, _, column, _, _) { (old self).needs_column(id, column) }
   claim before Drives.zero(_, stripe, _, span, _) { (old self).is_its_span(id, stripe, span) }
   claim before Drives.fold(_, stripe, _, span, _, _, _) { (old self).is_its_span(id, stripe, span) }
   claim never uses Drives.write
@@ -328,6 +335,7 @@ pub fn Store.consolidate(
   }
 
   claim if succeeds { @traffic.is_after_moving(old @traffic, result.bytes_moved) }
+  claim never uses Drives.read except [move]
 
   if @missing_drives().first() is some(drive) { fail DriveMissing { drive } }
 
@@ -562,6 +570,9 @@ fn move(edit pool: Pool, edit places: Places, id: MessageId, from: Place, edit m
   claim every other: MessageId { other == id or places.get(other) == (old places).get(other) }
   claim pool.live_bytes() == (old pool).live_bytes() + from.span.size()
   claim meter.is_up_by(old meter, 3 * from.span.size(), 3 * from.span.size())
+  claim before Drives.read(_, stripe, column, span, _) {
+    stripe == from.stripe and column == from.column and span == from.span
+  }
 
   proof pools.a_message_is_in_a_column(pool, id, from)
   message = copy (pool.drives.read(from.stripe, from.column, from.span, edit meter) else never)

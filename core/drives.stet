@@ -1,6 +1,6 @@
 // Simulated drives, which are addressed by stripe and column. Each access is counted in a Transfer
-// that the caller passes, so no traffic can go unreported. A change to a missing drive is skipped,
-// and lives on in the stripe's other columns.
+// that the caller passes, which has to be one that the store reports. A change to a missing drive
+// is skipped, and lives on in the stripe's other columns.
 import ./count { plus }
 import ./field { multiply }
 import ./field

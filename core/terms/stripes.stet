@@ -25,6 +25,11 @@ pub spec fn Store.needs_repair(self, id: MessageId) -> Bool {
   @places.get(id) is some(some(place)) and not @pool.drives.has(place.stripe, place.column)
 }
 
+// Whether a column is a message's own, or the message has to be worked out from the others.
+spec fn Store.needs_column(self, id: MessageId, column: Int) -> Bool {
+  @needs_repair(id) or @locate(id)?.column == column
+}
+
 spec fn Traffic.is_after_get(self, before: Traffic, fetched: Int, is_repair: Bool) -> Bool {
   self == Traffic { ..before, gets: @gets, repair: @repair }
     and @gets.is_up_by(before.gets, fetched, 0)
