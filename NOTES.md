@@ -3,7 +3,12 @@
 ## Open questions
 - The spec doesn't say which stripes are "eligible" for consolidation. Here a stripe is eligible if
   it's closed to new messages, is filled below a threshold that the caller sets, and emptying it
-  would give room back.
+  would give room back when its turn comes. One that's under half full always would.
+- Should a stripe that was passed over be judged again in the same call? Here it isn't. So with a
+  threshold above 50%, a call can take a fuller stripe while an emptier one has just become worth
+  emptying. Judging it again frees more stripes in one call, but then they aren't emptied in order
+  of fill, and the time can be quadratic. Or eligibility could depend on the stripe alone, such as on
+  its having had a deletion, but then a move could add to the waste.
 - The spec doesn't say whether a failed drive can come back with its data. Here it can't: its bytes
   are gone, and it's rebuilt on a blank replacement.
 - Should a message be accepted while drives are missing? Here it is, with up to two missing, since

@@ -59,6 +59,9 @@ message.
 
 Packing left under 0.2% of the data columns unfilled.
 
+Each call of `consolidate` sorts all of the thin stripes, so give `max_stripes` a batch's worth when
+there are many. Emptying 40,000 small stripes took 0.7 s in one call, and 51 s one at a time.
+
 ## What's proved
 These hold for every layout, and for every call that returns. The claims are on `Store` and its
 methods in stripes.stet, and in core/proofs/stripes.stet. proved.stet follows a message through any
@@ -92,7 +95,7 @@ run of calls.
   threshold, each once, emptiest first, with ties by number, and no more than `max_stripes`.
 - It empties every such stripe that's under half full, unless emptier ones used up `max_stripes`. So
   at the default threshold, it passes over none. With a higher one, it may judge that a fuller
-  stripe isn't worth emptying, and that judgment is only tested.
+  stripe isn't worth emptying, and then leaves it for the next call. That judgment is only tested.
 - After each message that it moves, every message has its bytes in a stripe whose parity is right.
 
 **Reports**

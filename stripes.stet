@@ -286,8 +286,11 @@ pub fn Store.delete(edit self, id: MessageId) -> Bool fails TooManyMissing {
 //
 // A stripe is eligible if it's closed when the call begins, its live messages fill less than
 // below_percent of it, and moving them would use up less room than it gives back. The emptiest go
-// first, up to max_stripes of them. It's refused while a drive is missing, since each copy would be
-// written without its full protection.
+// first, up to max_stripes of them. Each is judged once, at its turn, since judging the emptier
+// ones again after each move can take quadratic time. It's refused while a drive is missing, since
+// each copy would be written without its full protection.
+//
+// Each call sorts all of the thin stripes, however small max_stripes is.
 pub fn Store.consolidate(
   edit self,
   below_percent: Percent = 50,

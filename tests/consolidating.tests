@@ -42,6 +42,18 @@ test "a stripe that's passed over for packing badly doesn't hold up the next" {
   expect store.consolidate(100).emptied == [2]
 }
 
+test "a stripe that's passed over waits for the next call, even if it becomes worth emptying" {
+  var store = Store.new(Layout { data_columns: 1, column_size: 10 })
+  _ = ["six by", "ten bytes!", "four", "two", "seven b", "1", "six by"].map(text => store.put(text))
+  var one_at_a_time = copy store
+
+  // Stripes 0, 2 and 3 hold 6, 7 and 8 bytes. Emptying stripe 2 makes room for stripe 0's message.
+  expect store.consolidate(100).emptied == [2, 3]
+  expect store.consolidate(100).emptied == [0]
+  expect one_at_a_time.consolidate(100, 1).emptied == [2]
+  expect one_at_a_time.consolidate(100, 1).emptied == [0]
+}
+
 test "messages of just over half a column aren't moved in circles" {
   var store = small_store()
   for _ in 0..12 { _ = store.put("six by") }
