@@ -13,6 +13,11 @@
   are gone, and it's rebuilt on a blank replacement.
 - Should a message be accepted while drives are missing? Here it is, with up to two missing, since
   refusing mail seemed worse. Until the rebuild, it has no more protection than older messages do.
+- Should a store be able to recover from losing three drives? Here it never takes a put or a rebuild
+  again, even if it's empty, and a message that was lost can't be deleted. What's still readable has
+  to be copied to a new store. A rebuild could instead drop the lost messages, and list their ids.
+- With three or more drives missing, should a get piece a message together? Here it's refused if two
+  other missing columns matter anywhere in its range, even where `get_range` could read every part.
 
 ## Rules that must always hold
 1. Every live message reads back exactly, with any two drives missing.
