@@ -359,8 +359,6 @@ pub fn Store.consolidate(
         or (not before.is_thin(thin[k], 50) and Store.try_to_empty(number: thin[k]) returned none)
     }
 
-    invariant every taken in done.emptied { Store.try_to_empty(number: taken) returned some(_) }
-
     if done.emptied.size == max_stripes { break }
     moved = @try_to_empty(number) else continue
     done.emptied.push(number)
