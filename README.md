@@ -88,7 +88,7 @@ run of calls.
   columns. For `get_range`, that's the range that was asked for. A delete may also release a stripe
   that it has emptied.
 - Unless a message's drive is missing, a get or a delete fetches no other data column. Nor does a
-  put, and consolidation fetches only the messages that it moves.
+  put. Consolidation fetches only the messages that it moves, and the parity of their new places.
 
 **Consolidation**
 - It's refused just when a drive is missing. It takes only closed stripes that are below the
@@ -108,7 +108,8 @@ run of calls.
 
 **Panics.** No index, sum or conversion in the package can fail. It has one call of `panic`, for a
 count that passes 2^63. The proofs don't cover running out of memory, or the limit of 2^32 - 1
-entries in the Map of live messages.
+entries in the Map of live messages. An argument that's out of its range, such as a `below_percent`
+of 101 or a `Layout` with no columns, panics in the caller's own code.
 
 ## What's only tested
 - How much repair traffic there is, and so that a repair skips the bytes that hold no message, and
