@@ -7,8 +7,8 @@
 - Should a stripe that was passed over be judged again in the same call? Here it isn't. So with a
   threshold above 50%, a call can take a fuller stripe while an emptier one has just become worth
   emptying. Judging it again frees more stripes in one call, but then they aren't emptied in order
-  of fill, and the time can be quadratic. Or eligibility could depend on the stripe alone, such as on
-  its having had a deletion, but then a move could add to the waste.
+  of fill, and the time can be quadratic. Or eligibility could depend on the stripe alone, such as
+  on its having had a deletion, but then a move could add to the waste.
 - The spec doesn't say whether a failed drive can come back with its data. Here it can't: its bytes
   are gone, and it's rebuilt on a blank replacement.
 - Should a message be accepted while drives are missing? Here it is, with up to two missing, since
