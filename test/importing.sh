@@ -1,0 +1,39 @@
+#!/bin/sh
+# Adds the package to a new project as README.md says, and releases and runs a program that makes
+# every call. That release proves the package's claims again, and allows less than a proof in here.
+set -eu
+
+package=$(pwd)
+scratch=$(mktemp -d)
+trap 'rm -rf "$scratch"' EXIT
+
+stet new "$scratch/mailer" tool empty
+cd "$scratch/mailer"
+stet add "$package" mail/stripes
+
+cat > src/main.stet <<'END'
+import mail/stripes { Layout, Store }
+
+fn main() {
+  var store = Store.new(Layout { data_columns: 2, column_size: 16 })
+  ids = ["Lunch at noon?", "You won a prize", "Running late"].map(text => store.put(text))
+  _ = store.delete(ids[1])
+  Console.print("emptied {store.consolidate().emptied}, wasted {store.space().wasted_bytes()}")
+
+  if store.locate(ids[0]) is some(found) { store.fail_drive(found.drive) }
+  Console.print(store.get(ids[0])?.utf8_lossy() else "none")
+  for drive in store.missing_drives() { store.rebuild_drive(drive) }
+  Console.print(store.get_range(ids[0], 0, 5)?.utf8_lossy() else "none")
+  Console.print("{store.size_of(ids[0]) else 0} of {store.peek(1, 1)?.size else 0} bytes")
+}
+END
+
+stet release
+
+out/main > printed
+diff - printed <<'END'
+emptied [0], wasted 0
+Lunch at noon?
+Lunch
+14 of 16 bytes
+END
