@@ -128,3 +128,5 @@ up to 3,200 bytes. After each step it compares every byte of every drive, and bo
 end, and after each consolidation that moves anything, it reads every message with each pair of
 drives missing. test/millions.stet checks two million messages through failures, rebuilds, deletion
 and consolidation, and puts, deletes and reads ranges while two drives are missing.
+test/importing.sh adds the package to a new project, and releases and runs a program that makes
+every call.

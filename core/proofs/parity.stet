@@ -2,6 +2,7 @@
 part of parity
 
 pub proof fn zeros_have_parity(columns: [List<u8>], n: Int) {
+  require 0 <= n <= 255
   require every column: Int {
     every at: Int { byte_at(columns, column, at) == 0 }
   }
