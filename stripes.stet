@@ -197,6 +197,8 @@ pub fn Store.size_of(self, id: MessageId) -> Size? {
 
 // Returns a message, or none if there's no such message.
 pub fn Store.get(edit self, id: MessageId) -> List<u8>? fails TooManyMissing {
+  claim fails == (old self).is_lost(id)
+  claim if fails { identical(self, old self) }
   claim if succeeds { result == @message(id) } else { @needs_repair(id) and @missing_count() > 2 }
   claim identical(self, Store { ..old self, traffic: @traffic })
   claim @traffic.is_after_get(old @traffic, @own_bytes(id), @needs_repair(id))
@@ -213,6 +215,8 @@ pub fn Store.get_range(edit self, id: MessageId, start: Int, end: Int) -> List<u
     fails OutOfRange | TooManyMissing {
   claim fails OutOfRange
     == (@message(id) is some(message) and not 0 <= start <= end <= message.size)
+  claim fails TooManyMissing == (old self).is_lost_between(id, start, end)
+  claim if fails { identical(self, old self) }
   claim if fails TooManyMissing { @needs_repair(id) and @missing_count() > 2 }
   claim if succeeds {
     if @message(id) is some(message) { result == message[start..end] } else { result is none }
@@ -252,6 +256,7 @@ pub fn Store.delete(edit self, id: MessageId) -> Bool fails TooManyMissing {
     }
   }
 
+  claim fails == (old self).is_lost(id)
   claim if fails {
     @needs_repair(id) and @missing_count() > 2 and identical(self, old self)
   }
@@ -470,6 +475,9 @@ pub fn Store.peek(self, stripe: Int, column: Int) -> [u8]? {
 
 fn Store.read(edit self, place: Place) -> List<u8> {
   proved require @pool.is_in_use(place.stripe) and place.is_inside(@layout)
+  proved require place.span.size() > 0
+  claim fails == (old @pool).has_lost_byte(place)
+  claim if fails { identical(self, old self) }
   claim if succeeds {
     result == @pool.bytes_at(place)
   } else {

@@ -6,6 +6,7 @@ import ./consolidation { Fill, Percent }
 import ./consolidation
 import ./drives { Drives, Transfer }
 import ./layout { Layout, Place, Span, column_at }
+import ./loss
 import ./packer { Packer }
 import ./parity
 import ./protection { is_at, is_blank, changed_bytes, parity_bytes }
@@ -86,11 +87,13 @@ pub fn Pool.add(edit self, id: MessageId, message: [u8], edit meter: Transfer) -
   place
 }
 
-// Returns the bytes at a place, or none if too many drives are missing. If they have to be worked
-// out from the other drives, that's counted in `repairs`.
+// Returns the bytes at a place, or none if any of them is lost. If they have to be worked out
+// from the other drives, that's counted in `repairs`.
 pub fn Pool.read(self, place: Place, edit meter: Transfer, edit repairs: Transfer) -> List<u8>? {
   spec is_there = @drives.has(place.stripe, place.column)
   proved require @is_in_use(place.stripe) and place.is_inside(@drives.layout)
+  proved require place.span.size() > 0
+  claim (result is none) == @has_lost_byte(place)
   claim if result is some(bytes) { is_at(@drives, place, bytes) }
   claim if result is some(bytes) { bytes == @bytes_at(place) }
   claim if result is none { not is_there and @drives.missing_count() > 2 }
@@ -106,7 +109,7 @@ pub fn Pool.read(self, place: Place, edit meter: Transfer, edit repairs: Transfe
   repair.recover(@drives, stripe, place, edit repairs)
 }
 
-// Zeroes a message and folds it out of the parity. Returns false if too many drives are missing.
+// Zeroes a message and folds it out of the parity. Returns false if it's lost.
 pub fn Pool.remove(
   edit self,
   id: MessageId,
@@ -116,6 +119,7 @@ pub fn Pool.remove(
 ) -> Bool {
   spec is_there = (old @drives).has(place.stripe, place.column)
   proved require @holds(id, place)
+  claim result == not (old self).has_lost_byte(place)
   claim if not result {
     identical(self, old self) and not is_there and @drives.missing_count() > 2
   }

@@ -7,6 +7,8 @@ import ./drives as drive_laws
 import ./field { multiply }
 import ./field
 import ./layout { Layout, Place, Span }
+import ./loss { has_lost_byte }
+import ./loss
 import ./parity { DataColumn, Recipe, p_of, q_of, survivors }
 import ./parity
 import ./protection { is_at, is_protected }
@@ -23,22 +25,69 @@ pub spec fn is_sound(drives: Drives, stripe: Stripe, number: Int) -> Bool {
     }
 }
 
-// Returns the bytes at a place without reading its own drive, or none if too much else is missing.
+// Returns the bytes at a place without reading its own drive, or none if any of them is lost.
 pub fn recover(drives: Drives, stripe: Stripe, place: Place, edit meter: Transfer) -> List<u8>? {
   proved require is_sound(drives, stripe, place.stripe) and place.is_inside(drives.layout)
-  proved require not drives.has(place.stripe, place.column)
+  proved require not drives.has(place.stripe, place.column) and place.span.size() > 0
   claim if result is some(bytes) { is_at(drives, place, bytes) }
+  claim (result is none) == has_lost_byte(drives, stripe, place)
   claim if result is none { drives.missing_count() > 2 and meter == old meter }
   claim meter.bytes_written == old meter.bytes_written
   claim before Drives.read(_, number, _, span, _) {
     number == place.stripe and place.span.start <= span.start and span.end <= place.span.end
   }
 
-  layout = drives.layout
   stripe.prefetch(place.span.start)
-  for column in 0..layout.drive_count() { drives.prefetch(place.stripe, column, place.span) }
-  recipe = try choose_recipe(drives, stripe, place)
+  for column in 0..drives.layout.drive_count() { drives.prefetch(place.stripe, column, place.span) }
 
+  // With up to two drives missing, one recipe always serves for the whole place.
+  if choose_recipe(drives, stripe, place) is some(recipe) {
+    return follow_recipe(drives, stripe, place, recipe, edit meter)
+  }
+
+  // This comes before any read, so that a refusal causes no traffic.
+  if is_lost(drives, stripe, place) { return none }
+
+  var bytes = List<u8>()
+  for span in loss.pieces(drives, stripe, place) {
+    piece = Place { ..place, span }
+    recipe = choose_recipe(drives, stripe, piece) else never
+    bytes.append(follow_recipe(drives, stripe, piece, recipe, edit meter))
+  }
+
+  bytes
+}
+
+// Whether any byte at a place is lost. This touches no drive.
+pub fn is_lost(drives: Drives, stripe: Stripe, place: Place) -> Bool {
+  proved require stripe.width() == drives.layout.data_columns and place.is_inside(drives.layout)
+  proved require place.span.size() > 0
+  claim result == has_lost_byte(drives, stripe, place)
+
+  if drives.has(place.stripe, place.column) { return false }
+  for span in loss.pieces(drives, stripe, place) {
+    if choose_recipe(drives, stripe, Place { ..place, span }) is none { return true }
+  }
+
+  false
+}
+
+fn follow_recipe(
+  drives: Drives,
+  stripe: Stripe,
+  place: Place,
+  recipe: Recipe,
+  edit meter: Transfer,
+) -> List<u8> {
+  proved require is_sound(drives, stripe, place.stripe) and place.is_inside(drives.layout)
+  proved require can_follow(drives, stripe, place, recipe)
+  claim is_at(drives, place, result)
+  claim meter.bytes_written == old meter.bytes_written
+  claim before Drives.read(_, number, _, span, _) {
+    number == place.stripe and place.span.start <= span.start and span.end <= place.span.end
+  }
+
+  layout = drives.layout
   var sum = mixed_parity(drives, place, recipe, edit meter)
   spec columns = drives.columns(place.stripe)
   spec mixed = sum
@@ -86,22 +135,23 @@ spec fn is_readable(drives: Drives, stripe: Stripe, place: Place) -> Bool {
     or every at in Int(place.span.start)..place.span.end { not stripe.is_live(place.column, at) }
 }
 
+// Whether a recipe gives the bytes at a place, and needs nothing that's missing.
+spec fn can_follow(drives: Drives, stripe: Stripe, place: Place, recipe: Recipe) -> Bool {
+  recipe.weight(place.column) == 1
+    and has_its_parity(drives, place.stripe, recipe)
+    and every column in 0..drives.layout.data_columns {
+      column == place.column
+        or recipe.weight(column) == 0
+        or is_readable(drives, stripe, Place { ..place, column })
+    }
+}
+
 fn choose_recipe(drives: Drives, stripe: Stripe, place: Place) -> Recipe? {
   spec layout = drives.layout
   proved require stripe.width() == layout.data_columns and place.is_inside(layout)
   proved require not drives.has(place.stripe, place.column)
   claim result is not none or drives.missing_count() > 2
-  claim if result is some(recipe) {
-    recipe.weight(place.column) == 1 and has_its_parity(drives, place.stripe, recipe)
-  }
-
-  claim if result is some(recipe) {
-    every column in 0..layout.data_columns {
-      column == place.column
-        or recipe.weight(column) == 0
-        or is_readable(drives, stripe, Place { ..place, column })
-    }
-  }
+  claim if result is some(recipe) { can_follow(drives, stripe, place, recipe) }
 
   var also_lost = List<DataColumn>()
   for column in 0..drives.layout.data_columns {

@@ -67,16 +67,19 @@ test "with three drives missing, what's lost is reported and the rest is served"
   expect text_of(edit store, ids[2]) == "ccc"
 }
 
-test "with three drives missing, a message may be readable only in parts" {
+test "with three drives missing, a message is pieced together from different drives" {
   var store = small_store()
   ids = ["ten bytes!", "aaaaa", "bbbbb", "ccccc", "ddddd"].map(text => store.put(text))
   expect store.delete(ids[1]) and store.delete(ids[4])
   for drive in 0..3 { store.fail_drive(drive) }
 
   // Column 2 matters to its first half, and column 1 to its second.
-  expect store.get(ids[0]) fails TooManyMissing {}
+  expect text_of(edit store, ids[0]) == "ten bytes!"
+  expect store.traffic.repair == Transfer { bytes_read: 10 + 10 }
   expect store.get_range(ids[0], 0, 5)?.utf8_lossy() == "ten b"
   expect store.get_range(ids[0], 5, 10)?.utf8_lossy() == "ytes!"
+  expect store.delete(ids[0])
+  expect ids.filter_map(id => text_of(edit store, id)) == ["bbbbb", "ccccc"]
 }
 
 test "only a drive that exists can fail or be rebuilt" {

@@ -74,6 +74,29 @@ test "so does one that's mostly spent with two drives missing" (height: Tall, se
   expect_survival(pair)
 }
 
+// Deleting about half of the messages leaves holes, so that some survive a third failure.
+test "so does one that loses more than two drives" (width: Width, height: Height, seed: u32) {
+  set_time_limit(120s)
+  var pair = Pair.new(width, height), rng = random.new(seed)
+  for _ in 0..3 { pair.run_through_failures(edit rng) }
+  expect_survival(pair)
+}
+
+fn Pair.run_through_failures(edit self, edit rng: random.Rng) {
+  for _ in 0..16 {
+    limit = if rng.below(4) == 0 { @plain.column_size } else { @plain.column_size / 4 + 1 }
+    @take_step(:put(u16(rng.between(0, limit))))
+  }
+
+  for _ in 0..@plain.messages.size / 2 { @take_step(:delete(u8(rng.below(256)))) }
+  while @meter.missing.size < 3 or rng.below(3) == 0 { @take_step(:fail_drive(u8(rng.below(256)))) }
+  for id in @plain.messages.keys() { @get_whole(id) }
+  for _ in 0..4 {
+    @take_step(:get(u8(rng.below(256)), u16(rng.below(65_536)), u16(rng.below(65_536))))
+    @take_step(if rng.below(2) == 0 { :delete(u8(rng.below(256))) } else { :put(1) })
+  }
+}
+
 // Each message's size is drawn from below one of the limits.
 fn run_long(take pair: Pair, seed: u32, turns: Int, size_limits: [Int]) {
   var rng = random.new(seed)
@@ -205,18 +228,8 @@ fn Pair.consolidate(edit self, percent: Percent, limit: Size?) {
   }
 }
 
-// A range is lost if its own drive is missing, along with two others that matter at its offsets.
 fn Pair.is_lost(self, id: Int, start: Int, end: Int) -> Bool {
-  kept = @plain.messages[id]
-  if start == end or not @is_missing(kept.stripe, kept.column) { return false }
-  var columns = Set.of([@plain.data_columns, @plain.data_columns + 1])
-  for _, other in @plain.messages {
-    overlaps =
-      other.offset < kept.offset + end and kept.offset + start < other.offset + other.bytes.size
-    if other.stripe == kept.stripe and overlaps { columns.add(other.column) }
-  }
-
-  columns.count(column => @is_missing(kept.stripe, column)) > 2
+  @meter.is_lost(@plain, @plain.messages[id], start, end)
 }
 
 fn Pair.is_missing(self, stripe: Int, column: Int) -> Bool {

@@ -8,6 +8,24 @@ pub fn Meter.is_missing(self, plain: Plain, stripe: Int, column: Int) -> Bool {
   @missing.has((stripe + column) % (plain.data_columns + 2))
 }
 
+// A byte is lost if its drive is missing, and at least two other missing columns hold parity, or a
+// live message's byte, at the same offset.
+pub fn Meter.is_lost(self, plain: Plain, kept: Kept, start: Int, end: Int) -> Bool {
+  if start == end or not @is_missing(plain, kept.stripe, kept.column) { return false }
+  var others = List.filled(plain.column_size, @missing_parities(plain, kept.stripe))
+  for _, other in plain.messages {
+    if other.stripe != kept.stripe or other.column == kept.column { continue }
+    if not @is_missing(plain, other.stripe, other.column) { continue }
+    for i in 0..other.bytes.size { others[other.offset + i] += 1 }
+  }
+
+  others[kept.offset + start..kept.offset + end].any(count => count >= 2)
+}
+
+fn Meter.missing_parities(self, plain: Plain, stripe: Int) -> Int {
+  [plain.data_columns, plain.data_columns + 1].count(column => @is_missing(plain, stripe, column))
+}
+
 pub fn Meter.put(edit self, plain: Plain, kept: Kept) {
   @traffic.puts = plus(@traffic.puts, @cost_of_change(plain, kept))
 }
@@ -71,18 +89,38 @@ pub fn Meter.rebuild(edit self, plain: Plain, drive: Int) {
 fn Meter.cost_of_change(self, plain: Plain, kept: Kept) -> Transfer {
   if kept.bytes.is_empty() { return Transfer {} }
   own = Int(not @is_missing(plain, kept.stripe, kept.column))
-  parities = [plain.data_columns, plain.data_columns + 1].count(
-    column => not @is_missing(plain, kept.stripe, column)
-  )
+  parities = 2 - @missing_parities(plain, kept.stripe)
   Transfer {
     bytes_read: parities * kept.bytes.size,
     bytes_written: (own + parities) * kept.bytes.size,
   }
 }
 
-// A repair reads one parity column in place of each lost one that matters, and otherwise only the
-// live bytes at the same offsets.
+// If two other missing columns matter to a range, it's worked out in pieces. A new piece begins
+// wherever a run of messages does in one of them.
 fn Meter.cost_of_repair(self, plain: Plain, stripe: Int, wanted: Int, start: Int, end: Int) -> Int {
+  var cuts = Set.of([start, end]), others = Set<Int>()
+  for column in 0..plain.data_columns {
+    if column == wanted or not @is_missing(plain, stripe, column) { continue }
+    for (from, to) in plain.runs(stripe, column) {
+      if to <= start or from >= end { continue }
+      others.add(column)
+      cuts.add(max(from, start))
+    }
+  }
+
+  edges = if others.size < 2 { [start, end][..] } else { cuts.keys().sorted()[..] }
+  var cost = 0
+  for i in 1..edges.size {
+    cost += @cost_of_piece(plain, stripe, wanted, edges[i - 1], edges[i])
+  }
+
+  cost
+}
+
+// A repair reads one parity column in place of each missing one that matters, and otherwise only
+// the live bytes at the same offsets.
+fn Meter.cost_of_piece(self, plain: Plain, stripe: Int, wanted: Int, start: Int, end: Int) -> Int {
   var cost = end - start
   for column in 0..plain.data_columns {
     live = plain.runs(stripe, column).sum(((from, to)) => max(0, min(end, to) - max(start, from)))

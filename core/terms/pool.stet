@@ -19,6 +19,10 @@ pub spec fn Pool.holds(self, id: MessageId, place: Place) -> Bool {
 
 pub spec fn Pool.is_in_use(self, number: Int) -> Bool { @stripes.get(number) is some(some(_)) }
 
+pub spec fn Pool.has_lost_byte(self, place: Place) -> Bool {
+  @stripes.get(place.stripe) is some(some(stripe)) and loss.has_lost_byte(@drives, stripe, place)
+}
+
 pub spec fn Pool.is_closed(self, number: Int) -> Bool {
   @is_in_use(number) and not (@open is some(open) and open.number == number)
 }

@@ -25,6 +25,21 @@ pub spec fn Store.needs_repair(self, id: MessageId) -> Bool {
   @places.get(id) is some(some(place)) and not @pool.drives.has(place.stripe, place.column)
 }
 
+// Whether any of a message's bytes is lost. core/loss.stet says when a byte is.
+pub spec fn Store.is_lost(self, id: MessageId) -> Bool {
+  @places.get(id) is some(some(place)) and @pool.has_lost_byte(place)
+}
+
+// Whether a message has bytes from start up to end, and any of those is lost.
+pub spec fn Store.is_lost_between(self, id: MessageId, start: Int, end: Int) -> Bool {
+  @places.get(id) is some(some(place))
+    and 0 <= start <= end <= place.span.size()
+    and @pool.has_lost_byte(Place {
+      ..place,
+      span: Span { start: u32(place.span.start + start), end: u32(place.span.start + end) },
+    })
+}
+
 // Whether a column is a message's own, or the message has to be worked out from the others.
 spec fn Store.needs_column(self, id: MessageId, column: Int) -> Bool {
   @needs_repair(id) or @locate(id)?.column == column
