@@ -389,10 +389,37 @@ pub fn Store.fail_drive(edit self, drive: Int) fails NoSuchDrive {
   @pool.fail_drive(drive)
 }
 
-// Replaces a missing drive, and works out all that it held. Does nothing if it isn't missing.
+// Returns the ids of the messages that are beyond repair, lowest first. It touches no drive.
+//
+// A message is lost if any of its bytes is. A byte is lost if its drive is missing, and at least
+// two other missing columns of its stripe hold parity, or a live message's byte, at that offset.
+pub fn Store.lost_messages(self) -> List<MessageId> {
+  claim every id: MessageId { result.has(id) == @is_lost(id) }
+  claim every j in 0..result.size {
+    every i in 0..j { result[i] < result[j] }
+  }
+
+  claim result.is_empty() or @missing_count() > 2
+  claim never uses Drives.read
+
+  if @pool.drives.missing_count() <= tolerated_failures { return [] }
+  var lost = List<MessageId>()
+  for id, place_if_any in @places {
+    if place_if_any is some(place) and @pool.is_lost(place) { lost.push(id) }
+  }
+
+  lost.sort()
+  lost
+}
+
+// Replaces a missing drive, and works out all that it held. Does nothing if it isn't missing. It's
+// refused while any message is lost.
 pub fn Store.rebuild_drive(edit self, drive: Int) fails NoSuchDrive | TooManyMissing {
   claim fails NoSuchDrive == not 0 <= drive < @layout.drive_count()
-  claim fails TooManyMissing == ((old self).is_missing(drive) and (old self).missing_count() > 2)
+  claim fails TooManyMissing == ((old self).is_missing(drive) and not (old self).has_lost_nothing())
+  claim if fails TooManyMissing { @missing_count() > 2 }
+  claim if fails { identical(self, old self) }
+  claim if (old self).has_lost_nothing() { @has_lost_nothing() }
   claim every other: Int {
     @is_missing(other) == ((old self).is_missing(other) and (fails or other != drive))
   }
@@ -402,7 +429,7 @@ pub fn Store.rebuild_drive(edit self, drive: Int) fails NoSuchDrive | TooManyMis
 
   if not 0 <= drive < @layout.drive_count() { fail NoSuchDrive { drive } }
   if not @pool.drives.is_missing(drive) { return }
-  if @pool.drives.missing_count() > tolerated_failures { fail TooManyMissing {} }
+  if not @lost_messages().is_empty() { fail TooManyMissing {} }
   @pool.rebuild_drive(drive, edit @traffic.repair)
 }
 

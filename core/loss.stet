@@ -42,6 +42,15 @@ pub spec fn has_lost_byte(drives: Drives, stripe: Stripe, place: Place) -> Bool 
   }
 }
 
+// Whether none of a stripe's messages is lost.
+pub spec fn is_intact(drives: Drives, stripe: Stripe, number: Size) -> Bool {
+  every column in 0..drives.layout.data_columns {
+    every at: Int {
+      if stripe.is_live(column, at) { not is_lost_at(drives, stripe, number, column, at) }
+    }
+  }
+}
+
 // Cuts a place wherever a run of messages starts in another missing column. So whatever is unknown
 // anywhere in a piece is unknown at its first byte, and a recipe for that byte serves for the rest.
 pub fn pieces(drives: Drives, stripe: Stripe, place: Place) -> List<Span> {

@@ -109,6 +109,15 @@ pub fn Pool.read(self, place: Place, edit meter: Transfer, edit repairs: Transfe
   repair.recover(@drives, stripe, place, edit repairs)
 }
 
+pub fn Pool.is_lost(self, place: Place) -> Bool {
+  proved require @is_in_use(place.stripe) and place.is_inside(@drives.layout)
+  proved require place.span.size() > 0
+  claim result == @has_lost_byte(place)
+
+  stripe = @stripes[place.stripe] else never
+  repair.is_lost(@drives, stripe, place)
+}
+
 // Zeroes a message and folds it out of the parity. Returns false if it's lost.
 pub fn Pool.remove(
   edit self,
@@ -208,7 +217,7 @@ pub fn Pool.fail_drive(edit self, drive: Size) {
 
 pub fn Pool.rebuild_drive(edit self, drive: Size, edit meter: Transfer) {
   require drive < @drives.layout.drive_count()
-  proved require @drives.missing_count() <= 2
+  proved require @has_lost_nothing()
   claim @has_same_contents(old self)
     and @drives.gaps() == (old @drives).gaps().with_item_at(drive, false)
 

@@ -317,7 +317,7 @@ pub fn recover_column(
   missing: Size,
   edit meter: Transfer,
 ) -> List<u8> {
-  proved require is_sound(drives, stripe, number) and drives.missing_count() <= 2
+  proved require is_sound(drives, stripe, number) and loss.is_intact(drives, stripe, number)
   proved require missing < drives.layout.drive_count()
   claim result == drives.columns(number)[missing]
   claim meter.bytes_written == old meter.bytes_written
@@ -363,7 +363,7 @@ fn add_column(
   column: DataColumn,
   edit meter: Transfer,
 ) {
-  proved require is_sound(drives, stripe, number) and drives.missing_count() <= 2
+  proved require is_sound(drives, stripe, number) and loss.is_intact(drives, stripe, number)
   proved require column < drives.layout.data_columns and sum.size == drives.layout.column_size
   claim is_added(old sum, sum, weight, drives, number, column, 0)
   claim terminates

@@ -129,7 +129,7 @@ test "a rebuild reads only what matches the drive's live messages" {
   expect store.traffic.repair == Transfer { bytes_read: 5 + 5, bytes_written: 10 }
 }
 
-test "a rebuild is refused with three drives missing" {
+test "a rebuild is refused while a message is lost" {
   var (store, _) = one_stripe()
   for drive in 0..3 { store.fail_drive(drive) }
   expect store.rebuild_drive(0) fails TooManyMissing {}

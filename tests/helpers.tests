@@ -4,3 +4,16 @@ import stripes { Layout, MessageId, Store }
 pub fn small_store() -> Store { Store.new(Layout { data_columns: 3, column_size: 10 }) }
 
 pub fn text_of(edit store: Store, id: MessageId) -> Text? { (try store.get(id)).utf8_lossy() }
+
+// Expects just these messages to be live, whichever two drives fail.
+pub fn expect_survival(store: Store, messages: [(MessageId, Str)]) {
+  expect store.missing_drives().is_empty() and store.space().messages == messages.size
+  for second in 0..store.layout.drive_count() {
+    for first in 0..second {
+      var failed = copy store
+      failed.fail_drive(first)
+      failed.fail_drive(second)
+      for (id, text) in messages { expect text_of(edit failed, id) == text }
+    }
+  }
+}

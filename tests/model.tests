@@ -95,6 +95,14 @@ fn Pair.run_through_failures(edit self, edit rng: random.Rng) {
     @take_step(:get(u8(rng.below(256)), u16(rng.below(65_536)), u16(rng.below(65_536))))
     @take_step(if rng.below(2) == 0 { :delete(u8(rng.below(256))) } else { :put(1) })
   }
+
+  @rebuild_all(edit rng)
+}
+
+fn Pair.rebuild_all(edit self, edit rng: random.Rng) {
+  var drives = @meter.missing.keys()
+  rng.shuffle(edit drives)
+  for drive in drives { @take_step(:rebuild(u8(drive))) }
 }
 
 // Each message's size is drawn from below one of the limits.
@@ -135,6 +143,7 @@ fn Pair.take_step(edit self, step: Step) {
   }
 
   expect @store.missing_drives() == @meter.missing.keys().sorted()
+  expect @store.lost_messages().map(id => Int(id)) == @lost_ids()
   expect @store.traffic == @meter.traffic
   expect_same_drives(self)
   expect_same_space(self)
@@ -199,7 +208,7 @@ fn Pair.get_whole(edit self, id: Int) {
 }
 
 fn Pair.rebuild(edit self, drive: Int) {
-  if @meter.missing.has(drive) and @meter.missing.size > 2 {
+  if @meter.missing.has(drive) and not @lost_ids().is_empty() {
     expect @store.rebuild_drive(drive) fails TooManyMissing {}
   } else {
     @store.rebuild_drive(drive)
@@ -230,6 +239,10 @@ fn Pair.consolidate(edit self, percent: Percent, limit: Size?) {
 
 fn Pair.is_lost(self, id: Int, start: Int, end: Int) -> Bool {
   @meter.is_lost(@plain, @plain.messages[id], start, end)
+}
+
+fn Pair.lost_ids(self) -> List<Int> {
+  @plain.messages.keys().filter(id => @is_lost(id, 0, @plain.messages[id].bytes.size)).sorted()
 }
 
 fn Pair.is_missing(self, stripe: Int, column: Int) -> Bool {

@@ -23,6 +23,14 @@ pub spec fn Pool.has_lost_byte(self, place: Place) -> Bool {
   @stripes.get(place.stripe) is some(some(stripe)) and loss.has_lost_byte(@drives, stripe, place)
 }
 
+pub spec fn Pool.has_lost_nothing(self) -> Bool {
+  every id: MessageId {
+    every place: Place {
+      if @holds(id, place) { not @has_lost_byte(place) }
+    }
+  }
+}
+
 pub spec fn Pool.is_closed(self, number: Int) -> Bool {
   @is_in_use(number) and not (@open is some(open) and open.number == number)
 }

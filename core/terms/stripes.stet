@@ -30,6 +30,10 @@ pub spec fn Store.is_lost(self, id: MessageId) -> Bool {
   @places.get(id) is some(some(place)) and @pool.has_lost_byte(place)
 }
 
+pub spec fn Store.has_lost_nothing(self) -> Bool {
+  every id: MessageId { not @is_lost(id) }
+}
+
 // Whether a message has bytes from start up to end, and any of those is lost.
 pub spec fn Store.is_lost_between(self, id: MessageId, start: Int, end: Int) -> Bool {
   @places.get(id) is some(some(place))

@@ -1,0 +1,82 @@
+import stripes { MessageId, Store, TooManyMissing, Traffic }
+import ./helpers { expect_survival, small_store, text_of }
+
+// The messages' ids are 1 to 4. P is on drive 3, and Q on drive 4.
+//
+//   0  0123456789
+//   1  abcdefghij
+//   2  WXYZ
+fn four_messages() -> Store {
+  var store = small_store()
+  for text in ["0123456789", "abcd", "efghij", "WXYZ"] { _ = store.put(text) }
+  store
+}
+
+fn fail_drives(edit store: Store, drives: [Int]) {
+  for drive in drives { store.fail_drive(drive) }
+}
+
+test "a lost message is listed, and only its lost bytes are refused" {
+  var store = four_messages()
+  fail_drives(edit store, [0, 1, 2])
+  expect store.lost_messages() == [1, 2, 4]
+  expect text_of(edit store, 3) == "efghij"
+  expect store.get_range(1, 4, 10)?.utf8_lossy() == "456789"
+  expect store.get_range(1, 2, 2) == []
+
+  (traffic, space) = (store.traffic, store.space())
+  expect store.get_range(1, 3, 10) fails TooManyMissing {}
+  expect store.get(1) fails TooManyMissing {}
+  expect store.delete(1) fails TooManyMissing {}
+  expect store.rebuild_drive(0) fails TooManyMissing {}
+  expect store.lost_messages() == [1, 2, 4]
+  expect store.traffic == traffic and store.space() == space
+}
+
+test "a call that's refused for a message's last byte hasn't fetched the others" {
+  var store = small_store()
+  ids = ["0123456789", "aaaaaaaaa", "b", "ccccccccc", "d"].map(text => store.put(text))
+  expect store.delete(ids[3])
+  fail_drives(edit store, [0, 1, 2])
+  expect store.lost_messages() == [ids[0], ids[2], ids[4]]
+
+  traffic = store.traffic
+  expect store.get(ids[0]) fails TooManyMissing {}
+  expect store.delete(ids[0]) fails TooManyMissing {}
+  expect store.traffic == traffic
+  expect store.get_range(ids[0], 0, 9)?.utf8_lossy() == "012345678"
+}
+
+test "missing parity counts toward a loss, but is no loss itself" {
+  expect lost_without([1, 2, 3]) == [2, 4]
+  expect lost_without([2, 3, 4]) == [4]
+  expect lost_without([0, 1]).is_empty()
+}
+
+fn lost_without(drives: [Int]) -> List<MessageId> {
+  var store = four_messages()
+  fail_drives(edit store, drives)
+  store.lost_messages()
+}
+
+test "three drives are rebuilt if no offset has lost three bytes" {
+  var store = small_store()
+  for text in ["0123456789", "aaaaa", "bbbbb", "ccccc", "ddddd"] { _ = store.put(text) }
+  expect store.delete(3) and store.delete(4)
+  fail_drives(edit store, [0, 1, 2])
+  expect store.lost_messages().is_empty()
+  expect text_of(edit store, 1) == "0123456789"
+
+  first = each(0..3)
+  for turn in 0..3 { store.rebuild_drive((first + turn) % 3) }
+  expect_survival(store, [(1, "0123456789"), (2, "aaaaa"), (5, "ddddd")])
+}
+
+test "an empty store takes puts again once only two drives are missing" {
+  var store = Store.new()
+  fail_drives(edit store, [0, 1, 2])
+  expect store.put("new") fails TooManyMissing {}
+  store.rebuild_drive(0)
+  expect store.traffic == Traffic {}
+  expect store.put("new") == 1
+}
