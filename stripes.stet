@@ -127,7 +127,7 @@ pub type Store {
   claim every pub method { @layout == old @layout and @next_id >= old @next_id }
   claim every pub method except [fail_drive, rebuild_drive] { @pool.has_same_drives(old @pool) }
   claim every pub method except [peek] { Store.peek never called }
-  claim every pub method except [put, delete] {
+  claim every pub method except [put, delete, drop_lost] {
     every id: MessageId { @message(id) == (old self).message(id) }
   }
 
@@ -412,6 +412,24 @@ pub fn Store.lost_messages(self) -> List<MessageId> {
   lost
 }
 
+// Gives up all of the lost messages, which are then as if deleted, and returns their ids, lowest
+// first. The missing drives stay missing, but can then be rebuilt.
+pub fn Store.drop_lost(edit self) -> List<MessageId> {
+  claim result == (old self).lost_messages()
+  claim if result.is_empty() { identical(self, old self) }
+  claim @has_lost_nothing()
+  claim every id: MessageId {
+    if (old self).is_lost(id) { @message(id) is none } else { @keeps(old self, id) }
+  }
+
+  claim @traffic == Traffic { ..old @traffic, repair: @traffic.repair }
+
+  lost = @lost_messages()
+  if lost.is_empty() { return lost }
+  for number in 0..@pool.stripes.size { @drop_lost_in(number) }
+  lost
+}
+
 // Replaces a missing drive, and works out all that it held. Does nothing if it isn't missing. It's
 // refused while any message is lost.
 pub fn Store.rebuild_drive(edit self, drive: Int) fails NoSuchDrive | TooManyMissing {
@@ -519,6 +537,13 @@ fn Store.read(edit self, place: Place) -> List<u8> {
   )
 
   @pool.read(place, edit @traffic.gets, edit @traffic.repair) else fail TooManyMissing {}
+}
+
+fn Store.drop_lost_in(edit self, number: Size) {
+  proved require number < @pool.stripes.size
+
+  dropped = @pool.drop_lost_in(number, edit @traffic.repair)
+  for resident in dropped { @places.swap_remove(resident.id) }
 }
 
 data Moved { messages: Size, bytes: Size }

@@ -18,8 +18,8 @@ pub spec fn Transfer.is_up_by(self, before: Transfer, read: Int, written: Int) -
 // A drive has a region for each stripe, by its number.
 type Drive { regions: List<List<u8>> = [] }
 
-// `image` has each stripe's columns as they would be if no drive had ever failed. Only proofs see
-// it.
+// `image` has each stripe's columns as they would be if no drive had ever failed, and each message
+// that was dropped had been deleted. Only proofs see it.
 pub type Drives {
   pub readonly layout: Layout,
   drives: List<Drive?>,
@@ -288,6 +288,19 @@ pub fn Drives.fold(
   meter.bytes_read = plus(meter.bytes_read, span.size())
   meter.bytes_written = plus(meter.bytes_written, span.size())
   field.add_multiple(edit drive.regions[stripe][span.start..span.end], factor, bytes)
+}
+
+// Says what a stripe's missing drives are to hold from now on. That touches no drive, so the
+// columns have to agree with those that are there.
+pub fn Drives.revise_missing(edit self, stripe: Size, take columns: ProofOnly<List<List<u8>>>) {
+  proved require @is_allocated(stripe) and columns.size == @layout.drive_count()
+  proved require every column, bytes in columns {
+    if @has(stripe, column) { bytes == @columns(stripe)[column] }
+  }
+
+  claim @differs_only_in(old self, stripe) and identical(@columns(stripe), columns)
+
+  @image = proof_only(@image.with_item_at(stripe, columns))
 }
 
 // Gives a stripe a region of zeros, of this size, on each drive.

@@ -5,6 +5,7 @@ part terms/pool, proofs/pool
 import ./consolidation { Fill, Percent }
 import ./consolidation
 import ./drives { Drives, Transfer }
+import ./dropping
 import ./layout { Layout, Place, Span, column_at }
 import ./loss
 import ./packer { Packer }
@@ -183,6 +184,22 @@ fn Pool.erase(edit self, id: MessageId, place: Place, message: [u8], edit meter:
     a_message_is_in_a_column(old self, other, at)
     messages_are_apart(old self, id, place, other, at)
   }
+}
+
+// Gives up a stripe's lost messages, and returns them. They have to go together, since the others
+// would look readable once one had gone, while its bytes were still in the parity.
+pub fn Pool.drop_lost_in(edit self, number: Size, edit meter: Transfer) -> List<Resident> {
+  proved require number < @stripes.size
+
+  stripe = @stripes[number] else return []
+  lost = stripe.residents().filter(resident => @is_lost(resident.place_in(number)))
+  if lost.is_empty() { return lost }
+
+  kept = stripe.without(lost)
+  dropping.drop_from_parity(edit @drives, stripe, kept, number, lost, edit meter)
+  @stripes[number] = kept
+  if @stripes[number]?.live_bytes == 0 { @reclaim(number) }
+  lost
 }
 
 // Discards a closed stripe, with all that it holds.

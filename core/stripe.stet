@@ -131,6 +131,12 @@ pub fn Stripe.remove(edit self, id: MessageId, column: DataColumn, span: Span) {
   @deleted_bytes += span.size()
 }
 
+pub fn Stripe.without(self, residents: [Resident]) -> Stripe {
+  var rest = copy self
+  for resident in residents { rest.remove(resident.id, resident.column, resident.span) }
+  rest
+}
+
 // The live messages, column by column.
 pub fn Stripe.residents(self) -> List<Resident> {
   claim every resident in result { @holds(resident) }

@@ -1,4 +1,4 @@
-import stripes { MessageId, Store, TooManyMissing, Traffic }
+import stripes { Location, MessageId, Space, Store, TooManyMissing, Traffic, Transfer }
 import ./helpers { expect_survival, small_store, text_of }
 
 // The messages' ids are 1 to 4. P is on drive 3, and Q on drive 4.
@@ -79,4 +79,71 @@ test "an empty store takes puts again once only two drives are missing" {
   store.rebuild_drive(0)
   expect store.traffic == Traffic {}
   expect store.put("new") == 1
+}
+
+test "dropping keeps a message that shares offsets with a lost one's readable part" {
+  var store = four_messages()
+  fail_drives(edit store, [0, 1, 2])
+  (traffic, place) = (store.traffic, store.locate(3))
+  expect store.drop_lost() == [1, 2, 4]
+  expect store.traffic
+    == Traffic { ..traffic, repair: Transfer { bytes_read: 6 + 6, bytes_written: 10 + 10 } }
+
+  expect store.lost_messages().is_empty() and store.missing_drives() == [0, 1, 2]
+  expect store.get(1) is none and store.locate(1) is none and not store.delete(1)
+  expect text_of(edit store, 3) == "efghij" and store.locate(3) == place
+  expect store.peek(0, 3) == [0, 0, 0, 0, 'e', 'f', 'g', 'h', 'i', 'j']
+  expect store.space() == Space {
+    messages: 1,
+    stripes: 1,
+    live_bytes: 6,
+    deleted_bytes: 18,
+    free_bytes: 6,
+    parity_bytes: 20,
+  }
+
+  store.rebuild_drive(0)
+  expect store.put("new") == 5
+  expect store.locate(5) == Location { stripe: 0, column: 2, drive: 2, offset: 4, size: 3 }
+  store.rebuild_drive(1)
+  store.rebuild_drive(2)
+  expect_survival(store, [(3, "efghij"), (5, "new")])
+}
+
+test "dropping does nothing if no message is lost" {
+  var store = four_messages()
+  fail_drives(edit store, [0, 1])
+  (traffic, space) = (store.traffic, store.space())
+  expect store.drop_lost().is_empty()
+  expect store.traffic == traffic and store.space() == space
+}
+
+test "a store carries on after all of its drives fail" {
+  var store = four_messages()
+  expect store.put("") == 5
+  fail_drives(edit store, [0, 1, 2, 3, 4])
+  expect store.drop_lost() == [1, 2, 3, 4]
+  expect text_of(edit store, 5) == ""
+
+  store.rebuild_drive(0)
+  store.rebuild_drive(1)
+  expect store.put("new") fails TooManyMissing {}
+  store.rebuild_drive(2)
+  expect store.put("new") == 6
+  expect store.locate(6) == Location { stripe: 0, column: 0, drive: 0, offset: 0, size: 3 }
+  store.rebuild_drive(3)
+  store.rebuild_drive(4)
+  expect_survival(store, [(5, ""), (6, "new")])
+}
+
+test "a closed stripe is released if all of its messages are dropped" {
+  var store = four_messages()
+  expect store.put("ten bytes!") == 5
+  expect store.delete(3)
+  fail_drives(edit store, [0, 1, 2])
+  expect store.drop_lost() == [1, 2, 4]
+  expect store.peek(0, 3) is none
+  expect text_of(edit store, 5) == "ten bytes!"
+  expect store.space()
+    == Space { messages: 1, stripes: 1, live_bytes: 10, free_bytes: 20, parity_bytes: 20 }
 }

@@ -17,6 +17,7 @@ type Step =
   | delete(u8)
   | get(u8, u16, u16)
   | fail_drive(u8)
+  | drop_lost
   | rebuild(u8)
   | consolidate(Percent, u8?)
 
@@ -97,12 +98,19 @@ fn Pair.run_through_failures(edit self, edit rng: random.Rng) {
   }
 
   @rebuild_all(edit rng)
+  @take_step(:drop_lost)
+  for id in @plain.messages.keys() { @get_whole(id) }
+  @rebuild_all(edit rng)
+  expect @store.missing_drives().is_empty()
 }
 
 fn Pair.rebuild_all(edit self, edit rng: random.Rng) {
   var drives = @meter.missing.keys()
   rng.shuffle(edit drives)
-  for drive in drives { @take_step(:rebuild(u8(drive))) }
+  for drive in drives {
+    @take_step(:rebuild(u8(drive)))
+    @take_step(:put(u16(rng.below(65_536))))
+  }
 }
 
 // Each message's size is drawn from below one of the limits.
@@ -138,6 +146,7 @@ fn Pair.take_step(edit self, step: Step) {
       @store.fail_drive(pick % drive_count)
       @meter.missing.add(pick % drive_count)
     }
+    :drop_lost => @drop_lost()
     :rebuild(pick) => @rebuild(pick % drive_count)
     :consolidate(percent, limit) => @consolidate(percent, limit.map(n => Size(n)))
   }
@@ -204,6 +213,18 @@ fn Pair.get_whole(edit self, id: Int) {
   } else {
     expect @store.get(MessageId(id)) == kept.bytes
     @meter.get(@plain, kept, 0, kept.bytes.size)
+  }
+}
+
+fn Pair.drop_lost(edit self) {
+  lost = @lost_ids()
+  expect @store.drop_lost().map(id => Int(id)) == lost
+  @meter.drop(@plain, lost)
+
+  // The order only decides which stripe's number is the first to be used again.
+  for id in lost.sorted_by(id => @plain.messages[id].stripe) {
+    expect @store.get(MessageId(id)) is none
+    @plain.delete(id)
   }
 }
 

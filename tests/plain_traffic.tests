@@ -58,6 +58,34 @@ pub fn Meter.delete(edit self, plain: Plain, kept: Kept) {
   @traffic.deletes = plus(@traffic.deletes, @cost_of_change(plain, kept))
 }
 
+// At each offset that a lost message covers, the parity that's there is written afresh. That takes
+// the bytes on the drives that are there. A kept byte on a missing drive takes them again, with P
+// and Q.
+pub fn Meter.drop(edit self, plain: Plain, lost: [Int]) {
+  for stripe, _ in plain.filled {
+    parities = 2 - @missing_parities(plain, stripe)
+    if parities == 0 { continue }
+    residents = plain.messages.entry_list().filter(entry => entry.value.stripe == stripe)
+    for at in 0..plain.column_size {
+      var dropped = 0, present = 0, worked_out = 0
+      for entry in residents {
+        if not 0 <= at - entry.value.offset < entry.value.bytes.size { continue }
+        if lost.has(entry.key) {
+          dropped += 1
+        } else if @is_missing(plain, stripe, entry.value.column) {
+          worked_out += 1
+        } else {
+          present += 1
+        }
+      }
+
+      if dropped == 0 { continue }
+      @traffic.repair.bytes_read += present + worked_out * (present + 2)
+      @traffic.repair.bytes_written += parities
+    }
+  }
+}
+
 // Each byte is read and written once in a data column, in P and in Q.
 pub fn Meter.consolidate(edit self, bytes_moved: Int) {
   moving = Transfer { bytes_read: 3 * bytes_moved, bytes_written: 3 * bytes_moved }
