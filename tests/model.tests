@@ -83,6 +83,13 @@ test "so does one that loses more than two drives" (width: Width, height: Height
   expect_survival(pair)
 }
 
+test "and one that loses them with columns of several blocks" (height: Tall, seed: u32) {
+  set_time_limit(120s)
+  var pair = Pair.new(3, height), rng = random.new(seed)
+  pair.run_through_failures(edit rng)
+  expect_survival(pair)
+}
+
 fn Pair.run_through_failures(edit self, edit rng: random.Rng) {
   for _ in 0..16 {
     limit = if rng.below(4) == 0 { @plain.column_size } else { @plain.column_size / 4 + 1 }
