@@ -402,9 +402,21 @@ pub fn Store.lost_messages(self) -> List<MessageId> {
   claim result.is_empty() or @missing_count() > 2
   claim never uses Drives.read
 
+  prove every id: MessageId { @missing_count() > 2 or not @is_lost(id) } by {
+    a_loss_takes_three_drives(self, id)
+  }
+
   if @pool.drives.missing_count() <= tolerated_failures { return [] }
   var lost = List<MessageId>()
   for id, place_if_any in @places {
+    invariant every other: MessageId {
+      lost.has(other) == (@is_lost(other) and not _rest.has(other))
+    }
+
+    invariant every j in 0..lost.size {
+      every i in 0..j { lost[i] != lost[j] }
+    }
+
     if place_if_any is some(place) and @pool.is_lost(place) { lost.push(id) }
   }
 
@@ -423,10 +435,18 @@ pub fn Store.drop_lost(edit self) -> List<MessageId> {
   }
 
   claim @traffic == Traffic { ..old @traffic, repair: @traffic.repair }
+  claim before Drives.read(_, stripe, _, span, _) { (old @pool).is_in_a_loss(stripe, span) }
+  claim before Drives.write(_, stripe, _, span, _, _) { (old @pool).is_in_a_loss(stripe, span) }
+  claim Drives.zero never called and Drives.fold never called
 
   lost = @lost_messages()
   if lost.is_empty() { return lost }
-  for number in 0..@pool.stripes.size { @drop_lost_in(number) }
+  for number in 0..@pool.stripes.size {
+    invariant @has_dropped(old self, 0, number)
+
+    @drop_lost_in(number)
+  }
+
   lost
 }
 
@@ -541,9 +561,62 @@ fn Store.read(edit self, place: Place) -> List<u8> {
 
 fn Store.drop_lost_in(edit self, number: Size) {
   proved require number < @pool.stripes.size
+  claim @has_dropped(old self, number, number + 1)
+  claim before Drives.read(_, stripe, _, span, _) { (old @pool).is_in_a_loss(stripe, span) }
+  claim before Drives.write(_, stripe, _, span, _, _) { (old @pool).is_in_a_loss(stripe, span) }
 
   dropped = @pool.drop_lost_in(number, edit @traffic.repair)
-  for resident in dropped { @places.swap_remove(resident.id) }
+  forget(edit @places, number, dropped)
+  prove every id: MessageId {
+    if (old @places).get(id) is some(some(place))
+        and place.stripe == number
+        and (old @pool).has_lost_byte(place) {
+      not @places.has(id)
+    } else {
+      @places.get(id) == (old @places).get(id)
+    }
+  } by {
+    if (old @places).get(id) is some(some(place)) and place.stripe == number {
+      prove (old @pool).holds(id, place)
+      prove dropped.has(Resident { id, column: place.column, span: place.span })
+        == (old @pool).has_lost_byte(place)
+    }
+  }
+}
+
+fn forget(edit places: Places, number: Size, residents: [Resident]) {
+  proved require records.is_in_order(residents)
+  proved require every resident in residents {
+    resident.span.size() > 0
+      and places.get(resident.id) is some(some(place))
+      and place == resident.place_in(number)
+  }
+
+  claim every id: MessageId {
+    if any resident in residents { resident.id == id } {
+      not places.has(id)
+    } else {
+      places.get(id) == (old places).get(id)
+    }
+  }
+
+  claim total_size(places)
+    == total_size(old places) - residents.sum(resident => resident.span.size())
+
+  for turn, resident in residents {
+    invariant every id: MessageId {
+      if any k in 0..turn { residents[k].id == id } {
+        not places.has(id)
+      } else {
+        places.get(id) == (old places).get(id)
+      }
+    }
+
+    invariant total_size(places)
+      == total_size(old places) - residents[..turn].sum(resident => resident.span.size())
+
+    places.swap_remove(resident.id)
+  }
 }
 
 data Moved { messages: Size, bytes: Size }

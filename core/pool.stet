@@ -190,16 +190,46 @@ fn Pool.erase(edit self, id: MessageId, place: Place, message: [u8], edit meter:
 // would look readable once one had gone, while its bytes were still in the parity.
 pub fn Pool.drop_lost_in(edit self, number: Size, edit meter: Transfer) -> List<Resident> {
   proved require number < @stripes.size
+  claim (old self).has_lost(number, result) and @has_dropped(old self, number)
+  claim @keeps_messages(old self) and @keeps_losses(old self) and @has_same_drives(old self)
+  claim @stripes.size == old @stripes.size
+  claim @live_bytes() == (old self).live_bytes() - result.sum(resident => resident.span.size())
+  claim before Drives.read(_, n, _, span, _) { (old self).is_in_a_loss(n, span) }
+  claim before Drives.write(_, n, _, span, _, _) { (old self).is_in_a_loss(n, span) }
 
-  stripe = @stripes[number] else return []
-  lost = stripe.residents().filter(resident => @is_lost(resident.place_in(number)))
+  lost = @lost_in(number)
   if lost.is_empty() { return lost }
-
-  kept = stripe.without(lost)
-  dropping.drop_from_parity(edit @drives, stripe, kept, number, lost, edit meter)
-  @stripes[number] = kept
+  @drop_all(number, lost, edit meter)
   if @stripes[number]?.live_bytes == 0 { @reclaim(number) }
   lost
+}
+
+fn Pool.lost_in(self, number: Size) -> List<Resident> {
+  proved require number < @stripes.size
+  claim @has_lost(number, result)
+
+  stripe = @stripes[number] else return []
+  stripe.residents().filter(resident => @is_lost(resident.place_in(number)))
+}
+
+fn Pool.drop_all(edit self, number: Size, lost: [Resident], edit meter: Transfer) {
+  proved require @is_in_use(number) and @has_lost(number, lost)
+  claim @has_dropped(old self, number) and @is_in_use(number)
+  claim @keeps_messages(old self) and @keeps_losses(old self) and @has_same_drives(old self)
+  claim @stripes.size == old @stripes.size
+  claim @live_bytes() == (old self).live_bytes() - lost.sum(resident => resident.span.size())
+  claim before Drives.read(_, n, _, span, _) { n == number and dropping.is_inside_one(span, lost) }
+  claim before Drives.write(_, n, _, span, _, _) {
+    n == number and dropping.is_inside_one(span, lost)
+  }
+
+  stripe = @stripes[number] else never
+  kept = stripe.without(lost)
+  proof loss.whole_messages_have_no_lost_bytes(@drives, stripe, kept, number)
+  dropping.drop_from_parity(edit @drives, stripe, kept, number, lost, edit meter)
+  @stripes[number] = kept
+  prove @has_dropped(old self, number)
+  proof losses_are_kept(old self, self, number)
 }
 
 // Discards a closed stripe, with all that it holds.
@@ -237,6 +267,7 @@ pub fn Pool.rebuild_drive(edit self, drive: Size, edit meter: Transfer) {
   proved require @has_lost_nothing()
   claim @has_same_contents(old self)
     and @drives.gaps() == (old @drives).gaps().with_item_at(drive, false)
+  claim @has_lost_nothing()
 
   // The drive counts as missing until it's complete, so that nothing is worked out from its blanks.
   var regions = List.filled(@stripes.size, List<u8>())
@@ -245,10 +276,20 @@ pub fn Pool.rebuild_drive(edit self, drive: Size, edit meter: Transfer) {
 
     stripe = slot else continue
     column = @drives.layout.column_on(number, drive)
+    proof loss.whole_messages_have_no_lost_bytes(@drives, stripe, stripe, number)
     regions[number] = repair.recover_column(@drives, stripe, number, column, edit meter)
   }
 
   @drives.install(drive, regions, edit meter)
+  prove every id: MessageId {
+    every place: Place {
+      if @holds(id, place) { not @has_lost_byte(place) }
+    }
+  } by {
+    if @stripes[place.stripe] is some(stripe) {
+      loss.no_more_is_lost(@drives, stripe, old @drives, stripe, place)
+    }
+  }
 }
 
 // Returns the closed stripes that are filled below a percentage, emptiest first.
@@ -366,6 +407,7 @@ fn Pool.reclaim(edit self, number: Size) {
   proved require @stripes.get(number) is some(some(stripe)) and stripe.live_bytes == 0
   claim @has_same_messages(old self) and @has_same_drives(old self)
   claim @drives.is_released(number) or identical(@drives, old @drives)
+  claim @keeps_losses(old self) and @stripes.size == old @stripes.size
 
   proof if @stripes[number] is some(stripe) { records.no_live_bytes_means_vacant(stripe) }
   if not @is_open(number) { return @release(number) }

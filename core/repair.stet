@@ -49,7 +49,15 @@ pub fn recover(drives: Drives, stripe: Stripe, place: Place, edit meter: Transfe
   if is_lost(drives, stripe, place) { return none }
 
   var bytes = List<u8>()
-  for span in loss.pieces(drives, stripe, place) {
+  spans = loss.pieces(drives, stripe, place)
+  for turn, span in spans {
+    invariant place.span.start + bytes.size == (spans.get(turn)?.start else place.span.end)
+    invariant every i, byte in bytes {
+      byte == drives.byte(place.stripe, place.column, place.span.start + i)
+    }
+
+    invariant meter.bytes_written == old meter.bytes_written
+
     piece = Place { ..place, span }
     recipe = choose_recipe(drives, stripe, piece) else never
     bytes.append(follow_recipe(drives, stripe, piece, recipe, edit meter))
@@ -63,9 +71,15 @@ pub fn is_lost(drives: Drives, stripe: Stripe, place: Place) -> Bool {
   proved require stripe.width() == drives.layout.data_columns and place.is_inside(drives.layout)
   proved require place.span.size() > 0
   claim result == has_lost_byte(drives, stripe, place)
+  claim if result { drives.missing_count() > 2 }
 
   if drives.has(place.stripe, place.column) { return false }
-  for span in loss.pieces(drives, stripe, place) {
+  spans = loss.pieces(drives, stripe, place)
+  for turn, span in spans {
+    invariant every at in Int(place.span.start)..(spans.get(turn)?.start else place.span.end) {
+      not loss.is_lost_at(drives, stripe, place.stripe, place.column, at)
+    }
+
     if choose_recipe(drives, stripe, Place { ..place, span }) is none { return true }
   }
 
@@ -152,11 +166,20 @@ fn choose_recipe(drives: Drives, stripe: Stripe, place: Place) -> Recipe? {
   proved require not drives.has(place.stripe, place.column)
   claim result is not none or drives.missing_count() > 2
   claim if result is some(recipe) { can_follow(drives, stripe, place, recipe) }
+  claim result is none or not has_lost_byte(drives, stripe, place)
+  claim if result is none and loss.is_worst_at_start(drives, stripe, place) {
+    loss.is_lost_at(drives, stripe, place.stripe, place.column, place.span.start)
+  }
 
   var also_lost = List<DataColumn>()
   for column in 0..drives.layout.data_columns {
     invariant every lost in also_lost {
       lost < column and lost != place.column and not drives.has(place.stripe, lost)
+    }
+
+    invariant also_lost.size < 2 or also_lost[0] < also_lost[1]
+    invariant every lost in also_lost {
+      not is_readable(drives, stripe, Place { ..place, column: lost })
     }
 
     invariant every other in 0..column {

@@ -132,9 +132,36 @@ pub fn Stripe.remove(edit self, id: MessageId, column: DataColumn, span: Span) {
 }
 
 pub fn Stripe.without(self, residents: [Resident]) -> Stripe {
+  proved require is_in_order(residents) and every resident in residents { @holds(resident) }
+  claim result.is_without(self, residents)
+  claim result.live_bytes == @live_bytes - residents.sum(resident => resident.span.size())
+
   var rest = copy self
-  for resident in residents { rest.remove(resident.id, resident.column, resident.span) }
+  for turn, resident in residents {
+    invariant rest.is_without(self, residents[..turn])
+    invariant rest.live_bytes
+      == @live_bytes - residents[..turn].sum(resident => resident.span.size())
+
+    rest.remove(resident.id, resident.column, resident.span)
+  }
+
   rest
+}
+
+// Whether it's another stripe with just these messages deleted.
+pub spec fn Stripe.is_without(self, whole: Stripe, gone: [Resident]) -> Bool {
+  @width() == whole.width()
+    and every column: Int { @filled(column) == whole.filled(column) }
+    and every resident: Resident {
+      @holds(resident) == (whole.holds(resident) and not gone.has(resident))
+    }
+    and every column: Int {
+      every at: Int {
+        @is_live(column, at)
+          == (whole.is_live(column, at)
+            and not any resident in gone { resident.column == column and resident.span.has(at) })
+      }
+    }
 }
 
 // The live messages, column by column.

@@ -36,3 +36,41 @@ pub proof fn messages_are_apart(
     or place.span.end <= at.span.start
     or at.span.end <= place.span.start
 }
+
+// Dropping a stripe's lost messages neither loses nor saves another.
+proof fn losses_are_kept(before: Pool, after: Pool, number: Size) {
+  require after.has_dropped(before, number), after.has_same_drives(before)
+  require before.stripes.get(number) is some(some(whole))
+    and after.stripes.get(number) is some(some(kept))
+    and every column: Int {
+      every at: Int { whole.is_live(column, at) or not kept.is_live(column, at) }
+    }
+
+  require every other: Int {
+    other == number or identical(after.stripes.get(other), before.stripes.get(other))
+  }
+
+  claim after.keeps_losses(before)
+
+  prove every id: MessageId {
+    every place: Place {
+      if after.holds(id, place) { after.has_lost_byte(place) == before.has_lost_byte(place) }
+    }
+  } by {
+    if after.stripes[place.stripe] is some(now) and before.stripes[place.stripe] is some(was) {
+      loss.no_more_is_lost(after.drives, now, before.drives, was, place)
+      if place.stripe != number {
+        loss.no_more_is_lost(before.drives, was, after.drives, now, place)
+      }
+    }
+  }
+}
+
+pub proof fn a_loss_takes_three_drives(pool: Pool, place: Place) {
+  require place.is_inside(pool.drives.layout)
+  claim pool.drives.missing_count() > 2 or not pool.has_lost_byte(place)
+
+  if pool.stripes.get(place.stripe) is some(some(stripe)) {
+    loss.a_loss_takes_three_drives(pool.drives, stripe, place)
+  }
+}

@@ -60,6 +60,15 @@ pub proof fn no_message_is_on_another(store: Store, first: MessageId, second: Me
   }
 }
 
+pub proof fn a_loss_takes_three_drives(store: Store, id: MessageId) {
+  claim if store.is_lost(id) { store.needs_repair(id) and store.missing_count() > 2 }
+
+  if store.places.get(id) is some(some(place)) {
+    pools.a_message_is_in_a_column(store.pool, id, place)
+    pools.a_loss_takes_three_drives(store.pool, place)
+  }
+}
+
 proof fn others_are_kept(before: Pool, after: Pool, was: Places, now: Places, id: MessageId) {
   require are_all_held(before, was), are_all_held(after, now), after.keeps_messages(before)
   require every other: MessageId { other == id or now.get(other) == was.get(other) }

@@ -31,6 +31,45 @@ pub spec fn Pool.has_lost_nothing(self) -> Bool {
   }
 }
 
+// Whether each message that's left is lost just if it was before.
+pub spec fn Pool.keeps_losses(self, before: Pool) -> Bool {
+  every id: MessageId {
+    every place: Place {
+      if @holds(id, place) { @has_lost_byte(place) == before.has_lost_byte(place) }
+    }
+  }
+}
+
+// Whether these are a stripe's lost messages, each listed once.
+pub spec fn Pool.has_lost(self, number: Size, residents: [Resident]) -> Bool {
+  records.is_in_order(residents) and every resident: Resident {
+    residents.has(resident)
+      == (@holds(resident.id, resident.place_in(number))
+        and @has_lost_byte(resident.place_in(number)))
+  }
+}
+
+// Whether a stripe's lost messages are gone, and the others are where they were.
+pub spec fn Pool.has_dropped(self, before: Pool, number: Int) -> Bool {
+  every id: MessageId {
+    every place: Place {
+      @holds(id, place)
+        == (before.holds(id, place)
+          and not (place.stripe == number and before.has_lost_byte(place)))
+    }
+  }
+}
+
+// Whether a span of a stripe is inside the byte range of a lost message.
+pub spec fn Pool.is_in_a_loss(self, number: Size, span: Span) -> Bool {
+  any resident: Resident {
+    @holds(resident.id, resident.place_in(number))
+      and @has_lost_byte(resident.place_in(number))
+      and resident.span.start <= span.start
+      and span.end <= resident.span.end
+  }
+}
+
 pub spec fn Pool.is_closed(self, number: Int) -> Bool {
   @is_in_use(number) and not (@open is some(open) and open.number == number)
 }

@@ -44,6 +44,27 @@ pub spec fn Store.is_lost_between(self, id: MessageId, start: Int, end: Int) -> 
     })
 }
 
+// Whether the lost messages of the stripes from first up to end are gone, and all else is as it
+// was.
+spec fn Store.has_dropped(self, before: Store, first: Int, end: Int) -> Bool {
+  @layout == before.layout
+    and @next_id == before.next_id
+    and @traffic == Traffic { ..before.traffic, repair: @traffic.repair }
+    and @pool.stripes.size == before.pool.stripes.size
+    and @pool.has_same_drives(before.pool)
+    and @pool.keeps_messages(before.pool)
+    and @pool.keeps_losses(before.pool)
+    and every id: MessageId {
+      if before.places.get(id) is some(some(place))
+          and first <= place.stripe < end
+          and before.pool.has_lost_byte(place) {
+        not @places.has(id)
+      } else {
+        @places.get(id) == before.places.get(id)
+      }
+    }
+}
+
 // Whether a column is a message's own, or the message has to be worked out from the others.
 spec fn Store.needs_column(self, id: MessageId, column: Int) -> Bool {
   @needs_repair(id) or @locate(id)?.column == column
