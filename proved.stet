@@ -10,10 +10,12 @@ pub type Step =
   | delete(MessageId)
   | consolidate(Percent, Size?)
   | fail_drive(Int)
+  | drop_lost
   | rebuild_drive(Int)
 
 // Whatever was done to a store before a message was put, and whatever is done afterward short of
-// deleting it, it reads back exactly. The read is only refused if more than two drives are missing.
+// deleting it, or dropping it once it's lost, it reads back exactly. The read is only refused if
+// it's lost, and so more than two drives are missing.
 pub fn a_message_reads_back(take store: Store, message: [u8], steps: [Step]) -> Bool {
   claim result
 
@@ -22,11 +24,39 @@ pub fn a_message_reads_back(take store: Store, message: [u8], steps: [Step]) -> 
     invariant store.message(id) == message
 
     if step is :delete(deleted) and deleted == id { continue }
+    if step is :drop_lost and store.lost_messages().has(id) { continue }
     take_step(edit store, step)
   }
 
-  found = store.get(id) catch _ { return store.missing_drives().size > 2 }
+  is_lost = store.lost_messages().has(id)
+  found = store.get(id) catch _ { return is_lost and store.missing_drives().size > 2 }
   found is some(bytes) and bytes == message
+}
+
+// Whatever drives have failed, dropping the lost messages lets every one be rebuilt. Then the store
+// again survives any two failures, with each message that could be read before.
+pub fn a_store_recovers(take store: Store, id: MessageId, first: Int, second: Int) -> Bool {
+  claim result
+
+  readable = store.get(id) catch _ { none }
+  _ = store.drop_lost()
+  missing = store.missing_drives()
+  for turn, drive in missing {
+    invariant store.has_lost_nothing() and store.message(id) == readable
+    invariant every other: Int {
+      if store.is_missing(other) {
+        any k in turn..missing.size { missing[k] == other }
+      }
+    }
+
+    store.rebuild_drive(drive) catch _ { return false }
+  }
+
+  if not store.missing_drives().is_empty() { return false }
+  store.fail_drive(first) catch _ {}
+  store.fail_drive(second) catch _ {}
+  found = store.get(id) catch _ { return false }
+  found == readable
 }
 
 // Nothing brings a deleted message back, or gives its id to another.
@@ -51,7 +81,8 @@ fn take_step(edit store: Store, step: Step) {
     if (old store).has_given_out(id) {
       store.has_given_out(id)
         and (store.message(id) == (old store).message(id)
-          or (step is :delete(deleted) and deleted == id and store.message(id) is none))
+          or (step is :delete(deleted) and deleted == id and store.message(id) is none)
+          or (step is :drop_lost and (old store).is_lost(id) and store.message(id) is none))
     }
   }
 
@@ -63,6 +94,7 @@ fn take_step(edit store: Store, step: Step) {
       :delete(id) => _ = store.delete(id)
       :consolidate(percent, limit) => _ = store.consolidate(percent, limit)
       :fail_drive(drive) => store.fail_drive(drive)
+      :drop_lost => _ = store.drop_lost()
       :rebuild_drive(drive) => store.rebuild_drive(drive)
     }
   } catch _ {}
