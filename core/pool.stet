@@ -209,7 +209,22 @@ fn Pool.lost_in(self, number: Size) -> List<Resident> {
   claim @has_lost(number, result)
 
   stripe = @stripes[number] else return []
-  stripe.residents().filter(resident => @is_lost(resident.place_in(number)))
+  residents = stripe.residents()
+  var lost = List<Resident>()
+  for turn, resident in residents {
+    invariant records.is_in_order(lost)
+    invariant every found in lost {
+      @has_lost_byte(found.place_in(number)) and any k in 0..turn { residents[k] == found }
+    }
+
+    invariant every k in 0..turn {
+      lost.has(residents[k]) or not @has_lost_byte(residents[k].place_in(number))
+    }
+
+    if @is_lost(resident.place_in(number)) { lost.push(resident) }
+  }
+
+  lost
 }
 
 fn Pool.drop_all(edit self, number: Size, lost: [Resident], edit meter: Transfer) {
