@@ -25,6 +25,13 @@ fn main() {
   for drive in store.missing_drives() { store.rebuild_drive(drive) }
   Console.print(store.get_range(ids[0], 0, 5)?.utf8_lossy() else "none")
   Console.print("{store.size_of(ids[0]) else 0} of {store.peek(1, 1)?.size else 0} bytes")
+
+  // These are README.md's steps after a third failure.
+  for drive in 1..4 { store.fail_drive(drive) }
+  for id in store.lost_messages() { Console.print("message {Int(id)} is lost") }
+  _ = store.drop_lost()
+  for drive in store.missing_drives() { store.rebuild_drive(drive) }
+  Console.print("{store.space().messages} left, and the next id is {Int(store.put("Hello"))}")
 }
 END
 
@@ -36,4 +43,7 @@ emptied [0], wasted 0
 Lunch at noon?
 Lunch
 14 of 16 bytes
+message 1 is lost
+message 3 is lost
+0 left, and the next id is 4
 END
