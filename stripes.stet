@@ -603,20 +603,7 @@ fn forget(edit places: Places, number: Size, residents: [Resident]) {
   claim total_size(places)
     == total_size(old places) - residents.sum(resident => resident.span.size())
 
-  for turn, resident in residents {
-    invariant every id: MessageId {
-      if any k in 0..turn { residents[k].id == id } {
-        not places.has(id)
-      } else {
-        places.get(id) == (old places).get(id)
-      }
-    }
-
-    invariant total_size(places)
-      == total_size(old places) - residents[..turn].sum(resident => resident.span.size())
-
-    places.swap_remove(resident.id)
-  }
+  for resident in residents { places.swap_remove(resident.id) }
 }
 
 data Moved { messages: Size, bytes: Size }

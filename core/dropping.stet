@@ -191,10 +191,9 @@ fn new_patch(
     n == number and span.start <= part.start and part.end <= span.end
   }
 
-  prove every byte: u8 { multiply(1, byte) == byte } by { field.zero_and_one(byte) }
+  prove every byte: u8 { multiply(1, byte) == byte }
   var p = List.filled(span.size(), u8(0)), q = List.filled(span.size(), u8(0))
   for column in 0..drives.layout.data_columns {
-    invariant p.size == span.size() and q.size == span.size()
     invariant every i, byte in p { byte == p_of(columns, span.start + i, column) }
     invariant every i, byte in q { byte == q_of(columns, span.start + i, column) }
 

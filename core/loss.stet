@@ -75,8 +75,6 @@ pub fn pieces(drives: Drives, stripe: Stripe, place: Place) -> List<Span> {
 
   var cuts: List<Offset> = [place.span.end]
   for column in 0..drives.layout.data_columns {
-    invariant cuts.has(place.span.end)
-    invariant every cut in cuts { place.span.start <= cut <= place.span.end }
     invariant every other in 0..column {
       other == place.column
         or drives.has(place.stripe, other)
@@ -110,9 +108,6 @@ fn cut_at(whole: Span, cuts: [Offset]) -> List<Span> {
   for turn, end in ends {
     invariant start == if turn == 0 { whole.start } else { ends[turn - 1] }
     invariant are_pieces_of(spans, whole.start, start)
-    invariant every span in spans {
-      every cut in ends { not span.start < cut < span.end }
-    }
 
     if end > start { spans.push(Span { start, end }) }
     start = end

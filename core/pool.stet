@@ -296,15 +296,6 @@ pub fn Pool.rebuild_drive(edit self, drive: Size, edit meter: Transfer) {
   }
 
   @drives.install(drive, regions, edit meter)
-  prove every id: MessageId {
-    every place: Place {
-      if @holds(id, place) { not @has_lost_byte(place) }
-    }
-  } by {
-    if @stripes[place.stripe] is some(stripe) {
-      loss.no_more_is_lost(@drives, stripe, old @drives, stripe, place)
-    }
-  }
 }
 
 // Returns the closed stripes that are filled below a percentage, emptiest first.

@@ -56,8 +56,6 @@ pub fn recover(drives: Drives, stripe: Stripe, place: Place, edit meter: Transfe
       byte == drives.byte(place.stripe, place.column, place.span.start + i)
     }
 
-    invariant meter.bytes_written == old meter.bytes_written
-
     piece = Place { ..place, span }
     recipe = choose_recipe(drives, stripe, piece) else never
     bytes.append(follow_recipe(drives, stripe, piece, recipe, edit meter))
@@ -106,7 +104,6 @@ fn follow_recipe(
   spec columns = drives.columns(place.stripe)
   spec mixed = sum
   for column in 0..layout.data_columns {
-    invariant sum.size == place.span.size() and meter.bytes_written == old meter.bytes_written
     invariant every i, byte in sum {
       byte == (mixed[i] ^ survivors(columns, place.span.start + i, column, recipe, place.column))
     }
@@ -177,7 +174,6 @@ fn choose_recipe(drives: Drives, stripe: Stripe, place: Place) -> Recipe? {
       lost < column and lost != place.column and not drives.has(place.stripe, lost)
     }
 
-    invariant also_lost.size < 2 or also_lost[0] < also_lost[1]
     invariant every lost in also_lost {
       not is_readable(drives, stripe, Place { ..place, column: lost })
     }

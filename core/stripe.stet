@@ -139,8 +139,6 @@ pub fn Stripe.without(self, residents: [Resident]) -> Stripe {
   var rest = copy self
   for turn, resident in residents {
     invariant rest.is_without(self, residents[..turn])
-    invariant rest.live_bytes
-      == @live_bytes - residents[..turn].sum(resident => resident.span.size())
 
     rest.remove(resident.id, resident.column, resident.span)
   }

@@ -64,7 +64,6 @@ pub proof fn a_loss_takes_three_drives(store: Store, id: MessageId) {
   claim if store.is_lost(id) { store.needs_repair(id) and store.missing_count() > 2 }
 
   if store.places.get(id) is some(some(place)) {
-    pools.a_message_is_in_a_column(store.pool, id, place)
     pools.a_loss_takes_three_drives(store.pool, place)
   }
 }

@@ -120,6 +120,5 @@ proof fn parity_stands(drives: Drives, stripe: Stripe, kept: Stripe, number: Siz
   claim has_parity_of(drives, number, kept_data(drives, kept, number), at)
 
   n = drives.layout.data_columns
-  prove parity.has_parity_at(drives.columns(number), at, n)
   same_bytes_have_same_sums(drives.columns(number), kept_data(drives, kept, number), at, n)
 }
