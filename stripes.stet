@@ -584,6 +584,7 @@ fn Store.drop_lost_in(edit self, number: Size) {
   }
 }
 
+// Removes the ids of messages that a stripe no longer holds.
 fn forget(edit places: Places, number: Size, residents: [Resident]) {
   proved require records.is_in_order(residents)
   proved require every resident in residents {

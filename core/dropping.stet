@@ -60,6 +60,7 @@ pub fn drop_from_parity(
     write_patches(edit drives, number, patches, proof_only(columns), edit meter)
   }
 
+  // The lost messages were all on missing drives, so there's nothing to zero.
   spec revised = with_parity(columns, layout.column_size)
   proof with_parity_has_parity(columns, layout.column_size)
   prove every column, bytes in revised {
