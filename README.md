@@ -168,5 +168,5 @@ drive, both reports and the lost messages. At the end, and after each consolidat
 anything, it reads every message with each pair of drives missing. test/millions.stet checks two
 million messages through failures, rebuilds, deletion and consolidation, and puts, deletes and reads
 ranges while two drives are missing. test/third_failure.stet takes 100,000 through the steps after a
-third failure. test/importing.sh adds the package to a new project, and releases and runs a program
-that makes every call.
+third failure. slow/importing.sh, which the gate doesn't run, adds the package to a new project, and
+releases and runs a program that makes every call.
