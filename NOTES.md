@@ -1,23 +1,37 @@
 # Notes
 
 ## Open questions
-None.
+1. Should the ticket's case 5 really be refused? The same mask on column 1, P and Q leaves just what
+   damage to columns 0 and 1 could have left, which is inside the limit. Treating it that way gives
+   message 3's true bytes, and they pass its checksum. Only message 1's checksum tells the two
+   apart. So to refuse as the case asks, a call that would blame a neighbor as well as the message's
+   own bytes first checks one block of that neighbor. That's the exception in rule 5, and it applies
+   to part reads too. Without that check (`is_damaged_at` in core/correction.stet), a few more
+   messages would be recovered, and the exception would go.
 
 ## Rules that must always hold
-1. Every live message reads back exactly, with any two drives missing. However many are missing, so
-   does every live message that isn't lost.
-2. A read never returns wrong bytes. If a byte that it's asked for is lost, it says so.
+1. With no damage, every live message reads back exactly, with any two drives missing. However many
+   are missing, so does every live message that isn't lost.
+2. A read never returns wrong bytes, within the odds that README.md gives. If it can't recover them,
+   it says so. The one exception is a message that's lost to missing drives, whose readable parts
+   are returned even where they can't be checked.
 3. A deleted or dropped message is gone: its id finds nothing, and parity is as if its space held
    zeros.
 4. A message lies whole in one column, and never on top of another.
-5. Reading, rebuilding, deleting or dropping a message touches only its own byte range of each
-   column.
+5. Reading or deleting a message touches only its own byte range of each column, and a part read
+   only up to 4 KiB past each end of the part. A rebuild or a drop may also read whole, and correct,
+   any message whose bytes it uses. The one exception is when a message's own bytes are damaged and
+   a neighbor's seem to be too. Then up to 4 KiB of that neighbor is read, to make sure.
 6. Consolidation takes the emptiest eligible stripes first, and never leaves a live message
    unprotected.
 7. The reports of space and traffic account for every byte.
 8. A message is given up only if it's lost, and only by `drop_lost`.
 9. Whatever drives have failed, dropping the lost messages and then rebuilding each missing drive
-   gives a store that again survives any two failures.
+   gives a store that again survives any two failures. With a scrub of everything first, that holds
+   whatever was damaged, and no damage is left on any drive.
+10. Damage never spreads. A message that's safe, by README.md's limit, reads back exactly, and still
+    does after any scrub, rebuild or consolidation, or another message's delete or drop.
+11. The store finds damage only by reading its drives.
 
 ## Other rules
 - Ids count up from 1, and are never used again. An empty message has an id, but no location.
@@ -32,6 +46,8 @@ None.
   while an emptier one that it passed over has just become worth emptying.
 - Consolidation never empties the stripe that's open when it begins. Of equally empty stripes, the
   lowest number goes first. It's refused while any drive is missing.
+- Consolidation passes over a stripe with a message that's listed as lost, without reading it, and
+  one where it finds a message beyond repair. Neither counts toward `max_stripes`.
 - Column c of stripe s is on drive (s + c) mod the number of drives, so parity rotates among them.
   Drives never fill up.
 - A failed drive's bytes are gone for good, and it's rebuilt on a blank replacement.
@@ -39,15 +55,34 @@ None.
   message has no more protection than older ones do.
 - A byte of a live message is lost if its drive is missing, and at least two other missing columns
   of its stripe hold parity, or a live message's byte, at that same offset. A message is lost if any
-  of its bytes is, so an empty one never is.
+  of its bytes is, or if a call has found it beyond repair. An empty one never is.
+- A message that was found beyond repair is listed until it's dropped, or a whole get, a scrub or a
+  delete recovers it. A `get_range` of all of its bytes is a whole get.
 - `get`, `get_range` and `delete` fail with `TooManyMissing` just when a byte that they're asked
-  about is lost. A call that's refused changes nothing, not even the traffic.
-- `drop_lost` gives up all of the lost messages at once, and they're then as if deleted. Every other
-  message keeps its id, its place and its bytes, and the missing drives stay missing.
-- Rebuilding a missing drive is refused just while some message is lost, even one on another drive.
+  about is lost, and with `BeyondRepair` when damage stops them. They try again each time, even if
+  the message is listed.
+- A call that's refused with `BeyondRepair` keeps its traffic and its corrections. Any other refusal
+  changes nothing, not even the traffic.
+- A read corrects only the blocks of its own message that it fetched. Damage to a neighbor, to
+  parity or to empty space stays until a call that's about those bytes, such as a scrub.
+- `drop_lost` gives up all of the listed messages at once, without trying them again, and they're
+  then as if deleted. Every other message keeps its id, its place and its bytes, and the missing
+  drives stay missing.
+- Rebuilding a missing drive is refused while some message is lost, even one on another drive. The
+  failure is `TooManyMissing` if any byte is lost, and otherwise `BeyondRepair`, with the lowest
+  listed id. A rebuild that finds messages beyond repair stops at their stripe.
+- A scrub leaves parity as it is at the offsets of a block that it can't recover, and of a message
+  that's lost to missing drives. Dropping that message writes new parity there.
+- A mask of zero is accepted, and changes no byte. Damaging a byte twice with one mask restores it.
 - Failing a drive that's missing, or rebuilding one that isn't, does nothing.
 - Bytes fetched to work out a missing drive's data count as repair traffic, even during a get or a
   delete. Updating parity counts as a read and a write. A rebuild writes each of the drive's columns
   whole, with its zeros. A write that's skipped because its drive is missing isn't counted.
-- All of `drop_lost`'s traffic is repair traffic. It reads the other messages at the lost ones'
-  offsets, and writes new parity there. A stripe whose P and Q are both missing costs it nothing.
+- The first fetch of a message from its own drive counts toward the get, delete or consolidation
+  that made it, even if the bytes turn out to be damaged. Correcting them is repair traffic, and
+  writes each damaged block whole.
+- All of `drop_lost`'s traffic is repair traffic. It reads each other message that shares offsets
+  with a lost one, writes new parity at the lost ones' offsets, and zeroes those that are on a drive
+  that's there. It reads nothing of a stripe whose P and Q are both missing.
+- A scrub reads each byte of the drives that are there once, and writes just those that it corrects,
+  whatever is missing or damaged.
