@@ -57,7 +57,7 @@ TooManyMissing is Shown {
   fn text(self) -> Text { "more than two drives are missing" }
 }
 
-// Consolidation waits until this drive has been rebuilt.
+// The call needs this drive, and has to wait until it has been rebuilt.
 pub data DriveMissing { drive: Int }
 
 DriveMissing is Shown {
@@ -68,6 +68,15 @@ pub data NoSuchDrive { drive: Int }
 
 NoSuchDrive is Shown {
   fn text(self) -> Text { "there's no drive {@drive}" }
+}
+
+// The stripe isn't in use, or doesn't have that column or offset.
+pub data NoSuchByte { stripe: Int, column: Int, offset: Int }
+
+NoSuchByte is Shown {
+  fn text(self) -> Text {
+    "there's no byte at offset {@offset} of column {@column} in stripe {@stripe}"
+  }
 }
 
 // Where a message is now.
@@ -125,7 +134,10 @@ pub type Store {
   claim @pool.live_bytes() == total_size(@places)
   // These also bind any method that's added later.
   claim every pub method { @layout == old @layout and @next_id >= old @next_id }
-  claim every pub method except [fail_drive, rebuild_drive] { @pool.has_same_drives(old @pool) }
+  claim every pub method except [fail_drive, rebuild_drive] {
+    identical(@pool.drives.gaps(), (old @pool).drives.gaps())
+  }
+  claim every pub method except [damage] { @is_undamaged() == (old self).is_undamaged() }
   claim every pub method except [peek] { Store.peek never called }
   claim every pub method except [put, delete, drop_lost] {
     every id: MessageId { @message(id) == (old self).message(id) }
@@ -136,7 +148,7 @@ claim never uses Drives.region except [Drives.read, Drives.prefetch, Store.peek]
 
 pub fn Store.new(layout: Layout = Layout {}) -> Store {
   claim result.layout == layout and result.missing_count() == 0 and result.traffic == Traffic {}
-  claim every id: MessageId { result.message(id) is none }
+  claim result.is_undamaged() and every id: MessageId { result.message(id) is none }
 
   Store { layout, pool: Pool.new(layout) }
 }
@@ -389,6 +401,29 @@ pub fn Store.fail_drive(edit self, drive: Int) fails NoSuchDrive {
   @pool.fail_drive(drive)
 }
 
+// Simulates silent damage, by XORing one byte of a drive with a mask. The store isn't told, and can
+// only find out by reading it. P and Q are the last two columns.
+pub fn Store.damage(edit self, stripe: Int, column: Int, offset: Int, mask: u8)
+    fails NoSuchByte | DriveMissing {
+  claim fails
+    == not ((old @pool).is_in_use(stripe)
+      and 0 <= column < @layout.drive_count()
+      and 0 <= offset < @layout.column_size
+      and not (old self).is_missing(@layout.drive_of(stripe, column)))
+  claim if fails { identical(self, old self) }
+  claim identical(self, Store { ..old self, pool: @pool }) and @pool.has_same_contents(old @pool)
+
+  if @pool.stripes.get(stripe) is not some(some(_))
+      or not 0 <= column < @layout.drive_count()
+      or not 0 <= offset < @layout.column_size {
+    fail NoSuchByte { stripe, column, offset }
+  }
+
+  drive = @layout.drive_of(stripe, column)
+  if @pool.drives.is_missing(drive) { fail DriveMissing { drive } }
+  @pool.damage(stripe, column, offset, mask)
+}
+
 // Returns the ids of the messages that are beyond repair, lowest first. It touches no drive.
 //
 // A message is lost if any of its bytes is. A byte is lost if its drive is missing, and at least
@@ -525,7 +560,10 @@ pub fn Store.locate(self, id: MessageId) -> Location? {
 // Shows what the drive holds for a column, without counting as traffic. P and Q are the last two
 // columns. Returns none if there's no such column, or its drive is missing.
 pub fn Store.peek(self, stripe: Int, column: Int) -> [u8]? {
-  claim if result is some(bytes) { @columns(stripe).get(column) is some(held) and bytes == held }
+  claim if result is some(bytes) and @is_undamaged() {
+    @columns(stripe).get(column) is some(held) and bytes == held
+  }
+
   claim (result is not none)
     == (@pool.is_in_use(stripe)
       and 0 <= column < @layout.drive_count()

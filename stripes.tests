@@ -36,4 +36,6 @@ test "each failure says what went wrong" {
   expect "{TooManyMissing {}}" == "more than two drives are missing"
   expect "{DriveMissing { drive: 3 }}" == "drive 3 has to be rebuilt first"
   expect "{NoSuchDrive { drive: -1 }}" == "there's no drive -1"
+  expect "{NoSuchByte { stripe: 1, column: 2, offset: 3 }}"
+    == "there's no byte at offset 3 of column 2 in stripe 1"
 }

@@ -18,24 +18,38 @@ pub spec fn Transfer.is_up_by(self, before: Transfer, read: Int, written: Int) -
 // A drive has a region for each stripe, by its number.
 type Drive { regions: List<List<u8>> = [] }
 
-// `image` has each stripe's columns as they would be if no drive had ever failed, and each message
-// that was dropped had been deleted. Only proofs see it.
+// `image` has each stripe's columns as they would be if no drive had ever failed or been damaged,
+// and each message that was dropped had been deleted. Only proofs see it, or `was_damaged`.
 pub type Drives {
   pub readonly layout: Layout,
   drives: List<Drive?>,
   image: ProofOnly<List<List<List<u8>>>> = proof_only([]),
+  was_damaged: ProofOnly<Bool> = proof_only(false),
 } where drives.size == layout.drive_count()
   claim every columns in @image { columns.size == @layout.drive_count() }
-  // A drive that's there holds just what it should.
+  // A drive that's there holds just what it should, unless there has been damage.
   claim every number, bay in @drives {
-    if bay is some(drive) { drive.matches(@image, @layout, number) }
+    if bay is some(drive) {
+      matches(drive.regions, @image, @layout, number, @was_damaged)
+    }
   }
 
-spec fn Drive.matches(self, image: [List<List<u8>>], layout: Layout, number: Int) -> Bool {
-  @regions.size == image.size and every stripe, region in @regions {
-    image[stripe].get(layouts.column_at(layout, stripe, number)) is some(bytes) and region == bytes
+spec fn matches(
+  regions: [List<u8>],
+  image: [List<List<u8>>],
+  layout: Layout,
+  drive: Int,
+  was_damaged: Bool,
+) -> Bool {
+  regions.size == image.size and every stripe, region in regions {
+    image[stripe].get(layouts.column_at(layout, stripe, drive)) is some(bytes)
+      and region.size == bytes.size
+      and (was_damaged or region == bytes)
   }
 }
+
+// Whether no byte has ever been damaged.
+pub spec fn Drives.is_undamaged(self) -> Bool { not @was_damaged }
 
 pub spec fn Drives.stripe_count(self) -> Int { @image.size }
 
@@ -67,6 +81,7 @@ pub spec fn Drives.gaps(self) -> [Bool] { @drives.map(bay => bay is none) }
 pub spec fn Drives.differs_only_in(self, before: Drives, stripe: Int) -> Bool {
   @layout == before.layout
     and identical(@gaps(), before.gaps())
+    and @is_undamaged() == before.is_undamaged()
     and @stripe_count() == max(before.stripe_count(), stripe + 1)
     and every other: Int {
       other == stripe or identical(@columns(other), before.columns(other))
@@ -75,6 +90,7 @@ pub spec fn Drives.differs_only_in(self, before: Drives, stripe: Int) -> Bool {
 
 pub fn Drives.new(layout: Layout) -> Drives {
   claim result.layout == layout and result.stripe_count() == 0 and result.missing_count() == 0
+  claim result.is_undamaged()
 
   Drives { layout, drives: List.filled(layout.drive_count(), some(Drive {})) }
 }
@@ -83,8 +99,22 @@ pub fn Drives.destroy(edit self, drive: Size) {
   require drive < @layout.drive_count()
   claim @layout == old @layout and identical(@image, old @image)
   claim @gaps() == (old self).gaps().with_item_at(drive, true)
+  claim @is_undamaged() == (old self).is_undamaged()
 
   @drives[drive] = none
+}
+
+// Changes one byte behind the store's back, and keeps no record of that.
+pub fn Drives.damage(edit self, stripe: Size, column: Size, offset: Size, mask: u8) {
+  proved require @is_allocated(stripe) and column < @layout.drive_count()
+  proved require offset < @layout.column_size and @has(stripe, column)
+  claim @layout == old @layout and identical(@image, old @image)
+  claim identical(@gaps(), (old self).gaps()) and not @is_undamaged()
+
+  proof layouts.column_at_undoes_drive_of(@layout, stripe, column)
+  @was_damaged = proof_only(true)
+  edit drive = @drives[@layout.drive_of(stripe, column)] else never
+  drive.regions[stripe][offset] ^= mask
 }
 
 // Replaces a missing drive with one that has been written with these regions.
@@ -93,11 +123,13 @@ pub fn Drives.install(edit self, drive: Size, take regions: List<List<u8>>, edit
   proved require regions.size == @stripe_count()
   proved require every stripe, region in regions {
     @columns(stripe).get(layouts.column_at(@layout, stripe, drive)) is some(bytes)
-      and region == bytes
+      and region.size == bytes.size
+      and (not @is_undamaged() or region == bytes)
   }
 
   claim @layout == old @layout and identical(@image, old @image)
   claim @gaps() == (old self).gaps().with_item_at(drive, false)
+  claim @is_undamaged() == (old self).is_undamaged()
 
   for region in regions { meter.bytes_written = plus(meter.bytes_written, region.size) }
   @drives[drive] = Drive { regions }
@@ -171,7 +203,8 @@ pub fn Drives.release(edit self, stripe: Size) {
 pub fn Drives.region(self, stripe: Size, column: Size) -> [u8]? {
   proved require stripe < @stripe_count() and column < @layout.drive_count()
   claim (result is not none) == @has(stripe, column)
-  claim if result is some(bytes) { bytes == @columns(stripe)[column] }
+  claim if result is some(bytes) { bytes.size == @columns(stripe)[column].size }
+  claim if result is some(bytes) and @is_undamaged() { bytes == @columns(stripe)[column] }
 
   drive = try @drives[@layout.drive_of(stripe, column)]
   drive.regions[stripe][..]
@@ -188,9 +221,9 @@ pub fn Drives.prefetch(self, stripe: Size, column: Size, span: Span) {
 pub fn Drives.read(self, stripe: Size, column: Size, span: Span, edit meter: Transfer) -> [u8]? {
   proved require @covers(stripe, column, span)
   claim (result is not none) == @has(stripe, column)
-  claim if result is some(bytes) {
-    bytes.size == span.size()
-      and every i, byte in bytes { byte == @byte(stripe, column, span.start + i) }
+  claim if result is some(bytes) { bytes.size == span.size() }
+  claim if result is some(bytes) and @is_undamaged() {
+    every i, byte in bytes { byte == @byte(stripe, column, span.start + i) }
   }
 
   claim meter.is_up_by(old meter, @bytes_reached(stripe, column, span), 0)

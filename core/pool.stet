@@ -50,6 +50,7 @@ pub type Pool {
 pub fn Pool.new(layout: Layout) -> Pool {
   claim result.drives.layout == layout
     and result.drives.missing_count() == 0
+    and result.drives.is_undamaged()
     and result.stripes.size == 0
 
   Pool { drives: Drives.new(layout) }
@@ -273,8 +274,18 @@ pub fn Pool.fail_drive(edit self, drive: Size) {
   require drive < @drives.layout.drive_count()
   claim @has_same_contents(old self)
     and @drives.gaps() == (old @drives).gaps().with_item_at(drive, true)
+  claim @drives.is_undamaged() == (old @drives).is_undamaged()
 
   @drives.destroy(drive)
+}
+
+pub fn Pool.damage(edit self, number: Size, column: Size, offset: Size, mask: u8) {
+  proved require @is_in_use(number) and column < @drives.layout.drive_count()
+  proved require offset < @drives.layout.column_size and @drives.has(number, column)
+  claim @has_same_contents(old self) and identical(@drives.gaps(), (old @drives).gaps())
+  claim not @drives.is_undamaged()
+
+  @drives.damage(number, column, offset, mask)
 }
 
 pub fn Pool.rebuild_drive(edit self, drive: Size, edit meter: Transfer) {

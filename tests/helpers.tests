@@ -3,6 +3,21 @@ import stripes { Layout, MessageId, Store }
 // Five drives, with stripes of 30 bytes.
 pub fn small_store() -> Store { Store.new(Layout { data_columns: 3, column_size: 10 }) }
 
+// The messages' ids are 1 to 4. P is on drive 3, and Q on drive 4.
+//
+//   0  0123456789
+//   1  abcdefghij
+//   2  WXYZ
+pub fn four_messages() -> Store {
+  var store = small_store()
+  for text in ["0123456789", "abcd", "efghij", "WXYZ"] { _ = store.put(text) }
+  store
+}
+
+pub fn fail_drives(edit store: Store, drives: [Int]) {
+  for drive in drives { store.fail_drive(drive) }
+}
+
 pub fn text_of(edit store: Store, id: MessageId) -> Text? { (try store.get(id)).utf8_lossy() }
 
 // Expects just these messages to be live, whichever two drives fail.

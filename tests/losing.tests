@@ -1,20 +1,5 @@
 import stripes { Location, MessageId, Space, Store, TooManyMissing, Traffic, Transfer }
-import ./helpers { expect_survival, small_store, text_of }
-
-// The messages' ids are 1 to 4. P is on drive 3, and Q on drive 4.
-//
-//   0  0123456789
-//   1  abcdefghij
-//   2  WXYZ
-fn four_messages() -> Store {
-  var store = small_store()
-  for text in ["0123456789", "abcd", "efghij", "WXYZ"] { _ = store.put(text) }
-  store
-}
-
-fn fail_drives(edit store: Store, drives: [Int]) {
-  for drive in drives { store.fail_drive(drive) }
-}
+import ./helpers { expect_survival, fail_drives, four_messages, small_store, text_of }
 
 test "a lost message is listed, and only its lost bytes are refused" {
   var store = four_messages()

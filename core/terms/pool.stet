@@ -92,7 +92,9 @@ pub spec fn Pool.is_open_below(self, number: Int) -> Bool {
 }
 
 pub spec fn Pool.has_same_drives(self, before: Pool) -> Bool {
-  @drives.layout == before.drives.layout and identical(@drives.gaps(), before.drives.gaps())
+  @drives.layout == before.drives.layout
+    and identical(@drives.gaps(), before.drives.gaps())
+    and @drives.is_undamaged() == before.drives.is_undamaged()
 }
 
 pub spec fn Pool.bytes_at(self, place: Place) -> [u8] {
@@ -127,7 +129,7 @@ pub spec fn Pool.keeps_closed_stripes(self, before: Pool) -> Bool {
   }
 }
 
-// Whether nothing has changed but which drives are missing.
+// Whether nothing has changed but which drives are missing, and which bytes are damaged.
 pub spec fn Pool.has_same_contents(self, before: Pool) -> Bool {
   @drives.layout == before.drives.layout
     and identical(@stripes, before.stripes)

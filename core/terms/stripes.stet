@@ -1,7 +1,8 @@
 // The words that a store's claims use. None of this is compiled.
 part of stripes
 
-// The bytes of the message that has an id, even if its drive is missing, or none if there's none.
+// The true bytes of the message that has an id, even if its drive is missing or damaged, or none if
+// there's none.
 pub spec fn Store.message(self, id: MessageId) -> [u8]? { message_in(@pool, @places, id) }
 
 // Whether a message, or the lack of one, is as it was before, and in the same place.
@@ -11,8 +12,12 @@ pub spec fn Store.keeps(self, before: Store, id: MessageId) -> Bool {
     and @size_of(id) == before.size_of(id)
 }
 
-// What a stripe's columns hold, or would hold if their drives were there. P and Q are the last two.
+// What a stripe's columns would hold if their drives were there and undamaged. P and Q are the last
+// two.
 pub spec fn Store.columns(self, stripe: Int) -> [List<u8>] { @pool.drives.columns(stripe) }
+
+// Whether no byte has ever been damaged.
+pub spec fn Store.is_undamaged(self) -> Bool { @pool.drives.is_undamaged() }
 
 pub spec fn Store.has_given_out(self, id: MessageId) -> Bool { id < @next_id }
 
