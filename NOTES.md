@@ -5,7 +5,7 @@
    damage to columns 0 and 1 could have left, which is inside the limit. Treating it that way gives
    message 3's true bytes, and they pass its checksum. Only message 1's checksum tells the two
    apart. So to refuse as the case asks, a call that would blame a neighbor as well as the message's
-   own bytes first checks one block of that neighbor. That's the exception in rule 5, and it applies
+   own bytes first checks one chunk of that neighbor. That's the exception in rule 5, and it applies
    to part reads too. Without that check (`is_damaged_at` in core/correction.stet), a few more
    messages would be recovered, and the exception would go.
 
@@ -63,7 +63,7 @@
   the message is listed.
 - A call that's refused with `BeyondRepair` keeps its traffic and its corrections. Any other refusal
   changes nothing, not even the traffic.
-- A read corrects only the blocks of its own message that it fetched. Damage to a neighbor, to
+- A read corrects only the chunks of its own message that it fetched. Damage to a neighbor, to
   parity or to empty space stays until a call that's about those bytes, such as a scrub.
 - `drop_lost` gives up all of the listed messages at once, without trying them again, and they're
   then as if deleted. Every other message keeps its id, its place and its bytes, and the missing
@@ -71,7 +71,7 @@
 - Rebuilding a missing drive is refused while some message is lost, even one on another drive. The
   failure is `TooManyMissing` if any byte is lost, and otherwise `BeyondRepair`, with the lowest
   listed id. A rebuild that finds messages beyond repair stops at their stripe.
-- A scrub leaves parity as it is at the offsets of a block that it can't recover, and of a message
+- A scrub leaves parity as it is at the offsets of a chunk that it can't recover, and of a message
   that's lost to missing drives. Dropping that message writes new parity there.
 - A mask of zero is accepted, and changes no byte. Damaging a byte twice with one mask restores it.
 - Failing a drive that's missing, or rebuilding one that isn't, does nothing.
@@ -80,7 +80,7 @@
   whole, with its zeros. A write that's skipped because its drive is missing isn't counted.
 - The first fetch of a message from its own drive counts toward the get, delete or consolidation
   that made it, even if the bytes turn out to be damaged. Correcting them is repair traffic, and
-  writes each damaged block whole.
+  writes each damaged chunk whole.
 - All of `drop_lost`'s traffic is repair traffic. It reads each other message that shares offsets
   with a lost one, writes new parity at the lost ones' offsets, and zeroes those that are on a drive
   that's there. It reads nothing of a stripe whose P and Q are both missing.

@@ -192,7 +192,7 @@ pub fn Store.put(edit self, message: [u8]) -> MessageId fails TooLarge | TooMany
     return id
   }
 
-  place = @pool.add(id, message, edit @traffic.puts)
+  place = @pool.add(id, message, proof_only(message), edit @traffic.puts)
   @places[id] = place
   proof pools.bytes_are(@pool, place, message)
   proof others_are_kept(old @pool, @pool, old @places, @places, id)
@@ -737,7 +737,7 @@ fn move(edit pool: Pool, edit places: Places, id: MessageId, from: Place, edit m
   proof pools.a_message_is_in_a_column(pool, id, from)
   message = copy (pool.drives.read(from.stripe, from.column, from.span, edit meter) else never)
   proof pools.bytes_are(pool, from, message)
-  to = pool.add(id, message, edit meter)
+  to = pool.add(id, message, proof_only(pool.bytes_at(from)), edit meter)
   proof drives.none_missing(pool.drives)
   places[id] = to
   proof others_are_kept(old pool, pool, old places, places, id)

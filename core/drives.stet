@@ -253,25 +253,32 @@ pub spec fn Drives.differs_only_at(
   }
 }
 
+// Whether bytes that came from the drives are the true ones, as far as a proof can tell.
+pub spec fn Drives.can_stand_for(self, bytes: [u8], meant: [u8]) -> Bool {
+  bytes.size == meant.size and (not @is_undamaged() or bytes == meant)
+}
+
+// `meant` is what the bytes would be if there had been no damage.
 pub fn Drives.write(
   edit self,
   stripe: Size,
   column: Size,
   span: Span,
   bytes: [u8],
+  meant: ProofOnly<List<u8>>,
   edit meter: Transfer,
 ) {
   require bytes.size == span.size()
-  proved require @covers(stripe, column, span)
+  proved require @covers(stripe, column, span) and @can_stand_for(bytes, meant)
   claim @differs_only_at(old self, stripe, column, span)
   claim every at in Int(span.start)..span.end {
-    @byte(stripe, column, at) == bytes[at - span.start]
+    @byte(stripe, column, at) == meant[at - span.start]
   }
 
   claim meter.is_up_by(old meter, 0, @bytes_reached(stripe, column, span))
 
   proof layouts.column_at_undoes_drive_of(@layout, stripe, column)
-  @image = proof_only(overwritten(@image, stripe, column, span, bytes))
+  @image = proof_only(overwritten(@image, stripe, column, span, meant))
   edit drive = @drives[@layout.drive_of(stripe, column)] else return
   meter.bytes_written = plus(meter.bytes_written, span.size())
   drive.regions[stripe][span.start..span.end].copy_from(bytes)
@@ -298,14 +305,15 @@ pub fn Drives.fold(
   span: Span,
   factor: u8,
   bytes: [u8],
+  meant: ProofOnly<List<u8>>,
   edit meter: Transfer,
 ) {
   require bytes.size == span.size()
-  proved require @covers(stripe, column, span)
+  proved require @covers(stripe, column, span) and @can_stand_for(bytes, meant)
   claim @differs_only_at(old self, stripe, column, span)
   claim every at in Int(span.start)..span.end {
     @byte(stripe, column, at)
-      == ((old self).byte(stripe, column, at) ^ multiply(factor, bytes[at - span.start]))
+      == ((old self).byte(stripe, column, at) ^ multiply(factor, meant[at - span.start]))
   }
 
   claim meter.is_up_by(
@@ -315,7 +323,7 @@ pub fn Drives.fold(
   )
 
   proof layouts.column_at_undoes_drive_of(@layout, stripe, column)
-  spec sum = folded(@image[stripe][column][span.start..span.end], factor, bytes)
+  spec sum = folded(@image[stripe][column][span.start..span.end], factor, meant)
   @image = proof_only(overwritten(@image, stripe, column, span, sum))
   edit drive = @drives[@layout.drive_of(stripe, column)] else return
   meter.bytes_read = plus(meter.bytes_read, span.size())

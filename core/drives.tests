@@ -2,8 +2,8 @@ test "an access touches only its span, and is counted" {
   var drives = Drives.new(Layout { data_columns: 2, column_size: 4 }), meter = Transfer {}
   drives.allocate(0)
   drives.allocate(1)
-  drives.write(1, 0, Span { start: 1, end: 3 }, [5, 6], edit meter)
-  drives.fold(1, 0, Span { start: 2, end: 4 }, 2, [1, 4], edit meter)
+  drives.write(1, 0, Span { start: 1, end: 3 }, [5, 6], proof_only([5, 6]), edit meter)
+  drives.fold(1, 0, Span { start: 2, end: 4 }, 2, [1, 4], proof_only([1, 4]), edit meter)
   expect drives.read(1, 0, Span { start: 0, end: 4 }, edit meter) == [0, 5, 4, 8]
   expect meter == Transfer { bytes_read: 6, bytes_written: 4 }
   expect drives.region(0, 0) == [0, 0, 0, 0] and drives.region(1, 1) == [0, 0, 0, 0]

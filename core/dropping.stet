@@ -144,8 +144,9 @@ fn write_patches(
       }
     }
 
-    drives.write(number, drives.layout.p_column(), patch.span, patch.p, edit meter)
-    drives.write(number, drives.layout.q_column(), patch.span, patch.q, edit meter)
+    (span, layout) = (patch.span, drives.layout)
+    drives.write(number, layout.p_column(), span, patch.p, proof_only(patch.p), edit meter)
+    drives.write(number, layout.q_column(), span, patch.q, proof_only(patch.q), edit meter)
   }
 }
 

@@ -2,6 +2,7 @@
 // closed when a message doesn't fit in it.
 part terms/pool, proofs/pool
 
+import ./checksum { are_alike }
 import ./consolidation { Fill, Percent }
 import ./consolidation
 import ./drives { Drives, Transfer }
@@ -58,35 +59,23 @@ pub fn Pool.new(layout: Layout) -> Pool {
 
 pub fn Pool.is_open(self, number: Size) -> Bool { @open?.number == number }
 
-// Stores a message with its parity.
-pub fn Pool.add(edit self, id: MessageId, message: [u8], edit meter: Transfer) -> Place {
+// Stores a message with its parity and its checksums. `meant` is its true bytes.
+pub fn Pool.add(
+  edit self,
+  id: MessageId,
+  message: [u8],
+  meant: ProofOnly<List<u8>>,
+  edit meter: Transfer,
+) -> Place {
   proved require 0 < message.size <= @drives.layout.column_size
-  claim is_at(@drives, result, message)
-    and @keeps_messages(old self)
-    and not (old self).holds(id, result)
-  claim @has_gained(old self, id, result)
-    and @has_same_drives(old self)
-    and @keeps_closed_stripes(old self)
-  claim not (old self).is_closed(result.stripe)
-    and @live_bytes() == (old self).live_bytes() + message.size
+  proved require @drives.can_stand_for(message, meant) and are_alike(message, meant)
+  claim @has_added(old self, id, result, meant)
   claim meter.is_up_by(old meter, parity_bytes(@drives, result), changed_bytes(@drives, result))
 
-  place = @take_open_place(id, message.size) else {
+  @add_to_open(id, message, meant, edit meter) else {
     @open_stripe()
-    @take_open_place(id, message.size) else never
+    @add_to_open(id, message, meant, edit meter) else never
   }
-
-  spec reserved = self
-  protection.write(edit @drives, place, message, edit meter)
-  prove every other: MessageId {
-    every at: Place {
-      if (old self).holds(other, at) { @keeps(old self, at) }
-    }
-  } by {
-    messages_are_apart(reserved, id, place, other, at)
-  }
-
-  place
 }
 
 // Returns the bytes at a place, or none if any of them is lost. If they have to be worked out
@@ -173,7 +162,7 @@ fn Pool.erase(edit self, id: MessageId, place: Place, message: [u8], edit meter:
   )
 
   proof a_message_is_in_a_column(self, id, place)
-  protection.erase(edit @drives, place, message, edit meter)
+  protection.erase(edit @drives, place, message, proof_only(@bytes_at(place)), edit meter)
   edit stripe = @stripes[place.stripe] else never
   stripe.remove(id, place.column, place.span)
   prove (old self).has_gained(self, id, place)
@@ -377,28 +366,31 @@ pub fn Pool.is_worth_moving(self, residents: [Resident]) -> Bool {
   consolidation.is_worth_emptying(open.packer, residents.map(resident => resident.span.size()))
 }
 
-// Gives a message space in the open stripe, if it fits there.
-fn Pool.take_open_place(edit self, id: MessageId, size: Size) -> Place? {
-  proved require size > 0
-  claim if result is none { identical(self, old self) and not (old self).has_room(size) }
+// Stores a message in the open stripe, if it fits there.
+fn Pool.add_to_open(
+  edit self,
+  id: MessageId,
+  message: [u8],
+  meant: ProofOnly<List<u8>>,
+  edit meter: Transfer,
+) -> Place? {
+  proved require message.size > 0
+  proved require @drives.can_stand_for(message, meant) and are_alike(message, meant)
   claim if result is some(place) {
-    @has_gained(old self, id, place)
-      and not (old self).holds(id, place)
-      and place.span.size() == size
-      and is_blank(@drives, place)
-      and place.is_inside(@drives.layout)
-      and not (old self).is_closed(place.stripe)
-      and @live_bytes() == (old self).live_bytes() + size
+    @has_added(old self, id, place, meant)
+      and meter.is_up_by(old meter, parity_bytes(@drives, place), changed_bytes(@drives, place))
+  } else {
+    identical(self, old self) and meter == old meter and not @has_room(message.size)
   }
 
-  claim identical(@drives, old @drives) and @keeps_closed_stripes(old self)
-
   edit open = try @open
-  spot = try open.packer.place(size)
-  span = Span { start: u32(spot.offset), end: u32(spot.offset + size) }
+  spot = try open.packer.place(message.size)
+  span = Span { start: u32(spot.offset), end: u32(spot.offset + message.size) }
+  place = Place { stripe: open.number, column: spot.column, span }
   edit stripe = @stripes[open.number] else never
-  stripe.add(id, spot.column, span)
-  Place { stripe: open.number, column: spot.column, span }
+  stripe.add(id, spot.column, span, message, meant)
+  protection.write(edit @drives, place, message, meant, edit meter)
+  place
 }
 
 // Closes the open stripe, if there is one, and opens an empty one.

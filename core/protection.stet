@@ -46,35 +46,54 @@ pub spec fn changed_bytes(drives: Drives, place: Place) -> Int {
   drives.bytes_reached(place.stripe, place.column, place.span) + parity_bytes(drives, place)
 }
 
-// Writes a message to a place that holds zeros.
-pub fn write(edit drives: Drives, place: Place, message: [u8], edit meter: Transfer) {
+// Writes a message to a place that holds zeros. `meant` is its true bytes.
+pub fn write(
+  edit drives: Drives,
+  place: Place,
+  message: [u8],
+  meant: ProofOnly<List<u8>>,
+  edit meter: Transfer,
+) {
   proved require place.is_inside(drives.layout) and is_protected(drives, place.stripe)
   proved require is_blank(drives, place) and message.size == place.span.size()
-  claim is_at(drives, place, message) and changes_only(old drives, drives, place)
+  proved require drives.can_stand_for(message, meant)
+  claim is_at(drives, place, meant) and changes_only(old drives, drives, place)
   claim is_protected(drives, place.stripe)
   claim meter.is_up_by(old meter, parity_bytes(old drives, place), changed_bytes(old drives, place))
 
-  drives.write(place.stripe, place.column, place.span, message, edit meter)
-  fold_into_parity(edit drives, place, message, edit meter)
-  proof parity_is_kept(old drives, drives, place, message)
+  drives.write(place.stripe, place.column, place.span, message, meant, edit meter)
+  fold_into_parity(edit drives, place, message, meant, edit meter)
+  proof parity_is_kept(old drives, drives, place, meant)
 }
 
 // Undoes `write`. Adding the same bytes to the parity again leaves it as if the place held zeros.
-pub fn erase(edit drives: Drives, place: Place, message: [u8], edit meter: Transfer) {
+pub fn erase(
+  edit drives: Drives,
+  place: Place,
+  message: [u8],
+  meant: ProofOnly<List<u8>>,
+  edit meter: Transfer,
+) {
   proved require place.is_inside(drives.layout) and is_protected(drives, place.stripe)
-  proved require is_at(drives, place, message)
+  proved require is_at(drives, place, meant) and drives.can_stand_for(message, meant)
   claim is_blank(drives, place) and changes_only(old drives, drives, place)
   claim is_protected(drives, place.stripe)
   claim meter.is_up_by(old meter, parity_bytes(old drives, place), changed_bytes(old drives, place))
 
   drives.zero(place.stripe, place.column, place.span, edit meter)
-  fold_into_parity(edit drives, place, message, edit meter)
-  proof parity_is_kept(old drives, drives, place, message)
+  fold_into_parity(edit drives, place, message, meant, edit meter)
+  proof parity_is_kept(old drives, drives, place, meant)
 }
 
-fn fold_into_parity(edit drives: Drives, place: Place, message: [u8], edit meter: Transfer) {
+fn fold_into_parity(
+  edit drives: Drives,
+  place: Place,
+  message: [u8],
+  meant: ProofOnly<List<u8>>,
+  edit meter: Transfer,
+) {
   proved require place.is_inside(drives.layout) and drives.is_allocated(place.stripe)
-  proved require message.size == place.span.size()
+  proved require message.size == place.span.size() and drives.can_stand_for(message, meant)
   claim drives.differs_only_in(old drives, place.stripe) and drives.is_allocated(place.stripe)
   claim every column in 0..drives.layout.data_columns {
     every at: Int {
@@ -83,15 +102,15 @@ fn fold_into_parity(edit drives: Drives, place: Place, message: [u8], edit meter
   }
 
   claim every at: Int {
-    is_folded(old drives, drives, place, at, added(place, message, at))
+    is_folded(old drives, drives, place, at, added(place, meant, at))
   }
 
   claim meter.is_up_by(old meter, parity_bytes(old drives, place), parity_bytes(old drives, place))
 
   layout = drives.layout
   Place { stripe, column, span } = place
-  drives.fold(stripe, layout.p_column(), span, 1, message, edit meter)
-  drives.fold(stripe, layout.q_column(), span, weight_in_q(column), message, edit meter)
+  drives.fold(stripe, layout.p_column(), span, 1, message, meant, edit meter)
+  drives.fold(stripe, layout.q_column(), span, weight_in_q(column), message, meant, edit meter)
   proof field.zero_and_one(weight_in_q(column))
   prove every byte: u8 { multiply(1, byte) == byte } by { field.zero_and_one(byte) }
 }

@@ -14,13 +14,18 @@ import ./parity
 import ./protection { is_at, is_protected }
 import ./stripe { Stripe }
 
-// What a repair relies on: the parity is right, and a byte that's in no live message is zero.
+// What a repair relies on: the parity is right, the checksums are of the messages' true bytes, and
+// a byte that's in no live message is zero.
 pub spec fn is_sound(drives: Drives, stripe: Stripe, number: Int) -> Bool {
   is_protected(drives, number)
     and stripe.width() == drives.layout.data_columns
     and every column in 0..drives.layout.data_columns {
       every at: Int {
-        stripe.is_live(column, at) or drives.byte(number, column, at) == 0
+        if stripe.is_live(column, at) {
+          stripe.given(column).get(at) == drives.byte(number, column, at)
+        } else {
+          drives.byte(number, column, at) == 0
+        }
       }
     }
 }

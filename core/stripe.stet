@@ -1,6 +1,9 @@
-// Records which message is where in a stripe. Every other byte of its data columns is zero.
+// Records which message is where in a stripe, and its checksums. Every other byte of the stripe's
+// data columns is zero.
 part proofs/stripe
 
+import ./checksum { are_alike, checksum_of, chunk_size, is_chunk_of }
+import ./checksum
 import ./layout { Offset, Place, Span }
 import ./parity { DataColumn }
 
@@ -14,13 +17,24 @@ pub fn Resident.place_in(self, stripe: Size) -> Place {
 }
 
 // A deleted message's entry stays, with an empty span, so that deleting doesn't shift the others.
-data Entry { id: MessageId, span: Span }
+data Entry { id: MessageId, span: Span, first_checksum: u64 }
 
 // `filled` is where the last message ends, even if it has been deleted. For each block of the
 // column that the entries have reached, `first_in_block` has the index of the first one that
 // reached it. With small messages, searching all of the entries would cost more cache misses than
 // fetching the bytes does.
-type Column { entries: List<Entry> = [], first_in_block: List<u32> = [], filled: Offset = 0 }
+//
+// Most messages have one chunk, whose checksum is in the entry. No two later chunks start within
+// chunk_size of each other, so `later_checksums` has each by its offset divided by that.
+//
+// `given` has the true bytes of each message in turn, even a deleted one. Only proofs see it.
+type Column {
+  entries: List<Entry> = [],
+  first_in_block: List<u32> = [],
+  later_checksums: List<u64> = [],
+  filled: Offset = 0,
+  given: ProofOnly<List<u8>> = proof_only([]),
+}
   // The entries are in order, and none is on top of another.
   claim every j in 0..@entries.size {
     every i in 0..j { @entries[i].span.end <= @entries[j].span.start }
@@ -35,6 +49,21 @@ type Column { entries: List<Entry> = [], first_in_block: List<u32> = [], filled:
         and (i <= first or entry.span.start > block * block_size)
     }
   }
+  // Each chunk's checksum is that of its true bytes.
+  claim @given.size == @filled and @later_checksums.size <= Int(@filled).ceil_div(chunk_size)
+  claim every entry in @entries { has_checksums(entry, @later_checksums, @given) }
+
+spec fn has_checksums(entry: Entry, later: [u64], given: [u8]) -> Bool {
+  entry.span.end <= given.size and every chunk: Span {
+    if is_chunk_of(chunk, entry.span) {
+      if chunk.start == entry.span.start {
+        entry.first_checksum == checksum_of(given[chunk.start..chunk.end])
+      } else {
+        later.get(chunk.start / chunk_size) == checksum_of(given[chunk.start..chunk.end])
+      }
+    }
+  }
+}
 
 const block_size = 1024
 
@@ -67,6 +96,13 @@ pub spec fn Stripe.is_live(self, column: Int, at: Int) -> Bool {
     and any entry in @columns[column].entries { entry.span.start <= at < entry.span.end }
 }
 
+// The true bytes of all the messages that a column has been given.
+pub spec fn Stripe.given(self, column: Int) -> [u8] {
+  claim result.size == @filled(column)
+
+  if 0 <= column < @columns.size { @columns[column].given } else { [] }
+}
+
 pub spec fn Stripe.is_vacant(self) -> Bool {
   every resident: Resident { not @holds(resident) } and every column: Int {
     every at: Int { not @is_live(column, at) }
@@ -84,9 +120,21 @@ pub fn Stripe.new(data_columns: Size) -> Stripe {
   Stripe { columns: List.filled(data_columns, Column {}) }
 }
 
-// Records a message, which starts where the column's last one ended.
-pub fn Stripe.add(edit self, id: MessageId, column: DataColumn, span: Span) {
+// Records a message, which starts where the column's last one ended. `meant` is its true bytes.
+pub fn Stripe.add(
+  edit self,
+  id: MessageId,
+  column: DataColumn,
+  span: Span,
+  message: [u8],
+  meant: ProofOnly<List<u8>>,
+) {
   proved require column < @width() and @filled(column) == span.start < span.end
+  proved require message.size == span.size() and are_alike(message, meant)
+  claim every c: Int {
+    @given(c) == if c == column { (old self).given(c) + meant } else { (old self).given(c) }
+  }
+
   claim @width() == (old self).width()
   claim @live_bytes == old @live_bytes + span.size() and @deleted_bytes == old @deleted_bytes
   claim every c: Int {
@@ -104,7 +152,7 @@ pub fn Stripe.add(edit self, id: MessageId, column: DataColumn, span: Span) {
     }
   }
 
-  @columns[column].push(Entry { id, span })
+  @columns[column].push(id, span, message, meant)
   @live_bytes += span.size()
 }
 
@@ -113,7 +161,10 @@ pub fn Stripe.remove(edit self, id: MessageId, column: DataColumn, span: Span) {
   claim @width() == (old self).width()
   claim @live_bytes == old @live_bytes - span.size()
     and @deleted_bytes == old @deleted_bytes + span.size()
-  claim every c: Int { @filled(c) == (old self).filled(c) }
+  claim every c: Int {
+    @filled(c) == (old self).filled(c) and @given(c) == (old self).given(c)
+  }
+
   claim every other: Resident {
     @holds(other) == ((old self).holds(other) and other != Resident { id, column, span })
   }
@@ -149,7 +200,9 @@ pub fn Stripe.without(self, residents: [Resident]) -> Stripe {
 // Whether it's another stripe with just these messages deleted.
 pub spec fn Stripe.is_without(self, whole: Stripe, gone: [Resident]) -> Bool {
   @width() == whole.width()
-    and every column: Int { @filled(column) == whole.filled(column) }
+    and every column: Int {
+      @filled(column) == whole.filled(column) and @given(column) == whole.given(column)
+    }
     and every resident: Resident {
       @holds(resident) == (whole.holds(resident) and not gone.has(resident))
     }
@@ -220,6 +273,15 @@ pub spec fn is_in_order(residents: [Resident]) -> Bool {
   }
 }
 
+pub fn Stripe.checksum(self, resident: Resident, chunk: Span) -> u64 {
+  proved require @holds(resident) and is_chunk_of(chunk, resident.span)
+  claim result == checksum_of(@given(resident.column)[chunk.start..chunk.end])
+
+  column = @columns[resident.column]
+  if chunk.start > resident.span.start { return column.later_checksums[chunk.start / chunk_size] }
+  column.entries[column.first_after(chunk.start)].first_checksum
+}
+
 // Says that every column is about to be searched at an offset, so that their cache misses overlap.
 pub fn Stripe.prefetch(self, offset: Size) {
   for column in @columns {
@@ -267,13 +329,22 @@ pub fn Stripe.first_run(self, column: DataColumn, within: Span) -> Span? {
   if start < end { Span { start, end } } else { none }
 }
 
-fn Column.push(edit self, entry: Entry) {
-  proved require @filled == entry.span.start < entry.span.end
-  claim @entries == old @entries + [entry] and @filled == entry.span.end
+fn Column.push(edit self, id: MessageId, span: Span, message: [u8], meant: ProofOnly<List<u8>>) {
+  proved require @filled == span.start < span.end
+  proved require message.size == span.size() and are_alike(message, meant)
+  claim @entries == old @entries + [Entry { id, span, first_checksum: checksum.of_chunk(meant, 0) }]
+  claim @filled == span.end and @given == old @given + meant
 
-  @first_in_block.grow_to(Int(entry.span.end).ceil_div(block_size), u32(@entries.size))
-  @entries.push(entry)
-  @filled = entry.span.end
+  for number in 1..message.size.ceil_div(chunk_size) {
+    slot = span.start / chunk_size + number
+    @later_checksums.grow_to(slot + 1, 0)
+    @later_checksums[slot] = checksum.of(message[number * chunk_size..].first_items(chunk_size))
+  }
+
+  @first_in_block.grow_to(Int(span.end).ceil_div(block_size), u32(@entries.size))
+  @entries.push(Entry { id, span, first_checksum: checksum.of(message.first_items(chunk_size)) })
+  @filled = span.end
+  @given = proof_only(@given + meant)
 }
 
 // The index of the first entry that ends after an offset.

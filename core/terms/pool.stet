@@ -147,6 +147,18 @@ pub spec fn Pool.has_gained(self, before: Pool, id: MessageId, place: Place) -> 
   }
 }
 
+// Whether a message has been stored in new space, and all else is as it was.
+pub spec fn Pool.has_added(self, before: Pool, id: MessageId, place: Place, bytes: [u8]) -> Bool {
+  is_at(@drives, place, bytes)
+    and @has_gained(before, id, place)
+    and not before.holds(id, place)
+    and not before.is_closed(place.stripe)
+    and @keeps_messages(before)
+    and @has_same_drives(before)
+    and @keeps_closed_stripes(before)
+    and @live_bytes() == before.live_bytes() + bytes.size
+}
+
 pub spec fn Pool.is_thin(self, number: Int, below: Percent) -> Bool {
   @is_closed(number) and @live_bytes_in(number) * 100 < @drives.layout.stripe_capacity() * below
 }
