@@ -173,6 +173,33 @@ fn choose_recipe(drives: Drives, stripe: Stripe, place: Place) -> Recipe? {
     loss.is_lost_at(drives, stripe, place.stripe, place.column, place.span.start)
   }
 
+  also_lost = other_lost_columns(drives, stripe, place)
+  (p, q) = (drives.layout.p_column(), drives.layout.q_column())
+  proof {
+    drive_laws.three_lost_columns(drives, place.stripe, place.column, p, q)
+    if also_lost.size > 0 {
+      drive_laws.three_lost_columns(drives, place.stripe, place.column, also_lost[0], p)
+      drive_laws.three_lost_columns(drives, place.stripe, place.column, also_lost[0], q)
+    }
+
+    if also_lost.size > 1 {
+      drive_laws.three_lost_columns(drives, place.stripe, place.column, also_lost[0], also_lost[1])
+    }
+  }
+
+  parity.recipe_for(
+    place.column,
+    also_lost,
+    drives.has(place.stripe, p),
+    drives.has(place.stripe, q),
+  )
+}
+
+// Returns the other data columns that are missing, and have live bytes at a place's offsets.
+pub inline fn other_lost_columns(drives: Drives, stripe: Stripe, place: Place) -> List<DataColumn> {
+  proved require stripe.width() == drives.layout.data_columns
+  claim not result.has(place.column)
+
   var also_lost = List<DataColumn>()
   for column in 0..drives.layout.data_columns {
     invariant every lost in also_lost {
@@ -193,25 +220,7 @@ fn choose_recipe(drives: Drives, stripe: Stripe, place: Place) -> Recipe? {
     if stripe.first_run(column, place.span) is not none { also_lost.push(column) }
   }
 
-  (p, q) = (drives.layout.p_column(), drives.layout.q_column())
-  proof {
-    drive_laws.three_lost_columns(drives, place.stripe, place.column, p, q)
-    if also_lost.size > 0 {
-      drive_laws.three_lost_columns(drives, place.stripe, place.column, also_lost[0], p)
-      drive_laws.three_lost_columns(drives, place.stripe, place.column, also_lost[0], q)
-    }
-
-    if also_lost.size > 1 {
-      drive_laws.three_lost_columns(drives, place.stripe, place.column, also_lost[0], also_lost[1])
-    }
-  }
-
-  parity.recipe_for(
-    place.column,
-    also_lost,
-    drives.has(place.stripe, p),
-    drives.has(place.stripe, q),
-  )
+  also_lost
 }
 
 spec fn has_its_parity(drives: Drives, stripe: Size, recipe: Recipe) -> Bool {
@@ -291,7 +300,7 @@ inline fn add_stored(
 }
 
 // Does the same for a data column, and fetches only its live messages.
-fn add_live_bytes(
+pub fn add_live_bytes(
   edit sum: [u8],
   weight: u8,
   drives: Drives,

@@ -329,6 +329,34 @@ pub fn Stripe.first_run(self, column: DataColumn, within: Span) -> Span? {
   if start < end { Span { start, end } } else { none }
 }
 
+// Returns the first live message that has a byte in a span. It may reach past either end.
+pub fn Stripe.first_resident(self, column: DataColumn, within: Span) -> Resident? {
+  proved require column < @width()
+  claim if result is some(resident) {
+    @holds(resident)
+      and resident.column == column
+      and max(resident.span.start, within.start) < min(resident.span.end, within.end)
+  }
+
+  claim every at in Int(within.start)..(result?.span.start else within.end) {
+    not @is_live(column, at)
+  }
+
+  if within.size() == 0 { return none }
+  entries = @columns[column].entries
+  for i in @columns[column].first_after(within.start)..entries.size {
+    invariant every k in 0..i {
+      entries[k].span.end <= within.start or entries[k].span.size() == 0
+    }
+
+    Entry { id, span, .. } = entries[i]
+    if span.start >= within.end { break }
+    if span.size() > 0 { return Resident { id, column, span } }
+  }
+
+  none
+}
+
 fn Column.push(edit self, id: MessageId, span: Span, message: [u8], meant: ProofOnly<List<u8>>) {
   proved require @filled == span.start < span.end
   proved require message.size == span.size() and are_alike(message, meant)

@@ -28,6 +28,11 @@ test "runs join neighbors, skip deleted messages, and stop at the span's ends" {
   expect runs(stripe, 6, 9).is_empty()
   expect runs(stripe, 15, 20).is_empty()
   expect runs(stripe, 5, 9) == [(5, 6)]
+
+  expect stripe.first_resident(0, Span { start: 5, end: 20 })?.span == Span { start: 3, end: 6 }
+  expect stripe.first_resident(0, Span { start: 6, end: 10 })?.id == 3
+  expect stripe.first_resident(0, Span { start: 6, end: 9 }) is none
+  expect stripe.first_resident(0, Span { start: 4, end: 4 }) is none
 }
 
 // The sizes put entries' ends on, beside and well beyond the ends of blocks.
