@@ -10,6 +10,8 @@ must only panic explicitly
 
 part core/terms/stripes, core/proofs/stripes
 
+import ./core/checksum { are_alike }
+import ./core/checksum
 import ./core/consolidation
 import ./core/count { plus }
 import ./core/drives { Drives }
@@ -57,6 +59,13 @@ TooManyMissing is Shown {
   fn text(self) -> Text { "more than two drives are missing" }
 }
 
+// This message is damaged, and too much else is missing or damaged to recover it.
+pub data BeyondRepair { id: MessageId }
+
+BeyondRepair is Shown {
+  fn text(self) -> Text { "message {Int(@id)} is damaged beyond repair" }
+}
+
 // The call needs this drive, and has to wait until it has been rebuilt.
 pub data DriveMissing { drive: Int }
 
@@ -88,7 +97,7 @@ pub data Traffic {
   gets: Transfer = Transfer {},
   deletes: Transfer = Transfer {},
   consolidation: Transfer = Transfer {},
-  repair: Transfer = Transfer {},  // Working out what a missing drive held, for any reason.
+  repair: Transfer = Transfer {},  // Working out missing or damaged bytes, and correcting them.
 }
 
 // What the stripes in use hold. Each byte of theirs is counted once, with all drives present.
@@ -207,44 +216,57 @@ pub fn Store.size_of(self, id: MessageId) -> Size? {
   place.span.size()
 }
 
-// Returns a message, or none if there's no such message.
-pub fn Store.get(edit self, id: MessageId) -> List<u8>? fails TooManyMissing {
-  claim fails == (old self).is_lost(id)
-  claim if fails { identical(self, old self) }
-  claim if succeeds { result == @message(id) } else { @needs_repair(id) and @missing_count() > 2 }
-  claim identical(self, Store { ..old self, traffic: @traffic })
-  claim @traffic.is_after_get(old @traffic, @own_bytes(id), @needs_repair(id))
-  claim before Drives.read(_, stripe, _, span, _) { (old self).is_its_span(id, stripe, span) }
+// Returns a message, or none if there's no such message. It's checked, and corrected if it's
+// damaged.
+pub fn Store.get(edit self, id: MessageId) -> List<u8>? fails TooManyMissing | BeyondRepair {
+  claim fails TooManyMissing == (old self).has_lost_byte(id)
+  claim if fails TooManyMissing(_) {
+    identical(self, old self) and @needs_repair(id) and @missing_count() > 2
+  }
+
+  claim if fails BeyondRepair(_) { not @is_undamaged() }
+  claim if succeeds and @is_undamaged() { result == @message(id) }
+  claim if succeeds { (result is none) == (@message(id) is none) }
+  claim if succeeds and result is some(bytes) and @message(id) is some(message) {
+    are_alike(bytes, message)
+  }
+
+  claim @is_corrected_from(old self)
+  claim @traffic.is_after_get(old @traffic, @own_bytes(id), @may_repair(id))
   claim before Drives.read(_, _, column, _, _) { (old self).needs_column(id, column) }
+  claim before Drives.read(_, stripe, _, span, _) {
+    (old self).is_its_span(id, stripe, span) or (old self).may_check_a_neighbor(id, span)
+  }
 
   place = (try @places.get(id)) else return []
   proof pools.a_message_is_in_a_column(@pool, id, place)
-  @read(place)
+  @read(id, place, place.span)
 }
 
-// Returns a message's bytes from start up to end, and fetches only those.
+// Returns a message's bytes from start up to end. It fetches and checks only the 4 KiB chunks that
+// they're in. If the rest of such a chunk is lost to missing drives, its part comes back unchecked.
 pub fn Store.get_range(edit self, id: MessageId, start: Int, end: Int) -> List<u8>?
-    fails OutOfRange | TooManyMissing {
+    fails OutOfRange | TooManyMissing | BeyondRepair {
   claim fails OutOfRange
     == (@message(id) is some(message) and not 0 <= start <= end <= message.size)
   claim fails TooManyMissing == (old self).is_lost_between(id, start, end)
-  claim if fails { identical(self, old self) }
-  claim if fails TooManyMissing { @needs_repair(id) and @missing_count() > 2 }
-  claim if succeeds {
+  claim if fails BeyondRepair(_) { not @is_undamaged() } else if fails { identical(self, old self) }
+  claim if fails TooManyMissing(_) { @needs_repair(id) and @missing_count() > 2 }
+  claim if succeeds and @is_undamaged() {
     if @message(id) is some(message) { result == message[start..end] } else { result is none }
   }
 
-  claim identical(self, Store { ..old self, traffic: @traffic })
+  claim @is_corrected_from(old self)
   claim @traffic.is_after_get(
     old @traffic,
-    if succeeds and @own_bytes(id) > 0 { end - start } else { 0 },
-    @needs_repair(id),
+    if @own_bytes(id) > 0 { @chunk_bytes(id, start, end) } else { 0 },
+    @may_repair(id),
   )
-  claim before Drives.read(_, stripe, _, span, _) {
-    (old self).is_within(id, start, end, stripe, span)
-  }
-
   claim before Drives.read(_, _, column, _, _) { (old self).needs_column(id, column) }
+  claim before Drives.read(_, stripe, _, span, _) {
+    (old self).is_within(id, start - 4096, end + 4096, stripe, span)
+      or (old self).may_check_a_neighbor(id, span)
+  }
 
   size = try @size_of(id)
   if not 0 <= start <= end <= size { fail OutOfRange { size } }
@@ -252,11 +274,12 @@ pub fn Store.get_range(edit self, id: MessageId, start: Int, end: Int) -> List<u
   place = @places[id] else never
   proof pools.a_message_is_in_a_column(@pool, id, place)
   span = Span { start: place.span.start + u32(start), end: place.span.start + u32(end) }
-  @read(Place { ..place, span })
+  @read(id, place, span)
 }
 
-// Zeroes a message and folds its bytes out of the parity. Returns false if there's no such message.
-pub fn Store.delete(edit self, id: MessageId) -> Bool fails TooManyMissing {
+// Zeroes a message and folds its true bytes out of the parity. Returns false if there's no such
+// message.
+pub fn Store.delete(edit self, id: MessageId) -> Bool fails TooManyMissing | BeyondRepair {
   spec touched = (old self).own_bytes(id) + (old self).parity_bytes(id)
   claim if succeeds {
     result == ((old self).size_of(id) is not none) and @size_of(id) is none
@@ -268,11 +291,12 @@ pub fn Store.delete(edit self, id: MessageId) -> Bool fails TooManyMissing {
     }
   }
 
-  claim fails == (old self).is_lost(id)
-  claim if fails {
+  claim fails TooManyMissing == (old self).has_lost_byte(id)
+  claim if fails TooManyMissing(_) {
     @needs_repair(id) and @missing_count() > 2 and identical(self, old self)
   }
 
+  claim if fails BeyondRepair(_) { not @is_undamaged() and @is_corrected_from(old self) }
   claim if succeeds { @message(id) is none }
   claim every other: MessageId { other == id or @keeps(old self, other) }
 
@@ -281,17 +305,21 @@ pub fn Store.delete(edit self, id: MessageId) -> Bool fails TooManyMissing {
     @traffic.deletes.is_up_by(old @traffic.deletes, touched, touched)
   }
 
-  claim (old self).needs_repair(id) or @traffic.repair == old @traffic.repair
-  claim before Drives.read(_, stripe, _, span, _) { (old self).is_its_span(id, stripe, span) }
+  claim (old self).may_repair(id) or @traffic.repair == old @traffic.repair
   claim before Drives.read(_, _, column, _, _) { (old self).needs_column(id, column) }
+  claim before Drives.read(_, stripe, _, span, _) {
+    (old self).is_its_span(id, stripe, span) or (old self).may_check_a_neighbor(id, span)
+  }
+
   claim before Drives.zero(_, stripe, _, span, _) { (old self).is_its_span(id, stripe, span) }
-  claim before Drives.fold(_, stripe, _, span, _, _, _) { (old self).is_its_span(id, stripe, span) }
+  claim before Drives.fold(_, stripe, _, span) { (old self).is_its_span(id, stripe, span) }
   claim never uses Drives.write
 
   place_if_any = @places.get(id) else return false
   if place_if_any is some(place) {
     is_removed = @pool.remove(id, place, edit @traffic.deletes, edit @traffic.repair)
-    if not is_removed { fail TooManyMissing {} }
+    if not is_removed and @pool.is_lost(place) { fail TooManyMissing {} }
+    if not is_removed { fail BeyondRepair { id } }
   }
 
   @places.swap_remove(id)
@@ -471,7 +499,7 @@ pub fn Store.drop_lost(edit self) -> List<MessageId> {
 
   claim @traffic == Traffic { ..old @traffic, repair: @traffic.repair }
   claim before Drives.read(_, stripe, _, span, _) { (old @pool).is_in_a_loss(stripe, span) }
-  claim before Drives.write(_, stripe, _, span, _, _) { (old @pool).is_in_a_loss(stripe, span) }
+  claim before Drives.write(_, stripe, _, span) { (old @pool).is_in_a_loss(stripe, span) }
   claim Drives.zero never called and Drives.fold never called
 
   lost = @lost_messages()
@@ -490,7 +518,7 @@ pub fn Store.drop_lost(edit self) -> List<MessageId> {
 pub fn Store.rebuild_drive(edit self, drive: Int) fails NoSuchDrive | TooManyMissing {
   claim fails NoSuchDrive == not 0 <= drive < @layout.drive_count()
   claim fails TooManyMissing == ((old self).is_missing(drive) and not (old self).has_lost_nothing())
-  claim if fails TooManyMissing { @missing_count() > 2 }
+  claim if fails TooManyMissing(_) { @missing_count() > 2 }
   claim if fails { identical(self, old self) }
   claim if (old self).has_lost_nothing() { @has_lost_nothing() }
   claim every other: Int {
@@ -576,32 +604,37 @@ pub fn Store.peek(self, stripe: Int, column: Int) -> [u8]? {
   @pool.drives.region(stripe, column)
 }
 
-fn Store.read(edit self, place: Place) -> List<u8> {
-  proved require @pool.is_in_use(place.stripe) and place.is_inside(@layout)
-  proved require place.span.size() > 0
-  claim fails == (old @pool).has_lost_byte(place)
-  claim if fails { identical(self, old self) }
-  claim if succeeds {
-    result == @pool.bytes_at(place)
-  } else {
-    not @pool.drives.has(place.stripe, place.column) and @missing_count() > 2
+fn Store.read(edit self, id: MessageId, place: Place, wanted: Span) -> List<u8> {
+  spec part = Place { ..place, span: wanted }
+  spec is_there = (old @pool).drives.has(place.stripe, place.column)
+  proved require @pool.holds(id, place) and wanted.size() > 0 and place.span.covers(wanted)
+  claim fails TooManyMissing == (old @pool).has_lost_byte(part)
+  claim if fails TooManyMissing(_) {
+    identical(self, old self) and not is_there and @missing_count() > 2
   }
 
-  claim identical(self, Store { ..old self, traffic: @traffic })
+  claim if fails BeyondRepair(_) { not @is_undamaged() }
+  claim if succeeds { @pool.drives.can_stand_for(result, @pool.bytes_at(part)) }
+  claim if succeeds and wanted == place.span { are_alike(result, @pool.bytes_at(place)) }
+  claim @is_corrected_from(old self)
   claim @traffic.is_after_get(
     old @traffic,
-    @pool.drives.bytes_reached(place.stripe, place.column, place.span),
-    not @pool.drives.has(place.stripe, place.column),
+    if is_there { checksum.chunks_around(place.span, wanted).size() } else { 0 },
+    not is_there or not @is_undamaged(),
   )
 
-  @pool.read(place, edit @traffic.gets, edit @traffic.repair) else fail TooManyMissing {}
+  proof pools.a_message_is_in_a_column(@pool, id, place)
+  @pool.read(id, place, wanted, edit @traffic.gets, edit @traffic.repair) else {
+    if @pool.is_lost(Place { ..place, span: wanted }) { fail TooManyMissing {} }
+    fail BeyondRepair { id }
+  }
 }
 
 fn Store.drop_lost_in(edit self, number: Size) {
   proved require number < @pool.stripes.size
   claim @has_dropped(old self, number, number + 1)
   claim before Drives.read(_, stripe, _, span, _) { (old @pool).is_in_a_loss(stripe, span) }
-  claim before Drives.write(_, stripe, _, span, _, _) { (old @pool).is_in_a_loss(stripe, span) }
+  claim before Drives.write(_, stripe, _, span) { (old @pool).is_in_a_loss(stripe, span) }
 
   dropped = @pool.drop_lost_in(number, edit @traffic.repair)
   forget(edit @places, number, dropped)

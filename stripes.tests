@@ -12,7 +12,7 @@ test "two drives can fail after any message of a stripe has been moved" {
   pool.fail_drive(each(0..5))
   for i, id in ids {
     place = places[id] else panic("none of these messages is empty")
-    expect pool.read(place, edit meter, edit repairs)?.utf8_lossy() == texts[i]
+    expect pool.read(id, place, place.span, edit meter, edit repairs)?.utf8_lossy() == texts[i]
   }
 }
 
@@ -34,6 +34,7 @@ test "each failure says what went wrong" {
     == "a message of 11 bytes is larger than the column_size of 10"
   expect "{OutOfRange { size: 4 }}" == "the range isn't inside the message's 4 bytes"
   expect "{TooManyMissing {}}" == "more than two drives are missing"
+  expect "{BeyondRepair { id: 3 }}" == "message 3 is damaged beyond repair"
   expect "{DriveMissing { drive: 3 }}" == "drive 3 has to be rebuilt first"
   expect "{NoSuchDrive { drive: -1 }}" == "there's no drive -1"
   expect "{NoSuchByte { stripe: 1, column: 2, offset: 3 }}"

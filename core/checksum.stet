@@ -28,6 +28,15 @@ pub fn chunk_at(message: Span, offset: Size) -> Span {
   Span { start: u32(start), end: u32(min(start + chunk_size, Int(message.end))) }
 }
 
+// The whole chunks of a message that a part of it touches.
+pub fn chunks_around(message: Span, part: Span) -> Span {
+  proved require part.size() > 0 and message.covers(part)
+  claim message.covers(result) and result.covers(part)
+  claim part.start - result.start < chunk_size and result.end - part.end < chunk_size
+
+  Span { start: chunk_at(message, part.start).start, end: chunk_at(message, part.end - 1).end }
+}
+
 pub spec fn is_chunk_of(chunk: Span, message: Span) -> Bool {
   message.has(chunk.start)
     and (chunk.start - message.start) % chunk_size == 0

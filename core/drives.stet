@@ -284,6 +284,35 @@ pub fn Drives.write(
   drive.regions[stripe][span.start..span.end].copy_from(bytes)
 }
 
+// Writes what a span should have held all along.
+pub fn Drives.correct(
+  edit self,
+  stripe: Size,
+  column: Size,
+  span: Span,
+  bytes: [u8],
+  edit meter: Transfer,
+) {
+  require bytes.size == span.size()
+  proved require @covers(stripe, column, span)
+  proved require if @is_undamaged() { bytes == @columns(stripe)[column][span.start..span.end] }
+  claim @is_corrected_from(old self)
+
+  proof layouts.column_at_undoes_drive_of(@layout, stripe, column)
+  edit drive = @drives[@layout.drive_of(stripe, column)] else return
+  meter.bytes_written = plus(meter.bytes_written, span.size())
+  drive.regions[stripe][span.start..span.end].copy_from(bytes)
+}
+
+// Whether nothing has changed but damage.
+pub spec fn Drives.is_corrected_from(self, before: Drives) -> Bool {
+  @layout == before.layout
+    and identical(@gaps(), before.gaps())
+    and identical(@image, before.image)
+    and @is_undamaged() == before.is_undamaged()
+    and (not @is_undamaged() or identical(self, before))
+}
+
 pub fn Drives.zero(edit self, stripe: Size, column: Size, span: Span, edit meter: Transfer) {
   proved require @covers(stripe, column, span)
   claim @differs_only_at(old self, stripe, column, span)

@@ -42,7 +42,7 @@ pub fn drop_from_parity(
   }
 
   claim before Drives.read(_, n, _, span, _) { n == number and is_inside_one(span, lost) }
-  claim before Drives.write(_, n, _, span, _, _) { n == number and is_inside_one(span, lost) }
+  claim before Drives.write(_, n, _, span) { n == number and is_inside_one(span, lost) }
 
   layout = drives.layout
   spec columns = kept_data(drives, kept, number)

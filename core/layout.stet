@@ -59,6 +59,7 @@ pub data Span { start: Offset, end: Offset } where start <= end
 
 pub fn Span.size(self) -> Size { @end - @start }
 pub spec fn Span.has(self, at: Int) -> Bool { @start <= at < @end }
+pub fn Span.covers(self, part: Span) -> Bool { @start <= part.start and part.end <= @end }
 
 // Where a message's bytes are.
 pub data Place { stripe: Size, column: DataColumn, span: Span }

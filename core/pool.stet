@@ -2,7 +2,9 @@
 // closed when a message doesn't fit in it.
 part terms/pool, proofs/pool
 
+import ./checking
 import ./checksum { are_alike }
+import ./checksum
 import ./consolidation { Fill, Percent }
 import ./consolidation
 import ./drives { Drives, Transfer }
@@ -13,7 +15,7 @@ import ./packer { Packer }
 import ./parity
 import ./protection { is_at, is_blank, changed_bytes, parity_bytes }
 import ./protection
-import ./repair { is_sound }
+import ./repair { is_fetched, is_sound }
 import ./repair
 import ./stripe as records
 import ./stripe { MessageId, Resident, Stripe }
@@ -78,19 +80,59 @@ pub fn Pool.add(
   }
 }
 
-// Returns the bytes at a place, or none if any of them is lost. If they have to be worked out
-// from the other drives, that's counted in `repairs`.
-pub fn Pool.read(self, place: Place, edit meter: Transfer, edit repairs: Transfer) -> List<u8>? {
+// Returns part or all of a message, checked and corrected, or none if any of it is lost or beyond
+// repair. All but a plain fetch from its own drive is counted in `repairs`.
+pub fn Pool.read(
+  edit self,
+  id: MessageId,
+  place: Place,
+  wanted: Span,
+  edit meter: Transfer,
+  edit repairs: Transfer,
+) -> List<u8>? {
+  spec part = Place { ..place, span: wanted }
+  spec is_there = (old @drives).has(place.stripe, place.column)
+  proved require @holds(id, place) and wanted.size() > 0 and place.span.covers(wanted)
+  claim @is_corrected_from(old self)
+  claim if (old self).has_lost_byte(part) {
+    result is none and identical(self, old self) and meter == old meter and repairs == old repairs
+  }
+
+  claim if @drives.is_undamaged() { (result is none) == @has_lost_byte(part) }
+  claim if result is some(bytes) { @drives.can_stand_for(bytes, @bytes_at(part)) }
+  claim if result is some(bytes) and wanted == place.span { are_alike(bytes, @bytes_at(place)) }
+  claim meter.is_up_by(
+    old meter,
+    if is_there { checksum.chunks_around(place.span, wanted).size() } else { 0 },
+    0,
+  )
+  claim if @drives.is_undamaged() and is_there { repairs == old repairs }
+
+  proof a_message_is_in_a_column(self, id, place)
+  stripe = @stripes[place.stripe] else never
+  stripe.prefetch_entry(place.column, place.span.start)
+  span = checking.span_to_fetch(@drives, stripe, place, wanted)
+  var bytes = try @fetch(Place { ..place, span }, edit meter, edit repairs)
+  resident = Resident { id, column: place.column, span: place.span }
+  flawed =
+    checking.check(edit bytes, edit @drives, stripe, place.stripe, resident, span, edit repairs)
+  if not flawed.is_empty() { return none }
+  if span == wanted {
+    bytes
+  } else {
+    copy bytes[wanted.start - span.start..wanted.end - span.start]
+  }
+}
+
+// Returns the bytes at a place unchecked, or none if any of them is lost.
+fn Pool.fetch(self, place: Place, edit meter: Transfer, edit repairs: Transfer) -> List<u8>? {
   spec is_there = @drives.has(place.stripe, place.column)
   proved require @is_in_use(place.stripe) and place.is_inside(@drives.layout)
   proved require place.span.size() > 0
   claim (result is none) == @has_lost_byte(place)
-  claim if result is some(bytes) { is_at(@drives, place, bytes) }
-  claim if result is some(bytes) { bytes == @bytes_at(place) }
-  claim if result is none { not is_there and @drives.missing_count() > 2 }
+  claim if result is some(bytes) { is_fetched(@drives, place, bytes) }
   claim meter.is_up_by(old meter, @drives.bytes_reached(place.stripe, place.column, place.span), 0)
   claim if is_there or result is none { repairs == old repairs }
-  claim repairs.bytes_written == old repairs.bytes_written
 
   if @drives.read(place.stripe, place.column, place.span, edit meter) is some(bytes) {
     return copy bytes
@@ -109,7 +151,7 @@ pub fn Pool.is_lost(self, place: Place) -> Bool {
   repair.is_lost(@drives, stripe, place)
 }
 
-// Zeroes a message and folds it out of the parity. Returns false if it's lost.
+// Zeroes a message and folds it out of the parity. Returns false if it's lost or beyond repair.
 pub fn Pool.remove(
   edit self,
   id: MessageId,
@@ -119,9 +161,10 @@ pub fn Pool.remove(
 ) -> Bool {
   spec is_there = (old @drives).has(place.stripe, place.column)
   proved require @holds(id, place)
-  claim result == not (old self).has_lost_byte(place)
-  claim if not result {
-    identical(self, old self) and not is_there and @drives.missing_count() > 2
+  claim if @drives.is_undamaged() { result == not (old self).has_lost_byte(place) }
+  claim if not result { @is_corrected_from(old self) }
+  claim if (old self).has_lost_byte(place) {
+    not result and identical(self, old self) and meter == old meter and repairs == old repairs
   }
 
   claim if result {
@@ -132,24 +175,21 @@ pub fn Pool.remove(
   claim @keeps_messages(old self) and @has_same_drives(old self)
   claim if result {
     meter.is_up_by(old meter, changed_bytes(old @drives, place), changed_bytes(old @drives, place))
-  } else {
-    meter == old meter
   }
 
-  claim if is_there or not result { repairs == old repairs }
-  claim repairs.bytes_written == old repairs.bytes_written
+  claim if @drives.is_undamaged() and is_there { repairs == old repairs }
 
   proof a_message_is_in_a_column(self, id, place)
   @drives.prefetch(place.stripe, @drives.layout.p_column(), place.span)
   @drives.prefetch(place.stripe, @drives.layout.q_column(), place.span)
-  message = @read(place, edit meter, edit repairs) else return false
+  message = @read(id, place, place.span, edit meter, edit repairs) else return false
   @erase(id, place, message, edit meter)
   if @stripes[place.stripe]?.live_bytes == 0 { @reclaim(place.stripe) }
   true
 }
 
 fn Pool.erase(edit self, id: MessageId, place: Place, message: [u8], edit meter: Transfer) {
-  proved require @holds(id, place) and is_at(@drives, place, message)
+  proved require @holds(id, place) and @drives.can_stand_for(message, @bytes_at(place))
   claim (old self).has_gained(self, id, place)
     and not @holds(id, place)
     and is_blank(@drives, place)
@@ -185,7 +225,7 @@ pub fn Pool.drop_lost_in(edit self, number: Size, edit meter: Transfer) -> List<
   claim @stripes.size == old @stripes.size
   claim @live_bytes() == (old self).live_bytes() - result.sum(resident => resident.span.size())
   claim before Drives.read(_, n, _, span, _) { (old self).is_in_a_loss(n, span) }
-  claim before Drives.write(_, n, _, span, _, _) { (old self).is_in_a_loss(n, span) }
+  claim before Drives.write(_, n, _, span) { (old self).is_in_a_loss(n, span) }
 
   lost = @lost_in(number)
   if lost.is_empty() { return lost }
@@ -224,9 +264,7 @@ fn Pool.drop_all(edit self, number: Size, lost: [Resident], edit meter: Transfer
   claim @stripes.size == old @stripes.size
   claim @live_bytes() == (old self).live_bytes() - lost.sum(resident => resident.span.size())
   claim before Drives.read(_, n, _, span, _) { n == number and dropping.is_inside_one(span, lost) }
-  claim before Drives.write(_, n, _, span, _, _) {
-    n == number and dropping.is_inside_one(span, lost)
-  }
+  claim before Drives.write(_, n, _, span) { n == number and dropping.is_inside_one(span, lost) }
 
   stripe = @stripes[number] else never
   kept = stripe.without(lost)

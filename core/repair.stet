@@ -1,4 +1,5 @@
-// Works out what a missing drive held, from the drives that are left.
+// Works out what a missing drive held, from the drives that are left. Nothing here is checked, so
+// the bytes are only right if there's no damage.
 //
 // Only the matching span of each column is fetched, and of a data column, only the parts of it that
 // hold messages. The rest is known to be zeros, even on a drive that's missing.
@@ -30,11 +31,16 @@ pub spec fn is_sound(drives: Drives, stripe: Stripe, number: Int) -> Bool {
     }
 }
 
+// Whether these are a place's bytes, unless there has been damage.
+pub spec fn is_fetched(drives: Drives, place: Place, bytes: [u8]) -> Bool {
+  bytes.size == place.span.size() and (not drives.is_undamaged() or is_at(drives, place, bytes))
+}
+
 // Returns the bytes at a place without reading its own drive, or none if any of them is lost.
 pub fn recover(drives: Drives, stripe: Stripe, place: Place, edit meter: Transfer) -> List<u8>? {
   proved require is_sound(drives, stripe, place.stripe) and place.is_inside(drives.layout)
   proved require not drives.has(place.stripe, place.column) and place.span.size() > 0
-  claim if result is some(bytes) { is_at(drives, place, bytes) }
+  claim if result is some(bytes) { is_fetched(drives, place, bytes) }
   claim (result is none) == has_lost_byte(drives, stripe, place)
   claim if result is none { drives.missing_count() > 2 and meter == old meter }
   claim meter.bytes_written == old meter.bytes_written
@@ -57,8 +63,10 @@ pub fn recover(drives: Drives, stripe: Stripe, place: Place, edit meter: Transfe
   spans = loss.pieces(drives, stripe, place)
   for turn, span in spans {
     invariant place.span.start + bytes.size == (spans.get(turn)?.start else place.span.end)
-    invariant every i, byte in bytes {
-      byte == drives.byte(place.stripe, place.column, place.span.start + i)
+    invariant if drives.is_undamaged() {
+      every i, byte in bytes {
+        byte == drives.byte(place.stripe, place.column, place.span.start + i)
+      }
     }
 
     piece = Place { ..place, span }
@@ -98,7 +106,7 @@ fn follow_recipe(
 ) -> List<u8> {
   proved require is_sound(drives, stripe, place.stripe) and place.is_inside(drives.layout)
   proved require can_follow(drives, stripe, place, recipe)
-  claim is_at(drives, place, result)
+  claim is_fetched(drives, place, result)
   claim meter.bytes_written == old meter.bytes_written
   claim before Drives.read(_, number, _, span, _) {
     number == place.stripe and place.span.start <= span.start and span.end <= place.span.end
@@ -109,8 +117,10 @@ fn follow_recipe(
   spec columns = drives.columns(place.stripe)
   spec mixed = sum
   for column in 0..layout.data_columns {
-    invariant every i, byte in sum {
-      byte == (mixed[i] ^ survivors(columns, place.span.start + i, column, recipe, place.column))
+    invariant if drives.is_undamaged() {
+      every i, byte in sum {
+        byte == (mixed[i] ^ survivors(columns, place.span.start + i, column, recipe, place.column))
+      }
     }
 
     if column == place.column { continue }
@@ -124,8 +134,9 @@ fn follow_recipe(
       edit meter,
     )
     prove every i, byte in sum {
-      byte
-        == (mixed[i] ^ survivors(columns, place.span.start + i, column + 1, recipe, place.column))
+      not drives.is_undamaged()
+        or byte
+          == (mixed[i] ^ survivors(columns, place.span.start + i, column + 1, recipe, place.column))
     } by {
       parity.xor_moves(
         mixed[i],
@@ -136,7 +147,8 @@ fn follow_recipe(
   }
 
   prove every at in Int(place.span.start)..place.span.end {
-    sum[at - place.span.start] == drives.byte(place.stripe, place.column, at)
+    not drives.is_undamaged()
+      or sum[at - place.span.start] == drives.byte(place.stripe, place.column, at)
   } by {
     prove parity.has_parity_at(columns, at, layout.data_columns)
     parity.a_recipe_gives_back_the_lost_byte(columns, at, layout.data_columns, recipe, place.column)
@@ -235,10 +247,11 @@ fn mixed_parity(drives: Drives, place: Place, recipe: Recipe, edit meter: Transf
   proved require has_its_parity(drives, place.stripe, recipe)
   claim result.size == place.span.size() and meter.bytes_written == old meter.bytes_written
   claim every i, byte in result {
-    byte == recipe.mix(
-      drives.byte(place.stripe, n, place.span.start + i),
-      drives.byte(place.stripe, n + 1, place.span.start + i),
-    )
+    not drives.is_undamaged()
+      or byte == recipe.mix(
+        drives.byte(place.stripe, n, place.span.start + i),
+        drives.byte(place.stripe, n + 1, place.span.start + i),
+      )
   }
 
   var sum = List.filled(place.span.size(), u8(0))
@@ -274,7 +287,8 @@ spec fn is_added(
   start: Int,
 ) -> Bool {
   after.size == before.size and every i, byte in after {
-    byte == (before[i] ^ multiply(weight, drives.byte(stripe, column, start + i)))
+    not drives.is_undamaged()
+      or byte == (before[i] ^ multiply(weight, drives.byte(stripe, column, start + i)))
   }
 }
 
@@ -323,8 +337,9 @@ pub fn add_live_bytes(
   while stripe.first_run(place.column, rest) is some(run) {
     decreases Int(rest.end) - rest.start
     invariant every i in 0..rest.start - start {
-      sum[i]
-        == ((old sum)[i] ^ multiply(weight, drives.byte(place.stripe, place.column, start + i)))
+      not drives.is_undamaged()
+        or sum[i]
+          == ((old sum)[i] ^ multiply(weight, drives.byte(place.stripe, place.column, start + i)))
     }
 
     invariant every i in rest.start - start..sum.size { sum[i] == (old sum)[i] }

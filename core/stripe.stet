@@ -284,10 +284,14 @@ pub fn Stripe.checksum(self, resident: Resident, chunk: Span) -> u64 {
 
 // Says that every column is about to be searched at an offset, so that their cache misses overlap.
 pub fn Stripe.prefetch(self, offset: Size) {
-  for column in @columns {
-    if column.first_in_block.get(offset / block_size) is some(first) {
-      column.entries.prefetch(first)
-    }
+  for column in 0..@columns.size { @prefetch_entry(column, offset) }
+}
+
+pub fn Stripe.prefetch_entry(self, column: DataColumn, offset: Size) {
+  proved require column < @width()
+
+  if @columns[column].first_in_block.get(offset / block_size) is some(first) {
+    @columns[column].entries.prefetch(first)
   }
 }
 

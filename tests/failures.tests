@@ -40,7 +40,9 @@ test "a repair fetches only the matching bytes of P and of live neighbors" {
 
   _ = store.delete(ids[3])
   expect store.get_range(ids[1], 1, 3)?.utf8_lossy() == "bb"
-  expect store.traffic.repair == Transfer { bytes_read: 9 + 2 + 1 }
+
+  // The whole message is worked out, since it's a single chunk.
+  expect store.traffic.repair == Transfer { bytes_read: 9 + 4 + 2 + 1 }
 }
 
 test "puts and deletes go on with two drives missing" {

@@ -18,6 +18,19 @@ pub fn fail_drives(edit store: Store, drives: [Int]) {
   for drive in drives { store.fail_drive(drive) }
 }
 
+// Damages offsets 4 to 9 of columns of stripe 0, which is where message 3 is.
+pub fn damage_tails(edit store: Store, columns: [Int]) {
+  for column in columns {
+    for offset in 4..=9 { store.damage(0, column, offset, 1) }
+  }
+}
+
+pub fn expect_same_columns(store: Store, other: Store, stripe: Int = 0) {
+  for column in 0..store.layout.drive_count() {
+    expect store.peek(stripe, column) == other.peek(stripe, column)
+  }
+}
+
 pub fn text_of(edit store: Store, id: MessageId) -> Text? { (try store.get(id)).utf8_lossy() }
 
 // Expects just these messages to be live, whichever two drives fail.

@@ -57,6 +57,12 @@ test "so does a run with columns of several blocks" (width: Narrow, height: Tall
   run_long(Pair.new(width, height), seed, 80, [40, 400, 400, 1100, 3200])
 }
 
+// A message is checked in chunks of 4 KiB, and here some have several.
+test "so does a run with messages of several chunks" (seed: u32) {
+  set_time_limit(120s)
+  run_long(Pair.new(2, 9000), seed, 30, [400, 9000, 9000])
+}
+
 // The other runs soon rebuild a drive. This one waits until the end.
 test "so does one that's mostly spent with two drives missing" (height: Tall, seed: u32) {
   set_time_limit(120s)
@@ -203,14 +209,14 @@ fn Pair.get(edit self, id: Int, start: Int, end: Int) {
   kept = @plain.messages[id]
   before = @store.traffic.repair.bytes_read
   expect @store.get_range(MessageId(id), start, end) == kept.bytes[start..end]
-  @meter.get(@plain, kept, start, end)
+  (from, to) = @meter.fetched_range(@plain, kept, start, end)
+  @meter.get(@plain, kept, from, to)
 
   // A repair reads one parity column in place of each lost one, and otherwise only live bytes.
   fetched = @store.traffic.repair.bytes_read - before
-  expect fetched <= (end - start) * @plain.data_columns
+  expect fetched <= (to - from) * @plain.data_columns
   expect fetched
-    <= (end - start)
-      + @plain.live_bytes_between(kept.stripe, kept.offset + start, kept.offset + end)
+    <= (to - from) + @plain.live_bytes_between(kept.stripe, kept.offset + from, kept.offset + to)
 }
 
 fn Pair.get_whole(edit self, id: Int) {

@@ -30,6 +30,16 @@ pub fn Meter.put(edit self, plain: Plain, kept: Kept) {
   @traffic.puts = plus(@traffic.puts, @cost_of_change(plain, kept))
 }
 
+// A read takes in the rest of the 4 KiB chunk at each end, unless that has a lost byte.
+pub fn Meter.fetched_range(self, plain: Plain, kept: Kept, start: Int, end: Int) -> (Int, Int) {
+  if start == end { return (start, end) }
+  (from, to) = (start - start % 4096, min(end.round_up(4096), kept.bytes.size))
+  (
+    if @is_lost(plain, kept, from, start) { start } else { from },
+    if @is_lost(plain, kept, end, to) { end } else { to },
+  )
+}
+
 pub fn Meter.get(edit self, plain: Plain, kept: Kept, start: Int, end: Int) {
   if start == end { return }
   if @is_missing(plain, kept.stripe, kept.column) {

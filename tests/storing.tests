@@ -65,5 +65,5 @@ test "a put touches its span of three columns, and a get its span of one" {
   expect store.traffic.puts == Transfer { bytes_read: 2 * 7, bytes_written: 3 * 7 }
   _ = store.get(id)
   _ = store.get_range(id, 1, 3)
-  expect store.traffic.gets == Transfer { bytes_read: 4 + 2 }
+  expect store.traffic.gets == Transfer { bytes_read: 4 + 4 }  // A part read takes its chunk.
 }

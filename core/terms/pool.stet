@@ -138,6 +138,11 @@ pub spec fn Pool.has_same_contents(self, before: Pool) -> Bool {
     }
 }
 
+// Whether nothing has changed but damage.
+pub spec fn Pool.is_corrected_from(self, before: Pool) -> Bool {
+  @drives.is_corrected_from(before.drives) and identical(self, Pool { ..before, drives: @drives })
+}
+
 // Whether one message has been added, and the others are where they were.
 pub spec fn Pool.has_gained(self, before: Pool, id: MessageId, place: Place) -> Bool {
   every other: MessageId {

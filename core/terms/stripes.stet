@@ -31,9 +31,11 @@ pub spec fn Store.needs_repair(self, id: MessageId) -> Bool {
 }
 
 // Whether any of a message's bytes is lost. core/loss.stet says when a byte is.
-pub spec fn Store.is_lost(self, id: MessageId) -> Bool {
+pub spec fn Store.has_lost_byte(self, id: MessageId) -> Bool {
   @places.get(id) is some(some(place)) and @pool.has_lost_byte(place)
 }
+
+pub spec fn Store.is_lost(self, id: MessageId) -> Bool { @has_lost_byte(id) }
 
 pub spec fn Store.has_lost_nothing(self) -> Bool {
   every id: MessageId { not @is_lost(id) }
@@ -70,9 +72,23 @@ spec fn Store.has_dropped(self, before: Store, first: Int, end: Int) -> Bool {
     }
 }
 
+// Whether nothing has changed but the traffic and any damage.
+spec fn Store.is_corrected_from(self, before: Store) -> Bool {
+  identical(self, Store { ..before, pool: @pool, traffic: @traffic })
+    and @pool.is_corrected_from(before.pool)
+}
+
+// Whether a read of a message may cause repair traffic.
+spec fn Store.may_repair(self, id: MessageId) -> Bool { @needs_repair(id) or not @is_undamaged() }
+
+// Whether a read may be of one chunk of a neighbor, to see if it's damaged as well as the message.
+spec fn Store.may_check_a_neighbor(self, id: MessageId, span: Span) -> Bool {
+  not @is_undamaged() and not @needs_repair(id) and span.size() <= 4096
+}
+
 // Whether a column is a message's own, or the message has to be worked out from the others.
 spec fn Store.needs_column(self, id: MessageId, column: Int) -> Bool {
-  @needs_repair(id) or @locate(id)?.column == column
+  @may_repair(id) or @locate(id)?.column == column
 }
 
 spec fn Traffic.is_after_get(self, before: Traffic, fetched: Int, is_repair: Bool) -> Bool {
@@ -135,7 +151,14 @@ spec fn Store.parity_bytes(self, id: MessageId) -> Int {
   }
 }
 
-// Whether a span of a stripe is inside the bytes of a message from start up to end.
+// The bytes of the chunks that a message's bytes from start up to end are in.
+spec fn Store.chunk_bytes(self, id: MessageId, start: Int, end: Int) -> Int {
+  size = @size_of(id) else 0
+  if not 0 <= start < end <= size { return 0 }
+  min(size, end.ceil_div(4096) * 4096) - start / 4096 * 4096
+}
+
+// Whether a span of a stripe is inside a message's bytes, and those from start up to end.
 spec fn Store.is_within(
   self,
   id: MessageId,
@@ -146,6 +169,7 @@ spec fn Store.is_within(
 ) -> Bool {
   @places.get(id) is some(some(place))
     and stripe == place.stripe
+    and place.span.covers(span)
     and place.span.start + start <= span.start
     and span.end <= place.span.start + end
 }
