@@ -333,7 +333,8 @@ pub fn Store.delete(edit self, id: MessageId) -> Bool fails TooManyMissing | Bey
 // below_percent of it, and moving them would use up less room than it gives back. The emptiest go
 // first, up to max_stripes of them. Each is judged once, at its turn, since judging the emptier
 // ones again after each move can take quadratic time. It's refused while a drive is missing, since
-// each copy would be written without its full protection.
+// each copy would be written without its full protection. A stripe with a message that's beyond
+// repair is passed over.
 //
 // Each call sorts all of the thin stripes, however small max_stripes is.
 pub fn Store.consolidate(
@@ -366,9 +367,9 @@ pub fn Store.consolidate(
     every number in result.emptied { Store.try_to_empty(number: number) returned some(_) }
   }
 
-  // A thin stripe stays only if emptier ones used up max_stripes, or if it's at least half full and
-  // wasn't worth emptying.
-  claim if succeeds {
+  // With no damage, a thin stripe stays only if emptier ones used up max_stripes, or if it's at
+  // least half full and wasn't worth emptying.
+  claim if succeeds and @is_undamaged() {
     every number: Size {
       if before.is_thin(number, below_percent) and not result.emptied.has(number) {
         (not before.is_thin(number, 50) and Store.try_to_empty(number: number) returned none)
@@ -382,8 +383,12 @@ pub fn Store.consolidate(
     result.bytes_moved == result.emptied.sum(number => before.live_bytes_in(number))
   }
 
-  claim if succeeds { @traffic.is_after_moving(old @traffic, result.bytes_moved) }
-  claim never uses Drives.read except [move]
+  claim if succeeds and @is_undamaged() {
+    @traffic.is_after_moving(old @traffic, result.bytes_moved)
+  }
+
+  claim @traffic.is_after_consolidating(old @traffic)
+  claim never uses Drives.read except [Pool.read_all]
 
   if @missing_drives().first() is some(drive) { fail DriveMissing { drive } }
 
@@ -401,6 +406,7 @@ pub fn Store.consolidate(
 
     invariant every k in 0..turn {
       done.emptied.has(thin[k])
+        or not @is_undamaged()
         or (not before.is_thin(thin[k], 50) and Store.try_to_empty(number: thin[k]) returned none)
     }
 
@@ -680,15 +686,19 @@ fn forget(edit places: Places, number: Size, residents: [Resident]) {
 
 data Moved { messages: Size, bytes: Size }
 
-// Moves a closed stripe's messages and releases it, unless that wouldn't give any room back.
+// Moves a closed stripe's messages and releases it, unless that wouldn't give any room back, or one
+// of them is beyond repair.
 fn Store.try_to_empty(edit self, number: Size) -> Moved? {
   proved require @pool.is_closed(number) and @missing_count() == 0
-  claim (result is not none) == (old @pool).is_worth_moving((old @pool).residents(number))
-  claim if (old @pool).is_thin(number, 50) { result is not none }
+  claim if result is not none or @is_undamaged() {
+    (result is not none) == (old @pool).is_worth_moving((old @pool).residents(number))
+  }
+
+  claim if (old @pool).is_thin(number, 50) and @is_undamaged() { result is not none }
   claim if result is some(moved) {
     moved.bytes == (old @pool).live_bytes_in(number) and not @pool.is_in_use(number)
   } else {
-    identical(self, old self)
+    @is_corrected_from(old self)
   }
 
   claim every id: MessageId { @message(id) == (old self).message(id) }
@@ -699,14 +709,18 @@ fn Store.try_to_empty(edit self, number: Size) -> Moved? {
     }
   }
 
-  claim if result is some(moved) { @traffic.is_after_moving(old @traffic, moved.bytes) }
+  claim if @is_undamaged() { @traffic.is_after_moving(old @traffic, result?.bytes else 0) }
+  claim @traffic.is_after_consolidating(old @traffic)
 
   residents = @pool.residents(number)
   if not @pool.is_worth_moving(residents) { return none }
 
+  // None of them may move unless all can, so they're all read first.
+  messages =
+    try @pool.read_all(number, residents, edit @traffic.consolidation, edit @traffic.repair)
   stripe = @pool.stripes[number] else never
   bytes = stripe.live_bytes
-  move_all(edit @pool, edit @places, number, residents, edit @traffic.consolidation)
+  move_all(edit @pool, edit @places, number, residents, messages, edit @traffic.consolidation)
   spec copied = @pool
   @pool.release(number)
   proof others_are_kept(copied, @pool, @places, @places, @next_id)
@@ -718,19 +732,21 @@ fn move_all(
   edit places: Places,
   number: Size,
   residents: [Resident],
+  messages: [List<u8>],
   edit meter: Transfer,
 ) {
   spec moved = residents.sum(resident => resident.span.size())
   proved require pool.is_closed(number) and pool.drives.missing_count() == 0
   proved require are_all_held(pool, places) and are_all_listed(pool, places, -1)
   proved require pool.has_residents(number, residents)
+    and pool.has_read(number, residents, messages)
   claim has_only_moved(old pool, pool, old places, places, number)
   claim every _, place_if_any in places {
     if place_if_any is some(place) { place.stripe != number }
   }
 
   claim pool.live_bytes() == (old pool).live_bytes() + moved
-  claim meter.is_up_by(old meter, 3 * moved, 3 * moved)
+  claim meter.is_up_by(old meter, 2 * moved, 3 * moved)
 
   for turn, resident in residents {
     invariant has_only_moved(old pool, pool, old places, places, number)
@@ -742,7 +758,7 @@ fn move_all(
       places.get(residents[k].id) is some(some(place)) and place.stripe != number
     }
 
-    move(edit pool, edit places, resident.id, resident.place_in(number), edit meter)
+    move(edit pool, edit places, resident.id, resident.place_in(number), messages[turn], edit meter)
   }
 
   prove every id, place_if_any in places {
@@ -754,22 +770,25 @@ fn move_all(
 
 // Points a message's id at a new copy, once that's protected. The old stripe isn't changed, so its
 // parity still covers the messages that haven't moved yet, and it's then released as a whole.
-fn move(edit pool: Pool, edit places: Places, id: MessageId, from: Place, edit meter: Transfer) {
+fn move(
+  edit pool: Pool,
+  edit places: Places,
+  id: MessageId,
+  from: Place,
+  message: [u8],
+  edit meter: Transfer,
+) {
   proved require pool.is_closed(from.stripe) and pool.drives.missing_count() == 0
   proved require are_all_held(pool, places) and are_all_listed(pool, places, from.stripe)
   proved require places.get(id) is some(some(place)) and place == from
+  proved require pool.is_checked(from, message)
   claim has_only_moved(old pool, pool, old places, places, from.stripe)
   claim places.get(id) is some(some(place)) and place.stripe != from.stripe
   claim every other: MessageId { other == id or places.get(other) == (old places).get(other) }
   claim pool.live_bytes() == (old pool).live_bytes() + from.span.size()
-  claim meter.is_up_by(old meter, 3 * from.span.size(), 3 * from.span.size())
-  claim before Drives.read(_, stripe, column, span, _) {
-    stripe == from.stripe and column == from.column and span == from.span
-  }
+  claim meter.is_up_by(old meter, 2 * from.span.size(), 3 * from.span.size())
 
   proof pools.a_message_is_in_a_column(pool, id, from)
-  message = copy (pool.drives.read(from.stripe, from.column, from.span, edit meter) else never)
-  proof pools.bytes_are(pool, from, message)
   to = pool.add(id, message, proof_only(pool.bytes_at(from)), edit meter)
   proof drives.none_missing(pool.drives)
   places[id] = to

@@ -5,7 +5,8 @@ test "two drives can fail after any message of a stripe has been moved" {
   ids = texts.map(text => store.put(text))
   var pool = copy store.pool, places = copy store.places, meter = Transfer {}, repairs = Transfer {}
   for resident in pool.residents(0).first_items(each(1..=6)) {
-    move(edit pool, edit places, resident.id, resident.place_in(0), edit meter)
+    message = texts[Int(resident.id) - 1]
+    move(edit pool, edit places, resident.id, resident.place_in(0), message, edit meter)
   }
 
   pool.fail_drive(each(0..5))

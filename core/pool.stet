@@ -8,6 +8,7 @@ import ./checksum
 import ./consolidation { Fill, Percent }
 import ./consolidation
 import ./drives { Drives, Transfer }
+import ./drives as drive_laws
 import ./dropping
 import ./layout { Layout, Place, Span, column_at }
 import ./loss
@@ -122,6 +123,46 @@ pub fn Pool.read(
   } else {
     copy bytes[wanted.start - span.start..wanted.end - span.start]
   }
+}
+
+// Reads some of a stripe's messages, or returns none at the first that's beyond repair.
+pub fn Pool.read_all(
+  edit self,
+  number: Size,
+  residents: [Resident],
+  edit meter: Transfer,
+  edit repairs: Transfer,
+) -> List<List<u8>>? {
+  proved require @drives.missing_count() == 0
+  proved require every resident in residents { @holds(resident.id, resident.place_in(number)) }
+  claim @is_corrected_from(old self)
+  claim if result is some(messages) { @has_read(number, residents, messages) }
+  claim if @drives.is_undamaged() {
+    result is not none
+      and meter.is_up_by(old meter, residents.sum(resident => resident.span.size()), 0)
+      and repairs == old repairs
+  }
+
+  claim before Drives.read(_, n, column, span, _) {
+    not (old @drives).is_undamaged()
+      or (n == number and any r in residents { r.column == column and r.span.covers(span) })
+  }
+
+  proof drive_laws.none_missing(@drives)
+  var messages = List<List<u8>>()
+  for turn, resident in residents {
+    invariant @is_corrected_from(old self)
+      and (old self).has_read(number, residents[..turn], messages)
+    invariant if @drives.is_undamaged() {
+      meter.is_up_by(old meter, residents[..turn].sum(resident => resident.span.size()), 0)
+        and repairs == old repairs
+    }
+
+    place = resident.place_in(number)
+    messages.push(try @read(resident.id, place, place.span, edit meter, edit repairs))
+  }
+
+  messages
 }
 
 // Returns the bytes at a place unchecked, or none if any of them is lost.

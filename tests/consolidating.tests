@@ -1,5 +1,5 @@
 import stripes { Consolidation, DriveMissing, Layout, MessageId, Store, Transfer }
-import ./helpers { small_store, text_of }
+import ./helpers { damage_tails, expect_survival, four_messages, small_store, text_of }
 
 // Fills one stripe for each count with messages of two bytes, and deletes all but that many of
 // them. The last stripe is the open one. Returns the messages that are left.
@@ -68,4 +68,36 @@ test "nothing is moved while a drive is missing" {
   expect store.space() == before
   store.rebuild_drive(3)
   expect store.consolidate().emptied == [0, 1]
+}
+
+// Stripe 0 is closed, and has messages 2, 3 and 4.
+fn one_thin_stripe() -> Store {
+  var store = four_messages()
+  expect store.put("ten bytes!") == 5 and store.delete(1)
+  store
+}
+
+test "a damaged message is moved as its true bytes" {
+  var store = one_thin_stripe()
+  store.damage(0, 1, 5, 1)
+  expect store.consolidate().emptied == [0]
+  expect store.traffic.consolidation == Transfer { bytes_read: 3 * 14, bytes_written: 3 * 14 }
+  expect store.traffic.repair == Transfer { bytes_read: 2 * 6, bytes_written: 6 }
+  expect_survival(store, [(2, "abcd"), (3, "efghij"), (4, "WXYZ"), (5, "ten bytes!")])
+}
+
+test "nothing is moved out of a stripe with a message that's beyond repair" {
+  var store = one_thin_stripe()
+  damage_tails(edit store, [1, 3, 4])
+  ids: List<MessageId> = [2, 3, 4]
+  (places, space) = (ids.map(id => store.locate(id)), store.space())
+  expect store.consolidate() == Consolidation {}
+  expect ids.map(id => store.locate(id)) == places and store.space() == space
+  expect store.traffic.consolidation == Transfer { bytes_read: 4 + 6 }
+}
+
+test "such a stripe doesn't count toward the maximum" {
+  var (store, _) = thinned([1, 2, 3, 15])
+  for column in [0, 3, 4] { store.damage(0, column, 0, 1) }
+  expect store.consolidate(max_stripes: 1).emptied == [1]
 }

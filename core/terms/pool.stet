@@ -104,6 +104,16 @@ pub spec fn Pool.bytes_at(self, place: Place) -> [u8] {
     .map(i => @drives.byte(place.stripe, place.column, place.span.start + i))
 }
 
+// Whether bytes have the checksums of the message at a place. With no damage, they're the message.
+pub spec fn Pool.is_checked(self, place: Place, bytes: [u8]) -> Bool {
+  are_alike(bytes, @bytes_at(place)) and @drives.can_stand_for(bytes, @bytes_at(place))
+}
+
+pub spec fn Pool.has_read(self, number: Size, residents: [Resident], messages: [List<u8>]) -> Bool {
+  messages.size == residents.size
+    and every i, resident in residents { @is_checked(resident.place_in(number), messages[i]) }
+}
+
 // Whether the bytes at a place are the same as before.
 pub spec fn Pool.keeps(self, before: Pool, place: Place) -> Bool {
   every at in Int(place.span.start)..place.span.end {

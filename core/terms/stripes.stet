@@ -97,6 +97,10 @@ spec fn Traffic.is_after_get(self, before: Traffic, fetched: Int, is_repair: Boo
     and (is_repair or @repair == before.repair)
 }
 
+spec fn Traffic.is_after_consolidating(self, before: Traffic) -> Bool {
+  self == Traffic { ..before, consolidation: @consolidation, repair: @repair }
+}
+
 // A byte that's moved is read and written in a data column, in P and in Q.
 spec fn Traffic.is_after_moving(self, before: Traffic, bytes: Int) -> Bool {
   self == Traffic { ..before, consolidation: @consolidation }
