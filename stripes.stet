@@ -520,13 +520,14 @@ pub fn Store.drop_lost(edit self) -> List<MessageId> {
 }
 
 // Replaces a missing drive, and works out all that it held. Does nothing if it isn't missing. It's
-// refused while any message is lost.
-pub fn Store.rebuild_drive(edit self, drive: Int) fails NoSuchDrive | TooManyMissing {
+// refused while any message is lost, or if it finds one beyond repair.
+pub fn Store.rebuild_drive(edit self, drive: Int)
+    fails NoSuchDrive | TooManyMissing | BeyondRepair {
   claim fails NoSuchDrive == not 0 <= drive < @layout.drive_count()
   claim fails TooManyMissing == ((old self).is_missing(drive) and not (old self).has_lost_nothing())
   claim if fails TooManyMissing(_) { @missing_count() > 2 }
-  claim if fails { identical(self, old self) }
-  claim if (old self).has_lost_nothing() { @has_lost_nothing() }
+  claim if fails BeyondRepair(_) { not @is_undamaged() } else if fails { identical(self, old self) }
+  claim if (old self).has_lost_nothing() and succeeds { @has_lost_nothing() }
   claim every other: Int {
     @is_missing(other) == ((old self).is_missing(other) and (fails or other != drive))
   }
@@ -537,7 +538,7 @@ pub fn Store.rebuild_drive(edit self, drive: Int) fails NoSuchDrive | TooManyMis
   if not 0 <= drive < @layout.drive_count() { fail NoSuchDrive { drive } }
   if not @pool.drives.is_missing(drive) { return }
   if not @lost_messages().is_empty() { fail TooManyMissing {} }
-  @pool.rebuild_drive(drive, edit @traffic.repair)
+  if @pool.rebuild_drive(drive, edit @traffic.repair) is some(id) { fail BeyondRepair { id } }
 }
 
 pub fn Store.missing_drives(self) -> List<Int> {

@@ -1,13 +1,19 @@
 // Checks the bytes of messages against their checksums, and corrects those that fail.
+part terms/checking
+
 import ./checksum { checksum_of, chunk_at, is_chunk_of }
 import ./checksum
 import ./correction
 import ./drives { Drives, Transfer }
 import ./layout { Place, Span }
 import ./loss { has_lost_byte }
+import ./parity { DataColumn }
 import ./repair { is_fetched, is_sound }
 import ./repair
 import ./stripe { Resident, Stripe }
+
+// A chunk of a message that's beyond repair.
+pub data Flaw { resident: Resident, chunk: Span }
 
 // Returns what to fetch in order to check part of a message. That's its chunks, unless the rest of
 // one has a lost byte.
@@ -85,13 +91,91 @@ pub fn check(
   flawed
 }
 
-// Whether each whole chunk in a span's bytes, up to an offset, has the checksum of its true bytes.
-pub spec fn passes(bytes: [u8], span: Span, stripe: Stripe, resident: Resident, end: Int) -> Bool {
-  given = stripe.given(resident.column)
-  bytes.size == span.size() and span.end <= given.size and every chunk: Span {
-    if is_chunk_of(chunk, resident.span) and span.covers(chunk) and chunk.end <= end {
-      checksum_of(bytes[chunk.start - span.start..chunk.end - span.start])
-        == checksum_of(given[chunk.start..chunk.end])
+// Returns a data column with the checked bytes of each `kept` message that reaches into the spans,
+// and zeros elsewhere. A chunk that's beyond repair is left as it was fetched, and added to
+// `flaws`. `stripe` has all of the messages that are in the parity.
+pub fn read_column(
+  edit drives: Drives,
+  stripe: Stripe,
+  kept: Stripe,
+  number: Size,
+  column: DataColumn,
+  spans: [Span],
+  edit flaws: List<Flaw>,
+  edit meter: Transfer,
+) -> List<u8> {
+  proved require is_sound(drives, stripe, number) and can_keep(drives, stripe, kept, number)
+  proved require column < drives.layout.data_columns and are_flaws_of(flaws, kept, drives)
+  claim result.size == drives.layout.column_size
+  claim drives.is_corrected_from(old drives) and are_flaws_of(flaws, kept, drives)
+  claim every span in spans { has_kept_bytes(result, drives, kept, number, column, span) }
+  claim terminates
+
+  var bytes = List.filled(drives.layout.column_size, u8(0)), latest = Span { start: 0, end: 0 }
+  for turn, span in spans {
+    invariant drives.is_corrected_from(old drives) and are_flaws_of(flaws, kept, drives)
+    invariant every at, byte in bytes { byte == 0 or kept.is_live(column, at) }
+    invariant has_kept_bytes(bytes, drives, kept, number, column, latest)
+    invariant every k in 0..turn {
+      has_kept_bytes(bytes, drives, kept, number, column, spans[k])
+    }
+
+    var rest = span
+    while kept.first_resident(column, rest) is some(resident) {
+      decreases Int(rest.end) - rest.start
+      invariant drives.is_corrected_from(old drives) and are_flaws_of(flaws, kept, drives)
+      invariant every at, byte in bytes { byte == 0 or kept.is_live(column, at) }
+      invariant has_kept_bytes(bytes, drives, kept, number, column, latest)
+      invariant every k in 0..turn {
+        has_kept_bytes(bytes, drives, kept, number, column, spans[k])
+      }
+
+      invariant span.start <= rest.start and rest.end == span.end
+      invariant has_kept_bytes(bytes, drives, kept, number, column, Span {
+        ..span,
+        end: rest.start,
+      })
+
+      rest.start = min(resident.span.end, rest.end)
+
+      // A message may reach into several spans in a row.
+      if resident.span == latest { continue }
+      latest = resident.span
+      edit message = bytes[latest.start..latest.end]
+      for chunk in read_into(edit message, edit drives, stripe, number, resident, edit meter) {
+        flaws.push(Flaw { resident, chunk })
+      }
     }
   }
+
+  bytes
+}
+
+// Fetches and checks a whole message. Returns the chunks that are beyond repair.
+fn read_into(
+  edit bytes: [u8],
+  edit drives: Drives,
+  stripe: Stripe,
+  number: Size,
+  resident: Resident,
+  edit meter: Transfer,
+) -> List<Span> {
+  proved require is_sound(drives, stripe, number) and stripe.holds(resident)
+  proved require resident.place_in(number).is_inside(drives.layout)
+  proved require not has_lost_byte(drives, stripe, resident.place_in(number))
+  proved require bytes.size == resident.span.size()
+  claim drives.is_corrected_from(old drives)
+    and is_fetched(drives, resident.place_in(number), bytes)
+  claim result.is_empty() or not drives.is_undamaged()
+  claim every chunk in result { resident.span.covers(chunk) }
+
+  if drives.read(number, resident.column, resident.span, edit meter) is some(stored) {
+    bytes.copy_from(stored)
+  } else {
+    bytes.copy_from(
+      repair.recover(drives, stripe, resident.place_in(number), edit meter) else never
+    )
+  }
+
+  check(edit bytes, edit drives, stripe, number, resident, resident.span, edit meter)
 }

@@ -3,11 +3,11 @@
 // from the messages that are kept.
 part terms/dropping
 
+import ./checking { can_keep, kept_byte }
 import ./drives { Drives, Transfer }
 import ./field { multiply }
 import ./field
 import ./layout { Offset, Place, Span }
-import ./loss
 import ./parity { byte_at, p_of, q_of, weight_in_q }
 import ./parity
 import ./repair { is_sound }

@@ -46,15 +46,6 @@ pub spec fn has_lost_byte(drives: Drives, stripe: Stripe, place: Place) -> Bool 
   }
 }
 
-// Whether none of a stripe's messages is lost.
-pub spec fn is_intact(drives: Drives, stripe: Stripe, number: Size) -> Bool {
-  every column in 0..drives.layout.data_columns {
-    every at: Int {
-      if stripe.is_live(column, at) { not is_lost_at(drives, stripe, number, column, at) }
-    }
-  }
-}
-
 // Whether each missing column that's live anywhere at a place is live at its first byte. Then a
 // recipe for that byte serves for the rest.
 pub spec fn is_worst_at_start(drives: Drives, stripe: Stripe, place: Place) -> Bool {

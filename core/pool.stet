@@ -2,6 +2,7 @@
 // closed when a message doesn't fit in it.
 part terms/pool, proofs/pool
 
+import ./checking { Flaw }
 import ./checking
 import ./checksum { are_alike }
 import ./checksum
@@ -16,6 +17,7 @@ import ./packer { Packer }
 import ./parity
 import ./protection { is_at, is_blank, changed_bytes, parity_bytes }
 import ./protection
+import ./rebuilding
 import ./repair { is_fetched, is_sound }
 import ./repair
 import ./stripe as records
@@ -356,25 +358,35 @@ pub fn Pool.damage(edit self, number: Size, column: Size, offset: Size, mask: u8
   @drives.damage(number, column, offset, mask)
 }
 
-pub fn Pool.rebuild_drive(edit self, drive: Size, edit meter: Transfer) {
+// Leaves the drive missing if it finds messages beyond repair, and returns the lowest of their ids.
+pub fn Pool.rebuild_drive(edit self, drive: Size, edit meter: Transfer) -> MessageId? {
   require drive < @drives.layout.drive_count()
   proved require @has_lost_nothing()
-  claim @has_same_contents(old self)
-    and @drives.gaps() == (old @drives).gaps().with_item_at(drive, false)
+  claim @has_same_contents(old self) and @drives.is_undamaged() == (old @drives).is_undamaged()
+  claim if result is none {
+    @drives.gaps() == (old @drives).gaps().with_item_at(drive, false)
+  } else {
+    @is_corrected_from(old self) and not @drives.is_undamaged()
+  }
+
   claim @has_lost_nothing()
 
   // The drive counts as missing until it's complete, so that nothing is worked out from its blanks.
   var regions = List.filled(@stripes.size, List<u8>())
   for number, slot in @stripes {
+    invariant @drives.is_corrected_from(old @drives)
     invariant every n in number..regions.size { regions[n].size == 0 }
 
     stripe = slot else continue
     column = @drives.layout.column_on(number, drive)
-    proof loss.whole_messages_have_no_lost_bytes(@drives, stripe, stripe, number)
-    regions[number] = repair.recover_column(@drives, stripe, number, column, edit meter)
+    var flaws = List<Flaw>()
+    regions[number] =
+      rebuilding.recover_column(edit @drives, stripe, number, column, edit flaws, edit meter)
+    if not flaws.is_empty() { return flaws.map(flaw => flaw.resident.id).min() }
   }
 
   @drives.install(drive, regions, edit meter)
+  none
 }
 
 // Returns the closed stripes that are filled below a percentage, emptiest first.

@@ -7,10 +7,10 @@ import ./drives { Drives, Transfer }
 import ./drives as drive_laws
 import ./field { multiply }
 import ./field
-import ./layout { Layout, Place, Span }
+import ./layout { Place, Span }
 import ./loss { has_lost_byte }
 import ./loss
-import ./parity { DataColumn, Recipe, p_of, q_of, survivors }
+import ./parity { DataColumn, Recipe, survivors }
 import ./parity
 import ./protection { is_at, is_protected }
 import ./stripe { Stripe }
@@ -355,97 +355,4 @@ pub fn add_live_bytes(
     )
     rest.start = run.end
   }
-}
-
-// Returns all that a missing column held.
-pub fn recover_column(
-  drives: Drives,
-  stripe: Stripe,
-  number: Size,
-  missing: Size,
-  edit meter: Transfer,
-) -> List<u8> {
-  proved require is_sound(drives, stripe, number) and loss.is_intact(drives, stripe, number)
-  proved require missing < drives.layout.drive_count()
-  claim result == drives.columns(number)[missing]
-  claim meter.bytes_written == old meter.bytes_written
-
-  layout = drives.layout
-  spec columns = drives.columns(number)
-  var sum = List.filled(layout.column_size, u8(0))
-  for column in 0..layout.data_columns {
-    // The columns so far have added their shares, which in the end make up the missing column.
-    invariant every at, byte in sum { byte == share_of(layout, columns, missing, at, column) }
-
-    add_column(
-      edit sum,
-      weight_in(layout, missing, column),
-      drives,
-      stripe,
-      number,
-      column,
-      edit meter,
-    )
-    prove every at, byte in sum { byte == share_of(layout, columns, missing, at, column + 1) } by {
-      field.zero_and_one(drives.byte(number, column, at))
-    }
-  }
-
-  sum
-}
-
-// What the first n data columns add to a column's byte.
-spec fn share_of(layout: Layout, columns: [List<u8>], column: Int, at: Int, n: Int) -> u8 {
-  if column == layout.p_column() { return p_of(columns, at, n) }
-  if column == layout.q_column() { return q_of(columns, at, n) }
-  if column < n { parity.byte_at(columns, column, at) } else { 0 }
-}
-
-// Adds a multiple of a whole data column, whose messages are worked out if its drive is missing.
-fn add_column(
-  edit sum: [u8],
-  weight: u8,
-  drives: Drives,
-  stripe: Stripe,
-  number: Size,
-  column: DataColumn,
-  edit meter: Transfer,
-) {
-  proved require is_sound(drives, stripe, number) and loss.is_intact(drives, stripe, number)
-  proved require column < drives.layout.data_columns and sum.size == drives.layout.column_size
-  claim is_added(old sum, sum, weight, drives, number, column, 0)
-  claim terminates
-  claim meter.bytes_written == old meter.bytes_written
-
-  var rest = Span { start: 0, end: drives.layout.column_size }
-  if weight == 0 or drives.has(number, column) {
-    return add_live_bytes(
-      edit sum,
-      weight,
-      drives,
-      stripe,
-      Place { stripe: number, column, span: rest },
-      edit meter,
-    )
-  }
-
-  proof field.zero_and_one(weight)
-  while stripe.first_run(column, rest) is some(span) {
-    decreases Int(rest.end) - rest.start
-    invariant every i in 0..rest.start {
-      sum[i] == ((old sum)[i] ^ multiply(weight, drives.byte(number, column, i)))
-    }
-
-    invariant every i in rest.start..sum.size { sum[i] == (old sum)[i] }
-
-    bytes = recover(drives, stripe, Place { stripe: number, column, span }, edit meter) else never
-    field.add_multiple(edit sum[span.start..span.end], weight, bytes)
-    rest.start = span.end
-  }
-}
-
-// How many times a data column counts toward another column's bytes, or its own.
-fn weight_in(layout: Layout, column: Size, data_column: DataColumn) -> u8 {
-  if column == data_column or column == layout.p_column() { return 1 }
-  if column == layout.q_column() { parity.weight_in_q(data_column) } else { 0 }
 }

@@ -103,24 +103,25 @@ pub fn Meter.consolidate(edit self, bytes_moved: Int) {
 }
 
 // A data column needs only its own messages, and a parity column needs all of the stripe's.
+// Each is read by itself, as a get would.
 pub fn Meter.rebuild(edit self, plain: Plain, drive: Int) {
   if not @missing.has(drive) { return }
   for stripe, _ in plain.filled {
     @traffic.repair.bytes_written += plain.column_size
     lost = (drive - stripe).floor_mod(plain.data_columns + 2)
-    for column in 0..plain.data_columns {
-      if column != lost and lost < plain.data_columns { continue }
-      for (start, end) in plain.runs(stripe, column) {
-        @traffic.repair.bytes_read += if @is_missing(plain, stripe, column) {
-          @cost_of_repair(plain, stripe, column, start, end)
-        } else {
-          end - start
-        }
+    for _, kept in plain.messages {
+      if kept.stripe == stripe and (kept.column == lost or lost >= plain.data_columns) {
+        @traffic.repair.bytes_read += @cost_of_reading(plain, kept)
       }
     }
   }
 
   @missing.swap_remove(drive)
+}
+
+fn Meter.cost_of_reading(self, plain: Plain, kept: Kept) -> Int {
+  if not @is_missing(plain, kept.stripe, kept.column) { return kept.bytes.size }
+  @cost_of_repair(plain, kept.stripe, kept.column, kept.offset, kept.offset + kept.bytes.size)
 }
 
 // The message's column is written, and each parity column is read and written, if they're there.

@@ -1,25 +1,10 @@
 // The words that the claims about dropping use, and their lemmas. None of this is compiled.
 part of dropping
 
-// Whether every byte of `kept` is one that `stripe` has, and that isn't lost.
-pub spec fn can_keep(drives: Drives, stripe: Stripe, kept: Stripe, number: Size) -> Bool {
-  kept.width() == stripe.width() and every column in 0..drives.layout.data_columns {
-    every at: Int {
-      if kept.is_live(column, at) {
-        stripe.is_live(column, at) and not loss.is_lost_at(drives, stripe, number, column, at)
-      }
-    }
-  }
-}
-
 pub spec fn is_inside_one(span: Span, residents: [Resident]) -> Bool {
   any resident in residents {
     resident.span.start <= span.start and span.end <= resident.span.end
   }
-}
-
-spec fn kept_byte(drives: Drives, kept: Stripe, number: Int, column: Int, at: Int) -> u8 {
-  if kept.is_live(column, at) { drives.byte(number, column, at) } else { 0 }
 }
 
 // A stripe's data columns, with zeros in place of all but the kept messages.

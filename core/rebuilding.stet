@@ -1,0 +1,76 @@
+// Works out a whole column of a missing drive, from the checked bytes of its stripe's messages.
+import ./checking { Flaw }
+import ./checking
+import ./drives { Drives, Transfer }
+import ./field
+import ./layout { Layout, Span }
+import ./parity { DataColumn, p_of, q_of }
+import ./parity
+import ./repair { is_sound }
+import ./stripe { Stripe }
+
+// Returns all that a missing column held. That's of no use if it adds any flaws.
+pub fn recover_column(
+  edit drives: Drives,
+  stripe: Stripe,
+  number: Size,
+  missing: Size,
+  edit flaws: List<Flaw>,
+  edit meter: Transfer,
+) -> List<u8> {
+  proved require is_sound(drives, stripe, number)
+    and checking.can_keep(drives, stripe, stripe, number)
+  proved require missing < drives.layout.drive_count() and flaws.is_empty()
+  claim drives.is_corrected_from(old drives) and checking.are_flaws_of(flaws, stripe, drives)
+  claim drives.can_stand_for(result, drives.columns(number)[missing])
+
+  layout = drives.layout
+  whole = Span { start: 0, end: layout.column_size }
+  spec columns = drives.columns(number)
+  var sum = List.filled(layout.column_size, u8(0))
+  for column in 0..layout.data_columns {
+    invariant drives.is_corrected_from(old drives)
+    invariant checking.are_flaws_of(flaws, stripe, drives)
+
+    // The columns so far have added their shares, which in the end make up the missing column.
+    invariant if drives.is_undamaged() {
+      every at, byte in sum { byte == share_of(layout, columns, missing, at, column) }
+    }
+
+    weight = weight_in(layout, missing, column)
+    if weight != 0 {
+      bytes = checking.read_column(
+        edit drives,
+        stripe,
+        stripe,
+        number,
+        column,
+        [whole],
+        edit flaws,
+        edit meter,
+      )
+      field.add_multiple(edit sum, weight, bytes)
+    }
+
+    prove every at, byte in sum {
+      not drives.is_undamaged() or byte == share_of(layout, columns, missing, at, column + 1)
+    } by {
+      field.zero_and_one(drives.byte(number, column, at))
+    }
+  }
+
+  sum
+}
+
+// What the first n data columns add to a column's byte.
+spec fn share_of(layout: Layout, columns: [List<u8>], column: Int, at: Int, n: Int) -> u8 {
+  if column == layout.p_column() { return p_of(columns, at, n) }
+  if column == layout.q_column() { return q_of(columns, at, n) }
+  if column < n { parity.byte_at(columns, column, at) } else { 0 }
+}
+
+// How many times a data column counts toward another column's bytes, or its own.
+fn weight_in(layout: Layout, column: Size, data_column: DataColumn) -> u8 {
+  if column == data_column or column == layout.p_column() { return 1 }
+  if column == layout.q_column() { parity.weight_in_q(data_column) } else { 0 }
+}

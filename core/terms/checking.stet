@@ -1,0 +1,49 @@
+// The words that the claims about checking use. None of this is compiled.
+part of checking
+
+// Whether each whole chunk in a span's bytes, up to an offset, has the checksum of its true bytes.
+pub spec fn passes(bytes: [u8], span: Span, stripe: Stripe, resident: Resident, end: Int) -> Bool {
+  given = stripe.given(resident.column)
+  bytes.size == span.size() and span.end <= given.size and every chunk: Span {
+    if is_chunk_of(chunk, resident.span) and span.covers(chunk) and chunk.end <= end {
+      checksum_of(bytes[chunk.start - span.start..chunk.end - span.start])
+        == checksum_of(given[chunk.start..chunk.end])
+    }
+  }
+}
+
+// Whether every message of `kept` is one that `stripe` has, and that isn't lost.
+pub spec fn can_keep(drives: Drives, stripe: Stripe, kept: Stripe, number: Size) -> Bool {
+  kept.width() == stripe.width() and every resident: Resident {
+    if kept.holds(resident) {
+      stripe.holds(resident) and not has_lost_byte(drives, stripe, resident.place_in(number))
+    }
+  }
+}
+
+pub spec fn kept_byte(drives: Drives, kept: Stripe, number: Int, column: Int, at: Int) -> u8 {
+  if kept.is_live(column, at) { drives.byte(number, column, at) } else { 0 }
+}
+
+// Whether a span of a column's bytes has the kept messages, unless there has been damage.
+pub spec fn has_kept_bytes(
+  bytes: [u8],
+  drives: Drives,
+  kept: Stripe,
+  number: Int,
+  column: Int,
+  span: Span,
+) -> Bool {
+  not drives.is_undamaged() or every at, byte in bytes {
+    if span.has(at) { byte == kept_byte(drives, kept, number, column, at) }
+  }
+}
+
+// Whether the flaws are all in a stripe's messages. There are none without damage.
+pub spec fn are_flaws_of(flaws: [Flaw], stripe: Stripe, drives: Drives) -> Bool {
+  every flaw in flaws {
+    stripe.holds(flaw.resident)
+      and flaw.resident.span.covers(flaw.chunk)
+      and not drives.is_undamaged()
+  }
+}
