@@ -59,7 +59,8 @@ TooManyMissing is Shown {
   fn text(self) -> Text { "more than two drives are missing" }
 }
 
-// This message is damaged, and too much else is missing or damaged to recover it.
+// This message is damaged, and too much else is missing or damaged to recover it. It's listed among
+// the lost messages.
 pub data BeyondRepair { id: MessageId }
 
 BeyondRepair is Shown {
@@ -225,6 +226,7 @@ pub fn Store.get(edit self, id: MessageId) -> List<u8>? fails TooManyMissing | B
   }
 
   claim if fails BeyondRepair(_) { not @is_undamaged() }
+  claim @is_lost(id) == fails and @keeps_other_losses(old self, id)
   claim if succeeds and @is_undamaged() { result == @message(id) }
   claim if succeeds { (result is none) == (@message(id) is none) }
   claim if succeeds and result is some(bytes) and @message(id) is some(message) {
@@ -250,7 +252,13 @@ pub fn Store.get_range(edit self, id: MessageId, start: Int, end: Int) -> List<u
   claim fails OutOfRange
     == (@message(id) is some(message) and not 0 <= start <= end <= message.size)
   claim fails TooManyMissing == (old self).is_lost_between(id, start, end)
-  claim if fails BeyondRepair(_) { not @is_undamaged() } else if fails { identical(self, old self) }
+  claim if fails BeyondRepair(_) {
+    not @is_undamaged() and @is_lost(id)
+  } else if fails {
+    identical(self, old self)
+  }
+
+  claim @keeps_other_losses(old self, id)
   claim if fails TooManyMissing(_) { @needs_repair(id) and @missing_count() > 2 }
   claim if succeeds and @is_undamaged() {
     if @message(id) is some(message) { result == message[start..end] } else { result is none }
@@ -296,7 +304,10 @@ pub fn Store.delete(edit self, id: MessageId) -> Bool fails TooManyMissing | Bey
     @needs_repair(id) and @missing_count() > 2 and identical(self, old self)
   }
 
-  claim if fails BeyondRepair(_) { not @is_undamaged() and @is_corrected_from(old self) }
+  claim if fails BeyondRepair(_) {
+    not @is_undamaged() and @is_lost(id) and @is_corrected_from(old self)
+  }
+
   claim if succeeds { @message(id) is none }
   claim every other: MessageId { other == id or @keeps(old self, other) }
 
@@ -318,7 +329,7 @@ pub fn Store.delete(edit self, id: MessageId) -> Bool fails TooManyMissing | Bey
   place_if_any = @places.get(id) else return false
   if place_if_any is some(place) {
     is_removed = @pool.remove(id, place, edit @traffic.deletes, edit @traffic.repair)
-    if not is_removed and @pool.is_lost(place) { fail TooManyMissing {} }
+    if not is_removed and @pool.lacks_drives_for(place) { fail TooManyMissing {} }
     if not is_removed { fail BeyondRepair { id } }
   }
 
@@ -458,24 +469,28 @@ pub fn Store.damage(edit self, stripe: Int, column: Int, offset: Int, mask: u8)
   @pool.damage(stripe, column, offset, mask)
 }
 
-// Returns the ids of the messages that are beyond repair, lowest first. It touches no drive.
+// Returns the ids of the lost messages, lowest first. It touches no drive.
 //
-// A message is lost if any of its bytes is. A byte is lost if its drive is missing, and at least
-// two other missing columns of its stripe hold parity, or a live message's byte, at that offset.
+// A message is lost if a call has found it beyond repair, or if any of its bytes is lost. A byte is
+// lost if its drive is missing, and at least two other missing columns of its stripe hold parity,
+// or a live message's byte, at that offset.
 pub fn Store.lost_messages(self) -> List<MessageId> {
   claim every id: MessageId { result.has(id) == @is_lost(id) }
   claim every j in 0..result.size {
     every i in 0..j { result[i] < result[j] }
   }
 
-  claim result.is_empty() or @missing_count() > 2
+  claim result.is_empty() or @missing_count() > 2 or not @is_undamaged()
   claim never uses Drives.read
 
-  prove every id: MessageId { @missing_count() > 2 or not @is_lost(id) } by {
+  prove every id: MessageId { @missing_count() > 2 or not @has_lost_byte(id) } by {
     a_loss_takes_three_drives(self, id)
   }
 
-  if @pool.drives.missing_count() <= tolerated_failures { return [] }
+  if @pool.drives.missing_count() <= tolerated_failures and @pool.beyond_repair.is_empty() {
+    return []
+  }
+
   var lost = List<MessageId>()
   for id, place_if_any in @places {
     invariant every other: MessageId {
@@ -486,7 +501,7 @@ pub fn Store.lost_messages(self) -> List<MessageId> {
       every i in 0..j { lost[i] != lost[j] }
     }
 
-    if place_if_any is some(place) and @pool.is_lost(place) { lost.push(id) }
+    if place_if_any is some(place) and @pool.is_lost(id, place) { lost.push(id) }
   }
 
   lost.sort()
@@ -494,26 +509,29 @@ pub fn Store.lost_messages(self) -> List<MessageId> {
 }
 
 // Gives up all of the lost messages, which are then as if deleted, and returns their ids, lowest
-// first. The missing drives stay missing, but can then be rebuilt.
+// first. The missing drives stay missing, but can then be rebuilt. Any other message that it finds
+// beyond repair isn't dropped, and is lost from then on.
 pub fn Store.drop_lost(edit self) -> List<MessageId> {
   claim result == (old self).lost_messages()
   claim if result.is_empty() { identical(self, old self) }
-  claim @has_lost_nothing()
+  claim @has_no_lost_bytes() and (@has_lost_nothing() or not @is_undamaged())
   claim every id: MessageId {
     if (old self).is_lost(id) { @message(id) is none } else { @keeps(old self, id) }
   }
 
   claim @traffic == Traffic { ..old @traffic, repair: @traffic.repair }
-  claim before Drives.read(_, stripe, _, span, _) { (old @pool).is_in_a_loss(stripe, span) }
-  claim before Drives.write(_, stripe, _, span) { (old @pool).is_in_a_loss(stripe, span) }
-  claim Drives.zero never called and Drives.fold never called
+  claim before Drives.read(_, stripe, _, span, _) { (old @pool).is_beside_a_loss(stripe, span) }
+  claim before Drives.write(_, stripe, _, span) { (old self).is_in_a_loss(stripe, span) }
+  claim before Drives.zero(_, stripe, _, span, _) { (old self).is_in_a_loss(stripe, span) }
+  claim Drives.fold never called
 
   lost = @lost_messages()
   if lost.is_empty() { return lost }
+  listed = @pool.take_beyond_repair()
   for number in 0..@pool.stripes.size {
-    invariant @has_dropped(old self, 0, number)
+    invariant @has_dropped(old self, listed, 0, number)
 
-    @drop_lost_in(number)
+    @drop_lost_in(number, listed)
   }
 
   lost
@@ -524,7 +542,12 @@ pub fn Store.drop_lost(edit self) -> List<MessageId> {
 pub fn Store.rebuild_drive(edit self, drive: Int)
     fails NoSuchDrive | TooManyMissing | BeyondRepair {
   claim fails NoSuchDrive == not 0 <= drive < @layout.drive_count()
-  claim fails TooManyMissing == ((old self).is_missing(drive) and not (old self).has_lost_nothing())
+  claim fails TooManyMissing
+    == ((old self).is_missing(drive) and not (old self).has_no_lost_bytes())
+  claim if (old self).is_missing(drive) and not (old self).has_lost_nothing() {
+    fails and identical(self, old self)
+  }
+
   claim if fails TooManyMissing(_) { @missing_count() > 2 }
   claim if fails BeyondRepair(_) { not @is_undamaged() } else if fails { identical(self, old self) }
   claim if (old self).has_lost_nothing() and succeeds { @has_lost_nothing() }
@@ -537,7 +560,9 @@ pub fn Store.rebuild_drive(edit self, drive: Int)
 
   if not 0 <= drive < @layout.drive_count() { fail NoSuchDrive { drive } }
   if not @pool.drives.is_missing(drive) { return }
-  if not @lost_messages().is_empty() { fail TooManyMissing {} }
+  lost = @lost_messages()
+  if lost.any(id => @lacks_drives_for(id)) { fail TooManyMissing {} }
+  if lost.first() is some(id) { fail BeyondRepair { id } }
   if @pool.rebuild_drive(drive, edit @traffic.repair) is some(id) { fail BeyondRepair { id } }
 }
 
@@ -620,7 +645,9 @@ fn Store.read(edit self, id: MessageId, place: Place, wanted: Span) -> List<u8> 
     identical(self, old self) and not is_there and @missing_count() > 2
   }
 
-  claim if fails BeyondRepair(_) { not @is_undamaged() }
+  claim if fails BeyondRepair(_) { not @is_undamaged() and @pool.beyond_repair.has(id) }
+  claim if succeeds and wanted == place.span { not @pool.beyond_repair.has(id) }
+  claim @keeps_other_losses(old self, id)
   claim if succeeds { @pool.drives.can_stand_for(result, @pool.bytes_at(part)) }
   claim if succeeds and wanted == place.span { are_alike(result, @pool.bytes_at(place)) }
   claim @is_corrected_from(old self)
@@ -632,23 +659,30 @@ fn Store.read(edit self, id: MessageId, place: Place, wanted: Span) -> List<u8> 
 
   proof pools.a_message_is_in_a_column(@pool, id, place)
   @pool.read(id, place, wanted, edit @traffic.gets, edit @traffic.repair) else {
-    if @pool.is_lost(Place { ..place, span: wanted }) { fail TooManyMissing {} }
+    if @pool.lacks_drives_for(Place { ..place, span: wanted }) { fail TooManyMissing {} }
     fail BeyondRepair { id }
   }
 }
 
-fn Store.drop_lost_in(edit self, number: Size) {
-  proved require number < @pool.stripes.size
-  claim @has_dropped(old self, number, number + 1)
-  claim before Drives.read(_, stripe, _, span, _) { (old @pool).is_in_a_loss(stripe, span) }
-  claim before Drives.write(_, stripe, _, span) { (old @pool).is_in_a_loss(stripe, span) }
+fn Store.lacks_drives_for(self, id: MessageId) -> Bool {
+  claim result == @has_lost_byte(id)
 
-  dropped = @pool.drop_lost_in(number, edit @traffic.repair)
+  @places.get(id) is some(some(place)) and @pool.lacks_drives_for(place)
+}
+
+fn Store.drop_lost_in(edit self, number: Size, listed: Set<MessageId>) {
+  proved require number < @pool.stripes.size and (listed.is_empty() or not @is_undamaged())
+  claim @has_dropped(old self, listed, number, number + 1)
+  claim before Drives.read(_, stripe, _, span, _) { (old @pool).is_beside_a_loss(stripe, span) }
+  claim before Drives.write(_, stripe, _, span) { (old @pool).is_in_a_loss(listed, stripe, span) }
+  claim before Drives.zero(_, stripe, _, span, _) { (old @pool).is_in_a_loss(listed, stripe, span) }
+
+  dropped = @pool.drop_lost_in(number, listed, edit @traffic.repair)
   forget(edit @places, number, dropped)
   prove every id: MessageId {
     if (old @places).get(id) is some(some(place))
         and place.stripe == number
-        and (old @pool).has_lost_byte(place) {
+        and (old @pool).is_among(listed, id, place) {
       not @places.has(id)
     } else {
       @places.get(id) == (old @places).get(id)
@@ -657,7 +691,7 @@ fn Store.drop_lost_in(edit self, number: Size) {
     if (old @places).get(id) is some(some(place)) and place.stripe == number {
       prove (old @pool).holds(id, place)
       prove dropped.has(Resident { id, column: place.column, span: place.span })
-        == (old @pool).has_lost_byte(place)
+        == (old @pool).is_among(listed, id, place)
     }
   }
 }
@@ -715,6 +749,7 @@ fn Store.try_to_empty(edit self, number: Size) -> Moved? {
 
   residents = @pool.residents(number)
   if not @pool.is_worth_moving(residents) { return none }
+  if residents.any(resident => @pool.beyond_repair.has(resident.id)) { return none }
 
   // None of them may move unless all can, so they're all read first.
   messages =

@@ -109,6 +109,10 @@ pub fn read_column(
   claim result.size == drives.layout.column_size
   claim drives.is_corrected_from(old drives) and are_flaws_of(flaws, kept, drives)
   claim every span in spans { has_kept_bytes(result, drives, kept, number, column, span) }
+  claim before Drives.read(_, n, _, part, _) {
+    not (old drives).is_undamaged() or (n == number and is_beside(part, kept, spans))
+  }
+
   claim terminates
 
   var bytes = List.filled(drives.layout.column_size, u8(0)), latest = Span { start: 0, end: 0 }

@@ -361,11 +361,11 @@ pub fn Drives.fold(
 }
 
 // Says what a stripe's missing drives are to hold from now on. That touches no drive, so the
-// columns have to agree with those that are there.
+// columns have to agree with those that are there, unless there has been damage.
 pub fn Drives.revise_missing(edit self, stripe: Size, take columns: ProofOnly<List<List<u8>>>) {
   proved require @is_allocated(stripe) and columns.size == @layout.drive_count()
   proved require every column, bytes in columns {
-    if @has(stripe, column) { bytes == @columns(stripe)[column] }
+    if @has(stripe, column) { @can_stand_for(@columns(stripe)[column], bytes) }
   }
 
   claim @differs_only_in(old self, stripe) and identical(@columns(stripe), columns)

@@ -1,37 +1,44 @@
 // Takes lost messages out of their stripe's parity. Their bytes aren't known, so they can't be
 // folded out as a deleted message's are. P and Q are worked out afresh at their offsets instead,
-// from the messages that are kept.
+// from the checked bytes of the messages that are kept.
 part terms/dropping
 
-import ./checking { can_keep, kept_byte }
+import ./checking { Flaw, are_flaws_of, can_keep, kept_byte }
+import ./checking
 import ./drives { Drives, Transfer }
 import ./field { multiply }
 import ./field
-import ./layout { Offset, Place, Span }
-import ./parity { byte_at, p_of, q_of, weight_in_q }
+import ./layout { Offset, Span }
+import ./parity { DataColumn, byte_at, p_of, q_of, weight_in_q }
 import ./parity
 import ./repair { is_sound }
-import ./repair
 import ./stripe { Resident, Stripe }
 
 // What a span of P and Q is to hold.
-data Patch { span: Span, p: List<u8>, q: List<u8> }
+pub data Patch { span: Span, p: List<u8>, q: List<u8> }
+  where p.size == span.size() and q.size == span.size()
 
 // Leaves a stripe's columns as if they had only ever held `kept`, which is `stripe` without `lost`.
-pub fn drop_from_parity(
+// Returns the flaws that it finds in the kept messages.
+//
+// A flawed chunk goes into the parity as it was fetched, and every other is corrected. So the new
+// parity agrees with the drives, and any neighbor that could be worked out still can be.
+pub fn drop_all(
   edit drives: Drives,
   stripe: Stripe,
   kept: Stripe,
   number: Size,
   lost: [Resident],
   edit meter: Transfer,
-) {
+) -> List<Flaw> {
   proved require is_sound(drives, stripe, number) and can_keep(drives, stripe, kept, number)
   proved require kept.is_without(stripe, lost)
   proved require every resident in lost {
-    resident.span.end <= drives.layout.column_size and not drives.has(number, resident.column)
+    resident.place_in(number).is_inside(drives.layout)
+      and not (drives.is_undamaged() and drives.has(number, resident.column))
   }
 
+  claim are_flaws_of(result, kept, drives)
   claim is_sound(drives, kept, number) and drives.differs_only_in(old drives, number)
   claim every column in 0..drives.layout.data_columns {
     every at: Int {
@@ -41,14 +48,21 @@ pub fn drop_from_parity(
     }
   }
 
-  claim before Drives.read(_, n, _, span, _) { n == number and is_inside_one(span, lost) }
+  claim before Drives.read(_, n, _, span, _) {
+    not (old drives).is_undamaged()
+      or (n == number and checking.is_beside(span, kept, lost.map(resident => resident.span)))
+  }
+
   claim before Drives.write(_, n, _, span) { n == number and is_inside_one(span, lost) }
+  claim before Drives.zero(_, n, _, span, _) { n == number and is_inside_one(span, lost) }
 
   layout = drives.layout
   spec columns = kept_data(drives, kept, number)
+  var flaws = List<Flaw>()
   if drives.has(number, layout.p_column()) or drives.has(number, layout.q_column()) {
     // A kept message may have to be worked out from the old parity, so every read comes first.
-    patches = new_patches(drives, stripe, kept, number, lost, edit meter)
+    patches =
+      new_patches(edit drives, stripe, kept, number, covered_spans(lost), edit flaws, edit meter)
     prove every at in 0..Int(layout.column_size) {
       has_parity_of(drives, number, columns, at) or any patch in patches { patch.span.has(at) }
     } by {
@@ -60,11 +74,13 @@ pub fn drop_from_parity(
     write_patches(edit drives, number, patches, proof_only(columns), edit meter)
   }
 
-  // The lost messages were all on missing drives, so there's nothing to zero.
+  zero_those_present(edit drives, number, lost, edit meter)
   spec revised = with_parity(columns, layout.column_size)
   proof with_parity_has_parity(columns, layout.column_size)
   prove every column, bytes in revised {
-    if drives.has(number, column) { bytes == drives.columns(number)[column] }
+    if drives.is_undamaged() and drives.has(number, column) {
+      bytes == drives.columns(number)[column]
+    }
   } by {
     prove every at in 0..Int(layout.column_size) {
       bytes[at] == drives.byte(number, column, at)
@@ -78,40 +94,82 @@ pub fn drop_from_parity(
   }
 
   drives.revise_missing(number, proof_only(revised))
+  flaws
 }
 
-fn new_patches(
-  drives: Drives,
+fn zero_those_present(edit drives: Drives, number: Size, lost: [Resident], edit meter: Transfer) {
+  proved require drives.is_allocated(number)
+  proved require every resident in lost {
+    resident.place_in(number).is_inside(drives.layout)
+      and not (drives.is_undamaged() and drives.has(number, resident.column))
+  }
+
+  claim drives.differs_only_in(old drives, number) and drives.is_allocated(number)
+  claim not drives.is_undamaged() or identical(drives, old drives)
+
+  for resident in lost {
+    if drives.has(number, resident.column) {
+      drives.zero(number, resident.column, resident.span, edit meter)
+    }
+  }
+}
+
+// Works out P and Q at some spans, as if the stripe had only its `kept` messages. Each message is
+// read once, so that all of the patches agree about it.
+pub fn new_patches(
+  edit drives: Drives,
   stripe: Stripe,
   kept: Stripe,
   number: Size,
-  lost: [Resident],
+  spans: [Span],
+  edit flaws: List<Flaw>,
   edit meter: Transfer,
 ) -> List<Patch> {
+  spec columns = kept_data(old drives, kept, number)
   proved require is_sound(drives, stripe, number) and can_keep(drives, stripe, kept, number)
-  proved require every resident in lost { resident.span.end <= drives.layout.column_size }
-  claim every patch in result {
-    is_inside_one(patch.span, lost)
-      and patch.is_parity_of(kept_data(drives, kept, number), drives.layout.data_columns)
+  proved require flaws.is_empty() and every span in spans { span.end <= drives.layout.column_size }
+  claim drives.is_corrected_from(old drives) and are_flaws_of(flaws, kept, drives)
+  claim result.size == spans.size and every k, patch in result { patch.span == spans[k] }
+  claim if drives.is_undamaged() {
+    every patch in result { patch.is_parity_of(columns, drives.layout.data_columns) }
   }
 
-  claim every resident in lost {
-    every at in Int(resident.span.start)..resident.span.end {
-      any patch in result { patch.span.has(at) }
+  claim before Drives.read(_, n, _, span, _) {
+    not (old drives).is_undamaged() or (n == number and checking.is_beside(span, kept, spans))
+  }
+
+  var patches = spans.map(span => Patch.of_zeros(span))
+  for column in 0..drives.layout.data_columns {
+    invariant drives.is_corrected_from(old drives) and are_flaws_of(flaws, kept, drives)
+    invariant patches.size == spans.size and every k, patch in patches { patch.span == spans[k] }
+    invariant if drives.is_undamaged() {
+      every patch in patches { patch.is_parity_of(columns, column) }
     }
-  }
 
-  claim before Drives.read(_, n, _, span, _) { n == number and is_inside_one(span, lost) }
-
-  var patches = List<Patch>()
-  spans = covered_spans(lost)
-  for turn, span in spans {
-    invariant patches.size == turn and every k in 0..turn { patches[k].span == spans[k] }
-
-    patches.push(new_patch(drives, stripe, kept, number, span, edit meter))
+    bytes =
+      checking.read_column(edit drives, stripe, kept, number, column, spans, edit flaws, edit meter)
+    for edit patch in patches { patch.add(column, bytes) }
   }
 
   patches
+}
+
+fn Patch.of_zeros(span: Span) -> Patch {
+  Patch { span, p: List.filled(span.size(), 0), q: List.filled(span.size(), 0) }
+}
+
+// Adds the share of a data column, given all of its bytes.
+fn Patch.add(edit self, column: DataColumn, bytes: [u8]) {
+  proved require @span.end <= bytes.size
+  claim @span == old @span and every at in Int(@span.start)..@span.end {
+    i = at - @span.start
+    @p[i] == ((old @p)[i] ^ bytes[at])
+      and @q[i] == ((old @q)[i] ^ multiply(weight_in_q(column), bytes[at]))
+  }
+
+  prove every byte: u8 { multiply(1, byte) == byte }
+  field.add_multiple(edit @p, 1, bytes[@span.start..@span.end])
+  field.add_multiple(edit @q, weight_in_q(column), bytes[@span.start..@span.end])
 }
 
 fn write_patches(
@@ -124,14 +182,14 @@ fn write_patches(
   proved require drives.is_allocated(number)
   proved require every patch in patches {
     patch.span.end <= drives.layout.column_size
-      and patch.is_parity_of(columns, drives.layout.data_columns)
+      and (not drives.is_undamaged() or patch.is_parity_of(columns, drives.layout.data_columns))
   }
 
   claim has_same_data(drives, old drives, number)
   claim every at: Int {
     if has_parity_of(old drives, number, columns, at)
         or any patch in patches { patch.span.has(at) } {
-      has_parity_of(drives, number, columns, at)
+      not drives.is_undamaged() or has_parity_of(drives, number, columns, at)
     }
   }
 
@@ -140,7 +198,7 @@ fn write_patches(
     invariant every at: Int {
       if has_parity_of(old drives, number, columns, at)
           or any k in 0..turn { patches[k].span.has(at) } {
-        has_parity_of(drives, number, columns, at)
+        not drives.is_undamaged() or has_parity_of(drives, number, columns, at)
       }
     }
 
@@ -175,79 +233,4 @@ fn covered_spans(residents: [Resident]) -> List<Span> {
   }
 
   spans
-}
-
-fn new_patch(
-  drives: Drives,
-  stripe: Stripe,
-  kept: Stripe,
-  number: Size,
-  span: Span,
-  edit meter: Transfer,
-) -> Patch {
-  spec columns = kept_data(drives, kept, number)
-  proved require is_sound(drives, stripe, number) and can_keep(drives, stripe, kept, number)
-  proved require span.end <= drives.layout.column_size
-  claim result.span == span and result.is_parity_of(columns, drives.layout.data_columns)
-  claim before Drives.read(_, n, _, part, _) {
-    n == number and span.start <= part.start and part.end <= span.end
-  }
-
-  prove every byte: u8 { multiply(1, byte) == byte }
-  var p = List.filled(span.size(), u8(0)), q = List.filled(span.size(), u8(0))
-  for column in 0..drives.layout.data_columns {
-    invariant every i, byte in p { byte == p_of(columns, span.start + i, column) }
-    invariant every i, byte in q { byte == q_of(columns, span.start + i, column) }
-
-    bytes = kept_bytes(drives, stripe, kept, Place { stripe: number, column, span }, edit meter)
-    field.add_multiple(edit p, 1, bytes)
-    field.add_multiple(edit q, weight_in_q(column), bytes)
-  }
-
-  Patch { span, p, q }
-}
-
-// Returns the bytes at a place, with zeros in place of all but the kept messages. Those are worked
-// out from `stripe`, since the lost ones are still in the parity.
-fn kept_bytes(
-  drives: Drives,
-  stripe: Stripe,
-  kept: Stripe,
-  place: Place,
-  edit meter: Transfer,
-) -> List<u8> {
-  proved require is_sound(drives, stripe, place.stripe) and place.is_inside(drives.layout)
-  proved require can_keep(drives, stripe, kept, place.stripe)
-  claim result.size == place.span.size()
-  claim every i, byte in result {
-    byte == kept_byte(drives, kept, place.stripe, place.column, place.span.start + i)
-  }
-
-  claim before Drives.read(_, number, _, span, _) {
-    number == place.stripe and place.span.start <= span.start and span.end <= place.span.end
-  }
-
-  claim terminates
-
-  start = place.span.start
-  var bytes = List.filled(place.span.size(), u8(0)), rest = place.span
-  while kept.first_run(place.column, rest) is some(span) {
-    decreases Int(rest.end) - rest.start
-    invariant every i in 0..rest.start - start {
-      bytes[i] == kept_byte(drives, kept, place.stripe, place.column, start + i)
-    }
-
-    invariant every i in rest.start - start..bytes.size { bytes[i] == 0 }
-
-    edit run = bytes[span.start - start..span.end - start]
-    if drives.read(place.stripe, place.column, span, edit meter) is some(stored) {
-      run.copy_from(stored)
-    } else {
-      run.copy_from(repair.recover(drives, stripe, Place { ..place, span }, edit meter) else never)
-    }
-
-    rest.start = span.end
-  }
-
-  bytes
 }

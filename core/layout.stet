@@ -61,6 +61,10 @@ pub fn Span.size(self) -> Size { @end - @start }
 pub spec fn Span.has(self, at: Int) -> Bool { @start <= at < @end }
 pub fn Span.covers(self, part: Span) -> Bool { @start <= part.start and part.end <= @end }
 
+pub spec fn Span.overlaps(self, other: Span) -> Bool {
+  max(@start, other.start) < min(@end, other.end)
+}
+
 // Where a message's bytes are.
 pub data Place { stripe: Size, column: DataColumn, span: Span }
 

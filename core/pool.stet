@@ -30,7 +30,9 @@ pub type Pool {
   pub readonly stripes: List<Stripe?> = [],
   vacant: List<Size> = [],  // The numbers of stripes that were released, to be used again.
   open: OpenStripe? = none,
+  pub readonly beyond_repair: Set<MessageId> = Set(),  // As of the last call that checked each.
 }
+  claim @beyond_repair.is_empty() or not @drives.is_undamaged()
   // A stripe that's in use has the right parity, and one that was released has no bytes left.
   claim @drives.stripe_count() == @stripes.size
   claim every number, slot in @stripes {
@@ -102,6 +104,15 @@ pub fn Pool.read(
   }
 
   claim if @drives.is_undamaged() { (result is none) == @has_lost_byte(part) }
+  claim every other: MessageId {
+    @beyond_repair.has(other)
+      == if other != id or @has_lost_byte(part) {
+        (old @beyond_repair).has(other)
+      } else {
+        result is none or (wanted != place.span and (old @beyond_repair).has(id))
+      }
+  }
+
   claim if result is some(bytes) { @drives.can_stand_for(bytes, @bytes_at(part)) }
   claim if result is some(bytes) and wanted == place.span { are_alike(bytes, @bytes_at(place)) }
   claim meter.is_up_by(
@@ -119,7 +130,12 @@ pub fn Pool.read(
   resident = Resident { id, column: place.column, span: place.span }
   flawed =
     checking.check(edit bytes, edit @drives, stripe, place.stripe, resident, span, edit repairs)
-  if not flawed.is_empty() { return none }
+  if not flawed.is_empty() {
+    @beyond_repair.add(id)
+    return none
+  }
+
+  if wanted == place.span and not @beyond_repair.is_empty() { @beyond_repair.swap_remove(id) }
   if span == wanted {
     bytes
   } else {
@@ -185,7 +201,16 @@ fn Pool.fetch(self, place: Place, edit meter: Transfer, edit repairs: Transfer) 
   repair.recover(@drives, stripe, place, edit repairs)
 }
 
-pub fn Pool.is_lost(self, place: Place) -> Bool {
+// Whether a message is lost to missing drives, or was found beyond repair.
+pub fn Pool.is_lost(self, id: MessageId, place: Place) -> Bool {
+  proved require @holds(id, place)
+  claim result == @is_among(@beyond_repair, id, place)
+
+  proof a_message_is_in_a_column(self, id, place)
+  @beyond_repair.has(id) or @lacks_drives_for(place)
+}
+
+pub fn Pool.lacks_drives_for(self, place: Place) -> Bool {
   proved require @is_in_use(place.stripe) and place.is_inside(@drives.layout)
   proved require place.span.size() > 0
   claim result == @has_lost_byte(place)
@@ -259,27 +284,43 @@ fn Pool.erase(edit self, id: MessageId, place: Place, message: [u8], edit meter:
   }
 }
 
-// Gives up a stripe's lost messages, and returns them. They have to go together, since the others
-// would look readable once one had gone, while its bytes were still in the parity.
-pub fn Pool.drop_lost_in(edit self, number: Size, edit meter: Transfer) -> List<Resident> {
-  proved require number < @stripes.size
-  claim (old self).has_lost(number, result) and @has_dropped(old self, number)
+// Empties the list of messages that are beyond repair, and returns it, so that they can be dropped.
+pub fn Pool.take_beyond_repair(edit self) -> Set<MessageId> {
+  claim identical(result, old @beyond_repair) and @beyond_repair.is_empty()
+  claim identical(self, Pool { ..old self, beyond_repair: @beyond_repair })
+
+  replace(edit @beyond_repair, Set())
+}
+
+// Gives up a stripe's messages that are `listed` or have a lost byte, and returns them. They have
+// to go together, since the others would look readable once one had gone, while its bytes were
+// still in the parity.
+pub fn Pool.drop_lost_in(
+  edit self,
+  number: Size,
+  listed: Set<MessageId>,
+  edit meter: Transfer,
+) -> List<Resident> {
+  proved require number < @stripes.size and (listed.is_empty() or not @drives.is_undamaged())
+  claim (old self).has_lost(listed, number, result) and @has_dropped(old self, listed, number)
   claim @keeps_messages(old self) and @keeps_losses(old self) and @has_same_drives(old self)
   claim @stripes.size == old @stripes.size
   claim @live_bytes() == (old self).live_bytes() - result.sum(resident => resident.span.size())
-  claim before Drives.read(_, n, _, span, _) { (old self).is_in_a_loss(n, span) }
-  claim before Drives.write(_, n, _, span) { (old self).is_in_a_loss(n, span) }
+  claim before Drives.read(_, n, _, span, _) { (old self).is_beside_a_loss(n, span) }
+  claim before Drives.write(_, n, _, span) { (old self).is_in_a_loss(listed, n, span) }
+  claim before Drives.zero(_, n, _, span, _) { (old self).is_in_a_loss(listed, n, span) }
 
-  lost = @lost_in(number)
+  lost = @lost_in(number, listed)
   if lost.is_empty() { return lost }
-  @drop_all(number, lost, edit meter)
+  @drop_all(number, listed, lost, edit meter)
   if @stripes[number]?.live_bytes == 0 { @reclaim(number) }
   lost
 }
 
-fn Pool.lost_in(self, number: Size) -> List<Resident> {
+// Returns a stripe's messages that are `listed` or have a lost byte.
+pub fn Pool.lost_in(self, number: Size, listed: Set<MessageId>) -> List<Resident> {
   proved require number < @stripes.size
-  claim @has_lost(number, result)
+  claim @has_lost(listed, number, result)
 
   stripe = @stripes[number] else return []
   residents = stripe.residents()
@@ -287,35 +328,47 @@ fn Pool.lost_in(self, number: Size) -> List<Resident> {
   for turn, resident in residents {
     invariant records.is_in_order(lost)
     invariant every found in lost {
-      @has_lost_byte(found.place_in(number)) and any k in 0..turn { residents[k] == found }
+      @is_among(listed, found.id, found.place_in(number))
+        and any k in 0..turn { residents[k] == found }
     }
 
     invariant every k in 0..turn {
-      lost.has(residents[k]) or not @has_lost_byte(residents[k].place_in(number))
+      lost.has(residents[k])
+        or not @is_among(listed, residents[k].id, residents[k].place_in(number))
     }
 
-    if @is_lost(resident.place_in(number)) { lost.push(resident) }
+    if listed.has(resident.id) or @lacks_drives_for(resident.place_in(number)) {
+      lost.push(resident)
+    }
   }
 
   lost
 }
 
-fn Pool.drop_all(edit self, number: Size, lost: [Resident], edit meter: Transfer) {
-  proved require @is_in_use(number) and @has_lost(number, lost)
-  claim @has_dropped(old self, number) and @is_in_use(number)
+fn Pool.drop_all(
+  edit self,
+  number: Size,
+  listed: Set<MessageId>,
+  lost: [Resident],
+  edit meter: Transfer,
+) {
+  proved require @is_in_use(number) and @has_lost(listed, number, lost)
+  proved require listed.is_empty() or not @drives.is_undamaged()
+  claim @has_dropped(old self, listed, number) and @is_in_use(number)
   claim @keeps_messages(old self) and @keeps_losses(old self) and @has_same_drives(old self)
   claim @stripes.size == old @stripes.size
   claim @live_bytes() == (old self).live_bytes() - lost.sum(resident => resident.span.size())
-  claim before Drives.read(_, n, _, span, _) { n == number and dropping.is_inside_one(span, lost) }
+  claim before Drives.read(_, n, _, span, _) { (old self).is_beside_a_loss(n, span) }
   claim before Drives.write(_, n, _, span) { n == number and dropping.is_inside_one(span, lost) }
+  claim before Drives.zero(_, n, _, span, _) { n == number and dropping.is_inside_one(span, lost) }
 
   stripe = @stripes[number] else never
   kept = stripe.without(lost)
-  proof loss.whole_messages_have_no_lost_bytes(@drives, stripe, kept, number)
-  dropping.drop_from_parity(edit @drives, stripe, kept, number, lost, edit meter)
+  flaws = dropping.drop_all(edit @drives, stripe, kept, number, lost, edit meter)
+  @beyond_repair.extend(flaws.map(flaw => flaw.resident.id))
   @stripes[number] = kept
-  prove @has_dropped(old self, number)
-  proof losses_are_kept(old self, self, number)
+  prove @has_dropped(old self, listed, number)
+  proof losses_are_kept(old self, self, listed, number)
 }
 
 // Discards a closed stripe, with all that it holds.
@@ -358,10 +411,11 @@ pub fn Pool.damage(edit self, number: Size, column: Size, offset: Size, mask: u8
   @drives.damage(number, column, offset, mask)
 }
 
-// Leaves the drive missing if it finds messages beyond repair, and returns the lowest of their ids.
+// If it finds messages beyond repair, it lists them, leaves the drive missing, and returns the
+// lowest of their ids.
 pub fn Pool.rebuild_drive(edit self, drive: Size, edit meter: Transfer) -> MessageId? {
   require drive < @drives.layout.drive_count()
-  proved require @has_lost_nothing()
+  proved require @has_no_lost_bytes()
   claim @has_same_contents(old self) and @drives.is_undamaged() == (old @drives).is_undamaged()
   claim if result is none {
     @drives.gaps() == (old @drives).gaps().with_item_at(drive, false)
@@ -369,7 +423,13 @@ pub fn Pool.rebuild_drive(edit self, drive: Size, edit meter: Transfer) -> Messa
     @is_corrected_from(old self) and not @drives.is_undamaged()
   }
 
-  claim @has_lost_nothing()
+  claim if result is some(id) {
+    @beyond_repair.has(id)
+  } else {
+    identical(@beyond_repair, old @beyond_repair)
+  }
+
+  claim @has_no_lost_bytes()
 
   // The drive counts as missing until it's complete, so that nothing is worked out from its blanks.
   var regions = List.filled(@stripes.size, List<u8>())
@@ -382,7 +442,10 @@ pub fn Pool.rebuild_drive(edit self, drive: Size, edit meter: Transfer) -> Messa
     var flaws = List<Flaw>()
     regions[number] =
       rebuilding.recover_column(edit @drives, stripe, number, column, edit flaws, edit meter)
-    if not flaws.is_empty() { return flaws.map(flaw => flaw.resident.id).min() }
+    if flaws.is_empty() { continue }
+    found = flaws.map(flaw => flaw.resident.id)
+    @beyond_repair.extend(found)
+    return found.min()
   }
 
   @drives.install(drive, regions, edit meter)

@@ -337,9 +337,7 @@ pub fn Stripe.first_run(self, column: DataColumn, within: Span) -> Span? {
 pub fn Stripe.first_resident(self, column: DataColumn, within: Span) -> Resident? {
   proved require column < @width()
   claim if result is some(resident) {
-    @holds(resident)
-      and resident.column == column
-      and max(resident.span.start, within.start) < min(resident.span.end, within.end)
+    @holds(resident) and resident.column == column and resident.span.overlaps(within)
   }
 
   claim every at in Int(within.start)..(result?.span.start else within.end) {

@@ -94,6 +94,11 @@ test "nothing is moved out of a stripe with a message that's beyond repair" {
   expect store.consolidate() == Consolidation {}
   expect ids.map(id => store.locate(id)) == places and store.space() == space
   expect store.traffic.consolidation == Transfer { bytes_read: 4 + 6 }
+  expect store.lost_messages() == [3]
+
+  // Now that it's listed, its stripe isn't even read.
+  traffic = store.traffic
+  expect store.consolidate() == Consolidation {} and store.traffic == traffic
 }
 
 test "such a stripe doesn't count toward the maximum" {

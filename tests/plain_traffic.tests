@@ -69,29 +69,24 @@ pub fn Meter.delete(edit self, plain: Plain, kept: Kept) {
 }
 
 // At each offset that a lost message covers, the parity that's there is written afresh. That takes
-// the bytes on the drives that are there. A kept byte on a missing drive takes them again, with P
-// and Q.
+// one read of each other message that has a byte at any of them.
 pub fn Meter.drop(edit self, plain: Plain, lost: [Int]) {
   for stripe, _ in plain.filled {
     parities = 2 - @missing_parities(plain, stripe)
     if parities == 0 { continue }
-    residents = plain.messages.entry_list().filter(entry => entry.value.stripe == stripe)
-    for at in 0..plain.column_size {
-      var dropped = 0, present = 0, worked_out = 0
-      for entry in residents {
-        if not 0 <= at - entry.value.offset < entry.value.bytes.size { continue }
-        if lost.has(entry.key) {
-          dropped += 1
-        } else if @is_missing(plain, stripe, entry.value.column) {
-          worked_out += 1
-        } else {
-          present += 1
-        }
+    var is_covered = List.filled(plain.column_size, false)
+    for kept in lost.map(id => plain.messages[id]) {
+      if kept.stripe == stripe {
+        is_covered[kept.offset..kept.offset + kept.bytes.size].fill(true)
       }
+    }
 
-      if dropped == 0 { continue }
-      @traffic.repair.bytes_read += present + worked_out * (present + 2)
-      @traffic.repair.bytes_written += parities
+    @traffic.repair.bytes_written += parities * is_covered.count(is_so => is_so)
+    for id, kept in plain.messages {
+      if kept.stripe != stripe or lost.has(id) { continue }
+      if is_covered[kept.offset..kept.offset + kept.bytes.size].has(true) {
+        @traffic.repair.bytes_read += @cost_of_reading(plain, kept)
+      }
     }
   }
 }

@@ -1,5 +1,5 @@
 // Rebuilds of a store that's damaged.
-import stripes { BeyondRepair, Transfer }
+import stripes { BeyondRepair, TooManyMissing, Transfer }
 import ./helpers { damage_tails, expect_same_columns, fail_drives, four_messages }
 
 test "a data column is rebuilt from its messages' true bytes" {
@@ -32,6 +32,24 @@ test "a rebuild that finds a message beyond repair is refused, and its traffic i
   fail_drives(edit store, [0, 3])
   damage_tails(edit store, [1])
   expect store.rebuild_drive(0) fails BeyondRepair { id: 1 }
-  expect store.missing_drives() == [0, 3]
+  expect store.missing_drives() == [0, 3] and store.lost_messages() == [1]
   expect store.traffic.repair == Transfer { bytes_read: 2 * (10 + 10 + 4) }
+}
+
+test "a rebuild is refused while a message is listed, even one that it doesn't need" {
+  var store = four_messages()
+  damage_tails(edit store, [1, 3, 4])
+  expect store.get(3) fails BeyondRepair { id: 3 }
+  store.rebuild_drive(2)
+  store.fail_drive(2)
+  traffic = store.traffic
+  expect store.rebuild_drive(2) fails BeyondRepair { id: 3 }
+  expect store.traffic == traffic
+
+  // Now missing drives alone would explain it.
+  fail_drives(edit store, [3, 4])
+  expect store.lost_messages() == [3, 4]
+  expect store.rebuild_drive(2) fails TooManyMissing {}
+  store.fail_drive(1)
+  expect store.get(3) fails TooManyMissing {}
 }

@@ -38,8 +38,8 @@ pub proof fn messages_are_apart(
 }
 
 // Dropping a stripe's lost messages neither loses nor saves another.
-proof fn losses_are_kept(before: Pool, after: Pool, number: Size) {
-  require after.has_dropped(before, number), after.has_same_drives(before)
+proof fn losses_are_kept(before: Pool, after: Pool, listed: Set<MessageId>, number: Size) {
+  require after.has_dropped(before, listed, number), after.has_same_drives(before)
   require before.stripes.get(number) is some(some(whole))
     and after.stripes.get(number) is some(some(kept))
     and every column: Int {

@@ -61,7 +61,7 @@ pub proof fn no_message_is_on_another(store: Store, first: MessageId, second: Me
 }
 
 pub proof fn a_loss_takes_three_drives(store: Store, id: MessageId) {
-  claim if store.is_lost(id) { store.needs_repair(id) and store.missing_count() > 2 }
+  claim if store.has_lost_byte(id) { store.needs_repair(id) and store.missing_count() > 2 }
 
   if store.places.get(id) is some(some(place)) {
     pools.a_loss_takes_three_drives(store.pool, place)

@@ -47,3 +47,12 @@ pub spec fn are_flaws_of(flaws: [Flaw], stripe: Stripe, drives: Drives) -> Bool 
       and not drives.is_undamaged()
   }
 }
+
+// Whether a span is inside the byte range of a message that reaches into one of some others.
+pub spec fn is_beside(part: Span, stripe: Stripe, spans: [Span]) -> Bool {
+  any resident: Resident {
+    stripe.holds(resident)
+      and resident.span.covers(part)
+      and any span in spans { span.overlaps(resident.span) }
+  }
+}

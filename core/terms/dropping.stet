@@ -2,9 +2,7 @@
 part of dropping
 
 pub spec fn is_inside_one(span: Span, residents: [Resident]) -> Bool {
-  any resident in residents {
-    resident.span.start <= span.start and span.end <= resident.span.end
-  }
+  any resident in residents { resident.span.covers(span) }
 }
 
 // A stripe's data columns, with zeros in place of all but the kept messages.
@@ -44,7 +42,7 @@ spec fn with_parity(columns: [List<u8>], size: Int) -> [List<u8>] {
 
 // Whether a patch has the P and Q of the first n of these columns.
 spec fn Patch.is_parity_of(self, columns: [List<u8>], n: Int) -> Bool {
-  @p.size == @span.size() and @q.size == @span.size() and every at in Int(@span.start)..@span.end {
+  every at in Int(@span.start)..@span.end {
     @p[at - @span.start] == p_of(columns, at, n) and @q[at - @span.start] == q_of(columns, at, n)
   }
 }

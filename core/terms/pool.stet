@@ -23,7 +23,7 @@ pub spec fn Pool.has_lost_byte(self, place: Place) -> Bool {
   @stripes.get(place.stripe) is some(some(stripe)) and loss.has_lost_byte(@drives, stripe, place)
 }
 
-pub spec fn Pool.has_lost_nothing(self) -> Bool {
+pub spec fn Pool.has_no_lost_bytes(self) -> Bool {
   every id: MessageId {
     every place: Place {
       if @holds(id, place) { not @has_lost_byte(place) }
@@ -31,7 +31,7 @@ pub spec fn Pool.has_lost_nothing(self) -> Bool {
   }
 }
 
-// Whether each message that's left is lost just if it was before.
+// Whether each message that's left has a lost byte just if it did before.
 pub spec fn Pool.keeps_losses(self, before: Pool) -> Bool {
   every id: MessageId {
     every place: Place {
@@ -40,33 +40,56 @@ pub spec fn Pool.keeps_losses(self, before: Pool) -> Bool {
   }
 }
 
+// Whether a message is among the lost ones, given those that are listed as beyond repair.
+pub spec fn Pool.is_among(self, listed: Set<MessageId>, id: MessageId, place: Place) -> Bool {
+  listed.has(id) or @has_lost_byte(place)
+}
+
 // Whether these are a stripe's lost messages, each listed once.
-pub spec fn Pool.has_lost(self, number: Size, residents: [Resident]) -> Bool {
+pub spec fn Pool.has_lost(
+  self,
+  listed: Set<MessageId>,
+  number: Size,
+  residents: [Resident],
+) -> Bool {
   records.is_in_order(residents) and every resident: Resident {
     residents.has(resident)
       == (@holds(resident.id, resident.place_in(number))
-        and @has_lost_byte(resident.place_in(number)))
+        and @is_among(listed, resident.id, resident.place_in(number)))
   }
 }
 
 // Whether a stripe's lost messages are gone, and the others are where they were.
-pub spec fn Pool.has_dropped(self, before: Pool, number: Int) -> Bool {
+pub spec fn Pool.has_dropped(self, before: Pool, listed: Set<MessageId>, number: Int) -> Bool {
   every id: MessageId {
     every place: Place {
       @holds(id, place)
         == (before.holds(id, place)
-          and not (place.stripe == number and before.has_lost_byte(place)))
+          and not (place.stripe == number and before.is_among(listed, id, place)))
     }
   }
 }
 
 // Whether a span of a stripe is inside the byte range of a lost message.
-pub spec fn Pool.is_in_a_loss(self, number: Size, span: Span) -> Bool {
+pub spec fn Pool.is_in_a_loss(self, listed: Set<MessageId>, number: Size, span: Span) -> Bool {
   any resident: Resident {
     @holds(resident.id, resident.place_in(number))
-      and @has_lost_byte(resident.place_in(number))
-      and resident.span.start <= span.start
-      and span.end <= resident.span.end
+      and @is_among(listed, resident.id, resident.place_in(number))
+      and resident.span.covers(span)
+  }
+}
+
+// Whether a span of a stripe is inside the byte range of a message that shares an offset with a
+// lost one. With damage, any span will do.
+pub spec fn Pool.is_beside_a_loss(self, number: Size, span: Span) -> Bool {
+  not @drives.is_undamaged() or any resident: Resident {
+    @holds(resident.id, resident.place_in(number))
+      and resident.span.covers(span)
+      and any lost: Resident {
+        @holds(lost.id, lost.place_in(number))
+          and @has_lost_byte(lost.place_in(number))
+          and lost.span.overlaps(resident.span)
+      }
   }
 }
 
@@ -148,9 +171,11 @@ pub spec fn Pool.has_same_contents(self, before: Pool) -> Bool {
     }
 }
 
-// Whether nothing has changed but damage.
+// Whether nothing has changed but damage, and what's known of it.
 pub spec fn Pool.is_corrected_from(self, before: Pool) -> Bool {
-  @drives.is_corrected_from(before.drives) and identical(self, Pool { ..before, drives: @drives })
+  @drives.is_corrected_from(before.drives)
+    and identical(self, Pool { ..before, drives: @drives, beyond_repair: @beyond_repair })
+    and (not @drives.is_undamaged() or identical(self, before))
 }
 
 // Whether one message has been added, and the others are where they were.

@@ -35,7 +35,19 @@ pub spec fn Store.has_lost_byte(self, id: MessageId) -> Bool {
   @places.get(id) is some(some(place)) and @pool.has_lost_byte(place)
 }
 
-pub spec fn Store.is_lost(self, id: MessageId) -> Bool { @has_lost_byte(id) }
+// Whether a message has a lost byte, or is listed as beyond repair.
+pub spec fn Store.is_lost(self, id: MessageId) -> Bool {
+  @places.get(id) is some(some(place)) and @pool.is_among(@pool.beyond_repair, id, place)
+}
+
+pub spec fn Store.has_no_lost_bytes(self) -> Bool {
+  every id: MessageId { not @has_lost_byte(id) }
+}
+
+// Whether every other message is lost just if it was before.
+spec fn Store.keeps_other_losses(self, before: Store, id: MessageId) -> Bool {
+  every other: MessageId { other == id or @is_lost(other) == before.is_lost(other) }
+}
 
 pub spec fn Store.has_lost_nothing(self) -> Bool {
   every id: MessageId { not @is_lost(id) }
@@ -51,9 +63,19 @@ pub spec fn Store.is_lost_between(self, id: MessageId, start: Int, end: Int) -> 
     })
 }
 
+spec fn Store.is_in_a_loss(self, stripe: Size, span: Span) -> Bool {
+  @pool.is_in_a_loss(@pool.beyond_repair, stripe, span)
+}
+
 // Whether the lost messages of the stripes from first up to end are gone, and all else is as it
 // was.
-spec fn Store.has_dropped(self, before: Store, first: Int, end: Int) -> Bool {
+spec fn Store.has_dropped(
+  self,
+  before: Store,
+  listed: Set<MessageId>,
+  first: Int,
+  end: Int,
+) -> Bool {
   @layout == before.layout
     and @next_id == before.next_id
     and @traffic == Traffic { ..before.traffic, repair: @traffic.repair }
@@ -64,7 +86,7 @@ spec fn Store.has_dropped(self, before: Store, first: Int, end: Int) -> Bool {
     and every id: MessageId {
       if before.places.get(id) is some(some(place))
           and first <= place.stripe < end
-          and before.pool.has_lost_byte(place) {
+          and before.pool.is_among(listed, id, place) {
         not @places.has(id)
       } else {
         @places.get(id) == before.places.get(id)
