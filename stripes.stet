@@ -99,6 +99,7 @@ pub data Traffic {
   deletes: Transfer = Transfer {},
   consolidation: Transfer = Transfer {},
   repair: Transfer = Transfer {},  // Working out missing or damaged bytes, and correcting them.
+  scrubs: Transfer = Transfer {},  // All that a scrub reads and writes.
 }
 
 // What the stripes in use hold. Each byte of theirs is counted once, with all drives present.
@@ -123,6 +124,10 @@ pub fn Space.total_bytes(self) -> Int {
 
 // What one call of `consolidate` did. `emptied` has the stripes' numbers, in the order taken.
 pub data Consolidation { emptied: List<Size> = [], messages_moved: Int = 0, bytes_moved: Int = 0 }
+
+// What one call of `scrub` did. `corrected` has a count of bytes for each drive, by its number.
+// `lost` has the ids of the scrubbed stripes' lost messages, lowest first.
+pub data Scrub { corrected: List<Int>, lost: List<MessageId> }
 
 // An empty message has no place.
 type Places = Map<MessageId, Place?>
@@ -153,8 +158,9 @@ pub type Store {
     every id: MessageId { @message(id) == (old self).message(id) }
   }
 
-// Only `peek` looks at a drive's bytes without counting them.
-claim never uses Drives.region except [Drives.read, Drives.prefetch, Store.peek]
+// Only `peek` looks at a drive's bytes without counting them. A scrub's `write_back` compares with
+// those that it has just counted.
+claim never uses Drives.region except [Drives.read, Drives.prefetch, Drives.write_back, Store.peek]
 
 pub fn Store.new(layout: Layout = Layout {}) -> Store {
   claim result.layout == layout and result.missing_count() == 0 and result.traffic == Traffic {}
@@ -564,6 +570,44 @@ pub fn Store.rebuild_drive(edit self, drive: Int)
   if lost.any(id => @lacks_drives_for(id)) { fail TooManyMissing {} }
   if lost.first() is some(id) { fail BeyondRepair { id } }
   if @pool.rebuild_drive(drive, edit @traffic.repair) is some(id) { fail BeyondRepair { id } }
+}
+
+// Checks every byte of a stripe, or of all of them, on the drives that are there, and corrects what
+// it can. It never drops or moves a message, and does nothing for a stripe that isn't in use.
+pub fn Store.scrub(edit self, stripe: Int? = none) -> Scrub {
+  claim @is_corrected_from(old self) and result.corrected.size == @layout.drive_count()
+  claim if @is_undamaged() { result.corrected.all(bytes => bytes == 0) }
+  claim every id: MessageId {
+    result.lost.has(id) == (@is_lost(id) and (stripe is none or @locate(id)?.stripe == stripe))
+  }
+
+  claim result.lost.is_sorted()
+  claim @traffic == Traffic { ..old @traffic, scrubs: @traffic.scrubs }
+  claim @traffic.scrubs.is_up_by(
+    old @traffic.scrubs,
+    if stripe is some(number) {
+      (old @pool).bytes_to_scrub(number)
+    } else {
+      range_list(0, @pool.stripes.size).sum(number => (old @pool).bytes_to_scrub(number))
+    },
+    result.corrected.sum(),
+  )
+
+  var corrected = List.filled(@layout.drive_count(), 0)
+  if stripe is some(number) {
+    if not 0 <= number < @pool.stripes.size { return Scrub { corrected, lost: [] } }
+    @pool.scrub(number, edit corrected, edit @traffic.scrubs)
+    lost = @pool.lost_in(number, @pool.beyond_repair).map(resident => resident.id)
+    return Scrub { corrected, lost: lost.sorted() }
+  }
+
+  for number in 0..@pool.stripes.size {
+    invariant @is_corrected_from(old self)
+
+    @pool.scrub(number, edit corrected, edit @traffic.scrubs)
+  }
+
+  Scrub { corrected, lost: @lost_messages() }
 }
 
 pub fn Store.missing_drives(self) -> List<Int> {

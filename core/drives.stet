@@ -4,7 +4,7 @@
 import ./count { plus }
 import ./field { multiply }
 import ./field
-import ./layout { Layout, Span }
+import ./layout { Layout, Offset, Span }
 import ./layout as layouts
 import ./parity { byte_at }
 
@@ -297,6 +297,7 @@ pub fn Drives.correct(
   proved require @covers(stripe, column, span)
   proved require if @is_undamaged() { bytes == @columns(stripe)[column][span.start..span.end] }
   claim @is_corrected_from(old self)
+  claim meter.is_up_by(old meter, 0, @bytes_reached(stripe, column, span))
 
   proof layouts.column_at_undoes_drive_of(@layout, stripe, column)
   edit drive = @drives[@layout.drive_of(stripe, column)] else return
@@ -358,6 +359,81 @@ pub fn Drives.fold(
   meter.bytes_read = plus(meter.bytes_read, span.size())
   meter.bytes_written = plus(meter.bytes_written, span.size())
   field.add_multiple(edit drive.regions[stripe][span.start..span.end], factor, bytes)
+}
+
+// Fetches all of a stripe, and returns it as stripe 0 of drives that are only in memory.
+pub fn Drives.fetch_stripe(self, stripe: Size, edit meter: Transfer) -> Drives {
+  proved require @is_allocated(stripe)
+  claim result.is_copy_of(self, stripe) and meter.is_up_by(old meter, @stripe_bytes(stripe), 0)
+
+  var bays = List<Drive?>()
+  for column in 0..@layout.drive_count() {
+    bytes = @read(stripe, column, Span.whole_column(@layout), edit meter)
+    bays.push(bytes.map(region => Drive { regions: [copy region] }))
+  }
+
+  Drives {
+    layout: @layout,
+    drives: bays,
+    image: proof_only([@image[stripe]]),
+    was_damaged: @was_damaged,
+  }
+}
+
+pub spec fn Drives.is_copy_of(self, whole: Drives, stripe: Size) -> Bool {
+  @layout == whole.layout
+    and @is_undamaged() == whole.is_undamaged()
+    and identical(@columns(0), whole.columns(stripe))
+    and every column in 0..@layout.drive_count() { @has(0, column) == whole.has(stripe, column) }
+}
+
+// The bytes that a stripe has on the drives that are there.
+pub spec fn Drives.stripe_bytes(self, stripe: Size) -> Int {
+  range_list(0, @layout.drive_count())
+    .sum(column => if column >= 0 and @has(stripe, column) { Int(@layout.column_size) } else { 0 })
+}
+
+// Writes the bytes of a fetched stripe that have changed since, and adds them to each drive's
+// count. The drives still hold what was fetched, so they stand in for a second copy to compare
+// with.
+pub fn Drives.write_back(
+  edit self,
+  stripe: Size,
+  fetched: Drives,
+  edit counts: [Int],
+  edit meter: Transfer,
+) {
+  proved require @is_allocated(stripe) and fetched.is_copy_of(self, stripe)
+  proved require counts.size == @layout.drive_count()
+  claim @is_corrected_from(old self) and (not @is_undamaged() or counts == old counts)
+  claim meter.is_up_by(old meter, 0, counts.sum() - (old counts).sum())
+
+  for column in 0..@layout.drive_count() {
+    invariant @is_corrected_from(old self) and (not @is_undamaged() or counts == old counts)
+    invariant meter.is_up_by(old meter, 0, counts.sum() - (old counts).sum())
+
+    right = fetched.region(0, column) else continue
+    changed = differences(right, @region(stripe, column) else never)
+    drive = @layout.drive_of(stripe, column)
+    counts[drive] = plus(counts[drive], changed.size)
+    for at in changed {
+      @correct(stripe, column, Span { start: at, end: at + 1 }, right[at..=at], edit meter)
+    }
+  }
+}
+
+// Returns the offsets at which two columns differ.
+fn differences(a: [u8], b: [u8]) -> List<Offset> {
+  proved require a.size == b.size and a.size <= u32.max_value()
+  claim every at in result { at < a.size and a[at] != b[at] }
+
+  if a == b { return [] }
+  var offsets = List<Offset>()
+  for at, byte in a {
+    if byte != b[at] { offsets.push(u32(at)) }
+  }
+
+  offsets
 }
 
 // Says what a stripe's missing drives are to hold from now on. That touches no drive, so the

@@ -65,6 +65,8 @@ pub spec fn Span.overlaps(self, other: Span) -> Bool {
   max(@start, other.start) < min(@end, other.end)
 }
 
+pub fn Span.whole_column(layout: Layout) -> Span { Span { start: 0, end: layout.column_size } }
+
 // Where a message's bytes are.
 pub data Place { stripe: Size, column: DataColumn, span: Span }
 

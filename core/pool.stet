@@ -20,6 +20,7 @@ import ./protection
 import ./rebuilding
 import ./repair { is_fetched, is_sound }
 import ./repair
+import ./scrubbing
 import ./stripe as records
 import ./stripe { MessageId, Resident, Stripe }
 
@@ -450,6 +451,27 @@ pub fn Pool.rebuild_drive(edit self, drive: Size, edit meter: Transfer) -> Messa
 
   @drives.install(drive, regions, edit meter)
   none
+}
+
+// Corrects what it can of a stripe, and lists just those of its messages that are beyond repair.
+pub fn Pool.scrub(edit self, number: Size, edit corrected: [Int], edit meter: Transfer) {
+  proved require number < @stripes.size and corrected.size == @drives.layout.drive_count()
+  claim @is_corrected_from(old self) and (not @drives.is_undamaged() or corrected == old corrected)
+  claim meter.is_up_by(
+    old meter,
+    (old self).bytes_to_scrub(number),
+    corrected.sum() - (old corrected).sum(),
+  )
+
+  stripe = @stripes[number] else return
+  lost = @lost_in(number, Set())
+  kept = stripe.without(lost)
+  flaws = scrubbing.scrub(edit @drives, stripe, kept, number, lost, edit corrected, edit meter)
+  if not @beyond_repair.is_empty() {
+    for resident in stripe.residents() { @beyond_repair.swap_remove(resident.id) }
+  }
+
+  if not flaws.is_empty() { @beyond_repair.extend(flaws.map(flaw => flaw.resident.id)) }
 }
 
 // Returns the closed stripes that are filled below a percentage, emptiest first.

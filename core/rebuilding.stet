@@ -25,7 +25,7 @@ pub fn recover_column(
   claim drives.can_stand_for(result, drives.columns(number)[missing])
 
   layout = drives.layout
-  whole = Span { start: 0, end: layout.column_size }
+  whole = Span.whole_column(layout)
   spec columns = drives.columns(number)
   var sum = List.filled(layout.column_size, u8(0))
   for column in 0..layout.data_columns {

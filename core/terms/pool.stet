@@ -105,6 +105,10 @@ pub spec fn Pool.live_bytes(self) -> Int {
   @stripes.sum(slot => if slot is some(stripe) { Int(stripe.live_bytes) } else { 0 })
 }
 
+pub spec fn Pool.bytes_to_scrub(self, number: Int) -> Int {
+  if number >= 0 and @is_in_use(number) { @drives.stripe_bytes(number) } else { 0 }
+}
+
 // The bytes that the open stripe can still give to messages.
 pub spec fn Pool.room(self) -> Int {
   if @open is some(open) { @drives.layout.stripe_capacity() - open.packer.filled.sum() } else { 0 }

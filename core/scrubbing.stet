@@ -1,0 +1,144 @@
+// Checks every byte of a stripe, and corrects what it can. The stripe is fetched once and corrected
+// in memory, where it's stripe 0 of its own drives, so that only the bytes that changed are
+// written.
+import ./checking { Flaw, are_flaws_of, can_keep }
+import ./drives { Drives, Transfer }
+import ./dropping
+import ./layout { Span }
+import ./parity { DataColumn }
+import ./repair { is_sound }
+import ./stripe { Resident, Stripe }
+
+// `lost` has the messages with a lost byte, and `kept` has the others. Adds to each drive's count
+// of corrected bytes, and returns the flaws that are left.
+pub fn scrub(
+  edit drives: Drives,
+  stripe: Stripe,
+  kept: Stripe,
+  number: Size,
+  lost: [Resident],
+  edit corrected: [Int],
+  edit meter: Transfer,
+) -> List<Flaw> {
+  proved require can_scrub(drives, stripe, kept, number, lost)
+  proved require corrected.size == drives.layout.drive_count()
+  claim drives.is_corrected_from(old drives) and are_flaws_of(result, kept, drives)
+  claim meter.is_up_by(
+    old meter,
+    drives.stripe_bytes(number),
+    corrected.sum() - (old corrected).sum(),
+  )
+  claim not drives.is_undamaged() or corrected == old corrected
+
+  var fetched = drives.fetch_stripe(number, edit meter)
+  for column in 0..drives.layout.data_columns { zero_gaps(edit fetched, stripe, column) }
+  flaws = correct_all(edit fetched, stripe, kept, lost)
+  drives.write_back(number, fetched, edit corrected, edit meter)
+  flaws
+}
+
+pub spec fn can_scrub(
+  drives: Drives,
+  stripe: Stripe,
+  kept: Stripe,
+  number: Size,
+  lost: [Resident],
+) -> Bool {
+  is_sound(drives, stripe, number)
+    and can_keep(drives, stripe, kept, number)
+    and kept.is_without(stripe, lost)
+    and every resident in lost { resident.span.end <= drives.layout.column_size }
+}
+
+// Zeroes each byte of a data column that's in no live message.
+fn zero_gaps(edit fetched: Drives, stripe: Stripe, column: DataColumn) {
+  proved require is_sound(fetched, stripe, 0) and column < fetched.layout.data_columns
+  claim fetched.is_corrected_from(old fetched)
+  claim terminates
+
+  var rest = Span.whole_column(fetched.layout), in_memory = Transfer {}
+  while rest.size() > 0 {
+    decreases Int(rest.end) - rest.start
+    invariant fetched.is_corrected_from(old fetched) and rest.end == fetched.layout.column_size
+
+    run = stripe.first_run(column, rest) else Span { start: rest.end, end: rest.end }
+    gap = Span { start: rest.start, end: run.start }
+    fetched.correct(0, column, gap, List.filled(gap.size(), u8(0)), edit in_memory)
+    rest.start = run.end
+  }
+}
+
+// Correcting one chunk can bring another back inside the limit, so this goes on until a pass finds
+// just the flaws that the last one did. That pass has changed nothing, so later calls will find
+// what it found. It ends, since a chunk that has been corrected stays so.
+fn correct_all(edit fetched: Drives, stripe: Stripe, kept: Stripe, lost: [Resident]) -> List<Flaw> {
+  proved require can_scrub(fetched, stripe, kept, 0, lost)
+  claim fetched.is_corrected_from(old fetched) and are_flaws_of(result, kept, fetched)
+
+  var flaws = correct_once(edit fetched, stripe, kept, lost)
+  while not (flaws.is_empty() and lost.is_empty()) {
+    invariant fetched.is_corrected_from(old fetched) and are_flaws_of(flaws, kept, fetched)
+
+    found = correct_once(edit fetched, stripe, kept, lost)
+    if found == flaws { break }
+    flaws = found
+  }
+
+  flaws
+}
+
+// Corrects each message that can be, and then the parity wherever every message's bytes are known.
+fn correct_once(
+  edit fetched: Drives,
+  stripe: Stripe,
+  kept: Stripe,
+  lost: [Resident],
+) -> List<Flaw> {
+  proved require can_scrub(fetched, stripe, kept, 0, lost)
+  claim fetched.is_corrected_from(old fetched) and are_flaws_of(result, kept, fetched)
+
+  layout = fetched.layout
+  var flaws = List<Flaw>(), in_memory = Transfer {}
+  patches = dropping.new_patches(
+    edit fetched,
+    stripe,
+    kept,
+    0,
+    [Span.whole_column(layout)],
+    edit flaws,
+    edit in_memory,
+  )
+  unknown = lost.map(resident => resident.span) + flaws.map(flaw => flaw.chunk)
+  correct_parity(edit fetched, layout.p_column(), patches[0].p, unknown)
+  correct_parity(edit fetched, layout.q_column(), patches[0].q, unknown)
+  flaws
+}
+
+// Sets P or Q to the sums that were worked out, other than at the offsets of unknown bytes.
+fn correct_parity(edit fetched: Drives, column: Size, sums: [u8], unknown: [Span]) {
+  proved require fetched.covers(0, column, Span.whole_column(fetched.layout))
+  proved require sums.size == fetched.layout.column_size
+  proved require every span in unknown { span.end <= sums.size }
+  proved require if fetched.is_undamaged() {
+    every at, byte in sums {
+      byte == fetched.byte(0, column, at) or any span in unknown { span.has(at) }
+    }
+  }
+
+  claim fetched.is_corrected_from(old fetched)
+
+  whole = Span.whole_column(fetched.layout)
+  var in_memory = Transfer {}, right = copy sums
+  stored = fetched.read(0, column, whole, edit in_memory) else return
+  for turn, span in unknown {
+    invariant if fetched.is_undamaged() {
+      every at, byte in right {
+        byte == stored[at] or any k in turn..unknown.size { unknown[k].has(at) }
+      }
+    }
+
+    right[span.start..span.end].copy_from(stored[span.start..span.end])
+  }
+
+  fetched.correct(0, column, whole, right, edit in_memory)
+}
