@@ -38,7 +38,12 @@ pub fn Plain.delete(edit self, id: Int) {
 }
 
 // Tries emptying each thin stripe on a copy, and keeps the copy if it ties up less space.
-pub fn Plain.consolidate(edit self, below_percent: Int, max_stripes: Int?) -> List<Int> {
+pub fn Plain.consolidate(
+  edit self,
+  below_percent: Int,
+  max_stripes: Int?,
+  passed_over: [Int] = [],
+) -> List<Int> {
   var emptied = List<Int>()
   thin = @filled.keys()
     .filter(stripe => stripe != @open and 100 * @live_bytes(stripe) < below_percent * @capacity())
@@ -46,6 +51,7 @@ pub fn Plain.consolidate(edit self, below_percent: Int, max_stripes: Int?) -> Li
 
   for stripe in thin {
     if emptied.size == max_stripes { break }
+    if passed_over.has(stripe) { continue }
     var trial = copy self
     leaving = @messages.entry_list().filter(entry => entry.value.stripe == stripe)
     for entry in leaving.sorted_by(entry => (entry.value.column, entry.value.offset)) {

@@ -1,0 +1,248 @@
+// Takes a store through steps that include damage. The plain version never sees any, so it says
+// what every byte should be, and so which messages are safe. Past the limit, the store may recover
+// a message or not, and the plain version follows what it says is lost.
+import random
+import stripes { BeyondRepair, ColumnSize, Layout, MessageId, Store, TooManyMissing }
+import ./plain { Kept, Plain }
+import ./plain_traffic { Meter }
+
+type Width = Int where 1 <= it <= 4
+type Height = u32 where 2 <= it <= 16
+
+// A stripe, a column and an offset.
+type Byte = (Int, Int, Int)
+
+// `promised` has the messages that have been safe at some point since the last damage or failure.
+type Trial {
+  store: Store,
+  plain: Plain,
+  rng: random.Rng,
+  meter: Meter = Meter {},
+  promised: Set<Int> = Set(),
+}
+
+test "damage is never served and never spreads, and can all be got rid of" (
+  width: Width,
+  height: Height,
+  seed: u32,
+) {
+  set_time_limit(120s)
+  run(width, height, seed, 3, 25)
+}
+
+test "so it is with messages of several chunks" (seed: u32) {
+  set_time_limit(120s)
+  run(2, 8300, seed, 1, 8)
+}
+
+fn run(width: Width, height: ColumnSize, seed: u32, rounds: Int, steps: Int) {
+  var trial = Trial {
+    store: Store.new(Layout { data_columns: width, column_size: height }),
+    plain: Plain { data_columns: width, column_size: height },
+    rng: random.new(seed),
+  }
+
+  for _ in 0..rounds {
+    for _ in 0..steps / 2 { trial.put() }
+    for _ in 0..steps {
+      if trial.rng.below(3) == 0 { trial.do_harm() } else { trial.make_a_call() }
+    }
+
+    trial.recover()
+  }
+}
+
+// Masks of 1 at neighboring offsets often cancel out, or pass for damage to another column.
+fn Trial.do_harm(edit self) {
+  @promised.clear()
+  drive_count = @plain.data_columns + 2
+  if @rng.below(6) == 0 {
+    drive = @rng.below(drive_count)
+    @store.fail_drive(drive)
+    @meter.missing.add(drive)
+    return
+  }
+
+  stripe = @rng.choice(@plain.filled.keys()) else return
+  near = @rng.below(@plain.column_size)
+  for _ in 0..@rng.between(1, 5) {
+    column = @rng.below(drive_count)
+    offset = (near + @rng.below(2) * @rng.below(5000)) % @plain.column_size
+    mask = if @rng.below(4) == 0 { u8(@rng.below(256)) } else { 1 }
+    if not @meter.is_missing(@plain, stripe, column) { @store.damage(stripe, column, offset, mask) }
+  }
+}
+
+fn Trial.make_a_call(edit self) {
+  damaged = @damaged()
+  for id, kept in @plain.messages {
+    if @is_safe(kept, damaged) { @promised.add(id) }
+  }
+
+  (listed, missing) = (@lost(), copy @meter.missing)
+  pick = @rng.below(10)
+  id = @rng.choice(@plain.messages.keys())
+  match pick {
+    0 | 1 if id is some(live) => @delete(live)
+    2 | 3 if id is some(live) => @get(live)
+    4 => @drop_lost()
+    5 => @rebuild(@rng.choice(missing.keys()) else 0)
+    6 => @consolidate()
+    7 => @scrub(@rng.below(3))
+    else => @put()
+  }
+
+  found = @lost().filter(lost => not listed.has(lost))
+  expect not found.any(lost => @promised.has(lost))
+  var reader = copy @store
+  for promised in @promised {
+    if @plain.messages.get(promised) is some(kept) {
+      expect reader.get(MessageId(promised)) == kept.bytes
+    }
+  }
+
+  // A drop that finds a message beyond repair can't know what parity to write beside it.
+  for (stripe, column, offset) in @damaged() {
+    expect damaged.has((stripe, column, offset))
+      or (pick == 4 and not found.is_empty() and column >= @plain.data_columns)
+  }
+}
+
+// These are README.md's steps after a failure.
+fn Trial.recover(edit self) {
+  @scrub(none)
+  var again = copy @store
+  expect again.scrub().corrected.sum() == 0 and again.lost_messages() == @store.lost_messages()
+  @drop_lost()
+  for drive in @meter.missing.keys() { @store.rebuild_drive(drive) }
+  @meter.missing.clear()
+  expect @damaged().is_empty() and @lost().is_empty()
+}
+
+fn Trial.put(edit self) {
+  if @meter.missing.size > 2 { return }
+  limit = if @rng.below(3) == 0 { @plain.column_size } else { @plain.column_size / 2 }
+  message = @rng.bytes(@rng.between(1, limit))
+  @plain.put(Int(@store.put(message)), message)
+}
+
+fn Trial.get(edit self, id: Int) {
+  kept = @plain.messages[id]
+  start = @rng.below(2) * @rng.below(kept.bytes.size)
+  end = kept.bytes.size - @rng.below(2) * @rng.below(kept.bytes.size - start)
+  was_listed = @lost().has(id)
+  found = @store.get_range(MessageId(id), start, end) catch e {
+    match e {
+      TooManyMissing(_) => expect @meter.is_lost(@plain, kept, start, end)
+      BeyondRepair(refusal) => expect refusal.id == MessageId(id) and not @promised.has(id)
+      else => expect false
+    }
+
+    expect @lost().has(id)
+    return
+  }
+
+  expect not @meter.is_lost(@plain, kept, start, end)
+  if @has_lost_byte(kept) { return }
+  expect found == kept.bytes[start..end]
+  expect @lost().has(id) == (was_listed and end - start < kept.bytes.size)
+  if @store.peek(kept.stripe, kept.column) is some(column) {
+    expect column[kept.offset + start..kept.offset + end] == kept.bytes[start..end]
+  }
+}
+
+fn Trial.delete(edit self, id: Int) {
+  _ = @store.delete(MessageId(id)) catch e {
+    expect (e is TooManyMissing(_)) == @has_lost_byte(@plain.messages[id])
+    expect @lost().has(id) and not @promised.has(id)
+    return
+  }
+
+  @plain.delete(id)
+}
+
+fn Trial.drop_lost(edit self) {
+  lost = @lost()
+  expect @store.drop_lost().map(id => Int(id)) == lost
+  for id in lost.sorted_by(id => @plain.messages[id].stripe) { @plain.delete(id) }
+}
+
+fn Trial.rebuild(edit self, drive: Int) {
+  was_refusable = @meter.missing.has(drive) and not @lost().is_empty()
+  @store.rebuild_drive(drive) catch e {
+    expect (e is TooManyMissing(_)) == @plain.messages.any((_, kept) => @has_lost_byte(kept))
+    if e is BeyondRepair(refusal) { expect @store.lost_messages().first() == refusal.id }
+    expect @store.missing_drives().has(drive)
+    return
+  }
+
+  expect not was_refusable
+  @meter.missing.swap_remove(drive)
+}
+
+fn Trial.consolidate(edit self) {
+  if not @meter.missing.is_empty() { return }
+  limit = @rng.between(1, 3)
+  emptied = @store.consolidate(100, limit).emptied
+  expect emptied == @plain.consolidate(100, limit, @lost().map(id => @plain.messages[id].stripe))
+}
+
+fn Trial.scrub(edit self, stripe: Int?) {
+  (before, traffic) = (@damaged(), @store.traffic.scrubs)
+  done = @store.scrub(stripe)
+  corrected = before.difference(@damaged())
+  drive_count = @plain.data_columns + 2
+  for drive, count in done.corrected {
+    expect count == corrected.count(byte => (byte.0 + byte.1) % drive_count == drive)
+  }
+
+  scrubbed = @plain.filled.keys().filter(number => stripe is none or stripe == number)
+  expect done.lost.map(id => Int(id))
+    == @lost().filter(id => scrubbed.has(@plain.messages[id].stripe))
+  expect @store.traffic.scrubs.bytes_written - traffic.bytes_written == corrected.size
+  expect @store.traffic.scrubs.bytes_read - traffic.bytes_read
+    == scrubbed.size * (drive_count - @meter.missing.size) * @plain.column_size
+
+  // All that's left is at the offsets of messages that are lost.
+  for (number, _, offset) in @damaged() {
+    expect not scrubbed.has(number) or done.lost.any(id => {
+      kept = @plain.messages[Int(id)]
+      kept.stripe == number and 0 <= offset - kept.offset < kept.bytes.size
+    })
+  }
+}
+
+// A message is safe if its own drive has its bytes undamaged, or if at most two columns of its
+// stripe, counting its own, are missing or damaged within its byte range.
+fn Trial.is_safe(self, kept: Kept, damaged: Set<Byte>) -> Bool {
+  bad = List.filled_by(@plain.data_columns + 2, column => {
+    @meter.is_missing(@plain, kept.stripe, column) or damaged.any(byte => {
+      byte.0 == kept.stripe and byte.1 == column and 0 <= byte.2 - kept.offset < kept.bytes.size
+    })
+  })
+
+  not bad[kept.column] or bad.count(is_bad => is_bad) <= 2
+}
+
+fn Trial.damaged(self) -> Set<Byte> {
+  var damaged = Set<Byte>()
+  for stripe, _ in @plain.filled {
+    for column, right in @plain.columns(stripe) {
+      stored = @store.peek(stripe, column)
+      expect (stored is none) == @meter.is_missing(@plain, stripe, column)
+      if stored is some(bytes) and bytes != right {
+        for offset, byte in bytes {
+          if byte != right[offset] { damaged.add((stripe, column, offset)) }
+        }
+      }
+    }
+  }
+
+  damaged
+}
+
+fn Trial.has_lost_byte(self, kept: Kept) -> Bool {
+  @meter.is_lost(@plain, kept, 0, kept.bytes.size)
+}
+
+fn Trial.lost(self) -> List<Int> { @store.lost_messages().map(id => Int(id)) }
