@@ -1,6 +1,7 @@
 // The spec's rules over a store's whole life, proved of the calls that a user makes. Users can't
 // import this file.
-import ./stripes { MessageId, Percent, Store }
+import ./core/checksum { are_alike }
+import ./stripes { MessageId, Percent, Store, TooManyMissing }
 
 // Every call that can change a store.
 pub type Step =
@@ -12,17 +13,20 @@ pub type Step =
   | fail_drive(Int)
   | drop_lost
   | rebuild_drive(Int)
+  | damage(Int, Int, Int, u8)
+  | scrub(Int?)
 
-// Whatever was done to a store before a message was put, and whatever is done afterward short of
-// deleting it, or dropping it once it's lost, it reads back exactly. The read is only refused if
-// it's lost, and so more than two drives are missing.
+// With no damage, whatever was done to a store before a message was put, and whatever is done
+// afterward short of deleting it, or dropping it once it's lost, it reads back exactly. The read is
+// only refused if it's lost, and so more than two drives are missing.
 pub fn a_message_reads_back(take store: Store, message: [u8], steps: [Step]) -> Bool {
-  claim result
+  claim result or not (old store).is_undamaged()
 
   id = store.put(message) catch _ { return true }
   for step in steps {
-    invariant store.message(id) == message
+    invariant store.message(id) == message and store.is_undamaged() == (old store).is_undamaged()
 
+    if step is :damage(_, _, _, _) { continue }
     if step is :delete(deleted) and deleted == id { continue }
     if step is :drop_lost and store.lost_messages().has(id) { continue }
     take_step(edit store, step)
@@ -33,16 +37,34 @@ pub fn a_message_reads_back(take store: Store, message: [u8], steps: [Step]) -> 
   found is some(bytes) and bytes == message
 }
 
-// Whatever drives have failed, dropping the lost messages lets every one be rebuilt. Then the store
-// again survives any two failures, with each message that could be read before.
+// Whatever is damaged, and whatever else is done, a get only returns bytes that have the checksums
+// of the message that was put.
+pub fn damage_is_never_served(take store: Store, message: [u8], steps: [Step]) -> List<u8>? {
+  claim if result is some(bytes) { are_alike(bytes, message) }
+
+  id = store.put(message) catch _ { return none }
+  for step in steps {
+    invariant store.has_given_out(id)
+      and (store.message(id) is none or store.message(id) == message)
+
+    take_step(edit store, step)
+  }
+
+  store.get(id) catch _ { none }
+}
+
+// With no damage, whatever drives have failed, dropping the lost messages lets every one be
+// rebuilt. Then the store again survives any two failures, with each message that could be read
+// before.
 pub fn a_store_recovers(take store: Store, id: MessageId, first: Int, second: Int) -> Bool {
-  claim result
+  claim result or not (old store).is_undamaged()
 
   readable = store.get(id) catch _ { none }
   _ = store.drop_lost()
   missing = store.missing_drives()
   for turn, drive in missing {
-    invariant store.has_lost_nothing() and store.message(id) == readable
+    invariant store.is_undamaged() == (old store).is_undamaged()
+    invariant if store.is_undamaged() { store.has_lost_nothing() and store.message(id) == readable }
     invariant every other: Int {
       if store.is_missing(other) {
         any k in turn..missing.size { missing[k] == other }
@@ -63,7 +85,10 @@ pub fn a_store_recovers(take store: Store, id: MessageId, first: Int, second: In
 pub fn a_deleted_message_stays_gone(take store: Store, id: MessageId, steps: [Step]) -> Bool {
   claim result
 
-  was_there = store.delete(id) catch _ { return store.missing_drives().size > 2 }
+  was_there = store.delete(id) catch e {
+    return e is not TooManyMissing(_) or store.missing_drives().size > 2
+  }
+
   if not was_there { return true }
   for step in steps {
     invariant store.has_given_out(id) and store.message(id) is none
@@ -77,6 +102,7 @@ pub fn a_deleted_message_stays_gone(take store: Store, id: MessageId, steps: [St
 
 // A call that's refused is passed over.
 fn take_step(edit store: Store, step: Step) {
+  claim step is :damage(_, _, _, _) or store.is_undamaged() == (old store).is_undamaged()
   claim every id: MessageId {
     if (old store).has_given_out(id) {
       store.has_given_out(id)
@@ -96,6 +122,8 @@ fn take_step(edit store: Store, step: Step) {
       :fail_drive(drive) => store.fail_drive(drive)
       :drop_lost => _ = store.drop_lost()
       :rebuild_drive(drive) => store.rebuild_drive(drive)
+      :damage(stripe, column, offset, mask) => store.damage(stripe, column, offset, mask)
+      :scrub(stripe) => _ = store.scrub(stripe)
     }
   } catch _ {}
 }

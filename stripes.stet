@@ -241,6 +241,10 @@ pub fn Store.get(edit self, id: MessageId) -> List<u8>? fails TooManyMissing | B
 
   claim @is_corrected_from(old self)
   claim @traffic.is_after_get(old @traffic, @own_bytes(id), @may_repair(id))
+  claim before Drives.correct(_, stripe, column, span) {
+    (old self).may_correct(id, stripe, column, span)
+  }
+
   claim before Drives.read(_, _, column, _, _) { (old self).needs_column(id, column) }
   claim before Drives.read(_, stripe, _, span, _) {
     (old self).is_its_span(id, stripe, span) or (old self).may_check_a_neighbor(id, span)
@@ -276,6 +280,10 @@ pub fn Store.get_range(edit self, id: MessageId, start: Int, end: Int) -> List<u
     if @own_bytes(id) > 0 { @chunk_bytes(id, start, end) } else { 0 },
     @may_repair(id),
   )
+  claim before Drives.correct(_, stripe, column, span) {
+    (old self).may_correct(id, stripe, column, span)
+  }
+
   claim before Drives.read(_, _, column, _, _) { (old self).needs_column(id, column) }
   claim before Drives.read(_, stripe, _, span, _) {
     (old self).is_within(id, start - 4096, end + 4096, stripe, span)
@@ -323,6 +331,10 @@ pub fn Store.delete(edit self, id: MessageId) -> Bool fails TooManyMissing | Bey
   }
 
   claim (old self).may_repair(id) or @traffic.repair == old @traffic.repair
+  claim before Drives.correct(_, stripe, column, span) {
+    (old self).may_correct(id, stripe, column, span)
+  }
+
   claim before Drives.read(_, _, column, _, _) { (old self).needs_column(id, column) }
   claim before Drives.read(_, stripe, _, span, _) {
     (old self).is_its_span(id, stripe, span) or (old self).may_check_a_neighbor(id, span)
@@ -529,6 +541,7 @@ pub fn Store.drop_lost(edit self) -> List<MessageId> {
   claim before Drives.read(_, stripe, _, span, _) { (old @pool).is_beside_a_loss(stripe, span) }
   claim before Drives.write(_, stripe, _, span) { (old self).is_in_a_loss(stripe, span) }
   claim before Drives.zero(_, stripe, _, span, _) { (old self).is_in_a_loss(stripe, span) }
+  claim before Drives.correct { not (old self).is_undamaged() }
   claim Drives.fold never called
 
   lost = @lost_messages()
@@ -597,8 +610,7 @@ pub fn Store.scrub(edit self, stripe: Int? = none) -> Scrub {
   if stripe is some(number) {
     if not 0 <= number < @pool.stripes.size { return Scrub { corrected, lost: [] } }
     @pool.scrub(number, edit corrected, edit @traffic.scrubs)
-    lost = @pool.lost_in(number, @pool.beyond_repair).map(resident => resident.id)
-    return Scrub { corrected, lost: lost.sorted() }
+    return Scrub { corrected, lost: @lost_messages_in(number) }
   }
 
   for number in 0..@pool.stripes.size {
@@ -708,6 +720,28 @@ fn Store.read(edit self, id: MessageId, place: Place, wanted: Span) -> List<u8> 
   }
 }
 
+fn Store.lost_messages_in(self, number: Size) -> List<MessageId> {
+  proved require number < @pool.stripes.size
+  claim every id: MessageId {
+    result.has(id) == (@is_lost(id) and @locate(id)?.stripe == number)
+  }
+
+  claim result.is_sorted()
+
+  lost = @pool.lost_in(number, @pool.beyond_repair)
+  ids = lost.map(resident => resident.id)
+  prove every id: MessageId {
+    if @is_lost(id) and @locate(id)?.stripe == number { ids.has(id) }
+  } by {
+    if @places.get(id) is some(some(place)) {
+      prove @pool.holds(id, place)
+      prove lost.has(Resident { id, column: place.column, span: place.span })
+    }
+  }
+
+  ids.sorted()
+}
+
 fn Store.lacks_drives_for(self, id: MessageId) -> Bool {
   claim result == @has_lost_byte(id)
 
@@ -719,6 +753,7 @@ fn Store.drop_lost_in(edit self, number: Size, listed: Set<MessageId>) {
   claim @has_dropped(old self, listed, number, number + 1)
   claim before Drives.read(_, stripe, _, span, _) { (old @pool).is_beside_a_loss(stripe, span) }
   claim before Drives.write(_, stripe, _, span) { (old @pool).is_in_a_loss(listed, stripe, span) }
+  claim before Drives.correct { not (old self).is_undamaged() }
   claim before Drives.zero(_, stripe, _, span, _) { (old @pool).is_in_a_loss(listed, stripe, span) }
 
   dropped = @pool.drop_lost_in(number, listed, edit @traffic.repair)

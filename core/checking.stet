@@ -59,6 +59,17 @@ pub fn check(
 
   claim every chunk in result { span.covers(chunk) }
   claim if result.is_empty() { passes(bytes, span, stripe, resident, span.end) }
+  claim before Drives.read(_, n, _, part, _) {
+    not (old drives).is_undamaged() and correction.may_read(old drives, place, n, part)
+  }
+
+  claim before Drives.correct(_, n, column, part) {
+    not (old drives).is_undamaged()
+      and n == number
+      and column == resident.column
+      and span.covers(part)
+  }
+
   claim terminates
 
   var flawed = List<Span>(), at = span.start
@@ -113,6 +124,7 @@ pub fn read_column(
     not (old drives).is_undamaged() or (n == number and is_beside(part, kept, spans))
   }
 
+  claim before Drives.correct { not (old drives).is_undamaged() }
   claim terminates
 
   var bytes = List.filled(drives.layout.column_size, u8(0)), latest = Span { start: 0, end: 0 }
@@ -172,6 +184,11 @@ fn read_into(
     and is_fetched(drives, resident.place_in(number), bytes)
   claim result.is_empty() or not drives.is_undamaged()
   claim every chunk in result { resident.span.covers(chunk) }
+  claim before Drives.read(_, n, _, part, _) {
+    not (old drives).is_undamaged() or (n == number and resident.span.covers(part))
+  }
+
+  claim before Drives.correct { not (old drives).is_undamaged() }
 
   if drives.read(number, resident.column, resident.span, edit meter) is some(stored) {
     bytes.copy_from(stored)

@@ -28,6 +28,9 @@ pub fn true_bytes(
     bytes.size == place.span.size() and checksum_of(bytes) == expected
   }
 
+  claim before Drives.read(_, number, _, span, _) { may_read(drives, place, number, span) }
+  claim terminates
+
   has_p = drives.has(place.stripe, drives.layout.p_column())
   has_q = drives.has(place.stripe, drives.layout.q_column())
   also_lost = repair.other_lost_columns(drives, stripe, place)
@@ -54,6 +57,13 @@ pub fn true_bytes(
   }
 
   none
+}
+
+// Whether a read is inside a place's range, or may be of a neighbor's chunk, to check its damage.
+pub spec fn may_read(drives: Drives, place: Place, number: Int, span: Span) -> Bool {
+  number == place.stripe
+    and (place.span.covers(span)
+      or (drives.has(place.stripe, place.column) and span.size() <= checksum.chunk_size))
 }
 
 // A parity column that's missing counts as zeros, and no recipe uses it.

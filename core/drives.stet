@@ -4,7 +4,7 @@
 import ./count { plus }
 import ./field { multiply }
 import ./field
-import ./layout { Layout, Offset, Span }
+import ./layout { Layout, Offset, Place, Span }
 import ./layout as layouts
 import ./parity { byte_at }
 
@@ -253,6 +253,14 @@ pub spec fn Drives.differs_only_at(
   }
 }
 
+pub spec fn Drives.bytes_at(self, place: Place) -> [u8] {
+  claim result.size == place.span.size() and every at in Int(place.span.start)..place.span.end {
+    @byte(place.stripe, place.column, at) == result[at - place.span.start]
+  }
+
+  range_list(0, place.span.size()).map(i => @byte(place.stripe, place.column, place.span.start + i))
+}
+
 // Whether bytes that came from the drives are the true ones, as far as a proof can tell.
 pub spec fn Drives.can_stand_for(self, bytes: [u8], meant: [u8]) -> Bool {
   bytes.size == meant.size and (not @is_undamaged() or bytes == meant)
@@ -416,7 +424,10 @@ pub fn Drives.write_back(
     changed = differences(right, @region(stripe, column) else never)
     drive = @layout.drive_of(stripe, column)
     counts[drive] = plus(counts[drive], changed.size)
-    for at in changed {
+    spec before = meter
+    for turn, at in changed {
+      invariant @is_corrected_from(old self) and meter.is_up_by(before, 0, turn)
+
       @correct(stripe, column, Span { start: at, end: at + 1 }, right[at..=at], edit meter)
     }
   }

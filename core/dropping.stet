@@ -54,6 +54,7 @@ pub fn drop_all(
   }
 
   claim before Drives.write(_, n, _, span) { n == number and is_inside_one(span, lost) }
+  claim before Drives.correct { not (old drives).is_undamaged() }
   claim before Drives.zero(_, n, _, span, _) { n == number and is_inside_one(span, lost) }
 
   layout = drives.layout
@@ -137,6 +138,8 @@ pub fn new_patches(
   claim before Drives.read(_, n, _, span, _) {
     not (old drives).is_undamaged() or (n == number and checking.is_beside(span, kept, spans))
   }
+
+  claim before Drives.correct { not (old drives).is_undamaged() }
 
   var patches = spans.map(span => Patch.of_zeros(span))
   for column in 0..drives.layout.data_columns {

@@ -8,6 +8,7 @@ import ./checksum { are_alike }
 import ./checksum
 import ./consolidation { Fill, Percent }
 import ./consolidation
+import ./correction
 import ./drives { Drives, Transfer }
 import ./drives as drive_laws
 import ./dropping
@@ -38,7 +39,7 @@ pub type Pool {
   claim @drives.stripe_count() == @stripes.size
   claim every number, slot in @stripes {
     if slot is some(stripe) {
-      is_sound(@drives, stripe, number) and fits(stripe, @drives.layout)
+      is_sound(@drives, stripe, number)
     } else {
       @drives.is_released(number)
     }
@@ -122,6 +123,17 @@ pub fn Pool.read(
     0,
   )
   claim if @drives.is_undamaged() and is_there { repairs == old repairs }
+  claim if @drives.is_undamaged() { repairs.bytes_written == old repairs.bytes_written }
+  claim before Drives.read(_, n, column, span, _) {
+    (old self).may_read(
+      Place { ..place, span: checksum.chunks_around(place.span, wanted) },
+      n,
+      column,
+      span,
+    )
+  }
+
+  claim before Drives.correct(_, n, column, span) { (old self).may_correct(place, n, column, span) }
 
   proof a_message_is_in_a_column(self, id, place)
   stripe = @stripes[place.stripe] else never
@@ -134,6 +146,10 @@ pub fn Pool.read(
   if not flawed.is_empty() {
     @beyond_repair.add(id)
     return none
+  }
+
+  proof if wanted == place.span {
+    checking.a_message_that_passes_is_alike(bytes, @drives, stripe, place.stripe, resident)
   }
 
   if wanted == place.span and not @beyond_repair.is_empty() { @beyond_repair.swap_remove(id) }
@@ -193,6 +209,7 @@ fn Pool.fetch(self, place: Place, edit meter: Transfer, edit repairs: Transfer) 
   claim if result is some(bytes) { is_fetched(@drives, place, bytes) }
   claim meter.is_up_by(old meter, @drives.bytes_reached(place.stripe, place.column, place.span), 0)
   claim if is_there or result is none { repairs == old repairs }
+  claim repairs.bytes_written == old repairs.bytes_written
 
   if @drives.read(place.stripe, place.column, place.span, edit meter) is some(bytes) {
     return copy bytes
@@ -247,6 +264,9 @@ pub fn Pool.remove(
   }
 
   claim if @drives.is_undamaged() and is_there { repairs == old repairs }
+  claim if @drives.is_undamaged() { repairs.bytes_written == old repairs.bytes_written }
+  claim before Drives.read(_, n, column, span, _) { (old self).may_read(place, n, column, span) }
+  claim before Drives.correct(_, n, column, span) { (old self).may_correct(place, n, column, span) }
 
   proof a_message_is_in_a_column(self, id, place)
   @drives.prefetch(place.stripe, @drives.layout.p_column(), place.span)
@@ -309,6 +329,7 @@ pub fn Pool.drop_lost_in(
   claim @live_bytes() == (old self).live_bytes() - result.sum(resident => resident.span.size())
   claim before Drives.read(_, n, _, span, _) { (old self).is_beside_a_loss(n, span) }
   claim before Drives.write(_, n, _, span) { (old self).is_in_a_loss(listed, n, span) }
+  claim before Drives.correct { not (old @drives).is_undamaged() }
   claim before Drives.zero(_, n, _, span, _) { (old self).is_in_a_loss(listed, n, span) }
 
   lost = @lost_in(number, listed)
@@ -361,6 +382,7 @@ fn Pool.drop_all(
   claim @live_bytes() == (old self).live_bytes() - lost.sum(resident => resident.span.size())
   claim before Drives.read(_, n, _, span, _) { (old self).is_beside_a_loss(n, span) }
   claim before Drives.write(_, n, _, span) { n == number and dropping.is_inside_one(span, lost) }
+  claim before Drives.correct { not (old @drives).is_undamaged() }
   claim before Drives.zero(_, n, _, span, _) { n == number and dropping.is_inside_one(span, lost) }
 
   stripe = @stripes[number] else never

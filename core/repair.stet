@@ -21,6 +21,9 @@ pub spec fn is_sound(drives: Drives, stripe: Stripe, number: Int) -> Bool {
   is_protected(drives, number)
     and stripe.width() == drives.layout.data_columns
     and every column in 0..drives.layout.data_columns {
+      stripe.filled(column) <= drives.layout.column_size
+    }
+    and every column in 0..drives.layout.data_columns {
       every at: Int {
         if stripe.is_live(column, at) {
           stripe.given(column).get(at) == drives.byte(number, column, at)

@@ -109,6 +109,11 @@ fn correct_once(
     edit in_memory,
   )
   unknown = lost.map(resident => resident.span) + flaws.map(flaw => flaw.chunk)
+  proof if fetched.is_undamaged() {
+    dropping.a_patch_stands(fetched, stripe, kept, 0, lost, patches[0])
+    prove every k, resident in lost { unknown[k] == resident.span }
+  }
+
   correct_parity(edit fetched, layout.p_column(), patches[0].p, unknown)
   correct_parity(edit fetched, layout.q_column(), patches[0].q, unknown)
   flaws

@@ -340,6 +340,8 @@ pub fn Stripe.first_resident(self, column: DataColumn, within: Span) -> Resident
     @holds(resident) and resident.column == column and resident.span.overlaps(within)
   }
 
+  claim if result is some(resident) { resident.span.end <= @filled(column) }
+
   claim every at in Int(within.start)..(result?.span.start else within.end) {
     not @is_live(column, at)
   }
@@ -365,16 +367,36 @@ fn Column.push(edit self, id: MessageId, span: Span, message: [u8], meant: Proof
   claim @entries == old @entries + [Entry { id, span, first_checksum: checksum.of_chunk(meant, 0) }]
   claim @filled == span.end and @given == old @given + meant
 
-  for number in 1..message.size.ceil_div(chunk_size) {
-    slot = span.start / chunk_size + number
-    @later_checksums.grow_to(slot + 1, 0)
-    @later_checksums[slot] = checksum.of(message[number * chunk_size..].first_items(chunk_size))
-  }
-
+  add_later_checksums(edit @later_checksums, span.start / chunk_size, message)
   @first_in_block.grow_to(Int(span.end).ceil_div(block_size), u32(@entries.size))
   @entries.push(Entry { id, span, first_checksum: checksum.of(message.first_items(chunk_size)) })
   @filled = span.end
   @given = proof_only(@given + meant)
+  prove every entry in old @entries { has_checksums(entry, @later_checksums, @given) } by {
+    checksums_stay(entry, old @later_checksums, @later_checksums, old @given, meant)
+  }
+
+  proof checksums_are_added(@entries[@entries.size - 1], @later_checksums, old @given, meant)
+}
+
+// Adds the checksums of a message's chunks other than the first, which would be at first_slot.
+fn add_later_checksums(edit later: List<u64>, first_slot: Size, message: [u8]) {
+  spec count = message.size.ceil_div(chunk_size)
+  proved require message.size > 0 and later.size <= first_slot + 1
+  proved require first_slot + count <= u32.max_value()
+  claim (old later).is_prefix_of(later) and later.size <= first_slot + count
+  claim every number in 1..count {
+    later.get(first_slot + number) == checksum.of_chunk(message, number)
+  }
+
+  for number in 1..message.size.ceil_div(chunk_size) {
+    invariant (old later).is_prefix_of(later) and later.size <= first_slot + number
+    invariant every n in 1..number { later.get(first_slot + n) == checksum.of_chunk(message, n) }
+
+    later.grow_to(first_slot + number, 0)
+    start = number * chunk_size
+    later.push(checksum.of(message[start..min(start + chunk_size, message.size)]))
+  }
 }
 
 // The index of the first entry that ends after an offset.

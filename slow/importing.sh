@@ -26,10 +26,13 @@ fn main() {
   Console.print(store.get_range(ids[0], 0, 5)?.utf8_lossy() else "none")
   Console.print("{store.size_of(ids[0]) else 0} of {store.peek(1, 1)?.size else 0} bytes")
 
-  // These are README.md's steps after a third failure.
+  store.damage(1, 3, 0, 1)
+  Console.print("corrected {store.scrub(1).corrected}")
+
+  // These are README.md's steps after a failure.
   for drive in 1..4 { store.fail_drive(drive) }
-  for id in store.lost_messages() { Console.print("message {Int(id)} is lost") }
-  _ = store.drop_lost()
+  for id in store.scrub().lost { Console.print("message {Int(id)} is lost") }
+  if store.lost_messages() != store.drop_lost() { panic("the wrong ones were dropped") }
   for drive in store.missing_drives() { store.rebuild_drive(drive) }
   Console.print("{store.space().messages} left, and the next id is {Int(store.put("Hello"))}")
 }
@@ -43,6 +46,7 @@ emptied [0], wasted 0
 Lunch at noon?
 Lunch
 14 of 16 bytes
+corrected [1, 0, 0, 0]
 message 1 is lost
 message 3 is lost
 0 left, and the next id is 4

@@ -1,4 +1,4 @@
-// The words that the claims about checking use. None of this is compiled.
+// The words that the claims about checking use, and their lemmas. None of this is compiled.
 part of checking
 
 // Whether each whole chunk in a span's bytes, up to an offset, has the checksum of its true bytes.
@@ -43,7 +43,7 @@ pub spec fn has_kept_bytes(
 pub spec fn are_flaws_of(flaws: [Flaw], stripe: Stripe, drives: Drives) -> Bool {
   every flaw in flaws {
     stripe.holds(flaw.resident)
-      and flaw.resident.span.covers(flaw.chunk)
+      and flaw.chunk.end <= drives.layout.column_size
       and not drives.is_undamaged()
   }
 }
@@ -54,5 +54,35 @@ pub spec fn is_beside(part: Span, stripe: Stripe, spans: [Span]) -> Bool {
     stripe.holds(resident)
       and resident.span.covers(part)
       and any span in spans { span.overlaps(resident.span) }
+  }
+}
+
+pub proof fn a_message_that_passes_is_alike(
+  bytes: [u8],
+  drives: Drives,
+  stripe: Stripe,
+  number: Size,
+  resident: Resident,
+) {
+  require is_sound(drives, stripe, number), stripe.holds(resident)
+  require passes(bytes, resident.span, stripe, resident, resident.span.end)
+  claim checksum.are_alike(bytes, drives.bytes_at(resident.place_in(number)))
+
+  message = drives.bytes_at(resident.place_in(number))
+  given = stripe.given(resident.column)
+  first = resident.span.start
+  prove every at in Int(first)..resident.span.end { given[at] == message[at - first] } by {
+    prove stripe.is_live(resident.column, at)
+  }
+
+  prove every n: Int { checksum.of_chunk(bytes, n) == checksum.of_chunk(message, n) } by {
+    start = n * checksum.chunk_size
+    if 0 <= start < bytes.size {
+      end = min(start + checksum.chunk_size, bytes.size)
+      chunk = Span { start: u32(first + start), end: u32(first + end) }
+      prove is_chunk_of(chunk, resident.span) and resident.span.covers(chunk)
+      prove given[chunk.start..chunk.end] == message[start..end]
+      prove checksum_of(bytes[start..end]) == checksum_of(given[chunk.start..chunk.end])
+    }
   }
 }

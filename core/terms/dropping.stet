@@ -6,7 +6,7 @@ pub spec fn is_inside_one(span: Span, residents: [Resident]) -> Bool {
 }
 
 // A stripe's data columns, with zeros in place of all but the kept messages.
-spec fn kept_data(drives: Drives, kept: Stripe, number: Int) -> [List<u8>] {
+pub spec fn kept_data(drives: Drives, kept: Stripe, number: Int) -> [List<u8>] {
   opaque
 
   claim result.size == drives.layout.data_columns
@@ -41,7 +41,7 @@ spec fn with_parity(columns: [List<u8>], size: Int) -> [List<u8>] {
 }
 
 // Whether a patch has the P and Q of the first n of these columns.
-spec fn Patch.is_parity_of(self, columns: [List<u8>], n: Int) -> Bool {
+pub spec fn Patch.is_parity_of(self, columns: [List<u8>], n: Int) -> Bool {
   every at in Int(@span.start)..@span.end {
     @p[at - @span.start] == p_of(columns, at, n) and @q[at - @span.start] == q_of(columns, at, n)
   }
@@ -104,4 +104,29 @@ proof fn parity_stands(drives: Drives, stripe: Stripe, kept: Stripe, number: Siz
 
   n = drives.layout.data_columns
   same_bytes_have_same_sums(drives.columns(number), kept_data(drives, kept, number), at, n)
+}
+
+// So a patch agrees with the drives there.
+pub proof fn a_patch_stands(
+  drives: Drives,
+  stripe: Stripe,
+  kept: Stripe,
+  number: Size,
+  lost: [Resident],
+  patch: Patch,
+) {
+  spec n = drives.layout.data_columns
+
+  require is_sound(drives, stripe, number), kept.is_without(stripe, lost)
+  require patch.span == Span.whole_column(drives.layout)
+  require patch.is_parity_of(kept_data(drives, kept, number), n)
+
+  claim every at in 0..Int(drives.layout.column_size) {
+    (patch.p[at] == drives.byte(number, n, at) and patch.q[at] == drives.byte(number, n + 1, at))
+      or any resident in lost { resident.span.has(at) }
+  } by {
+    if not any resident in lost { resident.span.has(at) } {
+      parity_stands(drives, stripe, kept, number, at)
+    }
+  }
 }

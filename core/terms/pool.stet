@@ -1,10 +1,6 @@
 // The words that a pool's claims use. None of this is compiled.
 part of pool
 
-spec fn fits(stripe: Stripe, layout: Layout) -> Bool {
-  every column in 0..layout.data_columns { stripe.filled(column) <= layout.column_size }
-}
-
 spec fn is_packing(packer: Packer, stripe: Stripe, layout: Layout) -> Bool {
   packer.column_size == layout.column_size
     and packer.filled.size == layout.data_columns
@@ -127,8 +123,7 @@ pub spec fn Pool.has_same_drives(self, before: Pool) -> Bool {
 pub spec fn Pool.bytes_at(self, place: Place) -> [u8] {
   claim is_at(@drives, place, result)
 
-  range_list(0, place.span.size())
-    .map(i => @drives.byte(place.stripe, place.column, place.span.start + i))
+  @drives.bytes_at(place)
 }
 
 // Whether bytes have the checksums of the message at a place. With no damage, they're the message.
@@ -139,6 +134,21 @@ pub spec fn Pool.is_checked(self, place: Place, bytes: [u8]) -> Bool {
 pub spec fn Pool.has_read(self, number: Size, residents: [Resident], messages: [List<u8>]) -> Bool {
   messages.size == residents.size
     and every i, resident in residents { @is_checked(resident.place_in(number), messages[i]) }
+}
+
+// Whether reading a message may fetch a span of a column, when it's checking the bytes at `place`.
+pub spec fn Pool.may_read(self, place: Place, number: Int, column: Int, span: Span) -> Bool {
+  if not @drives.is_undamaged() { return correction.may_read(@drives, place, number, span) }
+  number == place.stripe
+    and place.span.covers(span)
+    and (column == place.column or not @drives.has(place.stripe, place.column))
+}
+
+pub spec fn Pool.may_correct(self, place: Place, number: Int, column: Int, span: Span) -> Bool {
+  not @drives.is_undamaged()
+    and number == place.stripe
+    and column == place.column
+    and place.span.covers(span)
 }
 
 // Whether the bytes at a place are the same as before.

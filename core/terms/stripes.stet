@@ -108,6 +108,11 @@ spec fn Store.may_check_a_neighbor(self, id: MessageId, span: Span) -> Bool {
   not @is_undamaged() and not @needs_repair(id) and span.size() <= 4096
 }
 
+// A read corrects only its own message, and only if there has been damage.
+spec fn Store.may_correct(self, id: MessageId, stripe: Int, column: Int, span: Span) -> Bool {
+  not @is_undamaged() and @is_its_span(id, stripe, span) and @locate(id)?.column == column
+}
+
 // Whether a column is a message's own, or the message has to be worked out from the others.
 spec fn Store.needs_column(self, id: MessageId, column: Int) -> Bool {
   @may_repair(id) or @locate(id)?.column == column
