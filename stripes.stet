@@ -347,8 +347,12 @@ pub fn Store.delete(edit self, id: MessageId) -> Bool fails TooManyMissing | Bey
   place_if_any = @places.get(id) else return false
   if place_if_any is some(place) {
     is_removed = @pool.remove(id, place, edit @traffic.deletes, edit @traffic.repair)
-    if not is_removed and @pool.lacks_drives_for(place) { fail TooManyMissing {} }
-    if not is_removed { fail BeyondRepair { id } }
+    if not is_removed {
+      // This saves a long search.
+      proof pools.corrections_lose_nothing(old @pool, @pool)
+      if @pool.lacks_drives_for(place) { fail TooManyMissing {} }
+      fail BeyondRepair { id }
+    }
   }
 
   @places.swap_remove(id)
@@ -712,9 +716,25 @@ fn Store.read(edit self, id: MessageId, place: Place, wanted: Span) -> List<u8> 
     if is_there { checksum.chunks_around(place.span, wanted).size() } else { 0 },
     not is_there or not @is_undamaged(),
   )
+  claim before Drives.read(_, n, column, span, _) {
+    (old @pool).may_read(
+      Place { ..place, span: checksum.chunks_around(place.span, wanted) },
+      n,
+      column,
+      span,
+    )
+  }
+
+  claim before Drives.correct(_, n, column, span) {
+    (old @pool).may_correct(place, n, column, span)
+  }
 
   proof pools.a_message_is_in_a_column(@pool, id, place)
-  @pool.read(id, place, wanted, edit @traffic.gets, edit @traffic.repair) else {
+  found = @pool.read(id, place, wanted, edit @traffic.gets, edit @traffic.repair)
+
+  // This saves a long search.
+  proof pools.corrections_lose_nothing(old @pool, @pool)
+  found else {
     if @pool.lacks_drives_for(Place { ..place, span: wanted }) { fail TooManyMissing {} }
     fail BeyondRepair { id }
   }

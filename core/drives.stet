@@ -376,8 +376,25 @@ pub fn Drives.fetch_stripe(self, stripe: Size, edit meter: Transfer) -> Drives {
 
   var bays = List<Drive?>()
   for column in 0..@layout.drive_count() {
-    bytes = @read(stripe, column, Span.whole_column(@layout), edit meter)
-    bays.push(bytes.map(region => Drive { regions: [copy region] }))
+    // An importer's proof needs these spelled out.
+    invariant meter.is_up_by(old meter, @bytes_in_first(column, stripe), 0) and bays.size == column
+    invariant every c, bay in bays { (bay is not none) == @has(stripe, c) }
+    invariant every c, bay in bays {
+      if bay is some(drive) {
+        drive.regions.size == 1 and @can_stand_for(drive.regions[0], @image[stripe][c])
+      }
+    }
+
+    if @read(stripe, column, Span.whole_column(@layout), edit meter) is some(region) {
+      bays.push(Drive { regions: [copy region] })
+    } else {
+      bays.push(none)
+    }
+  }
+
+  // Stripe 0 has each column on the drive of the same number.
+  prove every c in 0..@layout.drive_count() {
+    @layout.drive_of(0, c) == c and layouts.column_at(@layout, 0, c) == c
   }
 
   Drives {
@@ -397,7 +414,11 @@ pub spec fn Drives.is_copy_of(self, whole: Drives, stripe: Size) -> Bool {
 
 // The bytes that a stripe has on the drives that are there.
 pub spec fn Drives.stripe_bytes(self, stripe: Size) -> Int {
-  range_list(0, @layout.drive_count())
+  @bytes_in_first(@layout.drive_count(), stripe)
+}
+
+spec fn Drives.bytes_in_first(self, columns: Int, stripe: Size) -> Int {
+  range_list(0, columns)
     .sum(column => if column >= 0 and @has(stripe, column) { Int(@layout.column_size) } else { 0 })
 }
 

@@ -66,6 +66,17 @@ proof fn losses_are_kept(before: Pool, after: Pool, listed: Set<MessageId>, numb
   }
 }
 
+// Which bytes are lost depends only on which drives are missing, and where the messages are.
+pub proof fn corrections_lose_nothing(before: Pool, after: Pool) {
+  require after.is_corrected_from(before)
+  claim every place: Place { after.has_lost_byte(place) == before.has_lost_byte(place) } by {
+    if before.stripes.get(place.stripe) is some(some(stripe)) {
+      loss.no_more_is_lost(after.drives, stripe, before.drives, stripe, place)
+      loss.no_more_is_lost(before.drives, stripe, after.drives, stripe, place)
+    }
+  }
+}
+
 pub proof fn a_loss_takes_three_drives(pool: Pool, place: Place) {
   require place.is_inside(pool.drives.layout)
   claim pool.drives.missing_count() > 2 or not pool.has_lost_byte(place)
