@@ -251,7 +251,6 @@ pub fn Store.get(edit self, id: MessageId) -> List<u8>? fails TooManyMissing | B
   }
 
   place = (try @places.get(id)) else return []
-  proof pools.a_message_is_in_a_column(@pool, id, place)
   @read(id, place, place.span)
 }
 
@@ -617,11 +616,7 @@ pub fn Store.scrub(edit self, stripe: Int? = none) -> Scrub {
     return Scrub { corrected, lost: @lost_messages_in(number) }
   }
 
-  for number in 0..@pool.stripes.size {
-    invariant @is_corrected_from(old self)
-
-    @pool.scrub(number, edit corrected, edit @traffic.scrubs)
-  }
+  for number in 0..@pool.stripes.size { @pool.scrub(number, edit corrected, edit @traffic.scrubs) }
 
   Scrub { corrected, lost: @lost_messages() }
 }
@@ -923,7 +918,6 @@ fn move(
   claim pool.live_bytes() == (old pool).live_bytes() + from.span.size()
   claim meter.is_up_by(old meter, 2 * from.span.size(), 3 * from.span.size())
 
-  proof pools.a_message_is_in_a_column(pool, id, from)
   to = pool.add(id, message, proof_only(pool.bytes_at(from)), edit meter)
   proof drives.none_missing(pool.drives)
   places[id] = to

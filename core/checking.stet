@@ -80,7 +80,6 @@ pub fn check(
       flawed.is_empty() and bytes == old bytes and meter == old meter
     }
 
-    invariant at == span.start or at == resident.span.end or chunk_at(resident.span, at).start == at
     invariant if flawed.is_empty() { passes(bytes, span, stripe, resident, at) }
 
     chunk = chunk_at(resident.span, at)
@@ -132,16 +131,11 @@ pub fn read_column(
     invariant drives.is_corrected_from(old drives) and are_flaws_of(flaws, kept, drives)
     invariant every at, byte in bytes { byte == 0 or kept.is_live(column, at) }
     invariant has_kept_bytes(bytes, drives, kept, number, column, latest)
-    invariant every k in 0..turn {
-      has_kept_bytes(bytes, drives, kept, number, column, spans[k])
-    }
 
     var rest = span
     while kept.first_resident(column, rest) is some(resident) {
       decreases Int(rest.end) - rest.start
       invariant drives.is_corrected_from(old drives) and are_flaws_of(flaws, kept, drives)
-      invariant every at, byte in bytes { byte == 0 or kept.is_live(column, at) }
-      invariant has_kept_bytes(bytes, drives, kept, number, column, latest)
       invariant every k in 0..turn {
         has_kept_bytes(bytes, drives, kept, number, column, spans[k])
       }

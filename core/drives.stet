@@ -111,7 +111,6 @@ pub fn Drives.damage(edit self, stripe: Size, column: Size, offset: Size, mask: 
   claim @layout == old @layout and identical(@image, old @image)
   claim identical(@gaps(), (old self).gaps()) and not @is_undamaged()
 
-  proof layouts.column_at_undoes_drive_of(@layout, stripe, column)
   @was_damaged = proof_only(true)
   edit drive = @drives[@layout.drive_of(stripe, column)] else never
   drive.regions[stripe][offset] ^= mask
@@ -379,11 +378,6 @@ pub fn Drives.fetch_stripe(self, stripe: Size, edit meter: Transfer) -> Drives {
     // An importer's proof needs these spelled out.
     invariant meter.is_up_by(old meter, @bytes_in_first(column, stripe), 0) and bays.size == column
     invariant every c, bay in bays { (bay is not none) == @has(stripe, c) }
-    invariant every c, bay in bays {
-      if bay is some(drive) {
-        drive.regions.size == 1 and @can_stand_for(drive.regions[0], @image[stripe][c])
-      }
-    }
 
     if @read(stripe, column, Span.whole_column(@layout), edit meter) is some(region) {
       bays.push(Drive { regions: [copy region] })
@@ -439,7 +433,6 @@ pub fn Drives.write_back(
 
   for column in 0..@layout.drive_count() {
     invariant @is_corrected_from(old self) and (not @is_undamaged() or counts == old counts)
-    invariant meter.is_up_by(old meter, 0, counts.sum() - (old counts).sum())
 
     right = fetched.region(0, column) else continue
     changed = differences(right, @region(stripe, column) else never)

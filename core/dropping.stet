@@ -143,7 +143,6 @@ pub fn new_patches(
 
   var patches = spans.map(span => Patch.of_zeros(span))
   for column in 0..drives.layout.data_columns {
-    invariant drives.is_corrected_from(old drives) and are_flaws_of(flaws, kept, drives)
     invariant patches.size == spans.size and every k, patch in patches { patch.span == spans[k] }
     invariant if drives.is_undamaged() {
       every patch in patches { patch.is_parity_of(columns, column) }
@@ -170,7 +169,6 @@ fn Patch.add(edit self, column: DataColumn, bytes: [u8]) {
       and @q[i] == ((old @q)[i] ^ multiply(weight_in_q(column), bytes[at]))
   }
 
-  prove every byte: u8 { multiply(1, byte) == byte }
   field.add_multiple(edit @p, 1, bytes[@span.start..@span.end])
   field.add_multiple(edit @q, weight_in_q(column), bytes[@span.start..@span.end])
 }
@@ -197,7 +195,6 @@ fn write_patches(
   }
 
   for turn, patch in patches {
-    invariant has_same_data(drives, old drives, number)
     invariant every at: Int {
       if has_parity_of(old drives, number, columns, at)
           or any k in 0..turn { patches[k].span.has(at) } {

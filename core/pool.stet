@@ -135,7 +135,6 @@ pub fn Pool.read(
 
   claim before Drives.correct(_, n, column, span) { (old self).may_correct(place, n, column, span) }
 
-  proof a_message_is_in_a_column(self, id, place)
   stripe = @stripes[place.stripe] else never
   stripe.prefetch_entry(place.column, place.span.start)
   span = checking.span_to_fetch(@drives, stripe, place, wanted)
@@ -224,7 +223,6 @@ pub fn Pool.is_lost(self, id: MessageId, place: Place) -> Bool {
   proved require @holds(id, place)
   claim result == @is_among(@beyond_repair, id, place)
 
-  proof a_message_is_in_a_column(self, id, place)
   @beyond_repair.has(id) or @lacks_drives_for(place)
 }
 
@@ -458,7 +456,6 @@ pub fn Pool.rebuild_drive(edit self, drive: Size, edit meter: Transfer) -> Messa
   var regions = List.filled(@stripes.size, List<u8>())
   for number, slot in @stripes {
     invariant @drives.is_corrected_from(old @drives)
-    invariant every n in number..regions.size { regions[n].size == 0 }
 
     stripe = slot else continue
     column = @drives.layout.column_on(number, drive)

@@ -59,7 +59,6 @@ fn zero_gaps(edit fetched: Drives, stripe: Stripe, column: DataColumn) {
   var rest = Span.whole_column(fetched.layout), in_memory = Transfer {}
   while rest.size() > 0 {
     decreases Int(rest.end) - rest.start
-    invariant fetched.is_corrected_from(old fetched) and rest.end == fetched.layout.column_size
 
     run = stripe.first_run(column, rest) else Span { start: rest.end, end: rest.end }
     gap = Span { start: rest.start, end: run.start }
@@ -77,8 +76,6 @@ fn correct_all(edit fetched: Drives, stripe: Stripe, kept: Stripe, lost: [Reside
 
   var flaws = correct_once(edit fetched, stripe, kept, lost)
   while not (flaws.is_empty() and lost.is_empty()) {
-    invariant fetched.is_corrected_from(old fetched) and are_flaws_of(flaws, kept, fetched)
-
     found = correct_once(edit fetched, stripe, kept, lost)
     if found == flaws { break }
     flaws = found

@@ -188,11 +188,7 @@ pub fn Stripe.without(self, residents: [Resident]) -> Stripe {
   claim result.live_bytes == @live_bytes - residents.sum(resident => resident.span.size())
 
   var rest = copy self
-  for turn, resident in residents {
-    invariant rest.is_without(self, residents[..turn])
-
-    rest.remove(resident.id, resident.column, resident.span)
-  }
+  for resident in residents { rest.remove(resident.id, resident.column, resident.span) }
 
   rest
 }
@@ -349,10 +345,6 @@ pub fn Stripe.first_resident(self, column: DataColumn, within: Span) -> Resident
   if within.size() == 0 { return none }
   entries = @columns[column].entries
   for i in @columns[column].first_after(within.start)..entries.size {
-    invariant every k in 0..i {
-      entries[k].span.end <= within.start or entries[k].span.size() == 0
-    }
-
     Entry { id, span, .. } = entries[i]
     if span.start >= within.end { break }
     if span.size() > 0 { return Resident { id, column, span } }
@@ -372,9 +364,6 @@ fn Column.push(edit self, id: MessageId, span: Span, message: [u8], meant: Proof
   @entries.push(Entry { id, span, first_checksum: checksum.of(message.first_items(chunk_size)) })
   @filled = span.end
   @given = proof_only(@given + meant)
-  prove every entry in old @entries { has_checksums(entry, @later_checksums, @given) } by {
-    checksums_stay(entry, old @later_checksums, @later_checksums, old @given, meant)
-  }
 
   proof checksums_are_added(@entries[@entries.size - 1], @later_checksums, old @given, meant)
 }
@@ -391,7 +380,6 @@ fn add_later_checksums(edit later: List<u64>, first_slot: Size, message: [u8]) {
 
   for number in 1..message.size.ceil_div(chunk_size) {
     invariant (old later).is_prefix_of(later) and later.size <= first_slot + number
-    invariant every n in 1..number { later.get(first_slot + n) == checksum.of_chunk(message, n) }
 
     later.grow_to(first_slot + number, 0)
     start = number * chunk_size

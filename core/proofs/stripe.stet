@@ -19,17 +19,6 @@ pub proof fn a_live_byte_has_a_resident(stripe: Stripe, column: DataColumn, at: 
   }
 }
 
-proof fn checksums_stay(entry: Entry, was: [u64], later: [u64], given: [u8], more: [u8]) {
-  require has_checksums(entry, was, given), was.is_prefix_of(later)
-  claim has_checksums(entry, later, given + more)
-
-  prove every chunk: Span {
-    if is_chunk_of(chunk, entry.span) {
-      (given + more)[chunk.start..chunk.end] == given[chunk.start..chunk.end]
-    }
-  }
-}
-
 proof fn checksums_are_added(entry: Entry, later: [u64], given: [u8], message: [u8]) {
   require given.size == entry.span.start, message.size == entry.span.size()
   require entry.first_checksum == checksum.of_chunk(message, 0)
@@ -51,10 +40,7 @@ proof fn checksums_are_added(entry: Entry, later: [u64], given: [u8], message: [
   } by {
     number = (chunk.start - entry.span.start) / chunk_size
     start = number * chunk_size
-    prove chunk.start / chunk_size == entry.span.start / chunk_size + number
     prove (given + message)[chunk.start..chunk.end]
       == message[start..min(start + chunk_size, message.size)]
-    prove checksum.of_chunk(message, number)
-      == checksum_of((given + message)[chunk.start..chunk.end])
   }
 }

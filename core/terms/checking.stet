@@ -71,9 +71,7 @@ pub proof fn a_message_that_passes_is_alike(
   message = drives.bytes_at(resident.place_in(number))
   given = stripe.given(resident.column)
   first = resident.span.start
-  prove every at in Int(first)..resident.span.end { given[at] == message[at - first] } by {
-    prove stripe.is_live(resident.column, at)
-  }
+  prove every at in Int(first)..resident.span.end { given[at] == message[at - first] }
 
   prove every n: Int { checksum.of_chunk(bytes, n) == checksum.of_chunk(message, n) } by {
     start = n * checksum.chunk_size
@@ -81,8 +79,6 @@ pub proof fn a_message_that_passes_is_alike(
       end = min(start + checksum.chunk_size, bytes.size)
       chunk = Span { start: u32(first + start), end: u32(first + end) }
       prove is_chunk_of(chunk, resident.span) and resident.span.covers(chunk)
-      prove given[chunk.start..chunk.end] == message[start..end]
-      prove checksum_of(bytes[start..end]) == checksum_of(given[chunk.start..chunk.end])
     }
   }
 }
