@@ -412,8 +412,13 @@ pub spec fn Drives.stripe_bytes(self, stripe: Size) -> Int {
 }
 
 spec fn Drives.bytes_in_first(self, columns: Int, stripe: Size) -> Int {
-  range_list(0, columns)
-    .sum(column => if column >= 0 and @has(stripe, column) { Int(@layout.column_size) } else { 0 })
+  range_list(0, columns).sum(column => {
+    if 0 <= column < @layout.drive_count() and @has(stripe, column) {
+      Int(@layout.column_size)
+    } else {
+      0
+    }
+  })
 }
 
 // Writes the bytes of a fetched stripe that have changed since, and adds them to each drive's
