@@ -68,6 +68,8 @@
 - `drop_lost` gives up all of the listed messages at once, without trying them again, and they're
   then as if deleted. Every other message keeps its id, its place and its bytes, and the missing
   drives stay missing.
+- If a drop finds another message beyond repair, the new parity takes in that message's bad chunks
+  as they were fetched. That keeps its neighbors safe. The parity is right once it's dropped too.
 - Rebuilding a missing drive is refused while some message is lost, even one on another drive. The
   failure is `TooManyMissing` if any byte is lost, and otherwise `BeyondRepair`, with the lowest
   listed id. A rebuild that finds messages beyond repair stops at their stripe.

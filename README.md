@@ -4,6 +4,7 @@ A Stet package that packs small messages of uneven size into shared parity strip
 drives in memory. A stripe has a column on each drive: some for data, and two for parity, as in
 RAID 6. Each message lies whole in one column, so reading it takes one drive, and rebuilding or
 deleting it takes only the same byte range of the others. Any two drives can be missing.
+Checksums find bytes that have gone bad quietly, and the parity corrects them.
 
 ## Using it
 Add it to your project with `stet add PATH/TO/THIS/FOLDER mail/stripes`.
@@ -33,52 +34,84 @@ demo/main.stet goes on to rebuild drives and consolidate. Build it with
 |-|-|-|
 | `Store.new(layout)` | Makes an empty store. A `Layout` has 1 to 255 `data_columns` (8 by default), and a `column_size` below 4 GiB (256 KiB), which is also the largest message. | |
 | `put(bytes)` | Stores a message with its parity, and returns its id. | `TooLarge`, `TooManyMissing` |
-| `get(id)` | Returns a message, and works it out from the other drives if its own is missing. | `TooManyMissing` |
-| `get_range(id, start, end)` | Does the same for part of a message. | `OutOfRange`, `TooManyMissing` |
-| `delete(id)` | Zeroes a message and folds it out of the parity. Returns whether there was one. | `TooManyMissing` |
-| `consolidate(below_percent, max_stripes)` | Moves the messages out of stripes that are under 50% full (by default), emptiest first, and releases those stripes. Ids don't change. | `DriveMissing` |
+| `get(id)` | Returns a message, checked, and works it out from the other drives if its own is missing or damaged. | `TooManyMissing`, `BeyondRepair` |
+| `get_range(id, start, end)` | Does the same for part of a message. | `OutOfRange`, `TooManyMissing`, `BeyondRepair` |
+| `delete(id)` | Zeroes a message and folds it out of the parity. Returns whether there was one. | `TooManyMissing`, `BeyondRepair` |
+| `consolidate(below_percent, max_stripes)` | Moves the messages out of stripes that are under 50% full (by default), emptiest first, and releases those stripes. Ids don't change. It passes over a stripe with a message that's beyond repair. | `DriveMissing` |
 | `fail_drive(drive)` | Destroys a drive and all that it held. | `NoSuchDrive` |
-| `lost_messages()` | Returns the ids of the messages that are beyond repair, lowest first, without causing traffic. | |
+| `damage(stripe, column, offset, mask)` | Simulates silent damage, by XORing one byte with the mask. | `NoSuchByte`, `DriveMissing` |
+| `scrub(stripe)` | Checks every byte of one stripe, or by default of all, and corrects what it can. Returns the bytes `corrected` on each drive, and those stripes' `lost` messages. | |
+| `lost_messages()` | Returns the ids of the messages that are lost to missing drives, or were found beyond repair, lowest first, without causing traffic. | |
 | `drop_lost()` | Gives up all of those, which are then as if deleted, and returns the same list. | |
-| `rebuild_drive(drive)` | Replaces a missing drive, and works out what it held. It's refused while any message is lost. | `NoSuchDrive`, `TooManyMissing` |
+| `rebuild_drive(drive)` | Replaces a missing drive, and works out what it held. It's refused while any message is lost, or if it finds one beyond repair. | `NoSuchDrive`, `TooManyMissing`, `BeyondRepair` |
 | `space()` | Reports live, deleted, unfilled, free and parity bytes. Its `wasted_bytes()` is the deleted and the unfilled. | |
-| `traffic` | Has the bytes read and written for puts, gets, deletes, consolidation and repair. | |
+| `traffic` | Has the bytes read and written for puts, gets, deletes, consolidation, repair and scrubs. | |
 | `size_of(id)`, `locate(id)`, `missing_drives()`, `peek(stripe, column)` | Look at the store without causing traffic. | |
 
 An id that's unknown or deleted finds none. NOTES.md has the finer rules.
 
-## After a third failure
+## Silent damage
+Each 4 KiB chunk of a message has a 64-bit CRC, which is kept in memory, and not on the drives.
+Whatever reads a message checks it, even if it was worked out from other drives, and corrects its
+own drive if that was wrong. A part read fetches the whole chunks that it touches. Only a scrub
+checks parity and empty space, and messages that nobody reads, so run one now and then.
+
+**The limit.** A message is safe if its own drive has its bytes undamaged, or if at most two columns
+of its stripe, counting its own, are missing or damaged within its byte range. Past that, it may be
+recovered, or found beyond repair. Then the call fails with `BeyondRepair`, which has its id, and
+it's listed as lost until it's dropped, or until a whole get or a scrub recovers it.
+
+**The odds.** One bad byte in a chunk is always found. Worse damage is overlooked about once in 2^64
+chunks that have it. A correction tries up to 256 guesses, so it takes a wrong one at most about
+once in 2^56. A 32-bit checksum's odds are one in 2^32. A CRC doesn't stop someone who sets out to
+forge it.
+
+**The exception.** The readable parts of a message that's lost to missing drives are returned even
+where they can't be checked, which is in a chunk that also has a lost byte. They may be wrong.
+
+## After a failure
 With more than two drives missing, puts are refused, and some messages may be lost. A byte of a live
 message is lost if its drive is missing, and at least two other missing columns of its stripe hold
-parity, or a live message's byte, at the same offset. A message is lost if any of its bytes is.
-Every other message can still be read and deleted.
+parity, or a live message's byte, at the same offset. A message is lost if any of its bytes is, or
+if it has been found beyond repair. With damage, that can happen with fewer drives missing, or none.
 
-1. Call `lost_messages()` to see which mail is gone.
-2. Save any parts of it that you want. `get_range` returns any range that has no lost byte, and
-   fails with `TooManyMissing` for the others.
+1. Call `scrub()`, which corrects what it can, and says which mail is gone.
+2. Save any parts of it that you want. `get_range` fails with `TooManyMissing` for a range with a
+   lost byte, and with `BeyondRepair` for one that touches a chunk that it can't correct.
 3. Call `drop_lost()`. That can't be undone, and no other call gives up a lost message.
 4. Rebuild each missing drive. Puts work again once only two are missing, and consolidation once
-   none is.
+   none is. No damage is then left on any drive.
 
 ```stet
-for id in store.lost_messages() { Console.print("message {Int(id)} is lost") }
+for id in store.scrub().lost { Console.print("message {Int(id)} is lost") }
 _ = store.drop_lost()
 for drive in store.missing_drives() { store.rebuild_drive(drive) }
 ```
 
-If another drive fails before you've finished, start again from the first step.
+If another drive fails before you've finished, or a rebuild is refused, start again from the first
+step.
 
-## Speed
+## Speed and memory
 test/millions.stet measured these on one core, with the default layout. They're times for one
-message.
+message. Those in brackets are from before there were checksums, on the same machine.
 
 | | 2 million messages, averaging 330 bytes | 1 million, averaging 2.5 KB |
 |-|-|-|
-| Put | 0.3 µs | 1.1 µs |
-| Get, in random order | 0.3 µs | 0.7 µs |
-| Get from one of two missing drives | 1.9 µs | 4.5 µs |
-| Delete | 0.7 µs | 1.6 µs |
-| Move by consolidation | 0.5 µs | 1.4 µs |
+| Put | 0.4 µs (0.3) | 1.4 µs (1.2) |
+| Get, in random order | 0.8 µs (0.4) | 1.3 µs (0.9) |
+| Get from one of two missing drives | 3.2 µs (2.6) | 5.4 µs (4.8) |
+| Rebuild it on one of two missing drives | 1.5 µs (0.6) | 4.6 µs (3.4) |
+| Delete | 1.0 µs (1.0) | 2.1 µs (2.1) |
+| Move by consolidation | 0.6 µs (0.5) | 1.9 µs (1.4) |
+
+A chunk's checksum takes 0.1 µs to work out, so most of what a get pays is the cache misses of
+looking it up. A scrub covers about 2 GB of drives a second. It's slower where messages are beyond
+repair: with 1,000 bad bytes in each stripe, it took 10 times as long, and 20 in the widest layout.
+
+The checksums take 8 bytes for each message, and up to 8 more for each 4 KiB of a column, until the
+stripe is emptied. That's under 3% of the smaller messages above, and about 0.5% of the larger.
+While it works, a scrub holds a copy of one stripe, and consolidation holds one stripe's messages. A
+scrub, a drop or a rebuild also needs up to four times a column's size.
 
 Packing left under 0.2% of the data columns unfilled.
 
@@ -87,18 +120,37 @@ there are many. Emptying 40,000 small stripes took 0.7 s in one call, and 51 s o
 
 test/third_failure.stet fails three drives under 500,000 live messages averaging 3 KB, when it's
 given 1000000. Listing the 78,000 that were lost took 0.1 s, dropping them 0.5 s, and the three
-rebuilds 0.5 s. While more than two drives are missing, each rebuild and each `lost_messages` looks
-at every message, and takes longer the more are missing. With all 257 drives of the widest layout
-gone, listing 250,000 messages took 7 s, and dropping them 14 s.
+rebuilds 0.8 s. While more than two drives are missing, or a message is beyond repair, each rebuild
+and each `lost_messages` looks at every message, and takes longer the more drives are missing. With
+all 257 drives of the widest layout gone, listing 250,000 messages took 5 s, and scrubbing or
+dropping them 10 s.
 
 ## What's proved
 These hold for every layout, and for every call that returns. The claims are on `Store` and its
 methods in stripes.stet, and in core/proofs/stripes.stet. proved.stet follows a message through any
 run of calls, and a store through its recovery.
 
+**Whatever is damaged**
+- `get` only returns bytes that have the size and the checksums of the message that was put, however
+  it has been moved or rebuilt since. That's checked on every call, and what's proved is that no
+  path skips the check, and that the checksums are the right ones.
+- A get or a delete fails with `TooManyMissing` just when a byte that it's asked about is lost. One
+  that fails with `BeyondRepair` leaves its message listed, and a `get` that succeeds leaves it off.
+- `drop_lost` removes just the messages that were listed, and every other keeps its id and place.
+  A missing drive isn't rebuilt while any is listed.
+- A get or a delete corrects only its own message. It reads only that message's byte range of the
+  columns, or 4 KiB around a part of it, but for pieces of up to 4 KiB when its own drive is there.
+- A scrub drops and moves nothing, and returns just its stripes' lost messages, lowest first. Its
+  traffic is its own: it counts each byte of the drives that are there as read once, and as many
+  written as it says that it corrected.
+
+The rest are about a store in which no byte has ever been damaged. There, no call fails with
+`BeyondRepair`, and a scrub corrects nothing.
+
 **Reading**
 - A live message that isn't lost reads back exactly, whatever other puts, deletes, consolidations,
-  failures, drops and rebuilds have come since it was put. So does any range with no lost byte.
+  failures, drops, rebuilds and scrubs have come since it was put. So does any range with no lost
+  byte.
 - A get or a delete fails with `TooManyMissing` just when a byte that it's asked about is lost, and
   then changes nothing. That takes the message's own drive and at least two others. A get never
   returns wrong bytes, however many are missing.
@@ -110,8 +162,9 @@ run of calls, and a store through its recovery.
 - `drop_lost` removes just those, returns that list, and changes nothing if it's empty. Afterward
   none is lost. Every other message keeps its id, place and bytes, and the same drives are missing.
   Only `delete` and `drop_lost` ever remove a message, and `delete` refuses one that's lost.
-- `drop_lost` reads and writes only inside the lost messages' byte ranges of their stripes' columns,
-  and adds only to the repair traffic. It may also release a stripe that it has emptied.
+- `drop_lost` writes only inside the lost messages' byte ranges of their stripes' columns, and reads
+  only inside those of messages that share an offset with one. It adds only to the repair traffic,
+  and may also release a stripe that it has emptied.
 - Rebuilding a missing drive is refused just while some message is lost, and then changes nothing.
 - Whatever drives have failed, after `drop_lost` each missing drive can be rebuilt. Every message
   that could be read before then reads back with any two drives missing.
@@ -126,8 +179,8 @@ run of calls, and a store through its recovery.
   released stripe keeps no bytes.
 - A deleted or dropped message's id finds nothing, and is never given out again.
 - A get or a delete reads and writes only inside the message's own byte range of its stripe's
-  columns. For `get_range`, that's the range that was asked for. A delete may also release a stripe
-  that it has emptied.
+  columns. `get_range` also keeps within 4 KiB of the range that was asked for. A delete may also
+  release a stripe that it has emptied.
 - Unless a message's drive is missing, a get or a delete fetches no other data column. Nor does a
   put. Consolidation fetches only the messages that it moves, and the parity of their new places.
 
@@ -143,16 +196,20 @@ run of calls, and a store through its recovery.
 - The parts of `space()` add up to the size of the stripes in use. Its counts of messages and
   stripes, and its live, free and parity bytes, are right, and so `wasted_bytes()` is too.
 - Puts, gets, deletes and consolidation count exactly the bytes that they need to read and write,
-  leaving out missing drives. Only a rebuild, a drop, or a get or a delete of a message on a missing
-  drive, adds to the repair traffic. No proof or test rules out an extra access that's never
-  counted, if it keeps to the rules above.
+  leaving out missing drives. For a part read, that's its chunks. Only a rebuild, a drop, or a get
+  or a delete of a message on a missing drive, adds to the repair traffic. No proof or test rules
+  out an extra access that's never counted, if it keeps to the rules above.
 
-**Panics.** No index, sum or conversion in the package can fail. It has one call of `panic`, for a
-count that passes 2^63. The proofs don't cover running out of memory, or the limit of 2^32 - 1
-entries in the Map of live messages. An argument that's out of its range, such as a `below_percent`
-of 101 or a `Layout` with no columns, panics in the caller's own code.
+**Panics.** No index, sum or conversion in the package can fail, even with damage. It has one call
+of `panic`, for a count that passes 2^63. The proofs don't cover running out of memory, or the limit
+of 2^32 - 1 entries in the Map of live messages. An argument that's out of its range, such as a
+`below_percent` of 101 or a `Layout` with no columns, panics in the caller's own code.
 
 ## What's only tested
+- That a safe message is recovered, that damage never spreads, and that none is left after a scrub,
+  a drop and the rebuilds. So is that a scrub's passes come to an end.
+- With damage: that `get_range` returns the right bytes, that a read corrects the drive, that a drop
+  leaves zeros, which stripes consolidation passes over, and each drive's count in a scrub.
 - How much repair traffic there is, and so that a repair skips the bytes that hold no message, and
   that a rebuild reads only what matches live messages.
 - Which column and stripe a message goes to, that a stripe is reclaimed when its last message is
@@ -168,5 +225,12 @@ drive, both reports and the lost messages. At the end, and after each consolidat
 anything, it reads every message with each pair of drives missing. test/millions.stet checks two
 million messages through failures, rebuilds, deletion and consolidation, and puts, deletes and reads
 ranges while two drives are missing. test/third_failure.stet takes 100,000 through the steps after a
-third failure. slow/importing.sh, which the gate doesn't run, adds the package to a new project, and
-releases and runs a program that makes every call.
+third failure.
+
+tests/damage_model.tests adds random damage. After each call, it checks that every safe message
+reads back, and that no byte has become wrong, but for parity beside a message that a drop has just
+found beyond repair. Each round ends with the steps after a failure, and compares every byte.
+test/silent_damage.stet rebuilds and scrubs 100,000 messages with 10,000 damaged bytes.
+
+slow/importing.sh, which the gate doesn't run, adds the package to a new project, and releases and
+runs a program that makes every call.
