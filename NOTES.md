@@ -75,6 +75,8 @@
   listed id. A rebuild that finds messages beyond repair stops at their stripe.
 - A scrub leaves parity as it is at the offsets of a chunk that it can't recover, and of a message
   that's lost to missing drives. Dropping that message writes new parity there.
+- A put or a move doesn't check the parity that it adds to, since that would take other columns. Any
+  damage there stays until a scrub, and counts toward the limit of the message in its new place.
 - A mask of zero is accepted, and changes no byte. Damaging a byte twice with one mask restores it.
 - Failing a drive that's missing, or rebuilding one that isn't, does nothing.
 - Bytes fetched to work out a missing drive's data count as repair traffic, even during a get or a

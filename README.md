@@ -54,7 +54,8 @@ An id that's unknown or deleted finds none. NOTES.md has the finer rules.
 Each 4 KiB chunk of a message has a 64-bit CRC, which is kept in memory, and not on the drives.
 Whatever reads a message checks it, even if it was worked out from other drives, and corrects its
 own drive if that was wrong. A part read fetches the whole chunks that it touches. Only a scrub
-checks parity and empty space, and messages that nobody reads, so run one now and then.
+checks parity and empty space, and messages that nobody reads, so run one now and then. A put or a
+move doesn't check the parity of its new place, so it's worth scrubbing before you consolidate.
 
 **The limit.** A message is safe if its own drive has its bytes undamaged, or if at most two columns
 of its stripe, counting its own, are missing or damaged within its byte range. Past that, it may be
