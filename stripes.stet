@@ -908,6 +908,7 @@ fn move(
   message: [u8],
   edit meter: Transfer,
 ) {
+  require message.size == from.span.size()
   proved require pool.is_closed(from.stripe) and pool.drives.missing_count() == 0
   proved require are_all_held(pool, places) and are_all_listed(pool, places, from.stripe)
   proved require places.get(id) is some(some(place)) and place == from

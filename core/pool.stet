@@ -76,7 +76,7 @@ pub fn Pool.add(
   meant: ProofOnly<List<u8>>,
   edit meter: Transfer,
 ) -> Place {
-  proved require 0 < message.size <= @drives.layout.column_size
+  require 0 < message.size <= @drives.layout.column_size
   proved require @drives.can_stand_for(message, meant) and are_alike(message, meant)
   claim @has_added(old self, id, result, meant)
   claim meter.is_up_by(old meter, parity_bytes(@drives, result), changed_bytes(@drives, result))
