@@ -1,13 +1,13 @@
 # Notes
 
 ## Open questions
-1. Should the ticket's case 5 really be refused? The same mask on column 1, P and Q leaves just what
-   damage to columns 0 and 1 could have left, which is inside the limit. Treating it that way gives
-   message 3's true bytes, and they pass its checksum. Only message 1's checksum tells the two
-   apart. So to refuse as the case asks, a call that would blame a neighbor as well as the message's
-   own bytes first checks one chunk of that neighbor. That's the exception in rule 5, and it applies
-   to part reads too. Without that check (`is_damaged_at` in core/correction.stet), a few more
-   messages would be recovered, and the exception would go.
+1. Should one lost message be able to keep a whole drive out? Say that a drive is unplugged, misses a
+   put, and then two others fail. If what it missed can't be worked out, plugging it in is refused,
+   as the ticket says. The only way on is `drop_lost`, which also gives up all of the older messages
+   that the drive would have saved. Giving up just those that are in the way would take a new call.
+2. May the store keep a deleted message in memory for a while? It does if more than two drives are
+   missing, and one that's unplugged has the message's parity. Without that, a few deletes could
+   leave three unplugged drives each waiting for another, with all of their bytes intact.
 
 ## Rules that must always hold
 1. With no damage, every live message reads back exactly, with any two drives missing. However many
@@ -18,10 +18,9 @@
 3. A deleted or dropped message is gone: its id finds nothing, and parity is as if its space held
    zeros.
 4. A message lies whole in one column, and never on top of another.
-5. Reading or deleting a message touches only its own byte range of each column, and a part read
-   only up to 4 KiB past each end of the part. A rebuild or a drop may also read whole, and correct,
-   any message whose bytes it uses. The one exception is when a message's own bytes are damaged and
-   a neighbor's seem to be too. Then up to 4 KiB of that neighbor is read, to make sure.
+5. Reading or deleting a message touches only its own byte range of each column, whatever is
+   damaged, and a part read only up to 4 KiB past each end of the part. A rebuild or a drop may also
+   read whole, and correct, any message whose bytes it uses.
 6. Consolidation takes the emptiest eligible stripes first, and never leaves a live message
    unprotected.
 7. The reports of space and traffic account for every byte.
@@ -32,6 +31,8 @@
 10. Damage never spreads. A message that's safe, by README.md's limit, reads back exactly, and still
     does after any scrub, rebuild or consolidation, or another message's delete or drop.
 11. The store finds damage only by reading its drives.
+12. Nothing reads or writes a drive while it's unplugged.
+13. Plugging a drive back in never costs a message that could be read before.
 
 ## Other rules
 - Ids count up from 1, and are never used again. An empty message has an id, but no location.
@@ -51,7 +52,7 @@
 - Column c of stripe s is on drive (s + c) mod the number of drives, so parity rotates among them.
   Drives never fill up.
 - A failed drive's bytes are gone for good, and it's rebuilt on a blank replacement.
-- Puts are accepted with up to two drives missing, and refused with more. Until the rebuild, a new
+- Puts are accepted with up to two drives missing, and refused with more. Until they're back, a new
   message has no more protection than older ones do.
 - A byte of a live message is lost if its drive is missing, and at least two other missing columns
   of its stripe hold parity, or a live message's byte, at that same offset. A message is lost if any
@@ -63,6 +64,7 @@
   the message is listed.
 - A call that's refused with `BeyondRepair` keeps its traffic and its corrections. Any other refusal
   changes nothing, not even the traffic.
+- Bytes that pass a message's checksum are never refused, and no neighbor is checked first.
 - A read corrects only the chunks of its own message that it fetched. Damage to a neighbor, to
   parity or to empty space stays until a call that's about those bytes, such as a scrub.
 - `drop_lost` gives up all of the listed messages at once, without trying them again, and they're
@@ -78,7 +80,19 @@
 - A put or a move doesn't check the parity that it adds to, since that would take other columns. Any
   damage there stays until a scrub, and counts toward the limit of the message in its new place.
 - A mask of zero is accepted, and changes no byte. Damaging a byte twice with one mask restores it.
-- Failing a drive that's missing, or rebuilding one that isn't, does nothing.
+- Failing a drive that has failed, or rebuilding one that isn't missing, does nothing.
+- An unplugged drive is missing for every call and report, so `drop_lost` gives up messages that
+  plugging it in would have saved. Failing it, or a rebuild that succeeds, ends its being unplugged.
+  A rebuild that's refused leaves it unplugged, with its bytes.
+- Plugging a drive in brings it up to date with the puts, deletes and drops that it missed, and
+  writes only at their offsets. It reads whole each message that it needs for that: a new one in the
+  drive's own column, or any at those offsets if the column is parity. A stripe that was released or
+  opened in the meantime is cleared, which moves no bytes.
+- Plugging in is refused only if a message that it needs can't be read: with `TooManyMissing` if one
+  has a lost byte, and otherwise with `BeyondRepair`, which lists it. Other lost messages don't
+  matter. With no damage, it's never refused if every other missing drive went missing before it.
+- Plugging in checks what it reads, but corrects nothing, and takes no message off the list. Damage
+  on the drive stays, but for the bytes that are written afresh.
 - Bytes fetched to work out a missing drive's data count as repair traffic, even during a get or a
   delete. Updating parity counts as a read and a write. A rebuild writes each of the drive's columns
   whole, with its zeros. A write that's skipped because its drive is missing isn't counted.
