@@ -139,8 +139,9 @@ run of calls, and a store through its recovery.
   that fails with `BeyondRepair` leaves its message listed, and a `get` that succeeds leaves it off.
 - `drop_lost` removes just the messages that were listed, and every other keeps its id and place.
   A missing drive isn't rebuilt while any is listed.
-- A get or a delete corrects only its own message. It reads only that message's byte range of the
-  columns, or 4 KiB around a part of it, but for pieces of up to 4 KiB when its own drive is there.
+- A get or a delete corrects only its own message. It reads and writes only inside that message's
+  byte range of its stripe's columns, and `get_range` also keeps within 4 KiB of the range that was
+  asked for. A delete may also release a stripe that it has emptied.
 - A scrub drops and moves nothing, and returns just its stripes' lost messages, lowest first. Its
   traffic is its own: it counts each byte of the drives that are there as read once, and as many
   written as it says that it corrected.
@@ -179,9 +180,6 @@ The rest are about a store in which no byte has ever been damaged. There, no cal
   live message is zero. So after a deletion or a drop, parity is as if that space held zeros. A
   released stripe keeps no bytes.
 - A deleted or dropped message's id finds nothing, and is never given out again.
-- A get or a delete reads and writes only inside the message's own byte range of its stripe's
-  columns. `get_range` also keeps within 4 KiB of the range that was asked for. A delete may also
-  release a stripe that it has emptied.
 - Unless a message's drive is missing, a get or a delete fetches no other data column. Nor does a
   put. Consolidation fetches only the messages that it moves, and the parity of their new places.
 

@@ -246,9 +246,7 @@ pub fn Store.get(edit self, id: MessageId) -> List<u8>? fails TooManyMissing | B
   }
 
   claim before Drives.read(_, _, column, _, _) { (old self).needs_column(id, column) }
-  claim before Drives.read(_, stripe, _, span, _) {
-    (old self).is_its_span(id, stripe, span) or (old self).may_check_a_neighbor(id, span)
-  }
+  claim before Drives.read(_, stripe, _, span, _) { (old self).is_its_span(id, stripe, span) }
 
   place = (try @places.get(id)) else return []
   @read(id, place, place.span)
@@ -286,7 +284,6 @@ pub fn Store.get_range(edit self, id: MessageId, start: Int, end: Int) -> List<u
   claim before Drives.read(_, _, column, _, _) { (old self).needs_column(id, column) }
   claim before Drives.read(_, stripe, _, span, _) {
     (old self).is_within(id, start - 4096, end + 4096, stripe, span)
-      or (old self).may_check_a_neighbor(id, span)
   }
 
   size = try @size_of(id)
@@ -335,9 +332,7 @@ pub fn Store.delete(edit self, id: MessageId) -> Bool fails TooManyMissing | Bey
   }
 
   claim before Drives.read(_, _, column, _, _) { (old self).needs_column(id, column) }
-  claim before Drives.read(_, stripe, _, span, _) {
-    (old self).is_its_span(id, stripe, span) or (old self).may_check_a_neighbor(id, span)
-  }
+  claim before Drives.read(_, stripe, _, span, _) { (old self).is_its_span(id, stripe, span) }
 
   claim before Drives.zero(_, stripe, _, span, _) { (old self).is_its_span(id, stripe, span) }
   claim before Drives.fold(_, stripe, _, span) { (old self).is_its_span(id, stripe, span) }

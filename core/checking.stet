@@ -60,7 +60,7 @@ pub fn check(
   claim every chunk in result { span.covers(chunk) }
   claim if result.is_empty() { passes(bytes, span, stripe, resident, span.end) }
   claim before Drives.read(_, n, _, part, _) {
-    not (old drives).is_undamaged() and correction.may_read(old drives, place, n, part)
+    not (old drives).is_undamaged() and n == number and span.covers(part)
   }
 
   claim before Drives.correct(_, n, column, part) {
@@ -178,9 +178,7 @@ fn read_into(
     and is_fetched(drives, resident.place_in(number), bytes)
   claim result.is_empty() or not drives.is_undamaged()
   claim every chunk in result { resident.span.covers(chunk) }
-  claim before Drives.read(_, n, _, part, _) {
-    not (old drives).is_undamaged() or (n == number and resident.span.covers(part))
-  }
+  claim before Drives.read(_, n, _, part, _) { n == number and resident.span.covers(part) }
 
   claim before Drives.correct { not (old drives).is_undamaged() }
 

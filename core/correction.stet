@@ -7,7 +7,7 @@ import ./checksum
 import ./drives { Drives, Transfer }
 import ./field
 import ./layout { Place, Span }
-import ./parity { DataColumn, Recipe, recipe_for, weight_in_q }
+import ./parity { Recipe, recipe_for, weight_in_q }
 import ./repair { is_sound }
 import ./repair
 import ./stripe { Stripe }
@@ -28,7 +28,10 @@ pub fn true_bytes(
     bytes.size == place.span.size() and checksum_of(bytes) == expected
   }
 
-  claim before Drives.read(_, number, _, span, _) { may_read(drives, place, number, span) }
+  claim before Drives.read(_, number, _, span, _) {
+    number == place.stripe and place.span.covers(span)
+  }
+
   claim terminates
 
   has_p = drives.has(place.stripe, drives.layout.p_column())
@@ -46,24 +49,10 @@ pub fn true_bytes(
   for suspect in 0..drives.layout.data_columns {
     if suspect == place.column or stripe.first_run(suspect, place.span) is none { continue }
     without_suspect = recipe_for(place.column, [suspect], true, true) else never
-    bytes = remainder.guess(without_suspect, expected) else continue
-    if not drives.has(place.stripe, place.column) { return bytes }
-
-    // Matching damage to P and Q can look just like damage to a neighbor. That's three columns,
-    // which is refused. NOTES.md has an open question about this.
-    blamed = first_difference(bytes, remainder.p) else continue
-    offset = place.span.start + blamed
-    if is_damaged_at(drives, stripe, place.stripe, suspect, offset, edit meter) { return bytes }
+    if remainder.guess(without_suspect, expected) is some(bytes) { return bytes }
   }
 
   none
-}
-
-// Whether a read is inside a place's range, or may be of a neighbor's chunk, to check its damage.
-pub spec fn may_read(drives: Drives, place: Place, number: Int, span: Span) -> Bool {
-  number == place.stripe
-    and (place.span.covers(span)
-      or (drives.has(place.stripe, place.column) and span.size() <= checksum.chunk_size))
 }
 
 // A parity column that's missing counts as zeros, and no recipe uses it.
@@ -94,34 +83,4 @@ fn Remainder.guess(self, recipe: Recipe, expected: u64) -> List<u8>? {
   field.add_multiple(edit bytes, recipe.p, @p)
   field.add_multiple(edit bytes, recipe.q, @q)
   if checksum.of(bytes) == expected { bytes } else { none }
-}
-
-fn first_difference(a: [u8], b: [u8]) -> Size? {
-  proved require a.size == b.size
-  claim if result is some(i) { i < a.size }
-
-  for i, byte in a {
-    if byte != b[i] { return i }
-  }
-
-  none
-}
-
-// Whether an offset of a column is in a chunk that fails its checksum.
-fn is_damaged_at(
-  drives: Drives,
-  stripe: Stripe,
-  number: Size,
-  column: DataColumn,
-  offset: Size,
-  edit meter: Transfer,
-) -> Bool {
-  proved require is_sound(drives, stripe, number)
-  proved require column < drives.layout.data_columns and offset < drives.layout.column_size
-
-  byte = Span { start: u32(offset), end: u32(offset + 1) }
-  resident = stripe.first_resident(column, byte) else return false
-  chunk = checksum.chunk_at(resident.span, offset)
-  stored = drives.read(number, column, chunk, edit meter) else return false
-  checksum.of(stored) != stripe.checksum(resident, chunk)
 }

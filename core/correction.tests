@@ -1,5 +1,6 @@
 import random
 import ./layout { Layout }
+import ./parity { DataColumn }
 import ./pool { Pool }
 import ./stripe { MessageId }
 
@@ -40,8 +41,8 @@ test "with two others damaged, no guess passes" {
   expect corrected(pool, 0, messages[0]) is none
 }
 
-test "the same damage to P and Q is told apart from damage to column 0" {
+test "the same damage to P and Q is corrected as if it were damage to column 0" {
   var (pool, messages) = full_pool()
   for column in [1, 3, 4] { pool.damage(0, column, 5, 1) }
-  expect corrected(pool, 1, messages[1]) is none
+  expect corrected(pool, 1, messages[1]) == messages[1]
 }

@@ -8,7 +8,6 @@ import ./checksum { are_alike }
 import ./checksum
 import ./consolidation { Fill, Percent }
 import ./consolidation
-import ./correction
 import ./drives { Drives, Transfer }
 import ./drives as drive_laws
 import ./dropping

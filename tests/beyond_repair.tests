@@ -1,10 +1,12 @@
 // How a message that's beyond repair is listed, recovered or dropped.
 import stripes { BeyondRepair, Layout, Store, Traffic, Transfer }
-import ./helpers { damage_tails, expect_same_columns, expect_survival, four_messages, text_of }
+import ./helpers {
+  damage_tails, expect_same_columns, expect_survival, four_messages, ruin_message_3, text_of,
+}
 
 fn with_message_3_listed() -> Store {
   var store = four_messages()
-  damage_tails(edit store, [1, 3, 4])
+  ruin_message_3(edit store)
   expect store.lost_messages().is_empty()
   match each(0..3) {
     0 => expect store.get(3) fails BeyondRepair { id: 3 }
@@ -33,7 +35,7 @@ test "dropping a message that's beyond repair is like deleting it undamaged" {
 
 test "it stays listed until a whole get or a delete recovers it" {
   var store = with_message_3_listed()
-  damage_tails(edit store, [4])
+  damage_tails(edit store, [4], 3)
   expect store.get_range(3, 0, 5)?.utf8_lossy() == "efghi"
   expect store.lost_messages() == [3]
   match each(0..3) {
@@ -47,13 +49,13 @@ test "it stays listed until a whole get or a delete recovers it" {
 
 test "a drop gives up a listed message without trying it again" {
   var store = with_message_3_listed()
-  damage_tails(edit store, [1, 3, 4])
+  ruin_message_3(edit store)
   expect store.drop_lost() == [3] and store.get(3) is none
 }
 
 test "a drop works from the true bytes of the messages that it keeps" {
   var store = with_message_3_listed(), undamaged = four_messages()
-  damage_tails(edit store, [4])
+  damage_tails(edit store, [4], 3)
   store.damage(0, 0, 1, 1)
   expect store.drop_lost() == [3] and undamaged.delete(3)
   expect_same_columns(store, undamaged)

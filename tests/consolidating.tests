@@ -1,5 +1,5 @@
 import stripes { Consolidation, DriveMissing, Layout, MessageId, Store, Transfer }
-import ./helpers { damage_tails, expect_survival, four_messages, small_store, text_of }
+import ./helpers { expect_survival, four_messages, ruin_message_3, small_store, text_of }
 
 // Fills one stripe for each count with messages of two bytes, and deletes all but that many of
 // them. The last stripe is the open one. Returns the messages that are left.
@@ -88,7 +88,7 @@ test "a damaged message is moved as its true bytes" {
 
 test "nothing is moved out of a stripe with a message that's beyond repair" {
   var store = one_thin_stripe()
-  damage_tails(edit store, [1, 3, 4])
+  ruin_message_3(edit store)
   ids: List<MessageId> = [2, 3, 4]
   (places, space) = (ids.map(id => store.locate(id)), store.space())
   expect store.consolidate() == Consolidation {}

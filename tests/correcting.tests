@@ -1,7 +1,9 @@
 // Gets and deletes of damaged messages.
 import random
-import stripes { BeyondRepair, Layout, Store, TooManyMissing, Transfer }
-import ./helpers { damage_tails, expect_same_columns, fail_drives, four_messages, text_of }
+import stripes { BeyondRepair, Layout, Scrub, Store, TooManyMissing, Transfer }
+import ./helpers {
+  damage_tails, expect_same_columns, fail_drives, four_messages, ruin_message_3, text_of,
+}
 
 test "a read returns the true bytes, and corrects the drive" {
   var store = four_messages()
@@ -42,15 +44,25 @@ test "damage outside a message's range doesn't count against it" {
   expect text_of(edit store, 3) == "efghij"
 }
 
-test "a message that's beyond repair is refused, and the traffic is still counted" {
+test "bytes that pass the checksum are returned, even past the limit" {
   var store = four_messages()
   damage_tails(edit store, [1, 3, 4])
+  expect text_of(edit store, 3) == "efghij"
+  expect store.traffic.repair == Transfer { bytes_read: 18, bytes_written: 6 }
+  expect store.lost_messages().is_empty()
+  expect store.scrub() == Scrub { corrected: [0, 0, 0, 6, 6], lost: [] }
+  expect_same_columns(store, four_messages())
+}
+
+test "a message that's beyond repair is refused, and the traffic is still counted" {
+  var store = four_messages()
+  ruin_message_3(edit store)
   damaged = copy store
   expect store.get(3) fails BeyondRepair { id: 3 }
   expect store.traffic.gets == Transfer { bytes_read: 6 }
 
-  // That's its range of P, Q and column 0, and then message 1, which turns out to be undamaged.
-  expect store.traffic.repair == Transfer { bytes_read: 3 * 6 + 10 }
+  // That's its range of P, Q and column 0.
+  expect store.traffic.repair == Transfer { bytes_read: 3 * 6 }
 
   expect store.get_range(3, 0, 1) fails BeyondRepair { id: 3 }
   expect store.delete(3) fails BeyondRepair { id: 3 }

@@ -19,10 +19,17 @@ pub fn fail_drives(edit store: Store, drives: [Int]) {
 }
 
 // Damages offsets 4 to 9 of columns of stripe 0, which is where message 3 is.
-pub fn damage_tails(edit store: Store, columns: [Int]) {
+pub fn damage_tails(edit store: Store, columns: [Int], mask: u8 = 1) {
   for column in columns {
-    for offset in 4..=9 { store.damage(0, column, offset, 1) }
+    for offset in 4..=9 { store.damage(0, column, offset, mask) }
   }
+}
+
+// Leaves message 3 beyond repair. With one mask throughout, it would pass for damage to two
+// columns.
+pub fn ruin_message_3(edit store: Store) {
+  damage_tails(edit store, [1, 3])
+  damage_tails(edit store, [4], 3)
 }
 
 pub fn expect_same_columns(store: Store, other: Store, stripe: Int = 0) {

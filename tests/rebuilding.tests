@@ -1,6 +1,6 @@
 // Rebuilds of a store that's damaged.
 import stripes { BeyondRepair, TooManyMissing, Transfer }
-import ./helpers { damage_tails, expect_same_columns, fail_drives, four_messages }
+import ./helpers { damage_tails, expect_same_columns, fail_drives, four_messages, ruin_message_3 }
 
 test "a data column is rebuilt from its messages' true bytes" {
   var store = four_messages()
@@ -38,7 +38,7 @@ test "a rebuild that finds a message beyond repair is refused, and its traffic i
 
 test "a rebuild is refused while a message is listed, even one that it doesn't need" {
   var store = four_messages()
-  damage_tails(edit store, [1, 3, 4])
+  ruin_message_3(edit store)
   expect store.get(3) fails BeyondRepair { id: 3 }
   store.rebuild_drive(2)
   store.fail_drive(2)

@@ -1,7 +1,8 @@
 import random
 import stripes { BeyondRepair, Layout, Scrub, Store, Traffic, Transfer }
 import ./helpers {
-  damage_tails, expect_same_columns, expect_survival, fail_drives, four_messages, small_store,
+  damage_tails, expect_same_columns, expect_survival, fail_drives, four_messages, ruin_message_3,
+  small_store,
 }
 
 test "a scrub corrects messages, empty space and parity" {
@@ -34,7 +35,7 @@ test "a scrub, a drop and the rebuilds recover from two failures and damage" {
 test "a scrub of one stripe counts by drive, and reports only that stripe's lost messages" {
   var store = four_messages()
   expect store.put("ten bytes!") == 5
-  damage_tails(edit store, [1, 3, 4])
+  ruin_message_3(edit store)
   expect store.scrub(0).lost == [3]
   store.damage(0, 0, 0, 1)
   store.damage(1, 4, 0, 1)
@@ -52,7 +53,7 @@ test "a scrub does nothing for a stripe that isn't in use" {
 
 test "a scrub takes a message that it recovers off the list" {
   var store = four_messages()
-  damage_tails(edit store, [1, 3, 4])
+  ruin_message_3(edit store)
   expect store.get(3) fails BeyondRepair { id: 3 }
   damage_tails(edit store, [3])
   expect store.scrub() == Scrub { corrected: [0, 6, 0, 0, 6], lost: [] }

@@ -138,10 +138,11 @@ pub spec fn Pool.has_read(self, number: Size, residents: [Resident], messages: [
 
 // Whether reading a message may fetch a span of a column, when it's checking the bytes at `place`.
 pub spec fn Pool.may_read(self, place: Place, number: Int, column: Int, span: Span) -> Bool {
-  if not @drives.is_undamaged() { return correction.may_read(@drives, place, number, span) }
   number == place.stripe
     and place.span.covers(span)
-    and (column == place.column or not @drives.has(place.stripe, place.column))
+    and (column == place.column
+      or not @drives.has(place.stripe, place.column)
+      or not @drives.is_undamaged())
 }
 
 pub spec fn Pool.may_correct(self, place: Place, number: Int, column: Int, span: Span) -> Bool {

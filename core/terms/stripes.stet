@@ -103,11 +103,6 @@ spec fn Store.is_corrected_from(self, before: Store) -> Bool {
 // Whether a read of a message may cause repair traffic.
 spec fn Store.may_repair(self, id: MessageId) -> Bool { @needs_repair(id) or not @is_undamaged() }
 
-// Whether a read may be of one chunk of a neighbor, to see if it's damaged as well as the message.
-spec fn Store.may_check_a_neighbor(self, id: MessageId, span: Span) -> Bool {
-  not @is_undamaged() and not @needs_repair(id) and span.size() <= 4096
-}
-
 // A read corrects only its own message, and only if there has been damage.
 spec fn Store.may_correct(self, id: MessageId, stripe: Int, column: Int, span: Span) -> Bool {
   not @is_undamaged() and @is_its_span(id, stripe, span) and @locate(id)?.column == column
