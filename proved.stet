@@ -11,6 +11,7 @@ pub type Step =
   | delete(MessageId)
   | consolidate(Percent, Size?)
   | fail_drive(Int)
+  | unplug_drive(Int)
   | drop_lost
   | rebuild_drive(Int)
   | damage(Int, Int, Int, u8)
@@ -120,6 +121,7 @@ fn take_step(edit store: Store, step: Step) {
       :delete(id) => _ = store.delete(id)
       :consolidate(percent, limit) => _ = store.consolidate(percent, limit)
       :fail_drive(drive) => store.fail_drive(drive)
+      :unplug_drive(drive) => store.unplug_drive(drive)
       :drop_lost => _ = store.drop_lost()
       :rebuild_drive(drive) => store.rebuild_drive(drive)
       :damage(stripe, column, offset, mask) => store.damage(stripe, column, offset, mask)

@@ -149,8 +149,8 @@ pub type Store {
   claim @pool.live_bytes() == total_size(@places)
   // These also bind any method that's added later.
   claim every pub method { @layout == old @layout and @next_id >= old @next_id }
-  claim every pub method except [fail_drive, rebuild_drive] {
-    identical(@pool.drives.gaps(), (old @pool).drives.gaps())
+  claim every pub method except [fail_drive, unplug_drive, rebuild_drive] {
+    @pool.drives.has_same_bays((old @pool).drives)
   }
   claim every pub method except [damage] { @is_undamaged() == (old self).is_undamaged() }
   claim every pub method except [peek] { Store.peek never called }
@@ -454,12 +454,33 @@ pub fn Store.fail_drive(edit self, drive: Int) fails NoSuchDrive {
     @is_missing(other) == ((old self).is_missing(other) or (succeeds and other == drive))
   }
 
+  claim every other: Int {
+    @is_unplugged(other) == ((old self).is_unplugged(other) and other != drive)
+  }
+
   claim @missing_count() <= (old self).missing_count() + 1
   claim every id: MessageId { @keeps(old self, id) }
   claim @traffic == old @traffic
 
   if not 0 <= drive < @layout.drive_count() { fail NoSuchDrive { drive } }
   @pool.fail_drive(drive)
+}
+
+// Makes a drive missing, without destroying its bytes. Does nothing if it's missing already.
+pub fn Store.unplug_drive(edit self, drive: Int) fails NoSuchDrive {
+  claim fails == not 0 <= drive < @layout.drive_count()
+  claim if fails or (old self).is_missing(drive) {
+    identical(self, old self)
+  } else {
+    @is_missing(drive) and @is_unplugged(drive)
+  }
+
+  claim @keeps_other_drives(old self, drive)
+  claim every id: MessageId { @keeps(old self, id) }
+  claim @traffic == old @traffic
+
+  if not 0 <= drive < @layout.drive_count() { fail NoSuchDrive { drive } }
+  if not @pool.drives.is_missing(drive) { @pool.unplug_drive(drive) }
 }
 
 // Simulates silent damage, by XORing one byte of a drive with a mask. The store isn't told, and can
@@ -570,6 +591,7 @@ pub fn Store.rebuild_drive(edit self, drive: Int)
   claim if (old self).has_lost_nothing() and succeeds { @has_lost_nothing() }
   claim every other: Int {
     @is_missing(other) == ((old self).is_missing(other) and (fails or other != drive))
+      and @is_unplugged(other) == ((old self).is_unplugged(other) and (fails or other != drive))
   }
 
   claim every id: MessageId { @keeps(old self, id) }
@@ -623,6 +645,16 @@ pub fn Store.missing_drives(self) -> List<Int> {
   List
     .filled_by(@layout.drive_count(), drive => drive)
     .filter(drive => @pool.drives.is_missing(drive))
+}
+
+// Returns the drives that are unplugged, lowest first. They're among the missing ones.
+pub fn Store.unplugged_drives(self) -> List<Int> {
+  claim every drive: Int { result.has(drive) == @is_unplugged(drive) }
+  claim result.is_sorted()
+
+  List
+    .filled_by(@layout.drive_count(), drive => drive)
+    .filter(drive => @pool.drives.is_unplugged(drive))
 }
 
 // Takes time in proportion to the number of stripes, and touches no drive.

@@ -7,6 +7,7 @@ import ./field
 import ./layout { Layout, Offset, Place, Span }
 import ./layout as layouts
 import ./parity { byte_at }
+import ./unplugged { Region }
 
 pub data Transfer { bytes_read: Int = 0, bytes_written: Int = 0 }
 
@@ -18,18 +19,20 @@ pub spec fn Transfer.is_up_by(self, before: Transfer, read: Int, written: Int) -
 // A drive has a region for each stripe, by its number.
 type Drive { regions: List<List<u8>> = [] }
 
+type Bay = present(Drive) | unplugged(List<Region>) | failed
+
 // `image` has each stripe's columns as they would be if no drive had ever failed or been damaged,
 // and each message that was dropped had been deleted. Only proofs see it, or `was_damaged`.
 pub type Drives {
   pub readonly layout: Layout,
-  drives: List<Drive?>,
+  drives: List<Bay>,
   image: ProofOnly<List<List<List<u8>>>> = proof_only([]),
   was_damaged: ProofOnly<Bool> = proof_only(false),
 } where drives.size == layout.drive_count()
   claim every columns in @image { columns.size == @layout.drive_count() }
   // A drive that's there holds just what it should, unless there has been damage.
   claim every number, bay in @drives {
-    if bay is some(drive) {
+    if bay is :present(drive) {
       matches(drive.regions, @image, @layout, number, @was_damaged)
     }
   }
@@ -76,11 +79,19 @@ pub spec fn Drives.covers(self, stripe: Int, column: Int, span: Span) -> Bool {
 }
 
 // Whether each drive is missing.
-pub spec fn Drives.gaps(self) -> [Bool] { @drives.map(bay => bay is none) }
+pub spec fn Drives.gaps(self) -> [Bool] { @drives.map(bay => bay is not :present(_)) }
+
+// Whether each drive is unplugged.
+pub spec fn Drives.loose(self) -> [Bool] { @drives.map(bay => bay is :unplugged(_)) }
+
+// Whether the same drives are missing, each for the same reason.
+pub spec fn Drives.has_same_bays(self, before: Drives) -> Bool {
+  identical(@gaps(), before.gaps()) and identical(@loose(), before.loose())
+}
 
 pub spec fn Drives.differs_only_in(self, before: Drives, stripe: Int) -> Bool {
   @layout == before.layout
-    and identical(@gaps(), before.gaps())
+    and @has_same_bays(before)
     and @is_undamaged() == before.is_undamaged()
     and @stripe_count() == max(before.stripe_count(), stripe + 1)
     and every other: Int {
@@ -92,16 +103,30 @@ pub fn Drives.new(layout: Layout) -> Drives {
   claim result.layout == layout and result.stripe_count() == 0 and result.missing_count() == 0
   claim result.is_undamaged()
 
-  Drives { layout, drives: List.filled(layout.drive_count(), some(Drive {})) }
+  Drives { layout, drives: List.filled(layout.drive_count(), Bay.present(Drive {})) }
 }
 
 pub fn Drives.destroy(edit self, drive: Size) {
   require drive < @layout.drive_count()
   claim @layout == old @layout and identical(@image, old @image)
   claim @gaps() == (old self).gaps().with_item_at(drive, true)
+  claim @loose() == (old self).loose().with_item_at(drive, false)
   claim @is_undamaged() == (old self).is_undamaged()
 
-  @drives[drive] = none
+  @drives[drive] = :failed
+}
+
+pub fn Drives.unplug(edit self, drive: Size) {
+  proved require drive < @layout.drive_count() and not @is_missing(drive)
+  claim @layout == old @layout and identical(@image, old @image)
+  claim @gaps() == (old self).gaps().with_item_at(drive, true)
+  claim @loose() == (old self).loose().with_item_at(drive, true)
+  claim @is_undamaged() == (old self).is_undamaged()
+
+  :present(pulled) = replace(edit @drives[drive], :failed) else never
+  var regions = List<Region>()
+  for stored in take pulled.regions { regions.push(Region.new(stored)) }
+  @drives[drive] = :unplugged(regions)
 }
 
 // Changes one byte behind the store's back, and keeps no record of that.
@@ -109,10 +134,10 @@ pub fn Drives.damage(edit self, stripe: Size, column: Size, offset: Size, mask: 
   proved require @is_allocated(stripe) and column < @layout.drive_count()
   proved require offset < @layout.column_size and @has(stripe, column)
   claim @layout == old @layout and identical(@image, old @image)
-  claim identical(@gaps(), (old self).gaps()) and not @is_undamaged()
+  claim @has_same_bays(old self) and not @is_undamaged()
 
   @was_damaged = proof_only(true)
-  edit drive = @drives[@layout.drive_of(stripe, column)] else never
+  :present(drive) = edit @drives[@layout.drive_of(stripe, column)] else never
   drive.regions[stripe][offset] ^= mask
 }
 
@@ -128,23 +153,31 @@ pub fn Drives.install(edit self, drive: Size, take regions: List<List<u8>>, edit
 
   claim @layout == old @layout and identical(@image, old @image)
   claim @gaps() == (old self).gaps().with_item_at(drive, false)
+  claim @loose() == (old self).loose().with_item_at(drive, false)
   claim @is_undamaged() == (old self).is_undamaged()
 
   for region in regions { meter.bytes_written = plus(meter.bytes_written, region.size) }
-  @drives[drive] = Drive { regions }
+  @drives[drive] = :present(Drive { regions })
 }
 
 pub fn Drives.is_missing(self, drive: Size) -> Bool {
   require drive < @layout.drive_count()
   claim result == @gaps()[drive]
 
-  @drives[drive] is none
+  @drives[drive] is not :present(_)
+}
+
+pub fn Drives.is_unplugged(self, drive: Size) -> Bool {
+  require drive < @layout.drive_count()
+  claim result == @loose()[drive] and (not result or @gaps()[drive])
+
+  @drives[drive] is :unplugged(_)
 }
 
 pub fn Drives.missing_count(self) -> Int {
   claim result == @gaps().count(is_gap => is_gap)
 
-  @drives.count(drive => drive is none)
+  @drives.count(bay => bay is not :present(_))
 }
 
 // Whether a column's drive is there.
@@ -205,7 +238,7 @@ pub fn Drives.region(self, stripe: Size, column: Size) -> [u8]? {
   claim if result is some(bytes) { bytes.size == @columns(stripe)[column].size }
   claim if result is some(bytes) and @is_undamaged() { bytes == @columns(stripe)[column] }
 
-  drive = try @drives[@layout.drive_of(stripe, column)]
+  :present(drive) = @drives[@layout.drive_of(stripe, column)] else return none
   drive.regions[stripe][..]
 }
 
@@ -286,7 +319,7 @@ pub fn Drives.write(
 
   proof layouts.column_at_undoes_drive_of(@layout, stripe, column)
   @image = proof_only(overwritten(@image, stripe, column, span, meant))
-  edit drive = @drives[@layout.drive_of(stripe, column)] else return
+  :present(drive) = edit @drives[@layout.drive_of(stripe, column)] else return
   meter.bytes_written = plus(meter.bytes_written, span.size())
   drive.regions[stripe][span.start..span.end].copy_from(bytes)
 }
@@ -307,7 +340,7 @@ pub fn Drives.correct(
   claim meter.is_up_by(old meter, 0, @bytes_reached(stripe, column, span))
 
   proof layouts.column_at_undoes_drive_of(@layout, stripe, column)
-  edit drive = @drives[@layout.drive_of(stripe, column)] else return
+  :present(drive) = edit @drives[@layout.drive_of(stripe, column)] else return
   meter.bytes_written = plus(meter.bytes_written, span.size())
   drive.regions[stripe][span.start..span.end].copy_from(bytes)
 }
@@ -315,7 +348,7 @@ pub fn Drives.correct(
 // Whether nothing has changed but damage.
 pub spec fn Drives.is_corrected_from(self, before: Drives) -> Bool {
   @layout == before.layout
-    and identical(@gaps(), before.gaps())
+    and @has_same_bays(before)
     and identical(@image, before.image)
     and @is_undamaged() == before.is_undamaged()
     and (not @is_undamaged() or identical(self, before))
@@ -329,7 +362,7 @@ pub fn Drives.zero(edit self, stripe: Size, column: Size, span: Span, edit meter
 
   proof layouts.column_at_undoes_drive_of(@layout, stripe, column)
   @image = proof_only(overwritten(@image, stripe, column, span, repeated_byte(0, span.size())))
-  edit drive = @drives[@layout.drive_of(stripe, column)] else return
+  :present(drive) = edit @drives[@layout.drive_of(stripe, column)] else return
   meter.bytes_written = plus(meter.bytes_written, span.size())
   drive.regions[stripe][span.start..span.end].fill(0)
 }
@@ -362,7 +395,7 @@ pub fn Drives.fold(
   proof layouts.column_at_undoes_drive_of(@layout, stripe, column)
   spec sum = folded(@image[stripe][column][span.start..span.end], factor, meant)
   @image = proof_only(overwritten(@image, stripe, column, span, sum))
-  edit drive = @drives[@layout.drive_of(stripe, column)] else return
+  :present(drive) = edit @drives[@layout.drive_of(stripe, column)] else return
   meter.bytes_read = plus(meter.bytes_read, span.size())
   meter.bytes_written = plus(meter.bytes_written, span.size())
   field.add_multiple(edit drive.regions[stripe][span.start..span.end], factor, bytes)
@@ -373,16 +406,16 @@ pub fn Drives.fetch_stripe(self, stripe: Size, edit meter: Transfer) -> Drives {
   proved require @is_allocated(stripe)
   claim result.is_copy_of(self, stripe) and meter.is_up_by(old meter, @stripe_bytes(stripe), 0)
 
-  var bays = List<Drive?>()
+  var bays = List<Bay>()
   for column in 0..@layout.drive_count() {
     // An importer's proof needs these spelled out.
     invariant meter.is_up_by(old meter, @bytes_in_first(column, stripe), 0) and bays.size == column
-    invariant every c, bay in bays { (bay is not none) == @has(stripe, c) }
+    invariant every c, bay in bays { (bay is :present(_)) == @has(stripe, c) }
 
     if @read(stripe, column, Span.whole_column(@layout), edit meter) is some(region) {
-      bays.push(Drive { regions: [copy region] })
+      bays.push(:present(Drive { regions: [copy region] }))
     } else {
-      bays.push(none)
+      bays.push(:failed)
     }
   }
 
@@ -490,7 +523,7 @@ fn Drives.reset(edit self, stripe: Size, size: u32) {
     if stripe < @image.size { @image.with_item_at(stripe, zeros) } else { @image + [zeros] }
   )
   for edit bay in @drives {
-    edit drive = bay else continue
+    :present(drive) = edit bay else continue
     drive.regions.grow_to(stripe + 1, [])
     drive.regions[stripe] = List.filled(size, 0)
   }

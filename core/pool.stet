@@ -417,15 +417,25 @@ pub fn Pool.fail_drive(edit self, drive: Size) {
   require drive < @drives.layout.drive_count()
   claim @has_same_contents(old self)
     and @drives.gaps() == (old @drives).gaps().with_item_at(drive, true)
+  claim @drives.loose() == (old @drives).loose().with_item_at(drive, false)
   claim @drives.is_undamaged() == (old @drives).is_undamaged()
 
   @drives.destroy(drive)
 }
 
+pub fn Pool.unplug_drive(edit self, drive: Size) {
+  proved require drive < @drives.layout.drive_count() and not @drives.is_missing(drive)
+  claim @has_same_contents(old self) and @drives.is_undamaged() == (old @drives).is_undamaged()
+  claim @drives.gaps() == (old @drives).gaps().with_item_at(drive, true)
+  claim @drives.loose() == (old @drives).loose().with_item_at(drive, true)
+
+  @drives.unplug(drive)
+}
+
 pub fn Pool.damage(edit self, number: Size, column: Size, offset: Size, mask: u8) {
   proved require @is_in_use(number) and column < @drives.layout.drive_count()
   proved require offset < @drives.layout.column_size and @drives.has(number, column)
-  claim @has_same_contents(old self) and identical(@drives.gaps(), (old @drives).gaps())
+  claim @has_same_contents(old self) and @drives.has_same_bays(old @drives)
   claim not @drives.is_undamaged()
 
   @drives.damage(number, column, offset, mask)
@@ -439,6 +449,7 @@ pub fn Pool.rebuild_drive(edit self, drive: Size, edit meter: Transfer) -> Messa
   claim @has_same_contents(old self) and @drives.is_undamaged() == (old @drives).is_undamaged()
   claim if result is none {
     @drives.gaps() == (old @drives).gaps().with_item_at(drive, false)
+      and @drives.loose() == (old @drives).loose().with_item_at(drive, false)
   } else {
     @is_corrected_from(old self) and not @drives.is_undamaged()
   }

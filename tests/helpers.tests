@@ -18,6 +18,10 @@ pub fn fail_drives(edit store: Store, drives: [Int]) {
   for drive in drives { store.fail_drive(drive) }
 }
 
+pub fn unplug_drives(edit store: Store, drives: [Int]) {
+  for drive in drives { store.unplug_drive(drive) }
+}
+
 // Damages offsets 4 to 9 of columns of stripe 0, which is where message 3 is.
 pub fn damage_tails(edit store: Store, columns: [Int], mask: u8 = 1) {
   for column in columns {

@@ -116,7 +116,7 @@ pub spec fn Pool.is_open_below(self, number: Int) -> Bool {
 
 pub spec fn Pool.has_same_drives(self, before: Pool) -> Bool {
   @drives.layout == before.drives.layout
-    and identical(@drives.gaps(), before.drives.gaps())
+    and @drives.has_same_bays(before.drives)
     and @drives.is_undamaged() == before.drives.is_undamaged()
 }
 

@@ -25,6 +25,17 @@ pub spec fn Store.missing_count(self) -> Int { @pool.drives.missing_count() }
 
 pub spec fn Store.is_missing(self, drive: Int) -> Bool { @pool.drives.gaps().get(drive) == true }
 
+pub spec fn Store.is_unplugged(self, drive: Int) -> Bool { @pool.drives.loose().get(drive) == true }
+
+// Whether every other drive is there, unplugged or failed, just as it was.
+spec fn Store.keeps_other_drives(self, before: Store, drive: Int) -> Bool {
+  every other: Int {
+    other == drive
+      or (@is_missing(other) == before.is_missing(other)
+        and @is_unplugged(other) == before.is_unplugged(other))
+  }
+}
+
 // Whether the drive that has a message is missing.
 pub spec fn Store.needs_repair(self, id: MessageId) -> Bool {
   @places.get(id) is some(some(place)) and not @pool.drives.has(place.stripe, place.column)
