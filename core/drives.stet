@@ -1,12 +1,13 @@
 // Simulated drives, which are addressed by stripe and column. Each access is counted in a Transfer
 // that the caller passes, which has to be one that the store reports. A change to a missing drive
-// is skipped, and lives on in the stripe's other columns.
+// is skipped, and lives on in the stripe's other columns. If it's only unplugged, that's recorded.
 import ./count { plus }
 import ./field { multiply }
 import ./field
 import ./layout { Layout, Offset, Place, Span }
 import ./layout as layouts
 import ./parity { byte_at }
+import ./spans { SpanSet }
 import ./unplugged { Region }
 
 pub data Transfer { bytes_read: Int = 0, bytes_written: Int = 0 }
@@ -36,6 +37,10 @@ pub type Drives {
       matches(drive.regions, @image, @layout, number, @was_damaged)
     }
   }
+  // One that's unplugged has a record of everywhere that it doesn't.
+  claim every number, bay in @drives {
+    if bay is :unplugged(regions) { can_match(regions, @image, @layout, number, @was_damaged) }
+  }
 
 spec fn matches(
   regions: [List<u8>],
@@ -48,6 +53,19 @@ spec fn matches(
     image[stripe].get(layouts.column_at(layout, stripe, drive)) is some(bytes)
       and region.size == bytes.size
       and (was_damaged or region == bytes)
+  }
+}
+
+spec fn can_match(
+  regions: [Region],
+  image: [List<List<u8>>],
+  layout: Layout,
+  drive: Int,
+  was_damaged: Bool,
+) -> Bool {
+  regions.size == image.size and every stripe, region in regions {
+    image[stripe].get(layouts.column_at(layout, stripe, drive)) is some(bytes)
+      and region.leads_to(bytes, was_damaged)
   }
 }
 
@@ -178,6 +196,16 @@ pub fn Drives.missing_count(self) -> Int {
   claim result == @gaps().count(is_gap => is_gap)
 
   @drives.count(bay => bay is not :present(_))
+}
+
+// Where an unplugged drive has missed changes to a stripe. This touches no drive.
+pub fn Drives.stale(self, drive: Size, stripe: Size) -> read SpanSet {
+  proved require drive < @layout.drive_count() and @is_unplugged(drive)
+  proved require stripe < @stripe_count()
+  claim result.is_below(@columns(stripe)[layouts.column_at(@layout, stripe, drive)].size)
+
+  :unplugged(regions) = @drives[drive] else never
+  regions[stripe].stale
 }
 
 // Whether a column's drive is there.
@@ -319,7 +347,8 @@ pub fn Drives.write(
 
   proof layouts.column_at_undoes_drive_of(@layout, stripe, column)
   @image = proof_only(overwritten(@image, stripe, column, span, meant))
-  :present(drive) = edit @drives[@layout.drive_of(stripe, column)] else return
+  edit bay = @drives[@layout.drive_of(stripe, column)]
+  :present(drive) = edit bay else return bay.miss_change(stripe, span)
   meter.bytes_written = plus(meter.bytes_written, span.size())
   drive.regions[stripe][span.start..span.end].copy_from(bytes)
 }
@@ -362,7 +391,8 @@ pub fn Drives.zero(edit self, stripe: Size, column: Size, span: Span, edit meter
 
   proof layouts.column_at_undoes_drive_of(@layout, stripe, column)
   @image = proof_only(overwritten(@image, stripe, column, span, repeated_byte(0, span.size())))
-  :present(drive) = edit @drives[@layout.drive_of(stripe, column)] else return
+  edit bay = @drives[@layout.drive_of(stripe, column)]
+  :present(drive) = edit bay else return bay.miss_change(stripe, span)
   meter.bytes_written = plus(meter.bytes_written, span.size())
   drive.regions[stripe][span.start..span.end].fill(0)
 }
@@ -395,10 +425,19 @@ pub fn Drives.fold(
   proof layouts.column_at_undoes_drive_of(@layout, stripe, column)
   spec sum = folded(@image[stripe][column][span.start..span.end], factor, meant)
   @image = proof_only(overwritten(@image, stripe, column, span, sum))
-  :present(drive) = edit @drives[@layout.drive_of(stripe, column)] else return
+  edit bay = @drives[@layout.drive_of(stripe, column)]
+  :present(drive) = edit bay else return bay.miss_change(stripe, span)
   meter.bytes_read = plus(meter.bytes_read, span.size())
   meter.bytes_written = plus(meter.bytes_written, span.size())
   field.add_multiple(edit drive.regions[stripe][span.start..span.end], factor, bytes)
+}
+
+fn Bay.miss_change(edit self, stripe: Size, span: Span) {
+  proved require if self is :unplugged(regions) {
+    stripe < regions.size and span.end <= regions[stripe].bytes().size
+  }
+
+  if edit self is :unplugged(regions) { regions[stripe].miss_change(span) }
 }
 
 // Fetches all of a stripe, and returns it as stripe 0 of drives that are only in memory.
@@ -499,15 +538,38 @@ fn differences(a: [u8], b: [u8]) -> List<Offset> {
   offsets
 }
 
-// Says what a stripe's missing drives are to hold from now on. That touches no drive, so the
-// columns have to agree with those that are there, unless there has been damage.
-pub fn Drives.revise_missing(edit self, stripe: Size, take columns: ProofOnly<List<List<u8>>>) {
+// Says what a stripe's missing drives are to hold, now that the messages at some places are gone.
+// That touches no drive, so the columns have to agree with those that are there, unless there has
+// been damage.
+pub fn Drives.revise_missing(
+  edit self,
+  stripe: Size,
+  places: [Place],
+  take columns: ProofOnly<List<List<u8>>>,
+) {
   proved require @is_allocated(stripe) and columns.size == @layout.drive_count()
+  proved require every place in places { place.is_inside(@layout) }
   proved require every column, bytes in columns {
-    if @has(stripe, column) { @can_stand_for(@columns(stripe)[column], bytes) }
+    bytes.size == @layout.column_size
+      and (not @has(stripe, column) or @can_stand_for(@columns(stripe)[column], bytes))
+  }
+
+  proved require every column, bytes in columns {
+    not @is_undamaged() or every at, byte in bytes {
+      byte == @byte(stripe, column, at)
+        or any place in places { place.affects(@layout, column) and place.span.has(at) }
+    }
   }
 
   claim @differs_only_in(old self, stripe) and identical(@columns(stripe), columns)
+
+  for drive, edit bay in @drives {
+    :unplugged(regions) = edit bay else continue
+    column = @layout.column_on(stripe, drive)
+    for place in places {
+      if place.affects(@layout, column) { regions[stripe].miss_change(place.span) }
+    }
+  }
 
   @image = proof_only(@image.with_item_at(stripe, columns))
 }
@@ -523,9 +585,17 @@ fn Drives.reset(edit self, stripe: Size, size: u32) {
     if stripe < @image.size { @image.with_item_at(stripe, zeros) } else { @image + [zeros] }
   )
   for edit bay in @drives {
-    :present(drive) = edit bay else continue
-    drive.regions.grow_to(stripe + 1, [])
-    drive.regions[stripe] = List.filled(size, 0)
+    match edit bay {
+      :present(drive) => {
+        drive.regions.grow_to(stripe + 1, [])
+        drive.regions[stripe] = List.filled(size, 0)
+      }
+      :unplugged(regions) => {
+        regions.grow_to(stripe + 1, Region.new([]))
+        regions[stripe].miss_reset(size)
+      }
+      :failed => {}
+    }
   }
 }
 

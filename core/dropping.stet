@@ -94,7 +94,11 @@ pub fn drop_all(
     }
   }
 
-  drives.revise_missing(number, proof_only(revised))
+  drives.revise_missing(
+    number,
+    lost.map(resident => resident.place_in(number)),
+    proof_only(revised),
+  )
   flaws
 }
 

@@ -74,3 +74,8 @@ pub data Place { stripe: Size, column: DataColumn, span: Span }
 pub spec fn Place.is_inside(self, layout: Layout) -> Bool {
   @column < layout.data_columns and @span.end <= layout.column_size
 }
+
+// Whether a column of its stripe changes with the bytes at a place. That's its own, P and Q.
+pub fn Place.affects(self, layout: Layout, column: Size) -> Bool {
+  column == @column or column >= layout.data_columns
+}
