@@ -12,6 +12,7 @@ pub type Step =
   | consolidate(Percent, Size?)
   | fail_drive(Int)
   | unplug_drive(Int)
+  | plug_in_drive(Int)
   | drop_lost
   | rebuild_drive(Int)
   | damage(Int, Int, Int, u8)
@@ -122,6 +123,7 @@ fn take_step(edit store: Store, step: Step) {
       :consolidate(percent, limit) => _ = store.consolidate(percent, limit)
       :fail_drive(drive) => store.fail_drive(drive)
       :unplug_drive(drive) => store.unplug_drive(drive)
+      :plug_in_drive(drive) => store.plug_in_drive(drive)
       :drop_lost => _ = store.drop_lost()
       :rebuild_drive(drive) => store.rebuild_drive(drive)
       :damage(stripe, column, offset, mask) => store.damage(stripe, column, offset, mask)

@@ -67,7 +67,7 @@ BeyondRepair is Shown {
   fn text(self) -> Text { "message {Int(@id)} is damaged beyond repair" }
 }
 
-// The call needs this drive, and has to wait until it has been rebuilt.
+// The call needs this drive, and has to wait until it has been rebuilt, or plugged back in.
 pub data DriveMissing { drive: Int }
 
 DriveMissing is Shown {
@@ -149,7 +149,7 @@ pub type Store {
   claim @pool.live_bytes() == total_size(@places)
   // These also bind any method that's added later.
   claim every pub method { @layout == old @layout and @next_id >= old @next_id }
-  claim every pub method except [fail_drive, unplug_drive, rebuild_drive] {
+  claim every pub method except [fail_drive, unplug_drive, plug_in_drive, rebuild_drive] {
     @pool.drives.has_same_bays((old @pool).drives)
   }
   claim every pub method except [damage] { @is_undamaged() == (old self).is_undamaged() }
@@ -481,6 +481,37 @@ pub fn Store.unplug_drive(edit self, drive: Int) fails NoSuchDrive {
 
   if not 0 <= drive < @layout.drive_count() { fail NoSuchDrive { drive } }
   if not @pool.drives.is_missing(drive) { @pool.unplug_drive(drive) }
+}
+
+// Makes an unplugged drive present again, and brings it up to date with the changes that it missed.
+// Does nothing if it isn't missing. It's refused if the drive has failed, or if working out those
+// changes would take a message that can't be read. The drive then stays as it is.
+pub fn Store.plug_in_drive(edit self, drive: Int)
+    fails NoSuchDrive | DriveMissing | TooManyMissing | BeyondRepair {
+  claim fails NoSuchDrive == not 0 <= drive < @layout.drive_count()
+  claim fails DriveMissing == ((old self).is_missing(drive) and not (old self).is_unplugged(drive))
+  claim fails TooManyMissing == (old @pool).needs_a_lost_message(drive)
+  claim if fails TooManyMissing(_) { not @has_no_lost_bytes() }
+  claim if fails BeyondRepair(_) {
+    not @is_undamaged() and @is_corrected_from(old self)
+  } else if fails or not (old self).is_missing(drive) {
+    identical(self, old self)
+  }
+
+  claim if succeeds { not @is_missing(drive) and not @is_unplugged(drive) }
+  claim @keeps_other_drives(old self, drive)
+  claim every id: MessageId { @keeps(old self, id) }
+  claim if succeeds {
+    every id: MessageId { (old self).is_lost(id) or not @is_lost(id) }
+  }
+
+  claim @traffic == Traffic { ..old @traffic, repair: @traffic.repair }
+
+  if not 0 <= drive < @layout.drive_count() { fail NoSuchDrive { drive } }
+  if not @pool.drives.is_missing(drive) { return }
+  if not @pool.drives.is_unplugged(drive) { fail DriveMissing { drive } }
+  if @pool.lacks_drives_to_plug_in(drive) { fail TooManyMissing {} }
+  if @pool.plug_in_drive(drive, edit @traffic.repair) is some(id) { fail BeyondRepair { id } }
 }
 
 // Simulates silent damage, by XORing one byte of a drive with a mask. The store isn't told, and can

@@ -15,6 +15,9 @@ import ./stripe { Resident, Stripe }
 // A chunk of a message that's beyond repair.
 pub data Flaw { resident: Resident, chunk: Span }
 
+// Whether the true bytes of a damaged chunk are also written to its drive.
+pub type Mode = correcting | read_only
+
 // Returns what to fetch in order to check part of a message. That's its chunks, unless the rest of
 // one has a lost byte.
 pub fn span_to_fetch(drives: Drives, stripe: Stripe, place: Place, wanted: Span) -> Span {
@@ -38,7 +41,7 @@ pub fn span_to_fetch(drives: Drives, stripe: Stripe, place: Place, wanted: Span)
 }
 
 // Checks each whole chunk in the bytes that were fetched for a span of a message. One that fails is
-// corrected, both there and on its drive. Returns the chunks that are beyond repair.
+// corrected there, and by default on its drive too. Returns the chunks that are beyond repair.
 pub fn check(
   edit bytes: [u8],
   edit drives: Drives,
@@ -47,12 +50,14 @@ pub fn check(
   resident: Resident,
   span: Span,
   edit meter: Transfer,
+  mode: Mode = :correcting,
 ) -> List<Span> {
   spec place = Place { stripe: number, column: resident.column, span }
   proved require is_sound(drives, stripe, number) and stripe.holds(resident)
   proved require resident.place_in(number).is_inside(drives.layout)
   proved require resident.span.covers(span) and is_fetched(drives, place, bytes)
   claim drives.is_corrected_from(old drives)
+  claim if mode is :read_only { identical(drives, old drives) }
   claim if drives.is_undamaged() {
     result.is_empty() and bytes == old bytes and meter == old meter
   }
@@ -92,7 +97,9 @@ pub fn check(
     damaged = Place { stripe: number, column: resident.column, span: chunk }
     if correction.true_bytes(drives, stripe, damaged, expected, edit meter) is some(right) {
       fetched.copy_from(right)
-      drives.correct(number, resident.column, chunk, right, edit meter)
+      if mode is :correcting {
+        drives.correct(number, resident.column, chunk, right, edit meter)
+      }
     } else {
       flawed.push(chunk)
     }
@@ -113,11 +120,14 @@ pub fn read_column(
   spans: [Span],
   edit flaws: List<Flaw>,
   edit meter: Transfer,
+  mode: Mode = :correcting,
 ) -> List<u8> {
-  proved require is_sound(drives, stripe, number) and can_keep(drives, stripe, kept, number)
+  proved require is_sound(drives, stripe, number)
+    and can_read(drives, stripe, kept, number, column, spans)
   proved require column < drives.layout.data_columns and are_flaws_of(flaws, kept, drives)
   claim result.size == drives.layout.column_size
   claim drives.is_corrected_from(old drives) and are_flaws_of(flaws, kept, drives)
+  claim if mode is :read_only { identical(drives, old drives) }
   claim every span in spans { has_kept_bytes(result, drives, kept, number, column, span) }
   claim before Drives.read(_, n, _, part, _) {
     not (old drives).is_undamaged() or (n == number and is_beside(part, kept, spans))
@@ -152,7 +162,15 @@ pub fn read_column(
       if resident.span == latest { continue }
       latest = resident.span
       edit message = bytes[latest.start..latest.end]
-      for chunk in read_into(edit message, edit drives, stripe, number, resident, edit meter) {
+      for chunk in read_into(
+        edit message,
+        edit drives,
+        stripe,
+        number,
+        resident,
+        edit meter,
+        mode,
+      ) {
         flaws.push(Flaw { resident, chunk })
       }
     }
@@ -169,6 +187,7 @@ fn read_into(
   number: Size,
   resident: Resident,
   edit meter: Transfer,
+  mode: Mode,
 ) -> List<Span> {
   proved require is_sound(drives, stripe, number) and stripe.holds(resident)
   proved require resident.place_in(number).is_inside(drives.layout)
@@ -176,6 +195,7 @@ fn read_into(
   proved require bytes.size == resident.span.size()
   claim drives.is_corrected_from(old drives)
     and is_fetched(drives, resident.place_in(number), bytes)
+  claim if mode is :read_only { identical(drives, old drives) }
   claim result.is_empty() or not drives.is_undamaged()
   claim every chunk in result { resident.span.covers(chunk) }
   claim before Drives.read(_, n, _, part, _) { n == number and resident.span.covers(part) }
@@ -190,5 +210,5 @@ fn read_into(
     )
   }
 
-  check(edit bytes, edit drives, stripe, number, resident, resident.span, edit meter)
+  check(edit bytes, edit drives, stripe, number, resident, resident.span, edit meter, mode)
 }

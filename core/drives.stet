@@ -147,6 +147,42 @@ pub fn Drives.unplug(edit self, drive: Size) {
   @drives[drive] = :unplugged(regions)
 }
 
+// `patches` has the bytes for each stale span of each stripe.
+pub fn Drives.plug_in(edit self, drive: Size, patches: [List<List<u8>>], edit meter: Transfer) {
+  proved require drive < @layout.drive_count() and @is_unplugged(drive)
+  proved require patches.size == @stripe_count()
+  proved require every stripe, bytes in patches { @are_patches(drive, stripe, bytes) }
+  claim @layout == old @layout and identical(@image, old @image)
+  claim @gaps() == (old self).gaps().with_item_at(drive, false)
+  claim @loose() == (old self).loose().with_item_at(drive, false)
+  claim @is_undamaged() == (old self).is_undamaged()
+
+  :unplugged(pulled) = replace(edit @drives[drive], :failed) else never
+  var regions = List<List<u8>>()
+  for stripe, region in take pulled { regions.push(region.plug_in(patches[stripe], edit meter)) }
+  @drives[drive] = :present(Drive { regions })
+}
+
+// Whether these are the bytes that belong in each of an unplugged drive's stale spans of a stripe.
+pub spec fn Drives.are_patches(self, drive: Int, stripe: Int, patches: [List<u8>]) -> Bool {
+  column = layouts.column_at(@layout, stripe, drive)
+  patches.size == @stale_spans(drive, stripe).size
+    and every k, span in @stale_spans(drive, stripe) {
+      patches[k].size == span.size()
+        and (not @is_undamaged() or every at in Int(span.start)..span.end {
+          patches[k][at - span.start] == @byte(stripe, column, at)
+        })
+    }
+}
+
+pub spec fn Drives.stale_spans(self, drive: Int, stripe: Int) -> [Span] {
+  if @drives.get(drive) is some(:unplugged(regions)) and 0 <= stripe < regions.size {
+    regions[stripe].stale.spans
+  } else {
+    []
+  }
+}
+
 // Changes one byte behind the store's back, and keeps no record of that.
 pub fn Drives.damage(edit self, stripe: Size, column: Size, offset: Size, mask: u8) {
   proved require @is_allocated(stripe) and column < @layout.drive_count()
@@ -202,6 +238,7 @@ pub fn Drives.missing_count(self) -> Int {
 pub fn Drives.stale(self, drive: Size, stripe: Size) -> read SpanSet {
   proved require drive < @layout.drive_count() and @is_unplugged(drive)
   proved require stripe < @stripe_count()
+  claim result.spans == @stale_spans(drive, stripe)
   claim result.is_below(@columns(stripe)[layouts.column_at(@layout, stripe, drive)].size)
 
   :unplugged(regions) = @drives[drive] else never

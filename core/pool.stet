@@ -463,6 +463,7 @@ pub fn Pool.rebuild_drive(edit self, drive: Size, edit meter: Transfer) -> Messa
   claim @has_no_lost_bytes()
 
   // The drive counts as missing until it's complete, so that nothing is worked out from its blanks.
+  whole = Span.whole_column(@drives.layout)
   var regions = List.filled(@stripes.size, List<u8>())
   for number, slot in @stripes {
     invariant @drives.is_corrected_from(old @drives)
@@ -470,8 +471,15 @@ pub fn Pool.rebuild_drive(edit self, drive: Size, edit meter: Transfer) -> Messa
     stripe = slot else continue
     column = @drives.layout.column_on(number, drive)
     var flaws = List<Flaw>()
-    regions[number] =
-      rebuilding.recover_column(edit @drives, stripe, number, column, edit flaws, edit meter)
+    regions[number] = rebuilding.recover_column(
+      edit @drives,
+      stripe,
+      number,
+      column,
+      [whole],
+      edit flaws,
+      edit meter,
+    )
     if flaws.is_empty() { continue }
     found = flaws.map(flaw => flaw.resident.id)
     @beyond_repair.extend(found)
@@ -479,6 +487,74 @@ pub fn Pool.rebuild_drive(edit self, drive: Size, edit meter: Transfer) -> Messa
   }
 
   @drives.install(drive, regions, edit meter)
+  none
+}
+
+// Whether bringing an unplugged drive up to date would take a message that has a lost byte.
+pub fn Pool.lacks_drives_to_plug_in(self, drive: Size) -> Bool {
+  proved require drive < @drives.layout.drive_count() and @drives.is_unplugged(drive)
+  claim result == @needs_a_lost_message(drive)
+
+  for number in 0..@stripes.size {
+    stale = @drives.stale(drive, number)
+    if stale.spans.is_empty() { continue }
+    column = @drives.layout.column_on(number, drive)
+    for resident in @lost_in(number, Set()) {
+      if resident.place_in(number).affects(@drives.layout, column)
+          and stale.overlaps(resident.span) {
+        return true
+      }
+    }
+  }
+
+  false
+}
+
+// If it finds messages beyond repair, it lists them, leaves the drive unplugged, and returns the
+// lowest of their ids.
+pub fn Pool.plug_in_drive(edit self, drive: Size, edit meter: Transfer) -> MessageId? {
+  proved require drive < @drives.layout.drive_count() and @drives.is_unplugged(drive)
+  proved require not @needs_a_lost_message(drive)
+  claim @has_same_contents(old self) and @drives.is_undamaged() == (old @drives).is_undamaged()
+  claim if result is some(id) {
+    @is_corrected_from(old self) and not @drives.is_undamaged() and @beyond_repair.has(id)
+  } else {
+    @drives.gaps() == (old @drives).gaps().with_item_at(drive, false)
+      and @drives.loose() == (old @drives).loose().with_item_at(drive, false)
+      and identical(@beyond_repair, old @beyond_repair)
+  }
+
+  // The drive is left alone until all that it missed is known. So are the others, since a message
+  // that's past the limit can be readable only because a neighbor's damage cancels out.
+  var patches = List.filled(@stripes.size, List<List<u8>>())
+  for number, slot in @stripes {
+    invariant identical(@drives, old @drives)
+
+    stripe = slot else continue
+    spans = copy @drives.stale(drive, number).spans
+    if spans.is_empty() { continue }
+    column = @drives.layout.column_on(number, drive)
+    var flaws = List<Flaw>()
+    bytes = rebuilding.recover_column(
+      edit @drives,
+      stripe,
+      number,
+      column,
+      spans,
+      edit flaws,
+      edit meter,
+      :read_only,
+    )
+    if not flaws.is_empty() {
+      found = flaws.map(flaw => flaw.resident.id)
+      @beyond_repair.extend(found)
+      return found.min()
+    }
+
+    patches[number] = spans.map(span => copy bytes[span.start..span.end])
+  }
+
+  @drives.plug_in(drive, patches, edit meter)
   none
 }
 

@@ -1,5 +1,5 @@
-// Works out a whole column of a missing drive, from the checked bytes of its stripe's messages.
-import ./checking { Flaw }
+// Works out a column of a missing drive, from the checked bytes of its stripe's messages.
+import ./checking { Flaw, Mode }
 import ./checking
 import ./drives { Drives, Transfer }
 import ./field
@@ -9,23 +9,33 @@ import ./parity
 import ./repair { is_sound }
 import ./stripe { Stripe }
 
-// Returns all that a missing column held. That's of no use if it adds any flaws.
+// Returns a missing column, which is right at the spans that are asked for. That's of no use if it
+// adds any flaws.
 pub fn recover_column(
   edit drives: Drives,
   stripe: Stripe,
   number: Size,
   missing: Size,
+  spans: [Span],
   edit flaws: List<Flaw>,
   edit meter: Transfer,
+  mode: Mode = :correcting,
 ) -> List<u8> {
   proved require is_sound(drives, stripe, number)
-    and checking.can_keep(drives, stripe, stripe, number)
+  proved require every column in 0..drives.layout.data_columns {
+    if column == missing or missing >= drives.layout.data_columns {
+      checking.can_read(drives, stripe, stripe, number, column, spans)
+    }
+  }
+
   proved require missing < drives.layout.drive_count() and flaws.is_empty()
   claim drives.is_corrected_from(old drives) and checking.are_flaws_of(flaws, stripe, drives)
-  claim drives.can_stand_for(result, drives.columns(number)[missing])
+  claim if mode is :read_only { identical(drives, old drives) }
+  claim result.size == drives.layout.column_size and every at, byte in result {
+    if drives.is_undamaged() and is_in_any(spans, at) { byte == drives.byte(number, missing, at) }
+  }
 
   layout = drives.layout
-  whole = Span.whole_column(layout)
   spec columns = drives.columns(number)
   var sum = List.filled(layout.column_size, u8(0))
   for column in 0..layout.data_columns {
@@ -34,7 +44,9 @@ pub fn recover_column(
 
     // The columns so far have added their shares, which in the end make up the missing column.
     invariant if drives.is_undamaged() {
-      every at, byte in sum { byte == share_of(layout, columns, missing, at, column) }
+      every at, byte in sum {
+        not is_in_any(spans, at) or byte == share_of(layout, columns, missing, at, column)
+      }
     }
 
     weight = weight_in(layout, missing, column)
@@ -45,21 +57,28 @@ pub fn recover_column(
         stripe,
         number,
         column,
-        [whole],
+        spans,
         edit flaws,
         edit meter,
+        mode,
       )
       field.add_multiple(edit sum, weight, bytes)
     }
 
     prove every at, byte in sum {
-      not drives.is_undamaged() or byte == share_of(layout, columns, missing, at, column + 1)
+      not drives.is_undamaged()
+        or not is_in_any(spans, at)
+        or byte == share_of(layout, columns, missing, at, column + 1)
     } by {
       field.zero_and_one(drives.byte(number, column, at))
     }
   }
 
   sum
+}
+
+pub spec fn is_in_any(spans: [Span], at: Int) -> Bool {
+  any span in spans { span.has(at) }
 }
 
 // What the first n data columns add to a column's byte.

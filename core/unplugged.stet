@@ -1,4 +1,6 @@
 // What a drive holds for a stripe while it's unplugged, and what it has missed.
+import ./count { plus }
+import ./drives { Transfer }
 import ./layout { Span }
 import ./spans { SpanSet }
 
@@ -42,4 +44,23 @@ pub fn Region.miss_change(edit self, span: Span) {
   claim every at: Int { @stale.has(at) == ((old @stale).has(at) or span.has(at)) }
 
   @stale.add(span)
+}
+
+// Brings it up to date, given the bytes for each of its stale spans, and returns what it holds.
+pub fn Region.plug_in(take self, patches: [List<u8>], edit meter: Transfer) -> List<u8> {
+  proved require patches.size == @stale.spans.size
+  proved require every k, span in @stale.spans { patches[k].size == span.size() }
+  claim result.size == (old self).bytes().size
+  claim every at, byte in result { (old @stale).has(at) or byte == (old self).bytes()[at] }
+  claim every k, span in (old @stale).spans {
+    every at in Int(span.start)..span.end { result[at] == patches[k][at - span.start] }
+  }
+
+  var bytes = if @blank_size is some(size) { List.filled(size, u8(0)) } else { take @stored }
+  for k, span in @stale.spans {
+    bytes[span.start..span.end].copy_from(patches[k])
+    meter.bytes_written = plus(meter.bytes_written, span.size())
+  }
+
+  bytes
 }

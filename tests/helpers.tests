@@ -1,4 +1,4 @@
-import stripes { Layout, MessageId, Store }
+import stripes { Layout, MessageId, Store, Traffic, Transfer }
 
 // Five drives, with stripes of 30 bytes.
 pub fn small_store() -> Store { Store.new(Layout { data_columns: 3, column_size: 10 }) }
@@ -20,6 +20,18 @@ pub fn fail_drives(edit store: Store, drives: [Int]) {
 
 pub fn unplug_drives(edit store: Store, drives: [Int]) {
   for drive in drives { store.unplug_drive(drive) }
+}
+
+// Plugs a drive in, and returns the traffic that it took, which has to be repair traffic.
+pub fn traffic_of_plugging_in(edit store: Store, drive: Int) -> Transfer {
+  before = store.traffic
+  store.plug_in_drive(drive)
+  repair = store.traffic.repair
+  expect store.traffic == Traffic { ..before, repair }
+  Transfer {
+    bytes_read: repair.bytes_read - before.repair.bytes_read,
+    bytes_written: repair.bytes_written - before.repair.bytes_written,
+  }
 }
 
 // Damages offsets 4 to 9 of columns of stripe 0, which is where message 3 is.

@@ -1,8 +1,15 @@
 // A drive that's unplugged is missing, until it's plugged in, failed or rebuilt.
-import stripes { DriveMissing, NoSuchDrive, TooManyMissing, Transfer }
-import ./helpers { expect_survival, four_messages, text_of, unplug_drives }
+import stripes { DriveMissing, MessageId, NoSuchDrive, Scrub, TooManyMissing, Transfer }
+import ./helpers { expect_survival, four_messages, text_of, traffic_of_plugging_in, unplug_drives }
 
-test "an unplugged drive is missing for every call" {
+const all_four: List<(MessageId, Str)> = [
+  (1, "0123456789"),
+  (2, "abcd"),
+  (3, "efghij"),
+  (4, "WXYZ"),
+]
+
+test "an unplugged drive is missing for every call, until it's plugged in" {
   var store = four_messages()
   store.unplug_drive(1)
   if each(true, false) { store.unplug_drive(1) }
@@ -13,9 +20,14 @@ test "an unplugged drive is missing for every call" {
   expect store.traffic == four_messages().traffic
   expect text_of(edit store, 3) == "efghij"
   expect store.traffic.repair == Transfer { bytes_read: 12 }
+
+  traffic = store.traffic
+  store.plug_in_drive(1)
+  expect store.traffic == traffic and store.peek(0, 1)?.utf8_lossy() == "abcdefghij"
+  expect store.missing_drives().is_empty() and store.unplugged_drives().is_empty()
 }
 
-test "three unplugged drives lose messages, as three that have failed do" {
+test "three unplugged drives lose messages, until one is plugged in" {
   var store = four_messages()
   unplug_drives(edit store, [3, 0, 1])
   expect store.unplugged_drives() == [0, 1, 3] and store.lost_messages() == [1, 2, 3]
@@ -23,6 +35,14 @@ test "three unplugged drives lose messages, as three that have failed do" {
   expect store.put("more") fails TooManyMissing {}
   expect store.rebuild_drive(0) fails TooManyMissing {}
   expect store.unplugged_drives() == [0, 1, 3]
+
+  expect traffic_of_plugging_in(edit store, 1) == Transfer {} and store.lost_messages().is_empty()
+  for (id, text) in all_four { expect text_of(edit store, id) == text }
+  for drive in [0, 3] {
+    expect traffic_of_plugging_in(edit store, drive) == Transfer {}
+  }
+
+  expect store.scrub() == Scrub { corrected: [0, 0, 0, 0, 0], lost: [] }
 }
 
 test "a drive that has failed isn't unplugged, whichever came first" {
@@ -31,10 +51,20 @@ test "a drive that has failed isn't unplugged, whichever came first" {
   unplug_drives(edit store, [0, 2])
   store.fail_drive(2)
   expect store.missing_drives() == [0, 2] and store.unplugged_drives().is_empty()
-  for drive in [-1, 5] { expect store.unplug_drive(drive) fails NoSuchDrive { drive } }
+  for drive in [0, 2] {
+    expect store.plug_in_drive(drive) fails DriveMissing { drive }
+  }
+
+  expect traffic_of_plugging_in(edit store, 4) == Transfer {}
+  for drive in [-1, 5] {
+    expect store.unplug_drive(drive) fails NoSuchDrive { drive }
+    expect store.plug_in_drive(drive) fails NoSuchDrive { drive }
+  }
+
+  expect store.missing_drives() == [0, 2]
   store.rebuild_drive(0)
   store.rebuild_drive(2)
-  expect_survival(store, [(1, "0123456789"), (2, "abcd"), (3, "efghij"), (4, "WXYZ")])
+  expect_survival(store, all_four)
 }
 
 test "rebuilding an unplugged drive replaces it" {
@@ -47,4 +77,14 @@ test "rebuilding an unplugged drive replaces it" {
   failed.fail_drive(1)
   failed.rebuild_drive(1)
   expect store.traffic == failed.traffic
+}
+
+test "a drive comes back with its damage" {
+  var store = four_messages()
+  store.damage(0, 1, 5, 1)
+  store.unplug_drive(1)
+  store.plug_in_drive(1)
+  expect store.peek(0, 1)?.utf8_lossy() == "abcdegghij"
+  expect text_of(edit store, 3) == "efghij"
+  expect store.peek(0, 1)?.utf8_lossy() == "abcdefghij"
 }

@@ -21,6 +21,24 @@ pub spec fn can_keep(drives: Drives, stripe: Stripe, kept: Stripe, number: Size)
   }
 }
 
+// The same, for just those in one column that reach into some spans.
+pub spec fn can_read(
+  drives: Drives,
+  stripe: Stripe,
+  kept: Stripe,
+  number: Size,
+  column: Int,
+  spans: [Span],
+) -> Bool {
+  kept.width() == stripe.width() and every resident: Resident {
+    if kept.holds(resident)
+        and resident.column == column
+        and any span in spans { span.overlaps(resident.span) } {
+      stripe.holds(resident) and not has_lost_byte(drives, stripe, resident.place_in(number))
+    }
+  }
+}
+
 pub spec fn kept_byte(drives: Drives, kept: Stripe, number: Int, column: Int, at: Int) -> u8 {
   if kept.is_live(column, at) { drives.byte(number, column, at) } else { 0 }
 }

@@ -27,6 +27,20 @@ pub spec fn Pool.has_no_lost_bytes(self) -> Bool {
   }
 }
 
+// Whether a message has a lost byte, and a share in some change that an unplugged drive has missed.
+pub spec fn Pool.needs_a_lost_message(self, drive: Int) -> Bool {
+  any id: MessageId {
+    any place: Place {
+      @holds(id, place) and @has_lost_byte(place) and @is_needed_by(drive, place)
+    }
+  }
+}
+
+pub spec fn Pool.is_needed_by(self, drive: Int, place: Place) -> Bool {
+  place.affects(@drives.layout, column_at(@drives.layout, place.stripe, drive))
+    and any span in @drives.stale_spans(drive, place.stripe) { span.overlaps(place.span) }
+}
+
 // Whether each message that's left has a lost byte just if it did before.
 pub spec fn Pool.keeps_losses(self, before: Pool) -> Bool {
   every id: MessageId {

@@ -1,0 +1,102 @@
+// Plugging in a drive that has missed changes.
+import stripes { BeyondRepair, MessageId, Store, TooManyMissing, Transfer }
+import ./helpers {
+  expect_same_columns, expect_survival, fail_drives, four_messages, ruin_message_3, text_of,
+  traffic_of_plugging_in, unplug_drives,
+}
+
+// The new message goes to offsets 4 and 5 of column 2.
+fn put_and_delete(edit store: Store) { expect store.put("!?") == 5 and store.delete(2) }
+
+test "only the offsets that changed are written, from the messages that are there now" {
+  var store = four_messages(), steady = four_messages()
+  (drive, bytes_read, bytes_written) =
+    each((0, 0, 0), (1, 0, 4), (2, 3 * 2, 2), (3, 10 + 6 + 4 + 2, 6), (4, 10 + 6 + 4 + 2, 6))
+  store.unplug_drive(drive)
+  put_and_delete(edit store)
+  put_and_delete(edit steady)
+  expect traffic_of_plugging_in(edit store, drive) == Transfer { bytes_read, bytes_written }
+  expect_same_columns(store, steady)
+}
+
+test "a stripe that was released and used again keeps none of its old bytes" {
+  var store = four_messages(), steady = four_messages()
+  drive = each(0..5)
+  store.unplug_drive(drive)
+  reuse_stripe_0(edit store)
+  reuse_stripe_0(edit steady)
+  store.plug_in_drive(drive)
+  for stripe in 0..2 { expect_same_columns(store, steady, stripe) }
+}
+
+fn reuse_stripe_0(edit store: Store) {
+  for _ in 0..3 { _ = store.put("ten bytes!") }
+  for id in 1..=4 { expect store.delete(MessageId(id)) }
+  expect store.locate(store.put("new"))?.stripe == 0
+}
+
+test "a drive that missed a drop has no trace of what was dropped" {
+  var store = four_messages(), steady = four_messages()
+  drives = each([1, 3, 4], [0, 1, 3], [0, 1, 2])
+  unplug_drives(edit store, drives)
+  for id in store.drop_lost() { expect steady.delete(id) }
+  for drive in drives { store.plug_in_drive(drive) }
+  expect_same_columns(store, steady)
+}
+
+test "it's refused while a message that it needs is lost, and that changes nothing" {
+  var store = four_messages()
+  store.unplug_drive(2)
+  expect store.put("!?") == 5
+  unplug_drives(edit store, [3, 4])
+  traffic = store.traffic
+  expect store.plug_in_drive(2) fails TooManyMissing {}
+  expect store.traffic == traffic and store.unplugged_drives() == [2, 3, 4]
+
+  for drive in [4, 2, 3] { store.plug_in_drive(drive) }
+  expect store.peek(0, 2)?.utf8_lossy() == "WXYZ!?\0\0\0\0"
+}
+
+test "other lost messages don't stop it" {
+  var store = four_messages()
+  ruin_message_3(edit store)
+  expect store.get(3) fails BeyondRepair { id: 3 }
+  store.unplug_drive(2)
+  expect store.delete(4)
+  fail_drives(edit store, [0, 3, 4])
+  expect traffic_of_plugging_in(edit store, 2) == Transfer { bytes_written: 4 }
+  expect store.lost_messages() == [1, 3]
+}
+
+test "it's refused if a message that it needs is beyond repair, until that's dropped" {
+  var store = four_messages()
+  store.unplug_drive(2)
+  expect store.put("!?") == 5
+  store.damage(0, 3, 4, 1)
+  store.damage(0, 4, 5, 1)
+  expect store.plug_in_drive(2) fails BeyondRepair { id: 5 }
+  expect store.unplugged_drives() == [2] and store.drop_lost() == [5]
+  store.plug_in_drive(2)
+  expect_same_columns(store, four_messages())
+}
+
+test "damage to another drive isn't copied" {
+  var store = four_messages(), steady = four_messages()
+  drive = each(2, 3, 4)
+  store.unplug_drive(drive)
+  put_and_delete(edit store)
+  put_and_delete(edit steady)
+  store.damage(0, 0, 5, 1)
+  store.plug_in_drive(drive)
+  expect store.peek(0, drive) == steady.peek(0, drive)
+}
+
+test "a message that's only readable because damage cancels out still is" {
+  var store = four_messages()
+  store.unplug_drive(4)
+  put_and_delete(edit store)
+  for column in [0, 1, 3] { store.damage(0, column, 5, 1) }
+  store.plug_in_drive(4)
+  (id, text) = each((1, "0123456789"), (3, "efghij"))
+  expect text_of(edit store, MessageId(id)) == text
+}
