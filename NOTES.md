@@ -88,6 +88,8 @@
   writes only at their offsets. It reads whole each message that it needs for that: a new one in the
   drive's own column, or any at those offsets if the column is parity. A stripe that was released or
   opened in the meantime is cleared, which moves no bytes.
+- A delete with more than two drives missing is instead kept in memory, and folded out of an unplugged
+  drive's parity when that's plugged in. That takes no other drive.
 - Plugging in is refused only if a message that it needs can't be read: with `TooManyMissing` if one
   has a lost byte, and otherwise with `BeyondRepair`, which lists it. Other lost messages don't
   matter. With no damage, it's never refused if every other missing drive went missing before it.

@@ -462,7 +462,16 @@ pub fn Drives.fold(
   proof layouts.column_at_undoes_drive_of(@layout, stripe, column)
   spec sum = folded(@image[stripe][column][span.start..span.end], factor, meant)
   @image = proof_only(overwritten(@image, stripe, column, span, sum))
-  edit bay = @drives[@layout.drive_of(stripe, column)]
+
+  // With more than two drives missing, the bytes to work this out from may be on another unplugged
+  // drive, which may in turn need this one. So it's kept whole.
+  number = @layout.drive_of(stripe, column)
+  if @drives[number] is :unplugged(_) and @drives.count(bay => bay is not :present(_)) > 2 {
+    :unplugged(regions) = edit @drives[number] else never
+    return regions[stripe].keep_fold(span, factor, bytes)
+  }
+
+  edit bay = @drives[number]
   :present(drive) = edit bay else return bay.miss_change(stripe, span)
   meter.bytes_read = plus(meter.bytes_read, span.size())
   meter.bytes_written = plus(meter.bytes_written, span.size())
@@ -471,7 +480,7 @@ pub fn Drives.fold(
 
 fn Bay.miss_change(edit self, stripe: Size, span: Span) {
   proved require if self is :unplugged(regions) {
-    stripe < regions.size and span.end <= regions[stripe].bytes().size
+    stripe < regions.size and span.end <= regions[stripe].size()
   }
 
   if edit self is :unplugged(regions) { regions[stripe].miss_change(span) }

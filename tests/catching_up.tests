@@ -1,8 +1,8 @@
 // Plugging in a drive that has missed changes.
 import stripes { BeyondRepair, MessageId, Store, TooManyMissing, Transfer }
 import ./helpers {
-  expect_same_columns, expect_survival, fail_drives, four_messages, ruin_message_3, text_of,
-  traffic_of_plugging_in, unplug_drives,
+  expect_same_columns, expect_survival, fail_drives, four_messages, ruin_message_3, small_store,
+  text_of, traffic_of_plugging_in, unplug_drives,
 }
 
 // The new message goes to offsets 4 and 5 of column 2.
@@ -99,4 +99,19 @@ test "a message that's only readable because damage cancels out still is" {
   store.plug_in_drive(4)
   (id, text) = each((1, "0123456789"), (3, "efghij"))
   expect text_of(edit store, MessageId(id)) == text
+}
+
+// Each of the three has the parity of a stripe whose deleted message lay beside two lost ones.
+test "deletes with three drives unplugged don't leave each one waiting for another" {
+  var store = small_store()
+  ids = List.filled_by(15, n => store.put("message {n}!".first_bytes(10)))
+  var steady = copy store
+  unplug_drives(edit store, [0, 1, 2])
+  lost = store.lost_messages()
+  for id in ids.filter(id => not lost.has(id)) { expect store.delete(id) and steady.delete(id) }
+
+  first = each(0..3)
+  for turn in 0..3 { store.plug_in_drive((first + turn) % 3) }
+  for stripe in 0..5 { expect_same_columns(store, steady, stripe) }
+  expect store.lost_messages().is_empty() and store.space().messages == lost.size
 }
