@@ -93,6 +93,8 @@
 - Plugging in is refused only if a message that it needs can't be read: with `TooManyMissing` if one
   has a lost byte, and otherwise with `BeyondRepair`, which lists it. Other lost messages don't
   matter. With no damage, it's never refused if every other missing drive went missing before it.
+- Once drives have been plugged back in, a damaged message is also tried as it would be worked out
+  with them missing again. So such a store can recover a few messages that another would refuse.
 - Plugging in checks what it reads, but corrects nothing, and takes no message off the list. Damage
   on the drive stays, but for the bytes that are written afresh.
 - Bytes fetched to work out a missing drive's data count as repair traffic, even during a get or a

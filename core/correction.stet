@@ -8,22 +8,25 @@ import ./drives { Drives, Transfer }
 import ./field
 import ./layout { Place, Span }
 import ./parity { Recipe, recipe_for, weight_in_q }
-import ./repair { is_sound }
+import ./repair { Plan, is_sound }
 import ./repair
 import ./stripe { Stripe }
 
 // What's left of a span of P and Q once all of the other readable columns are taken out of them.
 data Remainder { p: List<u8>, q: List<u8> } where p.size == q.size
 
-// Returns bytes for a place that have the expected checksum, or none if it's beyond repair.
+// Returns bytes for a place that have the expected checksum, or none if it's beyond repair. The
+// place is a chunk of `message`.
 pub fn true_bytes(
   drives: Drives,
   stripe: Stripe,
   place: Place,
+  message: Span,
   expected: u64,
   edit meter: Transfer,
 ) -> List<u8>? {
   proved require is_sound(drives, stripe, place.stripe) and place.is_inside(drives.layout)
+  proved require message.size() > 0 and message.end <= drives.layout.column_size
   claim if result is some(bytes) {
     bytes.size == place.span.size() and checksum_of(bytes) == expected
   }
@@ -37,9 +40,14 @@ pub fn true_bytes(
   has_p = drives.has(place.stripe, drives.layout.p_column())
   has_q = drives.has(place.stripe, drives.layout.q_column())
   also_lost = repair.other_lost_columns(drives, stripe, place)
-  recipe = try recipe_for(place.column, also_lost, has_p, has_q)
+  usual = recipe_for(place.column, also_lost, has_p, has_q)
+  plans = earlier_plans(drives, stripe, Place { ..place, span: message })
+  if usual is none and plans.is_empty() { return none }
   remainder = remainder_at(drives, stripe, place, edit meter)
-  if remainder.guess(recipe, expected) is some(bytes) { return bytes }
+  if usual is some(recipe) and remainder.guess(recipe, expected) is some(bytes) { return bytes }
+  for plan in plans {
+    if remainder.guess_in_pieces(place.span, plan, expected) is some(bytes) { return bytes }
+  }
 
   // If another column is missing, there's no parity to spare for one that's damaged.
   if not (has_p and has_q and also_lost.is_empty()) { return none }
@@ -53,6 +61,24 @@ pub fn true_bytes(
   }
 
   none
+}
+
+// Returns how a message would be worked out if the drives that were plugged back in were missing
+// again: first just the latest, then the last two, and so on. Parity can make up for more columns
+// that are missing than that are damaged, so otherwise a damaged drive's return could cost it.
+fn earlier_plans(drives: Drives, stripe: Stripe, message: Place) -> List<Plan> {
+  proved require stripe.width() == drives.layout.data_columns and message.is_inside(drives.layout)
+  proved require message.span.size() > 0
+
+  if drives.returned.is_empty() { return [] }
+  var earlier = drives.outline(), plans = List<Plan>()
+  for drive in reverse drives.returned {
+    earlier.destroy(drive)
+    if earlier.has(message.stripe, message.column) { continue }
+    plans.push(repair.plan(earlier, stripe, message) else break)
+  }
+
+  plans
 }
 
 // A parity column that's missing counts as zeros, and no recipe uses it.
@@ -82,5 +108,22 @@ fn Remainder.guess(self, recipe: Recipe, expected: u64) -> List<u8>? {
   var bytes = List.filled(@p.size, u8(0))
   field.add_multiple(edit bytes, recipe.p, @p)
   field.add_multiple(edit bytes, recipe.q, @q)
+  if checksum.of(bytes) == expected { bytes } else { none }
+}
+
+// Does the same with a plan for the whole message, given the chunk that the remainder is of.
+fn Remainder.guess_in_pieces(self, chunk: Span, plan: Plan, expected: u64) -> List<u8>? {
+  proved require @p.size == chunk.size()
+  claim if result is some(bytes) { bytes.size == @p.size and checksum_of(bytes) == expected }
+
+  var bytes = List.filled(@p.size, u8(0))
+  for (span, recipe) in plan {
+    start = Int(max(span.start, chunk.start)) - chunk.start
+    end = Int(min(span.end, chunk.end)) - chunk.start
+    if start >= end { continue }
+    field.add_multiple(edit bytes[start..end], recipe.p, @p[start..end])
+    field.add_multiple(edit bytes[start..end], recipe.q, @q[start..end])
+  }
+
   if checksum.of(bytes) == expected { bytes } else { none }
 }

@@ -20,7 +20,7 @@ fn corrected(pool: Pool, column: DataColumn, message: [u8]) -> List<u8>? {
   var meter = Transfer {}
   stripe = pool.stripes[0] else panic("stripe 0 is in use")
   place = Place { stripe: 0, column, span: Span { start: 0, end: 8 } }
-  true_bytes(pool.drives, stripe, place, checksum.of(message), edit meter)
+  true_bytes(pool.drives, stripe, place, place.span, checksum.of(message), edit meter)
 }
 
 test "a chunk is worked out with its own column and any other missing or damaged" {

@@ -27,9 +27,12 @@ type Bay = present(Drive) | unplugged(List<Region>) | failed
 pub type Drives {
   pub readonly layout: Layout,
   drives: List<Bay>,
+  // The drives that have been plugged back in, latest last.
+  pub readonly returned: List<Size> = [],
   image: ProofOnly<List<List<List<u8>>>> = proof_only([]),
   was_damaged: ProofOnly<Bool> = proof_only(false),
 } where drives.size == layout.drive_count()
+  claim every drive in @returned { drive < @layout.drive_count() }
   claim every columns in @image { columns.size == @layout.drive_count() }
   // A drive that's there holds just what it should, unless there has been damage.
   claim every number, bay in @drives {
@@ -124,6 +127,14 @@ pub fn Drives.new(layout: Layout) -> Drives {
   Drives { layout, drives: List.filled(layout.drive_count(), Bay.present(Drive {})) }
 }
 
+// Returns drives that hold nothing, and of which the same ones are missing.
+pub fn Drives.outline(self) -> Drives {
+  claim result.layout == @layout
+
+  drives = @drives.map(bay => if bay is :present(_) { Bay.present(Drive {}) } else { Bay.failed })
+  Drives { layout: @layout, drives }
+}
+
 pub fn Drives.destroy(edit self, drive: Size) {
   require drive < @layout.drive_count()
   claim @layout == old @layout and identical(@image, old @image)
@@ -161,6 +172,8 @@ pub fn Drives.plug_in(edit self, drive: Size, patches: [List<List<u8>>], edit me
   var regions = List<List<u8>>()
   for stripe, region in take pulled { regions.push(region.plug_in(patches[stripe], edit meter)) }
   @drives[drive] = :present(Drive { regions })
+  @returned.retain(other => other != drive)
+  @returned.push(drive)
 }
 
 // Whether these are the bytes that belong in each of an unplugged drive's stale spans of a stripe.
@@ -512,6 +525,7 @@ pub fn Drives.fetch_stripe(self, stripe: Size, edit meter: Transfer) -> Drives {
   Drives {
     layout: @layout,
     drives: bays,
+    returned: @returned.map(drive => @layout.column_on(stripe, drive)),
     image: proof_only([@image[stripe]]),
     was_damaged: @was_damaged,
   }

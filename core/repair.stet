@@ -80,6 +80,23 @@ pub fn recover(drives: Drives, stripe: Stripe, place: Place, edit meter: Transfe
   bytes
 }
 
+// A recipe for each piece of a place.
+pub type Plan = List<(Span, Recipe)>
+
+// Returns the recipes that `recover` follows, or none if any byte is lost. This touches no drive.
+pub fn plan(drives: Drives, stripe: Stripe, place: Place) -> Plan? {
+  proved require stripe.width() == drives.layout.data_columns and place.is_inside(drives.layout)
+  proved require not drives.has(place.stripe, place.column) and place.span.size() > 0
+
+  if choose_recipe(drives, stripe, place) is some(recipe) { return [(place.span, recipe)] }
+  var pieces = Plan()
+  for span in loss.pieces(drives, stripe, place) {
+    pieces.push((span, try choose_recipe(drives, stripe, Place { ..place, span })))
+  }
+
+  pieces
+}
+
 // Whether any byte at a place is lost. This touches no drive.
 pub fn is_lost(drives: Drives, stripe: Stripe, place: Place) -> Bool {
   proved require stripe.width() == drives.layout.data_columns and place.is_inside(drives.layout)

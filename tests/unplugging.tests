@@ -88,3 +88,33 @@ test "a drive comes back with its damage" {
   expect text_of(edit store, 3) == "efghij"
   expect store.peek(0, 1)?.utf8_lossy() == "abcdefghij"
 }
+
+// Message 1 is worked out in two pieces, since columns 1 and 2 are live at different offsets. With
+// its drive back, it has damage and two missing columns against it.
+test "a message that could be worked out without its damaged drive still can be" {
+  var store = four_messages()
+  expect store.delete(2)
+  store.damage(0, 0, 5, 1)
+  unplug_drives(edit store, [0, 1, 2])
+  expect text_of(edit store, 1) == "0123456789"
+
+  expect traffic_of_plugging_in(edit store, 0) == Transfer {}
+  if each(true, false) {
+    expect store.scrub() == Scrub { corrected: [1, 0, 0, 0, 0], lost: [] }
+  }
+
+  expect text_of(edit store, 1) == "0123456789"
+}
+
+test "that holds through one plugging in after another" {
+  var store = four_messages()
+  expect store.delete(2)
+  for (column, offset) in [(0, 0), (1, 5), (2, 2)] { store.damage(0, column, offset, 1) }
+  drives = each([0, 1, 2], [2, 1, 0], [1, 0, 2])
+  unplug_drives(edit store, drives)
+  for drive in drives {
+    store.plug_in_drive(drive)
+    var reader = copy store
+    expect text_of(edit reader, 1) == "0123456789"
+  }
+}
