@@ -17,6 +17,8 @@ type Step =
   | delete(u8)
   | get(u8, u16, u16)
   | fail_drive(u8)
+  | unplug(u8)
+  | plug_in(u8)
   | drop_lost
   | rebuild(u8)
   | consolidate(Percent, u8?)
@@ -96,6 +98,41 @@ test "and one that loses them with columns of several blocks" (height: Tall, see
   expect_survival(pair)
 }
 
+// No drive fails here, so whatever is done meanwhile, all can come back, the last one out first.
+test "and one whose drives are unplugged and plugged back in" (
+  width: Width,
+  height: Height,
+  seed: u32,
+) {
+  set_time_limit(120s)
+  var pair = Pair.new(width, height), rng = random.new(seed), pulled = List<u8>()
+  for turn in 0..120 {
+    pick = u8(rng.below(256))
+    drive = u8(rng.below(width + 2))
+    pair.take_step(match rng.below(12) {
+      0 | 1 if not pulled.has(drive) => {
+        pulled.push(drive)
+        :unplug(drive)
+      }
+      2 | 3 => :plug_in(pulled.last() else drive)
+      4 => :plug_in(drive)
+      5 if pick < 64 => :drop_lost
+      5 => :consolidate(100, none)
+      else => if rng.below(100) < if turn % 60 < 35 { 80 } else { 30 } {
+        :put(u16(pick))
+      } else {
+        :delete(pick)
+      }
+    })
+
+    pulled.retain(other => pair.meter.missing.has(other))
+  }
+
+  for drive in reverse pulled { pair.take_step(:plug_in(drive)) }
+  expect pair.store.missing_drives().is_empty()
+  expect_survival(pair)
+}
+
 fn Pair.run_through_failures(edit self, edit rng: random.Rng) {
   for _ in 0..16 {
     limit = if rng.below(4) == 0 { @plain.column_size } else { @plain.column_size / 4 + 1 }
@@ -157,13 +194,20 @@ fn Pair.take_step(edit self, step: Step) {
     }
     :fail_drive(pick) => {
       @store.fail_drive(pick % drive_count)
-      @meter.missing.add(pick % drive_count)
+      @meter.fail_drive(pick % drive_count)
     }
+    :unplug(pick) => {
+      @store.unplug_drive(pick % drive_count)
+      @meter.unplug(pick % drive_count)
+    }
+    :plug_in(pick) => @plug_in(pick % drive_count)
     :drop_lost => @drop_lost()
     :rebuild(pick) => @rebuild(pick % drive_count)
     :consolidate(percent, limit) => @consolidate(percent, limit.map(n => Size(n)))
   }
 
+  @meter.forget_released(@plain)
+  expect @store.unplugged_drives() == @meter.unplugged.keys().sorted()
   expect @store.missing_drives() == @meter.missing.keys().sorted()
   expect @store.lost_messages().map(id => Int(id)) == @lost_ids()
   expect @store.traffic == @meter.traffic
@@ -247,6 +291,16 @@ fn Pair.rebuild(edit self, drive: Int) {
   } else {
     @store.rebuild_drive(drive)
     @meter.rebuild(@plain, drive)
+  }
+}
+
+fn Pair.plug_in(edit self, drive: Int) {
+  if @meter.missing.has(drive) and not @meter.unplugged.has(drive) {
+    expect @store.plug_in_drive(drive) fails DriveMissing { drive }
+  } else if @meter.missing.has(drive) and not @meter.plug_in(@plain, drive) {
+    expect @store.plug_in_drive(drive) fails TooManyMissing {}
+  } else {
+    @store.plug_in_drive(drive)
   }
 }
 

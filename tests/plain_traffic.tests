@@ -2,7 +2,73 @@
 import stripes { Traffic, Transfer }
 import ./plain { Kept, Plain }
 
-pub data Meter { missing: Set<Int> = Set(), traffic: Traffic = Traffic {} }
+// A put, a delete or a drop of a message. A delete is `remembered` if over two drives were missing.
+pub data Change { kept: Kept, is_remembered: Bool }
+
+// `unplugged` has some of the missing drives, each with the changes that have been made without it.
+pub data Meter {
+  missing: Set<Int> = Set(),
+  unplugged: Map<Int, List<Change>> = Map(),
+  traffic: Traffic = Traffic {},
+}
+
+pub fn Meter.fail_drive(edit self, drive: Int) {
+  @missing.add(drive)
+  @unplugged.swap_remove(drive)
+}
+
+pub fn Meter.unplug(edit self, drive: Int) {
+  if not @missing.has(drive) { @unplugged[drive] = [] }
+  @missing.add(drive)
+}
+
+pub fn Meter.restore(edit self, drive: Int) {
+  @missing.swap_remove(drive)
+  @unplugged.swap_remove(drive)
+}
+
+// Each changed offset is written once, and each message that it depends on is read once. Parity is
+// read and written for a delete that's remembered. Returns false if such a message is lost.
+pub fn Meter.plug_in(edit self, plain: Plain, drive: Int) -> Bool {
+  var cost = Transfer {}
+  for stripe, _ in plain.filled {
+    column = (drive - stripe).floor_mod(plain.data_columns + 2)
+    is_parity = column >= plain.data_columns
+    var is_stale = List.filled(plain.column_size, false)
+    for change in @unplugged[drive] {
+      (kept, size) = (change.kept, change.kept.bytes.size)
+      if kept.stripe != stripe { continue }
+      if is_parity and change.is_remembered {
+        cost = plus(cost, Transfer { bytes_read: size, bytes_written: size })
+      } else if is_parity or kept.column == column {
+        is_stale[kept.offset..kept.offset + size].fill(true)
+      }
+    }
+
+    cost.bytes_written += is_stale.count(is_so => is_so)
+    for _, kept in plain.messages {
+      if kept.stripe != stripe or not (is_parity or kept.column == column) { continue }
+      if not is_stale[kept.offset..kept.offset + kept.bytes.size].has(true) { continue }
+      if @is_lost(plain, kept, 0, kept.bytes.size) { return false }
+      cost.bytes_read += @cost_of_reading(plain, kept)
+    }
+  }
+
+  @traffic.repair = plus(@traffic.repair, cost)
+  @restore(drive)
+  true
+}
+
+// A stripe's changes no longer matter once it has been released.
+pub fn Meter.forget_released(edit self, plain: Plain) {
+  for _, edit changes in @unplugged {
+    changes.retain(change => plain.filled.has(change.kept.stripe))
+  }
+}
+
+fn Meter.record(edit self, kept: Kept, is_remembered: Bool = false) {
+  for _, edit changes in @unplugged { changes.push(Change { kept, is_remembered }) }
+}
 
 pub fn Meter.is_missing(self, plain: Plain, stripe: Int, column: Int) -> Bool {
   @missing.has((stripe + column) % (plain.data_columns + 2))
@@ -28,6 +94,7 @@ fn Meter.missing_parities(self, plain: Plain, stripe: Int) -> Int {
 
 pub fn Meter.put(edit self, plain: Plain, kept: Kept) {
   @traffic.puts = plus(@traffic.puts, @cost_of_change(plain, kept))
+  @record(kept)
 }
 
 // A read takes in the rest of the 4 KiB chunk at each end, unless that has a lost byte.
@@ -66,11 +133,13 @@ pub fn Meter.delete(edit self, plain: Plain, kept: Kept) {
   }
 
   @traffic.deletes = plus(@traffic.deletes, @cost_of_change(plain, kept))
+  @record(kept, is_remembered: @missing.size > 2)
 }
 
 // At each offset that a lost message covers, the parity that's there is written afresh. That takes
 // one read of each other message that has a byte at any of them.
 pub fn Meter.drop(edit self, plain: Plain, lost: [Int]) {
+  for id in lost { @record(plain.messages[id]) }
   for stripe, _ in plain.filled {
     parities = 2 - @missing_parities(plain, stripe)
     if parities == 0 { continue }
@@ -111,7 +180,7 @@ pub fn Meter.rebuild(edit self, plain: Plain, drive: Int) {
     }
   }
 
-  @missing.swap_remove(drive)
+  @restore(drive)
 }
 
 fn Meter.cost_of_reading(self, plain: Plain, kept: Kept) -> Int {
