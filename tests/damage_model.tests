@@ -13,12 +13,15 @@ type Height = u32 where 2 <= it <= 16
 type Byte = (Int, Int, Int)
 
 // `promised` has the messages that have been safe at some point since the last damage or failure.
+// `unplugs` says whether drives are also unplugged and plugged back in.
 type Trial {
+  unplugs: Bool,
   store: Store,
   plain: Plain,
   rng: random.Rng,
   meter: Meter = Meter {},
   promised: Set<Int> = Set(),
+  damaged_when_unplugged: Map<Int, Set<Byte>> = Map(),
 }
 
 test "damage is never served and never spreads, and can all be got rid of" (
@@ -35,24 +38,75 @@ test "so it is with messages of several chunks" (seed: u32) {
   run(2, 8300, seed, 1, 8)
 }
 
-fn run(width: Width, height: ColumnSize, seed: u32, rounds: Int, steps: Int) {
-  var trial = Trial {
-    store: Store.new(Layout { data_columns: width, column_size: height }),
-    plain: Plain { data_columns: width, column_size: height },
-    rng: random.new(seed),
+test "and with drives unplugged, whose return never costs a message" (
+  width: Width,
+  height: Height,
+  seed: u32,
+) {
+  set_time_limit(120s)
+  run(width, height, seed, 2, 40, unplugs: true)
+}
+
+test "and with both" (seed: u32) {
+  set_time_limit(120s)
+  run(2, 8300, seed, 1, 8, unplugs: true)
+}
+
+// Holes leave messages that have to be worked out in pieces, with three or more drives missing.
+test "nor does the return of many drives with damage" (seed: u32) {
+  set_time_limit(120s)
+  for round in 0..10 { run_outage(4, 16, u32.wrap(Int(seed) + round)) }
+}
+
+fn run_outage(width: Width, height: ColumnSize, seed: u32) {
+  var trial = Trial.new(width, height, seed, unplugs: true)
+  for _ in 0..20 { trial.put() }
+  for id in trial.plain.messages.keys() {
+    if trial.rng.below(3) == 0 { trial.delete(id) }
   }
 
+  for _ in 0..8 { trial.damage() }
+  while trial.meter.missing.size < 4 {
+    trial.unplug(trial.rng.below(width + 2))
+    if trial.rng.below(4) == 0 { trial.put() }
+  }
+
+  trial.recover()
+}
+
+fn run(
+  width: Width,
+  height: ColumnSize,
+  seed: u32,
+  rounds: Int,
+  steps: Int,
+  unplugs: Bool = false,
+) {
+  var trial = Trial.new(width, height, seed, unplugs)
   for _ in 0..rounds {
     for _ in 0..steps / 2 { trial.put() }
     for _ in 0..steps {
       if trial.rng.below(3) == 0 { trial.do_harm() } else { trial.make_a_call() }
+      if unplugs
+          and trial.rng.below(6) == 0
+          and trial.rng.choice(trial.store.unplugged_drives()) is some(drive) {
+        trial.plug_in(drive)
+      }
     }
 
     trial.recover()
   }
 }
 
-// Masks of 1 at neighboring offsets often cancel out, or pass for damage to another column.
+fn Trial.new(width: Width, height: ColumnSize, seed: u32, unplugs: Bool) -> Trial {
+  Trial {
+    unplugs,
+    store: Store.new(Layout { data_columns: width, column_size: height }),
+    plain: Plain { data_columns: width, column_size: height },
+    rng: random.new(seed),
+  }
+}
+
 fn Trial.do_harm(edit self) {
   @promised.clear()
   drive_count = @plain.data_columns + 2
@@ -60,9 +114,22 @@ fn Trial.do_harm(edit self) {
     drive = @rng.below(drive_count)
     @store.fail_drive(drive)
     @meter.missing.add(drive)
-    return
+  } else if @unplugs and @rng.below(2) == 0 {
+    @unplug(@rng.below(drive_count))
+  } else {
+    @damage()
   }
+}
 
+fn Trial.unplug(edit self, drive: Int) {
+  if not @meter.missing.has(drive) { @damaged_when_unplugged[drive] = @damaged() }
+  @store.unplug_drive(drive)
+  @meter.missing.add(drive)
+}
+
+// Masks of 1 at neighboring offsets often cancel out, or pass for damage to another column.
+fn Trial.damage(edit self) {
+  drive_count = @plain.data_columns + 2
   stripe = @rng.choice(@plain.filled.keys()) else return
   near = @rng.below(@plain.column_size)
   for _ in 0..@rng.between(1, 5) {
@@ -110,6 +177,10 @@ fn Trial.make_a_call(edit self) {
 
 // These are README.md's steps after a failure.
 fn Trial.recover(edit self) {
+  for _ in @store.unplugged_drives() {
+    for drive in @store.unplugged_drives() { @plug_in(drive) }
+  }
+
   @scrub(none)
   var again = copy @store
   expect again.scrub().corrected.sum() == 0 and again.lost_messages() == @store.lost_messages()
@@ -178,6 +249,41 @@ fn Trial.rebuild(edit self, drive: Int) {
 
   expect not was_refusable
   @meter.missing.swap_remove(drive)
+}
+
+// Whether or not it's refused, it costs no message, even one that's past the limit. The only new
+// damage is what the drive had when it was unplugged.
+fn Trial.plug_in(edit self, drive: Int) {
+  (damaged, listed, readable) = (@damaged(), @lost(), @readable())
+  @store.plug_in_drive(drive) catch e {
+    match e {
+      TooManyMissing(_) => expect @plain.messages.any((_, kept) => @has_lost_byte(kept))
+      BeyondRepair(refusal) =>
+        expect @lost().has(Int(refusal.id)) and not readable.has(Int(refusal.id))
+      else => expect false
+    }
+
+    expect @store.unplugged_drives().has(drive) and @readable() == readable
+    expect @damaged() == damaged
+    return
+  }
+
+  @meter.missing.swap_remove(drive)
+  expect @readable().has_all(readable) and @lost().all(id => listed.has(id))
+  expect damaged.union(@damaged_when_unplugged[drive]).has_all(@damaged())
+}
+
+// Each is read from a copy of its own, so that no correction helps or hinders another.
+fn Trial.readable(self) -> Set<Int> {
+  var ids = Set<Int>()
+  for id, kept in @plain.messages {
+    var reader = copy @store
+    found = reader.get(MessageId(id)) catch _ { continue }
+    expect found == kept.bytes
+    ids.add(id)
+  }
+
+  ids
 }
 
 fn Trial.consolidate(edit self) {
