@@ -616,8 +616,7 @@ pub fn Drives.revise_missing(
 
   proved require every column, bytes in columns {
     not @is_undamaged() or every at, byte in bytes {
-      byte == @byte(stripe, column, at)
-        or any place in places { place.affects(@layout, column) and place.span.has(at) }
+      byte == @byte(stripe, column, at) or is_changed(@layout, column, at, places)
     }
   }
 
@@ -626,12 +625,36 @@ pub fn Drives.revise_missing(
   for drive, edit bay in @drives {
     :unplugged(regions) = edit bay else continue
     column = @layout.column_on(stripe, drive)
-    for place in places {
-      if place.affects(@layout, column) { regions[stripe].miss_change(place.span) }
-    }
+    miss_changes(edit regions[stripe], @layout, column, places)
   }
 
   @image = proof_only(@image.with_item_at(stripe, columns))
+}
+
+fn miss_changes(edit region: Region, layout: Layout, column: Size, places: [Place]) {
+  proved require every place in places { place.span.end <= region.size() }
+  claim region.size() == (old region).size()
+  claim every at: Int { region.byte(at) == (old region).byte(at) }
+  claim every at: Int {
+    if (old region).stale.has(at) or is_changed(layout, column, at, places) { region.stale.has(at) }
+  }
+
+  for turn, place in places {
+    invariant region.size() == (old region).size()
+    invariant every at: Int { region.byte(at) == (old region).byte(at) }
+    invariant every at: Int {
+      if (old region).stale.has(at) or is_changed(layout, column, at, places[..turn]) {
+        region.stale.has(at)
+      }
+    }
+
+    if place.affects(layout, column) { region.miss_change(place.span) }
+  }
+}
+
+// Whether a byte of a column depends on what's at any of some places.
+pub spec fn is_changed(layout: Layout, column: Size, at: Int, places: [Place]) -> Bool {
+  any place in places { place.affects(layout, column) and place.span.has(at) }
 }
 
 // Gives a stripe a region of zeros, of this size, on each drive.

@@ -6,6 +6,7 @@ part terms/dropping
 import ./checking { Flaw, are_flaws_of, can_keep, kept_byte }
 import ./checking
 import ./drives { Drives, Transfer }
+import ./drives as drive_laws
 import ./field { multiply }
 import ./field
 import ./layout { Offset, Span }
@@ -94,11 +95,28 @@ pub fn drop_all(
     }
   }
 
-  drives.revise_missing(
-    number,
-    lost.map(resident => resident.place_in(number)),
-    proof_only(revised),
-  )
+  places = lost.map(resident => resident.place_in(number))
+  prove every column, bytes in revised {
+    not drives.is_undamaged() or every at, byte in bytes {
+      byte == drives.byte(number, column, at) or drive_laws.is_changed(layout, column, at, places)
+    }
+  } by {
+    prove every k, resident in lost { places[k] == resident.place_in(number) }
+    if drives.is_undamaged() {
+      prove every at, byte in bytes {
+        byte == drives.byte(number, column, at) or drive_laws.is_changed(layout, column, at, places)
+      } by {
+        if column < layout.data_columns {
+          prove byte_at(columns, column, at) == kept_byte(old drives, kept, number, column, at)
+        } else if not any resident in lost { resident.span.has(at) } {
+          parity_stands(old drives, stripe, kept, number, at)
+          prove has_parity_of(drives, number, columns, at)
+        }
+      }
+    }
+  }
+
+  drives.revise_missing(number, places, proof_only(revised))
   flaws
 }
 
