@@ -83,6 +83,17 @@ pub fn a_store_recovers(take store: Store, id: MessageId, first: Int, second: In
   found == readable
 }
 
+// With no damage, a message that could be read still can be after a drive is plugged in, or after
+// that's refused.
+pub fn plugging_in_costs_no_message(take store: Store, id: MessageId, drive: Int) -> Bool {
+  claim result or not (old store).is_undamaged()
+
+  readable = store.get(id) catch _ { return true }
+  store.plug_in_drive(drive) catch _ {}
+  found = store.get(id) catch _ { return false }
+  found == readable
+}
+
 // Nothing brings a deleted message back, or gives its id to another.
 pub fn a_deleted_message_stays_gone(take store: Store, id: MessageId, steps: [Step]) -> Bool {
   claim result

@@ -24,6 +24,7 @@ import ./core/pool as pools
 import ./core/protection
 import ./core/stripe { Resident }
 import ./core/stripe as records
+import ./core/unplugged { Region }
 
 // How many data columns a stripe has, and their size, which is also the largest message's.
 pub type Layout = layout.Layout
@@ -154,6 +155,7 @@ pub type Store {
   }
   claim every pub method except [damage] { @is_undamaged() == (old self).is_undamaged() }
   claim every pub method except [peek] { Store.peek never called }
+  claim every pub method except [plug_in_drive] { Drives.plug_in never called }
   claim every pub method except [put, delete, drop_lost] {
     every id: MessageId { @message(id) == (old self).message(id) }
   }
@@ -161,6 +163,9 @@ pub type Store {
 // Only `peek` looks at a drive's bytes without counting them. A scrub's `write_back` compares with
 // those that it has just counted.
 claim never uses Drives.region except [Drives.read, Drives.prefetch, Drives.write_back, Store.peek]
+
+// An unplugged drive's bytes are private to its regions, which give them up only in this way.
+claim never uses Region.plug_in except [Drives.plug_in]
 
 pub fn Store.new(layout: Layout = Layout {}) -> Store {
   claim result.layout == layout and result.missing_count() == 0 and result.traffic == Traffic {}
@@ -247,6 +252,7 @@ pub fn Store.get(edit self, id: MessageId) -> List<u8>? fails TooManyMissing | B
 
   claim before Drives.read(_, _, column, _, _) { (old self).needs_column(id, column) }
   claim before Drives.read(_, stripe, _, span, _) { (old self).is_its_span(id, stripe, span) }
+  claim Drives.write never called and Drives.zero never called and Drives.fold never called
 
   place = (try @places.get(id)) else return []
   @read(id, place, place.span)
@@ -285,6 +291,8 @@ pub fn Store.get_range(edit self, id: MessageId, start: Int, end: Int) -> List<u
   claim before Drives.read(_, stripe, _, span, _) {
     (old self).is_within(id, start - 4096, end + 4096, stripe, span)
   }
+
+  claim Drives.write never called and Drives.zero never called and Drives.fold never called
 
   size = try @size_of(id)
   if not 0 <= start <= end <= size { fail OutOfRange { size } }
@@ -498,6 +506,11 @@ pub fn Store.plug_in_drive(edit self, drive: Int)
     identical(self, old self)
   }
 
+  claim if fails {
+    identical(@pool.drives, (old @pool).drives) and Drives.plug_in never called
+  }
+
+  claim before Drives.plug_in(_, number) { number == drive }
   claim if succeeds { not @is_missing(drive) and not @is_unplugged(drive) }
   claim @keeps_other_drives(old self, drive)
   claim every id: MessageId { @keeps(old self, id) }

@@ -517,12 +517,18 @@ pub fn Pool.plug_in_drive(edit self, drive: Size, edit meter: Transfer) -> Messa
   proved require not @needs_a_lost_message(drive)
   claim @has_same_contents(old self) and @drives.is_undamaged() == (old @drives).is_undamaged()
   claim if result is some(id) {
-    @is_corrected_from(old self) and not @drives.is_undamaged() and @beyond_repair.has(id)
+    @is_corrected_from(old self)
+      and identical(@drives, old @drives)
+      and not @drives.is_undamaged()
+      and @beyond_repair.has(id)
   } else {
     @drives.gaps() == (old @drives).gaps().with_item_at(drive, false)
       and @drives.loose() == (old @drives).loose().with_item_at(drive, false)
       and identical(@beyond_repair, old @beyond_repair)
   }
+
+  claim before Drives.plug_in(_, number) { number == drive }
+  claim if result is not none { Drives.plug_in never called }
 
   // The drive is left alone until all that it missed is known. So are the others, since a message
   // that's past the limit can be readable only because a neighbor's damage cancels out.

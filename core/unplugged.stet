@@ -20,6 +20,7 @@ pub type Region {
 }
   claim @stale.is_below(@blank_size else @stored.size)
   claim every fold in @folds { fold.span.end <= (@blank_size else @stored.size) }
+  claim every pub method except [plug_in] { identical(@stored, old @stored) }
 
 pub spec fn Region.size(self) -> Int { @blank_size else @stored.size }
 
