@@ -4,7 +4,8 @@ A Stet package that packs small messages of uneven size into shared parity strip
 drives in memory. A stripe has a column on each drive: some for data, and two for parity, as in
 RAID 6. Each message lies whole in one column, so reading it takes one drive, and rebuilding or
 deleting it takes only the same byte range of the others. Any two drives can be missing.
-Checksums find bytes that have gone bad quietly, and the parity corrects them.
+Checksums find bytes that have gone bad quietly, and the parity corrects them. A drive that's only
+unplugged can come back without a rebuild.
 
 ## Using it
 Add it to your project with `stet add PATH/TO/THIS/FOLDER mail/stripes`.
@@ -39,6 +40,8 @@ demo/main.stet goes on to rebuild drives and consolidate. Build it with
 | `delete(id)` | Zeroes a message and folds it out of the parity. Returns whether there was one. | `TooManyMissing`, `BeyondRepair` |
 | `consolidate(below_percent, max_stripes)` | Moves the messages out of stripes that are under 50% full (by default), emptiest first, and releases those stripes. Ids don't change. It passes over a stripe with a message that's beyond repair. | `DriveMissing` |
 | `fail_drive(drive)` | Destroys a drive and all that it held. | `NoSuchDrive` |
+| `unplug_drive(drive)` | Makes a drive missing, and keeps its bytes. It does nothing to one that's missing already. | `NoSuchDrive` |
+| `plug_in_drive(drive)` | Makes an unplugged drive present again, and writes just the changes that it missed. It's refused for a failed drive, or if those changes depend on a message that can't be read. | `NoSuchDrive`, `DriveMissing`, `TooManyMissing`, `BeyondRepair` |
 | `damage(stripe, column, offset, mask)` | Simulates silent damage, by XORing one byte with the mask. | `NoSuchByte`, `DriveMissing` |
 | `scrub(stripe)` | Checks every byte of one stripe, or by default of all, and corrects what it can. Returns the bytes `corrected` on each drive, and those stripes' `lost` messages. | |
 | `lost_messages()` | Returns the ids of the messages that are lost to missing drives, or were found beyond repair, lowest first, without causing traffic. | |
@@ -46,7 +49,7 @@ demo/main.stet goes on to rebuild drives and consolidate. Build it with
 | `rebuild_drive(drive)` | Replaces a missing drive, and works out what it held. It's refused while any message is lost, or if it finds one beyond repair. | `NoSuchDrive`, `TooManyMissing`, `BeyondRepair` |
 | `space()` | Reports live, deleted, unfilled, free and parity bytes. Its `wasted_bytes()` is the deleted and the unfilled. | |
 | `traffic` | Has the bytes read and written for puts, gets, deletes, consolidation, repair and scrubs. | |
-| `size_of(id)`, `locate(id)`, `missing_drives()`, `peek(stripe, column)` | Look at the store without causing traffic. | |
+| `size_of(id)`, `locate(id)`, `missing_drives()`, `unplugged_drives()`, `peek(stripe, column)` | Look at the store without causing traffic. | |
 
 An id that's unknown or deleted finds none. NOTES.md has the finer rules.
 
@@ -64,11 +67,23 @@ it's listed as lost until it's dropped, or until a whole get or a scrub recovers
 
 **The odds.** One bad byte in a chunk is always found. Worse damage is overlooked about once in 2^64
 chunks that have it. A correction tries up to 256 guesses, so it takes a wrong one at most about
-once in 2^56. A 32-bit checksum's odds are one in 2^32. A CRC doesn't stop someone who sets out to
-forge it.
+once in 2^56. Each drive that has been plugged back in can add a guess, which at worst makes that
+2^55. A 32-bit checksum's odds are one in 2^32. A CRC doesn't stop someone who sets out to forge it.
 
 **The exception.** The readable parts of a message that's lost to missing drives are returned even
 where they can't be checked, which is in a chunk that also has a lost byte. They may be wrong.
+
+## Unplugged drives
+An unplugged drive is missing, for every call and report, and nothing reads or writes it. The store
+carries on, and records in memory the offsets at which the drive has missed a change. Plugging it in
+works those bytes out from the other drives, and writes them, as repair traffic. If it missed
+nothing, there's no traffic. It isn't checked, so it comes back with any damage that it had.
+
+Plugging in never costs a message that could be read before. It can be refused for want of another
+drive, so bring back the last one out first, or try each again once another is in.
+
+With more than two drives missing, a deleted message's bytes are kept in memory for each unplugged
+drive that has its parity, until that's plugged in, failed or rebuilt, or the stripe is released.
 
 ## After a failure
 With more than two drives missing, puts are refused, and some messages may be lost. A byte of a live
@@ -76,21 +91,28 @@ message is lost if its drive is missing, and at least two other missing columns 
 parity, or a live message's byte, at the same offset. A message is lost if any of its bytes is, or
 if it has been found beyond repair. With damage, that can happen with fewer drives missing, or none.
 
-1. Call `scrub()`, which corrects what it can, and says which mail is gone.
-2. Save any parts of it that you want. `get_range` fails with `TooManyMissing` for a range with a
+1. Plug in each unplugged drive that you can. If one is refused, try it again after the others.
+2. Call `scrub()`, which corrects what it can, and says which mail is gone. If that lets in a drive
+   that was refused with `BeyondRepair`, start again.
+3. Save any parts of it that you want. `get_range` fails with `TooManyMissing` for a range with a
    lost byte, and with `BeyondRepair` for one that touches a chunk that it can't correct.
-3. Call `drop_lost()`. That can't be undone, and no other call gives up a lost message.
-4. Rebuild each missing drive. Puts work again once only two are missing, and consolidation once
+4. Call `drop_lost()`. That can't be undone, even by plugging in a drive that had the messages, and
+   no other call gives up a lost message.
+5. Rebuild each missing drive. Puts work again once only two are missing, and consolidation once
    none is. No damage is then left on any drive.
 
 ```stet
+for _ in store.unplugged_drives() {
+  for drive in store.unplugged_drives() { store.plug_in_drive(drive) catch _ {} }
+}
+
 for id in store.scrub().lost { Console.print("message {Int(id)} is lost") }
 _ = store.drop_lost()
 for drive in store.missing_drives() { store.rebuild_drive(drive) }
 ```
 
-If another drive fails before you've finished, or a rebuild is refused, start again from the first
-step.
+If another drive goes missing before you've finished, or a rebuild is refused, start again from the
+first step.
 
 ## Speed and memory
 test/millions.stet measured these on one core, with the default layout. They're times for one
@@ -112,7 +134,7 @@ repair: with 1,000 bad bytes in each stripe, it took 10 times as long, and 20 in
 The checksums take 8 bytes for each message, and up to 8 more for each 4 KiB of a column, until the
 stripe is emptied. That's under 3% of the smaller messages above, and about 0.5% of the larger.
 While it works, a scrub holds a copy of one stripe, and consolidation holds one stripe's messages. A
-scrub, a drop or a rebuild also needs up to four times a column's size.
+scrub, a drop, a rebuild or a plugging in also needs up to four times a column's size.
 
 Packing left under 0.2% of the data columns unfilled.
 
@@ -125,6 +147,11 @@ rebuilds 0.8 s. While more than two drives are missing, or a message is beyond r
 and each `lost_messages` looks at every message, and takes longer the more drives are missing. With
 all 257 drives of the widest layout gone, listing 250,000 messages took 5 s, and scrubbing or
 dropping them 10 s.
+
+test/outage.stet unplugs three drives under a million such messages, when it's given 1000000.
+Plugging them in took under a millisecond with nothing missed, and 0.02 s after 10,000 puts and about
+8,000 deletes. An unplugged drive's record takes 8 bytes for each separate stretch that it has missed,
+and plugging it in holds those stretches' new bytes until all are known.
 
 ## What's proved
 These hold for every layout, and for every call that returns. The claims are on `Store` and its
@@ -142,6 +169,11 @@ run of calls, and a store through its recovery.
 - A get or a delete corrects only its own message. It reads and writes only inside that message's
   byte range of its stripe's columns, and `get_range` also keeps within 4 KiB of the range that was
   asked for. A delete may also release a stripe that it has emptied.
+- Only `plug_in_drive` reaches the bytes of an unplugged drive, and only when it succeeds for that
+  drive. If it's refused, no drive changes. If it succeeds, it adds nothing to the lost messages.
+  It adds only to the repair traffic.
+- `unplugged_drives` lists just the drives that have been unplugged, and not since plugged in, failed
+  or rebuilt, lowest first.
 - A scrub drops and moves nothing, and returns just its stripes' lost messages, lowest first. Its
   traffic is its own: it counts each byte of the drives that are there as read once, and as many
   written as it says that it corrected.
@@ -151,13 +183,16 @@ The rest are about a store in which no byte has ever been damaged. There, no cal
 
 **Reading**
 - A live message that isn't lost reads back exactly, whatever other puts, deletes, consolidations,
-  failures, drops, rebuilds and scrubs have come since it was put. So does any range with no lost
-  byte.
+  failures, unpluggings, returns, drops, rebuilds and scrubs have come since it was put. So does any
+  range with no lost byte.
 - A get or a delete fails with `TooManyMissing` just when a byte that it's asked about is lost, and
   then changes nothing. That takes the message's own drive and at least two others. A get never
   returns wrong bytes, however many are missing.
-- A drive that's there, including one that was rebuilt, holds just what it would if no drive had
-  ever failed, with zeros in place of the dropped messages.
+- A drive that's there, including one that was rebuilt or plugged back in, holds just what it would
+  if no drive had ever been missing, with zeros in place of the dropped messages.
+- Plugging a drive in never costs a message that could be read before. For an unplugged drive, it's
+  refused just when a message with a lost byte has a share in the offsets that the store recorded
+  for it, and then changes nothing. So it always succeeds if nothing is lost.
 
 **Lost messages**
 - `lost_messages` lists just the lost messages, each once and lowest first.
@@ -178,7 +213,7 @@ The rest are about a store in which no byte has ever been damaged. There, no cal
   on different drives. A put or a delete doesn't move any other message.
 - After every call, P and Q are the sums of the data columns, and each byte of those that isn't in a
   live message is zero. So after a deletion or a drop, parity is as if that space held zeros. A
-  released stripe keeps no bytes.
+  released stripe keeps no bytes. An unplugged drive catches up with all of that when it's back.
 - A deleted or dropped message's id finds nothing, and is never given out again.
 - Unless a message's drive is missing, a get or a delete fetches no other data column. Nor does a
   put. Consolidation fetches only the messages that it moves, and the parity of their new places.
@@ -195,9 +230,9 @@ The rest are about a store in which no byte has ever been damaged. There, no cal
 - The parts of `space()` add up to the size of the stripes in use. Its counts of messages and
   stripes, and its live, free and parity bytes, are right, and so `wasted_bytes()` is too.
 - Puts, gets, deletes and consolidation count exactly the bytes that they need to read and write,
-  leaving out missing drives. For a part read, that's its chunks. Only a rebuild, a drop, or a get
-  or a delete of a message on a missing drive, adds to the repair traffic. No proof or test rules
-  out an extra access that's never counted, if it keeps to the rules above.
+  leaving out missing drives. For a part read, that's its chunks. Only a rebuild, a plugging in, a
+  drop, or a get or a delete of a message on a missing drive, adds to the repair traffic. No proof
+  or test rules out an extra access that's never counted, if it keeps to the rules above.
 
 **Panics.** No index, sum or conversion in the package can fail, even with damage. It has one call
 of `panic`, for a count that passes 2^63. The proofs don't cover running out of memory, or the limit
@@ -209,6 +244,9 @@ of 2^32 - 1 entries in the Map of live messages. An argument that's out of its r
   a drop and the rebuilds. So is that a scrub's passes come to an end.
 - With damage: that `get_range` returns the right bytes, that a read corrects the drive, that a drop
   leaves zeros, which stripes consolidation passes over, and each drive's count in a scrub.
+- That plugging in costs no message when there's damage. That no more offsets are recorded for an
+  unplugged drive than it has missed, and so that drives can always come back in the reverse of the
+  order that they left in, if there's no damage.
 - How much repair traffic there is, and so that a repair skips the bytes that hold no message, and
   that a rebuild reads only what matches live messages.
 - Which column and stripe a message goes to, that a stripe is reclaimed when its last message is
@@ -219,16 +257,17 @@ of 2^32 - 1 entries in the Map of live messages. An argument that's out of its r
   column.
 
 tests/model.tests takes the store and a slow, plain version through generated steps, with columns of
-up to 3,200 bytes, and any number of drives missing. After each step it compares every byte of every
-drive, both reports and the lost messages. At the end, and after each consolidation that moves
-anything, it reads every message with each pair of drives missing. test/millions.stet checks two
-million messages through failures, rebuilds, deletion and consolidation, and puts, deletes and reads
-ranges while two drives are missing. test/third_failure.stet takes 100,000 through the steps after a
-third failure.
+up to 3,200 bytes, and any number of drives failed or unplugged. After each step it compares every
+byte of every drive, both reports and the lost messages. At the end, and after each consolidation
+that moves anything, it reads every message with each pair of drives missing. test/millions.stet
+checks two million messages through failures, rebuilds, deletion and consolidation, and puts,
+deletes and reads ranges while two drives are missing. test/third_failure.stet takes 100,000 through
+the steps after a third failure, and test/outage.stet through the unplugging of three drives.
 
 tests/damage_model.tests adds random damage. After each call, it checks that every safe message
 reads back, and that no byte has become wrong, but for parity beside a message that a drop has just
-found beyond repair. Each round ends with the steps after a failure, and compares every byte.
+found beyond repair. Each round ends with the steps after a failure, and compares every byte. It
+also reads every message before and after each plugging in, whether or not it's safe.
 test/silent_damage.stet rebuilds and scrubs 100,000 messages with 10,000 damaged bytes.
 
 slow/importing.sh, which the gate doesn't run, adds the package to a new project, and releases and

@@ -30,7 +30,13 @@ fn main() {
   Console.print("corrected {store.scrub(1).corrected}")
 
   // These are README.md's steps after a failure.
+  store.unplug_drive(0)
   for drive in 1..4 { store.fail_drive(drive) }
+  for _ in store.unplugged_drives() {
+    for drive in store.unplugged_drives() { store.plug_in_drive(drive) catch _ {} }
+  }
+
+  Console.print("missing {store.missing_drives()}")
   for id in store.scrub().lost { Console.print("message {Int(id)} is lost") }
   if store.lost_messages() != store.drop_lost() { panic("the wrong ones were dropped") }
   for drive in store.missing_drives() { store.rebuild_drive(drive) }
@@ -47,6 +53,7 @@ Lunch at noon?
 Lunch
 14 of 16 bytes
 corrected [1, 0, 0, 0]
+missing [1, 2, 3]
 message 1 is lost
 message 3 is lost
 0 left, and the next id is 4
