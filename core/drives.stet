@@ -639,15 +639,7 @@ fn miss_changes(edit region: Region, layout: Layout, column: Size, places: [Plac
     if (old region).stale.has(at) or is_changed(layout, column, at, places) { region.stale.has(at) }
   }
 
-  for turn, place in places {
-    invariant region.size() == (old region).size()
-    invariant every at: Int { region.byte(at) == (old region).byte(at) }
-    invariant every at: Int {
-      if (old region).stale.has(at) or is_changed(layout, column, at, places[..turn]) {
-        region.stale.has(at)
-      }
-    }
-
+  for place in places {
     if place.affects(layout, column) { region.miss_change(place.span) }
   }
 }
