@@ -1,10 +1,11 @@
 # Notes
 
 ## Open questions
-1. Should one lost message be able to keep a whole drive out? Say that a drive is unplugged, misses a
-   put, and then two others fail. If what it missed can't be worked out, plugging it in is refused,
-   as the ticket says. The only way on is `drop_lost`, which also gives up all of the older messages
-   that the drive would have saved. Giving up just those that are in the way would take a new call.
+1. Should one lost message be able to keep a whole drive out? Say that a drive is unplugged, misses
+   a put, and then two others fail. If what it missed can't be worked out, plugging it in is
+   refused, as the ticket says. The only way on is `drop_lost`, which also gives up all of the older
+   messages that the drive would have saved. Giving up just those that are in the way would take a
+   new call.
 2. May the store keep a deleted message in memory for a while? It does if more than two drives are
    missing, and one that's unplugged has the message's parity. Without that, a few deletes could
    leave three unplugged drives each waiting for another, with all of their bytes intact.
@@ -88,8 +89,8 @@
   writes only at their offsets. It reads whole each message that it needs for that: a new one in the
   drive's own column, or any at those offsets if the column is parity. A stripe that was released or
   opened in the meantime is cleared, which moves no bytes.
-- A delete with more than two drives missing is instead kept in memory, and folded out of an unplugged
-  drive's parity when that's plugged in. That takes no other drive.
+- A delete with more than two drives missing is instead kept in memory, and folded out of an
+  unplugged drive's parity when that's plugged in. That takes no other drive.
 - Plugging in is refused only if a message that it needs can't be read: with `TooManyMissing` if one
   has a lost byte, and otherwise with `BeyondRepair`, which lists it. Other lost messages don't
   matter. With no damage, it's never refused if every other missing drive went missing before it.

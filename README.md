@@ -92,8 +92,8 @@ parity, or a live message's byte, at the same offset. A message is lost if any o
 if it has been found beyond repair. With damage, that can happen with fewer drives missing, or none.
 
 1. Plug in each unplugged drive that you can. If one is refused, try it again after the others.
-2. Call `scrub()`, which corrects what it can, and says which mail is gone. If that lets in a drive
-   that was refused with `BeyondRepair`, start again.
+2. Call `scrub()`, which corrects what it can, and says which mail is gone. If it corrects anything
+   while a drive is still unplugged, start again.
 3. Save any parts of it that you want. `get_range` fails with `TooManyMissing` for a range with a
    lost byte, and with `BeyondRepair` for one that touches a chunk that it can't correct.
 4. Call `drop_lost()`. That can't be undone, even by plugging in a drive that had the messages, and
@@ -102,11 +102,14 @@ if it has been found beyond repair. With damage, that can happen with fewer driv
    none is. No damage is then left on any drive.
 
 ```stet
-for _ in store.unplugged_drives() {
-  for drive in store.unplugged_drives() { store.plug_in_drive(drive) catch _ {} }
+loop {
+  waiting = store.unplugged_drives()
+  for drive in waiting { store.plug_in_drive(drive) catch _ {} }
+  if store.unplugged_drives() != waiting { continue }
+  if store.scrub().corrected.sum() == 0 or waiting.is_empty() { break }
 }
 
-for id in store.scrub().lost { Console.print("message {Int(id)} is lost") }
+for id in store.lost_messages() { Console.print("message {Int(id)} is lost") }
 _ = store.drop_lost()
 for drive in store.missing_drives() { store.rebuild_drive(drive) }
 ```
@@ -149,9 +152,9 @@ all 257 drives of the widest layout gone, listing 250,000 messages took 5 s, and
 dropping them 10 s.
 
 test/outage.stet unplugs three drives under a million such messages, when it's given 1000000.
-Plugging them in took under a millisecond with nothing missed, and 0.02 s after 10,000 puts and about
-8,000 deletes. An unplugged drive's record takes 8 bytes for each separate stretch that it has missed,
-and plugging it in holds those stretches' new bytes until all are known.
+Plugging them in took under a millisecond with nothing missed, and 0.02 s after 10,000 puts and
+about 8,000 deletes. An unplugged drive's record takes 8 bytes for each separate stretch that it has
+missed, and plugging it in holds those stretches' new bytes until all are known.
 
 ## What's proved
 These hold for every layout, and for every call that returns. The claims are on `Store` and its
@@ -172,8 +175,8 @@ run of calls, and a store through its recovery.
 - Only `plug_in_drive` reaches the bytes of an unplugged drive, and only when it succeeds for that
   drive. If it's refused, no drive changes. If it succeeds, it adds nothing to the lost messages.
   It adds only to the repair traffic.
-- `unplugged_drives` lists just the drives that have been unplugged, and not since plugged in, failed
-  or rebuilt, lowest first.
+- `unplugged_drives` lists just the drives that have been unplugged, and not since plugged in,
+  failed or rebuilt, lowest first.
 - A scrub drops and moves nothing, and returns just its stripes' lost messages, lowest first. Its
   traffic is its own: it counts each byte of the drives that are there as read once, and as many
   written as it says that it corrected.

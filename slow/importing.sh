@@ -32,12 +32,15 @@ fn main() {
   // These are README.md's steps after a failure.
   store.unplug_drive(0)
   for drive in 1..4 { store.fail_drive(drive) }
-  for _ in store.unplugged_drives() {
-    for drive in store.unplugged_drives() { store.plug_in_drive(drive) catch _ {} }
+  loop {
+    waiting = store.unplugged_drives()
+    for drive in waiting { store.plug_in_drive(drive) catch _ {} }
+    if store.unplugged_drives() != waiting { continue }
+    if store.scrub().corrected.sum() == 0 or waiting.is_empty() { break }
   }
 
   Console.print("missing {store.missing_drives()}")
-  for id in store.scrub().lost { Console.print("message {Int(id)} is lost") }
+  for id in store.lost_messages() { Console.print("message {Int(id)} is lost") }
   if store.lost_messages() != store.drop_lost() { panic("the wrong ones were dropped") }
   for drive in store.missing_drives() { store.rebuild_drive(drive) }
   Console.print("{store.space().messages} left, and the next id is {Int(store.put("Hello"))}")
