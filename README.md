@@ -155,6 +155,8 @@ test/outage.stet unplugs three drives under a million such messages, when it's g
 Plugging them in took under a millisecond with nothing missed, and 0.02 s after 10,000 puts and
 about 8,000 deletes. An unplugged drive's record takes 8 bytes for each separate stretch that it has
 missed, and plugging it in holds those stretches' new bytes until all are known.
+Very tall columns make the record slow: half a million scattered deletes in one 4 GiB column took
+16 µs each, and plugging the drive in took 5 s.
 
 ## What's proved
 These hold for every layout, and for every call that returns. The claims are on `Store` and its
@@ -172,9 +174,10 @@ run of calls, and a store through its recovery.
 - A get or a delete corrects only its own message. It reads and writes only inside that message's
   byte range of its stripe's columns, and `get_range` also keeps within 4 KiB of the range that was
   asked for. A delete may also release a stripe that it has emptied.
-- Only `plug_in_drive` reaches the bytes of an unplugged drive, and only when it succeeds for that
-  drive. If it's refused, no drive changes. If it succeeds, it adds nothing to the lost messages.
-  It adds only to the repair traffic.
+- A read of a missing drive finds nothing, and an unplugged drive's bytes don't change until it's
+  itself plugged in, failed or rebuilt.
+- If `plug_in_drive` is refused, no drive changes. If it succeeds, it adds nothing to the lost
+  messages. It adds only to the repair traffic.
 - `unplugged_drives` lists just the drives that have been unplugged, and not since plugged in,
   failed or rebuilt, lowest first.
 - A scrub drops and moves nothing, and returns just its stripes' lost messages, lowest first. Its

@@ -466,6 +466,7 @@ pub fn Store.fail_drive(edit self, drive: Int) fails NoSuchDrive {
     @is_unplugged(other) == ((old self).is_unplugged(other) and other != drive)
   }
 
+  claim @pool.drives.spares_unplugged((old @pool).drives, drive)
   claim @missing_count() <= (old self).missing_count() + 1
   claim every id: MessageId { @keeps(old self, id) }
   claim @traffic == old @traffic
@@ -484,6 +485,7 @@ pub fn Store.unplug_drive(edit self, drive: Int) fails NoSuchDrive {
   }
 
   claim @keeps_other_drives(old self, drive)
+    and @pool.drives.spares_unplugged((old @pool).drives, drive)
   claim every id: MessageId { @keeps(old self, id) }
   claim @traffic == old @traffic
 
@@ -513,6 +515,7 @@ pub fn Store.plug_in_drive(edit self, drive: Int)
   claim before Drives.plug_in(_, number) { number == drive }
   claim if succeeds { not @is_missing(drive) and not @is_unplugged(drive) }
   claim @keeps_other_drives(old self, drive)
+    and @pool.drives.spares_unplugged((old @pool).drives, drive)
   claim every id: MessageId { @keeps(old self, id) }
   claim if succeeds {
     every id: MessageId { (old self).is_lost(id) or not @is_lost(id) }
@@ -633,6 +636,7 @@ pub fn Store.rebuild_drive(edit self, drive: Int)
   claim if fails TooManyMissing(_) { @missing_count() > 2 }
   claim if fails BeyondRepair(_) { not @is_undamaged() } else if fails { identical(self, old self) }
   claim if (old self).has_lost_nothing() and succeeds { @has_lost_nothing() }
+  claim @pool.drives.spares_unplugged((old @pool).drives, if succeeds { drive } else { -1 })
   claim every other: Int {
     @is_missing(other) == ((old self).is_missing(other) and (fails or other != drive))
       and @is_unplugged(other) == ((old self).is_unplugged(other) and (fails or other != drive))

@@ -105,9 +105,29 @@ pub spec fn Drives.gaps(self) -> [Bool] { @drives.map(bay => bay is not :present
 // Whether each drive is unplugged.
 pub spec fn Drives.loose(self) -> [Bool] { @drives.map(bay => bay is :unplugged(_)) }
 
-// Whether the same drives are missing, each for the same reason.
+// What's on an unplugged drive for a stripe. It has nothing for one that's newer.
+pub spec fn Drives.out_of_reach(self, drive: Int, stripe: Int) -> [u8] {
+  if @drives.get(drive) is some(:unplugged(regions)) and 0 <= stripe < regions.size {
+    regions[stripe].on_drive()
+  } else {
+    []
+  }
+}
+
+// Whether no unplugged drive's bytes have changed, other than those of one.
+pub spec fn Drives.spares_unplugged(self, before: Drives, but: Int) -> Bool {
+  every drive: Int {
+    every stripe: Int {
+      drive == but or @out_of_reach(drive, stripe) == before.out_of_reach(drive, stripe)
+    }
+  }
+}
+
+// Whether the same drives are missing, each for the same reason, and with the same bytes.
 pub spec fn Drives.has_same_bays(self, before: Drives) -> Bool {
-  identical(@gaps(), before.gaps()) and identical(@loose(), before.loose())
+  identical(@gaps(), before.gaps())
+    and identical(@loose(), before.loose())
+    and @spares_unplugged(before, -1)
 }
 
 pub spec fn Drives.differs_only_in(self, before: Drives, stripe: Int) -> Bool {
@@ -139,6 +159,7 @@ pub fn Drives.destroy(edit self, drive: Size) {
   require drive < @layout.drive_count()
   claim @layout == old @layout and identical(@image, old @image)
   claim @gaps() == (old self).gaps().with_item_at(drive, true)
+  claim @spares_unplugged(old self, drive)
   claim @loose() == (old self).loose().with_item_at(drive, false)
   claim @is_undamaged() == (old self).is_undamaged()
 
@@ -149,6 +170,7 @@ pub fn Drives.unplug(edit self, drive: Size) {
   proved require drive < @layout.drive_count() and not @is_missing(drive)
   claim @layout == old @layout and identical(@image, old @image)
   claim @gaps() == (old self).gaps().with_item_at(drive, true)
+  claim @spares_unplugged(old self, drive)
   claim @loose() == (old self).loose().with_item_at(drive, true)
   claim @is_undamaged() == (old self).is_undamaged()
 
@@ -165,6 +187,7 @@ pub fn Drives.plug_in(edit self, drive: Size, patches: [List<List<u8>>], edit me
   proved require every stripe, bytes in patches { @are_patches(drive, stripe, bytes) }
   claim @layout == old @layout and identical(@image, old @image)
   claim @gaps() == (old self).gaps().with_item_at(drive, false)
+  claim @spares_unplugged(old self, drive)
   claim @loose() == (old self).loose().with_item_at(drive, false)
   claim @is_undamaged() == (old self).is_undamaged()
 
@@ -220,6 +243,7 @@ pub fn Drives.install(edit self, drive: Size, take regions: List<List<u8>>, edit
 
   claim @layout == old @layout and identical(@image, old @image)
   claim @gaps() == (old self).gaps().with_item_at(drive, false)
+  claim @spares_unplugged(old self, drive)
   claim @loose() == (old self).loose().with_item_at(drive, false)
   claim @is_undamaged() == (old self).is_undamaged()
 
@@ -633,7 +657,7 @@ pub fn Drives.revise_missing(
 
 fn miss_changes(edit region: Region, layout: Layout, column: Size, places: [Place]) {
   proved require every place in places { place.span.end <= region.size() }
-  claim region.size() == (old region).size()
+  claim region.size() == (old region).size() and region.on_drive() == (old region).on_drive()
   claim every at: Int { region.byte(at) == (old region).byte(at) }
   claim every at: Int {
     if (old region).stale.has(at) or is_changed(layout, column, at, places) { region.stale.has(at) }

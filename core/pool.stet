@@ -417,6 +417,7 @@ pub fn Pool.fail_drive(edit self, drive: Size) {
   require drive < @drives.layout.drive_count()
   claim @has_same_contents(old self)
     and @drives.gaps() == (old @drives).gaps().with_item_at(drive, true)
+  claim @drives.spares_unplugged(old @drives, drive)
   claim @drives.loose() == (old @drives).loose().with_item_at(drive, false)
   claim @drives.is_undamaged() == (old @drives).is_undamaged()
 
@@ -427,6 +428,7 @@ pub fn Pool.unplug_drive(edit self, drive: Size) {
   proved require drive < @drives.layout.drive_count() and not @drives.is_missing(drive)
   claim @has_same_contents(old self) and @drives.is_undamaged() == (old @drives).is_undamaged()
   claim @drives.gaps() == (old @drives).gaps().with_item_at(drive, true)
+  claim @drives.spares_unplugged(old @drives, drive)
   claim @drives.loose() == (old @drives).loose().with_item_at(drive, true)
 
   @drives.unplug(drive)
@@ -449,6 +451,7 @@ pub fn Pool.rebuild_drive(edit self, drive: Size, edit meter: Transfer) -> Messa
   claim @has_same_contents(old self) and @drives.is_undamaged() == (old @drives).is_undamaged()
   claim if result is none {
     @drives.gaps() == (old @drives).gaps().with_item_at(drive, false)
+      and @drives.spares_unplugged(old @drives, drive)
       and @drives.loose() == (old @drives).loose().with_item_at(drive, false)
   } else {
     @is_corrected_from(old self) and not @drives.is_undamaged()
@@ -523,6 +526,7 @@ pub fn Pool.plug_in_drive(edit self, drive: Size, edit meter: Transfer) -> Messa
       and @beyond_repair.has(id)
   } else {
     @drives.gaps() == (old @drives).gaps().with_item_at(drive, false)
+      and @drives.spares_unplugged(old @drives, drive)
       and @drives.loose() == (old @drives).loose().with_item_at(drive, false)
       and identical(@beyond_repair, old @beyond_repair)
   }

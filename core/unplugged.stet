@@ -22,6 +22,8 @@ pub type Region {
   claim every fold in @folds { fold.span.end <= (@blank_size else @stored.size) }
   claim every pub method except [plug_in] { identical(@stored, old @stored) }
 
+pub spec fn Region.on_drive(self) -> [u8] { @stored }
+
 pub spec fn Region.size(self) -> Int { @blank_size else @stored.size }
 
 // What it will hold at an offset once it's plugged in, unless that's stale.
@@ -47,6 +49,7 @@ pub spec fn Region.leads_to(self, right: [u8], was_damaged: Bool) -> Bool {
 
 pub fn Region.new(take stored: List<u8>) -> Region {
   claim result.leads_to(stored, false) and result.stale.spans.is_empty()
+  claim result.on_drive() == stored
 
   Region { stored }
 }
