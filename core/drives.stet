@@ -276,6 +276,7 @@ pub fn Drives.stale(self, drive: Size, stripe: Size) -> read SpanSet {
   proved require drive < @layout.drive_count() and @is_unplugged(drive)
   proved require stripe < @stripe_count()
   claim result.spans == @stale_spans(drive, stripe)
+  claim if @is_released(stripe) { result.spans.is_empty() }
   claim result.is_below(@columns(stripe)[layouts.column_at(@layout, stripe, drive)].size)
 
   :unplugged(regions) = @drives[drive] else never

@@ -538,11 +538,15 @@ pub fn Pool.plug_in_drive(edit self, drive: Size, edit meter: Transfer) -> Messa
   // that's past the limit can be readable only because a neighbor's damage cancels out.
   var patches = List.filled(@stripes.size, List<List<u8>>())
   for number, slot in @stripes {
-    invariant identical(@drives, old @drives)
+    invariant identical(@drives, old @drives) and patches.size == @stripes.size
+    invariant every done, bytes in patches {
+      if done < number { (old @drives).are_patches(drive, done, bytes) } else { bytes.is_empty() }
+    }
 
     stripe = slot else continue
     spans = copy @drives.stale(drive, number).spans
     if spans.is_empty() { continue }
+    prove every span in spans { span.end <= @drives.layout.column_size }
     column = @drives.layout.column_on(number, drive)
     var flaws = List<Flaw>()
     bytes = rebuilding.recover_column(
@@ -561,7 +565,19 @@ pub fn Pool.plug_in_drive(edit self, drive: Size, edit meter: Transfer) -> Messa
       return found.min()
     }
 
-    patches[number] = spans.map(span => copy bytes[span.start..span.end])
+    pieces = rebuilding.pieces_of(bytes, spans)
+
+    // These save a long search.
+    prove every k, span in spans {
+      every at in Int(span.start)..span.end {
+        not @drives.is_undamaged() or pieces[k][at - span.start] == @drives.byte(number, column, at)
+      }
+    } by {
+      prove rebuilding.is_in_any(spans, at)
+    }
+
+    prove (old @drives).are_patches(drive, number, pieces)
+    patches[number] = pieces
   }
 
   @drives.plug_in(drive, patches, edit meter)

@@ -77,6 +77,17 @@ pub fn recover_column(
   sum
 }
 
+// Returns just the bytes at some spans of a column, so that the rest needn't be kept.
+pub fn pieces_of(column: [u8], spans: [Span]) -> List<List<u8>> {
+  proved require every span in spans { span.end <= column.size }
+  claim result.size == spans.size and every k, span in spans {
+    result[k].size == span.size()
+      and every at in Int(span.start)..span.end { result[k][at - span.start] == column[at] }
+  }
+
+  spans.map(span => copy column[span.start..span.end])
+}
+
 pub spec fn is_in_any(spans: [Span], at: Int) -> Bool {
   any span in spans { span.has(at) }
 }
