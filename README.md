@@ -163,12 +163,15 @@ These hold for every layout, and for every call that returns. The claims are on 
 methods in stripes.stet, and in core/proofs/stripes.stet. proved.stet follows a message through any
 run of calls, and a store through its recovery.
 
-**Whatever is damaged**
+**Whatever is damaged.** These rules limit the harm that a call can do. None says that a damaged
+store can still read a message, or that a message listed as lost really can't be read. Recovering
+from damage is only tested.
 - `get` only returns bytes that have the size and the checksums of the message that was put, however
   it has been moved or rebuilt since. That's checked on every call, and what's proved is that no
   path skips the check, and that the checksums are the right ones.
 - A get or a delete fails with `TooManyMissing` just when a byte that it's asked about is lost. One
-  that fails with `BeyondRepair` leaves its message listed, and a `get` that succeeds leaves it off.
+  that fails with `BeyondRepair` leaves its message listed as lost. After a `get` succeeds, its
+  message isn't listed.
 - `drop_lost` removes just the messages that were listed, and every other keeps its id and place.
   A missing drive isn't rebuilt while any is listed.
 - A get or a delete corrects only its own message. It reads and writes only inside that message's
@@ -176,29 +179,37 @@ run of calls, and a store through its recovery.
   asked for. A delete may also release a stripe that it has emptied.
 - A read of a missing drive finds nothing, and an unplugged drive's bytes don't change until it's
   itself plugged in, failed or rebuilt.
-- If `plug_in_drive` is refused, no drive changes. If it succeeds, it adds nothing to the lost
-  messages. It adds only to the repair traffic.
+- If `plug_in_drive` is refused, no drive changes. If it succeeds, no message joins the list of lost
+  ones, though that list leaves out damage that hasn't been found yet. All of its traffic counts as
+  repair.
 - `unplugged_drives` lists just the drives that have been unplugged, and not since plugged in,
   failed or rebuilt, lowest first.
-- A scrub drops and moves nothing, and returns just its stripes' lost messages, lowest first. Its
-  traffic is its own: it counts each byte of the drives that are there as read once, and as many
-  written as it says that it corrected.
+- A scrub drops and moves nothing, and returns just those of its stripes' messages that are then
+  listed as lost, lowest first. All of its traffic counts under `scrubs`: one read of each byte on
+  the drives that are there, and one write of each byte that it says it corrected.
 
-The rest are about a store in which no byte has ever been damaged. There, no call fails with
-`BeyondRepair`, and a scrub corrects nothing.
+The rest are about a store in which no byte has ever been damaged. Correcting the damage doesn't
+bring them back. In such a store, no call fails with `BeyondRepair`, and a scrub corrects nothing.
 
 **Reading**
 - A live message that isn't lost reads back exactly, whatever other puts, deletes, consolidations,
   failures, unpluggings, returns, drops, rebuilds and scrubs have come since it was put. So does any
   range with no lost byte.
 - A get or a delete fails with `TooManyMissing` just when a byte that it's asked about is lost, and
-  then changes nothing. That takes the message's own drive and at least two others. A get never
-  returns wrong bytes, however many are missing.
+  then changes nothing. That can only happen with the message's own drive and at least two others
+  missing. A get never returns wrong bytes, however many are missing.
 - A drive that's there, including one that was rebuilt or plugged back in, holds just what it would
   if no drive had ever been missing, with zeros in place of the dropped messages.
-- Plugging a drive in never costs a message that could be read before. For an unplugged drive, it's
-  refused just when a message with a lost byte has a share in the offsets that the store recorded
-  for it, and then changes nothing. So it always succeeds if nothing is lost.
+
+**Plugging in**
+- Plugging a drive in never costs a message that could be read just before, and a refusal changes
+  nothing.
+- An unplugged drive can always be plugged in if no message is lost. Otherwise it's refused just
+  when the store's record of what it missed overlaps a lost message that's in the drive's own
+  column, or that its parity covers.
+- That record isn't proved to hold only real changes. So the return of three or more unplugged
+  drives is only tested, even when they've missed nothing. And if a drive fails during an outage,
+  the others may be refused until `drop_lost` has given up mail that they hold (see REVIEWS.md).
 
 **Lost messages**
 - `lost_messages` lists just the lost messages, each once and lowest first.
@@ -209,8 +220,8 @@ The rest are about a store in which no byte has ever been damaged. There, no cal
   only inside those of messages that share an offset with one. It adds only to the repair traffic,
   and may also release a stripe that it has emptied.
 - Rebuilding a missing drive is refused just while some message is lost, and then changes nothing.
-- Whatever drives have failed, after `drop_lost` each missing drive can be rebuilt. Every message
-  that could be read before then reads back with any two drives missing.
+- Whatever drives have failed, after `drop_lost` each missing drive can be rebuilt. Once they all
+  are, every message that could be read before the drop reads back with any two drives missing.
 
 **Storing and deleting**
 - `put` is refused only if the message is too large or more than two drives are missing. A put, a
@@ -252,7 +263,7 @@ of 2^32 - 1 entries in the Map of live messages. An argument that's out of its r
   leaves zeros, which stripes consolidation passes over, and each drive's count in a scrub.
 - That plugging in costs no message when there's damage. That no more offsets are recorded for an
   unplugged drive than it has missed, and so that drives can always come back in the reverse of the
-  order that they left in, if there's no damage.
+  order that they left in, if there's no damage and none has failed since the first was unplugged.
 - How much repair traffic there is, and so that a repair skips the bytes that hold no message, and
   that a rebuild reads only what matches live messages.
 - Which column and stripe a message goes to, that a stripe is reclaimed when its last message is
