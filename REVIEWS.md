@@ -74,3 +74,76 @@ the small store.
    has to be rebuilt first". Plugging it in would do, and keeps its bytes.
 
 NOTES.md's second open question, on deleted messages that are kept in memory, also still stands.
+
+## 2027-01-07, a second review, of 4efb794
+The code is as it was for the review above, so its findings stand. I looked at consolidation, puts,
+part reads and scrubs, above all beside damage, through callers that aren't committed.
+
+180,000 random runs mixed those with deletes, drops, failures, rebuilds and unplugging, on 1 to 5
+data columns of up to 14,000 bytes, and a few hundred on 251 to 255. They read every message before
+and after each call, and worked out P and Q independently. No safe message was lost, no read was
+wrong outside README.md's exception, consolidation never added to the waste, and the steps after a
+failure left no bad byte. I also timed a store's whole life in six layouts, with up to 4 million
+messages, and ran slow/importing.sh, which passed.
+
+"The small layout" has 3 data columns of 10 bytes, and "the small store" is as above. Masks are 1
+unless it says otherwise.
+
+### Bugs
+**1. Consolidation moves healthy messages to where one failed drive loses them, even straight after
+a scrub.** It happens while the open stripe has a message that's listed as beyond repair.
+
+- In the small layout, put "keep", "aaaaaa", "bbbbbbbbbb", "cccccccccc" and "0123456789", and delete
+  messages 2, 3 and 4. In stripe 1, damage column 0 at offset 0, P at 1 and Q at 2. Scrub, which
+  lists message 5. Message 1 is alone in stripe 0, which has no damage, and it reads back with any
+  two drives missing. Consolidate, scrub again, and fail drive 2.
+  - Right: message 1 reads "keep". SPEC.md and rule 6 say that consolidation "never leaves a live
+    message unprotected".
+  - Seen: `consolidate` succeeds, and the second scrub still lists only message 5. After the one
+    failure, message 1 is beyond repair, and `drop_lost` gives it up.
+- In a default store, put 100,000 messages averaging 3 KB, and delete about 70%. Put messages of
+  200,000 bytes until one opens a stripe. Damage the first 4 KiB of it, of P and of Q, with random
+  masks. Scrub, consolidate and scrub. Now 7 of the 10 drives would each lose 1 to 3 other messages
+  by failing alone. None would without the consolidation, or with a `drop_lost` before it.
+
+NOTES.md says that a move doesn't check the parity that it adds to, and README.md's remedy is to
+scrub first. Here that was done, and the store had already found the damage.
+
+**2. A scrub takes minutes if the damage is at the same end of each message.** In a default store,
+put 100,000 messages of 165 to 495 bytes, which is 33 MB in 16 stripes. Damage the first byte of
+each, with random masks, and scrub.
+
+- Right: under a second. Getting each message, highest offset first, and then scrubbing, recovers
+  just as many (83,127) in 0.3 s. README.md gives 10 times a healthy scrub's time for 1,000 bad
+  bytes in each stripe, which would be 0.2 s. This has about 6,300.
+- Seen: **160 s**, on a busy machine. With messages of 1,500 to 4,500 bytes it took 71 s against
+  1.5, and one stripe of 20,000 messages averaging 100 bytes took 45 s against 0.1. The last byte is
+  as slow as the first. A random byte of each message isn't slow, and nor is damage to just three
+  drives.
+
+**3. A scrub takes a message off the list of lost ones without recovering it.** In the small store,
+damage offsets 4 to 9 of column 1 and of P, and of Q with mask 3. Get message 3, which is refused
+and listed. Unplug drives 1, 3 and 4, scrub, and plug in 4, 3 and 1.
+
+- Right: `lost_messages()` is [3]. README.md says that it's "listed as lost until it's dropped, or
+  until a whole get or a scrub recovers it", and the scrub corrected nothing.
+- Seen: the list is empty, though a get of message 3 still fails with `BeyondRepair`.
+
+### For the owner to decide
+The limit and NOTES.md allow each of these.
+
+1. **Scattered bad bytes lose mail that the parity could correct.** The limit counts the bad columns
+   in a message's whole range, and not at each offset. In the small store, with every drive there,
+   damage column 0 at offset 0, column 1 at 1 and column 2 at 2. A scrub corrects nothing, and lists
+   messages 1, 2 and 4. Under 100,000 messages averaging 3 KB, 10,000 bad bytes at random across all
+   ten drives lost 638 messages, though no offset had more than two bad columns. With one drive
+   failed they lost 4,017, and 1,000 bad bytes lost 50.
+2. **A put can succeed with a message that can never be read.** In the small layout, put
+   "0123456789", and damage column 0 at offset 0, P at 1 and Q at 2. Scrub, which lists it, and fail
+   drive 1. `put("keep")` returns an id whose first get fails with `BeyondRepair`, and a scrub
+   doesn't help. With two drives missing, one bad byte is enough: in the small store, fail 2 and 4,
+   damage P at offset 5, and put "new".
+3. **A put can cost an old message that could be read, if it's past the limit.** In the small
+   layout, put "0123456789", fail drive 1, and damage column 0 at offset 3 and Q at 6. Message 1
+   would read back. Put "hi", which takes offsets 0 and 1 of column 1, and message 1 is beyond
+   repair, even after a scrub.
