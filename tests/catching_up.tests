@@ -115,3 +115,49 @@ test "deletes with three drives unplugged don't leave each one waiting for anoth
   for stripe in 0..5 { expect_same_columns(store, steady, stripe) }
   expect store.lost_messages().is_empty() and store.space().messages == lost.size
 }
+
+fn expect_texts(take store: Store, messages: [(MessageId, Str)]) {
+  expect store.lost_messages().is_empty() and store.space().messages == messages.size
+  for (id, text) in messages { expect text_of(edit store, id) == text }
+}
+
+const first_three: List<(MessageId, Str)> = [(1, "0123456789"), (2, "abcd"), (3, "efghij")]
+
+test "a delete doesn't keep a drive out once others have failed" {
+  var store = four_messages()
+  (unplugged, failed) = each(([3][..], [0, 1][..]), ([3, 4][..], [0][..]), ([4, 3][..], [0][..]))
+  unplug_drives(edit store, unplugged)
+  expect store.delete(4)
+  fail_drives(edit store, failed)
+  for drive in unplugged { store.plug_in_drive(drive) }
+  expect_texts(store, first_three)
+}
+
+test "nor once the deleted message's neighbor is damaged" {
+  var store = four_messages()
+  store.unplug_drive(3)
+  expect store.delete(4)
+  store.fail_drive(4)
+  store.damage(0, 0, 9, 1)
+  store.plug_in_drive(3)
+  expect_texts(store, first_three)
+}
+
+test "a put that can be read doesn't keep a drive out, though its neighbor is lost" {
+  var store = four_messages()
+  expect store.delete(3)
+  store.unplug_drive(3)
+  expect store.put("!?") == 5
+  fail_drives(edit store, [0, 1])
+  store.plug_in_drive(3)
+  expect_texts(store, [(1, "0123456789"), (2, "abcd"), (4, "WXYZ"), (5, "!?")])
+}
+
+test "nor does one that was deleted again" {
+  var store = four_messages()
+  store.unplug_drive(3)
+  expect store.put("!?") == 5 and store.delete(5)
+  fail_drives(edit store, [0, 1])
+  store.plug_in_drive(3)
+  expect_texts(store, first_three + [(4, "WXYZ")])
+}
