@@ -133,6 +133,33 @@ test "and one whose drives are unplugged and plugged back in" (
   expect_survival(pair)
 }
 
+test "and one whose drives fail during an outage" (width: Width, height: Height, seed: u32) {
+  set_time_limit(120s)
+  var pair = Pair.new(width, height), rng = random.new(seed)
+  pair.run_through_outage(edit rng)
+  var drives = pair.meter.unplugged.keys()
+  rng.shuffle(edit drives)
+  for drive in drives { pair.take_step(:plug_in(u8(drive))) }
+}
+
+// Up to three drives are unplugged, and then up to two fail, with a few changes after each.
+fn Pair.run_through_outage(edit self, edit rng: random.Rng) {
+  for _ in 0..30 { @take_step(:put(u16(rng.below(256)))) }
+  unplugged = rng.between(1, 3)
+  for turn in 0..unplugged + rng.between(1, 2) {
+    drive = u8(rng.below(256))
+    @take_step(if turn < unplugged { :unplug(drive) } else { :fail_drive(drive) })
+    for _ in 0..rng.below(8) {
+      pick = u8(rng.below(256))
+      @take_step(match rng.below(16) {
+        0 => :drop_lost
+        1..=8 => :put(u16(pick))
+        else => :delete(pick)
+      })
+    }
+  }
+}
+
 fn Pair.run_through_failures(edit self, edit rng: random.Rng) {
   for _ in 0..16 {
     limit = if rng.below(4) == 0 { @plain.column_size } else { @plain.column_size / 4 + 1 }
@@ -230,7 +257,7 @@ fn Pair.put(edit self, size: Int) {
     id = Int(@store.put(message))
     expect not @plain.messages.has(id)
     @plain.put(id, message)
-    @meter.put(@plain, @plain.messages[id])
+    @meter.put(@plain, id)
   }
 }
 
@@ -239,7 +266,7 @@ fn Pair.delete(edit self, id: Int) {
     expect @store.delete(MessageId(id)) fails TooManyMissing {}
   } else {
     expect @store.delete(MessageId(id)) and @store.get(MessageId(id)) is none
-    @meter.delete(@plain, @plain.messages[id])
+    @meter.delete(@plain, id)
     @plain.delete(id)
   }
 }
@@ -299,6 +326,7 @@ fn Pair.plug_in(edit self, drive: Int) {
     expect @store.plug_in_drive(drive) fails DriveMissing { drive }
   } else if @meter.missing.has(drive) and not @meter.plug_in(@plain, drive) {
     expect @store.plug_in_drive(drive) fails TooManyMissing {}
+    expect @meter.may_refuse(@plain, drive)
   } else {
     @store.plug_in_drive(drive)
   }

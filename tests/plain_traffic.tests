@@ -2,8 +2,10 @@
 import stripes { Traffic, Transfer }
 import ./plain { Kept, Plain }
 
-// A put, a delete or a drop of a message. A delete is `remembered` if over two drives were missing.
-pub data Change { kept: Kept, is_remembered: Bool }
+pub type Kind = put | delete | drop
+
+// A delete is `remembered` if over two drives were missing.
+pub data Change { kind: Kind, id: Int, kept: Kept, is_remembered: Bool }
 
 // `unplugged` has some of the missing drives, each with the changes that have been made without it.
 pub data Meter {
@@ -59,6 +61,15 @@ pub fn Meter.plug_in(edit self, plain: Plain, drive: Int) -> Bool {
   true
 }
 
+// A drive may be refused only if it missed a drop, or the put of a message that's now lost.
+pub fn Meter.may_refuse(self, plain: Plain, drive: Int) -> Bool {
+  @unplugged[drive].any(change => match change.kind {
+    :put => plain.messages.has(change.id) and @is_lost(plain, change.kept, 0, change.kept.bytes.size)
+    :delete => false
+    :drop => true
+  })
+}
+
 // A stripe's changes no longer matter once it has been released.
 pub fn Meter.forget_released(edit self, plain: Plain) {
   for _, edit changes in @unplugged {
@@ -66,8 +77,8 @@ pub fn Meter.forget_released(edit self, plain: Plain) {
   }
 }
 
-fn Meter.record(edit self, kept: Kept, is_remembered: Bool = false) {
-  for _, edit changes in @unplugged { changes.push(Change { kept, is_remembered }) }
+fn Meter.record(edit self, kind: Kind, id: Int, kept: Kept, is_remembered: Bool = false) {
+  for _, edit changes in @unplugged { changes.push(Change { kind, id, kept, is_remembered }) }
 }
 
 pub fn Meter.is_missing(self, plain: Plain, stripe: Int, column: Int) -> Bool {
@@ -92,9 +103,10 @@ fn Meter.missing_parities(self, plain: Plain, stripe: Int) -> Int {
   [plain.data_columns, plain.data_columns + 1].count(column => @is_missing(plain, stripe, column))
 }
 
-pub fn Meter.put(edit self, plain: Plain, kept: Kept) {
+pub fn Meter.put(edit self, plain: Plain, id: Int) {
+  kept = plain.messages[id]
   @traffic.puts = plus(@traffic.puts, @cost_of_change(plain, kept))
-  @record(kept)
+  @record(:put, id, kept)
 }
 
 // A read takes in the rest of the 4 KiB chunk at each end, unless that has a lost byte.
@@ -123,7 +135,8 @@ pub fn Meter.get(edit self, plain: Plain, kept: Kept, start: Int, end: Int) {
 }
 
 // A message has to be read, or worked out, before it can be taken out of the parity.
-pub fn Meter.delete(edit self, plain: Plain, kept: Kept) {
+pub fn Meter.delete(edit self, plain: Plain, id: Int) {
+  kept = plain.messages[id]
   size = kept.bytes.size
   if size == 0 { return }
   if @is_missing(plain, kept.stripe, kept.column) {
@@ -133,13 +146,13 @@ pub fn Meter.delete(edit self, plain: Plain, kept: Kept) {
   }
 
   @traffic.deletes = plus(@traffic.deletes, @cost_of_change(plain, kept))
-  @record(kept, is_remembered: @missing.size > 2)
+  @record(:delete, id, kept, is_remembered: @missing.size > 2)
 }
 
 // At each offset that a lost message covers, the parity that's there is written afresh. That takes
 // one read of each other message that has a byte at any of them.
 pub fn Meter.drop(edit self, plain: Plain, lost: [Int]) {
-  for id in lost { @record(plain.messages[id]) }
+  for id in lost { @record(:drop, id, plain.messages[id]) }
   for stripe, _ in plain.filled {
     parities = 2 - @missing_parities(plain, stripe)
     if parities == 0 { continue }
