@@ -6,9 +6,6 @@
    refused, as the ticket says. The only way on is `drop_lost`, which also gives up all of the older
    messages that the drive would have saved. Giving up just those that are in the way would take a
    new call.
-2. May the store keep a deleted message in memory for a while? It does if more than two drives are
-   missing, and one that's unplugged has the message's parity. Without that, a few deletes could
-   leave three unplugged drives each waiting for another, with all of their bytes intact.
 
 ## Rules that must always hold
 1. With no damage, every live message reads back exactly, with any two drives missing. However many
@@ -34,6 +31,8 @@
 11. The store finds damage only by reading its drives.
 12. Nothing reads or writes a drive while it's unplugged.
 13. Plugging a drive back in never costs a message that could be read before.
+14. A delete never keeps a drive out. An unplugged drive is refused only if it missed a drop, or the
+    put of a message that's still live and can't be read.
 
 ## Other rules
 - Ids count up from 1, and are never used again. An empty message has an id, but no location.
@@ -85,12 +84,12 @@
 - An unplugged drive is missing for every call and report, so `drop_lost` gives up messages that
   plugging it in would have saved. Failing it, or a rebuild that succeeds, ends its being unplugged.
   A rebuild that's refused leaves it unplugged, with its bytes.
-- Plugging a drive in brings it up to date with the puts, deletes and drops that it missed, and
-  writes only at their offsets. It reads whole each message that it needs for that: a new one in the
-  drive's own column, or any at those offsets if the column is parity. A stripe that was released or
-  opened in the meantime is cleared, which moves no bytes.
-- A delete with more than two drives missing is instead kept in memory, and folded out of an
-  unplugged drive's parity when that's plugged in. That takes no other drive.
+- Plugging a drive in brings it up to date with the puts, deletes and drops that it missed. It
+  writes each of their offsets once, and first reads parity that it adds to. A stripe that was
+  released or opened in the meantime is cleared, which moves no bytes.
+- For that it needs, and reads whole, each live message whose put it missed, and each that its
+  parity covers at the offsets of a drop that it missed. A deleted message is instead kept in
+  memory, and folded out of the drive's parity when that's plugged in.
 - Plugging in is refused only if a message that it needs can't be read: with `TooManyMissing` if one
   has a lost byte, and otherwise with `BeyondRepair`, which lists it. Other lost messages don't
   matter. With no damage, it's never refused if every other missing drive went missing before it.

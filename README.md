@@ -79,11 +79,12 @@ carries on, and records in memory the offsets at which the drive has missed a ch
 works those bytes out from the other drives, and writes them, as repair traffic. If it missed
 nothing, there's no traffic. It isn't checked, so it comes back with any damage that it had.
 
-Plugging in never costs a message that could be read before. It can be refused for want of another
+Plugging in never costs a message that could be read before. It's refused only if the drive missed a
+drop, or the put of a message that's still live and can't be read. That may be for want of another
 drive, so bring back the last one out first, or try each again once another is in.
 
-With more than two drives missing, a deleted message's bytes are kept in memory for each unplugged
-drive that has its parity, until that's plugged in, failed or rebuilt, or the stripe is released.
+A deleted message's bytes are kept in memory for each unplugged drive whose parity still has them,
+until that's plugged in, failed or rebuilt, or the stripe is released.
 
 ## After a failure
 With more than two drives missing, puts are refused, and some messages may be lost. A byte of a live

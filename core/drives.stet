@@ -6,9 +6,12 @@ import ./field { multiply }
 import ./field
 import ./layout { Layout, Offset, Place, Span }
 import ./layout as layouts
-import ./parity { byte_at }
+import ./parity { byte_at, has_parity }
+import ./parity
+import ./shortfall { Shortfall }
 import ./spans { SpanSet }
-import ./unplugged { Region }
+import ./unplugged { Region, byte_or_zero }
+import ./unplugged
 
 pub data Transfer { bytes_read: Int = 0, bytes_written: Int = 0 }
 
@@ -67,8 +70,7 @@ spec fn can_match(
   was_damaged: Bool,
 ) -> Bool {
   regions.size == image.size and every stripe, region in regions {
-    image[stripe].get(layouts.column_at(layout, stripe, drive)) is some(bytes)
-      and region.leads_to(bytes, was_damaged)
+    region.leads_to(layout, image[stripe], layouts.column_at(layout, stripe, drive), was_damaged)
   }
 }
 
@@ -168,6 +170,10 @@ pub fn Drives.destroy(edit self, drive: Size) {
 
 pub fn Drives.unplug(edit self, drive: Size) {
   proved require drive < @layout.drive_count() and not @is_missing(drive)
+  proved require every stripe in 0..@stripe_count() {
+    has_parity(@columns(stripe), @layout.data_columns)
+  }
+
   claim @layout == old @layout and identical(@image, old @image)
   claim @gaps() == (old self).gaps().with_item_at(drive, true)
   claim @spares_unplugged(old self, drive)
@@ -176,11 +182,26 @@ pub fn Drives.unplug(edit self, drive: Size) {
 
   :present(pulled) = replace(edit @drives[drive], :failed) else never
   var regions = List<Region>()
-  for stored in take pulled.regions { regions.push(Region.new(stored)) }
+  for stripe, stored in take pulled.regions {
+    invariant can_match(regions, @image[..stripe], @layout, drive, @was_damaged)
+
+    region = Region.new(stored, proof_only(@image[stripe]))
+    proof if not @was_damaged {
+      unplugged.it_starts_with_every_share(
+        region,
+        @layout,
+        @image[stripe],
+        layouts.column_at(@layout, stripe, drive),
+      )
+    }
+
+    regions.push(region)
+  }
+
   @drives[drive] = :unplugged(regions)
 }
 
-// `patches` has the bytes for each stale span of each stripe.
+// `patches` has what the drive lacks in each stale span of each stripe.
 pub fn Drives.plug_in(edit self, drive: Size, patches: [List<List<u8>>], edit meter: Transfer) {
   proved require drive < @layout.drive_count() and @is_unplugged(drive)
   proved require patches.size == @stripe_count()
@@ -199,14 +220,15 @@ pub fn Drives.plug_in(edit self, drive: Size, patches: [List<List<u8>>], edit me
   @returned.push(drive)
 }
 
-// Whether these are the bytes that belong in each of an unplugged drive's stale spans of a stripe.
+// Whether these are what an unplugged drive lacks in each of its stale spans of a stripe.
 pub spec fn Drives.are_patches(self, drive: Int, stripe: Int, patches: [List<u8>]) -> Bool {
   column = layouts.column_at(@layout, stripe, drive)
   patches.size == @stale_spans(drive, stripe).size
     and every k, span in @stale_spans(drive, stripe) {
       patches[k].size == span.size()
         and (not @is_undamaged() or every at in Int(span.start)..span.end {
-          patches[k][at - span.start] == @byte(stripe, column, at)
+          (@unpatched_byte(drive, stripe, at) ^ patches[k][at - span.start])
+            == @byte(stripe, column, at)
         })
     }
 }
@@ -217,6 +239,21 @@ pub spec fn Drives.stale_spans(self, drive: Int, stripe: Int) -> [Span] {
   } else {
     []
   }
+}
+
+pub spec fn Drives.unpatched_byte(self, drive: Int, stripe: Int, at: Int) -> u8 {
+  if @drives.get(drive) is some(:unplugged(regions)) and 0 <= stripe < regions.size {
+    regions[stripe].byte(at)
+  } else {
+    0
+  }
+}
+
+// Whether an unplugged drive lacks the share of any byte at a place.
+pub spec fn Drives.lacks_any(self, drive: Int, place: Place) -> Bool {
+  @drives.get(drive) is some(:unplugged(regions))
+    and place.stripe < regions.size
+    and regions[place.stripe].shortfall.lacks_any(place.column, place.span)
 }
 
 // Changes one byte behind the store's back, and keeps no record of that.
@@ -276,11 +313,40 @@ pub fn Drives.stale(self, drive: Size, stripe: Size) -> read SpanSet {
   proved require drive < @layout.drive_count() and @is_unplugged(drive)
   proved require stripe < @stripe_count()
   claim result.spans == @stale_spans(drive, stripe)
+  claim every place: Place {
+    if place.stripe == stripe and @lacks_any(drive, place) { not result.spans.is_empty() }
+  }
+
   claim if @is_released(stripe) { result.spans.is_empty() }
   claim result.is_below(@columns(stripe)[layouts.column_at(@layout, stripe, drive)].size)
 
   :unplugged(regions) = @drives[drive] else never
   regions[stripe].stale
+}
+
+// What has to be worked out to bring an unplugged drive up to date with a stripe.
+pub fn Drives.shortfall(self, drive: Size, stripe: Size) -> read Shortfall {
+  spec column = layouts.column_at(@layout, stripe, drive)
+  proved require drive < @layout.drive_count() and @is_unplugged(drive) and @is_allocated(stripe)
+  claim result.is_below(@layout.column_size)
+  claim every place: Place {
+    if place.stripe == stripe {
+      @lacks_any(drive, place) == result.lacks_any(place.column, place.span)
+    }
+  }
+
+  claim if @is_undamaged() {
+    every at in 0..Int(@layout.column_size) {
+      @unpatched_byte(drive, stripe, at) == result.held(@layout, @columns(stripe), column, at)
+    }
+  }
+
+  :unplugged(regions) = @drives[drive] else never
+  proof if @is_undamaged() {
+    unplugged.only_its_shortfall_is_missing(regions[stripe], @layout, @columns(stripe), column)
+  }
+
+  regions[stripe].shortfall
 }
 
 // Whether a column's drive is there.
@@ -401,6 +467,73 @@ pub spec fn Drives.can_stand_for(self, bytes: [u8], meant: [u8]) -> Bool {
   bytes.size == meant.size and (not @is_undamaged() or bytes == meant)
 }
 
+// Has each unplugged drive with a place's parity do without its share, so that it can be changed.
+// `bytes` is what it holds, or none if that's zeros.
+pub fn Drives.leave_out(edit self, place: Place, bytes: [u8]?) {
+  proved require @is_allocated(place.stripe) and place.is_inside(@layout)
+  proved require @stands_at(place, bytes)
+  claim @layout == old @layout and identical(@image, old @image)
+  claim @has_same_bays(old self) and @is_undamaged() == (old self).is_undamaged()
+  claim @has_left_out(place.stripe, place.column, place.span)
+
+  @leave_out_of(@layout.p_column(), place, bytes)
+  @leave_out_of(@layout.q_column(), place, bytes)
+}
+
+pub spec fn Drives.stands_at(self, place: Place, bytes: [u8]?) -> Bool {
+  (bytes is none or bytes?.size == place.span.size())
+    and (not @is_undamaged() or every at in Int(place.span.start)..place.span.end {
+      @byte(place.stripe, place.column, at) == byte_or_zero(bytes, at - place.span.start)
+    })
+}
+
+fn Drives.leave_out_of(edit self, column: Size, place: Place, bytes: [u8]?) {
+  proved require @is_allocated(place.stripe) and place.is_inside(@layout)
+  proved require @layout.data_columns <= column < @layout.drive_count() and @stands_at(place, bytes)
+  claim @layout == old @layout and identical(@image, old @image)
+  claim @has_same_bays(old self) and @is_undamaged() == (old self).is_undamaged()
+  claim every drive, bay in @drives {
+    if layouts.column_at(@layout, place.stripe, drive) == column {
+      bay.has_left_out(place.stripe, place.column, place.span)
+    } else {
+      identical(bay, (old @drives)[drive])
+    }
+  }
+
+  proof layouts.column_at_undoes_drive_of(@layout, place.stripe, column)
+  :unplugged(regions) = edit @drives[@layout.drive_of(place.stripe, column)] else return
+  regions[place.stripe].leave_out(@layout, column, place.column, place.span, bytes)
+}
+
+// Whether no unplugged parity depends on a span of a data column.
+pub spec fn Drives.has_left_out(self, stripe: Int, column: Int, span: Span) -> Bool {
+  every drive, bay in @drives {
+    layouts.column_at(@layout, stripe, drive) < @layout.data_columns
+      or bay.has_left_out(stripe, column, span)
+  }
+}
+
+spec fn Bay.has_left_out(self, stripe: Int, column: Int, span: Span) -> Bool {
+  :unplugged(regions) = self else return true
+  0 <= stripe < regions.size and every at in Int(span.start)..span.end {
+    regions[stripe].stale.has(at) and regions[stripe].shortfall.lacks(column, at)
+  }
+}
+
+pub spec fn Drives.still_leaves_out(self, before: Drives, stripe: Int, span: Span) -> Bool {
+  every from: Int {
+    if before.has_left_out(stripe, from, span) { @has_left_out(stripe, from, span) }
+  }
+}
+
+// Whether a span can be overwritten without leaving an unplugged drive's record wrong.
+pub spec fn Drives.can_overwrite(self, stripe: Int, column: Int, span: Span) -> Bool {
+  @covers(stripe, column, span)
+    and (column >= @layout.data_columns
+      or not @is_undamaged()
+      or @has_left_out(stripe, column, span))
+}
+
 // `meant` is what the bytes would be if there had been no damage.
 pub fn Drives.write(
   edit self,
@@ -412,8 +545,9 @@ pub fn Drives.write(
   edit meter: Transfer,
 ) {
   require bytes.size == span.size()
-  proved require @covers(stripe, column, span) and @can_stand_for(bytes, meant)
+  proved require @can_overwrite(stripe, column, span) and @can_stand_for(bytes, meant)
   claim @differs_only_at(old self, stripe, column, span)
+  claim @still_leaves_out(old self, stripe, span)
   claim every at in Int(span.start)..span.end {
     @byte(stripe, column, at) == meant[at - span.start]
   }
@@ -459,8 +593,9 @@ pub spec fn Drives.is_corrected_from(self, before: Drives) -> Bool {
 }
 
 pub fn Drives.zero(edit self, stripe: Size, column: Size, span: Span, edit meter: Transfer) {
-  proved require @covers(stripe, column, span)
+  proved require @can_overwrite(stripe, column, span)
   claim @differs_only_at(old self, stripe, column, span)
+  claim @still_leaves_out(old self, stripe, span)
   claim every at in Int(span.start)..span.end { @byte(stripe, column, at) == 0 }
   claim meter.is_up_by(old meter, 0, @bytes_reached(stripe, column, span))
 
@@ -472,7 +607,8 @@ pub fn Drives.zero(edit self, stripe: Size, column: Size, span: Span, edit meter
   drive.regions[stripe][span.start..span.end].fill(0)
 }
 
-// Adds factor times the bytes to a span. A real drive would have to read it and write it back.
+// Adds factor times a place's bytes to its parity. A real drive would have to read that and write
+// it back. An unplugged one has nothing to record, since the place has been left out of it.
 pub fn Drives.fold(
   edit self,
   stripe: Size,
@@ -485,7 +621,10 @@ pub fn Drives.fold(
 ) {
   require bytes.size == span.size()
   proved require @covers(stripe, column, span) and @can_stand_for(bytes, meant)
+  proved require column >= @layout.data_columns
+    and any from: Int { @has_left_out(stripe, from, span) }
   claim @differs_only_at(old self, stripe, column, span)
+  claim @still_leaves_out(old self, stripe, span)
   claim every at in Int(span.start)..span.end {
     @byte(stripe, column, at)
       == ((old self).byte(stripe, column, at) ^ multiply(factor, meant[at - span.start]))
@@ -500,17 +639,7 @@ pub fn Drives.fold(
   proof layouts.column_at_undoes_drive_of(@layout, stripe, column)
   spec sum = folded(@image[stripe][column][span.start..span.end], factor, meant)
   @image = proof_only(overwritten(@image, stripe, column, span, sum))
-
-  // With more than two drives missing, the bytes to work this out from may be on another unplugged
-  // drive, which may in turn need this one. So it's kept whole.
-  number = @layout.drive_of(stripe, column)
-  if @drives[number] is :unplugged(_) and @drives.count(bay => bay is not :present(_)) > 2 {
-    :unplugged(regions) = edit @drives[number] else never
-    return regions[stripe].keep_fold(span, factor, bytes)
-  }
-
-  edit bay = @drives[number]
-  :present(drive) = edit bay else return bay.miss_change(stripe, span)
+  :present(drive) = edit @drives[@layout.drive_of(stripe, column)] else return
   meter.bytes_read = plus(meter.bytes_read, span.size())
   meter.bytes_written = plus(meter.bytes_written, span.size())
   field.add_multiple(edit drive.regions[stripe][span.start..span.end], factor, bytes)
@@ -659,9 +788,20 @@ pub fn Drives.revise_missing(
 fn miss_changes(edit region: Region, layout: Layout, column: Size, places: [Place]) {
   proved require every place in places { place.span.end <= region.size() }
   claim region.size() == (old region).size() and region.on_drive() == (old region).on_drive()
-  claim every at: Int { region.byte(at) == (old region).byte(at) }
+  claim region.follows(old region)
+    and identical(region.shortfall.shares, old region.shortfall.shares)
+  claim every at: Int {
+    region.stale.has(at) or region.byte(at) == (old region).byte(at)
+  }
+
   claim every at: Int {
     if (old region).stale.has(at) or is_changed(layout, column, at, places) { region.stale.has(at) }
+  }
+
+  claim every at: Int {
+    if (old region).shortfall.afresh.has(at) or is_changed(layout, column, at, places) {
+      region.shortfall.afresh.has(at)
+    }
   }
 
   for place in places {
@@ -684,15 +824,22 @@ fn Drives.reset(edit self, stripe: Size, size: u32) {
   @image = proof_only(
     if stripe < @image.size { @image.with_item_at(stripe, zeros) } else { @image + [zeros] }
   )
-  for edit bay in @drives {
+  proof parity.zeros_have_parity(zeros, @layout.data_columns)
+  for number, edit bay in @drives {
     match edit bay {
       :present(drive) => {
         drive.regions.grow_to(stripe + 1, [])
         drive.regions[stripe] = List.filled(size, 0)
       }
       :unplugged(regions) => {
-        regions.grow_to(stripe + 1, Region.new([]))
-        regions[stripe].miss_reset(size)
+        regions.grow_to(stripe + 1, Region.new([], proof_only([])))
+        regions[stripe].miss_reset(size, proof_only(zeros))
+        proof unplugged.it_starts_with_every_share(
+          regions[stripe],
+          @layout,
+          zeros,
+          layouts.column_at(@layout, stripe, number),
+        )
       }
       :failed => {}
     }

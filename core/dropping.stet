@@ -131,6 +131,9 @@ fn zero_those_present(edit drives: Drives, number: Size, lost: [Resident], edit 
   claim not drives.is_undamaged() or identical(drives, old drives)
 
   for resident in lost {
+    invariant drives.differs_only_in(old drives, number) and drives.is_allocated(number)
+    invariant not drives.is_undamaged() or identical(drives, old drives)
+
     if drives.has(number, resident.column) {
       drives.zero(number, resident.column, resident.span, edit meter)
     }

@@ -21,6 +21,7 @@ import ./rebuilding
 import ./repair { is_fetched, is_sound }
 import ./repair
 import ./scrubbing
+import ./shortfall { Shortfall }
 import ./stripe as records
 import ./stripe { MessageId, Resident, Stripe }
 
@@ -431,6 +432,14 @@ pub fn Pool.unplug_drive(edit self, drive: Size) {
   claim @drives.spares_unplugged(old @drives, drive)
   claim @drives.loose() == (old @drives).loose().with_item_at(drive, true)
 
+  prove every number in 0..@stripes.size {
+    parity.has_parity(@drives.columns(number), @drives.layout.data_columns)
+  } by {
+    if not @is_in_use(number) {
+      parity.zeros_have_parity(@drives.columns(number), @drives.layout.data_columns)
+    }
+  }
+
   @drives.unplug(drive)
 }
 
@@ -466,7 +475,7 @@ pub fn Pool.rebuild_drive(edit self, drive: Size, edit meter: Transfer) -> Messa
   claim @has_no_lost_bytes()
 
   // The drive counts as missing until it's complete, so that nothing is worked out from its blanks.
-  whole = Span.whole_column(@drives.layout)
+  everything = Shortfall.everything(@drives.layout)
   var regions = List.filled(@stripes.size, List<u8>())
   for number, slot in @stripes {
     invariant @drives.is_corrected_from(old @drives)
@@ -479,7 +488,7 @@ pub fn Pool.rebuild_drive(edit self, drive: Size, edit meter: Transfer) -> Messa
       stripe,
       number,
       column,
-      [whole],
+      everything,
       edit flaws,
       edit meter,
     )
@@ -499,18 +508,50 @@ pub fn Pool.lacks_drives_to_plug_in(self, drive: Size) -> Bool {
   claim result == @needs_a_lost_message(drive)
 
   for number in 0..@stripes.size {
-    stale = @drives.stale(drive, number)
-    if stale.spans.is_empty() { continue }
-    column = @drives.layout.column_on(number, drive)
-    for resident in @lost_in(number, Set()) {
-      if resident.place_in(number).affects(@drives.layout, column)
-          and stale.overlaps(resident.span) {
-        return true
+    invariant every id: MessageId {
+      every place: Place {
+        if place.stripe < number and @holds(id, place) and @is_needed_by(drive, place) {
+          not @has_lost_byte(place)
+        }
+      }
+    }
+
+    if not @lost_and_needed(drive, number, Set()).is_empty() { return true }
+  }
+
+  false
+}
+
+// Returns a stripe's messages that an unplugged drive needs, and that are `listed` or have a lost
+// byte.
+fn Pool.lost_and_needed(self, drive: Size, number: Size, listed: Set<MessageId>) -> List<Resident> {
+  proved require drive < @drives.layout.drive_count() and @drives.is_unplugged(drive)
+  proved require number < @stripes.size
+  claim every resident in result {
+    place = resident.place_in(number)
+    @holds(resident.id, place)
+      and @is_among(listed, resident.id, place)
+      and @is_needed_by(drive, place)
+  }
+
+  claim every id: MessageId {
+    every place: Place {
+      if place.stripe == number
+          and @holds(id, place)
+          and @is_among(listed, id, place)
+          and @is_needed_by(drive, place) {
+        result.has(Resident { id, column: place.column, span: place.span })
       }
     }
   }
 
-  false
+  if @drives.stale(drive, number).spans.is_empty() { return [] }
+  column = @drives.layout.column_on(number, drive)
+  shortfall = @drives.shortfall(drive, number)
+  @lost_in(number, listed).filter(resident => {
+    resident.place_in(number).affects(@drives.layout, column)
+      and shortfall.overlaps(resident.column, resident.span)
+  })
 }
 
 // If it finds messages beyond repair, it lists them, leaves the drive unplugged, and returns the
@@ -548,13 +589,14 @@ pub fn Pool.plug_in_drive(edit self, drive: Size, edit meter: Transfer) -> Messa
     if spans.is_empty() { continue }
     prove every span in spans { span.end <= @drives.layout.column_size }
     column = @drives.layout.column_on(number, drive)
+    shortfall = copy @drives.shortfall(drive, number)
     var flaws = List<Flaw>()
     bytes = rebuilding.recover_column(
       edit @drives,
       stripe,
       number,
       column,
-      spans,
+      shortfall,
       edit flaws,
       edit meter,
       :read_only,
@@ -570,10 +612,10 @@ pub fn Pool.plug_in_drive(edit self, drive: Size, edit meter: Transfer) -> Messa
     // These save a long search.
     prove every k, span in spans {
       every at in Int(span.start)..span.end {
-        not @drives.is_undamaged() or pieces[k][at - span.start] == @drives.byte(number, column, at)
+        not @drives.is_undamaged()
+          or (@drives.unpatched_byte(drive, number, at) ^ pieces[k][at - span.start])
+            == @drives.byte(number, column, at)
       }
-    } by {
-      prove rebuilding.is_in_any(spans, at)
     }
 
     prove (old @drives).are_patches(drive, number, pieces)

@@ -2,29 +2,35 @@
 import ./checking { Flaw, Mode }
 import ./checking
 import ./drives { Drives, Transfer }
+import ./field { multiply }
 import ./field
-import ./layout { Layout, Span }
-import ./parity { DataColumn, p_of, q_of }
-import ./parity
+import ./layout { Span }
+import ./loss { has_lost_byte }
 import ./repair { is_sound }
-import ./stripe { Stripe }
+import ./shortfall as shortfalls
+import ./shortfall { Shortfall, held_of, share_of, weight_in }
+import ./spans { SpanSet }
+import ./stripe { Resident, Stripe }
 
-// Returns a missing column, which is right at the spans that are asked for. That's of no use if it
-// adds any flaws.
+// Returns the sum of the shares that a missing column lacks, at each of its offsets. That's of no
+// use if it adds any flaws.
 pub fn recover_column(
   edit drives: Drives,
   stripe: Stripe,
   number: Size,
   missing: Size,
-  spans: [Span],
+  shortfall: Shortfall,
   edit flaws: List<Flaw>,
   edit meter: Transfer,
   mode: Mode = :correcting,
 ) -> List<u8> {
-  proved require is_sound(drives, stripe, number)
-  proved require every column in 0..drives.layout.data_columns {
-    if column == missing or missing >= drives.layout.data_columns {
-      checking.can_read(drives, stripe, stripe, number, column, spans)
+  spec columns = (old drives).columns(number)
+  proved require is_sound(drives, stripe, number) and shortfall.is_below(drives.layout.column_size)
+  proved require every resident: Resident {
+    if stripe.holds(resident)
+        and resident.place_in(number).affects(drives.layout, missing)
+        and shortfall.lacks_any(resident.column, resident.span) {
+      not has_lost_byte(drives, stripe, resident.place_in(number))
     }
   }
 
@@ -32,11 +38,13 @@ pub fn recover_column(
   claim drives.is_corrected_from(old drives) and checking.are_flaws_of(flaws, stripe, drives)
   claim if mode is :read_only { identical(drives, old drives) }
   claim result.size == drives.layout.column_size and every at, byte in result {
-    if drives.is_undamaged() and is_in_any(spans, at) { byte == drives.byte(number, missing, at) }
+    if drives.is_undamaged() {
+      (shortfall.held(drives.layout, columns, missing, at) ^ byte)
+        == drives.byte(number, missing, at)
+    }
   }
 
   layout = drives.layout
-  spec columns = drives.columns(number)
   var sum = List.filled(layout.column_size, u8(0))
   for column in 0..layout.data_columns {
     invariant drives.is_corrected_from(old drives)
@@ -45,36 +53,51 @@ pub fn recover_column(
     // The columns so far have added their shares, which in the end make up the missing column.
     invariant if drives.is_undamaged() {
       every at, byte in sum {
-        not is_in_any(spans, at) or byte == share_of(layout, columns, missing, at, column)
+        shortfall.is_made_up_by(byte, layout, columns, missing, at, column)
       }
     }
 
+    spec before = sum
     weight = weight_in(layout, missing, column)
     if weight != 0 {
+      offsets = shortfall.offsets(column)
       bytes = checking.read_column(
         edit drives,
         stripe,
         stripe,
         number,
         column,
-        spans,
+        offsets.spans,
         edit flaws,
         edit meter,
         mode,
       )
-      field.add_multiple(edit sum, weight, bytes)
+      add_at(edit sum, weight, bytes, offsets)
     }
 
     prove every at, byte in sum {
-      not drives.is_undamaged()
-        or not is_in_any(spans, at)
-        or byte == share_of(layout, columns, missing, at, column + 1)
+      if drives.is_undamaged() {
+        shortfall.is_made_up_by(byte, layout, columns, missing, at, column + 1)
+      }
     } by {
-      field.zero_and_one(drives.byte(number, column, at))
+      shortfalls.one_is_made_up(shortfall, before[at], byte, layout, columns, missing, at, column)
     }
   }
 
   sum
+}
+
+// Adds a multiple of a column's bytes to a sum, at just some offsets.
+fn add_at(edit sum: [u8], weight: u8, bytes: [u8], offsets: SpanSet) {
+  proved require sum.size == bytes.size and offsets.is_below(sum.size)
+  claim every at, byte in sum {
+    byte
+      == if offsets.has(at) { (old sum)[at] ^ multiply(weight, bytes[at]) } else { (old sum)[at] }
+  }
+
+  for span in offsets.spans {
+    field.add_multiple(edit sum[span.start..span.end], weight, bytes[span.start..span.end])
+  }
 }
 
 // Returns just the bytes at some spans of a column, so that the rest needn't be kept.
@@ -86,21 +109,4 @@ pub fn pieces_of(column: [u8], spans: [Span]) -> List<List<u8>> {
   }
 
   spans.map(span => copy column[span.start..span.end])
-}
-
-pub spec fn is_in_any(spans: [Span], at: Int) -> Bool {
-  any span in spans { span.has(at) }
-}
-
-// What the first n data columns add to a column's byte.
-spec fn share_of(layout: Layout, columns: [List<u8>], column: Int, at: Int, n: Int) -> u8 {
-  if column == layout.p_column() { return p_of(columns, at, n) }
-  if column == layout.q_column() { return q_of(columns, at, n) }
-  if column < n { parity.byte_at(columns, column, at) } else { 0 }
-}
-
-// How many times a data column counts toward another column's bytes, or its own.
-fn weight_in(layout: Layout, column: Size, data_column: DataColumn) -> u8 {
-  if column == data_column or column == layout.p_column() { return 1 }
-  if column == layout.q_column() { parity.weight_in_q(data_column) } else { 0 }
 }

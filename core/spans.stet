@@ -1,4 +1,5 @@
 // A set of a column's offsets, kept as the fewest spans.
+import ./count { plus }
 import ./layout { Span }
 
 pub type SpanSet { pub readonly spans: List<Span> = [] }
@@ -41,9 +42,58 @@ pub fn SpanSet.add(edit self, span: Span) {
   @spans.remove_range(first + 1, last)
 }
 
+pub fn SpanSet.add_all(edit self, other: SpanSet) {
+  claim every at: Int { @has(at) == ((old self).has(at) or other.has(at)) }
+  claim every end: Int {
+    if (old self).is_below(end) and other.is_below(end) { @is_below(end) }
+  }
+
+  for turn, span in other.spans {
+    invariant every at: Int {
+      @has(at) == ((old self).has(at) or any k in 0..turn { other.spans[k].has(at) })
+    }
+
+    @add(span)
+  }
+}
+
+// How many offsets it has.
+pub fn SpanSet.size(self) -> Int {
+  claim result >= 0
+
+  var size = 0
+  for span in @spans { size = plus(size, span.size()) }
+  size
+}
+
+// Returns the first stretch of a span that has none of its offsets.
+pub fn SpanSet.first_gap(self, within: Span) -> Span? {
+  claim if result is some(gap) {
+    within.start <= gap.start < gap.end <= within.end
+      and every at in Int(gap.start)..gap.end { not @has(at) }
+  }
+
+  claim every at in Int(within.start)..(result?.start else within.end) { @has(at) }
+
+  next = @spans.partition_point(span => span.start <= within.start)
+  start = if next == 0 { within.start } else { max(within.start, @spans[next - 1].end) }
+  end = if next == @spans.size { within.end } else { min(within.end, @spans[next].start) }
+  if start < end { Span { start, end } } else { none }
+}
+
 pub fn SpanSet.overlaps(self, span: Span) -> Bool {
-  claim result == any other in @spans { other.overlaps(span) }
+  claim result == any at in Int(span.start)..span.end { @has(at) }
 
   next = @spans.get(@spans.partition_point(other => other.end <= span.start)) else return false
-  max(next.start, span.start) < min(next.end, span.end)
+  first = max(next.start, span.start)
+  prove @has(first)
+  first < min(next.end, span.end)
+}
+
+pub proof fn an_overlap_has_an_offset(set: SpanSet) {
+  claim every span in set.spans {
+    every part: Span {
+      if span.overlaps(part) { set.has(max(span.start, part.start)) }
+    }
+  }
 }

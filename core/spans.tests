@@ -21,4 +21,17 @@ test "a set has just the offsets that were added, in the fewest spans" (
 
   span = span_of(asked)
   expect set.overlaps(span) == marks[span.start..span.end].has(true)
+  expect set.size() == marks.count(is_marked => is_marked)
+
+  var rest = copy span, gaps = SpanSet.new()
+  while set.first_gap(rest) is some(gap) {
+    expect not marks[gap.start..gap.end].has(true)
+    gaps.add(gap)
+    rest.start = gap.end
+  }
+
+  var joined = copy set
+  joined.add_all(gaps)
+  set.add(span)
+  expect joined.spans == set.spans
 }

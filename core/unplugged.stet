@@ -3,7 +3,10 @@ import ./count { plus }
 import ./drives { Transfer }
 import ./field { multiply }
 import ./field
-import ./layout { Span }
+import ./layout { Layout, Span }
+import ./parity { DataColumn, byte_at, has_parity }
+import ./shortfall as shortfalls
+import ./shortfall { Shortfall, held_of, weight_in }
 import ./spans { SpanSet }
 
 // A multiple of some bytes, to be added to a span.
@@ -11,14 +14,23 @@ data Fold { span: Span, factor: u8, bytes: List<u8> } where bytes.size == span.s
 
 // `stored` is on the drive, so it's out of reach. The rest is in memory. If the stripe has been
 // opened or released since, the region is to be cleared to `blank_size` zeros. The `folds` come
-// after that. `stale` has the offsets of all other changes, whose bytes will have to be worked out.
+// after that, and take deleted messages out of parity. `shortfall` is what's then left to work out,
+// and `stale` has the offsets of all of the changes.
+//
+// `seen` has the stripe's columns as of when the region was last up to date. Only proofs see it.
 pub type Region {
   stored: List<u8>,
   blank_size: u32? = none,
   folds: List<Fold> = [],
+  pub readonly shortfall: Shortfall = Shortfall {},
   pub readonly stale: SpanSet = SpanSet.new(),
+  seen: ProofOnly<List<List<u8>>>,
 }
   claim @stale.is_below(@blank_size else @stored.size)
+  claim @shortfall.is_below(@blank_size else @stored.size)
+  claim every from: Int {
+    every at: Int { @stale.has(at) or not @shortfall.lacks(from, at) }
+  }
   claim every fold in @folds { fold.span.end <= (@blank_size else @stored.size) }
   claim every pub method except [plug_in] { identical(@stored, old @stored) }
 
@@ -26,8 +38,11 @@ pub spec fn Region.on_drive(self) -> [u8] { @stored }
 
 pub spec fn Region.size(self) -> Int { @blank_size else @stored.size }
 
-// What it will hold at an offset once it's plugged in, unless that's stale.
+pub spec fn Region.last_seen(self) -> [List<u8>] { @seen }
+
+// What it will hold at an offset once it's plugged in, before its shortfall is added.
 pub spec fn Region.byte(self, at: Int) -> u8 {
+  if @shortfall.afresh.has(at) { return 0 }
   after_folds(if @blank_size is none { @stored.get(at) else 0 } else { 0 }, @folds, at)
 }
 
@@ -41,71 +56,300 @@ spec fn after_folds(byte: u8, folds: [Fold], at: Int) -> u8 {
   }
 }
 
-// Whether it has recorded all that's needed to end up with these bytes.
-pub spec fn Region.leads_to(self, right: [u8], was_damaged: Bool) -> Bool {
-  @size() == right.size
-    and (was_damaged or every at, byte in right { @stale.has(at) or @byte(at) == byte })
+// Whether it has recorded all that's needed to end up as one of a stripe's columns.
+pub spec fn Region.leads_to(
+  self,
+  layout: Layout,
+  columns: [List<u8>],
+  column: Size,
+  was_damaged: Bool,
+) -> Bool {
+  columns.get(column) is some(right)
+    and @size() == right.size
+    and (was_damaged
+      or (@has_its_shares(layout, column)
+        and @lacks_each_change(layout, columns, column)
+        and every at, byte in right { @stale.has(at) or @byte(at) == byte }))
 }
 
-pub fn Region.new(take stored: List<u8>) -> Region {
-  claim result.leads_to(stored, false) and result.stale.spans.is_empty()
+// Whether its bytes are made of just the shares that it doesn't lack.
+pub spec fn Region.has_its_shares(self, layout: Layout, column: Size) -> Bool {
+  opaque
+
+  every at in 0..@size() { @byte(at) == @shortfall.held(layout, @seen, column, at) }
+}
+
+// Whether it lacks the share of each byte that has changed.
+spec fn Region.lacks_each_change(self, layout: Layout, columns: [List<u8>], column: Size) -> Bool {
+  every from in 0..layout.data_columns {
+    every at: Int {
+      (from != column and column < layout.data_columns)
+        or @shortfall.lacks(from, at)
+        or byte_at(columns, from, at) == byte_at(@seen, from, at)
+    }
+  }
+}
+
+// Whether its record has only grown.
+pub spec fn Region.follows(self, before: Region) -> Bool {
+  @size() == before.size() and identical(@seen, before.seen) and every layout: Layout {
+    every column: Size {
+      if before.has_its_shares(layout, column) { @has_its_shares(layout, column) }
+    }
+  }
+}
+
+pub proof fn only_its_shortfall_is_missing(
+  region: Region,
+  layout: Layout,
+  columns: [List<u8>],
+  column: Size,
+) {
+  require region.leads_to(layout, columns, column, false)
+  claim every at in 0..region.size() {
+    region.byte(at) == region.shortfall.held(layout, columns, column, at)
+  } by {
+    if not region.shortfall.afresh.has(at) {
+      shortfalls.the_same_is_held(
+        layout, region.seen, columns, region.shortfall.shares, column, at, layout.data_columns,
+      )
+    }
+  }
+}
+
+// Whether it has missed nothing since the stripe had these columns, and it had these bytes.
+pub spec fn Region.is_up_to_date(self, bytes: [u8], columns: [List<u8>]) -> Bool {
+  @size() == bytes.size
+    and identical(@seen, columns)
+    and @shortfall.shares.is_empty()
+    and @shortfall.afresh.spans.is_empty()
+    and every at, byte in bytes { @byte(at) == byte }
+}
+
+pub proof fn it_starts_with_every_share(
+  region: Region,
+  layout: Layout,
+  columns: [List<u8>],
+  column: Size,
+) {
+  require column < layout.drive_count(), columns.size == layout.drive_count()
+  require region.is_up_to_date(columns[column], columns), has_parity(columns, layout.data_columns)
+  claim region.has_its_shares(layout, column)
+
+  prove every at in 0..region.size() {
+    region.byte(at) == region.shortfall.held(layout, columns, column, at)
+  } by {
+    shortfalls.all_are_held(
+      layout, columns, region.shortfall.shares, column, at, layout.data_columns,
+    )
+  }
+}
+
+pub fn Region.new(take stored: List<u8>, take columns: ProofOnly<List<List<u8>>>) -> Region {
+  claim result.is_up_to_date(stored, columns) and result.stale.spans.is_empty()
   claim result.on_drive() == stored
 
-  Region { stored }
+  Region { stored, seen: columns }
 }
 
-pub fn Region.miss_reset(edit self, size: u32) {
-  claim @leads_to(repeated_byte(0, size), false)
+pub fn Region.miss_reset(edit self, size: u32, take columns: ProofOnly<List<List<u8>>>) {
+  claim @is_up_to_date(repeated_byte(0, size), columns)
 
   @blank_size = size
   @folds = []
+  @shortfall = Shortfall {}
   @stale = SpanSet.new()
+  @seen = columns
 }
 
+// Records that a span was overwritten, so that its bytes have to be worked out afresh.
 pub fn Region.miss_change(edit self, span: Span) {
   proved require span.end <= @size()
-  claim @size() == (old self).size() and every at: Int { @byte(at) == (old self).byte(at) }
+  claim @follows(old self) and identical(@shortfall.shares, old @shortfall.shares)
+  claim every at: Int { span.has(at) or @byte(at) == (old self).byte(at) }
   claim every at: Int { @stale.has(at) == ((old @stale).has(at) or span.has(at)) }
+  claim every at: Int {
+    @shortfall.afresh.has(at) == ((old @shortfall).afresh.has(at) or span.has(at))
+  }
 
   @stale.add(span)
+  @shortfall.afresh.add(span)
 }
 
-pub fn Region.keep_fold(edit self, span: Span, factor: u8, bytes: [u8]) {
-  proved require span.end <= @size() and bytes.size == span.size()
-  claim @size() == (old self).size() and identical(@stale, old @stale)
+// Records that a parity column is to do without a data column's share of a span. `bytes` is what
+// the data column has there, or none if that's zeros. They're kept only where the drive has their
+// share, so a message that was put and then deleted without it leaves nothing behind.
+pub fn Region.leave_out(
+  edit self,
+  layout: Layout,
+  column: Size,
+  from: DataColumn,
+  span: Span,
+  bytes: [u8]?,
+) {
+  proved require span.end <= @size() and from < layout.data_columns
+  proved require if bytes is some(message) { message.size == span.size() }
+  claim @size() == (old self).size() and identical(@last_seen(), (old self).last_seen())
+  claim every at: Int { span.has(at) or @byte(at) == (old self).byte(at) }
+  claim every at: Int { @stale.has(at) == ((old @stale).has(at) or span.has(at)) }
+  claim every other: Int {
+    every at: Int {
+      @shortfall.lacks(other, at)
+        == ((old @shortfall).lacks(other, at) or (other == from and span.has(at)))
+    }
+  }
+
+  claim if (old self).has_its_shares(layout, column) and (old self).has_seen(from, span, bytes) {
+    @has_its_shares(layout, column)
+  }
+
+  @keep_folds(from, span, weight_in(layout, column, from), bytes)
+  proof if (old self).has_its_shares(layout, column) and (old self).has_seen(from, span, bytes) {
+    prove every at in 0..@size() { @byte(at) == @shortfall.held(layout, @seen, column, at) } by {
+      prove (old self).byte(at) == (old @shortfall).held(layout, @seen, column, at)
+      shortfalls.one_more_is_lacking(old @shortfall, @shortfall, layout, @seen, column, at, from)
+      field.zero_and_one(weight_in(layout, column, from))
+    }
+  }
+}
+
+// Whether these are the bytes whose shares it has, in a span of a data column.
+pub spec fn Region.has_seen(self, from: Int, span: Span, bytes: [u8]?) -> Bool {
+  every at in Int(span.start)..span.end {
+    @shortfall.lacks(from, at) or byte_at(@seen, from, at) == byte_or_zero(bytes, at - span.start)
+  }
+}
+
+pub spec fn byte_or_zero(bytes: [u8]?, index: Int) -> u8 {
+  if bytes is some(message) { message.get(index) else 0 } else { 0 }
+}
+
+fn Region.keep_folds(edit self, from: DataColumn, span: Span, factor: u8, bytes: [u8]?) {
+  proved require span.end <= @size()
+  proved require if bytes is some(message) { message.size == span.size() }
+  claim identical(self, Region { ..old self, folds: @folds, shortfall: @shortfall, stale: @stale })
+  claim identical(@shortfall.afresh, old @shortfall.afresh)
+  claim every at: Int { @stale.has(at) == ((old @stale).has(at) or span.has(at)) }
+  claim every other: Int {
+    every at: Int {
+      shortfalls.is_left_out(@shortfall.shares, other, at)
+        == (shortfalls.is_left_out(old @shortfall.shares, other, at)
+          or (other == from and span.has(at)))
+    }
+  }
+
   claim every at: Int {
     @byte(at)
-      == if span.has(at) {
-        (old self).byte(at) ^ multiply(factor, bytes[at - span.start])
+      == if bytes is some(message) and span.has(at) and not (old @shortfall).lacks(from, at) {
+        (old self).byte(at) ^ multiply(factor, message[at - span.start])
       } else {
         (old self).byte(at)
       }
   }
 
-  @folds.push(Fold { span, factor, bytes })
+  @shortfall.shares.grow_to(from + 1, SpanSet.new())
+  if bytes is some(message) {
+    add_folds(edit @folds, span, factor, message, @shortfall.shares[from])
+  }
+
+  @shortfall.shares[from].add(span)
+  @stale.add(span)
 }
 
-// Brings it up to date, given the bytes for each of its stale spans, and returns what it holds.
+// Adds folds for a multiple of a span's bytes, other than at some offsets.
+fn add_folds(edit folds: List<Fold>, span: Span, factor: u8, bytes: [u8], skipped: SpanSet) {
+  proved require bytes.size == span.size()
+  claim (old folds).is_prefix_of(folds)
+  claim every k in (old folds).size..folds.size { folds[k].span.end <= span.end }
+  claim every byte: u8 {
+    every at: Int {
+      after_folds(byte, folds, at)
+        == if span.has(at) and not skipped.has(at) {
+          after_folds(byte, old folds, at) ^ multiply(factor, bytes[at - span.start])
+        } else {
+          after_folds(byte, old folds, at)
+        }
+    }
+  }
+
+  claim terminates
+
+  var rest = span
+  while skipped.first_gap(rest) is some(gap) {
+    decreases Int(rest.end) - rest.start
+    invariant span.start <= rest.start and rest.end == span.end
+    invariant every byte: u8 {
+      every at: Int {
+        after_folds(byte, folds, at)
+          == if span.start <= at < rest.start and not skipped.has(at) {
+            after_folds(byte, old folds, at) ^ multiply(factor, bytes[at - span.start])
+          } else {
+            after_folds(byte, old folds, at)
+          }
+      }
+    }
+
+    folds.push(Fold {
+      span: gap,
+      factor,
+      bytes: bytes[gap.start - span.start..gap.end - span.start],
+    })
+
+    rest.start = gap.end
+  }
+}
+
+// Brings it up to date, given its shortfall's bytes for each stale span, and returns what it holds.
+// Each stale offset is written once, and is read first unless it's worked out afresh.
 pub fn Region.plug_in(take self, patches: [List<u8>], edit meter: Transfer) -> List<u8> {
   proved require patches.size == @stale.spans.size
   proved require every k, span in @stale.spans { patches[k].size == span.size() }
   claim result.size == (old self).size()
   claim every at, byte in result { (old @stale).has(at) or byte == (old self).byte(at) }
   claim every k, span in (old @stale).spans {
-    every at in Int(span.start)..span.end { result[at] == patches[k][at - span.start] }
+    every at in Int(span.start)..span.end {
+      result[at] == ((old self).byte(at) ^ patches[k][at - span.start])
+    }
   }
 
   var bytes = if @blank_size is some(size) { List.filled(size, u8(0)) } else { take @stored }
   for fold in @folds {
     field.add_multiple(edit bytes[fold.span.start..fold.span.end], fold.factor, fold.bytes)
-    meter.bytes_read = plus(meter.bytes_read, fold.span.size())
-    meter.bytes_written = plus(meter.bytes_written, fold.span.size())
   }
 
-  for k, span in @stale.spans {
-    bytes[span.start..span.end].copy_from(patches[k])
-    meter.bytes_written = plus(meter.bytes_written, span.size())
-  }
-
+  clear(edit bytes, @shortfall.afresh)
+  prove every at, byte in bytes { byte == (old self).byte(at) }
+  add_patches(edit bytes, @stale, patches)
+  meter.bytes_read = plus(meter.bytes_read, @stale.size() - @shortfall.afresh.size())
+  meter.bytes_written = plus(meter.bytes_written, @stale.size())
   bytes
+}
+
+fn clear(edit bytes: [u8], offsets: SpanSet) {
+  proved require offsets.is_below(bytes.size)
+  claim every at, byte in bytes {
+    byte == if offsets.has(at) { 0 } else { (old bytes)[at] }
+  }
+
+  for span in offsets.spans { bytes[span.start..span.end].fill(0) }
+}
+
+fn add_patches(edit bytes: [u8], offsets: SpanSet, patches: [List<u8>]) {
+  proved require offsets.is_below(bytes.size) and patches.size == offsets.spans.size
+  proved require every k, span in offsets.spans { patches[k].size == span.size() }
+  claim every at, byte in bytes { offsets.has(at) or byte == (old bytes)[at] }
+  claim every k, span in offsets.spans {
+    every at in Int(span.start)..span.end {
+      bytes[at] == ((old bytes)[at] ^ patches[k][at - span.start])
+    }
+  }
+
+  prove every byte: u8 { multiply(1, byte) == byte } by { field.zero_and_one(byte) }
+  for turn, span in offsets.spans {
+    invariant every at, byte in bytes {
+      byte == (old bytes)[at] or any k in 0..turn { offsets.spans[k].has(at) }
+    }
+
+    field.add_multiple(edit bytes[span.start..span.end], 1, patches[turn])
+  }
 }

@@ -8,10 +8,10 @@ import ./helpers {
 // The new message goes to offsets 4 and 5 of column 2.
 fn put_and_delete(edit store: Store) { expect store.put("!?") == 5 and store.delete(2) }
 
-test "only the offsets that changed are written, from the messages that are there now" {
+test "only the offsets that changed are written, and only the new message is read" {
   var store = four_messages(), steady = four_messages()
   (drive, bytes_read, bytes_written) =
-    each((0, 0, 0), (1, 0, 4), (2, 3 * 2, 2), (3, 10 + 6 + 4 + 2, 6), (4, 10 + 6 + 4 + 2, 6))
+    each((0, 0, 0), (1, 0, 4), (2, 3 * 2, 2), (3, 6 + 2, 6), (4, 6 + 2, 6))
   store.unplug_drive(drive)
   put_and_delete(edit store)
   put_and_delete(edit steady)

@@ -3,6 +3,12 @@
 
 pub data Kept { bytes: List<u8>, stripe: Int, column: Int, offset: Int }
 
+// Whether two messages share an offset of a stripe.
+pub fn Kept.is_beside(self, other: Kept) -> Bool {
+  @stripe == other.stripe
+    and max(@offset, other.offset) < min(@offset + @bytes.size, other.offset + other.bytes.size)
+}
+
 pub data Plain {
   data_columns: Int,
   column_size: Int,

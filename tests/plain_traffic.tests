@@ -4,8 +4,7 @@ import ./plain { Kept, Plain }
 
 pub type Kind = put | delete | drop
 
-// A delete is `remembered` if over two drives were missing.
-pub data Change { kind: Kind, id: Int, kept: Kept, is_remembered: Bool }
+pub data Change { kind: Kind, id: Int, kept: Kept }
 
 // `unplugged` has some of the missing drives, each with the changes that have been made without it.
 pub data Meter {
@@ -29,31 +28,27 @@ pub fn Meter.restore(edit self, drive: Int) {
   @unplugged.swap_remove(drive)
 }
 
-// Each changed offset is written once, and each message that it depends on is read once. Parity is
-// read and written for a delete that's remembered. Returns false if such a message is lost.
+// Each changed offset is written once. Parity is read first, unless there was a drop at that
+// offset. Each message that's needed is read once. Returns false if such a message is lost.
 pub fn Meter.plug_in(edit self, plain: Plain, drive: Int) -> Bool {
   var cost = Transfer {}
   for stripe, _ in plain.filled {
-    column = (drive - stripe).floor_mod(plain.data_columns + 2)
-    is_parity = column >= plain.data_columns
-    var is_stale = List.filled(plain.column_size, false)
-    for change in @unplugged[drive] {
-      (kept, size) = (change.kept, change.kept.bytes.size)
-      if kept.stripe != stripe { continue }
-      if is_parity and change.is_remembered {
-        cost = plus(cost, Transfer { bytes_read: size, bytes_written: size })
-      } else if is_parity or kept.column == column {
-        is_stale[kept.offset..kept.offset + size].fill(true)
+    var is_written = List.filled(plain.column_size, false), is_fresh = copy is_written
+    for change in @missed(plain, drive, stripe) {
+      (start, end) = (change.kept.offset, change.kept.offset + change.kept.bytes.size)
+      is_written[start..end].fill(true)
+      if change.kind is :drop or not has_parity(plain, drive, stripe) {
+        is_fresh[start..end].fill(true)
       }
     }
 
-    cost.bytes_written += is_stale.count(is_so => is_so)
-    for _, kept in plain.messages {
-      if kept.stripe != stripe or not (is_parity or kept.column == column) { continue }
-      if not is_stale[kept.offset..kept.offset + kept.bytes.size].has(true) { continue }
-      if @is_lost(plain, kept, 0, kept.bytes.size) { return false }
-      cost.bytes_read += @cost_of_reading(plain, kept)
-    }
+    cost.bytes_written += is_written.count(is_so => is_so)
+    cost.bytes_read += is_written.count(is_so => is_so) - is_fresh.count(is_so => is_so)
+  }
+
+  for kept in @needed_by(plain, drive) {
+    if @is_lost(plain, kept, 0, kept.bytes.size) { return false }
+    cost.bytes_read += @cost_of_reading(plain, kept)
   }
 
   @traffic.repair = plus(@traffic.repair, cost)
@@ -61,10 +56,42 @@ pub fn Meter.plug_in(edit self, plain: Plain, drive: Int) -> Bool {
   true
 }
 
+// An unplugged drive needs each message whose put it missed, and each that its parity covers at the
+// offsets of a drop that it missed.
+pub fn Meter.needed_by(self, plain: Plain, drive: Int) -> List<Kept> {
+  plain.messages.filter_map((id, kept) => {
+    is_needed = @missed(plain, drive, kept.stripe).any(change => match change.kind {
+      :put => change.id == id
+      :delete => false
+      :drop => has_parity(plain, drive, kept.stripe) and kept.is_beside(change.kept)
+    })
+
+    if is_needed { copy kept } else { none }
+  })
+}
+
+// The changes to an unplugged drive's column of a stripe.
+fn Meter.missed(self, plain: Plain, drive: Int, stripe: Int) -> List<Change> {
+  @unplugged[drive].filter(change => {
+    change.kept.stripe == stripe
+      and (has_parity(plain, drive, stripe)
+        or change.kept.column == column_on(plain, drive, stripe))
+  })
+}
+
+fn column_on(plain: Plain, drive: Int, stripe: Int) -> Int {
+  (drive - stripe).floor_mod(plain.data_columns + 2)
+}
+
+fn has_parity(plain: Plain, drive: Int, stripe: Int) -> Bool {
+  column_on(plain, drive, stripe) >= plain.data_columns
+}
+
 // A drive may be refused only if it missed a drop, or the put of a message that's now lost.
 pub fn Meter.may_refuse(self, plain: Plain, drive: Int) -> Bool {
   @unplugged[drive].any(change => match change.kind {
-    :put => plain.messages.has(change.id) and @is_lost(plain, change.kept, 0, change.kept.bytes.size)
+    :put =>
+      plain.messages.has(change.id) and @is_lost(plain, change.kept, 0, change.kept.bytes.size)
     :delete => false
     :drop => true
   })
@@ -77,8 +104,8 @@ pub fn Meter.forget_released(edit self, plain: Plain) {
   }
 }
 
-fn Meter.record(edit self, kind: Kind, id: Int, kept: Kept, is_remembered: Bool = false) {
-  for _, edit changes in @unplugged { changes.push(Change { kind, id, kept, is_remembered }) }
+fn Meter.record(edit self, kind: Kind, id: Int, kept: Kept) {
+  for _, edit changes in @unplugged { changes.push(Change { kind, id, kept }) }
 }
 
 pub fn Meter.is_missing(self, plain: Plain, stripe: Int, column: Int) -> Bool {
@@ -146,7 +173,7 @@ pub fn Meter.delete(edit self, plain: Plain, id: Int) {
   }
 
   @traffic.deletes = plus(@traffic.deletes, @cost_of_change(plain, kept))
-  @record(:delete, id, kept, is_remembered: @missing.size > 2)
+  @record(:delete, id, kept)
 }
 
 // At each offset that a lost message covers, the parity that's there is written afresh. That takes

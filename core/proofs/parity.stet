@@ -95,3 +95,5 @@ proof fn xor_regroups(a: u8, b: u8, c: u8, d: u8) {
 pub proof fn xor_moves(a: u8, b: u8, c: u8) {
   claim (a ^ (b ^ c)) == ((a ^ b) ^ c) and ((a ^ c) ^ b) == ((a ^ b) ^ c) by bits
 }
+
+pub proof fn xor_cancels(a: u8, b: u8, c: u8) { claim ((a ^ b) ^ (b ^ c)) == (a ^ c) by bits }

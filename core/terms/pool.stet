@@ -27,7 +27,7 @@ pub spec fn Pool.has_no_lost_bytes(self) -> Bool {
   }
 }
 
-// Whether a message has a lost byte, and a share in some change that an unplugged drive has missed.
+// Whether a message has a lost byte, and a share that an unplugged drive lacks.
 pub spec fn Pool.needs_a_lost_message(self, drive: Int) -> Bool {
   any id: MessageId {
     any place: Place {
@@ -38,7 +38,7 @@ pub spec fn Pool.needs_a_lost_message(self, drive: Int) -> Bool {
 
 pub spec fn Pool.is_needed_by(self, drive: Int, place: Place) -> Bool {
   place.affects(@drives.layout, column_at(@drives.layout, place.stripe, drive))
-    and any span in @drives.stale_spans(drive, place.stripe) { span.overlaps(place.span) }
+    and @drives.lacks_any(drive, place)
 }
 
 // Whether each message that's left has a lost byte just if it did before.
