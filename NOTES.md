@@ -1,11 +1,7 @@
 # Notes
 
 ## Open questions
-1. Should one lost message be able to keep a whole drive out? Say that a drive is unplugged, misses
-   a put, and then two others fail. If what it missed can't be worked out, plugging it in is
-   refused, as the ticket says. The only way on is `drop_lost`, which also gives up all of the older
-   messages that the drive would have saved. Giving up just those that are in the way would take a
-   new call.
+None.
 
 ## Rules that must always hold
 1. With no damage, every live message reads back exactly, with any two drives missing. However many
@@ -22,7 +18,7 @@
 6. Consolidation takes the emptiest eligible stripes first, and never leaves a live message
    unprotected.
 7. The reports of space and traffic account for every byte.
-8. A message is given up only if it's lost, and only by `drop_lost`.
+8. A message is given up only if it's lost, and only by `drop_lost` or `drop_lost_for`.
 9. Whatever drives have failed, dropping the lost messages and then rebuilding each missing drive
    gives a store that again survives any two failures. With a scrub of everything first, that holds
    whatever was damaged, and no damage is left on any drive.
@@ -91,8 +87,13 @@
   parity covers at the offsets of a drop that it missed. A deleted message is instead kept in
   memory, and folded out of the drive's parity when that's plugged in.
 - Plugging in is refused only if a message that it needs can't be read: with `TooManyMissing` if one
-  has a lost byte, and otherwise with `BeyondRepair`, which lists it. Other lost messages don't
-  matter. With no damage, it's never refused if every other missing drive went missing before it.
+  has a lost byte, and otherwise with `BeyondRepair`, which lists all such messages and has the
+  lowest id. Other lost messages don't matter. With no damage, it's never refused if every other
+  missing drive went missing before it.
+- For `drop_lost_for`, a stripe keeps a drive out if the drive needs one of its lost messages. One
+  that's only listed as beyond repair is read again first, as repair traffic, and doesn't count if
+  that succeeds. It gives up only messages that were listed before the call, so damage that nobody
+  had found can still keep the drive out afterward.
 - Once drives have been plugged back in, a damaged message is also tried as it would be worked out
   with them missing again. So such a store can recover a few messages that another would refuse.
 - Plugging in checks what it reads, but corrects nothing, and takes no message off the list. Damage

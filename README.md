@@ -41,11 +41,12 @@ demo/main.stet goes on to rebuild drives and consolidate. Build it with
 | `consolidate(below_percent, max_stripes)` | Moves the messages out of stripes that are under 50% full (by default), emptiest first, and releases those stripes. Ids don't change. It passes over a stripe with a message that's beyond repair. | `DriveMissing` |
 | `fail_drive(drive)` | Destroys a drive and all that it held. | `NoSuchDrive` |
 | `unplug_drive(drive)` | Makes a drive missing, and keeps its bytes. It does nothing to one that's missing already. | `NoSuchDrive` |
-| `plug_in_drive(drive)` | Makes an unplugged drive present again, and writes just the changes that it missed. It's refused for a failed drive, or if those changes depend on a message that can't be read. | `NoSuchDrive`, `DriveMissing`, `TooManyMissing`, `BeyondRepair` |
+| `plug_in_drive(drive)` | Makes an unplugged drive present again, and writes just the changes that it missed. It's refused for a failed drive, or if a missed put or drop depends on a message that can't be read. | `NoSuchDrive`, `DriveMissing`, `TooManyMissing`, `BeyondRepair` |
 | `damage(stripe, column, offset, mask)` | Simulates silent damage, by XORing one byte with the mask. | `NoSuchByte`, `DriveMissing` |
 | `scrub(stripe)` | Checks every byte of one stripe, or by default of all, and corrects what it can. Returns the bytes `corrected` on each drive, and those stripes' `lost` messages. | |
 | `lost_messages()` | Returns the ids of the messages that are lost to missing drives, or were found beyond repair, lowest first, without causing traffic. | |
 | `drop_lost()` | Gives up all of those, which are then as if deleted, and returns the same list. | |
+| `drop_lost_for(drive)` | Does the same for just the stripes that keep an unplugged drive out. It gives up nothing for a drive that isn't unplugged, or could be plugged in. | `NoSuchDrive` |
 | `rebuild_drive(drive)` | Replaces a missing drive, and works out what it held. It's refused while any message is lost, or if it finds one beyond repair. | `NoSuchDrive`, `TooManyMissing`, `BeyondRepair` |
 | `space()` | Reports live, deleted, unfilled, free and parity bytes. Its `wasted_bytes()` is the deleted and the unfilled. | |
 | `traffic` | Has the bytes read and written for puts, gets, deletes, consolidation, repair and scrubs. | |
@@ -175,6 +176,8 @@ from damage is only tested.
   message isn't listed.
 - `drop_lost` removes just the messages that were listed, and every other keeps its id and place.
   A missing drive isn't rebuilt while any is listed.
+- `drop_lost_for` removes just the messages that it returns, and every other keeps its id and place.
+  Each was listed, and in a stripe where the drive's record calls for a listed message.
 - A get or a delete corrects only its own message. It reads and writes only inside that message's
   byte range of its stripe's columns, and `get_range` also keeps within 4 KiB of the range that was
   asked for. A delete may also release a stripe that it has emptied.
@@ -216,7 +219,9 @@ bring them back. In such a store, no call fails with `BeyondRepair`, and a scrub
 - `lost_messages` lists just the lost messages, each once and lowest first.
 - `drop_lost` removes just those, returns that list, and changes nothing if it's empty. Afterward
   none is lost. Every other message keeps its id, place and bytes, and the same drives are missing.
-  Only `delete` and `drop_lost` ever remove a message, and `delete` refuses one that's lost.
+  Only a delete or a drop ever removes a message, and `delete` refuses one that's lost.
+- `drop_lost_for` gives up all of the lost messages of the stripes for which plugging the drive in
+  would be refused, and no others.
 - `drop_lost` writes only inside the lost messages' byte ranges of their stripes' columns, and reads
   only inside those of messages that share an offset with one. It adds only to the repair traffic,
   and may also release a stripe that it has emptied.

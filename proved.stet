@@ -14,9 +14,12 @@ pub type Step =
   | unplug_drive(Int)
   | plug_in_drive(Int)
   | drop_lost
+  | drop_lost_for(Int)
   | rebuild_drive(Int)
   | damage(Int, Int, Int, u8)
   | scrub(Int?)
+
+fn Step.is_a_drop(self) -> Bool { self is :drop_lost | :drop_lost_for(_) }
 
 // With no damage, whatever was done to a store before a message was put, and whatever is done
 // afterward short of deleting it, or dropping it once it's lost, it reads back exactly. The read is
@@ -30,7 +33,7 @@ pub fn a_message_reads_back(take store: Store, message: [u8], steps: [Step]) -> 
 
     if step is :damage(_, _, _, _) { continue }
     if step is :delete(deleted) and deleted == id { continue }
-    if step is :drop_lost and store.lost_messages().has(id) { continue }
+    if step.is_a_drop() and store.lost_messages().has(id) { continue }
     take_step(edit store, step)
   }
 
@@ -121,7 +124,7 @@ fn take_step(edit store: Store, step: Step) {
       store.has_given_out(id)
         and (store.message(id) == (old store).message(id)
           or (step is :delete(deleted) and deleted == id and store.message(id) is none)
-          or (step is :drop_lost and (old store).is_lost(id) and store.message(id) is none))
+          or (step.is_a_drop() and (old store).is_lost(id) and store.message(id) is none))
     }
   }
 
@@ -136,6 +139,7 @@ fn take_step(edit store: Store, step: Step) {
       :unplug_drive(drive) => store.unplug_drive(drive)
       :plug_in_drive(drive) => store.plug_in_drive(drive)
       :drop_lost => _ = store.drop_lost()
+      :drop_lost_for(drive) => _ = store.drop_lost_for(drive)
       :rebuild_drive(drive) => store.rebuild_drive(drive)
       :damage(stripe, column, offset, mask) => store.damage(stripe, column, offset, mask)
       :scrub(stripe) => _ = store.scrub(stripe)

@@ -156,7 +156,7 @@ pub type Store {
   claim every pub method except [damage] { @is_undamaged() == (old self).is_undamaged() }
   claim every pub method except [peek] { Store.peek never called }
   claim every pub method except [plug_in_drive] { Drives.plug_in never called }
-  claim every pub method except [put, delete, drop_lost] {
+  claim every pub method except [put, delete, drop_lost, drop_lost_for] {
     every id: MessageId { @message(id) == (old self).message(id) }
   }
 
@@ -494,8 +494,8 @@ pub fn Store.unplug_drive(edit self, drive: Int) fails NoSuchDrive {
 }
 
 // Makes an unplugged drive present again, and brings it up to date with the changes that it missed.
-// Does nothing if it isn't missing. It's refused if the drive has failed, or if working out those
-// changes would take a message that can't be read. The drive then stays as it is.
+// Does nothing if it isn't missing. It's refused if the drive has failed, or if a put or a drop
+// that it missed would take a message that can't be read. The drive then stays as it is.
 pub fn Store.plug_in_drive(edit self, drive: Int)
     fails NoSuchDrive | DriveMissing | TooManyMissing | BeyondRepair {
   claim fails NoSuchDrive == not 0 <= drive < @layout.drive_count()
@@ -612,14 +612,42 @@ pub fn Store.drop_lost(edit self) -> List<MessageId> {
 
   lost = @lost_messages()
   if lost.is_empty() { return lost }
-  listed = @pool.take_beyond_repair()
+  listed = @pool.unlist(lost)
   for number in 0..@pool.stripes.size {
-    invariant @has_dropped(old self, listed, 0, number)
+    invariant @has_dropped(old self, listed, range_list(0, number))
 
     @drop_lost_in(number, listed)
   }
 
+  prove every number in 0..@pool.stripes.size { range_list(0, @pool.stripes.size).has(number) } by {
+    prove range_list(0, @pool.stripes.size)[number] == number
+  }
+
   lost
+}
+
+// Gives up the lost messages of just the stripes that keep an unplugged drive out, as `drop_lost`
+// would, and returns their ids, lowest first. Any other drive has no such stripes.
+pub fn Store.drop_lost_for(edit self, drive: Int) -> List<MessageId> fails NoSuchDrive {
+  claim fails == not 0 <= drive < @layout.drive_count()
+  claim if not (old self).is_unplugged(drive) { identical(self, old self) }
+  claim if succeeds {
+    every id: MessageId {
+      if result.has(id) or @is_undamaged() { result.has(id) == (old self).is_in_the_way(id, drive) }
+    }
+  }
+
+  claim if succeeds {
+    result.is_sorted() and every id: MessageId {
+      if result.has(id) { @message(id) is none } else { @keeps(old self, id) }
+    }
+  }
+
+  claim @traffic == Traffic { ..old @traffic, repair: @traffic.repair }
+
+  if not 0 <= drive < @layout.drive_count() { fail NoSuchDrive { drive } }
+  if not @pool.drives.is_unplugged(drive) { return [] }
+  @drop_lost_in_each(@pool.stripes_keeping_out(drive, edit @traffic.repair))
 }
 
 // Replaces a missing drive, and works out all that it held. Does nothing if it isn't missing. It's
@@ -838,9 +866,31 @@ fn Store.lacks_drives_for(self, id: MessageId) -> Bool {
   @places.get(id) is some(some(place)) and @pool.lacks_drives_for(place)
 }
 
+fn Store.drop_lost_in_each(edit self, numbers: [Size]) -> List<MessageId> {
+  proved require every number in numbers { number < @pool.stripes.size }
+  claim @has_dropped(old self, old @pool.beyond_repair, numbers) and result.is_sorted()
+  claim every id: MessageId { result.has(id) == (old self).is_lost_in(id, numbers) }
+
+  var lost = List<MessageId>()
+  for turn, number in numbers {
+    invariant every id: MessageId { lost.has(id) == @is_lost_in(id, numbers[..turn]) }
+
+    lost.append(@lost_messages_in(number))
+  }
+
+  listed = @pool.unlist(lost)
+  for turn, number in numbers {
+    invariant @has_dropped(old self, listed, numbers[..turn])
+
+    @drop_lost_in(number, listed)
+  }
+
+  lost.sorted()
+}
+
 fn Store.drop_lost_in(edit self, number: Size, listed: Set<MessageId>) {
   proved require number < @pool.stripes.size and (listed.is_empty() or not @is_undamaged())
-  claim @has_dropped(old self, listed, number, number + 1)
+  claim @has_dropped(old self, listed, [number])
   claim before Drives.read(_, stripe, _, span, _) { (old @pool).is_beside_a_loss(stripe, span) }
   claim before Drives.write(_, stripe, _, span) { (old @pool).is_in_a_loss(listed, stripe, span) }
   claim before Drives.correct { not (old self).is_undamaged() }

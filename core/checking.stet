@@ -180,6 +180,23 @@ pub fn read_column(
   bytes
 }
 
+// Whether a message can be read whole. This corrects nothing.
+pub fn can_recover(
+  edit drives: Drives,
+  stripe: Stripe,
+  number: Size,
+  resident: Resident,
+  edit meter: Transfer,
+) -> Bool {
+  proved require is_sound(drives, stripe, number) and stripe.holds(resident)
+  proved require resident.place_in(number).is_inside(drives.layout)
+  proved require not has_lost_byte(drives, stripe, resident.place_in(number))
+  claim identical(drives, old drives)
+
+  var bytes = List.filled(resident.span.size(), u8(0))
+  read_into(edit bytes, edit drives, stripe, number, resident, edit meter, :read_only).is_empty()
+}
+
 // Fetches and checks a whole message. Returns the chunks that are beyond repair.
 fn read_into(
   edit bytes: [u8],

@@ -303,12 +303,19 @@ fn Pool.erase(edit self, id: MessageId, place: Place, message: [u8], edit meter:
   }
 }
 
-// Empties the list of messages that are beyond repair, and returns it, so that they can be dropped.
-pub fn Pool.take_beyond_repair(edit self) -> Set<MessageId> {
-  claim identical(result, old @beyond_repair) and @beyond_repair.is_empty()
+// Takes some messages off the list of those that are beyond repair, so that they can be dropped.
+// Returns the list as it was.
+pub fn Pool.unlist(edit self, ids: [MessageId]) -> Set<MessageId> {
+  claim identical(result, old @beyond_repair)
+  claim every id: MessageId {
+    @beyond_repair.has(id) == (result.has(id) and not ids.has(id))
+  }
+
   claim identical(self, Pool { ..old self, beyond_repair: @beyond_repair })
 
-  replace(edit @beyond_repair, Set())
+  listed = copy @beyond_repair
+  for id in ids { @beyond_repair.swap_remove(id) }
+  listed
 }
 
 // Gives up a stripe's messages that are `listed` or have a lost byte, and returns them. They have
@@ -522,6 +529,52 @@ pub fn Pool.lacks_drives_to_plug_in(self, drive: Size) -> Bool {
   false
 }
 
+pub fn Pool.stripes_keeping_out(edit self, drive: Size, edit meter: Transfer) -> List<Size> {
+  proved require drive < @drives.layout.drive_count() and @drives.is_unplugged(drive)
+  claim identical(self, old self) and every number in result { number < @stripes.size }
+  claim every number: Size {
+    if result.has(number) or @drives.is_undamaged() {
+      result.has(number) == (old self).has_loss_needed_by(drive, number)
+    }
+  }
+
+  var numbers = List<Size>()
+  for number in 0..@stripes.size {
+    invariant identical(self, old self) and every earlier in numbers { earlier < number }
+    invariant every earlier in 0..number {
+      if numbers.has(earlier) or @drives.is_undamaged() {
+        numbers.has(earlier) == (old self).has_loss_needed_by(drive, earlier)
+      }
+    }
+
+    if @keeps_out(drive, number, edit meter) { numbers.push(number) }
+  }
+
+  numbers
+}
+
+// Whether a stripe has a lost message that an unplugged drive needs. One that's only listed as
+// beyond repair is tried again, since plugging the drive in would do that.
+fn Pool.keeps_out(edit self, drive: Size, number: Size, edit meter: Transfer) -> Bool {
+  proved require drive < @drives.layout.drive_count() and @drives.is_unplugged(drive)
+  proved require number < @stripes.size
+  claim identical(self, old self)
+  claim if result or @drives.is_undamaged() {
+    result == (old self).has_loss_needed_by(drive, number)
+  }
+
+  needed = @lost_and_needed(drive, number, @beyond_repair)
+  if needed.any(resident => @lacks_drives_for(resident.place_in(number))) { return true }
+  for resident in needed {
+    invariant identical(self, old self)
+
+    stripe = @stripes[number] else never
+    if not checking.can_recover(edit @drives, stripe, number, resident, edit meter) { return true }
+  }
+
+  false
+}
+
 // Returns a stripe's messages that an unplugged drive needs, and that are `listed` or have a lost
 // byte.
 fn Pool.lost_and_needed(self, drive: Size, number: Size, listed: Set<MessageId>) -> List<Resident> {
@@ -555,7 +608,7 @@ fn Pool.lost_and_needed(self, drive: Size, number: Size, listed: Set<MessageId>)
 }
 
 // If it finds messages beyond repair, it lists them, leaves the drive unplugged, and returns the
-// lowest of their ids.
+// lowest of their ids. It goes through every stripe even so, to find all that keep the drive out.
 pub fn Pool.plug_in_drive(edit self, drive: Size, edit meter: Transfer) -> MessageId? {
   proved require drive < @drives.layout.drive_count() and @drives.is_unplugged(drive)
   proved require not @needs_a_lost_message(drive)
@@ -577,8 +630,9 @@ pub fn Pool.plug_in_drive(edit self, drive: Size, edit meter: Transfer) -> Messa
 
   // The drive is left alone until all that it missed is known. So are the others, since a message
   // that's past the limit can be readable only because a neighbor's damage cancels out.
-  var patches = List.filled(@stripes.size, List<List<u8>>())
+  var patches = List.filled(@stripes.size, List<List<u8>>()), found = List<MessageId>()
   for number, slot in @stripes {
+    invariant found.is_empty() or not @drives.is_undamaged()
     invariant identical(@drives, old @drives) and patches.size == @stripes.size
     invariant every done, bytes in patches {
       if done < number { (old @drives).are_patches(drive, done, bytes) } else { bytes.is_empty() }
@@ -601,12 +655,7 @@ pub fn Pool.plug_in_drive(edit self, drive: Size, edit meter: Transfer) -> Messa
       edit meter,
       :read_only,
     )
-    if not flaws.is_empty() {
-      found = flaws.map(flaw => flaw.resident.id)
-      @beyond_repair.extend(found)
-      return found.min()
-    }
-
+    found.append(flaws.map(flaw => flaw.resident.id))
     pieces = rebuilding.pieces_of(bytes, spans)
 
     // These save a long search.
@@ -620,6 +669,11 @@ pub fn Pool.plug_in_drive(edit self, drive: Size, edit meter: Transfer) -> Messa
 
     prove (old @drives).are_patches(drive, number, pieces)
     patches[number] = pieces
+  }
+
+  if not found.is_empty() {
+    @beyond_repair.extend(found)
+    return found.min()
   }
 
   @drives.plug_in(drive, patches, edit meter)

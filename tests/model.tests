@@ -20,6 +20,7 @@ type Step =
   | unplug(u8)
   | plug_in(u8)
   | drop_lost
+  | drop_lost_for(u8)
   | rebuild(u8)
   | consolidate(Percent, u8?)
 
@@ -117,6 +118,7 @@ test "and one whose drives are unplugged and plugged back in" (
       2 | 3 => :plug_in(pulled.last() else drive)
       4 => :plug_in(drive)
       5 if pick < 64 => :drop_lost
+      5 if pick < 128 => :drop_lost_for(drive)
       5 => :consolidate(100, none)
       else => if rng.below(100) < if turn % 60 < 35 { 80 } else { 30 } {
         :put(u16(pick))
@@ -153,7 +155,8 @@ fn Pair.run_through_outage(edit self, edit rng: random.Rng) {
       pick = u8(rng.below(256))
       @take_step(match rng.below(16) {
         0 => :drop_lost
-        1..=8 => :put(u16(pick))
+        1 => :drop_lost_for(pick)
+        2..=8 => :put(u16(pick))
         else => :delete(pick)
       })
     }
@@ -228,7 +231,8 @@ fn Pair.take_step(edit self, step: Step) {
       @meter.unplug(pick % drive_count)
     }
     :plug_in(pick) => @plug_in(pick % drive_count)
-    :drop_lost => @drop_lost()
+    :drop_lost => @expect_drop(@lost_ids(), @store.drop_lost())
+    :drop_lost_for(pick) => @drop_lost_for(pick % drive_count)
     :rebuild(pick) => @rebuild(pick % drive_count)
     :consolidate(percent, limit) => @consolidate(percent, limit.map(n => Size(n)))
   }
@@ -300,9 +304,18 @@ fn Pair.get_whole(edit self, id: Int) {
   }
 }
 
-fn Pair.drop_lost(edit self) {
-  lost = @lost_ids()
-  expect @store.drop_lost().map(id => Int(id)) == lost
+fn Pair.drop_lost_for(edit self, drive: Int) {
+  stripes = @meter.stripes_keeping_out(@plain, drive)
+  lost = @lost_ids().filter(id => stripes.has(@plain.messages[id].stripe))
+  @expect_drop(lost, @store.drop_lost_for(drive))
+  if @meter.unplugged.has(drive) {
+    var trial = copy @store
+    trial.plug_in_drive(drive)
+  }
+}
+
+fn Pair.expect_drop(edit self, lost: [Int], dropped: [MessageId]) {
+  expect dropped.map(id => Int(id)) == lost
   @meter.drop(@plain, lost)
 
   // The order only decides which stripe's number is the first to be used again.

@@ -70,6 +70,13 @@ pub fn Meter.needed_by(self, plain: Plain, drive: Int) -> List<Kept> {
   })
 }
 
+pub fn Meter.stripes_keeping_out(self, plain: Plain, drive: Int) -> List<Int> {
+  if not @unplugged.has(drive) { return [] }
+  @needed_by(plain, drive)
+    .filter(kept => @is_lost(plain, kept, 0, kept.bytes.size))
+    .map(kept => kept.stripe)
+}
+
 // The changes to an unplugged drive's column of a stripe.
 fn Meter.missed(self, plain: Plain, drive: Int, stripe: Int) -> List<Change> {
   @unplugged[drive].filter(change => {

@@ -36,6 +36,18 @@ pub spec fn Pool.needs_a_lost_message(self, drive: Int) -> Bool {
   }
 }
 
+// Whether an unplugged drive needs any of a stripe's lost messages.
+pub spec fn Pool.has_loss_needed_by(self, drive: Int, number: Int) -> Bool {
+  any id: MessageId {
+    any place: Place {
+      place.stripe == number
+        and @holds(id, place)
+        and @is_among(@beyond_repair, id, place)
+        and @is_needed_by(drive, place)
+    }
+  }
+}
+
 pub spec fn Pool.is_needed_by(self, drive: Int, place: Place) -> Bool {
   place.affects(@drives.layout, column_at(@drives.layout, place.stripe, drive))
     and @drives.lacks_any(drive, place)

@@ -51,6 +51,17 @@ pub spec fn Store.is_lost(self, id: MessageId) -> Bool {
   @places.get(id) is some(some(place)) and @pool.is_among(@pool.beyond_repair, id, place)
 }
 
+// Whether a message is lost, and an unplugged drive needs it or another lost one in its stripe.
+pub spec fn Store.is_in_the_way(self, id: MessageId, drive: Int) -> Bool {
+  @is_lost(id)
+    and @places.get(id) is some(some(place))
+    and @pool.has_loss_needed_by(drive, place.stripe)
+}
+
+spec fn Store.is_lost_in(self, id: MessageId, numbers: [Size]) -> Bool {
+  @is_lost(id) and @places.get(id) is some(some(place)) and numbers.has(place.stripe)
+}
+
 pub spec fn Store.has_no_lost_bytes(self) -> Bool {
   every id: MessageId { not @has_lost_byte(id) }
 }
@@ -78,15 +89,8 @@ spec fn Store.is_in_a_loss(self, stripe: Size, span: Span) -> Bool {
   @pool.is_in_a_loss(@pool.beyond_repair, stripe, span)
 }
 
-// Whether the lost messages of the stripes from first up to end are gone, and all else is as it
-// was.
-spec fn Store.has_dropped(
-  self,
-  before: Store,
-  listed: Set<MessageId>,
-  first: Int,
-  end: Int,
-) -> Bool {
+// Whether the lost messages of some stripes are gone, and all else is as it was.
+spec fn Store.has_dropped(self, before: Store, listed: Set<MessageId>, numbers: [Int]) -> Bool {
   @layout == before.layout
     and @next_id == before.next_id
     and @traffic == Traffic { ..before.traffic, repair: @traffic.repair }
@@ -96,7 +100,7 @@ spec fn Store.has_dropped(
     and @pool.keeps_losses(before.pool)
     and every id: MessageId {
       if before.places.get(id) is some(some(place))
-          and first <= place.stripe < end
+          and numbers.has(place.stripe)
           and before.pool.is_among(listed, id, place) {
         not @places.has(id)
       } else {
