@@ -98,17 +98,25 @@ if it has been found beyond repair. With damage, that can happen with fewer driv
    while a drive is still unplugged, start again.
 3. Save any parts of it that you want. `get_range` fails with `TooManyMissing` for a range with a
    lost byte, and with `BeyondRepair` for one that touches a chunk that it can't correct.
-4. Call `drop_lost()`. That can't be undone, even by plugging in a drive that had the messages, and
-   no other call gives up a lost message.
-5. Rebuild each missing drive. Puts work again once only two are missing, and consolidation once
+4. If a drive is still unplugged, call `drop_lost_for` with it, and start again. That gives up mail
+   only in the stripes that keep it out. Of several drives, take the last one out, if you know it.
+5. Once every unplugged drive is back, call `drop_lost()`. Neither kind of drop can be undone, even
+   by plugging in a drive that had the messages, and no other call gives up a lost message.
+6. Rebuild each missing drive. Puts work again once only two are missing, and consolidation once
    none is. No damage is then left on any drive.
+
+With no damage and at most two failed drives, these steps give up mail only in stripes where an
+unplugged drive missed a put or a drop.
 
 ```stet
 loop {
   waiting = store.unplugged_drives()
   for drive in waiting { store.plug_in_drive(drive) catch _ {} }
   if store.unplugged_drives() != waiting { continue }
-  if store.scrub().corrected.sum() == 0 or waiting.is_empty() { break }
+  corrected = store.scrub().corrected.sum()
+  refused = waiting.first() else break
+  if corrected > 0 { continue }
+  for id in store.drop_lost_for(refused) { Console.print("message {Int(id)} is lost") }
 }
 
 for id in store.lost_messages() { Console.print("message {Int(id)} is lost") }

@@ -36,7 +36,10 @@ fn main() {
     waiting = store.unplugged_drives()
     for drive in waiting { store.plug_in_drive(drive) catch _ {} }
     if store.unplugged_drives() != waiting { continue }
-    if store.scrub().corrected.sum() == 0 or waiting.is_empty() { break }
+    corrected = store.scrub().corrected.sum()
+    refused = waiting.first() else break
+    if corrected > 0 { continue }
+    for id in store.drop_lost_for(refused) { Console.print("message {Int(id)} is lost") }
   }
 
   Console.print("missing {store.missing_drives()}")

@@ -152,10 +152,12 @@ fn Trial.make_a_call(edit self) {
   match pick {
     0 | 1 if id is some(live) => @delete(live)
     2 | 3 if id is some(live) => @get(live)
+    4 if @rng.choice(@store.unplugged_drives()) is some(drive) and @rng.below(2) == 0 =>
+      _ = @drop_lost_for(drive)
     4 => @drop_lost()
     5 => @rebuild(@rng.choice(missing.keys()) else 0)
     6 => @consolidate()
-    7 => @scrub(@rng.below(3))
+    7 => _ = @scrub(@rng.below(3))
     else => @put()
   }
 
@@ -177,11 +179,19 @@ fn Trial.make_a_call(edit self) {
 
 // These are README.md's steps after a failure.
 fn Trial.recover(edit self) {
-  for _ in @store.unplugged_drives() {
-    for drive in @store.unplugged_drives() { @plug_in(drive) }
+  loop {
+    waiting = @store.unplugged_drives()
+    for drive in waiting { @plug_in(drive) }
+    if @store.unplugged_drives() != waiting { continue }
+    corrected = @scrub(none)
+    refused = waiting.first() else break
+    if corrected > 0 { continue }
+
+    // A user may also give up on the drives that are still out, and rebuild them.
+    if @rng.below(4) == 0 { break }
+    expect not @drop_lost_for(refused).is_empty()
   }
 
-  @scrub(none)
   var again = copy @store
   expect again.scrub().corrected.sum() == 0 and again.lost_messages() == @store.lost_messages()
   @drop_lost()
@@ -236,6 +246,20 @@ fn Trial.drop_lost(edit self) {
   lost = @lost()
   expect @store.drop_lost().map(id => Int(id)) == lost
   for id in lost.sorted_by(id => @plain.messages[id].stripe) { @plain.delete(id) }
+}
+
+// It gives up all of a stripe's lost messages or none, and none for a drive that could be plugged
+// in.
+fn Trial.drop_lost_for(edit self, drive: Int) -> List<Int> {
+  var other = copy @store
+  other.plug_in_drive(drive) catch _ {}
+  lost = @lost()
+  dropped = @store.drop_lost_for(drive).map(id => Int(id))
+  expect dropped.is_empty() or other.unplugged_drives().has(drive)
+  stripes = dropped.map(id => @plain.messages[id].stripe)
+  expect dropped == lost.filter(id => stripes.has(@plain.messages[id].stripe))
+  for id in dropped.sorted_by(id => @plain.messages[id].stripe) { @plain.delete(id) }
+  dropped
 }
 
 fn Trial.rebuild(edit self, drive: Int) {
@@ -293,7 +317,8 @@ fn Trial.consolidate(edit self) {
   expect emptied == @plain.consolidate(100, limit, @lost().map(id => @plain.messages[id].stripe))
 }
 
-fn Trial.scrub(edit self, stripe: Int?) {
+// Returns how many bytes it corrected.
+fn Trial.scrub(edit self, stripe: Int?) -> Int {
   (before, traffic) = (@damaged(), @store.traffic.scrubs)
   done = @store.scrub(stripe)
   corrected = before.difference(@damaged())
@@ -316,6 +341,8 @@ fn Trial.scrub(edit self, stripe: Int?) {
       kept.stripe == number and 0 <= offset - kept.offset < kept.bytes.size
     })
   }
+
+  corrected.size
 }
 
 // A message is safe if its own drive has its bytes undamaged, or if at most two columns of its

@@ -141,7 +141,31 @@ test "and one whose drives fail during an outage" (width: Width, height: Height,
   pair.run_through_outage(edit rng)
   var drives = pair.meter.unplugged.keys()
   rng.shuffle(edit drives)
-  for drive in drives { pair.take_step(:plug_in(u8(drive))) }
+
+  // The steps after a failure give up mail only in stripes where a drive missed a put or a drop.
+  spared = pair.plain.messages.keys().filter(id => {
+    stripe = pair.plain.messages[id].stripe
+    drives.all(
+      drive => pair.meter.missed(pair.plain, drive, stripe).all(change => change.kind is :delete)
+    )
+  })
+
+  pair.recover(drives)
+  expect spared.all(id => pair.plain.messages.has(id))
+  expect_survival(pair)
+}
+
+// These are README.md's steps after a failure, without the scrub.
+fn Pair.recover(edit self, take waiting: List<Int>) {
+  while waiting.first() is some(first) {
+    for drive in waiting { @take_step(:plug_in(u8(drive))) }
+    if @meter.unplugged.size == waiting.size { @take_step(:drop_lost_for(u8(first))) }
+    waiting.retain(drive => @meter.unplugged.has(drive))
+  }
+
+  @take_step(:drop_lost)
+  for drive in @meter.missing.keys() { @take_step(:rebuild(u8(drive))) }
+  expect @store.missing_drives().is_empty()
 }
 
 // Up to three drives are unplugged, and then up to two fail, with a few changes after each.

@@ -78,7 +78,7 @@ pub fn Meter.stripes_keeping_out(self, plain: Plain, drive: Int) -> List<Int> {
 }
 
 // The changes to an unplugged drive's column of a stripe.
-fn Meter.missed(self, plain: Plain, drive: Int, stripe: Int) -> List<Change> {
+pub fn Meter.missed(self, plain: Plain, drive: Int, stripe: Int) -> List<Change> {
   @unplugged[drive].filter(change => {
     change.kept.stripe == stripe
       and (has_parity(plain, drive, stripe)
