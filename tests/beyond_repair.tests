@@ -1,7 +1,8 @@
 // How a message that's beyond repair is listed, recovered or dropped.
 import stripes { BeyondRepair, Layout, Store, Traffic, Transfer }
 import ./helpers {
-  damage_tails, expect_same_columns, expect_survival, four_messages, ruin_message_3, text_of,
+  damage_tails, expect_same_columns, expect_survival, fail_drives, four_messages, ruin_message_3,
+  small_store, text_of,
 }
 
 fn with_message_3_listed() -> Store {
@@ -76,4 +77,37 @@ test "another message that a drop finds beyond repair joins the list, and harms 
   expect store.drop_lost() == [2]
   store.rebuild_drive(2)
   expect_survival(store, [(3, "safe"), (4, "tail")])
+}
+
+// Message 1 is alone in stripe 0, and message 5 in stripe 1, which is open.
+fn with_message_5_listed() -> Store {
+  var store = small_store()
+  ids = ["keep", "aaaaaa", "bbbbbbbbbb", "cccccccccc", "0123456789"].map(text => store.put(text))
+  for id in ids[1..4] { expect store.delete(id) }
+  for (column, mask) in [(0, 1), (3, 2), (4, 5)] { store.damage(1, column, 0, u8(mask)) }
+  expect store.scrub().lost == [5]
+  store
+}
+
+test "no message is moved beside one that's beyond repair" {
+  var store = with_message_5_listed()
+  expect store.consolidate().emptied == [0] and store.lost_messages() == [5]
+  fail_drives(edit store, [each(0..5), each(0..5)])
+  expect text_of(edit store, 1) == "keep"
+}
+
+test "nor is one put there" {
+  var store = with_message_5_listed()
+  id = store.put("new")
+  expect store.lost_messages() == [5]
+  fail_drives(edit store, [each(0..5), each(0..5)])
+  expect text_of(edit store, id) == "new"
+}
+
+test "its stripe stays open to messages that keep clear of it" {
+  var store = small_store()
+  for text in ["0123456789", "abcd", "efghij"] { _ = store.put(text) }
+  ruin_message_3(edit store)
+  expect store.get(3) fails BeyondRepair { id: 3 }
+  expect ["WXYZ", "!"].map(text => store.locate(store.put(text))?.stripe) == [0, 1]
 }
