@@ -22,7 +22,7 @@ import ./core/parity
 import ./core/pool { Pool }
 import ./core/pool as pools
 import ./core/protection
-import ./core/stripe { Resident }
+import ./core/stripe { Resident, Stripe }
 import ./core/stripe as records
 import ./core/unplugged { Region }
 
@@ -167,6 +167,10 @@ claim never uses Drives.region except [Drives.read, Drives.prefetch, Drives.writ
 // An unplugged drive's bytes are private to its regions, which give them up only in this way.
 claim never uses Region.plug_in except [Drives.plug_in]
 
+// A message only gets a place from `Pool.add`, which keeps it clear of those that are beyond
+// repair.
+claim never uses Stripe.add except [Pool.add]
+
 pub fn Store.new(layout: Layout = Layout {}) -> Store {
   claim result.layout == layout and result.missing_count() == 0 and result.traffic == Traffic {}
   claim result.is_undamaged() and every id: MessageId { result.message(id) is none }
@@ -190,6 +194,7 @@ pub fn Store.put(edit self, message: [u8]) -> MessageId fails TooLarge | TooMany
     every other: MessageId { other == result or @keeps(old self, other) }
   }
 
+  claim if succeeds and @places.get(result) is some(some(place)) { (old @pool).is_clear(place) }
   claim @traffic == Traffic { ..old @traffic, puts: @traffic.puts }
   claim if succeeds {
     @traffic.puts.is_up_by(
@@ -1039,7 +1044,9 @@ fn move(
   proved require places.get(id) is some(some(place)) and place == from
   proved require pool.is_checked(from, message)
   claim has_only_moved(old pool, pool, old places, places, from.stripe)
-  claim places.get(id) is some(some(place)) and place.stripe != from.stripe
+  claim places.get(id) is some(some(place))
+    and place.stripe != from.stripe
+    and (old pool).is_clear(place)
   claim every other: MessageId { other == id or places.get(other) == (old places).get(other) }
   claim pool.live_bytes() == (old pool).live_bytes() + from.span.size()
   claim meter.is_up_by(old meter, 2 * from.span.size(), 3 * from.span.size())

@@ -78,7 +78,7 @@ pub fn Pool.add(
 ) -> Place {
   require 0 < message.size <= @drives.layout.column_size
   proved require @drives.can_stand_for(message, meant) and are_alike(message, meant)
-  claim @has_added(old self, id, result, meant)
+  claim @has_added(old self, id, result, meant) and (old self).is_clear(result)
   claim meter.is_up_by(old meter, parity_bytes(@drives, result), changed_bytes(@drives, result))
 
   @add_to_open(id, message, meant, edit meter) else {

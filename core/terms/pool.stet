@@ -228,6 +228,17 @@ pub spec fn Pool.has_gained(self, before: Pool, id: MessageId, place: Place) -> 
   }
 }
 
+// Whether a place shares no offset of its stripe with a message that's listed as beyond repair.
+pub spec fn Pool.is_clear(self, place: Place) -> Bool {
+  every id: MessageId {
+    every other: Place {
+      if @holds(id, other) and @beyond_repair.has(id) and other.stripe == place.stripe {
+        not other.span.overlaps(place.span)
+      }
+    }
+  }
+}
+
 // Whether a message has been stored in new space, and all else is as it was.
 pub spec fn Pool.has_added(self, before: Pool, id: MessageId, place: Place, bytes: [u8]) -> Bool {
   is_at(@drives, place, bytes)
