@@ -29,16 +29,22 @@ None.
 13. Plugging a drive back in never costs a message that could be read before.
 14. A delete never keeps a drive out. An unplugged drive is refused only if it missed a drop, or the
     put of a message that's still live and can't be read.
+15. With no damage and at most two failed drives, README.md's steps after a failure give up mail
+    only in stripes where an unplugged drive missed a put or a drop.
+16. No put or move makes a message share an offset of a stripe with one that's listed as beyond
+    repair.
 
 ## Other rules
 - Ids count up from 1, and are never used again. An empty message has an id, but no location.
 - New messages go to the one open stripe, each in the fullest column that has room. The first
-  message that doesn't fit closes that stripe for good.
+  message that doesn't fit closes that stripe for good. So does one that would share an offset there
+  with a message that's listed as beyond repair.
 - A deleted message's space isn't used again until its whole stripe is empty. Then a closed stripe
   is released, and the open one starts over. A released stripe's number is used again.
 - A stripe is eligible for consolidation if it's closed to new messages, is filled below a threshold
   that the caller sets, and emptying it would give room back when its turn comes. One that's under
-  half full always would.
+  half full always would. That's judged as if nothing were beyond repair, so a move that has to close
+  the open stripe can add to the waste.
 - A stripe is judged once in a call. So with a threshold above 50%, a call can take a fuller stripe
   while an emptier one that it passed over has just become worth emptying.
 - Consolidation never empties the stripe that's open when it begins. Of equally empty stripes, the

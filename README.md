@@ -59,7 +59,8 @@ Each 4 KiB chunk of a message has a 64-bit CRC, which is kept in memory, and not
 Whatever reads a message checks it, even if it was worked out from other drives, and corrects its
 own drive if that was wrong. A part read fetches the whole chunks that it touches. Only a scrub
 checks parity and empty space, and messages that nobody reads, so run one now and then. A put or a
-move doesn't check the parity of its new place, so it's worth scrubbing before you consolidate.
+move keeps clear of messages that are listed as beyond repair, but doesn't check the parity of its
+new place, so it's worth scrubbing before you consolidate.
 
 **The limit.** A message is safe if its own drive has its bytes undamaged, or if at most two columns
 of its stripe, counting its own, are missing or damaged within its byte range. Past that, it may be
@@ -186,6 +187,8 @@ from damage is only tested.
   A missing drive isn't rebuilt while any is listed.
 - `drop_lost_for` removes just the messages that it returns, and every other keeps its id and place.
   Each was listed, and in a stripe where the drive's record calls for a listed message.
+- No put or move gives a message an offset of a stripe that it shares with one that's then listed as
+  beyond repair.
 - A get or a delete corrects only its own message. It reads and writes only inside that message's
   byte range of its stripe's columns, and `get_range` also keeps within 4 KiB of the range that was
   asked for. A delete may also release a stripe that it has emptied.

@@ -2,7 +2,7 @@
 //
 // A stripe has one column on each drive: some data columns, and two of parity. Each message lies
 // whole in one data column. New messages go to the one open stripe, which is closed when a message
-// doesn't fit in it.
+// doesn't fit in it, or would lie beside one that's beyond repair.
 
 pub module
 

@@ -30,8 +30,10 @@ pub fn Packer.new(data_columns: Size, column_size: Offset) -> Packer {
   Packer { column_size, filled: List.filled(data_columns, 0) }
 }
 
-// Takes space in the fullest column that has enough, which keeps the others for large messages.
+// Takes the space that `spot_for` finds.
 pub fn Packer.place(edit self, size: Size) -> Spot? {
+  claim result?.offset == (old self).spot_for(size)?.offset
+
   // It's refused only if no column has room, and otherwise lies inside one column.
   claim (result is none) == (old @filled).all(bytes => bytes + size > @column_size)
   claim if result is some(spot) { spot.offset + size <= @column_size }
@@ -48,6 +50,21 @@ pub fn Packer.place(edit self, size: Size) -> Spot? {
 
   claim @filled.sum() == (old @filled).sum() + if result is none { 0 } else { size }
 
+  spot = try @spot_for(size)
+  @filled[spot.column] += size
+  spot
+}
+
+// Finds space in the fullest column that has enough, which keeps the others for large messages.
+pub fn Packer.spot_for(self, size: Size) -> Spot? {
+  claim if result is some(spot) {
+    @filled.get(spot.column) == spot.offset and spot.offset + size <= @column_size
+  }
+
+  claim every bytes in @filled {
+    bytes + size > @column_size or (result is some(spot) and spot.offset >= bytes)
+  }
+
   var best: Spot? = none
   for column, offset in @filled {
     invariant every bytes in @filled[..column] {
@@ -59,9 +76,7 @@ pub fn Packer.place(edit self, size: Size) -> Spot? {
     best = Spot { column, offset }
   }
 
-  spot = try best
-  @filled[spot.column] += size
-  spot
+  best
 }
 
 // The bytes that haven't been handed out, in all of the columns.

@@ -1,5 +1,5 @@
 // The stripes and the drives that they're on. New messages go to the one open stripe, which is
-// closed when a message doesn't fit in it.
+// closed when a message doesn't fit in it, or would lie beside one that's beyond repair.
 part terms/pool, proofs/pool
 
 import ./checking { Flaw }
@@ -81,10 +81,8 @@ pub fn Pool.add(
   claim @has_added(old self, id, result, meant) and (old self).is_clear(result)
   claim meter.is_up_by(old meter, parity_bytes(@drives, result), changed_bytes(@drives, result))
 
-  @add_to_open(id, message, meant, edit meter) else {
-    @open_stripe()
-    @add_to_open(id, message, meant, edit meter) else never
-  }
+  if not @can_add_to_open(message.size) { @open_stripe() }
+  @add_to_open(id, message, meant, edit meter)
 }
 
 // Returns part or all of a message, checked and corrected, or none if any of it is lost or beyond
@@ -769,25 +767,38 @@ pub fn Pool.is_worth_moving(self, residents: [Resident]) -> Bool {
   consolidation.is_worth_emptying(open.packer, residents.map(resident => resident.span.size()))
 }
 
-// Stores a message in the open stripe, if it fits there.
+// Whether the open stripe has a place for a message. Beside one that's beyond repair, the parity
+// couldn't protect it.
+fn Pool.can_add_to_open(self, size: Size) -> Bool {
+  claim result == @has_clear_room(size)
+
+  open = @open else return false
+  spot = open.packer.spot_for(size) else return false
+  if @beyond_repair.is_empty() { return true }
+  stripe = @stripes[open.number] else never
+  span = Span { start: u32(spot.offset), end: u32(spot.offset + size) }
+  neighbors = stripe.residents_at(span)
+  prove every resident in neighbors {
+    @holds(resident.id, resident.place_in(open.number)) and resident.span.overlaps(span)
+  }
+
+  not neighbors.any(resident => @beyond_repair.has(resident.id))
+}
+
 fn Pool.add_to_open(
   edit self,
   id: MessageId,
   message: [u8],
   meant: ProofOnly<List<u8>>,
   edit meter: Transfer,
-) -> Place? {
-  proved require message.size > 0
+) -> Place {
+  proved require message.size > 0 and @has_clear_room(message.size)
   proved require @drives.can_stand_for(message, meant) and are_alike(message, meant)
-  claim if result is some(place) {
-    @has_added(old self, id, place, meant)
-      and meter.is_up_by(old meter, parity_bytes(@drives, place), changed_bytes(@drives, place))
-  } else {
-    identical(self, old self) and meter == old meter and not @has_room(message.size)
-  }
+  claim @has_added(old self, id, result, meant) and (old self).is_clear(result)
+  claim meter.is_up_by(old meter, parity_bytes(@drives, result), changed_bytes(@drives, result))
 
-  edit open = try @open
-  spot = try open.packer.place(message.size)
+  edit open = @open else never
+  spot = open.packer.place(message.size) else never
   span = Span { start: u32(spot.offset), end: u32(spot.offset + message.size) }
   place = Place { stripe: open.number, column: spot.column, span }
   edit stripe = @stripes[open.number] else never
@@ -801,7 +812,7 @@ fn Pool.open_stripe(edit self) {
   claim @has_same_messages(old self)
     and @has_same_drives(old self)
     and @keeps_closed_stripes(old self)
-  claim @has_room(@drives.layout.column_size)
+  claim every size in 0..=Int(@drives.layout.column_size) { @has_clear_room(size) }
 
   number = @vacant.pop() else @stripes.size
   @stripes.grow_to(number + 1, none)

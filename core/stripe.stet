@@ -353,6 +353,40 @@ pub fn Stripe.first_resident(self, column: DataColumn, within: Span) -> Resident
   none
 }
 
+// Returns the live messages that have a byte in a span of any column.
+pub fn Stripe.residents_at(self, span: Span) -> List<Resident> {
+  claim every resident: Resident {
+    result.has(resident) == (@holds(resident) and resident.span.overlaps(span))
+  }
+
+  if span.size() == 0 { return [] }
+  var found = List<Resident>()
+  for number, column in @columns {
+    invariant every r: Resident {
+      found.has(r) == (r.column < number and @holds(r) and r.span.overlaps(span))
+    }
+
+    spec earlier = found
+    for i in column.first_after(span.start)..column.entries.size {
+      invariant every r in found { r.column <= number and @holds(r) and r.span.overlaps(span) }
+      invariant every r in earlier { found.has(r) }
+      invariant every e in column.entries[..i] {
+        if e.span.overlaps(span) {
+          found.has(Resident { id: e.id, column: number, span: e.span })
+        }
+      }
+
+      entry = column.entries[i]
+      if entry.span.start >= span.end { break }
+      if entry.span.size() > 0 {
+        found.push(Resident { id: entry.id, column: number, span: entry.span })
+      }
+    }
+  }
+
+  found
+}
+
 fn Column.push(edit self, id: MessageId, span: Span, message: [u8], meant: ProofOnly<List<u8>>) {
   proved require @filled == span.start < span.end
   proved require message.size == span.size() and are_alike(message, meant)

@@ -204,6 +204,7 @@ fn Trial.put(edit self) {
   if @meter.missing.size > 2 { return }
   limit = if @rng.below(3) == 0 { @plain.column_size } else { @plain.column_size / 2 }
   message = @rng.bytes(@rng.between(1, limit))
+  @plain.beyond_repair = @lost()
   @plain.put(Int(@store.put(message)), message)
 }
 
@@ -314,6 +315,7 @@ fn Trial.consolidate(edit self) {
   if not @meter.missing.is_empty() { return }
   limit = @rng.between(1, 3)
   emptied = @store.consolidate(100, limit).emptied
+  @plain.beyond_repair = @lost()
   expect emptied == @plain.consolidate(100, limit, @lost().map(id => @plain.messages[id].stripe))
 }
 

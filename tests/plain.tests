@@ -16,6 +16,7 @@ pub data Plain {
   filled: Map<Int, List<Int>> = Map(),  // For each stripe in use, the bytes taken in each column.
   open: Int = -1,
   released: List<Int> = [],
+  beyond_repair: List<Int> = [],  // It has to be told these, since it sees no damage.
 }
 
 pub fn Plain.put(edit self, id: Int, bytes: [u8]) {
@@ -24,16 +25,22 @@ pub fn Plain.put(edit self, id: Int, bytes: [u8]) {
     return
   }
 
-  if @open == -1 or @filled[@open].all(taken => taken + bytes.size > @column_size) {
+  if @open == -1 or @next_place(bytes) is none {
     @open = @released.pop() else @filled.size
     @filled[@open] = List.filled(@data_columns, 0)
   }
 
-  offset =
-    @filled[@open].filter(taken => taken + bytes.size <= @column_size).max() else panic("it fits")
+  kept = @next_place(bytes) else panic("it fits")
+  @filled[@open][kept.column] += bytes.size
+  @messages[id] = kept
+}
+
+// That's in the fullest column with room, unless it would be beside a message that's beyond repair.
+fn Plain.next_place(self, bytes: [u8]) -> Kept? {
+  offset = try @filled[@open].filter(taken => taken + bytes.size <= @column_size).max()
   column = @filled[@open].find(offset) else panic("it came from this list")
-  @filled[@open][column] += bytes.size
-  @messages[id] = Kept { bytes, stripe: @open, column, offset }
+  kept = Kept { bytes, stripe: @open, column, offset }
+  if @beyond_repair.any(id => @messages[id].is_beside(kept)) { none } else { kept }
 }
 
 pub fn Plain.delete(edit self, id: Int) {
@@ -43,7 +50,7 @@ pub fn Plain.delete(edit self, id: Int) {
   if stripe == @open { @filled[stripe].fill(0) } else { @release(stripe) }
 }
 
-// Tries emptying each thin stripe on a copy, and keeps the copy if it ties up less space.
+// Empties each thin stripe if that would tie up less space, on a copy with nothing beyond repair.
 pub fn Plain.consolidate(
   edit self,
   below_percent: Int,
@@ -58,20 +65,24 @@ pub fn Plain.consolidate(
   for stripe in thin {
     if emptied.size == max_stripes { break }
     if passed_over.has(stripe) { continue }
-    var trial = copy self
-    leaving = @messages.entry_list().filter(entry => entry.value.stripe == stripe)
-    for entry in leaving.sorted_by(entry => (entry.value.column, entry.value.offset)) {
-      trial.put(entry.key, entry.value.bytes)
-    }
-
-    trial.release(stripe)
+    var trial = Plain { ..self, beyond_repair: [] }
+    trial.empty(stripe)
     if trial.tied_up_bytes() < @tied_up_bytes() {
-      self = trial
+      @empty(stripe)
       emptied.push(stripe)
     }
   }
 
   emptied
+}
+
+fn Plain.empty(edit self, stripe: Int) {
+  leaving = @messages.entry_list().filter(entry => entry.value.stripe == stripe)
+  for entry in leaving.sorted_by(entry => (entry.value.column, entry.value.offset)) {
+    @put(entry.key, entry.value.bytes)
+  }
+
+  @release(stripe)
 }
 
 // What each column of a stripe should hold, ending with P and Q.

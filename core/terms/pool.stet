@@ -279,9 +279,11 @@ pub spec fn Pool.has_residents(self, number: Size, residents: [Resident]) -> Boo
     }
 }
 
-spec fn Pool.has_room(self, size: Int) -> Bool {
-  @open is some(open)
-    and any bytes in open.packer.filled { bytes + size <= @drives.layout.column_size }
+spec fn Pool.has_clear_room(self, size: Size) -> Bool {
+  open = @open else return false
+  spot = open.packer.spot_for(size) else return false
+  span = Span { start: u32(spot.offset), end: u32(spot.offset + size) }
+  @is_clear(Place { stripe: open.number, column: spot.column, span })
 }
 
 spec fn Pool.has_same_messages(self, before: Pool) -> Bool {
