@@ -1,15 +1,22 @@
 // Damages every message of a large store, and times the scrub. Its argument, if any, is the number
 // of messages.
 import random
-import stripes { Location, MessageId, Store }
+import stripes { Layout, Location, MessageId, Store }
 
 // A message is a stretch of one pool of random bytes, so it can be checked without keeping a copy.
 data Sent { id: MessageId, start: Size, location: Location }
 
-// Where each message is damaged, and how many in a thousand a scrub has to recover.
+data Byte { stripe: Int, column: Int, offset: Int }
+
+// Which byte of each message is damaged, and how many in a thousand a scrub then has to recover.
+// The inner end is the one that's nearer to the middle of the column.
 table Pattern | recovered: Int {
   first_byte  | 866
   last_byte   | 770
+  inner_end   | 0
+  outer_end   | 0
+  either_end  | 0
+  any_byte    | 0
 }
 
 fn main() -> u8 {
@@ -26,18 +33,36 @@ fn main() -> u8 {
   pool = rng.bytes(100_000)
   sent = List.filled_by(count, _ => send(edit store, pool, rng.between(165, 495), edit rng))
   for pattern in Pattern.all {
-    var damaged = copy store
-    for message in sent { damage(edit damaged, message.location, pattern, edit rng) }
-    start = Clock.monotonic()
-    lost = Set.of(damaged.scrub().lost)
-    took = Clock.monotonic() - start
-    Console.print("{pattern.name}: recovered {count - lost.size} in {took}")
-    if took > 100us * count { panic("the scrub took too long") }
-    if (count - lost.size) * 1000 < count * pattern.recovered { panic("too few were recovered") }
-    read_all(damaged, sent, lost, pool)
+    bytes = sent.map(message => byte_to_damage(message.location, pattern, store.layout, edit rng))
+    for partner in [0, -1, 1] {
+      var damaged = copy store
+      damage(edit damaged, bytes, partner, edit rng)
+      start = Clock.monotonic()
+      lost = Set.of(damaged.scrub().lost)
+      (took, recovered) = (Clock.monotonic() - start, count - lost.size)
+      Console.print("{pattern.name}, partner {partner}: recovered {recovered} in {took}")
+      if took > 100us * count { panic("the scrub took too long") }
+      if partner == 0 and recovered * 1000 < count * pattern.recovered {
+        panic("too few were recovered")
+      }
+
+      read_all(damaged, sent, lost, pool)
+    }
   }
 
   0
+}
+
+// A partner of -1 or 1 damages a second column at each offset: that of the bad byte before or
+// after. Then a message can only be corrected once its neighbor has been.
+fn damage(edit store: Store, take bytes: List<Byte>, partner: Int, edit rng: random.Rng) {
+  bytes.sort_by(byte => (byte.stripe, byte.offset))
+  for turn, byte in bytes {
+    store.damage(byte.stripe, byte.column, byte.offset, u8(rng.between(1, 255)))
+    if partner != 0 and bytes.get(turn + partner) is some(other) {
+      store.damage(byte.stripe, other.column, byte.offset, u8(rng.between(1, 255)))
+    }
+  }
 }
 
 fn send(edit store: Store, pool: [u8], size: Size, edit rng: random.Rng) -> Sent {
@@ -46,14 +71,24 @@ fn send(edit store: Store, pool: [u8], size: Size, edit rng: random.Rng) -> Sent
   Sent { id, start, location: store.locate(id) else panic("it isn't empty") }
 }
 
-fn damage(edit store: Store, location: Location, pattern: Pattern, edit rng: random.Rng) {
-  Location { stripe, column, offset, size, .. } = location
-  at = match pattern {
-    :first_byte => offset
-    :last_byte => offset + size - 1
+fn byte_to_damage(
+  location: Location,
+  pattern: Pattern,
+  layout: Layout,
+  edit rng: random.Rng,
+) -> Byte {
+  (first, last) = (location.offset, location.offset + location.size - 1)
+  is_low = first < layout.column_size / 2
+  offset = match pattern {
+    :first_byte => first
+    :last_byte => last
+    :inner_end => if is_low { last } else { first }
+    :outer_end => if is_low { first } else { last }
+    :either_end => if rng.below(2) == 0 { first } else { last }
+    :any_byte => rng.between(first, last)
   }
 
-  store.damage(stripe, column, at, u8(rng.between(1, 255)))
+  Byte { stripe: location.stripe, column: location.column, offset }
 }
 
 // Just the messages that aren't lost can be read, so the scrub didn't stop short.
