@@ -2,6 +2,8 @@
 // in memory, where it's stripe 0 of its own drives, so that only the bytes that changed are
 // written.
 import ./checking { Flaw, are_flaws_of, can_keep }
+import ./checking
+import ./checksum { chunk_at }
 import ./drives { Drives, Transfer }
 import ./dropping
 import ./layout { Span }
@@ -69,19 +71,76 @@ fn zero_gaps(edit fetched: Drives, stripe: Stripe, column: DataColumn) {
 
 // Correcting one chunk can bring another back inside the limit, so this goes on until a pass finds
 // just the flaws that the last one did. That pass has changed nothing, so later calls will find
-// what it found. It ends, since a chunk that has been corrected stays so.
+// what it found. It takes only a few, since `retry_flaws` follows each chain of corrections to its
+// end.
 fn correct_all(edit fetched: Drives, stripe: Stripe, kept: Stripe, lost: [Resident]) -> List<Flaw> {
   proved require can_scrub(fetched, stripe, kept, 0, lost)
   claim fetched.is_corrected_from(old fetched) and are_flaws_of(result, kept, fetched)
 
   var flaws = correct_once(edit fetched, stripe, kept, lost)
   while not (flaws.is_empty() and lost.is_empty()) {
+    retry_flaws(edit fetched, stripe, kept, flaws)
     found = correct_once(edit fetched, stripe, kept, lost)
     if found == flaws { break }
     flaws = found
   }
 
   flaws
+}
+
+// Tries each flaw again, and once more whenever a chunk that shares its offsets has been corrected.
+// Nothing else can help it, since the parity at those offsets is left as it is.
+fn retry_flaws(edit fetched: Drives, stripe: Stripe, kept: Stripe, flaws: [Flaw]) {
+  proved require is_sound(fetched, stripe, 0) and can_keep(fetched, stripe, kept, 0)
+  proved require are_flaws_of(flaws, kept, fetched)
+  claim fetched.is_corrected_from(old fetched)
+
+  var waiting = copy flaws, stuck = Set<Flaw>()
+  while not waiting.is_empty() {
+    invariant fetched.is_corrected_from(old fetched) and every flaw in waiting { flaw.is_in(kept) }
+
+    for flaw in replace(edit waiting, []) {
+      invariant fetched.is_corrected_from(old fetched)
+        and every next in waiting { next.is_in(kept) }
+
+      if not retry(edit fetched, stripe, flaw) {
+        stuck.add(flaw)
+        continue
+      }
+
+      for neighbor in chunks_at(kept, flaw.chunk) {
+        if stuck.swap_remove(neighbor) { waiting.push(neighbor) }
+      }
+    }
+  }
+}
+
+// Returns whether a chunk is now right on its drive.
+fn retry(edit fetched: Drives, stripe: Stripe, flaw: Flaw) -> Bool {
+  proved require is_sound(fetched, stripe, 0) and flaw.is_in(stripe)
+  claim fetched.is_corrected_from(old fetched)
+
+  Flaw { resident, chunk } = flaw
+  var in_memory = Transfer {}
+  var bytes = copy (fetched.read(0, resident.column, chunk, edit in_memory) else return false)
+  checking.check(edit bytes, edit fetched, stripe, 0, resident, chunk, edit in_memory).is_empty()
+}
+
+// Returns each chunk that has a byte at a span's offsets, as the flaw that it would be.
+fn chunks_at(stripe: Stripe, span: Span) -> List<Flaw> {
+  claim every flaw in result { flaw.is_in(stripe) }
+
+  var chunks = List<Flaw>()
+  for resident in stripe.residents_at(span) {
+    var at = max(span.start, resident.span.start)
+    while at < min(span.end, resident.span.end) {
+      chunk = chunk_at(resident.span, at)
+      chunks.push(Flaw { resident, chunk })
+      at = chunk.end
+    }
+  }
+
+  chunks
 }
 
 // Corrects each message that can be, and then the parity wherever every message's bytes are known.

@@ -11,12 +11,12 @@ data Byte { stripe: Int, column: Int, offset: Int }
 // Which byte of each message is damaged, and how many in a thousand a scrub then has to recover.
 // The inner end is the one that's nearer to the middle of the column.
 table Pattern | recovered: Int {
-  first_byte  | 866
-  last_byte   | 770
-  inner_end   | 0
-  outer_end   | 0
-  either_end  | 0
-  any_byte    | 0
+  first_byte  | 890
+  last_byte   | 737
+  inner_end   | 944
+  outer_end   | 900
+  either_end  | 42
+  any_byte    | 12
 }
 
 fn main() -> u8 {

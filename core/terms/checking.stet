@@ -57,12 +57,14 @@ pub spec fn has_kept_bytes(
   }
 }
 
+pub spec fn Flaw.is_in(self, stripe: Stripe) -> Bool {
+  stripe.holds(@resident) and @resident.span.covers(@chunk)
+}
+
 // Whether the flaws are all in a stripe's messages. There are none without damage.
 pub spec fn are_flaws_of(flaws: [Flaw], stripe: Stripe, drives: Drives) -> Bool {
   every flaw in flaws {
-    stripe.holds(flaw.resident)
-      and flaw.chunk.end <= drives.layout.column_size
-      and not drives.is_undamaged()
+    flaw.is_in(stripe) and flaw.chunk.end <= drives.layout.column_size and not drives.is_undamaged()
   }
 }
 
