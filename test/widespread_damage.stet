@@ -1,5 +1,5 @@
-// Damages every message of a large store, and times the scrub. Its argument, if any, is the number
-// of messages.
+// Scrubs large stores with damage on every drive: first scattered, and then in each message. Its
+// argument, if any, is the number of messages.
 import random
 import stripes { Layout, Location, MessageId, Store }
 
@@ -31,6 +31,7 @@ fn main() -> u8 {
 
   var store = Store.new(), rng = random.new(1)
   pool = rng.bytes(100_000)
+  scatter_and_scrub(count, pool)
   sent = List.filled_by(count, _ => send(edit store, pool, rng.between(165, 495), edit rng))
   for pattern in Pattern.all {
     bytes = sent.map(message => byte_to_damage(message.location, pattern, store.layout, edit rng))
@@ -51,6 +52,25 @@ fn main() -> u8 {
   }
 
   0
+}
+
+// No two of the bad bytes are at the same offset of a stripe.
+fn scatter_and_scrub(count: Int, pool: [u8]) {
+  var store = Store.new(), rng = random.new(2), offsets = Set<(Int, Int)>()
+  sent = List.filled_by(count, _ => send(edit store, pool, rng.between(1500, 4500), edit rng))
+  stripe_count = store.space().stripes
+  while offsets.size < count / 10 {
+    offsets.add((rng.below(stripe_count), rng.below(store.layout.column_size)))
+  }
+
+  for (stripe, offset) in offsets {
+    store.damage(stripe, rng.below(store.layout.drive_count()), offset, u8(rng.between(1, 255)))
+  }
+
+  done = store.scrub()
+  Console.print("scattered: corrected {done.corrected.sum()} and lost {done.lost.size}")
+  if done.corrected.sum() != offsets.size or not done.lost.is_empty() { panic("damage is left") }
+  read_all(store, sent, Set(), pool)
 }
 
 // A partner of -1 or 1 damages a second column at each offset: that of the bad byte before or

@@ -1,6 +1,6 @@
 // Gets and deletes of damaged messages.
 import random
-import stripes { BeyondRepair, Layout, Scrub, Store, TooManyMissing, Transfer }
+import stripes { BeyondRepair, Layout, MessageId, Scrub, Store, TooManyMissing, Transfer }
 import ./helpers {
   damage_tails, expect_same_columns, fail_drives, four_messages, ruin_message_3, text_of,
 }
@@ -105,4 +105,18 @@ test "the widest stripe recovers from damage to two of its data columns" {
   store.damage(0, each(0, 254), 0, 1)
   store.damage(0, each(1, 253), 0, 0x80)
   for i, id in ids { expect store.get(id) == messages[i] }
+}
+
+test "bad bytes in three columns are recovered if each is at an offset of its own" {
+  var store = four_messages(), undamaged = four_messages()
+  for column in 0..3 { store.damage(0, column, column, 1) }
+  id = MessageId(each(1..=4))
+  match each(0..3) {
+    0 => expect store.get(id) == undamaged.get(id)
+    1 => expect store.delete(id) and undamaged.delete(id)
+    else => expect store.scrub() == Scrub { corrected: [1, 1, 1, 0, 0], lost: [] }
+  }
+
+  expect store.scrub().lost.is_empty()
+  expect_same_columns(store, undamaged)
 }
