@@ -58,6 +58,34 @@ test "nor does the return of many drives with damage" (seed: u32) {
   for round in 0..10 { run_outage(4, 16, u32.wrap(Int(seed) + round)) }
 }
 
+test "one bad byte at each of any offsets costs no message" (
+  width: Width,
+  height: Height,
+  seed: u32,
+) {
+  set_time_limit(120s)
+  run_scattered(width, height, seed, 16)
+}
+
+test "nor in messages of several chunks" (seed: u32) {
+  set_time_limit(120s)
+  run_scattered(2, 8300, seed, 3)
+}
+
+fn run_scattered(width: Width, height: ColumnSize, seed: u32, steps: Int) {
+  var trial = Trial.new(width, height, seed, unplugs: false), rng = random.new(seed)
+  for _ in 0..steps { trial.put() }
+  for stripe in trial.plain.filled.keys() {
+    for offset in Set.of(List.filled_by(rng.below(40), _ => rng.below(height))) {
+      trial.store.damage(stripe, rng.below(width + 2), offset, u8(rng.between(1, 255)))
+    }
+  }
+
+  for _ in 0..steps { trial.make_a_call() }
+  expect trial.lost().is_empty()
+  trial.recover()
+}
+
 fn run_outage(width: Width, height: ColumnSize, seed: u32) {
   var trial = Trial.new(width, height, seed, unplugs: true)
   for _ in 0..20 { trial.put() }
@@ -348,15 +376,17 @@ fn Trial.scrub(edit self, stripe: Int?) -> Int {
 }
 
 // A message is safe if its own drive has its bytes undamaged, or if at most two columns of its
-// stripe, counting its own, are missing or damaged within its byte range.
+// stripe, counting its own, are missing or damaged within its byte range. With no drive missing,
+// it's also safe if no offset in that range has more than one damaged column.
 fn Trial.is_safe(self, kept: Kept, damaged: Set<Byte>) -> Bool {
+  near = damaged.keys()
+    .filter(byte => byte.0 == kept.stripe and 0 <= byte.2 - kept.offset < kept.bytes.size)
   bad = List.filled_by(@plain.data_columns + 2, column => {
-    @meter.is_missing(@plain, kept.stripe, column) or damaged.any(byte => {
-      byte.0 == kept.stripe and byte.1 == column and 0 <= byte.2 - kept.offset < kept.bytes.size
-    })
+    @meter.is_missing(@plain, kept.stripe, column) or near.any(byte => byte.1 == column)
   })
 
-  not bad[kept.column] or bad.count(is_bad => is_bad) <= 2
+  is_scattered = @meter.missing.is_empty() and Set.of(near.map(byte => byte.2)).size == near.size
+  not bad[kept.column] or bad.count(is_bad => is_bad) <= 2 or is_scattered
 }
 
 fn Trial.damaged(self) -> Set<Byte> {
