@@ -63,14 +63,16 @@ move keeps clear of messages that are listed as beyond repair, but doesn't check
 new place, so it's worth scrubbing before you consolidate.
 
 **The limit.** A message is safe if its own drive has its bytes undamaged, or if at most two columns
-of its stripe, counting its own, are missing or damaged within its byte range. Past that, it may be
-recovered, or found beyond repair. Then the call fails with `BeyondRepair`, which has its id, and
-it's listed as lost until it's dropped, or until a whole get or a scrub recovers it.
+of its stripe, counting its own, are missing or damaged within its byte range. With no drive
+missing, it's also safe if no offset in its range has more than one damaged column. Past that, it
+may be recovered, or found beyond repair. Then the call fails with `BeyondRepair`, which has its id,
+and it's listed as lost until it's dropped, or until a whole get or a scrub recovers it.
 
 **The odds.** One bad byte in a chunk is always found. Worse damage is overlooked about once in 2^64
-chunks that have it. A correction tries up to 256 guesses, so it takes a wrong one at most about
+chunks that have it. A correction tries up to 257 guesses, so it takes a wrong one at most about
 once in 2^56. Each drive that has been plugged back in can add a guess, which at worst makes that
-2^55. A 32-bit checksum's odds are one in 2^32. A CRC doesn't stop someone who sets out to forge it.
+about 2^55. A 32-bit checksum's odds are one in 2^32. A CRC doesn't stop someone who sets out to
+forge it.
 
 **The exception.** The readable parts of a message that's lost to missing drives are returned even
 where they can't be checked, which is in a chunk that also has a lost byte. They may be wrong.

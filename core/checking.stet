@@ -95,7 +95,7 @@ pub fn check(
     if checksum.of(fetched) == expected { continue }
 
     damaged = Place { stripe: number, column: resident.column, span: chunk }
-    if correction.true_bytes(drives, stripe, damaged, resident.span, expected, edit meter)
+    if correction.true_bytes(drives, stripe, damaged, resident.span, fetched, expected, edit meter)
         is some(right) {
       fetched.copy_from(right)
       if mode is :correcting {

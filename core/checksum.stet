@@ -1,6 +1,6 @@
 // A message is checked in chunks, counted from its start, so that part of one can be read alone.
 //
-// The checksums have 64 bits because a correction may try up to 256 guesses against one. With 32,
+// The checksums have 64 bits because a correction may try up to 257 guesses against one. With 32,
 // a wrong guess would pass more often than a 32-bit checksum overlooks damage.
 import crc
 import ./layout { Span }

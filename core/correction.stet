@@ -1,13 +1,14 @@
 // Works out the true bytes of a chunk that has failed its checksum.
 //
 // P and Q can make up for the chunk's own column and one other. Nothing says which other column is
-// damaged in this span, if any is, so each is tried in turn, until a guess passes the checksum.
+// damaged in this span, if any is, so each is tried in turn, until a guess passes the checksum. One
+// more guess allows for any number of damaged columns, with no two at the same offset.
 import ./checksum { checksum_of }
 import ./checksum
 import ./drives { Drives, Transfer }
 import ./field
 import ./layout { Place, Span }
-import ./parity { Recipe, recipe_for, weight_in_q }
+import ./parity { DataColumn, Recipe, recipe_for, weight_in_q }
 import ./repair { Plan, is_sound }
 import ./repair
 import ./stripe { Stripe }
@@ -16,17 +17,19 @@ import ./stripe { Stripe }
 data Remainder { p: List<u8>, q: List<u8> } where p.size == q.size
 
 // Returns bytes for a place that have the expected checksum, or none if it's beyond repair. The
-// place is a chunk of `message`.
+// place is a chunk of `message`, and `fetched` has the bytes that failed.
 pub fn true_bytes(
   drives: Drives,
   stripe: Stripe,
   place: Place,
   message: Span,
+  fetched: [u8],
   expected: u64,
   edit meter: Transfer,
 ) -> List<u8>? {
   proved require is_sound(drives, stripe, place.stripe) and place.is_inside(drives.layout)
   proved require message.size() > 0 and message.end <= drives.layout.column_size
+  proved require fetched.size == place.span.size()
   claim if result is some(bytes) {
     bytes.size == place.span.size() and checksum_of(bytes) == expected
   }
@@ -51,6 +54,7 @@ pub fn true_bytes(
 
   // If another column is missing, there's no parity to spare for one that's damaged.
   if not (has_p and has_q and also_lost.is_empty()) { return none }
+  if remainder.guess_by_offset(place.column, fetched, expected) is some(bytes) { return bytes }
   without_p = recipe_for(place.column, [], false, true) else never
   if remainder.guess(without_p, expected) is some(bytes) { return bytes }
 
@@ -123,6 +127,22 @@ fn Remainder.guess_in_pieces(self, chunk: Span, plan: Plan, expected: u64) -> Li
     if start >= end { continue }
     field.add_multiple(edit bytes[start..end], recipe.p, @p[start..end])
     field.add_multiple(edit bytes[start..end], recipe.q, @q[start..end])
+  }
+
+  if checksum.of(bytes) == expected { bytes } else { none }
+}
+
+// Does the same on the guess that no offset has two damaged columns. Damage to any one other column
+// makes P and Q disagree about the wanted byte. So where they agree they're right, and elsewhere
+// the fetched byte is.
+fn Remainder.guess_by_offset(self, column: DataColumn, fetched: [u8], expected: u64) -> List<u8>? {
+  proved require fetched.size == @p.size
+  claim if result is some(bytes) { bytes.size == @p.size and checksum_of(bytes) == expected }
+
+  var disagreement = copy @q, bytes = copy fetched
+  field.add_multiple(edit disagreement, weight_in_q(column), @p)
+  for at in 0..bytes.size {
+    bytes[at] = if disagreement[at] == 0 { @p[at] } else { bytes[at] }
   }
 
   if checksum.of(bytes) == expected { bytes } else { none }

@@ -20,7 +20,8 @@ fn corrected(pool: Pool, column: DataColumn, message: [u8]) -> List<u8>? {
   var meter = Transfer {}
   stripe = pool.stripes[0] else panic("stripe 0 is in use")
   place = Place { stripe: 0, column, span: Span { start: 0, end: 8 } }
-  true_bytes(pool.drives, stripe, place, place.span, checksum.of(message), edit meter)
+  fetched = pool.drives.region(0, column) else [u8(0); 8][..]
+  true_bytes(pool.drives, stripe, place, place.span, fetched, checksum.of(message), edit meter)
 }
 
 test "a chunk is worked out with its own column and any other missing or damaged" {
@@ -32,12 +33,14 @@ test "a chunk is worked out with its own column and any other missing or damaged
   expect corrected(pool, own, messages[own]) == messages[own]
 }
 
-test "with two others damaged, no guess passes" {
+test "with two others damaged, a guess passes only until one shares the chunk's own bad offset" {
   var (pool, messages) = full_pool()
   pool.damage(0, 0, 0, 1)
   (first, second) = each((1, 2), (1, 3), (1, 4), (2, 3), (2, 4), (3, 4))
   pool.damage(0, first, 1, 1)
   pool.damage(0, second, 2, 1)
+  expect corrected(pool, 0, messages[0]) == messages[0]
+  pool.damage(0, first, 0, 1)
   expect corrected(pool, 0, messages[0]) is none
 }
 

@@ -8,16 +8,8 @@ data Sent { id: MessageId, start: Size, location: Location }
 
 data Byte { stripe: Int, column: Int, offset: Int }
 
-// Which byte of each message is damaged, and how many in a thousand a scrub then has to recover.
-// The inner end is the one that's nearer to the middle of the column.
-table Pattern | recovered: Int {
-  first_byte  | 890
-  last_byte   | 737
-  inner_end   | 944
-  outer_end   | 900
-  either_end  | 42
-  any_byte    | 12
-}
+// Which byte of each message is damaged. The inner end is nearer to the middle of the column.
+type Pattern = first_byte | last_byte | inner_end | outer_end | either_end | any_byte
 
 fn main() -> u8 {
   count = match Env.args() {
@@ -43,9 +35,7 @@ fn main() -> u8 {
       (took, recovered) = (Clock.monotonic() - start, count - lost.size)
       Console.print("{pattern.name}, partner {partner}: recovered {recovered} in {took}")
       if took > 100us * count { panic("the scrub took too long") }
-      if partner == 0 and recovered * 1000 < count * pattern.recovered {
-        panic("too few were recovered")
-      }
+      if partner == 0 and recovered * 100 < count * 99 { panic("too few were recovered") }
 
       read_all(damaged, sent, lost, pool)
     }
@@ -77,6 +67,9 @@ fn scatter_and_scrub(count: Int, pool: [u8]) {
 // after. Then a message can only be corrected once its neighbor has been.
 fn damage(edit store: Store, take bytes: List<Byte>, partner: Int, edit rng: random.Rng) {
   bytes.sort_by(byte => (byte.stripe, byte.offset))
+
+  // A third bad column would end the chain.
+  if partner != 0 { bytes.dedup_by(byte => (byte.stripe, byte.offset)) }
   for turn, byte in bytes {
     store.damage(byte.stripe, byte.column, byte.offset, u8(rng.between(1, 255)))
     if partner != 0 and bytes.get(turn + partner) is some(other) {

@@ -62,7 +62,7 @@ test "a scrub takes a message that it recovers off the list" {
 
 test "a scrub goes back to a message once its neighbors are corrected" {
   var store = four_messages()
-  for (column, offset) in [(0, 9), (2, 0), (3, 5), (4, 6)] { store.damage(0, column, offset, 1) }
+  for (column, offset) in [(0, 9), (2, 0), (3, 9), (4, 6)] { store.damage(0, column, offset, 1) }
   expect store.get(1) fails BeyondRepair { id: 1 }
 
   // Parity can't be corrected under message 1, which has three other columns against it.
@@ -76,7 +76,7 @@ test "a scrub goes back to a message once its neighbors are corrected" {
 test "a scrub corrects the rest of a message, and its parity, when one chunk is beyond repair" {
   var store = Store.new(Layout { data_columns: 1, column_size: 9000 }), rng = random.new(1)
   id = store.put(rng.bytes(9000))
-  for column in 0..3 { store.damage(0, column, 10 + column, 1) }
+  for (column, offset) in [(0, 10), (1, 10), (2, 12)] { store.damage(0, column, offset, 1) }
   store.damage(0, 0, 5000, 1)
   store.damage(0, 2, 8500, 1)
   expect store.scrub() == Scrub { corrected: [1, 0, 1], lost: [id] }
