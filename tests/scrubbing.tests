@@ -2,7 +2,7 @@ import random
 import stripes { BeyondRepair, Layout, Scrub, Store, Traffic, Transfer }
 import ./helpers {
   damage_tails, expect_same_columns, expect_survival, fail_drives, four_messages, ruin_message_3,
-  small_store,
+  small_store, unplug_drives,
 }
 
 test "a scrub corrects messages, empty space and parity" {
@@ -58,6 +58,16 @@ test "a scrub takes a message that it recovers off the list" {
   damage_tails(edit store, [3])
   expect store.scrub() == Scrub { corrected: [0, 6, 0, 0, 6], lost: [] }
   expect store.lost_messages().is_empty()
+}
+
+test "but not one that's also lost to missing drives" {
+  var store = four_messages()
+  ruin_message_3(edit store)
+  expect store.get(3) fails BeyondRepair { id: 3 }
+  unplug_drives(edit store, [1, 3, 4])
+  expect store.scrub().lost == [2, 3]
+  for drive in [4, 3, 1] { store.plug_in_drive(drive) }
+  expect store.lost_messages() == [3]
 }
 
 test "a scrub goes back to a message once its neighbors are corrected" {
