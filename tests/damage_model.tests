@@ -13,6 +13,7 @@ type Height = u32 where 2 <= it <= 16
 type Byte = (Int, Int, Int)
 
 // `promised` has the messages that have been safe at some point since the last damage or failure.
+// `ruined` has those that were found beyond repair, and that no call can have recovered since.
 // `unplugs` says whether drives are also unplugged and plugged back in.
 type Trial {
   unplugs: Bool,
@@ -21,6 +22,7 @@ type Trial {
   rng: random.Rng,
   meter: Meter = Meter {},
   promised: Set<Int> = Set(),
+  ruined: Set<Int> = Set(),
   damaged_when_unplugged: Map<Int, Set<Byte>> = Map(),
 }
 
@@ -58,6 +60,11 @@ test "nor does the return of many drives with damage" (seed: u32) {
   for round in 0..10 { run_outage(4, 16, u32.wrap(Int(seed) + round)) }
 }
 
+test "a message that's beyond repair stays listed through any calls in an outage" (seed: u32) {
+  set_time_limit(120s)
+  run_outage(4, 16, seed, makes_calls: true)
+}
+
 test "one bad byte at each of any offsets costs no message" (
   width: Width,
   height: Height,
@@ -86,7 +93,7 @@ fn run_scattered(width: Width, height: ColumnSize, seed: u32, steps: Int) {
   trial.recover()
 }
 
-fn run_outage(width: Width, height: ColumnSize, seed: u32) {
+fn run_outage(width: Width, height: ColumnSize, seed: u32, makes_calls: Bool = false) {
   var trial = Trial.new(width, height, seed, unplugs: true)
   for _ in 0..20 { trial.put() }
   for id in trial.plain.messages.keys() {
@@ -94,9 +101,11 @@ fn run_outage(width: Width, height: ColumnSize, seed: u32) {
   }
 
   for _ in 0..8 { trial.damage() }
+  if makes_calls { _ = trial.scrub(none) }
   while trial.meter.missing.size < 4 {
     trial.unplug(trial.rng.below(width + 2))
     if trial.rng.below(4) == 0 { trial.put() }
+    if makes_calls { trial.make_a_call() }
   }
 
   trial.recover()
@@ -150,6 +159,7 @@ fn Trial.do_harm(edit self) {
 }
 
 fn Trial.unplug(edit self, drive: Int) {
+  @promised.clear()
   if not @meter.missing.has(drive) { @damaged_when_unplugged[drive] = @damaged() }
   @store.unplug_drive(drive)
   @meter.missing.add(drive)
@@ -189,6 +199,7 @@ fn Trial.make_a_call(edit self) {
     else => @put()
   }
 
+  @follow_list(may_recover: pick is 2 | 3)
   found = @lost().filter(lost => not listed.has(lost))
   expect not found.any(lost => @promised.has(lost))
   var reader = copy @store
@@ -203,6 +214,16 @@ fn Trial.make_a_call(edit self) {
     expect damaged.has((stripe, column, offset))
       or (pick == 4 and not found.is_empty() and column >= @plain.data_columns)
   }
+}
+
+// A message that was found beyond repair stays listed until it's recovered or given up. Only a get
+// or a scrub may recover one, and only if it can then be read.
+fn Trial.follow_list(edit self, may_recover: Bool) {
+  @ruined.retain(id => @plain.messages.has(id))
+  if may_recover and not @ruined.is_empty() { @ruined = @ruined.difference(@readable()) }
+  lost = @lost()
+  expect @ruined.all(id => lost.has(id))
+  @ruined.extend(lost.filter(id => not @has_lost_byte(@plain.messages[id])))
 }
 
 // These are README.md's steps after a failure.
@@ -322,6 +343,7 @@ fn Trial.plug_in(edit self, drive: Int) {
   }
 
   @meter.missing.swap_remove(drive)
+  @follow_list(may_recover: false)
   expect @readable().has_all(readable) and @lost().all(id => listed.has(id))
   expect damaged.union(@damaged_when_unplugged[drive]).has_all(@damaged())
 }
@@ -351,6 +373,7 @@ fn Trial.consolidate(edit self) {
 fn Trial.scrub(edit self, stripe: Int?) -> Int {
   (before, traffic) = (@damaged(), @store.traffic.scrubs)
   done = @store.scrub(stripe)
+  @follow_list(may_recover: true)
   corrected = before.difference(@damaged())
   drive_count = @plain.data_columns + 2
   for drive, count in done.corrected {
