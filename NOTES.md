@@ -33,6 +33,7 @@ None.
     only in stripes where an unplugged drive missed a put or a drop.
 16. No put or move makes a message share an offset of a stripe with one that's listed as beyond
     repair.
+17. A message that was found beyond repair stays listed until it's recovered or given up.
 
 ## Other rules
 - Ids count up from 1, and are never used again. An empty message has an id, but no location.
@@ -59,8 +60,8 @@ None.
 - A byte of a live message is lost if its drive is missing, and at least two other missing columns
   of its stripe hold parity, or a live message's byte, at that same offset. A message is lost if any
   of its bytes is, or if a call has found it beyond repair. An empty one never is.
-- A message that was found beyond repair is listed until it's dropped, or a whole get, a scrub or a
-  delete recovers it. A `get_range` of all of its bytes is a whole get.
+- Only a whole get, a scrub or a delete recovers a message that was found beyond repair, and not
+  while it has a lost byte. A `get_range` of all of its bytes is a whole get.
 - `get`, `get_range` and `delete` fail with `TooManyMissing` just when a byte that they're asked
   about is lost, and with `BeyondRepair` when damage stops them. They try again each time, even if
   the message is listed.

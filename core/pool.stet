@@ -679,6 +679,7 @@ pub fn Pool.plug_in_drive(edit self, drive: Size, edit meter: Transfer) -> Messa
 }
 
 // Corrects what it can of a stripe, and lists just those of its messages that are beyond repair.
+// One with a lost byte can't be checked, so it stays as it was.
 pub fn Pool.scrub(edit self, number: Size, edit corrected: [Int], edit meter: Transfer) {
   proved require number < @stripes.size and corrected.size == @drives.layout.drive_count()
   claim @is_corrected_from(old self) and (not @drives.is_undamaged() or corrected == old corrected)
@@ -693,7 +694,7 @@ pub fn Pool.scrub(edit self, number: Size, edit corrected: [Int], edit meter: Tr
   kept = stripe.without(lost)
   flaws = scrubbing.scrub(edit @drives, stripe, kept, number, lost, edit corrected, edit meter)
   if not @beyond_repair.is_empty() {
-    for resident in stripe.residents() { @beyond_repair.swap_remove(resident.id) }
+    for resident in kept.residents() { @beyond_repair.swap_remove(resident.id) }
   }
 
   if not flaws.is_empty() { @beyond_repair.extend(flaws.map(flaw => flaw.resident.id)) }
