@@ -72,7 +72,9 @@ BeyondRepair is Shown {
 pub data DriveMissing { drive: Int }
 
 DriveMissing is Shown {
-  fn text(self) -> Text { "drive {@drive} has to be rebuilt first" }
+  fn text(self) -> Text {
+    "drive {@drive} is missing: plug it in if it's only unplugged, or else rebuild it"
+  }
 }
 
 pub data NoSuchDrive { drive: Int }

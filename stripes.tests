@@ -36,7 +36,8 @@ test "each failure says what went wrong" {
   expect "{OutOfRange { size: 4 }}" == "the range isn't inside the message's 4 bytes"
   expect "{TooManyMissing {}}" == "more than two drives are missing"
   expect "{BeyondRepair { id: 3 }}" == "message 3 is damaged beyond repair"
-  expect "{DriveMissing { drive: 3 }}" == "drive 3 has to be rebuilt first"
+  expect "{DriveMissing { drive: 3 }}"
+    == "drive 3 is missing: plug it in if it's only unplugged, or else rebuild it"
   expect "{NoSuchDrive { drive: -1 }}" == "there's no drive -1"
   expect "{NoSuchByte { stripe: 1, column: 2, offset: 3 }}"
     == "there's no byte at offset 3 of column 2 in stripe 1"
