@@ -27,9 +27,9 @@ pub fn true_bytes(
   expected: u64,
   edit meter: Transfer,
 ) -> List<u8>? {
+  require fetched.size == place.span.size()
   proved require is_sound(drives, stripe, place.stripe) and place.is_inside(drives.layout)
   proved require message.size() > 0 and message.end <= drives.layout.column_size
-  proved require fetched.size == place.span.size()
   claim if result is some(bytes) {
     bytes.size == place.span.size() and checksum_of(bytes) == expected
   }
