@@ -144,8 +144,9 @@ message. Those in brackets are from before there were checksums, on the same mac
 | Move by consolidation | 0.6 µs (0.5) | 1.9 µs (1.4) |
 
 A chunk's checksum takes 0.1 µs to work out, so most of what a get pays is the cache misses of
-looking it up. A scrub covers about 2 GB of drives a second. It's slower where messages are beyond
-repair: with 1,000 bad bytes in each stripe, it took 10 times as long, and 20 in the widest layout.
+looking it up. A scrub covers about 2 GB of drives a second. It's slower where there's much damage:
+with 1,000 bad bytes in each stripe, it took up to 10 times as long, and 20 in the widest layout.
+With the first byte of each of 100,000 small messages damaged, it took 0.1 s, and 7 s in the widest.
 
 The checksums take 8 bytes for each message, and up to 8 more for each 4 KiB of a column, until the
 stripe is emptied. That's under 3% of the smaller messages above, and about 0.5% of the larger.
@@ -165,11 +166,11 @@ all 257 drives of the widest layout gone, listing 250,000 messages took 5 s, and
 dropping them 10 s.
 
 test/outage.stet unplugs three drives under a million such messages, when it's given 1000000.
-Plugging them in took under a millisecond with nothing missed, and 0.02 s after 10,000 puts and
-about 8,000 deletes. An unplugged drive's record takes 8 bytes for each separate stretch that it has
-missed, and plugging it in holds those stretches' new bytes until all are known.
-Very tall columns make the record slow: half a million scattered deletes in one 4 GiB column took
-16 µs each, and plugging the drive in took 5 s.
+Plugging them in took under a millisecond with nothing missed, and 0.03 s after 10,000 puts and
+about 8,000 deletes. Besides the deleted messages, an unplugged drive's record takes about 16 bytes
+for each separate stretch that it has missed, and plugging it in holds those stretches' new bytes
+until all are known. Very tall columns make the record slow: half a million scattered deletes in one
+400 MB column took 10 µs each, and plugging the drive in took 0.4 s.
 
 ## What's proved
 These hold for every layout, and for every call that returns. The claims are on `Store` and its
@@ -222,11 +223,10 @@ bring them back. In such a store, no call fails with `BeyondRepair`, and a scrub
 - Plugging a drive in never costs a message that could be read just before, and a refusal changes
   nothing.
 - An unplugged drive can always be plugged in if no message is lost. Otherwise it's refused just
-  when the store's record of what it missed overlaps a lost message that's in the drive's own
-  column, or that its parity covers.
-- That record isn't proved to hold only real changes. So the return of three or more unplugged
-  drives is only tested, even when they've missed nothing. And if a drive fails during an outage,
-  the others may be refused until `drop_lost` has given up mail that they hold (see REVIEWS.md).
+  when the store's record of what it missed calls for a lost message.
+- That record isn't proved to call for no more than the drive needs. So it's only tested that a
+  delete never keeps a drive out, and that three or more unplugged drives can return, even when
+  they've missed nothing.
 
 **Lost messages**
 - `lost_messages` lists just the lost messages, each once and lowest first.
@@ -279,7 +279,11 @@ of 2^32 - 1 entries in the Map of live messages. An argument that's out of its r
 - That a safe message is recovered, that damage never spreads, and that none is left after a scrub,
   a drop and the rebuilds. So is that a scrub's passes come to an end.
 - With damage: that `get_range` returns the right bytes, that a read corrects the drive, that a drop
-  leaves zeros, which stripes consolidation passes over, and each drive's count in a scrub.
+  leaves zeros, which stripes consolidation passes over, and each drive's count in a scrub. So is
+  that a message that was found beyond repair stays listed until it's recovered or given up.
+- That a drive can be plugged in after `drop_lost_for`, and so that the steps after a failure end,
+  and give up mail only where a drive missed a put or a drop. With damage, that the call gives up
+  nothing for a drive that could be plugged in.
 - That plugging in costs no message when there's damage. That no more offsets are recorded for an
   unplugged drive than it has missed, and so that drives can always come back in the reverse of the
   order that they left in, if there's no damage and none has failed since the first was unplugged.
@@ -299,12 +303,15 @@ that moves anything, it reads every message with each pair of drives missing. te
 checks two million messages through failures, rebuilds, deletion and consolidation, and puts,
 deletes and reads ranges while two drives are missing. test/third_failure.stet takes 100,000 through
 the steps after a third failure, and test/outage.stet through the unplugging of three drives.
+test/failure_in_outage.stet fails a drive while two others are unplugged, after deletes or puts.
 
 tests/damage_model.tests adds random damage. After each call, it checks that every safe message
 reads back, and that no byte has become wrong, but for parity beside a message that a drop has just
 found beyond repair. Each round ends with the steps after a failure, and compares every byte. It
 also reads every message before and after each plugging in, whether or not it's safe.
 test/silent_damage.stet rebuilds and scrubs 100,000 messages with 10,000 damaged bytes.
+test/widespread_damage.stet scatters as many over every drive, and times scrubs of stores in which
+every message is damaged.
 
 slow/importing.sh, which the gate doesn't run, adds the package to a new project, and releases and
 runs a program that makes every call.
