@@ -100,9 +100,6 @@ fn retry_flaws(edit fetched: Drives, stripe: Stripe, kept: Stripe, flaws: [Flaw]
     invariant fetched.is_corrected_from(old fetched) and every flaw in waiting { flaw.is_in(kept) }
 
     for flaw in replace(edit waiting, []) {
-      invariant fetched.is_corrected_from(old fetched)
-        and every next in waiting { next.is_in(kept) }
-
       if not retry(edit fetched, stripe, flaw) {
         stuck.add(flaw)
         continue

@@ -48,13 +48,7 @@ pub fn SpanSet.add_all(edit self, other: SpanSet) {
     if (old self).is_below(end) and other.is_below(end) { @is_below(end) }
   }
 
-  for turn, span in other.spans {
-    invariant every at: Int {
-      @has(at) == ((old self).has(at) or any k in 0..turn { other.spans[k].has(at) })
-    }
-
-    @add(span)
-  }
+  for span in other.spans { @add(span) }
 }
 
 // How many offsets it has.

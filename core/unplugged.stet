@@ -157,7 +157,6 @@ fn add_folds(edit folds: List<Fold>, span: Span, factor: u8, bytes: [u8], skippe
   var rest = span
   while skipped.first_gap(rest) is some(gap) {
     decreases Int(rest.end) - rest.start
-    invariant span.start <= rest.start and rest.end == span.end
     invariant every byte: u8 {
       every at: Int {
         after_folds(byte, folds, at)
@@ -224,7 +223,7 @@ fn add_patches(edit bytes: [u8], offsets: SpanSet, patches: [List<u8>]) {
     }
   }
 
-  prove every byte: u8 { multiply(1, byte) == byte } by { field.zero_and_one(byte) }
+  prove every byte: u8 { multiply(1, byte) == byte }
   for turn, span in offsets.spans {
     invariant every at, byte in bytes {
       byte == (old bytes)[at] or any k in 0..turn { offsets.spans[k].has(at) }
