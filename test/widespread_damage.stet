@@ -21,27 +21,41 @@ fn main() -> u8 {
     }
   }
 
-  var store = Store.new(), rng = random.new(1)
+  var rng = random.new(1)
   pool = rng.bytes(100_000)
   scatter_and_scrub(count, pool)
+  time_scrubs(count, pool, [:first_byte, :last_byte], [0])
+
+  // A chain of corrections stays in its stripe, so a store with one full stripe shows the rest.
+  time_scrubs(count / 10, pool, Pattern.all, [0, -1, 1])
+  0
+}
+
+// The limit follows a healthy scrub's time, to allow for the machine and the build. These take
+// up to 80 times as long, and a pass for each link of a chain would take about 10,000.
+fn time_scrubs(count: Size, pool: [u8], patterns: [Pattern], partners: [Int]) {
+  var store = Store.new(), rng = random.new(3)
   sent = List.filled_by(count, _ => send(edit store, pool, rng.between(165, 495), edit rng))
-  for pattern in Pattern.all {
+  limit = time_of_scrub(edit store) * 1000
+  for pattern in patterns {
     bytes = sent.map(message => byte_to_damage(message.location, pattern, store.layout, edit rng))
-    for partner in [0, -1, 1] {
+    for partner in partners {
       var damaged = copy store
       damage(edit damaged, bytes, partner, edit rng)
-      start = Clock.monotonic()
-      lost = Set.of(damaged.scrub().lost)
-      (took, recovered) = (Clock.monotonic() - start, count - lost.size)
-      Console.print("{pattern.name}, partner {partner}: recovered {recovered} in {took}")
-      if took > 100us * count { panic("the scrub took too long") }
-      if partner == 0 and recovered * 100 < count * 99 { panic("too few were recovered") }
-
+      took = time_of_scrub(edit damaged)
+      lost = Set.of(damaged.lost_messages())
+      Console.print("{pattern.name}, partner {partner}: lost {lost.size}, in {took} of {limit}")
+      if took > limit { panic("the scrub took too long") }
+      if partner == 0 and lost.size * 100 > count { panic("too few were recovered") }
       read_all(damaged, sent, lost, pool)
     }
   }
+}
 
-  0
+fn time_of_scrub(edit store: Store) -> Duration {
+  start = Clock.monotonic()
+  _ = store.scrub()
+  Clock.monotonic() - start
 }
 
 // No two of the bad bytes are at the same offset of a stripe.
