@@ -44,8 +44,8 @@ None.
   is released, and the open one starts over. A released stripe's number is used again.
 - A stripe is eligible for consolidation if it's closed to new messages, is filled below a threshold
   that the caller sets, and emptying it would give room back when its turn comes. One that's under
-  half full always would. That's judged as if nothing were beyond repair, so a move that has to close
-  the open stripe can add to the waste.
+  half full always would. That's judged as if nothing were beyond repair, so a move that has to
+  close the open stripe can add to the waste.
 - A stripe is judged once in a call. So with a threshold above 50%, a call can take a fuller stripe
   while an emptier one that it passed over has just become worth emptying.
 - Consolidation never empties the stripe that's open when it begins. Of equally empty stripes, the
