@@ -1,5 +1,5 @@
 // How a message that's beyond repair is listed, recovered or dropped.
-import stripes { BeyondRepair, Layout, Store, Traffic, Transfer }
+import stripes { BeyondRepair, Layout, Scrub, Store, Traffic, Transfer }
 import ./helpers {
   damage_tails, expect_same_columns, expect_survival, fail_drives, four_messages, ruin_message_3,
   small_store, text_of,
@@ -46,6 +46,17 @@ test "it stays listed until a whole get or a delete recovers it" {
   }
 
   expect store.lost_messages().is_empty() and store.drop_lost().is_empty()
+}
+
+test "a listed message stays listed when a drive returns, until a scrub recovers it" {
+  var store = four_messages()
+  for column in 0..3 { store.damage(0, column, column, 1) }
+  store.unplug_drive(4)
+  expect store.get(2) fails BeyondRepair { id: 2 }
+  store.plug_in_drive(4)
+  expect store.lost_messages() == [2]
+  expect store.scrub() == Scrub { corrected: [1, 1, 1, 0, 0], lost: [] }
+  expect store.lost_messages().is_empty()
 }
 
 test "a drop gives up a listed message without trying it again" {

@@ -1,5 +1,5 @@
 // Plugging in a drive that has missed changes.
-import stripes { BeyondRepair, MessageId, Store, TooManyMissing, Transfer }
+import stripes { BeyondRepair, Location, MessageId, Store, TooManyMissing, Transfer }
 import ./helpers {
   expect_same_columns, expect_survival, fail_drives, four_messages, ruin_message_3, small_store,
   text_of, traffic_of_plugging_in, unplug_drives,
@@ -160,4 +160,56 @@ test "nor does one that was deleted again" {
   fail_drives(edit store, [0, 1])
   store.plug_in_drive(3)
   expect_texts(store, first_three + [(4, "WXYZ")])
+}
+
+test "a delete that a drive has caught up with isn't folded out again in its next outage" {
+  var store = four_messages()
+  for id in [4, 2] {
+    store.unplug_drive(3)
+    expect store.delete(MessageId(id))
+    expect traffic_of_plugging_in(edit store, 3) == Transfer { bytes_read: 4, bytes_written: 4 }
+  }
+
+  expect store.scrub().corrected == [0, 0, 0, 0, 0]
+  fail_drives(edit store, [0, 4])
+  expect_texts(store, [(1, "0123456789"), (3, "efghij")])
+}
+
+test "a damaged message that was deleted is folded out of returning parity as its true bytes" {
+  var store = four_messages()
+  store.unplug_drive(3)
+  store.damage(0, 2, 1, 1)
+  expect store.delete(4)
+  store.plug_in_drive(3)
+  expect store.scrub().corrected == [0, 0, 0, 0, 0]
+  fail_drives(edit store, [0, 4])
+  expect text_of(edit store, 1) == "0123456789"
+}
+
+test "parity catches up with an open stripe that was emptied and started over" {
+  var store = four_messages()
+  store.unplug_drive(3)
+  for id in 1..=4 { expect store.delete(MessageId(id)) }
+  expect store.locate(store.put("new"))
+    == Location { stripe: 0, column: 0, drive: 0, offset: 0, size: 3 }
+  expect traffic_of_plugging_in(edit store, 3) == Transfer { bytes_read: 13, bytes_written: 10 }
+  expect store.peek(0, 3)?.utf8_lossy() == "new\0\0\0\0\0\0\0"
+}
+
+test "parity keeps its damage at the offsets of a delete that it missed" {
+  var store = four_messages()
+  store.damage(0, 3, 1, 1)
+  store.unplug_drive(3)
+  expect store.delete(4)
+  store.plug_in_drive(3)
+  expect store.scrub().corrected == [0, 0, 0, 1, 0]
+}
+
+test "a data column keeps its damage, other than at the offsets of a put that it missed" {
+  var store = four_messages()
+  for offset in [5, 8] { store.damage(0, 2, offset, 1) }
+  store.unplug_drive(2)
+  expect store.put("!?") == 5
+  store.plug_in_drive(2)
+  expect store.scrub().corrected == [0, 0, 1, 0, 0]
 }

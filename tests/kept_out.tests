@@ -86,3 +86,17 @@ test "one refusal finds every damaged stripe that keeps a drive out" {
   expect store.drop_lost_for(0) == [6, 8]
   store.plug_in_drive(0)
 }
+
+test "a drive that missed a drop is kept out until the lost message beside that is given up" {
+  var store = four_messages()
+  store.unplug_drive(3)
+  fail_drives(edit store, [2, 4])
+  expect store.drop_lost() == [4]
+  store.fail_drive(0)
+  expect store.plug_in_drive(3) fails TooManyMissing {}
+  expect store.drop_lost_for(3) == [1]
+
+  store.plug_in_drive(3)
+  expect store.peek(0, 3)?.utf8_lossy() == "abcdefghij" and store.lost_messages().is_empty()
+  expect text_of(edit store, 2) == "abcd" and text_of(edit store, 3) == "efghij"
+}

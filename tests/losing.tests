@@ -1,4 +1,4 @@
-import stripes { Location, MessageId, Space, Store, TooManyMissing, Traffic, Transfer }
+import stripes { Layout, Location, MessageId, Space, Store, TooManyMissing, Traffic, Transfer }
 import ./helpers { expect_survival, fail_drives, four_messages, small_store, text_of }
 
 test "a lost message is listed, and only its lost bytes are refused" {
@@ -131,4 +131,13 @@ test "a closed stripe is released if all of its messages are dropped" {
   expect text_of(edit store, 5) == "ten bytes!"
   expect store.space()
     == Space { messages: 1, stripes: 1, live_bytes: 10, free_bytes: 20, parity_bytes: 20 }
+}
+
+test "a drop releases stripes in order, so the highest number is the first to be used again" {
+  var store = Store.new(Layout { data_columns: 1, column_size: 10 })
+  for _ in 0..3 { _ = store.put("ten bytes!") }
+  fail_drives(edit store, [0, 1, 2])
+  expect store.drop_lost() == [1, 2, 3]
+  for drive in 0..3 { store.rebuild_drive(drive) }
+  expect List.filled_by(3, _ => store.locate(store.put("ten bytes!"))?.stripe) == [2, 1, 0]
 }
