@@ -24,6 +24,7 @@ import ./core/pool as pools
 import ./core/protection
 import ./core/stripe { Resident, Stripe }
 import ./core/stripe as records
+import ./core/transfer
 import ./core/unplugged { Region }
 
 // How many data columns a stripe has, and their size, which is also the largest message's.
@@ -32,7 +33,7 @@ pub type DataColumnCount = layout.DataColumnCount
 pub type ColumnSize = layout.ColumnSize
 
 pub type Percent = consolidation.Percent
-pub type Transfer = drives.Transfer
+pub type Transfer = transfer.Transfer
 
 // A store never gives out the same id twice. `Int(id)` and `MessageId(n)` convert one.
 pub type MessageId = records.MessageId

@@ -4,13 +4,14 @@ part terms/checking
 import ./checksum { checksum_of, chunk_at, is_chunk_of }
 import ./checksum
 import ./correction
-import ./drives { Drives, Transfer }
+import ./drives { Drives }
 import ./layout { Place, Span }
 import ./loss { has_lost_byte }
 import ./parity { DataColumn }
 import ./repair { is_fetched, is_sound }
 import ./repair
 import ./stripe { Resident, Stripe }
+import ./transfer { Transfer }
 
 // A chunk of a message that's beyond repair.
 pub data Flaw { resident: Resident, chunk: Span }

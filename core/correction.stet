@@ -5,13 +5,14 @@
 // more guess allows for any number of damaged columns, with no two at the same offset.
 import ./checksum { checksum_of }
 import ./checksum
-import ./drives { Drives, Transfer }
+import ./drives { Drives }
 import ./field
 import ./layout { Place, Span }
 import ./parity { DataColumn, Recipe, recipe_for, weight_in_q }
 import ./repair { Plan, is_sound }
 import ./repair
 import ./stripe { Stripe }
+import ./transfer { Transfer }
 
 // What's left of a span of P and Q once all of the other readable columns are taken out of them.
 data Remainder { p: List<u8>, q: List<u8> } where p.size == q.size

@@ -10,15 +10,9 @@ import ./parity { byte_at, has_parity }
 import ./parity
 import ./shortfall { Shortfall }
 import ./spans { SpanSet }
+import ./transfer { Transfer }
 import ./unplugged { Region, byte_or_zero }
 import ./unplugged
-
-pub data Transfer { bytes_read: Int = 0, bytes_written: Int = 0 }
-
-// Whether just these bytes have been counted since it was `before`.
-pub spec fn Transfer.is_up_by(self, before: Transfer, read: Int, written: Int) -> Bool {
-  @bytes_read == before.bytes_read + read and @bytes_written == before.bytes_written + written
-}
 
 // A drive has a region for each stripe, by its number.
 type Drive { regions: List<List<u8>> = [] }

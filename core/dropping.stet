@@ -5,7 +5,7 @@ part terms/dropping
 
 import ./checking { Flaw, are_flaws_of, can_keep, kept_byte }
 import ./checking
-import ./drives { Drives, Transfer }
+import ./drives { Drives }
 import ./drives as drive_laws
 import ./field { multiply }
 import ./field
@@ -14,6 +14,7 @@ import ./parity { DataColumn, byte_at, p_of, q_of, weight_in_q }
 import ./parity
 import ./repair { is_sound }
 import ./stripe { Resident, Stripe }
+import ./transfer { Transfer }
 
 // What a span of P and Q is to hold.
 pub data Patch { span: Span, p: List<u8>, q: List<u8> }

@@ -8,7 +8,7 @@ import ./checksum { are_alike }
 import ./checksum
 import ./consolidation { Fill, Percent }
 import ./consolidation
-import ./drives { Drives, Transfer }
+import ./drives { Drives }
 import ./drives as drive_laws
 import ./dropping
 import ./layout { Layout, Place, Span, column_at }
@@ -24,6 +24,7 @@ import ./scrubbing
 import ./shortfall { Shortfall }
 import ./stripe as records
 import ./stripe { MessageId, Resident, Stripe }
+import ./transfer { Transfer }
 
 type OpenStripe { number: Size, packer: Packer }
 

@@ -1,11 +1,12 @@
 // Changes a data column and its stripe's parity together. Parity is a sum, so only the message's
 // own span of P and Q changes, and no other data column is read.
-import ./drives { Drives, Transfer }
+import ./drives { Drives }
 import ./field { multiply }
 import ./field
 import ./layout { Place }
 import ./parity { has_parity, weight_in_q }
 import ./parity
+import ./transfer { Transfer }
 
 // Whether a stripe is on the drives, with P and Q equal to the sums of its data columns.
 pub spec fn is_protected(drives: Drives, stripe: Int) -> Bool {

@@ -1,7 +1,7 @@
 // Works out a column of a missing drive, from the checked bytes of its stripe's messages.
 import ./checking { Flaw, Mode }
 import ./checking
-import ./drives { Drives, Transfer }
+import ./drives { Drives }
 import ./field { multiply }
 import ./field
 import ./layout { Span }
@@ -11,6 +11,7 @@ import ./shortfall as shortfalls
 import ./shortfall { Shortfall, held_of, share_of, weight_in }
 import ./spans { SpanSet }
 import ./stripe { Resident, Stripe }
+import ./transfer { Transfer }
 
 // Returns the sum of the shares that a missing column lacks, at each of its offsets. That's of no
 // use if it adds any flaws.

@@ -3,7 +3,7 @@
 //
 // Only the matching span of each column is fetched, and of a data column, only the parts of it that
 // hold messages. The rest is known to be zeros, even on a drive that's missing.
-import ./drives { Drives, Transfer }
+import ./drives { Drives }
 import ./drives as drive_laws
 import ./field { multiply }
 import ./field
@@ -14,6 +14,7 @@ import ./parity { DataColumn, Recipe, survivors }
 import ./parity
 import ./protection { is_at, is_protected }
 import ./stripe { Stripe }
+import ./transfer { Transfer }
 
 // What a repair relies on: the parity is right, the checksums are of the messages' true bytes, and
 // a byte that's in no live message is zero.

@@ -4,12 +4,13 @@
 import ./checking { Flaw, are_flaws_of, can_keep }
 import ./checking
 import ./checksum { chunk_at }
-import ./drives { Drives, Transfer }
+import ./drives { Drives }
 import ./dropping
 import ./layout { Span }
 import ./parity { DataColumn }
 import ./repair { is_sound }
 import ./stripe { Resident, Stripe }
+import ./transfer { Transfer }
 
 // `lost` has the messages with a lost byte, and `kept` has the others. Adds to each drive's count
 // of corrected bytes, and returns the flaws that are left.

@@ -2,7 +2,6 @@
 part terms/unplugged
 
 import ./count { plus }
-import ./drives { Transfer }
 import ./field { multiply }
 import ./field
 import ./layout { Layout, Span }
@@ -10,6 +9,7 @@ import ./parity { DataColumn, byte_at, has_parity }
 import ./shortfall as shortfalls
 import ./shortfall { Shortfall, held_of, weight_in }
 import ./spans { SpanSet }
+import ./transfer { Transfer }
 
 // A multiple of some bytes, to be added to a span.
 data Fold { span: Span, factor: u8, bytes: List<u8> } where bytes.size == span.size()
