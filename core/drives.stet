@@ -1,6 +1,8 @@
 // Simulated drives, which are addressed by stripe and column. Each access is counted in a Transfer
 // that the caller passes, which has to be one that the store reports. A change to a missing drive
 // is skipped, and lives on in the stripe's other columns. If it's only unplugged, that's recorded.
+part terms/drives, proofs/drives
+
 import ./count { plus }
 import ./field { multiply }
 import ./field
@@ -41,100 +43,6 @@ pub type Drives {
   claim every number, bay in @drives {
     if bay is :unplugged(regions) { can_match(regions, @image, @layout, number, @was_damaged) }
   }
-
-spec fn matches(
-  regions: [List<u8>],
-  image: [List<List<u8>>],
-  layout: Layout,
-  drive: Int,
-  was_damaged: Bool,
-) -> Bool {
-  regions.size == image.size and every stripe, region in regions {
-    image[stripe].get(layouts.column_at(layout, stripe, drive)) is some(bytes)
-      and region.size == bytes.size
-      and (was_damaged or region == bytes)
-  }
-}
-
-spec fn can_match(
-  regions: [Region],
-  image: [List<List<u8>>],
-  layout: Layout,
-  drive: Int,
-  was_damaged: Bool,
-) -> Bool {
-  regions.size == image.size and every stripe, region in regions {
-    region.leads_to(layout, image[stripe], layouts.column_at(layout, stripe, drive), was_damaged)
-  }
-}
-
-// Whether no byte has ever been damaged.
-pub spec fn Drives.is_undamaged(self) -> Bool { not @was_damaged }
-
-pub spec fn Drives.stripe_count(self) -> Int { @image.size }
-
-// What a stripe's columns hold, or would hold if their drives were there.
-pub spec fn Drives.columns(self, stripe: Int) -> [List<u8>] {
-  if 0 <= stripe < @image.size { @image[stripe] } else { [] }
-}
-
-pub spec fn Drives.byte(self, stripe: Int, column: Int, at: Int) -> u8 {
-  byte_at(@columns(stripe), column, at)
-}
-
-pub spec fn Drives.is_allocated(self, stripe: Int) -> Bool {
-  @columns(stripe).size == @layout.drive_count()
-    and every bytes in @columns(stripe) { bytes.size == @layout.column_size }
-}
-
-pub spec fn Drives.is_released(self, stripe: Int) -> Bool {
-  every bytes in @columns(stripe) { bytes.size == 0 }
-}
-
-pub spec fn Drives.covers(self, stripe: Int, column: Int, span: Span) -> Bool {
-  @is_allocated(stripe) and 0 <= column < @layout.drive_count() and span.end <= @layout.column_size
-}
-
-// Whether each drive is missing.
-pub spec fn Drives.gaps(self) -> [Bool] { @drives.map(bay => bay is not :present(_)) }
-
-// Whether each drive is unplugged.
-pub spec fn Drives.loose(self) -> [Bool] { @drives.map(bay => bay is :unplugged(_)) }
-
-// What's on an unplugged drive for a stripe. It has nothing for one that's newer.
-pub spec fn Drives.out_of_reach(self, drive: Int, stripe: Int) -> [u8] {
-  if @drives.get(drive) is some(:unplugged(regions)) and 0 <= stripe < regions.size {
-    regions[stripe].on_drive()
-  } else {
-    []
-  }
-}
-
-// Whether no unplugged drive's bytes have changed, other than those of one.
-pub spec fn Drives.spares_unplugged(self, before: Drives, but: Int) -> Bool {
-  every drive: Int {
-    every stripe: Int {
-      drive == but or @out_of_reach(drive, stripe) == before.out_of_reach(drive, stripe)
-    }
-  }
-}
-
-// Whether the same drives are missing, each for the same reason, and with the same bytes.
-pub spec fn Drives.has_same_bays(self, before: Drives) -> Bool {
-  identical(@gaps(), before.gaps())
-    and identical(@loose(), before.loose())
-    and @spares_unplugged(before, -1)
-}
-
-pub spec fn Drives.differs_only_in(self, before: Drives, stripe: Int) -> Bool {
-  @layout == before.layout
-    and @has_same_bays(before)
-    and @is_undamaged() == before.is_undamaged()
-    and @stripe_count() == max(before.stripe_count(), stripe + 1)
-    and every other: Int {
-      other == stripe or identical(@columns(other), before.columns(other))
-    }
-}
 
 pub fn Drives.new(layout: Layout) -> Drives {
   claim result.layout == layout and result.stripe_count() == 0 and result.missing_count() == 0
@@ -212,42 +120,6 @@ pub fn Drives.plug_in(edit self, drive: Size, patches: [List<List<u8>>], edit me
   @drives[drive] = :present(Drive { regions })
   @returned.retain(other => other != drive)
   @returned.push(drive)
-}
-
-// Whether these are what an unplugged drive lacks in each of its stale spans of a stripe.
-pub spec fn Drives.are_patches(self, drive: Int, stripe: Int, patches: [List<u8>]) -> Bool {
-  column = layouts.column_at(@layout, stripe, drive)
-  patches.size == @stale_spans(drive, stripe).size
-    and every k, span in @stale_spans(drive, stripe) {
-      patches[k].size == span.size()
-        and (not @is_undamaged() or every at in Int(span.start)..span.end {
-          (@unpatched_byte(drive, stripe, at) ^ patches[k][at - span.start])
-            == @byte(stripe, column, at)
-        })
-    }
-}
-
-pub spec fn Drives.stale_spans(self, drive: Int, stripe: Int) -> [Span] {
-  if @drives.get(drive) is some(:unplugged(regions)) and 0 <= stripe < regions.size {
-    regions[stripe].stale.spans
-  } else {
-    []
-  }
-}
-
-pub spec fn Drives.unpatched_byte(self, drive: Int, stripe: Int, at: Int) -> u8 {
-  if @drives.get(drive) is some(:unplugged(regions)) and 0 <= stripe < regions.size {
-    regions[stripe].byte(at)
-  } else {
-    0
-  }
-}
-
-// Whether an unplugged drive lacks the share of any byte at a place.
-pub spec fn Drives.lacks_any(self, drive: Int, place: Place) -> Bool {
-  @drives.get(drive) is some(:unplugged(regions))
-    and place.stripe < regions.size
-    and regions[place.stripe].shortfall.lacks_any(place.column, place.span)
 }
 
 // Changes one byte behind the store's back, and keeps no record of that.
@@ -348,34 +220,6 @@ pub fn Drives.has(self, stripe: Size, column: Size) -> Bool {
   not @is_missing(@layout.drive_of(stripe, column))
 }
 
-pub proof fn none_missing(drives: Drives) {
-  require drives.missing_count() == 0
-  claim every stripe: Size {
-    every column: Size { drives.has(stripe, column) }
-  }
-}
-
-// A stripe can only lose three columns by losing three drives.
-pub proof fn three_lost_columns(drives: Drives, stripe: Size, a: Size, b: Size, c: Size) {
-  require a != b, b != c, a != c, max(a, max(b, c)) < drives.layout.drive_count()
-  claim drives.has(stripe, a)
-    or drives.has(stripe, b)
-    or drives.has(stripe, c)
-    or drives.missing_count() > 2
-
-  three_gaps(
-    drives.gaps(),
-    drives.layout.drive_of(stripe, a),
-    drives.layout.drive_of(stripe, b),
-    drives.layout.drive_of(stripe, c),
-  )
-}
-
-proof fn three_gaps(gaps: [Bool], a: Int, b: Int, c: Int) {
-  require a != b, b != c, a != c, 0 <= a < gaps.size, 0 <= b < gaps.size, 0 <= c < gaps.size
-  claim if gaps[a] and gaps[b] and gaps[c] { gaps.count(is_gap => is_gap) > 2 }
-}
-
 // Gives a stripe a region of zeros on each drive. The parity of zeros is zeros.
 pub fn Drives.allocate(edit self, stripe: Size) {
   proved require stripe <= @stripe_count()
@@ -428,39 +272,6 @@ pub fn Drives.read(self, stripe: Size, column: Size, span: Span, edit meter: Tra
   region[span.start..span.end]
 }
 
-// The bytes that an access moves, which is none if its drive is missing.
-pub spec fn Drives.bytes_reached(self, stripe: Size, column: Size, span: Span) -> Int {
-  if @has(stripe, column) { span.size() } else { 0 }
-}
-
-// Whether a span of one column is all that has changed.
-pub spec fn Drives.differs_only_at(
-  self,
-  before: Drives,
-  stripe: Int,
-  column: Int,
-  span: Span,
-) -> Bool {
-  @differs_only_in(before, stripe) and @is_allocated(stripe) and every c: Int {
-    every at: Int {
-      (c == column and span.has(at)) or @byte(stripe, c, at) == before.byte(stripe, c, at)
-    }
-  }
-}
-
-pub spec fn Drives.bytes_at(self, place: Place) -> [u8] {
-  claim result.size == place.span.size() and every at in Int(place.span.start)..place.span.end {
-    @byte(place.stripe, place.column, at) == result[at - place.span.start]
-  }
-
-  range_list(0, place.span.size()).map(i => @byte(place.stripe, place.column, place.span.start + i))
-}
-
-// Whether bytes that came from the drives are the true ones, as far as a proof can tell.
-pub spec fn Drives.can_stand_for(self, bytes: [u8], meant: [u8]) -> Bool {
-  bytes.size == meant.size and (not @is_undamaged() or bytes == meant)
-}
-
 // Has each unplugged drive with a place's parity do without its share, so that it can be changed.
 // `bytes` is what it holds, or none if that's zeros.
 pub fn Drives.leave_out(edit self, place: Place, bytes: [u8]?) {
@@ -472,13 +283,6 @@ pub fn Drives.leave_out(edit self, place: Place, bytes: [u8]?) {
 
   @leave_out_of(@layout.p_column(), place, bytes)
   @leave_out_of(@layout.q_column(), place, bytes)
-}
-
-pub spec fn Drives.stands_at(self, place: Place, bytes: [u8]?) -> Bool {
-  (bytes is none or bytes?.size == place.span.size())
-    and (not @is_undamaged() or every at in Int(place.span.start)..place.span.end {
-      @byte(place.stripe, place.column, at) == byte_or_zero(bytes, at - place.span.start)
-    })
 }
 
 fn Drives.leave_out_of(edit self, column: Size, place: Place, bytes: [u8]?) {
@@ -497,35 +301,6 @@ fn Drives.leave_out_of(edit self, column: Size, place: Place, bytes: [u8]?) {
   proof layouts.column_at_undoes_drive_of(@layout, place.stripe, column)
   :unplugged(regions) = edit @drives[@layout.drive_of(place.stripe, column)] else return
   regions[place.stripe].leave_out(@layout, column, place.column, place.span, bytes)
-}
-
-// Whether no unplugged parity depends on a span of a data column.
-pub spec fn Drives.has_left_out(self, stripe: Int, column: Int, span: Span) -> Bool {
-  every drive, bay in @drives {
-    layouts.column_at(@layout, stripe, drive) < @layout.data_columns
-      or bay.has_left_out(stripe, column, span)
-  }
-}
-
-spec fn Bay.has_left_out(self, stripe: Int, column: Int, span: Span) -> Bool {
-  :unplugged(regions) = self else return true
-  0 <= stripe < regions.size and every at in Int(span.start)..span.end {
-    regions[stripe].stale.has(at) and regions[stripe].shortfall.lacks(column, at)
-  }
-}
-
-pub spec fn Drives.still_leaves_out(self, before: Drives, stripe: Int, span: Span) -> Bool {
-  every from: Int {
-    if before.has_left_out(stripe, from, span) { @has_left_out(stripe, from, span) }
-  }
-}
-
-// Whether a span can be overwritten without leaving an unplugged drive's record wrong.
-pub spec fn Drives.can_overwrite(self, stripe: Int, column: Int, span: Span) -> Bool {
-  @covers(stripe, column, span)
-    and (column >= @layout.data_columns
-      or not @is_undamaged()
-      or @has_left_out(stripe, column, span))
 }
 
 // `meant` is what the bytes would be if there had been no damage.
@@ -575,15 +350,6 @@ pub fn Drives.correct(
   :present(drive) = edit @drives[@layout.drive_of(stripe, column)] else return
   meter.bytes_written = plus(meter.bytes_written, span.size())
   drive.regions[stripe][span.start..span.end].copy_from(bytes)
-}
-
-// Whether nothing has changed but damage.
-pub spec fn Drives.is_corrected_from(self, before: Drives) -> Bool {
-  @layout == before.layout
-    and @has_same_bays(before)
-    and identical(@image, before.image)
-    and @is_undamaged() == before.is_undamaged()
-    and (not @is_undamaged() or identical(self, before))
 }
 
 pub fn Drives.zero(edit self, stripe: Size, column: Size, span: Span, edit meter: Transfer) {
@@ -677,28 +443,6 @@ pub fn Drives.fetch_stripe(self, stripe: Size, edit meter: Transfer) -> Drives {
     image: proof_only([@image[stripe]]),
     was_damaged: @was_damaged,
   }
-}
-
-pub spec fn Drives.is_copy_of(self, whole: Drives, stripe: Size) -> Bool {
-  @layout == whole.layout
-    and @is_undamaged() == whole.is_undamaged()
-    and identical(@columns(0), whole.columns(stripe))
-    and every column in 0..@layout.drive_count() { @has(0, column) == whole.has(stripe, column) }
-}
-
-// The bytes that a stripe has on the drives that are there.
-pub spec fn Drives.stripe_bytes(self, stripe: Size) -> Int {
-  @bytes_in_first(@layout.drive_count(), stripe)
-}
-
-spec fn Drives.bytes_in_first(self, columns: Int, stripe: Size) -> Int {
-  range_list(0, columns).sum(column => {
-    if 0 <= column < @layout.drive_count() and @has(stripe, column) {
-      Int(@layout.column_size)
-    } else {
-      0
-    }
-  })
 }
 
 // Writes the bytes of a fetched stripe that have changed since, and adds them to each drive's
@@ -803,11 +547,6 @@ fn miss_changes(edit region: Region, layout: Layout, column: Size, places: [Plac
   }
 }
 
-// Whether a byte of a column depends on what's at any of some places.
-pub spec fn is_changed(layout: Layout, column: Size, at: Int, places: [Place]) -> Bool {
-  any place in places { place.affects(layout, column) and place.span.has(at) }
-}
-
 // Gives a stripe a region of zeros, of this size, on each drive.
 fn Drives.reset(edit self, stripe: Size, size: u32) {
   proved require stripe <= @stripe_count()
@@ -838,30 +577,4 @@ fn Drives.reset(edit self, stripe: Size, size: u32) {
       :failed => {}
     }
   }
-}
-
-spec fn overwritten(
-  image: [List<List<u8>>],
-  stripe: Int,
-  column: Int,
-  span: Span,
-  bytes: [u8],
-) -> [List<List<u8>>] {
-  require 0 <= stripe < image.size,
-    0 <= column < image[stripe].size,
-    span.end <= image[stripe][column].size
-
-  was = image[stripe][column]
-  image.with_item_at(
-    stripe,
-    image[stripe].with_item_at(column, was[..span.start] + bytes + was[span.end..]),
-  )
-}
-
-spec fn folded(sum: [u8], factor: u8, bytes: [u8]) -> [u8] {
-  require sum.size == bytes.size
-  claim result.size == sum.size
-    and every i, byte in result { byte == (sum[i] ^ multiply(factor, bytes[i])) }
-
-  range_list(0, sum.size).map(i => sum[i] ^ multiply(factor, bytes[i]))
 }
