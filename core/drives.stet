@@ -62,9 +62,7 @@ pub fn Drives.outline(self) -> Drives {
 pub fn Drives.destroy(edit self, drive: Size) {
   require drive < @layout.drive_count()
   claim @layout == old @layout and identical(@image, old @image)
-  claim @gaps() == (old self).gaps().with_item_at(drive, true)
-  claim @spares_unplugged(old self, drive)
-  claim @loose() == (old self).loose().with_item_at(drive, false)
+  claim @has_switched(old self, drive, :failed)
   claim @is_undamaged() == (old self).is_undamaged()
 
   @drives[drive] = :failed
@@ -77,9 +75,7 @@ pub fn Drives.unplug(edit self, drive: Size) {
   }
 
   claim @layout == old @layout and identical(@image, old @image)
-  claim @gaps() == (old self).gaps().with_item_at(drive, true)
-  claim @spares_unplugged(old self, drive)
-  claim @loose() == (old self).loose().with_item_at(drive, true)
+  claim @has_switched(old self, drive, :unplugged)
   claim @is_undamaged() == (old self).is_undamaged()
 
   :present(pulled) = replace(edit @drives[drive], :failed) else never
@@ -109,9 +105,7 @@ pub fn Drives.plug_in(edit self, drive: Size, patches: [List<List<u8>>], edit me
   proved require patches.size == @stripe_count()
   proved require every stripe, bytes in patches { @are_patches(drive, stripe, bytes) }
   claim @layout == old @layout and identical(@image, old @image)
-  claim @gaps() == (old self).gaps().with_item_at(drive, false)
-  claim @spares_unplugged(old self, drive)
-  claim @loose() == (old self).loose().with_item_at(drive, false)
+  claim @has_switched(old self, drive, :present)
   claim @is_undamaged() == (old self).is_undamaged()
 
   :unplugged(pulled) = replace(edit @drives[drive], :failed) else never
@@ -145,9 +139,7 @@ pub fn Drives.install(edit self, drive: Size, take regions: List<List<u8>>, edit
   }
 
   claim @layout == old @layout and identical(@image, old @image)
-  claim @gaps() == (old self).gaps().with_item_at(drive, false)
-  claim @spares_unplugged(old self, drive)
-  claim @loose() == (old self).loose().with_item_at(drive, false)
+  claim @has_switched(old self, drive, :present)
   claim @is_undamaged() == (old self).is_undamaged()
 
   for region in regions { meter.bytes_written = plus(meter.bytes_written, region.size) }
@@ -156,20 +148,20 @@ pub fn Drives.install(edit self, drive: Size, take regions: List<List<u8>>, edit
 
 pub fn Drives.is_missing(self, drive: Size) -> Bool {
   require drive < @layout.drive_count()
-  claim result == @gaps()[drive]
+  claim result == (@states()[drive] is not :present)
 
   @drives[drive] is not :present(_)
 }
 
 pub fn Drives.is_unplugged(self, drive: Size) -> Bool {
   require drive < @layout.drive_count()
-  claim result == @loose()[drive] and (not result or @gaps()[drive])
+  claim result == (@states()[drive] is :unplugged)
 
   @drives[drive] is :unplugged(_)
 }
 
 pub fn Drives.missing_count(self) -> Int {
-  claim result == @gaps().count(is_gap => is_gap)
+  claim result == @states().count(state => state is not :present)
 
   @drives.count(bay => bay is not :present(_))
 }

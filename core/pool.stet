@@ -422,10 +422,7 @@ pub fn Pool.release(edit self, number: Size) {
 
 pub fn Pool.fail_drive(edit self, drive: Size) {
   require drive < @drives.layout.drive_count()
-  claim @has_same_contents(old self)
-    and @drives.gaps() == (old @drives).gaps().with_item_at(drive, true)
-  claim @drives.spares_unplugged(old @drives, drive)
-  claim @drives.loose() == (old @drives).loose().with_item_at(drive, false)
+  claim @has_same_contents(old self) and @drives.has_switched(old @drives, drive, :failed)
   claim @drives.is_undamaged() == (old @drives).is_undamaged()
 
   @drives.destroy(drive)
@@ -434,9 +431,7 @@ pub fn Pool.fail_drive(edit self, drive: Size) {
 pub fn Pool.unplug_drive(edit self, drive: Size) {
   proved require drive < @drives.layout.drive_count() and not @drives.is_missing(drive)
   claim @has_same_contents(old self) and @drives.is_undamaged() == (old @drives).is_undamaged()
-  claim @drives.gaps() == (old @drives).gaps().with_item_at(drive, true)
-  claim @drives.spares_unplugged(old @drives, drive)
-  claim @drives.loose() == (old @drives).loose().with_item_at(drive, true)
+  claim @drives.has_switched(old @drives, drive, :unplugged)
 
   prove every number in 0..@stripes.size {
     parity.has_parity(@drives.columns(number), @drives.layout.data_columns)
@@ -465,9 +460,7 @@ pub fn Pool.rebuild_drive(edit self, drive: Size, edit meter: Transfer) -> Messa
   proved require @has_no_lost_bytes()
   claim @has_same_contents(old self) and @drives.is_undamaged() == (old @drives).is_undamaged()
   claim if result is none {
-    @drives.gaps() == (old @drives).gaps().with_item_at(drive, false)
-      and @drives.spares_unplugged(old @drives, drive)
-      and @drives.loose() == (old @drives).loose().with_item_at(drive, false)
+    @drives.has_switched(old @drives, drive, :present)
   } else {
     @is_corrected_from(old self) and not @drives.is_undamaged()
   }
@@ -618,9 +611,7 @@ pub fn Pool.plug_in_drive(edit self, drive: Size, edit meter: Transfer) -> Messa
       and not @drives.is_undamaged()
       and @beyond_repair.has(id)
   } else {
-    @drives.gaps() == (old @drives).gaps().with_item_at(drive, false)
-      and @drives.spares_unplugged(old @drives, drive)
-      and @drives.loose() == (old @drives).loose().with_item_at(drive, false)
+    @drives.has_switched(old @drives, drive, :present)
       and identical(@beyond_repair, old @beyond_repair)
   }
 

@@ -16,15 +16,18 @@ pub proof fn three_lost_columns(drives: Drives, stripe: Size, a: Size, b: Size, 
     or drives.has(stripe, c)
     or drives.missing_count() > 2
 
-  three_gaps(
-    drives.gaps(),
+  three_are_counted(
+    drives.states(),
     drives.layout.drive_of(stripe, a),
     drives.layout.drive_of(stripe, b),
     drives.layout.drive_of(stripe, c),
   )
 }
 
-proof fn three_gaps(gaps: [Bool], a: Int, b: Int, c: Int) {
-  require a != b, b != c, a != c, 0 <= a < gaps.size, 0 <= b < gaps.size, 0 <= c < gaps.size
-  claim if gaps[a] and gaps[b] and gaps[c] { gaps.count(is_gap => is_gap) > 2 }
+proof fn three_are_counted(states: [State], a: Int, b: Int, c: Int) {
+  require a != b, b != c, a != c, 0 <= a < states.size, 0 <= b < states.size, 0 <= c < states.size
+  claim states[a] is :present
+    or states[b] is :present
+    or states[c] is :present
+    or states.count(state => state is not :present) > 2
 }

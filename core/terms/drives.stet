@@ -54,11 +54,18 @@ pub spec fn Drives.covers(self, stripe: Int, column: Int, span: Span) -> Bool {
   @is_allocated(stripe) and 0 <= column < @layout.drive_count() and span.end <= @layout.column_size
 }
 
-// Whether each drive is missing.
-pub spec fn Drives.gaps(self) -> [Bool] { @drives.map(bay => bay is not :present(_)) }
+// A drive that's unplugged or has failed is missing.
+pub spec type State = present | unplugged | failed
 
-// Whether each drive is unplugged.
-pub spec fn Drives.loose(self) -> [Bool] { @drives.map(bay => bay is :unplugged(_)) }
+spec fn Bay.state(self) -> State {
+  match self {
+    :present(_) => :present
+    :unplugged(_) => :unplugged
+    :failed => :failed
+  }
+}
+
+pub spec fn Drives.states(self) -> [State] { @drives.map(bay => bay.state()) }
 
 // What's on an unplugged drive for a stripe. It has nothing for one that's newer.
 pub spec fn Drives.out_of_reach(self, drive: Int, stripe: Int) -> [u8] {
@@ -80,9 +87,14 @@ pub spec fn Drives.spares_unplugged(self, before: Drives, but: Int) -> Bool {
 
 // Whether the same drives are missing, each for the same reason, and with the same bytes.
 pub spec fn Drives.has_same_bays(self, before: Drives) -> Bool {
-  identical(@gaps(), before.gaps())
-    and identical(@loose(), before.loose())
-    and @spares_unplugged(before, -1)
+  identical(@states(), before.states()) and @spares_unplugged(before, -1)
+}
+
+// The same, but for one drive, which is now in this state.
+pub spec fn Drives.has_switched(self, before: Drives, drive: Int, state: State) -> Bool {
+  0 <= drive < before.states().size
+    and @states() == before.states().with_item_at(drive, state)
+    and @spares_unplugged(before, drive)
 }
 
 pub spec fn Drives.differs_only_in(self, before: Drives, stripe: Int) -> Bool {

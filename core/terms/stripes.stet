@@ -23,9 +23,13 @@ pub spec fn Store.has_given_out(self, id: MessageId) -> Bool { id < @next_id }
 
 pub spec fn Store.missing_count(self) -> Int { @pool.drives.missing_count() }
 
-pub spec fn Store.is_missing(self, drive: Int) -> Bool { @pool.drives.gaps().get(drive) == true }
+pub spec fn Store.is_missing(self, drive: Int) -> Bool {
+  @pool.drives.states().get(drive) is some(:unplugged | :failed)
+}
 
-pub spec fn Store.is_unplugged(self, drive: Int) -> Bool { @pool.drives.loose().get(drive) == true }
+pub spec fn Store.is_unplugged(self, drive: Int) -> Bool {
+  @pool.drives.states().get(drive) is some(:unplugged)
+}
 
 // Whether every other drive is there, unplugged or failed, just as it was.
 spec fn Store.keeps_other_drives(self, before: Store, drive: Int) -> Bool {
