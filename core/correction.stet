@@ -75,9 +75,9 @@ fn earlier_plans(drives: Drives, stripe: Stripe, message: Place) -> List<Plan> {
   proved require stripe.width() == drives.layout.data_columns and message.is_inside(drives.layout)
   proved require message.span.size() > 0
 
-  if drives.returned.is_empty() { return [] }
-  var earlier = drives.outline(), plans = List<Plan>()
-  for drive in reverse drives.returned {
+  if drives.plugged_back_in.is_empty() { return [] }
+  var earlier = drives.empty_stand_in(), plans = List<Plan>()
+  for drive in reverse drives.plugged_back_in {
     earlier.destroy(drive)
     if earlier.has(message.stripe, message.column) { continue }
     plans.push(repair.plan(earlier, stripe, message) else break)

@@ -26,12 +26,13 @@ type Bay = present(Drive) | unplugged(List<Region>) | failed
 pub type Drives {
   pub readonly layout: Layout,
   drives: List<Bay>,
-  // The drives that have been plugged back in, latest last.
-  pub readonly returned: List<Size> = [],
+  // Latest last. This is kept only for `correction.earlier_plans`, which tries a damaged message
+  // as if these drives were missing again.
+  pub readonly plugged_back_in: List<Size> = [],
   image: ProofOnly<List<List<List<u8>>>> = proof_only([]),
   was_damaged: ProofOnly<Bool> = proof_only(false),
 } where drives.size == layout.drive_count()
-  claim every drive in @returned { drive < @layout.drive_count() }
+  claim every drive in @plugged_back_in { drive < @layout.drive_count() }
   claim every columns in @image { columns.size == @layout.drive_count() }
   // A drive that's there holds just what it should, unless there has been damage.
   claim every number, bay in @drives {

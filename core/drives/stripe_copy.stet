@@ -27,7 +27,7 @@ pub fn Drives.fetch_stripe(self, stripe: Size, edit meter: Transfer) -> Drives {
   Drives {
     layout: @layout,
     drives: bays,
-    returned: @returned.map(drive => @layout.column_on(stripe, drive)),
+    plugged_back_in: @plugged_back_in.map(drive => @layout.column_on(stripe, drive)),
     image: proof_only([@image[stripe]]),
     was_damaged: @was_damaged,
   }

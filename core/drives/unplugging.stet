@@ -182,12 +182,13 @@ pub fn Drives.plug_in(edit self, drive: Size, patches: [List<List<u8>>], edit me
   var regions = List<List<u8>>()
   for stripe, region in take pulled { regions.push(region.plug_in(patches[stripe], edit meter)) }
   @drives[drive] = :present(Drive { regions })
-  @returned.retain(other => other != drive)
-  @returned.push(drive)
+  @plugged_back_in.retain(other => other != drive)
+  @plugged_back_in.push(drive)
 }
 
-// Returns drives that hold nothing, and of which the same ones are missing.
-pub fn Drives.outline(self) -> Drives {
+// Returns drives that hold nothing, and of which the same ones are missing. This is only for
+// `correction.earlier_plans`, which fails more of them to see how a message would be worked out.
+pub fn Drives.empty_stand_in(self) -> Drives {
   claim result.layout == @layout
 
   drives = @drives.map(bay => if bay is :present(_) { Bay.present(Drive {}) } else { Bay.failed })
