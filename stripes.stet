@@ -25,7 +25,7 @@ import ./core/protection
 import ./core/stripe { Resident, Stripe }
 import ./core/stripe as records
 import ./core/transfer
-import ./core/unplugged { Region }
+import ./core/unplugged { OutageRecord }
 
 // How many data columns a stripe has, and their size, which is also the largest message's.
 pub type Layout = layout.Layout
@@ -167,8 +167,8 @@ pub type Store {
 // those that it has just counted.
 claim never uses Drives.region except [Drives.read, Drives.prefetch, Drives.write_back, Store.peek]
 
-// An unplugged drive's bytes are private to its regions, which give them up only in this way.
-claim never uses Region.plug_in except [Drives.plug_in]
+// An unplugged drive's bytes are private to its records, which give them up only in this way.
+claim never uses OutageRecord.plug_in except [Drives.plug_in]
 
 // A message only gets a place from `Pool.add`, which keeps it clear of those that are beyond
 // repair.

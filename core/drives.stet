@@ -13,13 +13,14 @@ import ./parity
 import ./shortfall { Shortfall }
 import ./spans { SpanSet }
 import ./transfer { Transfer }
-import ./unplugged { Region, byte_or_zero }
+import ./unplugged { OutageRecord, byte_or_zero }
 import ./unplugged
 
 // A drive has a region for each stripe, by its number.
 type Drive { regions: List<List<u8>> = [] }
 
-type Bay = present(Drive) | unplugged(List<Region>) | failed
+// While it's unplugged, each region is inside a record of what it has missed.
+type Bay = present(Drive) | unplugged(List<OutageRecord>) | failed
 
 // `image` has each stripe's columns as they would be if no drive had ever failed or been damaged,
 // and each message that was dropped had been deleted. Only proofs see it, or `was_damaged`.
@@ -42,7 +43,7 @@ pub type Drives {
   }
   // One that's unplugged has a record of everywhere that it doesn't.
   claim every number, bay in @drives {
-    if bay is :unplugged(regions) { can_match(regions, @image, @layout, number, @was_damaged) }
+    if bay is :unplugged(records) { can_match(records, @image, @layout, number, @was_damaged) }
   }
 
 pub fn Drives.new(layout: Layout) -> Drives {
@@ -287,11 +288,11 @@ fn Drives.reset(edit self, stripe: Size, size: u32) {
         drive.regions.grow_to(stripe + 1, [])
         drive.regions[stripe] = List.filled(size, 0)
       }
-      :unplugged(regions) => {
-        regions.grow_to(stripe + 1, Region.new([], proof_only([])))
-        regions[stripe].miss_reset(size, proof_only(zeros))
+      :unplugged(records) => {
+        records.grow_to(stripe + 1, OutageRecord.new([], proof_only([])))
+        records[stripe].miss_reset(size, proof_only(zeros))
         proof unplugged.it_starts_with_every_share(
-          regions[stripe],
+          records[stripe],
           @layout,
           zeros,
           layouts.column_at(@layout, stripe, number),

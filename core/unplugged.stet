@@ -14,13 +14,13 @@ import ./transfer { Transfer }
 // A multiple of some bytes, to be added to a span.
 data Fold { span: Span, factor: u8, bytes: List<u8> } where bytes.size == span.size()
 
-// `stored` is on the drive, so it's out of reach. The rest is in memory. If the stripe has been
-// opened or released since, the region is to be cleared to `blank_size` zeros. The `folds` come
-// after that, and take deleted messages out of parity. `shortfall` is what's then left to work out,
-// and `stale` has the offsets of all of the changes.
+// `stored` is the drive's region, so it's out of reach. The rest is in memory. If the stripe has
+// been opened or released since, the region is to be cleared to `blank_size` zeros. The `folds`
+// come after that, and take deleted messages out of parity. `shortfall` is what's then left to work
+// out, and `stale` has the offsets of all of the changes.
 //
 // `seen` has the stripe's columns as of when the region was last up to date. Only proofs see it.
-pub type Region {
+pub type OutageRecord {
   stored: List<u8>,
   blank_size: u32? = none,
   folds: List<Fold> = [],
@@ -36,14 +36,17 @@ pub type Region {
   claim every fold in @folds { fold.span.end <= (@blank_size else @stored.size) }
   claim every pub method except [plug_in] { identical(@stored, old @stored) }
 
-pub fn Region.new(take stored: List<u8>, take columns: ProofOnly<List<List<u8>>>) -> Region {
+pub fn OutageRecord.new(
+  take stored: List<u8>,
+  take columns: ProofOnly<List<List<u8>>>,
+) -> OutageRecord {
   claim result.is_up_to_date(stored, columns) and result.stale.spans.is_empty()
   claim result.on_drive() == stored
 
-  Region { stored, seen: columns }
+  OutageRecord { stored, seen: columns }
 }
 
-pub fn Region.miss_reset(edit self, size: u32, take columns: ProofOnly<List<List<u8>>>) {
+pub fn OutageRecord.miss_reset(edit self, size: u32, take columns: ProofOnly<List<List<u8>>>) {
   claim @is_up_to_date(repeated_byte(0, size), columns)
 
   @blank_size = size
@@ -54,7 +57,7 @@ pub fn Region.miss_reset(edit self, size: u32, take columns: ProofOnly<List<List
 }
 
 // Records that a span was overwritten, so that its bytes have to be worked out afresh.
-pub fn Region.miss_change(edit self, span: Span) {
+pub fn OutageRecord.miss_change(edit self, span: Span) {
   proved require span.end <= @size()
   claim @follows(old self) and identical(@shortfall.shares, old @shortfall.shares)
   claim every at: Int { span.has(at) or @byte(at) == (old self).byte(at) }
@@ -70,7 +73,7 @@ pub fn Region.miss_change(edit self, span: Span) {
 // Records that a parity column is to do without a data column's share of a span. `bytes` is what
 // the data column has there, or none if that's zeros. They're kept only where the drive has their
 // share, so a message that was put and then deleted without it leaves nothing behind.
-pub fn Region.leave_out(
+pub fn OutageRecord.leave_out(
   edit self,
   layout: Layout,
   column: Size,
@@ -104,10 +107,16 @@ pub fn Region.leave_out(
   }
 }
 
-fn Region.record_left_out(edit self, from: DataColumn, span: Span, factor: u8, bytes: [u8]?) {
+fn OutageRecord.record_left_out(edit self, from: DataColumn, span: Span, factor: u8, bytes: [u8]?) {
   proved require span.end <= @size()
   proved require if bytes is some(message) { message.size == span.size() }
-  claim identical(self, Region { ..old self, folds: @folds, shortfall: @shortfall, stale: @stale })
+  claim identical(self, OutageRecord {
+    ..old self,
+    folds: @folds,
+    shortfall: @shortfall,
+    stale: @stale,
+  })
+
   claim identical(@shortfall.afresh, old @shortfall.afresh)
   claim every at: Int { @stale.has(at) == ((old @stale).has(at) or span.has(at)) }
   claim every other: Int {
@@ -180,7 +189,7 @@ fn add_folds(edit folds: List<Fold>, span: Span, factor: u8, bytes: [u8], skippe
 
 // Brings it up to date, given its shortfall's bytes for each stale span, and returns what it holds.
 // Each stale offset is written once, and is read first unless it's worked out afresh.
-pub fn Region.plug_in(take self, patches: [List<u8>], edit meter: Transfer) -> List<u8> {
+pub fn OutageRecord.plug_in(take self, patches: [List<u8>], edit meter: Transfer) -> List<u8> {
   proved require patches.size == @stale.spans.size
   proved require every k, span in @stale.spans { patches[k].size == span.size() }
   claim result.size == (old self).size()

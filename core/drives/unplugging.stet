@@ -12,24 +12,24 @@ pub fn Drives.unplug(edit self, drive: Size) {
   claim @is_undamaged() == (old self).is_undamaged()
 
   :present(pulled) = replace(edit @drives[drive], :failed) else never
-  var regions = List<Region>()
-  for stripe, stored in take pulled.regions {
-    invariant can_match(regions, @image[..stripe], @layout, drive, @was_damaged)
+  var records = List<OutageRecord>()
+  for stripe, region in take pulled.regions {
+    invariant can_match(records, @image[..stripe], @layout, drive, @was_damaged)
 
-    region = Region.new(stored, proof_only(@image[stripe]))
+    record = OutageRecord.new(region, proof_only(@image[stripe]))
     proof if not @was_damaged {
       unplugged.it_starts_with_every_share(
-        region,
+        record,
         @layout,
         @image[stripe],
         layouts.column_at(@layout, stripe, drive),
       )
     }
 
-    regions.push(region)
+    records.push(record)
   }
 
-  @drives[drive] = :unplugged(regions)
+  @drives[drive] = :unplugged(records)
 }
 
 // Has each unplugged drive with a place's parity do without its share, so that it can be changed.
@@ -59,16 +59,16 @@ fn Drives.leave_out_of(edit self, column: Size, place: Place, bytes: [u8]?) {
   }
 
   proof layouts.column_at_undoes_drive_of(@layout, place.stripe, column)
-  :unplugged(regions) = edit @drives[@layout.drive_of(place.stripe, column)] else return
-  regions[place.stripe].leave_out(@layout, column, place.column, place.span, bytes)
+  :unplugged(records) = edit @drives[@layout.drive_of(place.stripe, column)] else return
+  records[place.stripe].leave_out(@layout, column, place.column, place.span, bytes)
 }
 
 fn Bay.miss_change(edit self, stripe: Size, span: Span) {
-  proved require if self is :unplugged(regions) {
-    stripe < regions.size and span.end <= regions[stripe].size()
+  proved require if self is :unplugged(records) {
+    stripe < records.size and span.end <= records[stripe].size()
   }
 
-  if edit self is :unplugged(regions) { regions[stripe].miss_change(span) }
+  if edit self is :unplugged(records) { records[stripe].miss_change(span) }
 }
 
 // Says what a stripe's missing drives are to hold, now that the messages at some places are gone.
@@ -96,35 +96,35 @@ pub fn Drives.revise_missing(
   claim @differs_only_in(old self, stripe) and identical(@columns(stripe), columns)
 
   for drive, edit bay in @drives {
-    :unplugged(regions) = edit bay else continue
+    :unplugged(records) = edit bay else continue
     column = @layout.column_on(stripe, drive)
-    miss_changes(edit regions[stripe], @layout, column, places)
+    miss_changes(edit records[stripe], @layout, column, places)
   }
 
   @image = proof_only(@image.with_item_at(stripe, columns))
 }
 
-fn miss_changes(edit region: Region, layout: Layout, column: Size, places: [Place]) {
-  proved require every place in places { place.span.end <= region.size() }
-  claim region.size() == (old region).size() and region.on_drive() == (old region).on_drive()
-  claim region.follows(old region)
-    and identical(region.shortfall.shares, old region.shortfall.shares)
+fn miss_changes(edit record: OutageRecord, layout: Layout, column: Size, places: [Place]) {
+  proved require every place in places { place.span.end <= record.size() }
+  claim record.size() == (old record).size() and record.on_drive() == (old record).on_drive()
+  claim record.follows(old record)
+    and identical(record.shortfall.shares, old record.shortfall.shares)
   claim every at: Int {
-    region.stale.has(at) or region.byte(at) == (old region).byte(at)
+    record.stale.has(at) or record.byte(at) == (old record).byte(at)
   }
 
   claim every at: Int {
-    if (old region).stale.has(at) or is_changed(layout, column, at, places) { region.stale.has(at) }
+    if (old record).stale.has(at) or is_changed(layout, column, at, places) { record.stale.has(at) }
   }
 
   claim every at: Int {
-    if (old region).shortfall.afresh.has(at) or is_changed(layout, column, at, places) {
-      region.shortfall.afresh.has(at)
+    if (old record).shortfall.afresh.has(at) or is_changed(layout, column, at, places) {
+      record.shortfall.afresh.has(at)
     }
   }
 
   for place in places {
-    if place.affects(layout, column) { region.miss_change(place.span) }
+    if place.affects(layout, column) { record.miss_change(place.span) }
   }
 }
 
@@ -140,8 +140,8 @@ pub fn Drives.stale(self, drive: Size, stripe: Size) -> read SpanSet {
   claim if @is_released(stripe) { result.spans.is_empty() }
   claim result.is_below(@columns(stripe)[layouts.column_at(@layout, stripe, drive)].size)
 
-  :unplugged(regions) = @drives[drive] else never
-  regions[stripe].stale
+  :unplugged(records) = @drives[drive] else never
+  records[stripe].stale
 }
 
 // What has to be worked out to bring an unplugged drive up to date with a stripe.
@@ -161,12 +161,12 @@ pub fn Drives.shortfall(self, drive: Size, stripe: Size) -> read Shortfall {
     }
   }
 
-  :unplugged(regions) = @drives[drive] else never
+  :unplugged(records) = @drives[drive] else never
   proof if @is_undamaged() {
-    unplugged.only_its_shortfall_is_missing(regions[stripe], @layout, @columns(stripe), column)
+    unplugged.only_its_shortfall_is_missing(records[stripe], @layout, @columns(stripe), column)
   }
 
-  regions[stripe].shortfall
+  records[stripe].shortfall
 }
 
 // `patches` has what the drive lacks in each stale span of each stripe.
@@ -180,7 +180,7 @@ pub fn Drives.plug_in(edit self, drive: Size, patches: [List<List<u8>>], edit me
 
   :unplugged(pulled) = replace(edit @drives[drive], :failed) else never
   var regions = List<List<u8>>()
-  for stripe, region in take pulled { regions.push(region.plug_in(patches[stripe], edit meter)) }
+  for stripe, record in take pulled { regions.push(record.plug_in(patches[stripe], edit meter)) }
   @drives[drive] = :present(Drive { regions })
   @plugged_back_in.retain(other => other != drive)
   @plugged_back_in.push(drive)

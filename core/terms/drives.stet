@@ -16,14 +16,14 @@ spec fn matches(
 }
 
 spec fn can_match(
-  regions: [Region],
+  records: [OutageRecord],
   image: [List<List<u8>>],
   layout: Layout,
   drive: Int,
   was_damaged: Bool,
 ) -> Bool {
-  regions.size == image.size and every stripe, region in regions {
-    region.leads_to(layout, image[stripe], layouts.column_at(layout, stripe, drive), was_damaged)
+  records.size == image.size and every stripe, record in records {
+    record.leads_to(layout, image[stripe], layouts.column_at(layout, stripe, drive), was_damaged)
   }
 }
 
@@ -69,8 +69,8 @@ pub spec fn Drives.states(self) -> [State] { @drives.map(bay => bay.state()) }
 
 // What's on an unplugged drive for a stripe. It has nothing for one that's newer.
 pub spec fn Drives.out_of_reach(self, drive: Int, stripe: Int) -> [u8] {
-  if @drives.get(drive) is some(:unplugged(regions)) and 0 <= stripe < regions.size {
-    regions[stripe].on_drive()
+  if @drives.get(drive) is some(:unplugged(records)) and 0 <= stripe < records.size {
+    records[stripe].on_drive()
   } else {
     []
   }
@@ -121,16 +121,16 @@ pub spec fn Drives.are_patches(self, drive: Int, stripe: Int, patches: [List<u8>
 }
 
 pub spec fn Drives.stale_spans(self, drive: Int, stripe: Int) -> [Span] {
-  if @drives.get(drive) is some(:unplugged(regions)) and 0 <= stripe < regions.size {
-    regions[stripe].stale.spans
+  if @drives.get(drive) is some(:unplugged(records)) and 0 <= stripe < records.size {
+    records[stripe].stale.spans
   } else {
     []
   }
 }
 
 pub spec fn Drives.unpatched_byte(self, drive: Int, stripe: Int, at: Int) -> u8 {
-  if @drives.get(drive) is some(:unplugged(regions)) and 0 <= stripe < regions.size {
-    regions[stripe].byte(at)
+  if @drives.get(drive) is some(:unplugged(records)) and 0 <= stripe < records.size {
+    records[stripe].byte(at)
   } else {
     0
   }
@@ -138,9 +138,9 @@ pub spec fn Drives.unpatched_byte(self, drive: Int, stripe: Int, at: Int) -> u8 
 
 // Whether an unplugged drive lacks the share of any byte at a place.
 pub spec fn Drives.lacks_any(self, drive: Int, place: Place) -> Bool {
-  @drives.get(drive) is some(:unplugged(regions))
-    and place.stripe < regions.size
-    and regions[place.stripe].shortfall.lacks_any(place.column, place.span)
+  @drives.get(drive) is some(:unplugged(records))
+    and place.stripe < records.size
+    and records[place.stripe].shortfall.lacks_any(place.column, place.span)
 }
 
 // The bytes that an access moves, which is none if its drive is missing.
@@ -192,9 +192,9 @@ pub spec fn Drives.has_left_out(self, stripe: Int, column: Int, span: Span) -> B
 }
 
 spec fn Bay.has_left_out(self, stripe: Int, column: Int, span: Span) -> Bool {
-  :unplugged(regions) = self else return true
-  0 <= stripe < regions.size and every at in Int(span.start)..span.end {
-    regions[stripe].stale.has(at) and regions[stripe].shortfall.lacks(column, at)
+  :unplugged(records) = self else return true
+  0 <= stripe < records.size and every at in Int(span.start)..span.end {
+    records[stripe].stale.has(at) and records[stripe].shortfall.lacks(column, at)
   }
 }
 

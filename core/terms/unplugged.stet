@@ -1,14 +1,14 @@
-// The words that a region's claims use, and their lemmas. None of this is compiled.
+// The words that a record's claims use, and their lemmas. None of this is compiled.
 part of unplugged
 
-pub spec fn Region.on_drive(self) -> [u8] { @stored }
+pub spec fn OutageRecord.on_drive(self) -> [u8] { @stored }
 
-pub spec fn Region.size(self) -> Int { @blank_size else @stored.size }
+pub spec fn OutageRecord.size(self) -> Int { @blank_size else @stored.size }
 
-pub spec fn Region.last_seen(self) -> [List<u8>] { @seen }
+pub spec fn OutageRecord.last_seen(self) -> [List<u8>] { @seen }
 
 // What it will hold at an offset once it's plugged in, before its shortfall is added.
-pub spec fn Region.byte(self, at: Int) -> u8 {
+pub spec fn OutageRecord.byte(self, at: Int) -> u8 {
   if @shortfall.afresh.has(at) { return 0 }
   after_folds(if @blank_size is none { @stored.get(at) else 0 } else { 0 }, @folds, at)
 }
@@ -24,7 +24,7 @@ spec fn after_folds(byte: u8, folds: [Fold], at: Int) -> u8 {
 }
 
 // Whether it has recorded all that's needed to end up as one of a stripe's columns.
-pub spec fn Region.leads_to(
+pub spec fn OutageRecord.leads_to(
   self,
   layout: Layout,
   columns: [List<u8>],
@@ -40,14 +40,19 @@ pub spec fn Region.leads_to(
 }
 
 // Whether its bytes are made of just the shares that it doesn't lack.
-pub spec fn Region.has_its_shares(self, layout: Layout, column: Size) -> Bool {
+pub spec fn OutageRecord.has_its_shares(self, layout: Layout, column: Size) -> Bool {
   opaque
 
   every at in 0..@size() { @byte(at) == @shortfall.held(layout, @seen, column, at) }
 }
 
 // Whether it lacks the share of each byte that has changed.
-spec fn Region.lacks_each_change(self, layout: Layout, columns: [List<u8>], column: Size) -> Bool {
+spec fn OutageRecord.lacks_each_change(
+  self,
+  layout: Layout,
+  columns: [List<u8>],
+  column: Size,
+) -> Bool {
   every from in 0..layout.data_columns {
     every at: Int {
       (from != column and column < layout.data_columns)
@@ -58,7 +63,7 @@ spec fn Region.lacks_each_change(self, layout: Layout, columns: [List<u8>], colu
 }
 
 // Whether it's a later record of the same columns, and still has its shares.
-pub spec fn Region.follows(self, before: Region) -> Bool {
+pub spec fn OutageRecord.follows(self, before: OutageRecord) -> Bool {
   @size() == before.size() and identical(@seen, before.seen) and every layout: Layout {
     every column: Size {
       if before.has_its_shares(layout, column) { @has_its_shares(layout, column) }
@@ -67,25 +72,25 @@ pub spec fn Region.follows(self, before: Region) -> Bool {
 }
 
 pub proof fn only_its_shortfall_is_missing(
-  region: Region,
+  record: OutageRecord,
   layout: Layout,
   columns: [List<u8>],
   column: Size,
 ) {
-  require region.leads_to(layout, columns, column, false)
-  claim every at in 0..region.size() {
-    region.byte(at) == region.shortfall.held(layout, columns, column, at)
+  require record.leads_to(layout, columns, column, false)
+  claim every at in 0..record.size() {
+    record.byte(at) == record.shortfall.held(layout, columns, column, at)
   } by {
-    if not region.shortfall.afresh.has(at) {
+    if not record.shortfall.afresh.has(at) {
       shortfalls.the_same_is_held(
-        layout, region.seen, columns, region.shortfall.shares, column, at, layout.data_columns,
+        layout, record.seen, columns, record.shortfall.shares, column, at, layout.data_columns,
       )
     }
   }
 }
 
 // Whether it has missed nothing since the stripe had these columns, and it had these bytes.
-pub spec fn Region.is_up_to_date(self, bytes: [u8], columns: [List<u8>]) -> Bool {
+pub spec fn OutageRecord.is_up_to_date(self, bytes: [u8], columns: [List<u8>]) -> Bool {
   @size() == bytes.size
     and identical(@seen, columns)
     and @shortfall.shares.is_empty()
@@ -94,26 +99,26 @@ pub spec fn Region.is_up_to_date(self, bytes: [u8], columns: [List<u8>]) -> Bool
 }
 
 pub proof fn it_starts_with_every_share(
-  region: Region,
+  record: OutageRecord,
   layout: Layout,
   columns: [List<u8>],
   column: Size,
 ) {
   require column < layout.drive_count(), columns.size == layout.drive_count()
-  require region.is_up_to_date(columns[column], columns), has_parity(columns, layout.data_columns)
-  claim region.has_its_shares(layout, column)
+  require record.is_up_to_date(columns[column], columns), has_parity(columns, layout.data_columns)
+  claim record.has_its_shares(layout, column)
 
-  prove every at in 0..region.size() {
-    region.byte(at) == region.shortfall.held(layout, columns, column, at)
+  prove every at in 0..record.size() {
+    record.byte(at) == record.shortfall.held(layout, columns, column, at)
   } by {
     shortfalls.all_are_held(
-      layout, columns, region.shortfall.shares, column, at, layout.data_columns,
+      layout, columns, record.shortfall.shares, column, at, layout.data_columns,
     )
   }
 }
 
 // Whether these are the bytes whose shares it has, in a span of a data column.
-pub spec fn Region.has_seen(self, from: Int, span: Span, bytes: [u8]?) -> Bool {
+pub spec fn OutageRecord.has_seen(self, from: Int, span: Span, bytes: [u8]?) -> Bool {
   every at in Int(span.start)..span.end {
     @shortfall.lacks(from, at) or byte_at(@seen, from, at) == byte_or_zero(bytes, at - span.start)
   }
