@@ -1,6 +1,7 @@
 // Simulated drives, which are addressed by stripe and column. Each access is counted in a Transfer
 // that the caller passes, which has to be one that the store reports. A change to a missing drive
-// is skipped, and lives on in the stripe's other columns. If it's only unplugged, that's recorded.
+// is skipped, and lives on in the stripe's other columns. The drive may only be unplugged, so
+// every change has to go to `record_change` first.
 part drives/unplugging, drives/stripe_copy, terms/drives, proofs/drives
 
 import ./count { plus }
@@ -13,7 +14,7 @@ import ./parity
 import ./shortfall { Shortfall }
 import ./spans { SpanSet }
 import ./transfer { Transfer }
-import ./unplugged { OutageRecord, byte_or_zero }
+import ./unplugged { Change, OutageRecord }
 import ./unplugged
 
 // A drive has a region for each stripe, by its number.
@@ -180,9 +181,8 @@ pub fn Drives.write(
   edit meter: Transfer,
 ) {
   require bytes.size == span.size()
-  proved require @can_overwrite(stripe, column, span) and @can_stand_for(bytes, meant)
-  claim @differs_only_at(old self, stripe, column, span)
-  claim @still_leaves_out(old self, stripe, span)
+  proved require @can_change(stripe, column, span) and @can_stand_for(bytes, meant)
+  claim @differs_only_at(old self, stripe, column, span) and @keeps_records(old self)
   claim every at in Int(span.start)..span.end {
     @byte(stripe, column, at) == meant[at - span.start]
   }
@@ -191,8 +191,7 @@ pub fn Drives.write(
 
   proof layouts.column_at_undoes_drive_of(@layout, stripe, column)
   @image = proof_only(overwritten(@image, stripe, column, span, meant))
-  edit bay = @drives[@layout.drive_of(stripe, column)]
-  :present(drive) = edit bay else return bay.miss_change(stripe, span)
+  :present(drive) = edit @drives[@layout.drive_of(stripe, column)] else return
   meter.bytes_written = plus(meter.bytes_written, span.size())
   drive.regions[stripe][span.start..span.end].copy_from(bytes)
 }
@@ -219,22 +218,20 @@ pub fn Drives.correct(
 }
 
 pub fn Drives.zero(edit self, stripe: Size, column: Size, span: Span, edit meter: Transfer) {
-  proved require @can_overwrite(stripe, column, span)
-  claim @differs_only_at(old self, stripe, column, span)
-  claim @still_leaves_out(old self, stripe, span)
+  proved require @can_change(stripe, column, span)
+  claim @differs_only_at(old self, stripe, column, span) and @keeps_records(old self)
   claim every at in Int(span.start)..span.end { @byte(stripe, column, at) == 0 }
   claim meter.is_up_by(old meter, 0, @bytes_reached(stripe, column, span))
 
   proof layouts.column_at_undoes_drive_of(@layout, stripe, column)
   @image = proof_only(overwritten(@image, stripe, column, span, repeated_byte(0, span.size())))
-  edit bay = @drives[@layout.drive_of(stripe, column)]
-  :present(drive) = edit bay else return bay.miss_change(stripe, span)
+  :present(drive) = edit @drives[@layout.drive_of(stripe, column)] else return
   meter.bytes_written = plus(meter.bytes_written, span.size())
   drive.regions[stripe][span.start..span.end].fill(0)
 }
 
 // Adds factor times a place's bytes to its parity. A real drive would have to read that and write
-// it back. An unplugged one has nothing to record, since the place has been left out of it.
+// it back.
 pub fn Drives.fold(
   edit self,
   stripe: Size,
@@ -246,11 +243,8 @@ pub fn Drives.fold(
   edit meter: Transfer,
 ) {
   require bytes.size == span.size()
-  proved require @covers(stripe, column, span) and @can_stand_for(bytes, meant)
-  proved require column >= @layout.data_columns
-    and any from: Int { @has_left_out(stripe, from, span) }
-  claim @differs_only_at(old self, stripe, column, span)
-  claim @still_leaves_out(old self, stripe, span)
+  proved require @can_change(stripe, column, span) and @can_stand_for(bytes, meant)
+  claim @differs_only_at(old self, stripe, column, span) and @keeps_records(old self)
   claim every at in Int(span.start)..span.end {
     @byte(stripe, column, at)
       == ((old self).byte(stripe, column, at) ^ multiply(factor, meant[at - span.start]))

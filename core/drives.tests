@@ -14,9 +14,11 @@ test "an unplugged drive has no traffic, and a record of what it missed since a 
   drives.allocate(0)
   drives.unplug(1)
   for stripe in 1..=2 { drives.allocate(stripe) }
+  drives.record_change(Place { stripe: 0, column: 1, span: Span { start: 1, end: 3 } }, :put)
   drives.write(0, 1, Span { start: 1, end: 3 }, [5, 6], proof_only([5, 6]), edit meter)
+  drives.record_change(Place { stripe: 0, column: 1, span: Span { start: 3, end: 4 } }, :drop)
   drives.zero(0, 1, Span { start: 3, end: 4 }, edit meter)
-  drives.leave_out(Place { stripe: 2, column: 1, span: Span { start: 6, end: 8 } }, none)
+  drives.record_change(Place { stripe: 2, column: 1, span: Span { start: 6, end: 8 } }, :put)
   drives.fold(2, 3, Span { start: 6, end: 8 }, 2, [1, 4], proof_only([1, 4]), edit meter)
   expect drives.read(0, 1, Span { start: 0, end: 4 }, edit meter) is none and meter == Transfer {}
   expect drives.stale(1, 0).spans == [Span { start: 1, end: 4 }]

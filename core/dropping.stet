@@ -6,7 +6,6 @@ part terms/dropping
 import ./checking { Flaw, are_flaws_of, can_keep, kept_byte }
 import ./checking
 import ./drives { Drives }
-import ./drives as drive_laws
 import ./field { multiply }
 import ./field
 import ./layout { Offset, Span }
@@ -61,7 +60,7 @@ pub fn drop_all(
 
   layout = drives.layout
   spec columns = kept_data(drives, kept, number)
-  var flaws = List<Flaw>()
+  var flaws = List<Flaw>(), patches = List<Patch>()
   if drives.has(number, layout.p_column()) or drives.has(number, layout.q_column()) {
     // A kept message may have to be worked out from the old parity, so every read comes first.
     patches =
@@ -73,10 +72,10 @@ pub fn drop_all(
         parity_stands(drives, stripe, kept, number, at)
       }
     }
-
-    write_patches(edit drives, number, patches, proof_only(columns), edit meter)
   }
 
+  record_drops(edit drives, number, lost)
+  write_patches(edit drives, number, patches, proof_only(columns), edit meter)
   zero_those_present(edit drives, number, lost, edit meter)
   spec revised = with_parity(columns, layout.column_size)
   proof with_parity_has_parity(columns, layout.column_size)
@@ -96,16 +95,14 @@ pub fn drop_all(
     }
   }
 
-  places = lost.map(resident => resident.place_in(number))
   prove every column, bytes in revised {
     not drives.is_undamaged() or every at, byte in bytes {
-      byte == drives.byte(number, column, at) or drive_laws.is_changed(layout, column, at, places)
+      byte == drives.byte(number, column, at) or drives.expects_change(number, column, at)
     }
   } by {
-    prove every k, resident in lost { places[k] == resident.place_in(number) }
     if drives.is_undamaged() {
       prove every at, byte in bytes {
-        byte == drives.byte(number, column, at) or drive_laws.is_changed(layout, column, at, places)
+        byte == drives.byte(number, column, at) or drives.expects_change(number, column, at)
       } by {
         if column < layout.data_columns {
           prove byte_at(columns, column, at) == kept_byte(old drives, kept, number, column, at)
@@ -117,14 +114,33 @@ pub fn drop_all(
     }
   }
 
-  drives.revise_missing(number, places, proof_only(revised))
+  drives.revise_missing(number, proof_only(revised))
   flaws
+}
+
+// Going by offset lets a record grow at its end, so that few of its spans have to be shifted.
+fn record_drops(edit drives: Drives, number: Size, lost: [Resident]) {
+  proved require drives.is_allocated(number)
+  proved require every resident in lost { resident.place_in(number).is_inside(drives.layout) }
+  claim drives.differs_only_in(old drives, number)
+  claim identical(drives.columns(number), (old drives).columns(number))
+  claim every resident in lost { drives.has_recorded(resident.place_in(number)) }
+
+  by_start = lost.sorted_by(resident => resident.span.start)
+  for turn, resident in by_start {
+    invariant drives.differs_only_in(old drives, number)
+    invariant identical(drives.columns(number), (old drives).columns(number))
+    invariant every k in 0..turn { drives.has_recorded(by_start[k].place_in(number)) }
+
+    drives.record_change(resident.place_in(number), :drop)
+  }
 }
 
 fn zero_those_present(edit drives: Drives, number: Size, lost: [Resident], edit meter: Transfer) {
   proved require drives.is_allocated(number)
   proved require every resident in lost {
     resident.place_in(number).is_inside(drives.layout)
+      and drives.has_recorded(resident.place_in(number))
       and not (drives.is_undamaged() and drives.has(number, resident.column))
   }
 
@@ -134,6 +150,7 @@ fn zero_those_present(edit drives: Drives, number: Size, lost: [Resident], edit 
   for resident in lost {
     invariant drives.differs_only_in(old drives, number) and drives.is_allocated(number)
     invariant not drives.is_undamaged() or identical(drives, old drives)
+    invariant drives.keeps_records(old drives)
 
     if drives.has(number, resident.column) {
       drives.zero(number, resident.column, resident.span, edit meter)
@@ -208,11 +225,11 @@ fn write_patches(
 ) {
   proved require drives.is_allocated(number)
   proved require every patch in patches {
-    patch.span.end <= drives.layout.column_size
+    drives.can_change(number, drives.layout.p_column(), patch.span)
       and (not drives.is_undamaged() or patch.is_parity_of(columns, drives.layout.data_columns))
   }
 
-  claim has_same_data(drives, old drives, number)
+  claim has_same_data(drives, old drives, number) and drives.keeps_records(old drives)
   claim every at: Int {
     if has_parity_of(old drives, number, columns, at)
         or any patch in patches { patch.span.has(at) } {
@@ -221,6 +238,7 @@ fn write_patches(
   }
 
   for turn, patch in patches {
+    invariant drives.keeps_records(old drives)
     invariant every at: Int {
       if has_parity_of(old drives, number, columns, at)
           or any k in 0..turn { patches[k].span.has(at) } {

@@ -62,7 +62,7 @@ pub fn write(
   claim is_protected(drives, place.stripe)
   claim meter.is_up_by(old meter, parity_bytes(old drives, place), changed_bytes(old drives, place))
 
-  drives.leave_out(place, none)
+  drives.record_change(place, :put)
   drives.write(place.stripe, place.column, place.span, message, meant, edit meter)
   fold_into_parity(edit drives, place, message, meant, edit meter)
   proof parity_is_kept(old drives, drives, place, meant)
@@ -82,7 +82,7 @@ pub fn erase(
   claim is_protected(drives, place.stripe)
   claim meter.is_up_by(old meter, parity_bytes(old drives, place), changed_bytes(old drives, place))
 
-  drives.leave_out(place, message)
+  drives.record_change(place, :delete(message))
   drives.zero(place.stripe, place.column, place.span, edit meter)
   fold_into_parity(edit drives, place, message, meant, edit meter)
   proof parity_is_kept(old drives, drives, place, meant)
@@ -97,7 +97,7 @@ fn fold_into_parity(
 ) {
   proved require place.is_inside(drives.layout) and drives.is_allocated(place.stripe)
   proved require message.size == place.span.size() and drives.can_stand_for(message, meant)
-  proved require drives.has_left_out(place.stripe, place.column, place.span)
+  proved require drives.has_recorded(place)
   claim drives.differs_only_in(old drives, place.stripe) and drives.is_allocated(place.stripe)
   claim every column in 0..drives.layout.data_columns {
     every at: Int {

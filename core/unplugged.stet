@@ -4,12 +4,15 @@ part terms/unplugged
 import ./count { plus }
 import ./field { multiply }
 import ./field
-import ./layout { Layout, Span }
+import ./layout { Layout, Place, Span }
 import ./parity { DataColumn, byte_at, has_parity }
 import ./shortfall as shortfalls
-import ./shortfall { Shortfall, held_of, weight_in }
+import ./shortfall { Shortfall, held_of, is_left_out, weight_in }
 import ./spans { SpanSet }
 import ./transfer { Transfer }
+
+// What happens to a message. A delete has its bytes, but those of one that's dropped aren't known.
+pub type Change = put | delete([u8]) | drop
 
 // A multiple of some bytes, to be added to a span.
 data Fold { span: Span, factor: u8, bytes: List<u8> } where bytes.size == span.size()
@@ -46,6 +49,7 @@ pub fn OutageRecord.new(
   OutageRecord { stored, seen: columns }
 }
 
+// Records that the stripe was opened or released, which leaves nothing of any earlier change.
 pub fn OutageRecord.miss_reset(edit self, size: u32, take columns: ProofOnly<List<List<u8>>>) {
   claim @is_up_to_date(repeated_byte(0, size), columns)
 
@@ -56,10 +60,68 @@ pub fn OutageRecord.miss_reset(edit self, size: u32, take columns: ProofOnly<Lis
   @seen = columns
 }
 
-// Records that a span was overwritten, so that its bytes have to be worked out afresh.
-pub fn OutageRecord.miss_change(edit self, span: Span) {
+// Records that a column has missed a change to the message at a place. It's that message's own
+// column, or else P or Q.
+pub fn OutageRecord.miss(edit self, layout: Layout, column: Size, place: Place, change: Change) {
+  proved require place.is_inside(layout) and place.span.end <= @size() and change.fits(place)
+  claim @size() == (old self).size() and identical(@last_seen(), (old self).last_seen())
+  claim every at: Int { place.span.has(at) or @byte(at) == (old self).byte(at) }
+  claim every at: Int {
+    @stale.has(at) == ((old @stale).has(at) or place.span.has(at))
+  }
+
+  claim every from: Int {
+    every at: Int {
+      @shortfall.lacks(from, at)
+        == ((old @shortfall).lacks(from, at)
+          or (place.span.has(at)
+            and (from == place.column or column == place.column or change is :drop)))
+    }
+  }
+
+  claim if (old self).has_its_shares(layout, column) and (old self).has_seen(place, change) {
+    @has_its_shares(layout, column)
+  }
+
+  // The message's own column is overwritten, by the message after a put and otherwise by zeros.
+  if column == place.column { return @start_afresh(place.span) }
+
+  match change {
+    // Parity lacks the new message's share. That's read when the drive returns, if it's still live.
+    :put => @leave_out(place)
+
+    // Parity has a share that has to come out. The message will be gone by then, so it's kept here.
+    :delete(message) => {
+      @fold_out(place, weight_in(layout, column, place.column), message)
+      @leave_out(place)
+    }
+
+    // Parity has a share that nobody knows, so it's worked out again from the other messages.
+    :drop => return @start_afresh(place.span)
+  }
+
+  proof if (old self).has_its_shares(layout, column) and (old self).has_seen(place, change) {
+    prove every at in 0..@size() { @byte(at) == @shortfall.held(layout, @seen, column, at) } by {
+      prove (old self).byte(at) == (old @shortfall).held(layout, @seen, column, at)
+      shortfalls.one_more_is_lacking(
+        old @shortfall,
+        @shortfall,
+        layout,
+        @seen,
+        column,
+        at,
+        place.column,
+      )
+      field.zero_and_one(weight_in(layout, column, place.column))
+    }
+  }
+}
+
+// Gives up the bytes of a span, so that they lack every share.
+fn OutageRecord.start_afresh(edit self, span: Span) {
   proved require span.end <= @size()
   claim @follows(old self) and identical(@shortfall.shares, old @shortfall.shares)
+  claim identical(@stored, old @stored)
   claim every at: Int { span.has(at) or @byte(at) == (old self).byte(at) }
   claim every at: Int { @stale.has(at) == ((old @stale).has(at) or span.has(at)) }
   claim every at: Int {
@@ -70,79 +132,50 @@ pub fn OutageRecord.miss_change(edit self, span: Span) {
   @shortfall.afresh.add(span)
 }
 
-// Records that a parity column is to do without a data column's share of a span. `bytes` is what
-// the data column has there, or none if that's zeros. They're kept only where the drive has their
-// share, so a message that was put and then deleted without it leaves nothing behind.
-pub fn OutageRecord.leave_out(
-  edit self,
-  layout: Layout,
-  column: Size,
-  from: DataColumn,
-  span: Span,
-  bytes: [u8]?,
-) {
-  proved require span.end <= @size() and from < layout.data_columns
-  proved require if bytes is some(message) { message.size == span.size() }
-  claim @size() == (old self).size() and identical(@last_seen(), (old self).last_seen())
-  claim every at: Int { span.has(at) or @byte(at) == (old self).byte(at) }
-  claim every at: Int { @stale.has(at) == ((old @stale).has(at) or span.has(at)) }
-  claim every other: Int {
+// Has a parity column lack the share of the bytes at a place.
+fn OutageRecord.leave_out(edit self, place: Place) {
+  proved require place.span.end <= @size()
+  claim identical(self, OutageRecord { ..old self, shortfall: @shortfall, stale: @stale })
+  claim identical(@shortfall.afresh, old @shortfall.afresh)
+  claim every at: Int {
+    @stale.has(at) == ((old @stale).has(at) or place.span.has(at))
+  }
+
+  claim every from: Int {
     every at: Int {
-      @shortfall.lacks(other, at)
-        == ((old @shortfall).lacks(other, at) or (other == from and span.has(at)))
+      is_left_out(@shortfall.shares, from, at)
+        == (is_left_out(old @shortfall.shares, from, at)
+          or (from == place.column and place.span.has(at)))
     }
   }
 
-  claim if (old self).has_its_shares(layout, column) and (old self).has_seen(from, span, bytes) {
-    @has_its_shares(layout, column)
-  }
-
-  @record_left_out(from, span, weight_in(layout, column, from), bytes)
-  proof if (old self).has_its_shares(layout, column) and (old self).has_seen(from, span, bytes) {
-    prove every at in 0..@size() { @byte(at) == @shortfall.held(layout, @seen, column, at) } by {
-      prove (old self).byte(at) == (old @shortfall).held(layout, @seen, column, at)
-      shortfalls.one_more_is_lacking(old @shortfall, @shortfall, layout, @seen, column, at, from)
-      field.zero_and_one(weight_in(layout, column, from))
-    }
-  }
+  @shortfall.shares.grow_to(place.column + 1, SpanSet.new())
+  @shortfall.shares[place.column].add(place.span)
+  @stale.add(place.span)
 }
 
-fn OutageRecord.record_left_out(edit self, from: DataColumn, span: Span, factor: u8, bytes: [u8]?) {
-  proved require span.end <= @size()
-  proved require if bytes is some(message) { message.size == span.size() }
-  claim identical(self, OutageRecord {
-    ..old self,
-    folds: @folds,
-    shortfall: @shortfall,
-    stale: @stale,
-  })
-
-  claim identical(@shortfall.afresh, old @shortfall.afresh)
-  claim every at: Int { @stale.has(at) == ((old @stale).has(at) or span.has(at)) }
-  claim every other: Int {
-    every at: Int {
-      shortfalls.is_left_out(@shortfall.shares, other, at)
-        == (shortfalls.is_left_out(old @shortfall.shares, other, at)
-          or (other == from and span.has(at)))
-    }
-  }
-
+// Keeps a deleted message's bytes, to take its share out of a parity column. That's only where the
+// column has its share, so a message that was put and then deleted without it leaves no bytes here.
+fn OutageRecord.fold_out(edit self, place: Place, factor: u8, message: [u8]) {
+  proved require place.span.end <= @size() and message.size == place.span.size()
+  claim identical(self, OutageRecord { ..old self, folds: @folds })
   claim every at: Int {
     @byte(at)
-      == if bytes is some(message) and span.has(at) and not (old @shortfall).lacks(from, at) {
-        (old self).byte(at) ^ multiply(factor, message[at - span.start])
+      == if place.span.has(at) and not @shortfall.lacks(place.column, at) {
+        (old self).byte(at) ^ multiply(factor, message[at - place.span.start])
       } else {
         (old self).byte(at)
       }
   }
 
-  @shortfall.shares.grow_to(from + 1, SpanSet.new())
-  if bytes is some(message) {
-    add_folds(edit @folds, span, factor, message, @shortfall.shares[from])
-  }
-
-  @shortfall.shares[from].add(span)
-  @stale.add(span)
+  nothing = SpanSet.new()
+  add_folds(
+    edit @folds,
+    place.span,
+    factor,
+    message,
+    @shortfall.shares.get(place.column) else nothing,
+  )
 }
 
 // Adds folds for a multiple of a span's bytes, other than at some offsets.

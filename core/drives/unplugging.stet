@@ -32,27 +32,28 @@ pub fn Drives.unplug(edit self, drive: Size) {
   @drives[drive] = :unplugged(records)
 }
 
-// Has each unplugged drive with a place's parity do without its share, so that it can be changed.
-// `bytes` is what it holds, or none if that's zeros.
-pub fn Drives.leave_out(edit self, place: Place, bytes: [u8]?) {
-  proved require @is_allocated(place.stripe) and place.is_inside(@layout)
-  proved require @stands_at(place, bytes)
+// Tells each unplugged drive that it's about to miss a change to the message at a place. This has
+// to come before the change is written. `OutageRecord.miss` says what each kind leaves behind.
+pub fn Drives.record_change(edit self, place: Place, change: Change) {
+  proved require @can_record(place, change)
   claim @layout == old @layout and identical(@image, old @image)
   claim @has_same_bays(old self) and @is_undamaged() == (old self).is_undamaged()
-  claim @has_left_out(place.stripe, place.column, place.span)
+  claim @has_recorded(place) and @keeps_records(old self)
 
-  @leave_out_of(@layout.p_column(), place, bytes)
-  @leave_out_of(@layout.q_column(), place, bytes)
+  @record_for(place.column, place, change)
+  @record_for(@layout.p_column(), place, change)
+  @record_for(@layout.q_column(), place, change)
 }
 
-fn Drives.leave_out_of(edit self, column: Size, place: Place, bytes: [u8]?) {
-  proved require @is_allocated(place.stripe) and place.is_inside(@layout)
-  proved require @layout.data_columns <= column < @layout.drive_count() and @stands_at(place, bytes)
+fn Drives.record_for(edit self, column: Size, place: Place, change: Change) {
+  proved require column < @layout.drive_count() and @can_record(place, change)
+  proved require place.affects(@layout, column)
   claim @layout == old @layout and identical(@image, old @image)
   claim @has_same_bays(old self) and @is_undamaged() == (old self).is_undamaged()
+  claim @keeps_records(old self)
   claim every drive, bay in @drives {
     if layouts.column_at(@layout, place.stripe, drive) == column {
-      bay.has_left_out(place.stripe, place.column, place.span)
+      bay.has_recorded(place)
     } else {
       identical(bay, (old @drives)[drive])
     }
@@ -60,28 +61,13 @@ fn Drives.leave_out_of(edit self, column: Size, place: Place, bytes: [u8]?) {
 
   proof layouts.column_at_undoes_drive_of(@layout, place.stripe, column)
   :unplugged(records) = edit @drives[@layout.drive_of(place.stripe, column)] else return
-  records[place.stripe].leave_out(@layout, column, place.column, place.span, bytes)
+  records[place.stripe].miss(@layout, column, place, change)
 }
 
-fn Bay.miss_change(edit self, stripe: Size, span: Span) {
-  proved require if self is :unplugged(records) {
-    stripe < records.size and span.end <= records[stripe].size()
-  }
-
-  if edit self is :unplugged(records) { records[stripe].miss_change(span) }
-}
-
-// Says what a stripe's missing drives are to hold, now that the messages at some places are gone.
-// That touches no drive, so the columns have to agree with those that are there, unless there has
-// been damage.
-pub fn Drives.revise_missing(
-  edit self,
-  stripe: Size,
-  places: [Place],
-  take columns: ProofOnly<List<List<u8>>>,
-) {
+// Tells the proofs what a stripe's missing drives are to hold after a drop, and does nothing as the
+// program runs. The columns have to agree with those that are there, unless there has been damage.
+pub fn Drives.revise_missing(edit self, stripe: Size, take columns: ProofOnly<List<List<u8>>>) {
   proved require @is_allocated(stripe) and columns.size == @layout.drive_count()
-  proved require every place in places { place.is_inside(@layout) }
   proved require every column, bytes in columns {
     bytes.size == @layout.column_size
       and (not @has(stripe, column) or @can_stand_for(@columns(stripe)[column], bytes))
@@ -89,43 +75,13 @@ pub fn Drives.revise_missing(
 
   proved require every column, bytes in columns {
     not @is_undamaged() or every at, byte in bytes {
-      byte == @byte(stripe, column, at) or is_changed(@layout, column, at, places)
+      byte == @byte(stripe, column, at) or @expects_change(stripe, column, at)
     }
   }
 
   claim @differs_only_in(old self, stripe) and identical(@columns(stripe), columns)
 
-  for drive, edit bay in @drives {
-    :unplugged(records) = edit bay else continue
-    column = @layout.column_on(stripe, drive)
-    miss_changes(edit records[stripe], @layout, column, places)
-  }
-
   @image = proof_only(@image.with_item_at(stripe, columns))
-}
-
-fn miss_changes(edit record: OutageRecord, layout: Layout, column: Size, places: [Place]) {
-  proved require every place in places { place.span.end <= record.size() }
-  claim record.size() == (old record).size() and record.on_drive() == (old record).on_drive()
-  claim record.follows(old record)
-    and identical(record.shortfall.shares, old record.shortfall.shares)
-  claim every at: Int {
-    record.stale.has(at) or record.byte(at) == (old record).byte(at)
-  }
-
-  claim every at: Int {
-    if (old record).stale.has(at) or is_changed(layout, column, at, places) { record.stale.has(at) }
-  }
-
-  claim every at: Int {
-    if (old record).shortfall.afresh.has(at) or is_changed(layout, column, at, places) {
-      record.shortfall.afresh.has(at)
-    }
-  }
-
-  for place in places {
-    if place.affects(layout, column) { record.miss_change(place.span) }
-  }
 }
 
 // Where an unplugged drive has missed changes to a stripe. This touches no drive.

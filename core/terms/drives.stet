@@ -176,40 +176,56 @@ pub spec fn Drives.can_stand_for(self, bytes: [u8], meant: [u8]) -> Bool {
   bytes.size == meant.size and (not @is_undamaged() or bytes == meant)
 }
 
-pub spec fn Drives.stands_at(self, place: Place, bytes: [u8]?) -> Bool {
-  (bytes is none or bytes?.size == place.span.size())
+pub spec fn Drives.can_record(self, place: Place, change: Change) -> Bool {
+  @is_allocated(place.stripe)
+    and place.is_inside(@layout)
+    and change.fits(place)
     and (not @is_undamaged() or every at in Int(place.span.start)..place.span.end {
-      @byte(place.stripe, place.column, at) == byte_or_zero(bytes, at - place.span.start)
+      change.starts_from(@byte(place.stripe, place.column, at), at - place.span.start)
     })
 }
 
-// Whether no unplugged parity depends on a span of a data column.
-pub spec fn Drives.has_left_out(self, stripe: Int, column: Int, span: Span) -> Bool {
+// Whether no unplugged drive depends on the bytes at a place any more.
+pub spec fn Drives.has_recorded(self, place: Place) -> Bool {
+  opaque
+
   every drive, bay in @drives {
-    layouts.column_at(@layout, stripe, drive) < @layout.data_columns
-      or bay.has_left_out(stripe, column, span)
+    not place.affects(@layout, layouts.column_at(@layout, place.stripe, drive))
+      or bay.has_recorded(place)
   }
 }
 
-spec fn Bay.has_left_out(self, stripe: Int, column: Int, span: Span) -> Bool {
+spec fn Bay.has_recorded(self, place: Place) -> Bool {
   :unplugged(records) = self else return true
-  0 <= stripe < records.size and every at in Int(span.start)..span.end {
-    records[stripe].stale.has(at) and records[stripe].shortfall.lacks(column, at)
+  place.stripe < records.size and every at in Int(place.span.start)..place.span.end {
+    records[place.stripe].stale.has(at) and records[place.stripe].shortfall.lacks(place.column, at)
   }
 }
 
-pub spec fn Drives.still_leaves_out(self, before: Drives, stripe: Int, span: Span) -> Bool {
-  every from: Int {
-    if before.has_left_out(stripe, from, span) { @has_left_out(stripe, from, span) }
+pub spec fn Drives.keeps_records(self, before: Drives) -> Bool {
+  every place: Place {
+    if before.has_recorded(place) { @has_recorded(place) }
   }
 }
 
-// Whether a span can be overwritten without leaving an unplugged drive's record wrong.
-pub spec fn Drives.can_overwrite(self, stripe: Int, column: Int, span: Span) -> Bool {
-  @covers(stripe, column, span)
-    and (column >= @layout.data_columns
-      or not @is_undamaged()
-      or @has_left_out(stripe, column, span))
+// Whether a byte can change without leaving an unplugged drive's record wrong.
+pub spec fn Drives.expects_change(self, stripe: Int, column: Size, at: Int) -> Bool {
+  any place: Place {
+    @has_recorded(place)
+      and place.stripe == stripe
+      and place.affects(@layout, column)
+      and place.span.has(at)
+  }
+}
+
+// The same, for all of a span.
+pub spec fn Drives.can_change(self, stripe: Int, column: Size, span: Span) -> Bool {
+  @covers(stripe, column, span) and any place: Place {
+    @has_recorded(place)
+      and place.stripe == stripe
+      and place.affects(@layout, column)
+      and place.span.covers(span)
+  }
 }
 
 // Whether nothing has changed but damage.
@@ -241,11 +257,6 @@ spec fn Drives.bytes_in_first(self, columns: Int, stripe: Size) -> Int {
       0
     }
   })
-}
-
-// Whether a byte of a column depends on what's at any of some places.
-pub spec fn is_changed(layout: Layout, column: Size, at: Int, places: [Place]) -> Bool {
-  any place in places { place.affects(layout, column) and place.span.has(at) }
 }
 
 spec fn overwritten(

@@ -117,13 +117,23 @@ pub proof fn it_starts_with_every_share(
   }
 }
 
-// Whether these are the bytes whose shares it has, in a span of a data column.
-pub spec fn OutageRecord.has_seen(self, from: Int, span: Span, bytes: [u8]?) -> Bool {
-  every at in Int(span.start)..span.end {
-    @shortfall.lacks(from, at) or byte_at(@seen, from, at) == byte_or_zero(bytes, at - span.start)
+// Whether a change starts from the bytes whose shares it has at a place.
+pub spec fn OutageRecord.has_seen(self, place: Place, change: Change) -> Bool {
+  every at in Int(place.span.start)..place.span.end {
+    @shortfall.lacks(place.column, at)
+      or change.starts_from(byte_at(@seen, place.column, at), at - place.span.start)
   }
 }
 
-pub spec fn byte_or_zero(bytes: [u8]?, index: Int) -> u8 {
-  if bytes is some(message) { message.get(index) else 0 } else { 0 }
+// Whether a byte can be what's at an index of a message's place, just before a change.
+pub spec fn Change.starts_from(self, byte: u8, index: Int) -> Bool {
+  match self {
+    :put => byte == 0
+    :delete(message) => message.get(index) == byte
+    :drop => true
+  }
+}
+
+pub spec fn Change.fits(self, place: Place) -> Bool {
+  if self is :delete(message) { message.size == place.span.size() } else { true }
 }
