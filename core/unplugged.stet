@@ -1,4 +1,5 @@
 // What a drive holds for a stripe while it's unplugged, and what it has missed.
+// `OutageRecord.miss` says what a put, a delete and a drop each leave behind.
 part terms/unplugged
 
 import ./count { plus }
@@ -17,24 +18,22 @@ pub type Change = put | delete([u8]) | drop
 // A multiple of some bytes, to be added to a span.
 data Fold { span: Span, factor: u8, bytes: List<u8> } where bytes.size == span.size()
 
-// `stored` is the drive's region, so it's out of reach. The rest is in memory. If the stripe has
-// been opened or released since, the region is to be cleared to `blank_size` zeros. The `folds`
-// come after that, and take deleted messages out of parity. `shortfall` is what's then left to work
-// out, and `stale` has the offsets of all of the changes.
-//
-// `seen` has the stripe's columns as of when the region was last up to date. Only proofs see it.
+// Plugging the drive in starts from `stored`, or from zeros if there's a `blank_size`. It then adds
+// the `folds`, and works out the `shortfall`. All but `stored` is in memory.
 pub type OutageRecord {
-  stored: List<u8>,
-  blank_size: u32? = none,
-  folds: List<Fold> = [],
+  stored: List<u8>,         // The drive's region, which is out of reach.
+  blank_size: u32? = none,  // The region's new size, if its stripe has been opened or released.
+  folds: List<Fold> = [],   // The deleted messages that are still in its parity.
   pub readonly shortfall: Shortfall = Shortfall {},
+  // Every offset of the shortfall, whichever share it lacks. Plugging in writes each just once, and
+  // this saves it from merging a set for each data column.
   pub readonly stale: SpanSet = SpanSet.new(),
-  seen: ProofOnly<List<List<u8>>>,
+  seen: ProofOnly<List<List<u8>>>,  // The stripe's columns when the region was last up to date.
 }
   claim @stale.is_below(@blank_size else @stored.size)
   claim @shortfall.is_below(@blank_size else @stored.size)
-  claim every from: Int {
-    every at: Int { @stale.has(at) or not @shortfall.lacks(from, at) }
+  claim every at: Int {
+    @stale.has(at) == any from: Int { @shortfall.lacks(from, at) }
   }
   claim every fold in @folds { fold.span.end <= (@blank_size else @stored.size) }
   claim every pub method except [plug_in] { identical(@stored, old @stored) }
