@@ -149,7 +149,7 @@ pub type Store {
   claim @pool.drives.layout == @layout
   claim every id, _ in @places { id < @next_id }
   // The pool has each message where `places` says, and has no others.
-  claim are_all_held(@pool, @places) and are_all_listed(@pool, @places, -1)
+  claim are_all_held(@pool, @places) and are_all_located(@pool, @places, -1)
   claim @pool.live_bytes() == total_size(@places)
   // These also bind any method that's added later.
   claim every pub method { @layout == old @layout and @next_id >= old @next_id }
@@ -181,7 +181,9 @@ pub fn Store.new(layout: Layout = Layout {}) -> Store {
   Store { layout, pool: Pool.new(layout) }
 }
 
-// Stores a message, which is protected by the time that this returns.
+// Stores a message with its parity, on the drives that are there. Until any missing ones are back,
+// it has no more protection than older messages do. The parity that it's added to isn't checked, so
+// with drives missing, damage that nobody has found can leave it unreadable from the start.
 pub fn Store.put(edit self, message: [u8]) -> MessageId fails TooLarge | TooManyMissing {
   claim fails == (message.size > @layout.column_size or (old self).missing_count() > 2)
   claim if fails { identical(self, old self) }
@@ -267,7 +269,7 @@ pub fn Store.get(edit self, id: MessageId) -> List<u8>? fails TooManyMissing | B
 }
 
 // Returns a message's bytes from start up to end. It fetches and checks only the 4 KiB chunks that
-// they're in. If the rest of such a chunk is lost to missing drives, its part comes back unchecked.
+// they're in. If the rest of such a chunk has a lost byte, its part comes back unchecked.
 pub fn Store.get_range(edit self, id: MessageId, start: Int, end: Int) -> List<u8>?
     fails OutOfRange | TooManyMissing | BeyondRepair {
   claim fails OutOfRange
@@ -360,7 +362,7 @@ pub fn Store.delete(edit self, id: MessageId) -> Bool fails TooManyMissing | Bey
     if not is_removed {
       // This saves a long search.
       proof pools.corrections_lose_nothing(old @pool, @pool)
-      if @pool.lacks_drives_for(place) { fail TooManyMissing {} }
+      if @pool.finds_lost_byte(place) { fail TooManyMissing {} }
       fail BeyondRepair { id }
     }
   }
@@ -612,9 +614,12 @@ pub fn Store.drop_lost(edit self) -> List<MessageId> {
   }
 
   claim @traffic == Traffic { ..old @traffic, repair: @traffic.repair }
-  claim before Drives.read(_, stripe, _, span, _) { (old @pool).is_beside_a_loss(stripe, span) }
-  claim before Drives.write(_, stripe, _, span) { (old self).is_in_a_loss(stripe, span) }
-  claim before Drives.zero(_, stripe, _, span, _) { (old self).is_in_a_loss(stripe, span) }
+  claim before Drives.read(_, stripe, _, span, _) {
+    (old @pool).is_beside_a_lost_message(stripe, span)
+  }
+
+  claim before Drives.write(_, stripe, _, span) { (old self).is_in_a_lost_message(stripe, span) }
+  claim before Drives.zero(_, stripe, _, span, _) { (old self).is_in_a_lost_message(stripe, span) }
   claim before Drives.correct { not (old self).is_undamaged() }
   claim Drives.fold never called
 
@@ -684,7 +689,7 @@ pub fn Store.rebuild_drive(edit self, drive: Int)
   if not 0 <= drive < @layout.drive_count() { fail NoSuchDrive { drive } }
   if not @pool.drives.is_missing(drive) { return }
   lost = @lost_messages()
-  if lost.any(id => @lacks_drives_for(id)) { fail TooManyMissing {} }
+  if lost.any(id => @finds_lost_byte(id)) { fail TooManyMissing {} }
   if lost.first() is some(id) { fail BeyondRepair { id } }
   if @pool.rebuild_drive(drive, edit @traffic.repair) is some(id) { fail BeyondRepair { id } }
 }
@@ -841,7 +846,7 @@ fn Store.read(edit self, id: MessageId, place: Place, wanted: Span) -> List<u8> 
   // This saves a long search.
   proof pools.corrections_lose_nothing(old @pool, @pool)
   found else {
-    if @pool.lacks_drives_for(Place { ..place, span: wanted }) { fail TooManyMissing {} }
+    if @pool.finds_lost_byte(Place { ..place, span: wanted }) { fail TooManyMissing {} }
     fail BeyondRepair { id }
   }
 }
@@ -868,10 +873,10 @@ fn Store.lost_messages_in(self, number: Size) -> List<MessageId> {
   ids.sorted()
 }
 
-fn Store.lacks_drives_for(self, id: MessageId) -> Bool {
+fn Store.finds_lost_byte(self, id: MessageId) -> Bool {
   claim result == @has_lost_byte(id)
 
-  @places.get(id) is some(some(place)) and @pool.lacks_drives_for(place)
+  @places.get(id) is some(some(place)) and @pool.finds_lost_byte(place)
 }
 
 fn Store.drop_lost_in_each(edit self, numbers: [Size]) -> List<MessageId> {
@@ -899,17 +904,25 @@ fn Store.drop_lost_in_each(edit self, numbers: [Size]) -> List<MessageId> {
 fn Store.drop_lost_in(edit self, number: Size, listed: Set<MessageId>) {
   proved require number < @pool.stripes.size and (listed.is_empty() or not @is_undamaged())
   claim @has_dropped(old self, listed, [number])
-  claim before Drives.read(_, stripe, _, span, _) { (old @pool).is_beside_a_loss(stripe, span) }
-  claim before Drives.write(_, stripe, _, span) { (old @pool).is_in_a_loss(listed, stripe, span) }
+  claim before Drives.read(_, stripe, _, span, _) {
+    (old @pool).is_beside_a_lost_message(stripe, span)
+  }
+
+  claim before Drives.write(_, stripe, _, span) {
+    (old @pool).is_in_a_lost_message(listed, stripe, span)
+  }
+
   claim before Drives.correct { not (old self).is_undamaged() }
-  claim before Drives.zero(_, stripe, _, span, _) { (old @pool).is_in_a_loss(listed, stripe, span) }
+  claim before Drives.zero(_, stripe, _, span, _) {
+    (old @pool).is_in_a_lost_message(listed, stripe, span)
+  }
 
   dropped = @pool.drop_lost_in(number, listed, edit @traffic.repair)
   forget(edit @places, number, dropped)
   prove every id: MessageId {
     if (old @places).get(id) is some(some(place))
         and place.stripe == number
-        and (old @pool).is_among(listed, id, place) {
+        and (old @pool).is_lost_given(listed, id, place) {
       not @places.has(id)
     } else {
       @places.get(id) == (old @places).get(id)
@@ -918,7 +931,7 @@ fn Store.drop_lost_in(edit self, number: Size, listed: Set<MessageId>) {
     if (old @places).get(id) is some(some(place)) and place.stripe == number {
       prove (old @pool).holds(id, place)
       prove dropped.has(Resident { id, column: place.column, span: place.span })
-        == (old @pool).is_among(listed, id, place)
+        == (old @pool).is_lost_given(listed, id, place)
     }
   }
 }
@@ -1000,7 +1013,7 @@ fn move_all(
 ) {
   spec moved = residents.sum(resident => resident.span.size())
   proved require pool.is_closed(number) and pool.drives.missing_count() == 0
-  proved require are_all_held(pool, places) and are_all_listed(pool, places, -1)
+  proved require are_all_held(pool, places) and are_all_located(pool, places, -1)
   proved require pool.has_residents(number, residents)
     and pool.has_read(number, residents, messages)
   claim has_only_moved(old pool, pool, old places, places, number)
@@ -1043,7 +1056,7 @@ fn move(
 ) {
   require message.size == from.span.size()
   proved require pool.is_closed(from.stripe) and pool.drives.missing_count() == 0
-  proved require are_all_held(pool, places) and are_all_listed(pool, places, from.stripe)
+  proved require are_all_held(pool, places) and are_all_located(pool, places, from.stripe)
   proved require places.get(id) is some(some(place)) and place == from
   proved require pool.is_checked(from, message)
   claim has_only_moved(old pool, pool, old places, places, from.stripe)

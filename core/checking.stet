@@ -33,8 +33,8 @@ pub fn span_to_fetch(drives: Drives, stripe: Stripe, place: Place, wanted: Span)
   if drives.has(place.stripe, place.column) { return chunks }
   before = Place { ..place, span: Span { start: chunks.start, end: wanted.start } }
   after = Place { ..place, span: Span { start: wanted.end, end: chunks.end } }
-  is_lost_before = before.span.size() > 0 and repair.is_lost(drives, stripe, before)
-  is_lost_after = after.span.size() > 0 and repair.is_lost(drives, stripe, after)
+  is_lost_before = before.span.size() > 0 and repair.finds_lost_byte(drives, stripe, before)
+  is_lost_after = after.span.size() > 0 and repair.finds_lost_byte(drives, stripe, after)
   Span {
     start: if is_lost_before { wanted.start } else { chunks.start },
     end: if is_lost_after { wanted.end } else { chunks.end },

@@ -26,7 +26,7 @@ pub fn thin_stripes(fills: [Fill], capacity: Size, below: Percent) -> List<Fill>
 
   claim every i in 1..result.size { result[i - 1].live_bytes <= result[i].live_bytes }
 
-  // If the stripes come in the order of their numbers, none is listed twice, and ties keep that
+  // If the stripes come in the order of their numbers, none is returned twice, and ties keep that
   // order.
   claim if is_by_number(fills) {
     every j in 0..result.size {

@@ -43,8 +43,8 @@ pub fn true_bytes(
 
   has_p = drives.has(place.stripe, drives.layout.p_column())
   has_q = drives.has(place.stripe, drives.layout.q_column())
-  also_lost = repair.other_lost_columns(drives, stripe, place)
-  usual = recipe_for(place.column, also_lost, has_p, has_q)
+  also_missing = repair.other_missing_columns(drives, stripe, place)
+  usual = recipe_for(place.column, also_missing, has_p, has_q)
   plans = earlier_plans(drives, stripe, Place { ..place, span: message })
   if usual is none and plans.is_empty() { return none }
   remainder = remainder_at(drives, stripe, place, edit meter)
@@ -54,7 +54,7 @@ pub fn true_bytes(
   }
 
   // If another column is missing, there's no parity to spare for one that's damaged.
-  if not (has_p and has_q and also_lost.is_empty()) { return none }
+  if not (has_p and has_q and also_missing.is_empty()) { return none }
   if remainder.guess_by_offset(place.column, fetched, expected) is some(bytes) { return bytes }
   without_p = recipe_for(place.column, [], false, true) else never
   if remainder.guess(without_p, expected) is some(bytes) { return bytes }

@@ -1,5 +1,6 @@
-// Which bytes are beyond repair. P and Q can make up for two unknown bytes at each offset of a
-// stripe. A byte that's in no live message is known to be zero, even on a drive that's missing.
+// Which bytes are lost. That depends only on which drives are missing, and never on damage. P and Q
+// can make up for two unknown bytes at each offset of a stripe. A byte that's in no live message is
+// known to be zero, even on a drive that's missing.
 part proofs/loss
 
 import ./drives { Drives }

@@ -1,4 +1,4 @@
-// What the two parity columns hold, and how to get a lost data column back from them.
+// What the two parity columns hold, and how to get a missing data column back from them.
 //
 // At each offset in a stripe, where D(i) is the byte in data column i:
 //
@@ -47,8 +47,8 @@ pub spec fn has_parity_at(columns: [List<u8>], at: Int, n: Int) -> Bool {
     and byte_at(columns, n + 1, at) == q_of(columns, at, n)
 }
 
-// A lost column is p * P + q * Q, plus weight(i) * D(i) for each surviving column i, which cancels
-// that column's share of the parity.
+// A missing column is p * P + q * Q, plus weight(i) * D(i) for each surviving column i, which
+// cancels that column's share of the parity.
 pub data Recipe { p: u8, q: u8 }
 
 // How many times a data column occurs in p * P + q * Q.
@@ -67,24 +67,24 @@ pub spec fn survivors(columns: [List<u8>], at: Int, n: Int, recipe: Recipe, want
   }
 }
 
-// Returns a recipe that counts the wanted column once, and uses nothing else that's lost. It
-// prefers P alone, which needs no multiplying. Returns none if more than two columns are lost in
-// all.
+// Returns a recipe that counts the wanted column once, and uses nothing else that's missing. It
+// prefers P alone, which needs no multiplying. Returns none if more than two columns are
+// missing in all.
 pub fn recipe_for(
   wanted: DataColumn,
-  also_lost: [DataColumn],
+  also_missing: [DataColumn],
   has_p: Bool,
   has_q: Bool,
 ) -> Recipe? {
-  require not also_lost.has(wanted)
-  claim (result is none) == (1 + also_lost.size + Int(not has_p) + Int(not has_q) > 2)
+  require not also_missing.has(wanted)
+  claim (result is none) == (1 + also_missing.size + Int(not has_p) + Int(not has_q) > 2)
   claim if result is some(recipe) { (has_p or recipe.p == 0) and (has_q or recipe.q == 0) }
   claim if result is some(recipe) { recipe.weight(wanted) == 1 }
   claim if result is some(recipe) {
-    every other in also_lost { recipe.weight(other) == 0 }
+    every other in also_missing { recipe.weight(other) == 0 }
   }
 
-  match also_lost {
+  match also_missing {
     [] if has_p => Recipe { p: 1, q: 0 }
     [] if has_q => Recipe { p: 0, q: field.inverse(weight_in_q(wanted)) }
     [other] if has_p and has_q => {

@@ -1,4 +1,4 @@
-test "one lost column is rebuilt from P, or else from Q" {
+test "one missing column is rebuilt from P, or else from Q" {
   for wanted in 0..255 {
     expect recipe_for(wanted, [], true, true) == Recipe { p: 1, q: 0 }
     expect recipe_for(wanted, [], true, false) == Recipe { p: 1, q: 0 }
@@ -8,7 +8,7 @@ test "one lost column is rebuilt from P, or else from Q" {
   }
 }
 
-test "for every pair of lost columns, the recipe keeps one and cancels the other" {
+test "for every pair of missing columns, the recipe keeps one and cancels the other" {
   for wanted in 0..255 {
     for other in 0..255 {
       if other == wanted { continue }
@@ -19,7 +19,7 @@ test "for every pair of lost columns, the recipe keeps one and cancels the other
   }
 }
 
-test "three lost columns have no recipe" {
+test "three missing columns have no recipe" {
   expect recipe_for(0, [], false, false) is none
   expect recipe_for(0, [1], true, false) is none
   expect recipe_for(0, [1], false, true) is none

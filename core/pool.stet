@@ -86,8 +86,8 @@ pub fn Pool.add(
   @add_to_open(id, message, meant, edit meter)
 }
 
-// Returns part or all of a message, checked and corrected, or none if any of it is lost or beyond
-// repair. All but a plain fetch from its own drive is counted in `repairs`.
+// Returns part or all of a message, checked and corrected, or none if it has a lost byte or is
+// beyond repair. All but a plain fetch from its own drive is counted in `repairs`.
 pub fn Pool.read(
   edit self,
   id: MessageId,
@@ -217,24 +217,25 @@ fn Pool.fetch(self, place: Place, edit meter: Transfer, edit repairs: Transfer) 
   repair.recover(@drives, stripe, place, edit repairs)
 }
 
-// Whether a message is lost to missing drives, or was found beyond repair.
+// Whether a message has a lost byte, or is listed as beyond repair.
 pub fn Pool.is_lost(self, id: MessageId, place: Place) -> Bool {
   proved require @holds(id, place)
-  claim result == @is_among(@beyond_repair, id, place)
+  claim result == @is_lost_given(@beyond_repair, id, place)
 
-  @beyond_repair.has(id) or @lacks_drives_for(place)
+  @beyond_repair.has(id) or @finds_lost_byte(place)
 }
 
-pub fn Pool.lacks_drives_for(self, place: Place) -> Bool {
+// Whether any byte at a place is lost. This touches no drive.
+pub fn Pool.finds_lost_byte(self, place: Place) -> Bool {
   proved require @is_in_use(place.stripe) and place.is_inside(@drives.layout)
   proved require place.span.size() > 0
   claim result == @has_lost_byte(place)
 
   stripe = @stripes[place.stripe] else never
-  repair.is_lost(@drives, stripe, place)
+  repair.finds_lost_byte(@drives, stripe, place)
 }
 
-// Zeroes a message and folds it out of the parity. Returns false if it's lost or beyond repair.
+// Zeroes a message and folds it out of the parity. Returns false if it can't be read.
 pub fn Pool.remove(
   edit self,
   id: MessageId,
@@ -327,14 +328,15 @@ pub fn Pool.drop_lost_in(
   edit meter: Transfer,
 ) -> List<Resident> {
   proved require number < @stripes.size and (listed.is_empty() or not @drives.is_undamaged())
-  claim (old self).has_lost(listed, number, result) and @has_dropped(old self, listed, number)
-  claim @keeps_messages(old self) and @keeps_losses(old self) and @has_same_drives(old self)
+  claim (old self).are_the_lost_in(listed, number, result)
+    and @has_dropped(old self, listed, number)
+  claim @keeps_messages(old self) and @keeps_lost_bytes(old self) and @has_same_drives(old self)
   claim @stripes.size == old @stripes.size
   claim @live_bytes() == (old self).live_bytes() - result.sum(resident => resident.span.size())
-  claim before Drives.read(_, n, _, span, _) { (old self).is_beside_a_loss(n, span) }
-  claim before Drives.write(_, n, _, span) { (old self).is_in_a_loss(listed, n, span) }
+  claim before Drives.read(_, n, _, span, _) { (old self).is_beside_a_lost_message(n, span) }
+  claim before Drives.write(_, n, _, span) { (old self).is_in_a_lost_message(listed, n, span) }
   claim before Drives.correct { not (old @drives).is_undamaged() }
-  claim before Drives.zero(_, n, _, span, _) { (old self).is_in_a_loss(listed, n, span) }
+  claim before Drives.zero(_, n, _, span, _) { (old self).is_in_a_lost_message(listed, n, span) }
 
   lost = @lost_in(number, listed)
   if lost.is_empty() { return lost }
@@ -346,7 +348,7 @@ pub fn Pool.drop_lost_in(
 // Returns a stripe's messages that are `listed` or have a lost byte.
 pub fn Pool.lost_in(self, number: Size, listed: Set<MessageId>) -> List<Resident> {
   proved require number < @stripes.size
-  claim @has_lost(listed, number, result)
+  claim @are_the_lost_in(listed, number, result)
 
   stripe = @stripes[number] else return []
   residents = stripe.residents()
@@ -354,16 +356,16 @@ pub fn Pool.lost_in(self, number: Size, listed: Set<MessageId>) -> List<Resident
   for turn, resident in residents {
     invariant records.is_in_order(lost)
     invariant every found in lost {
-      @is_among(listed, found.id, found.place_in(number))
+      @is_lost_given(listed, found.id, found.place_in(number))
         and any k in 0..turn { residents[k] == found }
     }
 
     invariant every k in 0..turn {
       lost.has(residents[k])
-        or not @is_among(listed, residents[k].id, residents[k].place_in(number))
+        or not @is_lost_given(listed, residents[k].id, residents[k].place_in(number))
     }
 
-    if listed.has(resident.id) or @lacks_drives_for(resident.place_in(number)) {
+    if listed.has(resident.id) or @finds_lost_byte(resident.place_in(number)) {
       lost.push(resident)
     }
   }
@@ -378,13 +380,13 @@ fn Pool.drop_all(
   lost: [Resident],
   edit meter: Transfer,
 ) {
-  proved require @is_in_use(number) and @has_lost(listed, number, lost)
+  proved require @is_in_use(number) and @are_the_lost_in(listed, number, lost)
   proved require listed.is_empty() or not @drives.is_undamaged()
   claim @has_dropped(old self, listed, number) and @is_in_use(number)
-  claim @keeps_messages(old self) and @keeps_losses(old self) and @has_same_drives(old self)
+  claim @keeps_messages(old self) and @keeps_lost_bytes(old self) and @has_same_drives(old self)
   claim @stripes.size == old @stripes.size
   claim @live_bytes() == (old self).live_bytes() - lost.sum(resident => resident.span.size())
-  claim before Drives.read(_, n, _, span, _) { (old self).is_beside_a_loss(n, span) }
+  claim before Drives.read(_, n, _, span, _) { (old self).is_beside_a_lost_message(n, span) }
   claim before Drives.write(_, n, _, span) { n == number and dropping.is_inside_one(span, lost) }
   claim before Drives.correct { not (old @drives).is_undamaged() }
   claim before Drives.zero(_, n, _, span, _) { n == number and dropping.is_inside_one(span, lost) }
@@ -395,7 +397,7 @@ fn Pool.drop_all(
   @beyond_repair.extend(flaws.map(flaw => flaw.resident.id))
   @stripes[number] = kept
   prove @has_dropped(old self, listed, number)
-  proof losses_are_kept(old self, self, listed, number)
+  proof lost_bytes_are_kept(old self, self, listed, number)
 }
 
 // Discards a closed stripe, with all that it holds.
@@ -556,7 +558,7 @@ fn Pool.keeps_out(edit self, drive: Size, number: Size, edit meter: Transfer) ->
   }
 
   needed = @lost_and_needed(drive, number, @beyond_repair)
-  if needed.any(resident => @lacks_drives_for(resident.place_in(number))) { return true }
+  if needed.any(resident => @finds_lost_byte(resident.place_in(number))) { return true }
   for resident in needed {
     invariant identical(self, old self)
 
@@ -575,7 +577,7 @@ fn Pool.lost_and_needed(self, drive: Size, number: Size, listed: Set<MessageId>)
   claim every resident in result {
     place = resident.place_in(number)
     @holds(resident.id, place)
-      and @is_among(listed, resident.id, place)
+      and @is_lost_given(listed, resident.id, place)
       and @is_needed_by(drive, place)
   }
 
@@ -583,7 +585,7 @@ fn Pool.lost_and_needed(self, drive: Size, number: Size, listed: Set<MessageId>)
     every place: Place {
       if place.stripe == number
           and @holds(id, place)
-          and @is_among(listed, id, place)
+          and @is_lost_given(listed, id, place)
           and @is_needed_by(drive, place) {
         result.has(Resident { id, column: place.column, span: place.span })
       }
@@ -823,7 +825,7 @@ fn Pool.reclaim(edit self, number: Size) {
   proved require @stripes.get(number) is some(some(stripe)) and stripe.live_bytes == 0
   claim @has_same_messages(old self) and @has_same_drives(old self)
   claim @drives.is_released(number) or identical(@drives, old @drives)
-  claim @keeps_losses(old self) and @stripes.size == old @stripes.size
+  claim @keeps_lost_bytes(old self) and @stripes.size == old @stripes.size
 
   proof if @stripes[number] is some(stripe) { records.no_live_bytes_means_vacant(stripe) }
   if not @is_open(number) { return @release(number) }

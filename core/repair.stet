@@ -61,7 +61,7 @@ pub fn recover(drives: Drives, stripe: Stripe, place: Place, edit meter: Transfe
   }
 
   // This comes before any read, so that a refusal causes no traffic.
-  if is_lost(drives, stripe, place) { return none }
+  if finds_lost_byte(drives, stripe, place) { return none }
 
   var bytes = List<u8>()
   spans = loss.pieces(drives, stripe, place)
@@ -99,7 +99,7 @@ pub fn plan(drives: Drives, stripe: Stripe, place: Place) -> Plan? {
 }
 
 // Whether any byte at a place is lost. This touches no drive.
-pub fn is_lost(drives: Drives, stripe: Stripe, place: Place) -> Bool {
+pub fn finds_lost_byte(drives: Drives, stripe: Stripe, place: Place) -> Bool {
   proved require stripe.width() == drives.layout.data_columns and place.is_inside(drives.layout)
   proved require place.span.size() > 0
   claim result == has_lost_byte(drives, stripe, place)
@@ -172,7 +172,9 @@ fn follow_recipe(
       or sum[at - place.span.start] == drives.byte(place.stripe, place.column, at)
   } by {
     prove parity.has_parity_at(columns, at, layout.data_columns)
-    parity.a_recipe_gives_back_the_lost_byte(columns, at, layout.data_columns, recipe, place.column)
+    parity.a_recipe_gives_back_the_wanted_byte(
+      columns, at, layout.data_columns, recipe, place.column,
+    )
   }
 
   sum
@@ -206,54 +208,64 @@ fn choose_recipe(drives: Drives, stripe: Stripe, place: Place) -> Recipe? {
     loss.is_lost_at(drives, stripe, place.stripe, place.column, place.span.start)
   }
 
-  also_lost = other_lost_columns(drives, stripe, place)
+  also_missing = other_missing_columns(drives, stripe, place)
   (p, q) = (drives.layout.p_column(), drives.layout.q_column())
   proof {
-    drive_laws.three_lost_columns(drives, place.stripe, place.column, p, q)
-    if also_lost.size > 0 {
-      drive_laws.three_lost_columns(drives, place.stripe, place.column, also_lost[0], p)
-      drive_laws.three_lost_columns(drives, place.stripe, place.column, also_lost[0], q)
+    drive_laws.three_missing_columns(drives, place.stripe, place.column, p, q)
+    if also_missing.size > 0 {
+      drive_laws.three_missing_columns(drives, place.stripe, place.column, also_missing[0], p)
+      drive_laws.three_missing_columns(drives, place.stripe, place.column, also_missing[0], q)
     }
 
-    if also_lost.size > 1 {
-      drive_laws.three_lost_columns(drives, place.stripe, place.column, also_lost[0], also_lost[1])
+    if also_missing.size > 1 {
+      drive_laws.three_missing_columns(
+        drives,
+        place.stripe,
+        place.column,
+        also_missing[0],
+        also_missing[1],
+      )
     }
   }
 
   parity.recipe_for(
     place.column,
-    also_lost,
+    also_missing,
     drives.has(place.stripe, p),
     drives.has(place.stripe, q),
   )
 }
 
 // Returns the other data columns that are missing, and have live bytes at a place's offsets.
-pub inline fn other_lost_columns(drives: Drives, stripe: Stripe, place: Place) -> List<DataColumn> {
+pub inline fn other_missing_columns(
+  drives: Drives,
+  stripe: Stripe,
+  place: Place,
+) -> List<DataColumn> {
   proved require stripe.width() == drives.layout.data_columns
   claim not result.has(place.column)
 
-  var also_lost = List<DataColumn>()
+  var also_missing = List<DataColumn>()
   for column in 0..drives.layout.data_columns {
-    invariant every lost in also_lost {
-      lost < column and lost != place.column and not drives.has(place.stripe, lost)
+    invariant every missing in also_missing {
+      missing < column and missing != place.column and not drives.has(place.stripe, missing)
     }
 
-    invariant every lost in also_lost {
-      not is_readable(drives, stripe, Place { ..place, column: lost })
+    invariant every missing in also_missing {
+      not is_readable(drives, stripe, Place { ..place, column: missing })
     }
 
     invariant every other in 0..column {
       other == place.column
-        or also_lost.has(other)
+        or also_missing.has(other)
         or is_readable(drives, stripe, Place { ..place, column: other })
     }
 
     if column == place.column or drives.has(place.stripe, column) { continue }
-    if stripe.first_run(column, place.span) is not none { also_lost.push(column) }
+    if stripe.first_run(column, place.span) is not none { also_missing.push(column) }
   }
 
-  also_lost
+  also_missing
 }
 
 spec fn has_its_parity(drives: Drives, stripe: Size, recipe: Recipe) -> Bool {

@@ -12,8 +12,8 @@ import ./repair { is_sound }
 import ./stripe { Resident, Stripe }
 import ./transfer { Transfer }
 
-// `lost` has the messages with a lost byte, and `kept` has the others. Adds to each drive's count
-// of corrected bytes, and returns the flaws that are left.
+// `lost` has just the messages with a lost byte, and `kept` has the others. Adds to each drive's
+// count of corrected bytes, and returns the flaws that are left.
 pub fn scrub(
   edit drives: Drives,
   stripe: Stripe,

@@ -36,10 +36,10 @@ fn main() -> u8 {
 
   store.fail_drive(3)
   store.fail_drive(7)
-  lost = sent.filter(message => store.locate(message.id)?.drive is some(3 | 7))
-  timed("get from a missing drive", lost, () => read_all(edit store, lost, pool))
+  on_missing = sent.filter(message => store.locate(message.id)?.drive is some(3 | 7))
+  timed("get from a missing drive", on_missing, () => read_all(edit store, on_missing, pool))
   use_while_missing(edit store, edit sent, pool, edit rng)
-  timed("rebuild two drives", lost, () => {
+  timed("rebuild two drives", on_missing, () => {
     store.rebuild_drive(3)
     store.rebuild_drive(7)
   })

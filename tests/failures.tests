@@ -22,7 +22,7 @@ test "every message reads back with any two drives missing" {
   for i, id in ids { expect store.get(id) == messages[i] }
 }
 
-test "the widest stripe survives the loss of its outermost columns" {
+test "the widest stripe survives the failure of its outermost columns" {
   var store = Store.new(Layout { data_columns: 255, column_size: 2 }), rng = random.new(1)
   messages = List.filled_by(255, _ => rng.bytes(2))
   ids = messages.map(message => store.put(message))

@@ -311,7 +311,7 @@ fn Pair.get(edit self, id: Int, start: Int, end: Int) {
   (from, to) = @meter.fetched_range(@plain, kept, start, end)
   @meter.get(@plain, kept, from, to)
 
-  // A repair reads one parity column in place of each lost one, and otherwise only live bytes.
+  // A repair reads one parity column in place of each missing one, and otherwise only live bytes.
   fetched = @store.traffic.repair.bytes_read - before
   expect fetched <= (to - from) * @plain.data_columns
   expect fetched

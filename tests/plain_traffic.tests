@@ -219,9 +219,9 @@ pub fn Meter.rebuild(edit self, plain: Plain, drive: Int) {
   if not @missing.has(drive) { return }
   for stripe, _ in plain.filled {
     @traffic.repair.bytes_written += plain.column_size
-    lost = (drive - stripe).floor_mod(plain.data_columns + 2)
+    column = column_on(plain, drive, stripe)
     for _, kept in plain.messages {
-      if kept.stripe == stripe and (kept.column == lost or lost >= plain.data_columns) {
+      if kept.stripe == stripe and (kept.column == column or column >= plain.data_columns) {
         @traffic.repair.bytes_read += @cost_of_reading(plain, kept)
       }
     }

@@ -8,8 +8,8 @@ pub proof fn none_missing(drives: Drives) {
   }
 }
 
-// A stripe can only lose three columns by losing three drives.
-pub proof fn three_lost_columns(drives: Drives, stripe: Size, a: Size, b: Size, c: Size) {
+// Three of a stripe's columns are only missing if three drives are.
+pub proof fn three_missing_columns(drives: Drives, stripe: Size, a: Size, b: Size, c: Size) {
   require a != b, b != c, a != c, max(a, max(b, c)) < drives.layout.drive_count()
   claim drives.has(stripe, a)
     or drives.has(stripe, b)

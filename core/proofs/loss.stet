@@ -56,6 +56,6 @@ pub proof fn a_loss_takes_three_drives(drives: Drives, stripe: Stripe, place: Pl
       }
     }
   } by {
-    drive_laws.three_lost_columns(drives, place.stripe, place.column, first, second)
+    drive_laws.three_missing_columns(drives, place.stripe, place.column, first, second)
   }
 }

@@ -47,7 +47,7 @@ pub proof fn sums_follow_a_change(
 }
 
 // With the survivors' shares added a second time, the wanted byte is all that's left of the parity.
-pub proof fn a_recipe_gives_back_the_lost_byte(
+pub proof fn a_recipe_gives_back_the_wanted_byte(
   columns: [List<u8>],
   at: Int,
   n: Int,
@@ -60,7 +60,7 @@ pub proof fn a_recipe_gives_back_the_lost_byte(
     == if wanted < n { byte_at(columns, wanted, at) } else { 0 }
 
   if n == 0 { return }
-  a_recipe_gives_back_the_lost_byte(columns, at, n - 1, recipe, wanted)
+  a_recipe_gives_back_the_wanted_byte(columns, at, n - 1, recipe, wanted)
   byte = byte_at(columns, n - 1, at)
   share = multiply(recipe.weight(n - 1), byte)
   (p, q) = (p_of(columns, at, n - 1), q_of(columns, at, n - 1))

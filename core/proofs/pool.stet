@@ -38,7 +38,7 @@ pub proof fn messages_are_apart(
 }
 
 // Dropping a stripe's lost messages neither loses nor saves another.
-proof fn losses_are_kept(before: Pool, after: Pool, listed: Set<MessageId>, number: Size) {
+proof fn lost_bytes_are_kept(before: Pool, after: Pool, listed: Set<MessageId>, number: Size) {
   require after.has_dropped(before, listed, number), after.has_same_drives(before)
   require before.stripes.get(number) is some(some(whole))
     and after.stripes.get(number) is some(some(kept))
@@ -50,7 +50,7 @@ proof fn losses_are_kept(before: Pool, after: Pool, listed: Set<MessageId>, numb
     other == number or identical(after.stripes.get(other), before.stripes.get(other))
   }
 
-  claim after.keeps_losses(before)
+  claim after.keeps_lost_bytes(before)
 
   prove every id: MessageId {
     every place: Place {

@@ -12,7 +12,7 @@ pub spec fn passes(bytes: [u8], span: Span, stripe: Stripe, resident: Resident, 
   }
 }
 
-// Whether every message of `kept` is one that `stripe` has, and that isn't lost.
+// Whether every message of `kept` is one that `stripe` has, and that has no lost byte.
 pub spec fn can_keep(drives: Drives, stripe: Stripe, kept: Stripe, number: Size) -> Bool {
   kept.width() == stripe.width() and every resident: Resident {
     if kept.holds(resident) {

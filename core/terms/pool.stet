@@ -42,7 +42,7 @@ pub spec fn Pool.has_loss_needed_by(self, drive: Int, number: Int) -> Bool {
     any place: Place {
       place.stripe == number
         and @holds(id, place)
-        and @is_among(@beyond_repair, id, place)
+        and @is_lost_given(@beyond_repair, id, place)
         and @is_needed_by(drive, place)
     }
   }
@@ -54,7 +54,7 @@ pub spec fn Pool.is_needed_by(self, drive: Int, place: Place) -> Bool {
 }
 
 // Whether each message that's left has a lost byte just if it did before.
-pub spec fn Pool.keeps_losses(self, before: Pool) -> Bool {
+pub spec fn Pool.keeps_lost_bytes(self, before: Pool) -> Bool {
   every id: MessageId {
     every place: Place {
       if @holds(id, place) { @has_lost_byte(place) == before.has_lost_byte(place) }
@@ -62,13 +62,13 @@ pub spec fn Pool.keeps_losses(self, before: Pool) -> Bool {
   }
 }
 
-// Whether a message is among the lost ones, given those that are listed as beyond repair.
-pub spec fn Pool.is_among(self, listed: Set<MessageId>, id: MessageId, place: Place) -> Bool {
+// Whether a message is lost, given those that are listed as beyond repair.
+pub spec fn Pool.is_lost_given(self, listed: Set<MessageId>, id: MessageId, place: Place) -> Bool {
   listed.has(id) or @has_lost_byte(place)
 }
 
-// Whether these are a stripe's lost messages, each listed once.
-pub spec fn Pool.has_lost(
+// Whether these are a stripe's lost messages, each once.
+pub spec fn Pool.are_the_lost_in(
   self,
   listed: Set<MessageId>,
   number: Size,
@@ -77,7 +77,7 @@ pub spec fn Pool.has_lost(
   records.is_in_order(residents) and every resident: Resident {
     residents.has(resident)
       == (@holds(resident.id, resident.place_in(number))
-        and @is_among(listed, resident.id, resident.place_in(number)))
+        and @is_lost_given(listed, resident.id, resident.place_in(number)))
   }
 }
 
@@ -87,23 +87,28 @@ pub spec fn Pool.has_dropped(self, before: Pool, listed: Set<MessageId>, number:
     every place: Place {
       @holds(id, place)
         == (before.holds(id, place)
-          and not (place.stripe == number and before.is_among(listed, id, place)))
+          and not (place.stripe == number and before.is_lost_given(listed, id, place)))
     }
   }
 }
 
 // Whether a span of a stripe is inside the byte range of a lost message.
-pub spec fn Pool.is_in_a_loss(self, listed: Set<MessageId>, number: Size, span: Span) -> Bool {
+pub spec fn Pool.is_in_a_lost_message(
+  self,
+  listed: Set<MessageId>,
+  number: Size,
+  span: Span,
+) -> Bool {
   any resident: Resident {
     @holds(resident.id, resident.place_in(number))
-      and @is_among(listed, resident.id, resident.place_in(number))
+      and @is_lost_given(listed, resident.id, resident.place_in(number))
       and resident.span.covers(span)
   }
 }
 
 // Whether a span of a stripe is inside the byte range of a message that shares an offset with a
 // lost one. With damage, any span will do.
-pub spec fn Pool.is_beside_a_loss(self, number: Size, span: Span) -> Bool {
+pub spec fn Pool.is_beside_a_lost_message(self, number: Size, span: Span) -> Bool {
   not @drives.is_undamaged() or any resident: Resident {
     @holds(resident.id, resident.place_in(number))
       and resident.span.covers(span)
@@ -266,7 +271,7 @@ pub spec fn Pool.is_emptiest_first(self, numbers: [Size]) -> Bool {
   }
 }
 
-// Whether these are a stripe's live messages, each listed once.
+// Whether these are a stripe's live messages, each once.
 pub spec fn Pool.has_residents(self, number: Size, residents: [Resident]) -> Bool {
   records.is_in_order(residents)
     and every resident in residents { @holds(resident.id, resident.place_in(number)) }

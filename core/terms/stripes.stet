@@ -52,7 +52,7 @@ pub spec fn Store.has_lost_byte(self, id: MessageId) -> Bool {
 
 // Whether a message has a lost byte, or is listed as beyond repair.
 pub spec fn Store.is_lost(self, id: MessageId) -> Bool {
-  @places.get(id) is some(some(place)) and @pool.is_among(@pool.beyond_repair, id, place)
+  @places.get(id) is some(some(place)) and @pool.is_lost_given(@pool.beyond_repair, id, place)
 }
 
 // Whether a message is lost, and an unplugged drive needs it or another lost one in its stripe.
@@ -89,8 +89,8 @@ pub spec fn Store.is_lost_between(self, id: MessageId, start: Int, end: Int) -> 
     })
 }
 
-spec fn Store.is_in_a_loss(self, stripe: Size, span: Span) -> Bool {
-  @pool.is_in_a_loss(@pool.beyond_repair, stripe, span)
+spec fn Store.is_in_a_lost_message(self, stripe: Size, span: Span) -> Bool {
+  @pool.is_in_a_lost_message(@pool.beyond_repair, stripe, span)
 }
 
 // Whether the lost messages of some stripes are gone, and all else is as it was.
@@ -101,11 +101,11 @@ spec fn Store.has_dropped(self, before: Store, listed: Set<MessageId>, numbers: 
     and @pool.stripes.size == before.pool.stripes.size
     and @pool.has_same_drives(before.pool)
     and @pool.keeps_messages(before.pool)
-    and @pool.keeps_losses(before.pool)
+    and @pool.keeps_lost_bytes(before.pool)
     and every id: MessageId {
       if before.places.get(id) is some(some(place))
           and numbers.has(place.stripe)
-          and before.pool.is_among(listed, id, place) {
+          and before.pool.is_lost_given(listed, id, place) {
         not @places.has(id)
       } else {
         @places.get(id) == before.places.get(id)
@@ -158,12 +158,13 @@ spec fn are_all_held(pool: Pool, places: Places) -> Bool {
   }
 }
 
-// A stripe that's being emptied still has the copies that were left behind.
-spec fn are_all_listed(pool: Pool, places: Places, emptying: Int) -> Bool {
+// Whether `places` has each of the pool's messages. A stripe that's being emptied is left out,
+// since it still has the copies that were left behind.
+spec fn are_all_located(pool: Pool, places: Places, emptying: Int) -> Bool {
   every id: MessageId {
     every place: Place {
       if pool.holds(id, place) and place.stripe != emptying {
-        places.get(id) is some(some(listed)) and listed == place
+        places.get(id) is some(some(found)) and found == place
       }
     }
   }
@@ -226,7 +227,7 @@ spec fn Store.is_its_span(self, id: MessageId, stripe: Int, span: Span) -> Bool 
 // Whether every message still has its bytes, in a stripe that's protected as all of a pool's are.
 spec fn has_only_moved(before: Pool, after: Pool, was: Places, now: Places, from: Int) -> Bool {
   are_all_held(after, now)
-    and are_all_listed(after, now, from)
+    and are_all_located(after, now, from)
     and total_size(now) == total_size(was)
     and after.has_same_drives(before)
     and after.keeps_closed_stripes(before)
