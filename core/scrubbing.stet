@@ -5,7 +5,7 @@ import ./checking { Flaw, are_flaws_of, can_keep }
 import ./checking
 import ./checksum { chunk_at }
 import ./drives { Drives }
-import ./dropping
+import ./fresh_parity
 import ./layout { Span }
 import ./parity { DataColumn }
 import ./repair { is_sound }
@@ -153,7 +153,7 @@ fn correct_once(
 
   layout = fetched.layout
   var flaws = List<Flaw>(), in_memory = Transfer {}
-  patches = dropping.new_patches(
+  patches = fresh_parity.work_out(
     edit fetched,
     stripe,
     kept,
@@ -164,7 +164,7 @@ fn correct_once(
   )
   unknown = lost.map(resident => resident.span) + flaws.map(flaw => flaw.chunk)
   proof if fetched.is_undamaged() {
-    dropping.a_patch_stands(fetched, stripe, kept, 0, lost, patches[0])
+    fresh_parity.a_patch_stands(fetched, stripe, kept, 0, lost, patches[0])
     prove every k, resident in lost { unknown[k] == resident.span }
   }
 

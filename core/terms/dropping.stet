@@ -5,23 +5,6 @@ pub spec fn is_inside_one(span: Span, residents: [Resident]) -> Bool {
   any resident in residents { resident.span.covers(span) }
 }
 
-// A stripe's data columns, with zeros in place of all but the kept messages.
-pub spec fn kept_data(drives: Drives, kept: Stripe, number: Int) -> [List<u8>] {
-  opaque
-
-  claim result.size == drives.layout.data_columns
-  claim every bytes in result { bytes.size == drives.layout.column_size }
-  claim every column in 0..drives.layout.data_columns {
-    every at in 0..Int(drives.layout.column_size) {
-      byte_at(result, column, at) == kept_byte(drives, kept, number, column, at)
-    }
-  }
-
-  range_list(0, drives.layout.data_columns).map(column => {
-    range_list(0, drives.layout.column_size).map(at => kept_byte(drives, kept, number, column, at))
-  })
-}
-
 // Some data columns, followed by their P and their Q.
 spec fn with_parity(columns: [List<u8>], size: Int) -> [List<u8>] {
   opaque
@@ -40,20 +23,6 @@ spec fn with_parity(columns: [List<u8>], size: Int) -> [List<u8>] {
   columns + [p, q]
 }
 
-// Whether a patch has the P and Q of the first n of these columns.
-pub spec fn Patch.is_parity_of(self, columns: [List<u8>], n: Int) -> Bool {
-  every at in Int(@span.start)..@span.end {
-    @p[at - @span.start] == p_of(columns, at, n) and @q[at - @span.start] == q_of(columns, at, n)
-  }
-}
-
-// Whether a stripe's P and Q are those of these data columns at an offset.
-spec fn has_parity_of(drives: Drives, number: Int, columns: [List<u8>], at: Int) -> Bool {
-  n = drives.layout.data_columns
-  drives.byte(number, n, at) == p_of(columns, at, n)
-    and drives.byte(number, n + 1, at) == q_of(columns, at, n)
-}
-
 spec fn has_same_data(after: Drives, before: Drives, number: Int) -> Bool {
   after.differs_only_in(before, number)
     and after.is_allocated(number)
@@ -64,21 +33,13 @@ spec fn has_same_data(after: Drives, before: Drives, number: Int) -> Bool {
     }
 }
 
-proof fn same_bytes_have_same_sums(a: [List<u8>], b: [List<u8>], at: Int, n: Int) {
-  require 0 <= n <= 255
-  require every column in 0..n { byte_at(a, column, at) == byte_at(b, column, at) }
-  claim p_of(a, at, n) == p_of(b, at, n) and q_of(a, at, n) == q_of(b, at, n)
-
-  if n > 0 { same_bytes_have_same_sums(a, b, at, n - 1) }
-}
-
 proof fn with_parity_has_parity(columns: [List<u8>], size: Int) {
   require columns.size <= 255, size >= 0, every bytes in columns { bytes.size == size }
   claim parity.has_parity(with_parity(columns, size), columns.size)
 
   all = with_parity(columns, size)
   prove every at: Int { parity.has_parity_at(all, at, columns.size) } by {
-    same_bytes_have_same_sums(all, columns, at, columns.size)
+    fresh_parity.same_bytes_have_same_sums(all, columns, at, columns.size)
     if not 0 <= at < size { zeros_have_no_sums(columns, at, columns.size) }
   }
 }
@@ -91,42 +52,4 @@ proof fn zeros_have_no_sums(columns: [List<u8>], at: Int, n: Int) {
   if n == 0 { return }
   zeros_have_no_sums(columns, at, n - 1)
   field.zero_and_one(weight_in_q(n - 1))
-}
-
-// Where no message is dropped, the parity is already right.
-proof fn parity_stands(drives: Drives, stripe: Stripe, kept: Stripe, number: Size, at: Int) {
-  require is_sound(drives, stripe, number), 0 <= at < drives.layout.column_size
-  require every column in 0..drives.layout.data_columns {
-    kept.is_live(column, at) == stripe.is_live(column, at)
-  }
-
-  claim has_parity_of(drives, number, kept_data(drives, kept, number), at)
-
-  n = drives.layout.data_columns
-  same_bytes_have_same_sums(drives.columns(number), kept_data(drives, kept, number), at, n)
-}
-
-// So a patch agrees with the drives there.
-pub proof fn a_patch_stands(
-  drives: Drives,
-  stripe: Stripe,
-  kept: Stripe,
-  number: Size,
-  lost: [Resident],
-  patch: Patch,
-) {
-  spec n = drives.layout.data_columns
-
-  require is_sound(drives, stripe, number), kept.is_without(stripe, lost)
-  require patch.span == Span.whole_column(drives.layout)
-  require patch.is_parity_of(kept_data(drives, kept, number), n)
-
-  claim every at in 0..Int(drives.layout.column_size) {
-    (patch.p[at] == drives.byte(number, n, at) and patch.q[at] == drives.byte(number, n + 1, at))
-      or any resident in lost { resident.span.has(at) }
-  } by {
-    if not any resident in lost { resident.span.has(at) } {
-      parity_stands(drives, stripe, kept, number, at)
-    }
-  }
 }
