@@ -625,17 +625,12 @@ pub fn Store.drop_lost(edit self) -> List<MessageId> {
 
   lost = @lost_messages()
   if lost.is_empty() { return lost }
-  listed = @pool.unlist(lost)
-  for number in 0..@pool.stripes.size {
-    invariant @has_dropped(old self, listed, range_list(0, number))
-
-    @drop_lost_in(number, listed)
+  numbers: List<Size> = List.filled_by(@pool.stripes.size, number => number)
+  prove every number in 0..numbers.size { numbers.has(number) } by {
+    prove numbers[number] == number
   }
 
-  prove every number in 0..@pool.stripes.size { range_list(0, @pool.stripes.size).has(number) } by {
-    prove range_list(0, @pool.stripes.size)[number] == number
-  }
-
+  @give_up(lost, numbers)
   lost
 }
 
@@ -660,7 +655,10 @@ pub fn Store.drop_lost_for(edit self, drive: Int) -> List<MessageId> fails NoSuc
 
   if not 0 <= drive < @layout.drive_count() { fail NoSuchDrive { drive } }
   if not @pool.drives.is_unplugged(drive) { return [] }
-  @drop_lost_in_each(@pool.stripes_keeping_out(drive, edit @traffic.repair))
+  numbers = @pool.stripes_keeping_out(drive, edit @traffic.repair)
+  lost = @lost_messages_in_each(numbers)
+  @give_up(lost, numbers)
+  lost
 }
 
 // Replaces a missing drive, and works out all that it held. Does nothing if it isn't missing. It's
@@ -873,16 +871,9 @@ fn Store.lost_messages_in(self, number: Size) -> List<MessageId> {
   ids.sorted()
 }
 
-fn Store.finds_lost_byte(self, id: MessageId) -> Bool {
-  claim result == @has_lost_byte(id)
-
-  @places.get(id) is some(some(place)) and @pool.finds_lost_byte(place)
-}
-
-fn Store.drop_lost_in_each(edit self, numbers: [Size]) -> List<MessageId> {
+fn Store.lost_messages_in_each(self, numbers: [Size]) -> List<MessageId> {
   proved require every number in numbers { number < @pool.stripes.size }
-  claim @has_dropped(old self, old @pool.beyond_repair, numbers) and result.is_sorted()
-  claim every id: MessageId { result.has(id) == (old self).is_lost_in(id, numbers) }
+  claim result.is_sorted() and every id: MessageId { result.has(id) == @is_lost_in(id, numbers) }
 
   var lost = List<MessageId>()
   for turn, number in numbers {
@@ -891,14 +882,43 @@ fn Store.drop_lost_in_each(edit self, numbers: [Size]) -> List<MessageId> {
     lost.append(@lost_messages_in(number))
   }
 
+  lost.sorted()
+}
+
+fn Store.finds_lost_byte(self, id: MessageId) -> Bool {
+  claim result == @has_lost_byte(id)
+
+  @places.get(id) is some(some(place)) and @pool.finds_lost_byte(place)
+}
+
+// Drops the lost messages of some stripes, which are `lost`. They come off the list first, so that
+// it's left with any that the drop itself finds beyond repair.
+fn Store.give_up(edit self, lost: [MessageId], numbers: [Size]) {
+  proved require every number in numbers { number < @pool.stripes.size }
+  proved require every id: MessageId { lost.has(id) == @is_lost_in(id, numbers) }
+  claim @has_dropped(old self, old @pool.beyond_repair, numbers)
+  claim every id: MessageId {
+    if lost.has(id) { @message(id) is none } else { @keeps(old self, id) }
+  }
+
+  claim every id: MessageId {
+    @has_lost_byte(id) == ((old self).has_lost_byte(id) and not lost.has(id))
+  }
+
+  claim before Drives.read(_, stripe, _, span, _) {
+    (old @pool).is_beside_a_lost_message(stripe, span)
+  }
+
+  claim before Drives.write(_, stripe, _, span) { (old self).is_in_a_lost_message(stripe, span) }
+  claim before Drives.zero(_, stripe, _, span, _) { (old self).is_in_a_lost_message(stripe, span) }
+  claim before Drives.correct { not (old self).is_undamaged() }
+
   listed = @pool.unlist(lost)
   for turn, number in numbers {
     invariant @has_dropped(old self, listed, numbers[..turn])
 
     @drop_lost_in(number, listed)
   }
-
-  lost.sorted()
 }
 
 fn Store.drop_lost_in(edit self, number: Size, listed: Set<MessageId>) {
