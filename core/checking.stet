@@ -16,8 +16,13 @@ import ./transfer { Transfer }
 // A chunk of a message that's beyond repair.
 pub data Flaw { resident: Resident, chunk: Span }
 
-// Whether the true bytes of a damaged chunk are also written to its drive.
+// Whether the true bytes of a damaged chunk are also written to its drive. Plugging a drive in
+// reads as a rebuild does, but has to leave the others alone. So the functions that those two share
+// take the drives as `edit`, and claim not to change them when they're `read_only`.
 pub type Mode = correcting | read_only
+
+// The chunks that failed their checksums, by whether their true bytes could be worked out.
+data Findings { recovered: List<Span> = [], flawed: List<Span> = [] }
 
 // Returns what to fetch in order to check part of a message. That's its chunks, unless the rest of
 // one has a lost byte.
@@ -78,15 +83,53 @@ pub fn check(
 
   claim terminates
 
-  var flawed = List<Span>(), at = span.start
+  found = examine(edit bytes, drives, stripe, number, resident, span, edit meter)
+  if mode is :read_only { return found.flawed }
+  for chunk in found.recovered {
+    invariant drives.is_corrected_from(old drives)
+
+    right = bytes[chunk.start - span.start..chunk.end - span.start]
+    drives.correct(number, resident.column, chunk, right, edit meter)
+  }
+
+  found.flawed
+}
+
+// Does the same, but corrects only the bytes that were fetched.
+fn examine(
+  edit bytes: [u8],
+  drives: Drives,
+  stripe: Stripe,
+  number: Size,
+  resident: Resident,
+  span: Span,
+  edit meter: Transfer,
+) -> Findings {
+  spec place = Place { stripe: number, column: resident.column, span }
+  proved require is_sound(drives, stripe, number) and stripe.holds(resident)
+  proved require resident.place_in(number).is_inside(drives.layout)
+  proved require resident.span.covers(span) and is_fetched(drives, place, bytes)
+  claim if drives.is_undamaged() {
+    result.is_clean() and bytes == old bytes and meter == old meter
+  }
+
+  claim result.is_inside(span)
+  claim if result.flawed.is_empty() { passes(bytes, span, stripe, resident, span.end) }
+  claim before Drives.read(_, n, _, part, _) {
+    not drives.is_undamaged() and n == number and span.covers(part)
+  }
+
+  claim terminates
+
+  var found = Findings {}, at = span.start
   while at < span.end {
     decreases Int(resident.span.end) - at
-    invariant drives.is_corrected_from(old drives) and span.start <= at
+    invariant span.start <= at and found.is_inside(span)
     invariant if drives.is_undamaged() {
-      flawed.is_empty() and bytes == old bytes and meter == old meter
+      found.is_clean() and bytes == old bytes and meter == old meter
     }
 
-    invariant if flawed.is_empty() { passes(bytes, span, stripe, resident, at) }
+    invariant if found.flawed.is_empty() { passes(bytes, span, stripe, resident, at) }
 
     chunk = chunk_at(resident.span, at)
     at = chunk.end
@@ -99,15 +142,13 @@ pub fn check(
     if correction.true_bytes(drives, stripe, damaged, resident.span, fetched, expected, edit meter)
         is some(right) {
       fetched.copy_from(right)
-      if mode is :correcting {
-        drives.correct(number, resident.column, chunk, right, edit meter)
-      }
+      found.recovered.push(chunk)
     } else {
-      flawed.push(chunk)
+      found.flawed.push(chunk)
     }
   }
 
-  flawed
+  found
 }
 
 // Returns a data column with the checked bytes of each `kept` message that reaches into the spans,
@@ -164,26 +205,18 @@ pub fn read_column(
       if resident.span == latest { continue }
       latest = resident.span
       edit message = bytes[latest.start..latest.end]
-      for chunk in read_into(
-        edit message,
-        edit drives,
-        stripe,
-        number,
-        resident,
-        edit meter,
-        mode,
-      ) {
-        flaws.push(Flaw { resident, chunk })
-      }
+      fetch_into(edit message, drives, stripe, number, resident, edit meter)
+      flawed = check(edit message, edit drives, stripe, number, resident, latest, edit meter, mode)
+      for chunk in flawed { flaws.push(Flaw { resident, chunk }) }
     }
   }
 
   bytes
 }
 
-// Whether a message can be read whole. This corrects nothing.
+// Whether a message can be read whole.
 pub fn can_recover(
-  edit drives: Drives,
+  drives: Drives,
   stripe: Stripe,
   number: Size,
   resident: Resident,
@@ -192,34 +225,27 @@ pub fn can_recover(
   proved require is_sound(drives, stripe, number) and stripe.holds(resident)
   proved require resident.place_in(number).is_inside(drives.layout)
   proved require not has_lost_byte(drives, stripe, resident.place_in(number))
-  claim identical(drives, old drives)
 
   var bytes = List.filled(resident.span.size(), u8(0))
-  read_into(edit bytes, edit drives, stripe, number, resident, edit meter, :read_only).is_empty()
+  fetch_into(edit bytes, drives, stripe, number, resident, edit meter)
+  examine(edit bytes, drives, stripe, number, resident, resident.span, edit meter).flawed.is_empty()
 }
 
-// Fetches and checks a whole message. Returns the chunks that are beyond repair.
-fn read_into(
+// Fetches a whole message unchecked, from its own drive or else from the others.
+fn fetch_into(
   edit bytes: [u8],
-  edit drives: Drives,
+  drives: Drives,
   stripe: Stripe,
   number: Size,
   resident: Resident,
   edit meter: Transfer,
-  mode: Mode,
-) -> List<Span> {
+) {
   proved require is_sound(drives, stripe, number) and stripe.holds(resident)
   proved require resident.place_in(number).is_inside(drives.layout)
   proved require not has_lost_byte(drives, stripe, resident.place_in(number))
   proved require bytes.size == resident.span.size()
-  claim drives.is_corrected_from(old drives)
-    and is_fetched(drives, resident.place_in(number), bytes)
-  claim if mode is :read_only { identical(drives, old drives) }
-  claim result.is_empty() or not drives.is_undamaged()
-  claim every chunk in result { resident.span.covers(chunk) }
+  claim is_fetched(drives, resident.place_in(number), bytes)
   claim before Drives.read(_, n, _, part, _) { n == number and resident.span.covers(part) }
-
-  claim before Drives.correct { not (old drives).is_undamaged() }
 
   if drives.read(number, resident.column, resident.span, edit meter) is some(stored) {
     bytes.copy_from(stored)
@@ -228,6 +254,4 @@ fn read_into(
       repair.recover(drives, stripe, resident.place_in(number), edit meter) else never
     )
   }
-
-  check(edit bytes, edit drives, stripe, number, resident, resident.span, edit meter, mode)
 }

@@ -523,21 +523,21 @@ pub fn Pool.lacks_drives_to_plug_in(self, drive: Size) -> Bool {
   false
 }
 
-pub fn Pool.stripes_keeping_out(edit self, drive: Size, edit meter: Transfer) -> List<Size> {
+pub fn Pool.stripes_keeping_out(self, drive: Size, edit meter: Transfer) -> List<Size> {
   proved require drive < @drives.layout.drive_count() and @drives.is_unplugged(drive)
-  claim identical(self, old self) and every number in result { number < @stripes.size }
+  claim every number in result { number < @stripes.size }
   claim every number: Size {
     if result.has(number) or @drives.is_undamaged() {
-      result.has(number) == (old self).has_loss_needed_by(drive, number)
+      result.has(number) == @has_loss_needed_by(drive, number)
     }
   }
 
   var numbers = List<Size>()
   for number in 0..@stripes.size {
-    invariant identical(self, old self) and every earlier in numbers { earlier < number }
+    invariant every earlier in numbers { earlier < number }
     invariant every earlier in 0..number {
       if numbers.has(earlier) or @drives.is_undamaged() {
-        numbers.has(earlier) == (old self).has_loss_needed_by(drive, earlier)
+        numbers.has(earlier) == @has_loss_needed_by(drive, earlier)
       }
     }
 
@@ -549,21 +549,16 @@ pub fn Pool.stripes_keeping_out(edit self, drive: Size, edit meter: Transfer) ->
 
 // Whether a stripe has a lost message that an unplugged drive needs. One that's only listed as
 // beyond repair is tried again, since plugging the drive in would do that.
-fn Pool.keeps_out(edit self, drive: Size, number: Size, edit meter: Transfer) -> Bool {
+fn Pool.keeps_out(self, drive: Size, number: Size, edit meter: Transfer) -> Bool {
   proved require drive < @drives.layout.drive_count() and @drives.is_unplugged(drive)
   proved require number < @stripes.size
-  claim identical(self, old self)
-  claim if result or @drives.is_undamaged() {
-    result == (old self).has_loss_needed_by(drive, number)
-  }
+  claim if result or @drives.is_undamaged() { result == @has_loss_needed_by(drive, number) }
 
   needed = @lost_and_needed(drive, number, @beyond_repair)
   if needed.any(resident => @finds_lost_byte(resident.place_in(number))) { return true }
   for resident in needed {
-    invariant identical(self, old self)
-
     stripe = @stripes[number] else never
-    if not checking.can_recover(edit @drives, stripe, number, resident, edit meter) { return true }
+    if not checking.can_recover(@drives, stripe, number, resident, edit meter) { return true }
   }
 
   false

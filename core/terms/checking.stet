@@ -57,6 +57,12 @@ pub spec fn has_kept_bytes(
   }
 }
 
+spec fn Findings.is_clean(self) -> Bool { @recovered.is_empty() and @flawed.is_empty() }
+
+spec fn Findings.is_inside(self, span: Span) -> Bool {
+  every chunk in @recovered { span.covers(chunk) } and every chunk in @flawed { span.covers(chunk) }
+}
+
 pub spec fn Flaw.is_in(self, stripe: Stripe) -> Bool {
   stripe.holds(@resident) and @resident.span.covers(@chunk)
 }
