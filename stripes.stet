@@ -16,6 +16,7 @@ import ./core/consolidation
 import ./core/count { plus }
 import ./core/drives { Drives }
 import ./core/drives
+import ./core/kept_out
 import ./core/layout { Place, Span }
 import ./core/layout
 import ./core/parity
@@ -510,7 +511,7 @@ pub fn Store.plug_in_drive(edit self, drive: Int)
     fails NoSuchDrive | DriveMissing | TooManyMissing | BeyondRepair {
   claim fails NoSuchDrive == not 0 <= drive < @layout.drive_count()
   claim fails DriveMissing == ((old self).is_missing(drive) and not (old self).is_unplugged(drive))
-  claim fails TooManyMissing == (old @pool).needs_a_lost_message(drive)
+  claim fails TooManyMissing == (old @pool).needs_lost_bytes(drive)
   claim if fails TooManyMissing(_) { not @has_no_lost_bytes() }
   claim if fails BeyondRepair(_) {
     not @is_undamaged() and @is_corrected_from(old self)
@@ -536,7 +537,7 @@ pub fn Store.plug_in_drive(edit self, drive: Int)
   if not 0 <= drive < @layout.drive_count() { fail NoSuchDrive { drive } }
   if not @pool.drives.is_missing(drive) { return }
   if not @pool.drives.is_unplugged(drive) { fail DriveMissing { drive } }
-  if @pool.lacks_drives_to_plug_in(drive) { fail TooManyMissing {} }
+  if kept_out.by_lost_bytes(@pool, drive) { fail TooManyMissing {} }
   if @pool.plug_in_drive(drive, edit @traffic.repair) is some(id) { fail BeyondRepair { id } }
 }
 
@@ -655,7 +656,7 @@ pub fn Store.drop_lost_for(edit self, drive: Int) -> List<MessageId> fails NoSuc
 
   if not 0 <= drive < @layout.drive_count() { fail NoSuchDrive { drive } }
   if not @pool.drives.is_unplugged(drive) { return [] }
-  numbers = @pool.stripes_keeping_out(drive, edit @traffic.repair)
+  numbers = kept_out.by_stripes(@pool, drive, edit @traffic.repair)
   lost = @lost_messages_in_each(numbers)
   @give_up(lost, numbers)
   lost

@@ -503,104 +503,11 @@ pub fn Pool.rebuild_drive(edit self, drive: Size, edit meter: Transfer) -> Messa
   none
 }
 
-// Whether bringing an unplugged drive up to date would take a message that has a lost byte.
-pub fn Pool.lacks_drives_to_plug_in(self, drive: Size) -> Bool {
-  proved require drive < @drives.layout.drive_count() and @drives.is_unplugged(drive)
-  claim result == @needs_a_lost_message(drive)
-
-  for number in 0..@stripes.size {
-    invariant every id: MessageId {
-      every place: Place {
-        if place.stripe < number and @holds(id, place) and @is_needed_by(drive, place) {
-          not @has_lost_byte(place)
-        }
-      }
-    }
-
-    if not @lost_and_needed(drive, number, Set()).is_empty() { return true }
-  }
-
-  false
-}
-
-pub fn Pool.stripes_keeping_out(self, drive: Size, edit meter: Transfer) -> List<Size> {
-  proved require drive < @drives.layout.drive_count() and @drives.is_unplugged(drive)
-  claim every number in result { number < @stripes.size }
-  claim every number: Size {
-    if result.has(number) or @drives.is_undamaged() {
-      result.has(number) == @has_loss_needed_by(drive, number)
-    }
-  }
-
-  var numbers = List<Size>()
-  for number in 0..@stripes.size {
-    invariant every earlier in numbers { earlier < number }
-    invariant every earlier in 0..number {
-      if numbers.has(earlier) or @drives.is_undamaged() {
-        numbers.has(earlier) == @has_loss_needed_by(drive, earlier)
-      }
-    }
-
-    if @keeps_out(drive, number, edit meter) { numbers.push(number) }
-  }
-
-  numbers
-}
-
-// Whether a stripe has a lost message that an unplugged drive needs. One that's only listed as
-// beyond repair is tried again, since plugging the drive in would do that.
-fn Pool.keeps_out(self, drive: Size, number: Size, edit meter: Transfer) -> Bool {
-  proved require drive < @drives.layout.drive_count() and @drives.is_unplugged(drive)
-  proved require number < @stripes.size
-  claim if result or @drives.is_undamaged() { result == @has_loss_needed_by(drive, number) }
-
-  needed = @lost_and_needed(drive, number, @beyond_repair)
-  if needed.any(resident => @finds_lost_byte(resident.place_in(number))) { return true }
-  for resident in needed {
-    stripe = @stripes[number] else never
-    if not checking.can_recover(@drives, stripe, number, resident, edit meter) { return true }
-  }
-
-  false
-}
-
-// Returns a stripe's messages that an unplugged drive needs, and that are `listed` or have a lost
-// byte.
-fn Pool.lost_and_needed(self, drive: Size, number: Size, listed: Set<MessageId>) -> List<Resident> {
-  proved require drive < @drives.layout.drive_count() and @drives.is_unplugged(drive)
-  proved require number < @stripes.size
-  claim every resident in result {
-    place = resident.place_in(number)
-    @holds(resident.id, place)
-      and @is_lost_given(listed, resident.id, place)
-      and @is_needed_by(drive, place)
-  }
-
-  claim every id: MessageId {
-    every place: Place {
-      if place.stripe == number
-          and @holds(id, place)
-          and @is_lost_given(listed, id, place)
-          and @is_needed_by(drive, place) {
-        result.has(Resident { id, column: place.column, span: place.span })
-      }
-    }
-  }
-
-  if @drives.stale(drive, number).spans.is_empty() { return [] }
-  column = @drives.layout.column_on(number, drive)
-  shortfall = @drives.shortfall(drive, number)
-  @lost_in(number, listed).filter(resident => {
-    resident.place_in(number).affects(@drives.layout, column)
-      and shortfall.overlaps(resident.column, resident.span)
-  })
-}
-
 // If it finds messages beyond repair, it lists them, leaves the drive unplugged, and returns the
 // lowest of their ids. It goes through every stripe even so, to find all that keep the drive out.
 pub fn Pool.plug_in_drive(edit self, drive: Size, edit meter: Transfer) -> MessageId? {
   proved require drive < @drives.layout.drive_count() and @drives.is_unplugged(drive)
-  proved require not @needs_a_lost_message(drive)
+  proved require not @needs_lost_bytes(drive)
   claim @has_same_contents(old self) and @drives.is_undamaged() == (old @drives).is_undamaged()
   claim if result is some(id) {
     @is_corrected_from(old self)

@@ -28,7 +28,7 @@ pub spec fn Pool.has_no_lost_bytes(self) -> Bool {
 }
 
 // Whether a message has a lost byte, and a share that an unplugged drive lacks.
-pub spec fn Pool.needs_a_lost_message(self, drive: Int) -> Bool {
+pub spec fn Pool.needs_lost_bytes(self, drive: Int) -> Bool {
   any id: MessageId {
     any place: Place {
       @holds(id, place) and @has_lost_byte(place) and @is_needed_by(drive, place)
@@ -37,7 +37,7 @@ pub spec fn Pool.needs_a_lost_message(self, drive: Int) -> Bool {
 }
 
 // Whether an unplugged drive needs any of a stripe's lost messages.
-pub spec fn Pool.has_loss_needed_by(self, drive: Int, number: Int) -> Bool {
+pub spec fn Pool.needs_a_lost_message_in(self, drive: Int, number: Int) -> Bool {
   any id: MessageId {
     any place: Place {
       place.stripe == number

@@ -59,7 +59,7 @@ pub spec fn Store.is_lost(self, id: MessageId) -> Bool {
 pub spec fn Store.is_in_the_way(self, id: MessageId, drive: Int) -> Bool {
   @is_lost(id)
     and @places.get(id) is some(some(place))
-    and @pool.has_loss_needed_by(drive, place.stripe)
+    and @pool.needs_a_lost_message_in(drive, place.stripe)
 }
 
 spec fn Store.is_lost_in(self, id: MessageId, numbers: [Size]) -> Bool {
