@@ -1,6 +1,6 @@
 // The stripes and the drives that they're on. New messages go to the one open stripe, which is
 // closed when a message doesn't fit in it, or would lie beside one that's beyond repair.
-part terms/pool, proofs/pool
+part pool/outages, pool/losing, terms/pool, proofs/pool
 
 import ./checking { Flaw }
 import ./checking
@@ -217,24 +217,6 @@ fn Pool.fetch(self, place: Place, edit meter: Transfer, edit repairs: Transfer) 
   repair.recover(@drives, stripe, place, edit repairs)
 }
 
-// Whether a message has a lost byte, or is listed as beyond repair.
-pub fn Pool.is_lost(self, id: MessageId, place: Place) -> Bool {
-  proved require @holds(id, place)
-  claim result == @is_lost_given(@beyond_repair, id, place)
-
-  @beyond_repair.has(id) or @finds_lost_byte(place)
-}
-
-// Whether any byte at a place is lost. This touches no drive.
-pub fn Pool.finds_lost_byte(self, place: Place) -> Bool {
-  proved require @is_in_use(place.stripe) and place.is_inside(@drives.layout)
-  proved require place.span.size() > 0
-  claim result == @has_lost_byte(place)
-
-  stripe = @stripes[place.stripe] else never
-  repair.finds_lost_byte(@drives, stripe, place)
-}
-
 // Zeroes a message and folds it out of the parity. Returns false if it can't be read.
 pub fn Pool.remove(
   edit self,
@@ -303,103 +285,6 @@ fn Pool.erase(edit self, id: MessageId, place: Place, message: [u8], edit meter:
   }
 }
 
-// Takes some messages off the list of those that are beyond repair, so that they can be dropped.
-// Returns the list as it was.
-pub fn Pool.unlist(edit self, ids: [MessageId]) -> Set<MessageId> {
-  claim identical(result, old @beyond_repair)
-  claim every id: MessageId {
-    @beyond_repair.has(id) == (result.has(id) and not ids.has(id))
-  }
-
-  claim identical(self, Pool { ..old self, beyond_repair: @beyond_repair })
-
-  listed = copy @beyond_repair
-  for id in ids { @beyond_repair.swap_remove(id) }
-  listed
-}
-
-// Gives up a stripe's messages that are `listed` or have a lost byte, and returns them. They have
-// to go together, since the others would look readable once one had gone, while its bytes were
-// still in the parity.
-pub fn Pool.drop_lost_in(
-  edit self,
-  number: Size,
-  listed: Set<MessageId>,
-  edit meter: Transfer,
-) -> List<Resident> {
-  proved require number < @stripes.size and (listed.is_empty() or not @drives.is_undamaged())
-  claim (old self).are_the_lost_in(listed, number, result)
-    and @has_dropped(old self, listed, number)
-  claim @keeps_messages(old self) and @keeps_lost_bytes(old self) and @has_same_drives(old self)
-  claim @stripes.size == old @stripes.size
-  claim @live_bytes() == (old self).live_bytes() - result.sum(resident => resident.span.size())
-  claim before Drives.read(_, n, _, span, _) { (old self).is_beside_a_lost_message(n, span) }
-  claim before Drives.write(_, n, _, span) { (old self).is_in_a_lost_message(listed, n, span) }
-  claim before Drives.correct { not (old @drives).is_undamaged() }
-  claim before Drives.zero(_, n, _, span, _) { (old self).is_in_a_lost_message(listed, n, span) }
-
-  lost = @lost_in(number, listed)
-  if lost.is_empty() { return lost }
-  @drop_all(number, listed, lost, edit meter)
-  if @stripes[number]?.live_bytes == 0 { @reclaim(number) }
-  lost
-}
-
-// Returns a stripe's messages that are `listed` or have a lost byte.
-pub fn Pool.lost_in(self, number: Size, listed: Set<MessageId>) -> List<Resident> {
-  proved require number < @stripes.size
-  claim @are_the_lost_in(listed, number, result)
-
-  stripe = @stripes[number] else return []
-  residents = stripe.residents()
-  var lost = List<Resident>()
-  for turn, resident in residents {
-    invariant records.is_in_order(lost)
-    invariant every found in lost {
-      @is_lost_given(listed, found.id, found.place_in(number))
-        and any k in 0..turn { residents[k] == found }
-    }
-
-    invariant every k in 0..turn {
-      lost.has(residents[k])
-        or not @is_lost_given(listed, residents[k].id, residents[k].place_in(number))
-    }
-
-    if listed.has(resident.id) or @finds_lost_byte(resident.place_in(number)) {
-      lost.push(resident)
-    }
-  }
-
-  lost
-}
-
-fn Pool.drop_all(
-  edit self,
-  number: Size,
-  listed: Set<MessageId>,
-  lost: [Resident],
-  edit meter: Transfer,
-) {
-  proved require @is_in_use(number) and @are_the_lost_in(listed, number, lost)
-  proved require listed.is_empty() or not @drives.is_undamaged()
-  claim @has_dropped(old self, listed, number) and @is_in_use(number)
-  claim @keeps_messages(old self) and @keeps_lost_bytes(old self) and @has_same_drives(old self)
-  claim @stripes.size == old @stripes.size
-  claim @live_bytes() == (old self).live_bytes() - lost.sum(resident => resident.span.size())
-  claim before Drives.read(_, n, _, span, _) { (old self).is_beside_a_lost_message(n, span) }
-  claim before Drives.write(_, n, _, span) { n == number and dropping.is_inside_one(span, lost) }
-  claim before Drives.correct { not (old @drives).is_undamaged() }
-  claim before Drives.zero(_, n, _, span, _) { n == number and dropping.is_inside_one(span, lost) }
-
-  stripe = @stripes[number] else never
-  kept = stripe.without(lost)
-  flaws = dropping.drop_all(edit @drives, stripe, kept, number, lost, edit meter)
-  @beyond_repair.extend(flaws.map(flaw => flaw.resident.id))
-  @stripes[number] = kept
-  prove @has_dropped(old self, listed, number)
-  proof lost_bytes_are_kept(old self, self, listed, number)
-}
-
 // Discards a closed stripe, with all that it holds.
 pub fn Pool.release(edit self, number: Size) {
   proved require @is_closed(number)
@@ -422,30 +307,6 @@ pub fn Pool.release(edit self, number: Size) {
   @vacant.push(number)
 }
 
-pub fn Pool.fail_drive(edit self, drive: Size) {
-  require drive < @drives.layout.drive_count()
-  claim @has_same_contents(old self) and @drives.has_switched(old @drives, drive, :failed)
-  claim @drives.is_undamaged() == (old @drives).is_undamaged()
-
-  @drives.destroy(drive)
-}
-
-pub fn Pool.unplug_drive(edit self, drive: Size) {
-  proved require drive < @drives.layout.drive_count() and not @drives.is_missing(drive)
-  claim @has_same_contents(old self) and @drives.is_undamaged() == (old @drives).is_undamaged()
-  claim @drives.has_switched(old @drives, drive, :unplugged)
-
-  prove every number in 0..@stripes.size {
-    parity.has_parity(@drives.columns(number), @drives.layout.data_columns)
-  } by {
-    if not @is_in_use(number) {
-      parity.zeros_have_parity(@drives.columns(number), @drives.layout.data_columns)
-    }
-  }
-
-  @drives.unplug(drive)
-}
-
 pub fn Pool.damage(edit self, number: Size, column: Size, offset: Size, mask: u8) {
   proved require @is_in_use(number) and column < @drives.layout.drive_count()
   proved require offset < @drives.layout.column_size and @drives.has(number, column)
@@ -453,125 +314,6 @@ pub fn Pool.damage(edit self, number: Size, column: Size, offset: Size, mask: u8
   claim not @drives.is_undamaged()
 
   @drives.damage(number, column, offset, mask)
-}
-
-// If it finds messages beyond repair, it lists them, leaves the drive missing, and returns the
-// lowest of their ids.
-pub fn Pool.rebuild_drive(edit self, drive: Size, edit meter: Transfer) -> MessageId? {
-  require drive < @drives.layout.drive_count()
-  proved require @has_no_lost_bytes()
-  claim @has_same_contents(old self) and @drives.is_undamaged() == (old @drives).is_undamaged()
-  claim if result is none {
-    @drives.has_switched(old @drives, drive, :present)
-  } else {
-    @is_corrected_from(old self) and not @drives.is_undamaged()
-  }
-
-  claim if result is some(id) {
-    @beyond_repair.has(id)
-  } else {
-    identical(@beyond_repair, old @beyond_repair)
-  }
-
-  claim @has_no_lost_bytes()
-
-  // The drive counts as missing until it's complete, so that nothing is worked out from its blanks.
-  everything = Shortfall.everything(@drives.layout)
-  var regions = List.filled(@stripes.size, List<u8>())
-  for number, slot in @stripes {
-    invariant @drives.is_corrected_from(old @drives)
-
-    stripe = slot else continue
-    column = @drives.layout.column_on(number, drive)
-    var flaws = List<Flaw>()
-    regions[number] = rebuilding.recover_column(
-      edit @drives,
-      stripe,
-      number,
-      column,
-      everything,
-      edit flaws,
-      edit meter,
-    )
-    if flaws.is_empty() { continue }
-    found = flaws.map(flaw => flaw.resident.id)
-    @beyond_repair.extend(found)
-    return found.min()
-  }
-
-  @drives.install(drive, regions, edit meter)
-  none
-}
-
-// If it finds messages beyond repair, it lists them, leaves the drive unplugged, and returns the
-// lowest of their ids. It goes through every stripe even so, to find all that keep the drive out.
-pub fn Pool.plug_in_drive(edit self, drive: Size, edit meter: Transfer) -> MessageId? {
-  proved require drive < @drives.layout.drive_count() and @drives.is_unplugged(drive)
-  proved require not @needs_lost_bytes(drive)
-  claim @has_same_contents(old self) and @drives.is_undamaged() == (old @drives).is_undamaged()
-  claim if result is some(id) {
-    @is_corrected_from(old self)
-      and identical(@drives, old @drives)
-      and not @drives.is_undamaged()
-      and @beyond_repair.has(id)
-  } else {
-    @drives.has_switched(old @drives, drive, :present)
-      and identical(@beyond_repair, old @beyond_repair)
-  }
-
-  claim before Drives.plug_in(_, number) { number == drive }
-  claim if result is not none { Drives.plug_in never called }
-
-  // The drive is left alone until all that it missed is known. So are the others, since a message
-  // that's past the limit can be readable only because a neighbor's damage cancels out.
-  var patches = List.filled(@stripes.size, List<List<u8>>()), found = List<MessageId>()
-  for number, slot in @stripes {
-    invariant found.is_empty() or not @drives.is_undamaged()
-    invariant identical(@drives, old @drives) and patches.size == @stripes.size
-    invariant every done, bytes in patches {
-      if done < number { (old @drives).are_patches(drive, done, bytes) } else { bytes.is_empty() }
-    }
-
-    stripe = slot else continue
-    spans = copy @drives.stale(drive, number).spans
-    if spans.is_empty() { continue }
-    prove every span in spans { span.end <= @drives.layout.column_size }
-    column = @drives.layout.column_on(number, drive)
-    shortfall = copy @drives.shortfall(drive, number)
-    var flaws = List<Flaw>()
-    bytes = rebuilding.recover_column(
-      edit @drives,
-      stripe,
-      number,
-      column,
-      shortfall,
-      edit flaws,
-      edit meter,
-      :read_only,
-    )
-    found.append(flaws.map(flaw => flaw.resident.id))
-    pieces = rebuilding.pieces_of(bytes, spans)
-
-    // These save a long search.
-    prove every k, span in spans {
-      every at in Int(span.start)..span.end {
-        not @drives.is_undamaged()
-          or (@drives.unpatched_byte(drive, number, at) ^ pieces[k][at - span.start])
-            == @drives.byte(number, column, at)
-      }
-    }
-
-    prove (old @drives).are_patches(drive, number, pieces)
-    patches[number] = pieces
-  }
-
-  if not found.is_empty() {
-    @beyond_repair.extend(found)
-    return found.min()
-  }
-
-  @drives.plug_in(drive, patches, edit meter)
-  none
 }
 
 // Corrects what it can of a stripe, and lists just those of its messages that are beyond repair.

@@ -6,9 +6,9 @@ import ./count { plus }
 import ./field { multiply }
 import ./field
 import ./layout { Layout, Place, Span }
-import ./parity { DataColumn, byte_at, has_parity }
+import ./parity { byte_at, has_parity }
 import ./shortfall as shortfalls
-import ./shortfall { Shortfall, held_of, is_left_out, weight_in }
+import ./shortfall { Shortfall, is_left_out, weight_in }
 import ./spans { SpanSet }
 import ./transfer { Transfer }
 
