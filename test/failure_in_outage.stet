@@ -2,20 +2,11 @@
 // after puts. Its argument, if any, is the number of messages.
 import random
 import stripes { MessageId, Store }
-
-// A message is a stretch of one pool of random bytes, so it can be checked without keeping a copy.
-data Sent { id: MessageId, stripe: Size, start: Size, size: Size }
+import ./support/mail { Sent, delete_all, read_all_without, send }
+import ./support/script { message_count, timed }
 
 fn main() -> u8 {
-  count = match Env.args() {
-    [] => 100_000
-    [a] if a.to_int() is some(n) and n >= 10_000 => n
-    else => {
-      Log.line("usage: failure_in_outage [COUNT], where COUNT is at least 10,000")
-      return 2
-    }
-  }
-
+  count = message_count("failure_in_outage") else return 2
   var store = Store.new(), rng = random.new(1), sent = List<Sent>()
   pool = rng.bytes(100_000)
   for _ in 0..count {
@@ -29,34 +20,28 @@ fn main() -> u8 {
   var changed = Set<Size>()
   for _ in 0..count / 100 {
     message = send(edit store, pool, 3000, edit rng)
-    changed.add(message.stripe)
+    changed.add(message.location(store).stripe)
     sent.push(message)
   }
 
+  spared = sent.filter(message => not changed.has(message.location(store).stripe))
   store.fail_drive(2)
-  start = Clock.monotonic()
-  given_up = Set.of(recover(edit store))
-  Console.print("gave up {given_up.size} messages in {Clock.monotonic() - start}")
-  if sent.any(message => given_up.has(message.id) and not changed.has(message.stripe)) {
+  given_up = Set.of(timed("recover", () => recover(edit store)))
+  Console.print("  {given_up.size} messages were given up")
+  if spared.any(message => given_up.has(message.id)) {
     panic("mail was given up in a stripe that took no put")
   }
 
-  read_all_without_two(store, sent.filter(message => not given_up.has(message.id)), pool)
+  read_all_without(store, [4, 7], sent.filter(message => not given_up.has(message.id)), pool)
   0
 }
 
-fn send(edit store: Store, pool: [u8], size: Size, edit rng: random.Rng) -> Sent {
-  start = rng.below(pool.size - size)
-  id = store.put(pool[start..start + size])
-  Sent { id, stripe: store.locate(id)?.stripe else panic("it isn't empty"), start, size }
-}
-
 fn fail_after_deletes(take store: Store, sent: [Sent], pool: [u8]) {
-  for message in sent[..sent.size / 100] { _ = store.delete(message.id) }
+  delete_all(edit store, sent[..sent.size / 100])
   store.fail_drive(2)
   for drive in 0..2 { store.plug_in_drive(drive) }
   if not recover(edit store).is_empty() { panic("a delete cost another message") }
-  read_all_without_two(store, sent[sent.size / 100..], pool)
+  read_all_without(store, [4, 7], sent[sent.size / 100..], pool)
 }
 
 // These are README.md's steps after a failure. Returns the messages that they give up.
@@ -77,14 +62,4 @@ fn recover(edit store: Store) -> List<MessageId> {
   given_up.append(store.drop_lost())
   for drive in store.missing_drives() { store.rebuild_drive(drive) }
   given_up
-}
-
-fn read_all_without_two(take store: Store, sent: [Sent], pool: [u8]) {
-  store.fail_drive(4)
-  store.fail_drive(7)
-  for message in sent {
-    if store.get(message.id) != pool[message.start..message.start + message.size] {
-      panic("a message read back wrong")
-    }
-  }
 }

@@ -1,28 +1,19 @@
 // Fails one drive of a large store and damages another, then rebuilds, scrubs and checks every
 // byte. Its argument, if any, is the number of messages.
 import random
-import stripes { MessageId, Store }
-
-// A message is a stretch of one pool of random bytes, so it can be checked without keeping a copy.
-data Sent { id: MessageId, start: Size, size: Size }
+import stripes { Store }
+import ./support/mail { Sent, delete_all, new_pool, read_all, send_many }
+import ./support/script { message_count, timed }
 
 const failed_drive = 2
 const damaged_drive = 5
 
 fn main() -> u8 {
-  count = match Env.args() {
-    [] => 100_000
-    [a] if a.to_int() is some(n) and n >= 10_000 => n
-    else => {
-      Log.line("usage: silent_damage [COUNT], where COUNT is at least 10,000")
-      return 2
-    }
-  }
-
+  count = message_count("silent_damage") else return 2
   var store = Store.new(), rng = random.new(1)
   column_size = Int(store.layout.column_size)
-  pool = rng.bytes(2 * column_size)
-  largest = Sent { id: store.put(pool[..column_size]), start: 0, size: column_size }
+  pool = new_pool(store.layout, edit rng)
+  largest = Sent { id: store.put(pool[..column_size]), start: 0, size: store.layout.column_size }
   middle = column_size / 2 - 50
   if store.get_range(largest.id, middle, middle + 100) != pool[middle..middle + 100] {
     panic("a range read back wrong")
@@ -30,20 +21,10 @@ fn main() -> u8 {
 
   if store.traffic.gets.bytes_read > 8292 { panic("a part read fetched too much") }
 
-  var sent = List<Sent>()
-  for _ in 0..count {
-    // These average about 3 KB, and a few are fifty times that.
-    size = (1800.0 * rng.normal().exp()).to_int_clamped(1, column_size)
-    start = rng.below(column_size)
-    sent.push(Sent { id: store.put(pool[start..start + size]), start, size })
-  }
-
+  var sent = send_many(edit store, pool, count, edit rng)
   stripe_count = store.space().stripes
   rng.shuffle(edit sent)
-  for message in sent.split_off(count / 2) {
-    if not store.delete(message.id) { panic("a live message wasn't found") }
-  }
-
+  delete_all(edit store, sent.split_off(count / 2))
   sent.push(largest)
   undamaged = copy store
   store.fail_drive(failed_drive)
@@ -68,19 +49,4 @@ fn main() -> u8 {
   again = timed("scrub with no damage", () => store.scrub())
   if again.corrected.sum() != 0 { panic("a second scrub corrected something") }
   0
-}
-
-fn read_all(edit store: Store, sent: [Sent], pool: [u8]) {
-  for message in sent {
-    if store.get(message.id) != pool[message.start..message.start + message.size] {
-      panic("a message read back wrong")
-    }
-  }
-}
-
-fn timed<T, E>(phase: Str, work: fn() -> T fails E) -> T fails E {
-  start = Clock.monotonic()
-  done = work()
-  Console.print("{phase}: {(Clock.monotonic() - start).float_seconds().to_fixed(3)} s")
-  done
 }

@@ -1,10 +1,9 @@
 // Scrubs large stores with damage on every drive: first scattered, and then in each message. Its
 // argument, if any, is the number of messages.
 import random
-import stripes { Layout, Location, MessageId, Store }
-
-// A message is a stretch of one pool of random bytes, so it can be checked without keeping a copy.
-data Sent { id: MessageId, start: Size, location: Location }
+import stripes { Layout, Location, Store }
+import ./support/mail { read_all, refused, send }
+import ./support/script { message_count, time_of }
 
 data Byte { stripe: Int, column: Int, offset: Int }
 
@@ -12,15 +11,7 @@ data Byte { stripe: Int, column: Int, offset: Int }
 type Pattern = first_byte | last_byte | inner_end | outer_end | either_end | any_byte
 
 fn main() -> u8 {
-  count = match Env.args() {
-    [] => 100_000
-    [a] if a.to_int() is some(n) and n >= 10_000 => n
-    else => {
-      Log.line("usage: widespread_damage [COUNT], where COUNT is at least 10,000")
-      return 2
-    }
-  }
-
+  count = message_count("widespread_damage") else return 2
   var rng = random.new(1)
   pool = rng.bytes(100_000)
   scatter_and_scrub(count, pool)
@@ -36,26 +27,25 @@ fn main() -> u8 {
 fn time_scrubs(count: Size, pool: [u8], patterns: [Pattern], partners: [Int]) {
   var store = Store.new(), rng = random.new(3)
   sent = List.filled_by(count, _ => send(edit store, pool, rng.between(165, 495), edit rng))
-  limit = time_of_scrub(edit store) * 1000
+  limit = time_of(() => { _ = store.scrub() }) * 1000
   for pattern in patterns {
-    bytes = sent.map(message => byte_to_damage(message.location, pattern, store.layout, edit rng))
+    bytes =
+      sent.map(message => byte_to_damage(message.location(store), pattern, store.layout, edit rng))
     for partner in partners {
       var damaged = copy store
       damage(edit damaged, bytes, partner, edit rng)
-      took = time_of_scrub(edit damaged)
-      lost = Set.of(damaged.lost_messages())
+      took = time_of(() => { _ = damaged.scrub() })
+      lost = damaged.lost_messages()
       Console.print("{pattern.name}, partner {partner}: lost {lost.size}, in {took} of {limit}")
       if took > limit { panic("the scrub took too long") }
       if partner == 0 and lost.size * 100 > count { panic("too few were recovered") }
-      read_all(damaged, sent, lost, pool)
+
+      // Just the messages that aren't lost can be read, so the scrub didn't stop short.
+      if refused(edit damaged, sent, pool) != lost {
+        panic("the lost messages aren't those that get refuses")
+      }
     }
   }
-}
-
-fn time_of_scrub(edit store: Store) -> Duration {
-  start = Clock.monotonic()
-  _ = store.scrub()
-  Clock.monotonic() - start
 }
 
 // No two of the bad bytes are at the same offset of a stripe.
@@ -74,7 +64,7 @@ fn scatter_and_scrub(count: Int, pool: [u8]) {
   done = store.scrub()
   Console.print("scattered: corrected {done.corrected.sum()} and lost {done.lost.size}")
   if done.corrected.sum() != offsets.size or not done.lost.is_empty() { panic("damage is left") }
-  read_all(store, sent, Set(), pool)
+  read_all(edit store, sent, pool)
 }
 
 // A partner of -1 or 1 damages a second column at each offset: that of the bad byte before or
@@ -90,12 +80,6 @@ fn damage(edit store: Store, take bytes: List<Byte>, partner: Int, edit rng: ran
       store.damage(byte.stripe, other.column, byte.offset, u8(rng.between(1, 255)))
     }
   }
-}
-
-fn send(edit store: Store, pool: [u8], size: Size, edit rng: random.Rng) -> Sent {
-  start = rng.below(pool.size - size)
-  id = store.put(pool[start..start + size])
-  Sent { id, start, location: store.locate(id) else panic("it isn't empty") }
 }
 
 fn byte_to_damage(
@@ -116,16 +100,4 @@ fn byte_to_damage(
   }
 
   Byte { stripe: location.stripe, column: location.column, offset }
-}
-
-// Just the messages that aren't lost can be read, so the scrub didn't stop short.
-fn read_all(take store: Store, sent: [Sent], lost: Set<MessageId>, pool: [u8]) {
-  for message in sent {
-    found = store.get(message.id) catch _ { none }
-    if lost.has(message.id) {
-      if found is not none { panic("a message that could be recovered was listed") }
-    } else if found != pool[message.start..message.start + message.location.size] {
-      panic("a message read back wrong")
-    }
-  }
 }
