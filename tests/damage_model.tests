@@ -4,7 +4,6 @@
 import random
 import stripes { BeyondRepair, ColumnSize, Layout, MessageId, Store, TooManyMissing }
 import ./plain { Kept, Plain }
-import ./plain_traffic { Meter }
 
 type Width = Int where 1 <= it <= 4
 type Height = u32 where 2 <= it <= 16
@@ -20,7 +19,6 @@ type Trial {
   store: Store,
   plain: Plain,
   rng: random.Rng,
-  meter: Meter = Meter {},
   promised: Set<Int> = Set(),
   ruined: Set<Int> = Set(),
   damaged_when_unplugged: Map<Int, Set<Byte>> = Map(),
@@ -102,7 +100,7 @@ fn run_outage(width: Width, height: ColumnSize, seed: u32, makes_calls: Bool = f
 
   for _ in 0..8 { trial.damage() }
   if makes_calls { _ = trial.scrub(none) }
-  while trial.meter.missing.size < 4 {
+  while trial.plain.missing.size < 4 {
     trial.unplug(trial.rng.below(width + 2))
     if trial.rng.below(4) == 0 { trial.put() }
     if makes_calls { trial.make_a_call() }
@@ -146,11 +144,11 @@ fn Trial.new(width: Width, height: ColumnSize, seed: u32, unplugs: Bool) -> Tria
 
 fn Trial.do_harm(edit self) {
   @promised.clear()
-  drive_count = @plain.data_columns + 2
+  drive_count = @plain.drive_count()
   if @rng.below(6) == 0 {
     drive = @rng.below(drive_count)
     @store.fail_drive(drive)
-    @meter.missing.add(drive)
+    @plain.fail_drive(drive)
   } else if @unplugs and @rng.below(2) == 0 {
     @unplug(@rng.below(drive_count))
   } else {
@@ -160,21 +158,21 @@ fn Trial.do_harm(edit self) {
 
 fn Trial.unplug(edit self, drive: Int) {
   @promised.clear()
-  if not @meter.missing.has(drive) { @damaged_when_unplugged[drive] = @damaged() }
+  if not @plain.missing.has(drive) { @damaged_when_unplugged[drive] = @damaged() }
   @store.unplug_drive(drive)
-  @meter.missing.add(drive)
+  @plain.unplug(drive)
 }
 
 // Masks of 1 at neighboring offsets often cancel out, or pass for damage to another column.
 fn Trial.damage(edit self) {
-  drive_count = @plain.data_columns + 2
+  drive_count = @plain.drive_count()
   stripe = @rng.choice(@plain.filled.keys()) else return
   near = @rng.below(@plain.column_size)
   for _ in 0..@rng.between(1, 5) {
     column = @rng.below(drive_count)
     offset = (near + @rng.below(2) * @rng.below(5000)) % @plain.column_size
     mask = if @rng.below(4) == 0 { u8(@rng.below(256)) } else { 1 }
-    if not @meter.is_missing(@plain, stripe, column) { @store.damage(stripe, column, offset, mask) }
+    if not @plain.is_missing(stripe, column) { @store.damage(stripe, column, offset, mask) }
   }
 }
 
@@ -184,7 +182,7 @@ fn Trial.make_a_call(edit self) {
     if @is_safe(kept, damaged) { @promised.add(id) }
   }
 
-  (listed, missing) = (@lost(), copy @meter.missing)
+  (listed, missing) = (@lost(), copy @plain.missing)
   pick = @rng.below(10)
   id = @rng.choice(@plain.messages.keys())
   match pick {
@@ -223,7 +221,7 @@ fn Trial.follow_list(edit self, may_recover: Bool) {
   if may_recover and not @ruined.is_empty() { @ruined = @ruined.difference(@readable()) }
   lost = @lost()
   expect @ruined.all(id => lost.has(id))
-  @ruined.extend(lost.filter(id => not @has_lost_byte(@plain.messages[id])))
+  @ruined.extend(lost.filter(id => not @plain.has_lost_byte(@plain.messages[id])))
 }
 
 // These are README.md's steps after a failure.
@@ -244,13 +242,16 @@ fn Trial.recover(edit self) {
   var again = copy @store
   expect again.scrub().corrected.sum() == 0 and again.lost_messages() == @store.lost_messages()
   @drop_lost()
-  for drive in @meter.missing.keys() { @store.rebuild_drive(drive) }
-  @meter.missing.clear()
+  for drive in @plain.missing.keys() {
+    @store.rebuild_drive(drive)
+    @plain.restore(drive)
+  }
+
   expect @damaged().is_empty() and @lost().is_empty()
 }
 
 fn Trial.put(edit self) {
-  if @meter.missing.size > 2 { return }
+  if @plain.missing.size > 2 { return }
   limit = if @rng.below(3) == 0 { @plain.column_size } else { @plain.column_size / 2 }
   message = @rng.bytes(@rng.between(1, limit))
   @plain.beyond_repair = @lost()
@@ -264,7 +265,7 @@ fn Trial.get(edit self, id: Int) {
   was_listed = @lost().has(id)
   found = @store.get_range(MessageId(id), start, end) catch e {
     match e {
-      TooManyMissing(_) => expect @meter.is_lost(@plain, kept, start, end)
+      TooManyMissing(_) => expect @plain.has_lost_byte_between(kept, start, end)
       BeyondRepair(refusal) => expect refusal.id == MessageId(id) and not @promised.has(id)
       else => expect false
     }
@@ -273,8 +274,8 @@ fn Trial.get(edit self, id: Int) {
     return
   }
 
-  expect not @meter.is_lost(@plain, kept, start, end)
-  if @has_lost_byte(kept) { return }
+  expect not @plain.has_lost_byte_between(kept, start, end)
+  if @plain.has_lost_byte(kept) { return }
   expect found == kept.bytes[start..end]
   expect @lost().has(id) == (was_listed and end - start < kept.bytes.size)
   if @store.peek(kept.stripe, kept.column) is some(column) {
@@ -284,7 +285,7 @@ fn Trial.get(edit self, id: Int) {
 
 fn Trial.delete(edit self, id: Int) {
   _ = @store.delete(MessageId(id)) catch e {
-    expect (e is TooManyMissing(_)) == @has_lost_byte(@plain.messages[id])
+    expect (e is TooManyMissing(_)) == @plain.has_lost_byte(@plain.messages[id])
     expect @lost().has(id) and not @promised.has(id)
     return
   }
@@ -295,7 +296,7 @@ fn Trial.delete(edit self, id: Int) {
 fn Trial.drop_lost(edit self) {
   lost = @lost()
   expect @store.drop_lost().map(id => Int(id)) == lost
-  for id in lost.sorted_by(id => @plain.messages[id].stripe) { @plain.delete(id) }
+  @plain.drop(lost)
 }
 
 // It gives up all of a stripe's lost messages or none, and none for a drive that could be plugged
@@ -308,21 +309,21 @@ fn Trial.drop_lost_for(edit self, drive: Int) -> List<Int> {
   expect dropped.is_empty() or other.unplugged_drives().has(drive)
   stripes = dropped.map(id => @plain.messages[id].stripe)
   expect dropped == lost.filter(id => stripes.has(@plain.messages[id].stripe))
-  for id in dropped.sorted_by(id => @plain.messages[id].stripe) { @plain.delete(id) }
+  @plain.drop(dropped)
   dropped
 }
 
 fn Trial.rebuild(edit self, drive: Int) {
-  was_refusable = @meter.missing.has(drive) and not @lost().is_empty()
+  was_refusable = @plain.missing.has(drive) and not @lost().is_empty()
   @store.rebuild_drive(drive) catch e {
-    expect (e is TooManyMissing(_)) == @plain.messages.any((_, kept) => @has_lost_byte(kept))
+    expect (e is TooManyMissing(_)) == @plain.messages.any((_, kept) => @plain.has_lost_byte(kept))
     if e is BeyondRepair(refusal) { expect @store.lost_messages().first() == refusal.id }
     expect @store.missing_drives().has(drive)
     return
   }
 
   expect not was_refusable
-  @meter.missing.swap_remove(drive)
+  @plain.restore(drive)
 }
 
 // Whether or not it's refused, it costs no message, even one that's past the limit. The only new
@@ -331,7 +332,7 @@ fn Trial.plug_in(edit self, drive: Int) {
   (damaged, listed, readable) = (@damaged(), @lost(), @readable())
   @store.plug_in_drive(drive) catch e {
     match e {
-      TooManyMissing(_) => expect @plain.messages.any((_, kept) => @has_lost_byte(kept))
+      TooManyMissing(_) => expect @plain.messages.any((_, kept) => @plain.has_lost_byte(kept))
       BeyondRepair(refusal) =>
         expect @lost().has(Int(refusal.id)) and not readable.has(Int(refusal.id))
       else => expect false
@@ -342,7 +343,7 @@ fn Trial.plug_in(edit self, drive: Int) {
     return
   }
 
-  @meter.missing.swap_remove(drive)
+  @plain.restore(drive)
   @follow_list(may_recover: false)
   expect @readable().has_all(readable) and @lost().all(id => listed.has(id))
   expect damaged.union(@damaged_when_unplugged[drive]).has_all(@damaged())
@@ -362,7 +363,7 @@ fn Trial.readable(self) -> Set<Int> {
 }
 
 fn Trial.consolidate(edit self) {
-  if not @meter.missing.is_empty() { return }
+  if not @plain.missing.is_empty() { return }
   limit = @rng.between(1, 3)
   emptied = @store.consolidate(100, limit).emptied
   @plain.beyond_repair = @lost()
@@ -375,7 +376,7 @@ fn Trial.scrub(edit self, stripe: Int?) -> Int {
   done = @store.scrub(stripe)
   @follow_list(may_recover: true)
   corrected = before.difference(@damaged())
-  drive_count = @plain.data_columns + 2
+  drive_count = @plain.drive_count()
   for drive, count in done.corrected {
     expect count == corrected.count(byte => (byte.0 + byte.1) % drive_count == drive)
   }
@@ -385,7 +386,7 @@ fn Trial.scrub(edit self, stripe: Int?) -> Int {
     == @lost().filter(id => scrubbed.has(@plain.messages[id].stripe))
   expect @store.traffic.scrubs.bytes_written - traffic.bytes_written == corrected.size
   expect @store.traffic.scrubs.bytes_read - traffic.bytes_read
-    == scrubbed.size * (drive_count - @meter.missing.size) * @plain.column_size
+    == scrubbed.size * (drive_count - @plain.missing.size) * @plain.column_size
 
   // All that's left is at the offsets of messages that are lost.
   for (number, _, offset) in @damaged() {
@@ -404,11 +405,11 @@ fn Trial.scrub(edit self, stripe: Int?) -> Int {
 fn Trial.is_safe(self, kept: Kept, damaged: Set<Byte>) -> Bool {
   near = damaged.keys()
     .filter(byte => byte.0 == kept.stripe and 0 <= byte.2 - kept.offset < kept.bytes.size)
-  bad = List.filled_by(@plain.data_columns + 2, column => {
-    @meter.is_missing(@plain, kept.stripe, column) or near.any(byte => byte.1 == column)
+  bad = List.filled_by(@plain.drive_count(), column => {
+    @plain.is_missing(kept.stripe, column) or near.any(byte => byte.1 == column)
   })
 
-  is_scattered = @meter.missing.is_empty() and Set.of(near.map(byte => byte.2)).size == near.size
+  is_scattered = @plain.missing.is_empty() and Set.of(near.map(byte => byte.2)).size == near.size
   not bad[kept.column] or bad.count(is_bad => is_bad) <= 2 or is_scattered
 }
 
@@ -417,7 +418,7 @@ fn Trial.damaged(self) -> Set<Byte> {
   for stripe, _ in @plain.filled {
     for column, right in @plain.columns(stripe) {
       stored = @store.peek(stripe, column)
-      expect (stored is none) == @meter.is_missing(@plain, stripe, column)
+      expect (stored is none) == @plain.is_missing(stripe, column)
       if stored is some(bytes) and bytes != right {
         for offset, byte in bytes {
           if byte != right[offset] { damaged.add((stripe, column, offset)) }
@@ -427,10 +428,6 @@ fn Trial.damaged(self) -> Set<Byte> {
   }
 
   damaged
-}
-
-fn Trial.has_lost_byte(self, kept: Kept) -> Bool {
-  @meter.is_lost(@plain, kept, 0, kept.bytes.size)
 }
 
 fn Trial.lost(self) -> List<Int> { @store.lost_messages().map(id => Int(id)) }

@@ -4,7 +4,7 @@ import stripes {
   ColumnSize, DriveMissing, Layout, MessageId, Percent, Space, Store, TooLarge, TooManyMissing,
 }
 import ./plain { Plain }
-import ./plain_traffic { Meter }
+import ./plain_traffic { Meter, fetched_range }
 
 type Width = Int where 1 <= it <= 5
 type Height = u32 where 1 <= it <= 40
@@ -73,14 +73,14 @@ test "so does one that's mostly spent with two drives missing" (height: Tall, se
   for turn in 0..60 {
     pick = u8(rng.below(256))
     pair.take_step(match turn % 4 {
-      0 if pair.meter.missing.size < 2 => :fail_drive(pick)
+      0 if pair.plain.missing.size < 2 => :fail_drive(pick)
       0 => :delete(pick)
       1 => :get(pick, u16(rng.below(65_536)), u16(rng.below(65_536)))
       else => :put(u16(rng.below(1100)))
     })
   }
 
-  for drive in pair.meter.missing.keys() { pair.take_step(:rebuild(u8(drive))) }
+  for drive in pair.plain.missing.keys() { pair.take_step(:rebuild(u8(drive))) }
   expect_survival(pair)
 }
 
@@ -127,7 +127,7 @@ test "and one whose drives are unplugged and plugged back in" (
       }
     })
 
-    pulled.retain(other => pair.meter.missing.has(other))
+    pulled.retain(other => pair.plain.missing.has(other))
   }
 
   for drive in reverse pulled { pair.take_step(:plug_in(drive)) }
@@ -139,15 +139,13 @@ test "and one whose drives fail during an outage" (width: Width, height: Height,
   set_time_limit(120s)
   var pair = Pair.new(width, height), rng = random.new(seed)
   pair.run_through_outage(edit rng)
-  var drives = pair.meter.unplugged.keys()
+  var drives = pair.plain.unplugged.keys()
   rng.shuffle(edit drives)
 
   // The steps after a failure give up mail only in stripes where a drive missed a put or a drop.
   spared = pair.plain.messages.keys().filter(id => {
     stripe = pair.plain.messages[id].stripe
-    drives.all(
-      drive => pair.meter.missed(pair.plain, drive, stripe).all(change => change.kind is :delete)
-    )
+    drives.all(drive => pair.plain.missed(drive, stripe).all(change => change.kind is :delete))
   })
 
   pair.recover(drives)
@@ -159,12 +157,12 @@ test "and one whose drives fail during an outage" (width: Width, height: Height,
 fn Pair.recover(edit self, take waiting: List<Int>) {
   while waiting.first() is some(first) {
     for drive in waiting { @take_step(:plug_in(u8(drive))) }
-    if @meter.unplugged.size == waiting.size { @take_step(:drop_lost_for(u8(first))) }
-    waiting.retain(drive => @meter.unplugged.has(drive))
+    if @plain.unplugged.size == waiting.size { @take_step(:drop_lost_for(u8(first))) }
+    waiting.retain(drive => @plain.unplugged.has(drive))
   }
 
   @take_step(:drop_lost)
-  for drive in @meter.missing.keys() { @take_step(:rebuild(u8(drive))) }
+  for drive in @plain.missing.keys() { @take_step(:rebuild(u8(drive))) }
   expect @store.missing_drives().is_empty()
 }
 
@@ -194,7 +192,7 @@ fn Pair.run_through_failures(edit self, edit rng: random.Rng) {
   }
 
   for _ in 0..@plain.messages.size / 2 { @take_step(:delete(u8(rng.below(256)))) }
-  while @meter.missing.size < 3 or rng.below(3) == 0 { @take_step(:fail_drive(u8(rng.below(256)))) }
+  while @plain.missing.size < 3 or rng.below(3) == 0 { @take_step(:fail_drive(u8(rng.below(256)))) }
   for id in @plain.messages.keys() { @get_whole(id) }
   for _ in 0..4 {
     @take_step(:get(u8(rng.below(256)), u16(rng.below(65_536)), u16(rng.below(65_536))))
@@ -209,7 +207,7 @@ fn Pair.run_through_failures(edit self, edit rng: random.Rng) {
 }
 
 fn Pair.rebuild_all(edit self, edit rng: random.Rng) {
-  var drives = @meter.missing.keys()
+  var drives = @plain.missing.keys()
   rng.shuffle(edit drives)
   for drive in drives {
     @take_step(:rebuild(u8(drive)))
@@ -225,8 +223,8 @@ fn run_long(take pair: Pair, seed: u32, turns: Int, size_limits: [Int]) {
     size = u16(rng.below(size_limits[rng.below(size_limits.size)]))
     put_share = if turn % 80 < 45 { 80 } else { 15 }
     pair.take_step(match rng.below(12) {
-      0 if pair.meter.missing.size < 2 => :fail_drive(pick)
-      1 | 2 => :rebuild(u8(pair.meter.missing.keys().first() else 0))
+      0 if pair.plain.missing.size < 2 => :fail_drive(pick)
+      1 | 2 => :rebuild(u8(pair.plain.missing.keys().first() else 0))
       3 => :consolidate(rng.between(30, 100), if pick < 64 { pick % 3 } else { none })
       4 => :get(pick, u16(rng.below(65_536)), u16(rng.below(65_536)))
       else => if rng.below(100) < put_share { :put(size) } else { :delete(pick) }
@@ -237,7 +235,7 @@ fn run_long(take pair: Pair, seed: u32, turns: Int, size_limits: [Int]) {
 }
 
 fn Pair.take_step(edit self, step: Step) {
-  drive_count = @plain.data_columns + 2
+  drive_count = @plain.drive_count()
   match step {
     :put(pick) => @put(Int(pick) % (@plain.column_size + 2))
     :delete(pick) => if @live_id(pick) is some(id) { @delete(id) }
@@ -248,11 +246,11 @@ fn Pair.take_step(edit self, step: Step) {
     }
     :fail_drive(pick) => {
       @store.fail_drive(pick % drive_count)
-      @meter.fail_drive(pick % drive_count)
+      @plain.fail_drive(pick % drive_count)
     }
     :unplug(pick) => {
       @store.unplug_drive(pick % drive_count)
-      @meter.unplug(pick % drive_count)
+      @plain.unplug(pick % drive_count)
     }
     :plug_in(pick) => @plug_in(pick % drive_count)
     :drop_lost => @expect_drop(@lost_ids(), @store.drop_lost())
@@ -261,9 +259,8 @@ fn Pair.take_step(edit self, step: Step) {
     :consolidate(percent, limit) => @consolidate(percent, limit.map(n => Size(n)))
   }
 
-  @meter.forget_released(@plain)
-  expect @store.unplugged_drives() == @meter.unplugged.keys().sorted()
-  expect @store.missing_drives() == @meter.missing.keys().sorted()
+  expect @store.unplugged_drives() == @plain.unplugged.keys().sorted()
+  expect @store.missing_drives() == @plain.missing.keys().sorted()
   expect @store.lost_messages().map(id => Int(id)) == @lost_ids()
   expect @store.traffic == @meter.traffic
   expect_same_drives(self)
@@ -279,36 +276,37 @@ fn Pair.put(edit self, size: Int) {
   message = @rng.bytes(size)
   if size > @plain.column_size {
     expect @store.put(message) fails TooLarge { .. }
-  } else if @meter.missing.size > 2 {
+  } else if @plain.missing.size > 2 {
     expect @store.put(message) fails TooManyMissing {}
   } else {
     id = Int(@store.put(message))
     expect not @plain.messages.has(id)
     @plain.put(id, message)
-    @meter.put(@plain, id)
+    @meter.put(@plain, @plain.messages[id])
   }
 }
 
 fn Pair.delete(edit self, id: Int) {
-  if @is_lost(id, 0, @plain.messages[id].bytes.size) {
+  kept = @plain.messages[id]
+  if @plain.has_lost_byte(kept) {
     expect @store.delete(MessageId(id)) fails TooManyMissing {}
   } else {
     expect @store.delete(MessageId(id)) and @store.get(MessageId(id)) is none
-    @meter.delete(@plain, id)
+    @meter.delete(@plain, kept)
     @plain.delete(id)
   }
 }
 
 fn Pair.get(edit self, id: Int, start: Int, end: Int) {
-  if @is_lost(id, start, end) {
+  kept = @plain.messages[id]
+  if @plain.has_lost_byte_between(kept, start, end) {
     expect @store.get_range(MessageId(id), start, end) fails TooManyMissing {}
     return
   }
 
-  kept = @plain.messages[id]
   before = @store.traffic.repair.bytes_read
   expect @store.get_range(MessageId(id), start, end) == kept.bytes[start..end]
-  (from, to) = @meter.fetched_range(@plain, kept, start, end)
+  (from, to) = fetched_range(@plain, kept, start, end)
   @meter.get(@plain, kept, from, to)
 
   // A repair reads one parity column in place of each missing one, and otherwise only live bytes.
@@ -320,7 +318,7 @@ fn Pair.get(edit self, id: Int, start: Int, end: Int) {
 
 fn Pair.get_whole(edit self, id: Int) {
   kept = @plain.messages[id]
-  if @is_lost(id, 0, kept.bytes.size) {
+  if @plain.has_lost_byte(kept) {
     expect @store.get(MessageId(id)) fails TooManyMissing {}
   } else {
     expect @store.get(MessageId(id)) == kept.bytes
@@ -329,10 +327,10 @@ fn Pair.get_whole(edit self, id: Int) {
 }
 
 fn Pair.drop_lost_for(edit self, drive: Int) {
-  stripes = @meter.stripes_keeping_out(@plain, drive)
+  stripes = @plain.stripes_keeping_out(drive)
   lost = @lost_ids().filter(id => stripes.has(@plain.messages[id].stripe))
   @expect_drop(lost, @store.drop_lost_for(drive))
-  if @meter.unplugged.has(drive) {
+  if @plain.unplugged.has(drive) {
     var trial = copy @store
     trial.plug_in_drive(drive)
   }
@@ -340,37 +338,38 @@ fn Pair.drop_lost_for(edit self, drive: Int) {
 
 fn Pair.expect_drop(edit self, lost: [Int], dropped: [MessageId]) {
   expect dropped.map(id => Int(id)) == lost
+  for id in dropped { expect @store.get(id) is none }
   @meter.drop(@plain, lost)
-
-  // The order only decides which stripe's number is the first to be used again.
-  for id in lost.sorted_by(id => @plain.messages[id].stripe) {
-    expect @store.get(MessageId(id)) is none
-    @plain.delete(id)
-  }
+  @plain.drop(lost)
 }
 
 fn Pair.rebuild(edit self, drive: Int) {
-  if @meter.missing.has(drive) and not @lost_ids().is_empty() {
+  if @plain.missing.has(drive) and not @lost_ids().is_empty() {
     expect @store.rebuild_drive(drive) fails TooManyMissing {}
   } else {
     @store.rebuild_drive(drive)
     @meter.rebuild(@plain, drive)
+    @plain.restore(drive)
   }
 }
 
 fn Pair.plug_in(edit self, drive: Int) {
-  if @meter.missing.has(drive) and not @meter.unplugged.has(drive) {
+  if not @plain.missing.has(drive) {
+    @store.plug_in_drive(drive)
+  } else if not @plain.unplugged.has(drive) {
     expect @store.plug_in_drive(drive) fails DriveMissing { drive }
-  } else if @meter.missing.has(drive) and not @meter.plug_in(@plain, drive) {
+  } else if not @plain.stripes_keeping_out(drive).is_empty() {
     expect @store.plug_in_drive(drive) fails TooManyMissing {}
-    expect @meter.may_refuse(@plain, drive)
+    expect @plain.may_refuse(drive)
   } else {
     @store.plug_in_drive(drive)
+    @meter.plug_in(@plain, drive)
+    @plain.restore(drive)
   }
 }
 
 fn Pair.consolidate(edit self, percent: Percent, limit: Size?) {
-  if not @meter.missing.is_empty() {
+  if not @plain.missing.is_empty() {
     expect @store.consolidate(percent, limit) fails DriveMissing { .. }
     return
   }
@@ -390,16 +389,8 @@ fn Pair.consolidate(edit self, percent: Percent, limit: Size?) {
   }
 }
 
-fn Pair.is_lost(self, id: Int, start: Int, end: Int) -> Bool {
-  @meter.is_lost(@plain, @plain.messages[id], start, end)
-}
-
 fn Pair.lost_ids(self) -> List<Int> {
-  @plain.messages.keys().filter(id => @is_lost(id, 0, @plain.messages[id].bytes.size)).sorted()
-}
-
-fn Pair.is_missing(self, stripe: Int, column: Int) -> Bool {
-  @meter.is_missing(@plain, stripe, column)
+  @plain.messages.keys().filter(id => @plain.has_lost_byte(@plain.messages[id])).sorted()
 }
 
 fn expect_same_drives(pair: Pair) {
@@ -407,7 +398,11 @@ fn expect_same_drives(pair: Pair) {
   for stripe, _ in pair.plain.filled {
     for column, bytes in pair.plain.columns(stripe) {
       found = pair.store.peek(stripe, column)
-      if pair.is_missing(stripe, column) { expect found is none } else { expect found == bytes[..] }
+      if pair.plain.is_missing(stripe, column) {
+        expect found is none
+      } else {
+        expect found == bytes[..]
+      }
     }
   }
 }
@@ -429,9 +424,9 @@ fn expect_same_space(pair: Pair) {
 
 // Reads every message with each pair of drives missing that includes those that are missing now.
 fn expect_survival(pair: Pair) {
-  for second in 0..pair.plain.data_columns + 2 {
+  for second in 0..pair.plain.drive_count() {
     for first in 0..second {
-      if not pair.meter.missing.all(drive => drive == first or drive == second) { continue }
+      if not pair.plain.missing.all(drive => drive == first or drive == second) { continue }
       var store = copy pair.store
       store.fail_drive(first)
       store.fail_drive(second)

@@ -1,5 +1,6 @@
 // A slow, plain version of the store, which shares no code with it. It keeps each message beside
-// its position, and works out everything else from scratch, including the parity.
+// its position, and works out everything else from scratch, including the parity, which bytes are
+// lost, and what keeps a drive out.
 
 pub data Kept { bytes: List<u8>, stripe: Int, column: Int, offset: Int }
 
@@ -9,6 +10,10 @@ pub fn Kept.is_beside(self, other: Kept) -> Bool {
     and max(@offset, other.offset) < min(@offset + @bytes.size, other.offset + other.bytes.size)
 }
 
+pub type Kind = put | delete | drop
+
+pub data Change { kind: Kind, id: Int, kept: Kept }
+
 pub data Plain {
   data_columns: Int,
   column_size: Int,
@@ -17,6 +22,9 @@ pub data Plain {
   open: Int = -1,
   released: List<Int> = [],
   beyond_repair: List<Int> = [],  // It has to be told these, since it sees no damage.
+  missing: Set<Int> = Set(),
+  // Some of the missing drives, each with the changes that have been made without it.
+  unplugged: Map<Int, List<Change>> = Map(),
 }
 
 pub fn Plain.put(edit self, id: Int, bytes: [u8]) {
@@ -33,6 +41,7 @@ pub fn Plain.put(edit self, id: Int, bytes: [u8]) {
   kept = @next_place(bytes) else panic("it fits")
   @filled[@open][kept.column] += bytes.size
   @messages[id] = kept
+  @record(:put, id)
 }
 
 // That's in the fullest column with room, unless it would be beside a message that's beyond repair.
@@ -44,6 +53,19 @@ fn Plain.next_place(self, bytes: [u8]) -> Kept? {
 }
 
 pub fn Plain.delete(edit self, id: Int) {
+  @record(:delete, id)
+  @remove(id)
+}
+
+pub fn Plain.drop(edit self, ids: [Int]) {
+  // The order only decides which stripe's number is the first to be used again.
+  for id in ids.sorted_by(id => @messages[id].stripe) {
+    @record(:drop, id)
+    @remove(id)
+  }
+}
+
+fn Plain.remove(edit self, id: Int) {
   stripe = @messages[id].stripe
   @messages.swap_remove(id)
   if stripe == -1 or @live_bytes(stripe) > 0 { return }
@@ -135,6 +157,104 @@ fn Plain.tied_up_bytes(self) -> Int { @filled.size * @capacity() - @free_bytes()
 fn Plain.release(edit self, stripe: Int) {
   @filled.swap_remove(stripe)
   @released.push(stripe)
+  @forget_changes(stripe)
+}
+
+pub fn Plain.fail_drive(edit self, drive: Int) {
+  @missing.add(drive)
+  @unplugged.swap_remove(drive)
+}
+
+pub fn Plain.unplug(edit self, drive: Int) {
+  if not @missing.has(drive) { @unplugged[drive] = [] }
+  @missing.add(drive)
+}
+
+// Rebuilds a drive, or plugs it in.
+pub fn Plain.restore(edit self, drive: Int) {
+  @missing.swap_remove(drive)
+  @unplugged.swap_remove(drive)
+}
+
+pub fn Plain.drive_count(self) -> Int { @data_columns + 2 }
+
+pub fn Plain.column_on(self, stripe: Int, drive: Int) -> Int {
+  (drive - stripe).floor_mod(@drive_count())
+}
+
+pub fn Plain.has_parity_on(self, stripe: Int, drive: Int) -> Bool {
+  @column_on(stripe, drive) >= @data_columns
+}
+
+pub fn Plain.is_missing(self, stripe: Int, column: Int) -> Bool {
+  @missing.has((stripe + column) % @drive_count())
+}
+
+pub fn Plain.missing_parities(self, stripe: Int) -> Int {
+  [@data_columns, @data_columns + 1].count(column => @is_missing(stripe, column))
+}
+
+// A byte is lost if its drive is missing, and at least two other missing columns hold parity, or a
+// live message's byte, at the same offset.
+pub fn Plain.has_lost_byte_between(self, kept: Kept, start: Int, end: Int) -> Bool {
+  if start == end or not @is_missing(kept.stripe, kept.column) { return false }
+  var others = List.filled(@column_size, @missing_parities(kept.stripe))
+  for _, other in @messages {
+    if other.stripe != kept.stripe or other.column == kept.column { continue }
+    if not @is_missing(other.stripe, other.column) { continue }
+    for i in 0..other.bytes.size { others[other.offset + i] += 1 }
+  }
+
+  others[kept.offset + start..kept.offset + end].any(count => count >= 2)
+}
+
+pub fn Plain.has_lost_byte(self, kept: Kept) -> Bool {
+  @has_lost_byte_between(kept, 0, kept.bytes.size)
+}
+
+// The changes to an unplugged drive's column of a stripe.
+pub fn Plain.missed(self, drive: Int, stripe: Int) -> List<Change> {
+  @unplugged[drive].filter(change => {
+    change.kept.stripe == stripe
+      and (@has_parity_on(stripe, drive) or change.kept.column == @column_on(stripe, drive))
+  })
+}
+
+// An unplugged drive needs each message whose put it missed, and each that its parity covers at the
+// offsets of a drop that it missed.
+pub fn Plain.needed_by(self, drive: Int) -> List<Kept> {
+  @messages.filter_map((id, kept) => {
+    is_needed = @missed(drive, kept.stripe).any(change => match change.kind {
+      :put => change.id == id
+      :delete => false
+      :drop => @has_parity_on(kept.stripe, drive) and kept.is_beside(change.kept)
+    })
+
+    if is_needed { copy kept } else { none }
+  })
+}
+
+pub fn Plain.stripes_keeping_out(self, drive: Int) -> List<Int> {
+  if not @unplugged.has(drive) { return [] }
+  @needed_by(drive).filter(kept => @has_lost_byte(kept)).map(kept => kept.stripe)
+}
+
+// A drive may be refused only if it missed a drop, or the put of a message that's now lost.
+pub fn Plain.may_refuse(self, drive: Int) -> Bool {
+  @unplugged[drive].any(change => match change.kind {
+    :put => @messages.has(change.id) and @has_lost_byte(change.kept)
+    :delete => false
+    :drop => true
+  })
+}
+
+fn Plain.record(edit self, kind: Kind, id: Int) {
+  kept = @messages[id]
+  for _, edit changes in @unplugged { changes.push(Change { kind, id, kept }) }
+}
+
+fn Plain.forget_changes(edit self, stripe: Int) {
+  for _, edit changes in @unplugged { changes.retain(change => change.kept.stripe != stripe) }
 }
 
 fn doubled(byte: u8) -> u8 {
