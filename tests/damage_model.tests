@@ -11,11 +11,26 @@ type Height = u32 where 2 <= it <= 16
 // A stripe, a column and an offset.
 type Byte = (Int, Int, Int)
 
+// A call's number is a message's id, a drive or a stripe.
+type Call =
+  | put
+  | get(Int)
+  | delete(Int)
+  | drop_lost
+  | drop_lost_for(Int)
+  | rebuild(Int)
+  | consolidate
+  | scrub(Int)
+
+// How often each kind of harm is done, compared with the others.
+data Harms { failures: Int, unpluggings: Int, damage: Int }
+
+const without_outages = Harms { failures: 1, unpluggings: 0, damage: 5 }
+const with_outages = Harms { failures: 2, unpluggings: 5, damage: 5 }
+
 // `promised` has the messages that have been safe at some point since the last damage or failure.
 // `ruined` has those that were found beyond repair, and that no call can have recovered since.
-// `unplugs` says whether drives are also unplugged and plugged back in.
 type Trial {
-  unplugs: Bool,
   store: Store,
   plain: Plain,
   rng: random.Rng,
@@ -30,12 +45,12 @@ test "damage is never served and never spreads, and can all be got rid of" (
   seed: u32,
 ) {
   set_time_limit(120s)
-  run(width, height, seed, 3, 25)
+  run(Trial.new(width, height, seed), without_outages, rounds: 3, steps: 25)
 }
 
 test "so it is with messages of several chunks" (seed: u32) {
   set_time_limit(120s)
-  run(2, 8300, seed, 1, 8)
+  run(Trial.new(2, 8300, seed), without_outages, rounds: 1, steps: 8)
 }
 
 test "and with drives unplugged, whose return never costs a message" (
@@ -44,23 +59,33 @@ test "and with drives unplugged, whose return never costs a message" (
   seed: u32,
 ) {
   set_time_limit(120s)
-  run(width, height, seed, 2, 40, unplugs: true)
+  run(Trial.new(width, height, seed), with_outages, rounds: 2, steps: 40)
 }
 
 test "and with both" (seed: u32) {
   set_time_limit(120s)
-  run(2, 8300, seed, 1, 8, unplugs: true)
+  run(Trial.new(2, 8300, seed), with_outages, rounds: 1, steps: 8)
 }
 
-// Holes leave messages that have to be worked out in pieces, with three or more drives missing.
 test "nor does the return of many drives with damage" (seed: u32) {
   set_time_limit(120s)
-  for round in 0..10 { run_outage(4, 16, u32.wrap(Int(seed) + round)) }
+  for round in 0..10 {
+    var trial = Trial.with_holes_and_damage(u32.wrap(Int(seed) + round))
+    while trial.plain.missing.size < 4 { trial.widen_outage() }
+    trial.recover()
+  }
 }
 
 test "a message that's beyond repair stays listed through any calls in an outage" (seed: u32) {
   set_time_limit(120s)
-  run_outage(4, 16, seed, makes_calls: true)
+  var trial = Trial.with_holes_and_damage(seed)
+  _ = trial.scrub(none)
+  while trial.plain.missing.size < 4 {
+    trial.widen_outage()
+    trial.make_a_call()
+  }
+
+  trial.recover()
 }
 
 test "one bad byte at each of any offsets costs no message" (
@@ -78,7 +103,7 @@ test "nor in messages of several chunks" (seed: u32) {
 }
 
 fn run_scattered(width: Width, height: ColumnSize, seed: u32, steps: Int) {
-  var trial = Trial.new(width, height, seed, unplugs: false), rng = random.new(seed)
+  var trial = Trial.new(width, height, seed), rng = random.new(seed)
   for _ in 0..steps { trial.put() }
   for stripe in trial.plain.filled.keys() {
     for offset in Set.of(List.filled_by(rng.below(40), _ => rng.below(height))) {
@@ -91,40 +116,13 @@ fn run_scattered(width: Width, height: ColumnSize, seed: u32, steps: Int) {
   trial.recover()
 }
 
-fn run_outage(width: Width, height: ColumnSize, seed: u32, makes_calls: Bool = false) {
-  var trial = Trial.new(width, height, seed, unplugs: true)
-  for _ in 0..20 { trial.put() }
-  for id in trial.plain.messages.keys() {
-    if trial.rng.below(3) == 0 { trial.delete(id) }
-  }
-
-  for _ in 0..8 { trial.damage() }
-  if makes_calls { _ = trial.scrub(none) }
-  while trial.plain.missing.size < 4 {
-    trial.unplug(trial.rng.below(width + 2))
-    if trial.rng.below(4) == 0 { trial.put() }
-    if makes_calls { trial.make_a_call() }
-  }
-
-  trial.recover()
-}
-
-fn run(
-  width: Width,
-  height: ColumnSize,
-  seed: u32,
-  rounds: Int,
-  steps: Int,
-  unplugs: Bool = false,
-) {
-  var trial = Trial.new(width, height, seed, unplugs)
+fn run(take trial: Trial, harms: Harms, rounds: Int, steps: Int) {
   for _ in 0..rounds {
     for _ in 0..steps / 2 { trial.put() }
     for _ in 0..steps {
-      if trial.rng.below(3) == 0 { trial.do_harm() } else { trial.make_a_call() }
-      if unplugs
-          and trial.rng.below(6) == 0
-          and trial.rng.choice(trial.store.unplugged_drives()) is some(drive) {
+      if trial.rng.below(3) == 0 { trial.do_harm(harms) } else { trial.make_a_call() }
+      if trial.rng.choice(trial.store.unplugged_drives()) is some(drive)
+          and trial.rng.below(6) == 0 {
         trial.plug_in(drive)
       }
     }
@@ -133,24 +131,41 @@ fn run(
   }
 }
 
-fn Trial.new(width: Width, height: ColumnSize, seed: u32, unplugs: Bool) -> Trial {
+fn Trial.new(width: Width, height: ColumnSize, seed: u32) -> Trial {
   Trial {
-    unplugs,
     store: Store.new(Layout { data_columns: width, column_size: height }),
     plain: Plain { data_columns: width, column_size: height },
     rng: random.new(seed),
   }
 }
 
-fn Trial.do_harm(edit self) {
+// Holes leave messages that have to be worked out in pieces, with three or more drives missing.
+fn Trial.with_holes_and_damage(seed: u32) -> Trial {
+  var trial = Trial.new(4, 16, seed)
+  for _ in 0..20 { trial.put() }
+  for id in trial.plain.messages.keys() {
+    if trial.rng.below(3) == 0 { trial.delete(id) }
+  }
+
+  for _ in 0..8 { trial.damage() }
+  trial
+}
+
+// Unplugs a drive, which may be missing already, and sometimes gives it a put to miss.
+fn Trial.widen_outage(edit self) {
+  @unplug(@rng.below(@plain.drive_count()))
+  if @rng.below(4) == 0 { @put() }
+}
+
+fn Trial.do_harm(edit self, harms: Harms) {
   @promised.clear()
-  drive_count = @plain.drive_count()
-  if @rng.below(6) == 0 {
-    drive = @rng.below(drive_count)
+  drive = @rng.below(@plain.drive_count())
+  roll = @rng.below(harms.failures + harms.unpluggings + harms.damage)
+  if roll < harms.failures {
     @store.fail_drive(drive)
     @plain.fail_drive(drive)
-  } else if @unplugs and @rng.below(2) == 0 {
-    @unplug(@rng.below(drive_count))
+  } else if roll < harms.failures + harms.unpluggings {
+    @unplug(drive)
   } else {
     @damage()
   }
@@ -176,28 +191,41 @@ fn Trial.damage(edit self) {
   }
 }
 
+fn Trial.choose_call(edit self) -> Call {
+  live = @rng.choice(@plain.messages.keys())
+  unplugged = @rng.choice(@store.unplugged_drives())
+  match @rng.below(10) {
+    0 | 1 if live is some(id) => :delete(id)
+    2 | 3 if live is some(id) => :get(id)
+    4 if unplugged is some(drive) and @rng.below(2) == 0 => :drop_lost_for(drive)
+    4 => :drop_lost
+    5 => :rebuild(@rng.choice(@plain.missing.keys()) else 0)
+    6 => :consolidate
+    7 => :scrub(@rng.below(3))
+    else => :put
+  }
+}
+
 fn Trial.make_a_call(edit self) {
   damaged = @damaged()
   for id, kept in @plain.messages {
     if @is_safe(kept, damaged) { @promised.add(id) }
   }
 
-  (listed, missing) = (@lost(), copy @plain.missing)
-  pick = @rng.below(10)
-  id = @rng.choice(@plain.messages.keys())
-  match pick {
-    0 | 1 if id is some(live) => @delete(live)
-    2 | 3 if id is some(live) => @get(live)
-    4 if @rng.choice(@store.unplugged_drives()) is some(drive) and @rng.below(2) == 0 =>
-      _ = @drop_lost_for(drive)
-    4 => @drop_lost()
-    5 => @rebuild(@rng.choice(missing.keys()) else 0)
-    6 => @consolidate()
-    7 => _ = @scrub(@rng.below(3))
-    else => @put()
+  listed = @lost()
+  call = @choose_call()
+  match call {
+    :put => @put()
+    :get(id) => @get(id)
+    :delete(id) => @delete(id)
+    :drop_lost => @drop_lost()
+    :drop_lost_for(drive) => _ = @drop_lost_for(drive)
+    :rebuild(drive) => @rebuild(drive)
+    :consolidate => @consolidate()
+    :scrub(stripe) => _ = @scrub(stripe)
   }
 
-  @follow_list(may_recover: pick is 2 | 3)
+  @follow_list(may_recover: call is :get(_))
   found = @lost().filter(lost => not listed.has(lost))
   expect not found.any(lost => @promised.has(lost))
   var reader = copy @store
@@ -210,7 +238,9 @@ fn Trial.make_a_call(edit self) {
   // A drop that finds a message beyond repair can't know what parity to write beside it.
   for (stripe, column, offset) in @damaged() {
     expect damaged.has((stripe, column, offset))
-      or (pick == 4 and not found.is_empty() and column >= @plain.data_columns)
+      or (call is :drop_lost | :drop_lost_for(_)
+        and not found.is_empty()
+        and column >= @plain.data_columns)
   }
 }
 
