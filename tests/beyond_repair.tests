@@ -1,8 +1,8 @@
 // How a message that's beyond repair is listed, recovered or dropped.
 import stripes { BeyondRepair, Layout, Scrub, Store, Traffic, Transfer }
 import ./helpers {
-  damage_tails, expect_same_columns, expect_survival, fail_drives, four_messages, ruin_message_3,
-  small_store, text_of,
+  damage_tails, expect_same_columns, expect_survival, fail_drives, four_messages, four_texts,
+  four_texts_without, ruin_message_3, small_store, text_of,
 }
 
 fn with_message_3_listed() -> Store {
@@ -31,7 +31,7 @@ test "dropping a message that's beyond repair is like deleting it undamaged" {
     repair: Transfer { bytes_read: traffic.repair.bytes_read + 10, bytes_written: 3 * 6 },
   }
 
-  expect_survival(store, [(1, "0123456789"), (2, "abcd"), (4, "WXYZ")])
+  expect_survival(store, four_texts_without(3))
 }
 
 test "it stays listed until a whole get or a delete recovers it" {
@@ -117,7 +117,7 @@ test "nor is one put there" {
 
 test "its stripe stays open to messages that keep clear of it" {
   var store = small_store()
-  for text in ["0123456789", "abcd", "efghij"] { _ = store.put(text) }
+  for (_, text) in four_texts[..3] { _ = store.put(text) }
   ruin_message_3(edit store)
   expect store.get(3) fails BeyondRepair { id: 3 }
   expect ["WXYZ", "!"].map(text => store.locate(store.put(text))?.stripe) == [0, 1]

@@ -1,8 +1,8 @@
 // Plugging in a drive that has missed changes.
 import stripes { BeyondRepair, Location, MessageId, Store, TooManyMissing, Transfer }
 import ./helpers {
-  expect_same_columns, expect_survival, fail_drives, four_messages, ruin_message_3, small_store,
-  text_of, traffic_of_plugging_in, unplug_drives,
+  expect_same_columns, expect_survival, fail_drives, four_messages, four_texts, four_texts_without,
+  ruin_message_3, small_store, text_of, traffic_of_plugging_in, unplug_drives,
 }
 
 // The new message goes to offsets 4 and 5 of column 2.
@@ -121,8 +121,6 @@ fn expect_texts(take store: Store, messages: [(MessageId, Str)]) {
   for (id, text) in messages { expect text_of(edit store, id) == text }
 }
 
-const first_three: List<(MessageId, Str)> = [(1, "0123456789"), (2, "abcd"), (3, "efghij")]
-
 test "a delete doesn't keep a drive out once others have failed" {
   var store = four_messages()
   (unplugged, failed) = each(([3][..], [0, 1][..]), ([3, 4][..], [0][..]), ([4, 3][..], [0][..]))
@@ -130,7 +128,7 @@ test "a delete doesn't keep a drive out once others have failed" {
   expect store.delete(4)
   fail_drives(edit store, failed)
   for drive in unplugged { store.plug_in_drive(drive) }
-  expect_texts(store, first_three)
+  expect_texts(store, four_texts_without(4))
 }
 
 test "nor once the deleted message's neighbor is damaged" {
@@ -140,7 +138,7 @@ test "nor once the deleted message's neighbor is damaged" {
   store.fail_drive(4)
   store.damage(0, 0, 9, 1)
   store.plug_in_drive(3)
-  expect_texts(store, first_three)
+  expect_texts(store, four_texts_without(4))
 }
 
 test "a put that can be read doesn't keep a drive out, though its neighbor is lost" {
@@ -150,7 +148,7 @@ test "a put that can be read doesn't keep a drive out, though its neighbor is lo
   expect store.put("!?") == 5
   fail_drives(edit store, [0, 1])
   store.plug_in_drive(3)
-  expect_texts(store, [(1, "0123456789"), (2, "abcd"), (4, "WXYZ"), (5, "!?")])
+  expect_texts(store, four_texts_without(3) + [(5, "!?")])
 }
 
 test "nor does one that was deleted again" {
@@ -159,7 +157,7 @@ test "nor does one that was deleted again" {
   expect store.put("!?") == 5 and store.delete(5)
   fail_drives(edit store, [0, 1])
   store.plug_in_drive(3)
-  expect_texts(store, first_three + [(4, "WXYZ")])
+  expect_texts(store, four_texts)
 }
 
 test "a delete that a drive has caught up with isn't folded out again in its next outage" {

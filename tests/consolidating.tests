@@ -1,5 +1,7 @@
 import stripes { Consolidation, DriveMissing, Layout, MessageId, Store, Transfer }
-import ./helpers { expect_survival, four_messages, ruin_message_3, small_store, text_of }
+import ./helpers {
+  expect_survival, four_messages, four_texts_without, ruin_message_3, small_store, text_of,
+}
 
 // Fills one stripe for each count with messages of two bytes, and deletes all but that many of
 // them. The last stripe is the open one. Returns the messages that are left.
@@ -83,7 +85,7 @@ test "a damaged message is moved as its true bytes" {
   expect store.consolidate().emptied == [0]
   expect store.traffic.consolidation == Transfer { bytes_read: 3 * 14, bytes_written: 3 * 14 }
   expect store.traffic.repair == Transfer { bytes_read: 2 * 6, bytes_written: 6 }
-  expect_survival(store, [(2, "abcd"), (3, "efghij"), (4, "WXYZ"), (5, "ten bytes!")])
+  expect_survival(store, four_texts_without(1) + [(5, "ten bytes!")])
 }
 
 test "nothing is moved out of a stripe with a message that's beyond repair" {

@@ -3,14 +3,26 @@ import stripes { Layout, MessageId, Store, Traffic, Transfer }
 // Five drives, with stripes of 30 bytes.
 pub fn small_store() -> Store { Store.new(Layout { data_columns: 3, column_size: 10 }) }
 
-// The messages' ids are 1 to 4. P is on drive 3, and Q on drive 4.
+// What `four_messages` holds, by id.
+pub const four_texts: List<(MessageId, Str)> = [
+  (1, "0123456789"),
+  (2, "abcd"),
+  (3, "efghij"),
+  (4, "WXYZ"),
+]
+
+pub fn four_texts_without(gone: MessageId) -> List<(MessageId, Str)> {
+  four_texts.filter(((id, _)) => id != gone)
+}
+
+// They're all in stripe 0. P is on drive 3, and Q on drive 4.
 //
 //   0  0123456789
 //   1  abcdefghij
 //   2  WXYZ
 pub fn four_messages() -> Store {
   var store = small_store()
-  for text in ["0123456789", "abcd", "efghij", "WXYZ"] { _ = store.put(text) }
+  for (id, text) in four_texts { expect store.put(text) == id }
   store
 }
 

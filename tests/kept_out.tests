@@ -1,7 +1,8 @@
 // Giving up just the mail that keeps an unplugged drive out.
 import stripes { BeyondRepair, NoSuchDrive, Store, TooManyMissing }
 import ./helpers {
-  expect_same_columns, expect_survival, fail_drives, four_messages, ruin_message_3, text_of,
+  expect_same_columns, expect_survival, fail_drives, four_messages, four_texts, ruin_message_3,
+  text_of,
 }
 
 // Drive 0 has stripe 1's Q, and misses message 6, which goes to drive 2.
@@ -28,13 +29,7 @@ test "only the lost messages of the stripes that keep a drive out are given up" 
   store.plug_in_drive(0)
   expect store.lost_messages().is_empty()
   for drive in [2, 4] { store.rebuild_drive(drive) }
-  expect_survival(store, [
-    (1, "0123456789"),
-    (2, "abcd"),
-    (3, "efghij"),
-    (4, "WXYZ"),
-    (5, "ABCDEFGHIJ"),
-  ])
+  expect_survival(store, four_texts + [(5, "ABCDEFGHIJ")])
 }
 
 test "nothing is given up for a drive that could be plugged in, or doesn't exist" {

@@ -1,13 +1,8 @@
 // A drive that's unplugged is missing, until it's plugged in, failed or rebuilt.
-import stripes { DriveMissing, MessageId, NoSuchDrive, Scrub, TooManyMissing, Transfer }
-import ./helpers { expect_survival, four_messages, text_of, traffic_of_plugging_in, unplug_drives }
-
-const all_four: List<(MessageId, Str)> = [
-  (1, "0123456789"),
-  (2, "abcd"),
-  (3, "efghij"),
-  (4, "WXYZ"),
-]
+import stripes { DriveMissing, NoSuchDrive, Scrub, TooManyMissing, Transfer }
+import ./helpers {
+  expect_survival, four_messages, four_texts, text_of, traffic_of_plugging_in, unplug_drives,
+}
 
 test "an unplugged drive is missing for every call, until it's plugged in" {
   var store = four_messages()
@@ -37,7 +32,7 @@ test "three unplugged drives lose messages, until one is plugged in" {
   expect store.unplugged_drives() == [0, 1, 3]
 
   expect traffic_of_plugging_in(edit store, 1) == Transfer {} and store.lost_messages().is_empty()
-  for (id, text) in all_four { expect text_of(edit store, id) == text }
+  for (id, text) in four_texts { expect text_of(edit store, id) == text }
   for drive in [0, 3] {
     expect traffic_of_plugging_in(edit store, drive) == Transfer {}
   }
@@ -64,7 +59,7 @@ test "a drive that has failed isn't unplugged, whichever came first" {
   expect store.missing_drives() == [0, 2]
   store.rebuild_drive(0)
   store.rebuild_drive(2)
-  expect_survival(store, all_four)
+  expect_survival(store, four_texts)
 }
 
 test "rebuilding an unplugged drive replaces it" {
