@@ -34,7 +34,7 @@ test "dropping a message that's beyond repair is like deleting it undamaged" {
   expect_survival(store, four_texts_without(3))
 }
 
-test "it stays listed until a whole get or a delete recovers it" {
+test "a message that's beyond repair stays listed until a whole get or a delete recovers it" {
   var store = with_message_3_listed()
   damage_tails(edit store, [4], 3)
   expect store.get_range(3, 0, 5)?.utf8_lossy() == "efghi"
@@ -107,7 +107,7 @@ test "no message is moved beside one that's beyond repair" {
   expect text_of(edit store, 1) == "keep"
 }
 
-test "nor is one put there" {
+test "no message is put beside one that's beyond repair" {
   var store = with_message_5_listed()
   id = store.put("new")
   expect store.lost_messages() == [5]
@@ -115,7 +115,7 @@ test "nor is one put there" {
   expect text_of(edit store, id) == "new"
 }
 
-test "its stripe stays open to messages that keep clear of it" {
+test "a stripe stays open to messages that keep clear of one that's beyond repair" {
   var store = small_store()
   for (_, text) in four_texts[..3] { _ = store.put(text) }
   ruin_message_3(edit store)

@@ -8,7 +8,7 @@ import ./helpers {
 // The new message goes to offsets 4 and 5 of column 2.
 fn put_and_delete(edit store: Store) { expect store.put("!?") == 5 and store.delete(2) }
 
-test "only the offsets that changed are written, and only the new message is read" {
+test "plugging in writes only the offsets that changed, and reads only the new message" {
   var store = four_messages(), steady = four_messages()
   (drive, bytes_read, bytes_written) =
     each((0, 0, 0), (1, 0, 4), (2, 3 * 2, 2), (3, 6 + 2, 6), (4, 6 + 2, 6))
@@ -44,7 +44,7 @@ test "a drive that missed a drop has no trace of what was dropped" {
   expect_same_columns(store, steady)
 }
 
-test "it's refused while a message that it needs is lost, and that changes nothing" {
+test "plugging in is refused while a message that it needs is lost, and that changes nothing" {
   var store = four_messages()
   store.unplug_drive(2)
   expect store.put("!?") == 5
@@ -57,7 +57,7 @@ test "it's refused while a message that it needs is lost, and that changes nothi
   expect store.peek(0, 2)?.utf8_lossy() == "WXYZ!?\0\0\0\0"
 }
 
-test "other lost messages don't stop it" {
+test "lost messages that a drive doesn't need don't keep it out" {
   var store = four_messages()
   ruin_message_3(edit store)
   expect store.get(3) fails BeyondRepair { id: 3 }
@@ -68,7 +68,7 @@ test "other lost messages don't stop it" {
   expect store.lost_messages() == [1, 3]
 }
 
-test "it's refused if a message that it needs is beyond repair, until that's dropped" {
+test "plugging in is refused if a message that it needs is beyond repair, until that's dropped" {
   var store = four_messages()
   store.unplug_drive(2)
   expect store.put("!?") == 5
@@ -80,7 +80,7 @@ test "it's refused if a message that it needs is beyond repair, until that's dro
   expect_same_columns(store, four_messages())
 }
 
-test "damage to another drive isn't copied" {
+test "plugging in doesn't copy another drive's damage" {
   var store = four_messages(), steady = four_messages()
   drive = each(2, 3, 4)
   store.unplug_drive(drive)
@@ -91,7 +91,7 @@ test "damage to another drive isn't copied" {
   expect store.peek(0, drive) == steady.peek(0, drive)
 }
 
-test "a message that's only readable because damage cancels out still is" {
+test "a message that's only readable because damage cancels out still is after a plugging in" {
   var store = four_messages()
   store.unplug_drive(4)
   put_and_delete(edit store)
@@ -131,7 +131,7 @@ test "a delete doesn't keep a drive out once others have failed" {
   expect_texts(store, four_texts_without(4))
 }
 
-test "nor once the deleted message's neighbor is damaged" {
+test "a delete doesn't keep a drive out once the deleted message's neighbor is damaged" {
   var store = four_messages()
   store.unplug_drive(3)
   expect store.delete(4)
@@ -151,7 +151,7 @@ test "a put that can be read doesn't keep a drive out, though its neighbor is lo
   expect_texts(store, four_texts_without(3) + [(5, "!?")])
 }
 
-test "nor does one that was deleted again" {
+test "a put that was deleted again doesn't keep a drive out" {
   var store = four_messages()
   store.unplug_drive(3)
   expect store.put("!?") == 5 and store.delete(5)

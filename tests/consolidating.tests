@@ -103,7 +103,7 @@ test "nothing is moved out of a stripe with a message that's beyond repair" {
   expect store.consolidate() == Consolidation {} and store.traffic == traffic
 }
 
-test "such a stripe doesn't count toward the maximum" {
+test "a stripe with a message that's beyond repair doesn't count toward max_stripes" {
   var (store, _) = thinned([1, 2, 3, 15])
   for column in [0, 3, 4] { store.damage(0, column, 0, 1) }
   expect store.consolidate(max_stripes: 1).emptied == [1]

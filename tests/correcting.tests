@@ -29,7 +29,7 @@ test "a delete folds the true bytes out of the parity" {
   expect text_of(edit store, 4) == "WXYZ"
 }
 
-test "what's worked out for a missing drive is checked too" {
+test "a message that's worked out for a missing drive is checked" {
   var store = four_messages()
   store.fail_drive(0)
   store.damage(0, each(1..5), each(0..10), 1)

@@ -48,12 +48,12 @@ test "damage is never served and never spreads, and can all be got rid of" (
   run(Trial.new(width, height, seed), without_outages, rounds: 3, steps: 25)
 }
 
-test "so it is with messages of several chunks" (seed: u32) {
+test "damage to messages of several chunks is never served and never spreads" (seed: u32) {
   set_time_limit(120s)
   run(Trial.new(2, 8300, seed), without_outages, rounds: 1, steps: 8)
 }
 
-test "and with drives unplugged, whose return never costs a message" (
+test "damage in an outage never spreads, and a drive's return never costs a message" (
   width: Width,
   height: Height,
   seed: u32,
@@ -62,12 +62,12 @@ test "and with drives unplugged, whose return never costs a message" (
   run(Trial.new(width, height, seed), with_outages, rounds: 2, steps: 40)
 }
 
-test "and with both" (seed: u32) {
+test "damage to messages of several chunks is never served or spread in an outage" (seed: u32) {
   set_time_limit(120s)
   run(Trial.new(2, 8300, seed), with_outages, rounds: 1, steps: 8)
 }
 
-test "nor does the return of many drives with damage" (seed: u32) {
+test "the return of many damaged drives costs no message" (seed: u32) {
   set_time_limit(120s)
   for round in 0..10 {
     var trial = Trial.with_holes_and_damage(u32.wrap(Int(seed) + round))
@@ -97,7 +97,7 @@ test "one bad byte at each of any offsets costs no message" (
   run_scattered(width, height, seed, 16)
 }
 
-test "nor in messages of several chunks" (seed: u32) {
+test "one bad byte at each of any offsets costs no message of several chunks" (seed: u32) {
   set_time_limit(120s)
   run_scattered(2, 8300, seed, 3)
 }

@@ -21,7 +21,7 @@ test "only a byte that exists can be damaged" {
   expect store.damage(stripe, column, offset, 1) fails NoSuchByte { stripe, column, offset }
 }
 
-test "nor can one on a missing drive, or in a stripe that was released" {
+test "no byte can be damaged on a missing drive, or in a stripe that was released" {
   var store = four_messages()
   expect store.put("ten bytes!") == 5
   store.fail_drive(0)

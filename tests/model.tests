@@ -55,19 +55,23 @@ test "a long run leaves the store like the plain version" (
 
 // A column's index has a block for each 1,024 bytes. Here some blocks hold many messages, and some
 // messages cover several blocks.
-test "so does a run with columns of several blocks" (width: Narrow, height: Tall, seed: u32) {
+test "the store matches the plain version with columns of several blocks" (
+  width: Narrow,
+  height: Tall,
+  seed: u32,
+) {
   set_time_limit(120s)
   run_long(Pair.new(width, height), seed, 80, [40, 400, 400, 1100, 3200])
 }
 
 // A message is checked in chunks of 4 KiB, and here some have several.
-test "so does a run with messages of several chunks" (seed: u32) {
+test "the store matches the plain version with messages of several chunks" (seed: u32) {
   set_time_limit(120s)
   run_long(Pair.new(2, 9000), seed, 30, [400, 9000, 9000])
 }
 
 // The other runs soon rebuild a drive. This one waits until the end.
-test "so does one that's mostly spent with two drives missing" (height: Tall, seed: u32) {
+test "the store matches the plain version while two drives stay missing" (height: Tall, seed: u32) {
   set_time_limit(120s)
   var pair = Pair.new(3, height), rng = random.new(seed)
   for turn in 0..60 {
@@ -85,14 +89,21 @@ test "so does one that's mostly spent with two drives missing" (height: Tall, se
 }
 
 // Deleting about half of the messages leaves holes, so that some survive a third failure.
-test "so does one that loses more than two drives" (width: Width, height: Height, seed: u32) {
+test "the store matches the plain version through three or more failures" (
+  width: Width,
+  height: Height,
+  seed: u32,
+) {
   set_time_limit(120s)
   var pair = Pair.new(width, height), rng = random.new(seed)
   for _ in 0..3 { pair.run_through_failures(edit rng) }
   expect_survival(pair)
 }
 
-test "and one that loses them with columns of several blocks" (height: Tall, seed: u32) {
+test "columns of several blocks match the plain version through three or more failures" (
+  height: Tall,
+  seed: u32,
+) {
   set_time_limit(120s)
   var pair = Pair.new(3, height), rng = random.new(seed)
   pair.run_through_failures(edit rng)
@@ -100,7 +111,7 @@ test "and one that loses them with columns of several blocks" (height: Tall, see
 }
 
 // No drive fails here, so whatever is done meanwhile, all can come back, the last one out first.
-test "and one whose drives are unplugged and plugged back in" (
+test "the store matches the plain version as drives are unplugged and plugged back in" (
   width: Width,
   height: Height,
   seed: u32,
@@ -135,7 +146,11 @@ test "and one whose drives are unplugged and plugged back in" (
   expect_survival(pair)
 }
 
-test "and one whose drives fail during an outage" (width: Width, height: Height, seed: u32) {
+test "failures during an outage cost mail only where a drive missed a put or a drop" (
+  width: Width,
+  height: Height,
+  seed: u32,
+) {
   set_time_limit(120s)
   var pair = Pair.new(width, height), rng = random.new(seed)
   pair.run_through_outage(edit rng)

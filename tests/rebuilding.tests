@@ -10,7 +10,7 @@ test "a data column is rebuilt from its messages' true bytes" {
   expect store.peek(0, 0)?.utf8_lossy() == "0123456789"
 }
 
-test "so is a parity column, and the messages that it used are corrected" {
+test "a parity column is rebuilt from true bytes, and the messages that it used are corrected" {
   var store = four_messages()
   drive = each(3, 4)
   store.fail_drive(drive)

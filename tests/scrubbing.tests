@@ -60,7 +60,7 @@ test "a scrub takes a message that it recovers off the list" {
   expect store.lost_messages().is_empty()
 }
 
-test "but not one that's also lost to missing drives" {
+test "a scrub leaves a message that's beyond repair listed while it also has a lost byte" {
   var store = four_messages()
   ruin_message_3(edit store)
   expect store.get(3) fails BeyondRepair { id: 3 }

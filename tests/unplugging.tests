@@ -86,7 +86,7 @@ test "a drive comes back with its damage" {
 
 // Message 1 is worked out in two pieces, since columns 1 and 2 are live at different offsets. With
 // its drive back, it has damage and two missing columns against it.
-test "a message that could be worked out without its damaged drive still can be" {
+test "a message that could be worked out without its damaged drive still can be once that's back" {
   var store = four_messages()
   expect store.delete(2)
   store.damage(0, 0, 5, 1)
@@ -101,7 +101,7 @@ test "a message that could be worked out without its damaged drive still can be"
   expect text_of(edit store, 1) == "0123456789"
 }
 
-test "that holds through one plugging in after another" {
+test "a message stays readable as one damaged drive after another is plugged in" {
   var store = four_messages()
   expect store.delete(2)
   for (column, offset) in [(0, 0), (1, 5), (2, 2)] { store.damage(0, column, offset, 1) }
