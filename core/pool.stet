@@ -328,9 +328,10 @@ pub fn Pool.scrub(edit self, number: Size, edit corrected: [Int], edit meter: Tr
   )
 
   stripe = @stripes[number] else return
-  lost = @lost_in(number, Set())
-  kept = stripe.without(lost)
-  flaws = scrubbing.scrub(edit @drives, stripe, kept, number, lost, edit corrected, edit meter)
+  uncheckable = @lost_in(number, Set())
+  kept = stripe.without(uncheckable)
+  flaws =
+    scrubbing.scrub(edit @drives, stripe, kept, number, uncheckable, edit corrected, edit meter)
   if not @beyond_repair.is_empty() {
     for resident in kept.residents() { @beyond_repair.swap_remove(resident.id) }
   }

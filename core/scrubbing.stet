@@ -12,18 +12,18 @@ import ./repair { is_sound }
 import ./stripe { Resident, Stripe }
 import ./transfer { Transfer }
 
-// `lost` has just the messages with a lost byte, and `kept` has the others. Adds to each drive's
-// count of corrected bytes, and returns the flaws that are left.
+// `uncheckable` has just the messages with a lost byte, and `kept` has the others. Adds to each
+// drive's count of corrected bytes, and returns the flaws that are left.
 pub fn scrub(
   edit drives: Drives,
   stripe: Stripe,
   kept: Stripe,
   number: Size,
-  lost: [Resident],
+  uncheckable: [Resident],
   edit corrected: [Int],
   edit meter: Transfer,
 ) -> List<Flaw> {
-  proved require can_scrub(drives, stripe, kept, number, lost)
+  proved require can_scrub(drives, stripe, kept, number, uncheckable)
   proved require corrected.size == drives.layout.drive_count()
   claim drives.is_corrected_from(old drives) and are_flaws_of(result, kept, drives)
   claim meter.is_up_by(
@@ -35,7 +35,7 @@ pub fn scrub(
 
   var fetched = drives.fetch_stripe(number, edit meter)
   for column in 0..drives.layout.data_columns { zero_gaps(edit fetched, stripe, column) }
-  flaws = correct_all(edit fetched, stripe, kept, lost)
+  flaws = correct_all(edit fetched, stripe, kept, uncheckable)
   drives.write_back(number, fetched, edit corrected, edit meter)
   flaws
 }
@@ -45,12 +45,12 @@ pub spec fn can_scrub(
   stripe: Stripe,
   kept: Stripe,
   number: Size,
-  lost: [Resident],
+  uncheckable: [Resident],
 ) -> Bool {
   is_sound(drives, stripe, number)
     and can_keep(drives, stripe, kept, number)
-    and kept.is_without(stripe, lost)
-    and every resident in lost { resident.span.end <= drives.layout.column_size }
+    and kept.is_without(stripe, uncheckable)
+    and every resident in uncheckable { resident.span.end <= drives.layout.column_size }
 }
 
 // Zeroes each byte of a data column that's in no live message.
@@ -74,14 +74,19 @@ fn zero_gaps(edit fetched: Drives, stripe: Stripe, column: DataColumn) {
 // just the flaws that the last one did. That pass has changed nothing, so later calls will find
 // what it found. It takes only a few, since `retry_flaws` follows each chain of corrections to its
 // end.
-fn correct_all(edit fetched: Drives, stripe: Stripe, kept: Stripe, lost: [Resident]) -> List<Flaw> {
-  proved require can_scrub(fetched, stripe, kept, 0, lost)
+fn correct_all(
+  edit fetched: Drives,
+  stripe: Stripe,
+  kept: Stripe,
+  uncheckable: [Resident],
+) -> List<Flaw> {
+  proved require can_scrub(fetched, stripe, kept, 0, uncheckable)
   claim fetched.is_corrected_from(old fetched) and are_flaws_of(result, kept, fetched)
 
-  var flaws = correct_once(edit fetched, stripe, kept, lost)
-  while not (flaws.is_empty() and lost.is_empty()) {
+  var flaws = correct_once(edit fetched, stripe, kept, uncheckable)
+  while not (flaws.is_empty() and uncheckable.is_empty()) {
     retry_flaws(edit fetched, stripe, kept, flaws)
-    found = correct_once(edit fetched, stripe, kept, lost)
+    found = correct_once(edit fetched, stripe, kept, uncheckable)
     if found == flaws { break }
     flaws = found
   }
@@ -146,9 +151,9 @@ fn correct_once(
   edit fetched: Drives,
   stripe: Stripe,
   kept: Stripe,
-  lost: [Resident],
+  uncheckable: [Resident],
 ) -> List<Flaw> {
-  proved require can_scrub(fetched, stripe, kept, 0, lost)
+  proved require can_scrub(fetched, stripe, kept, 0, uncheckable)
   claim fetched.is_corrected_from(old fetched) and are_flaws_of(result, kept, fetched)
 
   layout = fetched.layout
@@ -162,10 +167,10 @@ fn correct_once(
     edit flaws,
     edit in_memory,
   )
-  unknown = lost.map(resident => resident.span) + flaws.map(flaw => flaw.chunk)
+  unknown = uncheckable.map(resident => resident.span) + flaws.map(flaw => flaw.chunk)
   proof if fetched.is_undamaged() {
-    fresh_parity.a_patch_stands(fetched, stripe, kept, 0, lost, patches[0])
-    prove every k, resident in lost { unknown[k] == resident.span }
+    fresh_parity.a_patch_stands(fetched, stripe, kept, 0, uncheckable, patches[0])
+    prove every k, resident in uncheckable { unknown[k] == resident.span }
   }
 
   correct_parity(edit fetched, layout.p_column(), patches[0].p, unknown)

@@ -92,7 +92,7 @@ test "a scrub corrects the rest of a message, and its parity, when one chunk is 
   expect store.scrub() == Scrub { corrected: [1, 0, 1], lost: [id] }
 }
 
-test "a scrub lists the messages that are lost to missing drives, and keeps their parity" {
+test "a scrub reports the messages that have a lost byte, and keeps their parity" {
   var store = four_messages()
   fail_drives(edit store, [0, 1, 2])
   undamaged = copy store

@@ -59,20 +59,20 @@ pub proof fn a_patch_stands(
   stripe: Stripe,
   kept: Stripe,
   number: Size,
-  lost: [Resident],
+  left_out: [Resident],
   patch: Patch,
 ) {
   spec n = drives.layout.data_columns
 
-  require is_sound(drives, stripe, number), kept.is_without(stripe, lost)
+  require is_sound(drives, stripe, number), kept.is_without(stripe, left_out)
   require patch.span == Span.whole_column(drives.layout)
   require patch.is_parity_of(kept_data(drives, kept, number), n)
 
   claim every at in 0..Int(drives.layout.column_size) {
     (patch.p[at] == drives.byte(number, n, at) and patch.q[at] == drives.byte(number, n + 1, at))
-      or any resident in lost { resident.span.has(at) }
+      or any resident in left_out { resident.span.has(at) }
   } by {
-    if not any resident in lost { resident.span.has(at) } {
+    if not any resident in left_out { resident.span.has(at) } {
       parity_stands(drives, stripe, kept, number, at)
     }
   }
