@@ -81,6 +81,38 @@ pub fn Drives.revise_missing(edit self, stripe: Size, take columns: ProofOnly<Li
 
   claim @differs_only_in(old self, stripe) and identical(@columns(stripe), columns)
 
+  // These steps save a search that's too long for an importer's release.
+  prove every column in 0..columns.size {
+    every at: Int {
+      @was_damaged
+        or byte_at(columns, column, at) == @byte(stripe, column, at)
+        or @expects_change(stripe, column, at)
+    }
+  }
+
+  prove every drive, bay in @drives {
+    if bay is :unplugged(records) {
+      records[stripe].leads_to(
+        @layout,
+        columns,
+        layouts.column_at(@layout, stripe, drive),
+        @was_damaged,
+      )
+    }
+  } by {
+    if bay is :unplugged(records) {
+      column = layouts.column_at(@layout, stripe, drive)
+      unplugged.it_leads_to_what_it_expects(
+        records[stripe],
+        @layout,
+        @columns(stripe),
+        columns,
+        column,
+        @was_damaged,
+      )
+    }
+  }
+
   @image = proof_only(@image.with_item_at(stripe, columns))
 }
 

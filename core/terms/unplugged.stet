@@ -62,6 +62,40 @@ spec fn OutageRecord.lacks_each_change(
   }
 }
 
+// Whether it has recorded each byte that its column depends on, and that differs in `now`.
+pub spec fn OutageRecord.expects(
+  self,
+  layout: Layout,
+  was: [List<u8>],
+  now: [List<u8>],
+  column: Size,
+) -> Bool {
+  every from in 0..layout.drive_count() {
+    every at: Int {
+      if byte_at(now, from, at) != byte_at(was, from, at) {
+        (from != column or @stale.has(at))
+          and (from >= layout.data_columns
+            or (from != column and column < layout.data_columns)
+            or @shortfall.lacks(from, at))
+      }
+    }
+  }
+}
+
+pub proof fn it_leads_to_what_it_expects(
+  record: OutageRecord,
+  layout: Layout,
+  was: [List<u8>],
+  now: [List<u8>],
+  column: Size,
+  was_damaged: Bool,
+) {
+  require column < layout.drive_count(), column < now.size, now[column].size == record.size()
+  require record.leads_to(layout, was, column, was_damaged)
+  require was_damaged or record.expects(layout, was, now, column)
+  claim record.leads_to(layout, now, column, was_damaged)
+}
+
 // Whether it's a later record of the same columns, and still has its shares.
 pub spec fn OutageRecord.follows(self, before: OutageRecord) -> Bool {
   @size() == before.size() and identical(@seen, before.seen) and every layout: Layout {
