@@ -1,15 +1,29 @@
 #!/bin/sh
-# Adds the package to a new project as README.md says, and releases and runs a program that makes
-# every call. That release proves the package's claims again, and allows less than a proof in here.
+# Adds the package to a new project as README.md says, and runs README.md's example. It then
+# releases and runs a program that makes every call. That release proves the package's claims again,
+# and allows less than a proof in here.
 set -eu
 
 package=$(pwd)
 scratch=$(mktemp -d)
 trap 'rm -rf "$scratch"' EXIT
 
+# Prints one of README.md's blocks of code, given its language and its number among those.
+readme_block() {
+  awk -v fence='```'"$1" -v wanted="$2" '
+    $0 == "```" { inside = 0 }
+    inside { print }
+    $0 == fence && ++seen == wanted { inside = 1 }
+  ' "$package/README.md"
+}
+
 stet new "$scratch/mailer" tool empty
 cd "$scratch/mailer"
 stet add "$package" mail/stripes
+
+readme_block stet 1 > src/main.stet
+stet run src/main.stet > printed
+readme_block text 1 | diff - printed
 
 cat > src/main.stet <<'END'
 import mail/stripes { Layout, Store }
@@ -29,27 +43,15 @@ fn main() {
   store.damage(1, 3, 0, 1)
   Console.print("corrected {store.scrub(1).corrected}")
 
-  // These are README.md's steps after a failure.
   store.unplug_drive(0)
   for drive in 1..4 { store.fail_drive(drive) }
-  loop {
-    waiting = store.unplugged_drives()
-    for drive in waiting { store.plug_in_drive(drive) catch _ {} }
-    if store.unplugged_drives() != waiting { continue }
-    corrected = store.scrub().corrected.sum()
-    refused = waiting.first() else break
-    if corrected > 0 { continue }
-    for id in store.drop_lost_for(refused) { Console.print("message {Int(id)} is lost") }
-  }
-
-  Console.print("missing {store.missing_drives()}")
-  for id in store.lost_messages() { Console.print("message {Int(id)} is lost") }
-  if store.lost_messages() != store.drop_lost() { panic("the wrong ones were dropped") }
-  for drive in store.missing_drives() { store.rebuild_drive(drive) }
+  Console.print("missing {store.missing_drives()}, lost {store.lost_messages().map(id => Int(id))}")
+  recover(edit store)
   Console.print("{store.space().messages} left, and the next id is {Int(store.put("Hello"))}")
 }
 END
 
+readme_block stet 2 >> src/main.stet
 stet release
 
 out/main > printed
@@ -59,7 +61,7 @@ Lunch at noon?
 Lunch
 14 of 16 bytes
 corrected [1, 0, 0, 0]
-missing [1, 2, 3]
+missing [0, 1, 2, 3], lost [1, 3]
 message 1 is lost
 message 3 is lost
 0 left, and the next id is 4
