@@ -627,9 +627,7 @@ pub fn Store.drop_lost(edit self) -> List<MessageId> {
   lost = @lost_messages()
   if lost.is_empty() { return lost }
   numbers: List<Size> = List.filled_by(@pool.stripes.size, number => number)
-  prove every number in 0..numbers.size { numbers.has(number) } by {
-    prove numbers[number] == number
-  }
+  prove every number in 0..numbers.size { numbers.has(number) }
 
   @give_up(lost, numbers)
   lost
@@ -839,7 +837,6 @@ fn Store.read(edit self, id: MessageId, place: Place, wanted: Span) -> List<u8> 
     (old @pool).may_correct(place, n, column, span)
   }
 
-  proof pools.a_message_is_in_a_column(@pool, id, place)
   found = @pool.read(id, place, wanted, edit @traffic.gets, edit @traffic.repair)
 
   // This saves a long search.

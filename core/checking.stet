@@ -86,8 +86,6 @@ pub fn check(
   found = examine(edit bytes, drives, stripe, number, resident, span, edit meter)
   if mode is :read_only { return found.flawed }
   for chunk in found.recovered {
-    invariant drives.is_corrected_from(old drives)
-
     right = bytes[chunk.start - span.start..chunk.end - span.start]
     drives.correct(number, resident.column, chunk, right, edit meter)
   }

@@ -211,7 +211,6 @@ pub fn Drives.correct(
   claim @is_corrected_from(old self)
   claim meter.is_up_by(old meter, 0, @bytes_reached(stripe, column, span))
 
-  proof layouts.column_at_undoes_drive_of(@layout, stripe, column)
   :present(drive) = edit @drives[@layout.drive_of(stripe, column)] else return
   meter.bytes_written = plus(meter.bytes_written, span.size())
   drive.regions[stripe][span.start..span.end].copy_from(bytes)

@@ -132,8 +132,6 @@ fn record_drops(edit drives: Drives, number: Size, lost: [Resident]) {
 
   by_start = lost.sorted_by(resident => resident.span.start)
   for turn, resident in by_start {
-    invariant drives.differs_only_in(old drives, number)
-    invariant identical(drives.columns(number), (old drives).columns(number))
     invariant every k in 0..turn { drives.has_recorded(by_start[k].place_in(number)) }
 
     drives.record_change(resident.place_in(number), :drop)

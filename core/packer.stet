@@ -67,10 +67,6 @@ pub fn Packer.spot_for(self, size: Size) -> Spot? {
 
   var best: Spot? = none
   for column, offset in @filled {
-    invariant every bytes in @filled[..column] {
-      bytes + size > @column_size or (best is some(spot) and spot.offset >= bytes)
-    }
-
     if offset + size > @column_size { continue }
     if best is some(spot) and spot.offset >= offset { continue }
     best = Spot { column, offset }

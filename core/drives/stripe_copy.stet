@@ -49,8 +49,6 @@ pub fn Drives.write_back(
   claim meter.is_up_by(old meter, 0, counts.sum() - (old counts).sum())
 
   for column in 0..@layout.drive_count() {
-    invariant @is_corrected_from(old self) and (not @is_undamaged() or counts == old counts)
-
     right = fetched.region(0, column) else continue
     changed = differences(right, @region(stripe, column) else never)
     drive = @layout.drive_of(stripe, column)

@@ -38,6 +38,7 @@ proof fn checksums_are_added(entry: Entry, later: [u64], given: [u8], message: [
       }
     }
   } by {
+    // Each chunk of the column is the chunk with the same number in the message.
     number = (chunk.start - entry.span.start) / chunk_size
     start = number * chunk_size
     prove (given + message)[chunk.start..chunk.end]
